@@ -1,0 +1,12 @@
+// The lists that the tests share, which are the ones in the README's example.
+import ./vocabulary { Vocabulary }
+
+pub const parties: Str = embed "../examples/parties.txt"
+pub const obligation_words: Str = embed "../examples/words.txt"
+
+pub fn example_vocabulary() -> Vocabulary {
+  var vocabulary = Vocabulary.new()
+  vocabulary.add_parties(parties) catch e { panic("{e.message()}") }
+  vocabulary.add_words(obligation_words) catch e { panic("{e.message()}") }
+  vocabulary
+}

@@ -1,0 +1,37 @@
+import ./fixtures { example_vocabulary }
+
+fn find(text: Str) -> (Size, Meaning, Bool)? {
+  found = try example_vocabulary().longest_match(tokenize(text))
+  (found.size, found.meaning, found.has_inserted_negative)
+}
+
+test "the longest phrase wins, whatever its case or spacing" {
+  expect find("SHALL be paid") == (1, :obligation(:duty), false)
+  expect find("shall  be\nentitled to rest") == (4, :obligation(:permission), false)
+  expect find("shallow") is none
+  expect find("is required") is none
+}
+
+test "a phrase may have a negative inside it" {
+  expect find("is not required to") == (4, :obligation(:duty), true)
+  expect find("shall never be entitled to") == (5, :obligation(:permission), true)
+}
+
+test "a party is found by its other names and its plural, but not as a possessive" {
+  expect find("Bidders") == (1, :party("Tenderer"), false)
+  expect find("project managers") == (2, :party("Engineer"), false)
+  expect find("Contractor's plant") is none
+  expect find("musts") is none
+}
+
+test "a mistake in a list is reported with its line" {
+  var vocabulary = Vocabulary.new()
+  expect vocabulary.add_words("# Words\nshall") fails :bad_line(2)
+  expect vocabulary.add_words("duties: shall") fails :bad_line(1)
+  expect vocabulary.add_words("duty: shall,, must") fails :no_words(1)
+  expect vocabulary.add_words("duty: shall\n\npermission: Shall") fails :two_meanings(3, "Shall")
+  expect vocabulary.add_words("exception: barring") fails :no_obligation_words
+  expect vocabulary.add_parties("# Nobody\n") fails :no_parties
+  expect vocabulary.add_parties(": Bidder") fails :no_words(1)
+  expect vocabulary.add_parties("A: Firm\nB: Firm") fails :two_meanings(2, "Firm")
+}
