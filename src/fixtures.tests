@@ -1,5 +1,7 @@
 // The lists that the tests share, which are the ones in the README's example.
+import ./tokens { tokenize }
 import ./vocabulary { Vocabulary }
+import ./words { Word, classify }
 
 pub const parties: Str = embed "../examples/parties.txt"
 pub const obligation_words: Str = embed "../examples/words.txt"
@@ -10,3 +12,5 @@ pub fn example_vocabulary() -> Vocabulary {
   vocabulary.add_words(obligation_words) catch e { panic("{e.message()}") }
   vocabulary
 }
+
+pub fn words_of(text: Str) -> List<Word> { classify(tokenize(text), example_vocabulary()) }

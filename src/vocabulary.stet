@@ -38,6 +38,18 @@ pub fn Problem.message(self) -> Text {
 
 pub fn Vocabulary.new() -> Vocabulary { Vocabulary { by_first_key: Map() } }
 
+pub fn Vocabulary.of_qualifiers(conditions: Str, exceptions: Str) -> Vocabulary {
+  var vocabulary = Vocabulary.new()
+  {
+    vocabulary.add_each(conditions, :qualifier(:condition), line: 1)
+    vocabulary.add_each(exceptions, :qualifier(:exception), line: 2)
+  } catch _ {
+    panic("the built-in lists are well formed")
+  }
+
+  vocabulary
+}
+
 // Reads a line for each party, such as "Engineer" or "Contractor: Tenderer, Bidder".
 pub fn Vocabulary.add_parties(edit self, list: Str) {
   lines = content_lines(list)

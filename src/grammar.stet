@@ -1,0 +1,16 @@
+// The small, fixed classes of English words that show a sentence's structure.
+
+pub fn word_set(words: Str) -> Set<Text> { Set.of(words.words().map(word => "{word}")) }
+
+pub const determiners =
+  word_set("the a an each every any all both either neither no its their this these those such")
+
+pub const prepositions = word_set(
+  "of by to for from with without within in into on onto at under over through throughout between "
+    + "against among across about as upon per via near along around beyond outside inside"
+)
+
+pub const pronouns = word_set("it they he she we you")
+pub const relatives = word_set("which that who whom whose as whatever whichever")
+pub const conjunctions = word_set("and or and/or but nor")
+pub const auxiliaries = word_set("be is are was were been has have had do does")

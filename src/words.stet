@@ -1,0 +1,187 @@
+// Gives each token its role: an obligation word, a party, a negative, or the start of a condition
+// or an exception.
+import ./grammar { determiners, pronouns, relatives, word_set }
+import ./quotes { find_quoted }
+import ./tokens { Token }
+import ./vocabulary { Kind, Match, Qualifier, Vocabulary }
+
+// Why an obligation word doesn't make a demand.
+pub table Mention | reason: Str {
+  quoted          | "inside quotation marks"
+  descriptive     | "describes something, and demands nothing"
+}
+
+// A phrase's role is on its first word. The others are `inside` it.
+pub type Role =
+  | plain
+  | inside
+  | negative
+  | party(Text)
+  | qualifier(Qualifier)
+  | obligation(Kind)
+  | mention(Mention)
+
+pub data Word {
+  token: Token,
+  index: Size,  // The word's position in the whole tender.
+  role: Role,
+  size: Size,  // How many words the phrase that starts here has.
+  is_quoted: Bool,
+}
+
+pub fn Word.key(self) -> Str { @token.key }
+
+pub fn Word.is_in(self, set: Set<Text>) -> Bool { set.has(@token.key) }
+
+pub fn Word.is_obligation(self) -> Bool { @role is :obligation(_) }
+
+pub fn Word.is_qualifier(self) -> Bool { @role is :qualifier(_) }
+
+// Returns "" beyond either end, so that a rule can look at a word's neighbors freely.
+pub fn key_at(words: [Word], at: Int) -> Str {
+  word = words.get(at) else return ""
+  word.key()
+}
+
+pub fn role_at(words: [Word], at: Int) -> Role? { (try words.get(at)).role }
+
+pub fn classify(tokens: [Token], vocabulary: Vocabulary) -> List<Word> {
+  is_quoted = find_quoted(tokens)
+  var words = List<Word>()
+  for index, token in tokens {
+    words.push(Word { token, index, role: :plain, size: 1, is_quoted: is_quoted[index] })
+  }
+
+  var at = 0
+  while at < words.size {
+    (role, size) = read_phrase(words, tokens, at, vocabulary)
+    words[at].role = if words[at].is_quoted { role.when_quoted() } else { role }
+    words[at].size = size
+    for edit word in words[at + 1..at + size] { word.role = :inside }
+    at += size
+  }
+
+  words
+}
+
+fn Role.when_quoted(self) -> Role {
+  match self {
+    :obligation(_) | :mention(_) => :mention(:quoted)
+    :party(_) => self
+    :plain | :inside | :negative | :qualifier(_) => :plain
+  }
+}
+
+// The words before `at` already have their roles.
+fn read_phrase(words: [Word], tokens: [Token], at: Size, vocabulary: Vocabulary) -> (Role, Size) {
+  if qualifier_by_context(words, at) is some(qualifier) { return (:qualifier(qualifier), 1) }
+
+  found = listed_phrase(words, tokens, at, vocabulary)
+    else built_in_qualifiers.longest_match(tokens[at..])
+    else return (if is_negative(words, at) { :negative } else { :plain }, 1)
+  role: Role = match found.meaning {
+    :party(name) => :party(name)
+    :qualifier(qualifier) => :qualifier(qualifier)
+    :obligation(_) if is_month(words, at) => :plain
+    :obligation(kind) if is_descriptive(words, at, kind) => :mention(:descriptive)
+    :obligation(kind) => :obligation(kind)
+  }
+
+  (role, found.size)
+}
+
+// A list may have "shall not", which "shall not later than Monday submit" doesn't use.
+fn listed_phrase(words: [Word], tokens: [Token], at: Size, vocabulary: Vocabulary) -> Match? {
+  found = try vocabulary.longest_match(tokens[at..])
+  last = at + found.size - 1
+  if key_at(words, last) == "not" and not is_negative(words, last) {
+    return vocabulary.longest_match(tokens[at..last])
+  }
+
+  found
+}
+
+const built_in_qualifiers = Vocabulary.of_qualifiers(
+  conditions: "if, when, whenever, where, wherever, until, while, whilst, during, before, after, "
+    + "prior to, only if, only when, only where, only after, only with, provided that, "
+    + "provided always that, providing that, on condition that, subject to, so long as, "
+    + "as long as, in the event, in case, in the case of, to the extent, failing which, "
+    + "notwithstanding",
+  exceptions: "unless, except, excepting, excluding, other than, apart from, but not, "
+    + "with the exception of, save as, save for, save that, save where, save when, save in, "
+    + "save with, save to the extent",
+)
+
+const approvals = word_set(
+  "consent approval permission permit agreement authority authorisation authorization licence "
+    + "license leave instruction"
+)
+
+// These words have other uses, so they only begin a qualifier in the right company.
+fn qualifier_by_context(words: [Word], at: Size) -> Qualifier? {
+  starts_phrase = at == 0
+    or key_at(words, at - 1) is "," | ";" | ":" | "." | ")"
+    or (words[at].token.is_capitalized and not words[at - 1].token.is_capitalized)
+  next = key_at(words, at + 1)
+  starts_clause = starts_phrase and (determiners.has(next) or pronouns.has(next))
+  match words[at].key() {
+    "should" | "provided" | "once" if starts_clause => :condition
+    "upon" if starts_phrase => :condition
+    "without" if next_words(words, at).any(word => word.is_in(approvals)) => :exception
+    "exception" | "exceptions" if starts_phrase and next == ":" => :exception
+    else => none
+  }
+}
+
+// Enough for "the Project Manager's express prior written consent".
+fn next_words(words: [Word], at: Size) -> [Word] {
+  near = words[at + 1..].first_items(8)
+  near[..near.find_where(word => not word.token.is_word) else near.size]
+}
+
+const negatives = word_set("not never no neither nor none nobody nothing no-one")
+const comparatives = word_set("later earlier sooner less fewer more greater longer")
+
+// "Not later than" and "not only" set a limit or add something, and "No. 4" is a number.
+fn is_negative(words: [Word], at: Size) -> Bool {
+  next = key_at(words, at + 1)
+  is_limit = comparatives.has(next) and key_at(words, at + 2) == "than"
+  is_numbering = words[at].key() == "no" and (next == "." or is_number(words, at + 1))
+  words[at].is_in(negatives) and next != "only" and not is_limit and not is_numbering
+}
+
+fn is_number(words: [Word], at: Int) -> Bool {
+  words.get(at) is some(word) and word.token.is_number()
+}
+
+fn is_month(words: [Word], at: Size) -> Bool {
+  if words[at].key() != "may" { return false }
+  if is_number(words, at + 1) and not words[at + 1].token.starts_line() { return true }
+  if key_at(words, at - 1) is "in" | "of" | "from" | "until" | "to" | "by" | "during" {
+    return true
+  }
+
+  // A day comes before the month, but a list's number may come before the verb, as may "Lot 2".
+  follows_day = is_number(words, at - 1) and not words[at - 1].token.starts_line()
+  words[at].token.is_capitalized
+    and (follows_day or key_at(words, at + 1) is "and" | "or" | "to" | "." | "-")
+}
+
+// As in "damage that may occur", "as the Engineer may direct" and "as shall be agreed".
+fn is_descriptive(words: [Word], at: Size, kind: Kind) -> Bool {
+  if key_at(words, at - 1) == "as" { return true }
+  if kind is not :permission { return false }
+
+  var before = at - 1
+  while role_at(words, before) is some(:party(_) | :inside)
+      or key_at(words, before) is "the" | "case"
+      or pronouns.has(key_at(words, before)) {
+    before -= 1
+  }
+
+  // After "agrees that the Engineer" or ", who" comes a real permission.
+  is_statement = key_at(words, before) == "that" and before < at - 1
+  relatives.has(key_at(words, before))
+    and not is_statement
+    and (key_at(words, before) == "as" or key_at(words, before - 1) is not "," | "failing")
+}
