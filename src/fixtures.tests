@@ -1,5 +1,5 @@
 // The lists that the tests share, which are the ones in the README's example.
-import ./tokens { tokenize }
+import ./tokens { Span, tokenize }
 import ./vocabulary { Vocabulary }
 import ./words { Word, classify }
 
@@ -14,3 +14,8 @@ pub fn example_vocabulary() -> Vocabulary {
 }
 
 pub fn words_of(text: Str) -> List<Word> { classify(tokenize(text), example_vocabulary()) }
+
+// Returns a span's words, with one space between them.
+pub fn keys(words: [Word], span: Span) -> Text {
+  words[span.start..span.end].map(word => word.token.key).join(" ")
+}

@@ -1,0 +1,160 @@
+// Cuts a tender into blocks: runs of text that begin with a marker, or that layout sets apart.
+// The hard part is that a wrapped line can begin with something that only looks like a marker.
+import ./grammar { auxiliaries, conjunctions, determiners, prepositions, pronouns, word_set }
+import ./markers { Marker, Position, is_next_number, read_marker }
+import ./tokens { Span }
+import ./words { Word, key_at }
+
+pub data Block {
+  marker: Marker?,
+  start: Size,  // Where the marker begins, or the text if there's no marker.
+  text: Span,
+  indent: Size,
+}
+
+// The markers so far, which show whether the next one is in sequence.
+type History { clause_number: Text = "0", expected: Set<Position> = Set() }
+
+pub fn find_blocks(words: [Word]) -> List<Block> {
+  var blocks = List<Block>(), history = History {}, at = 0
+  while at < words.size {
+    current = blocks.last()
+    marker = marker_at(words, at, current, history)
+    if marker is some(found) { history.record(found) }
+
+    is_new = marker is not none or not (current is some(block) and continues(block, words, at))
+    next = at + (marker?.size else 1)
+    if is_new {
+      text = Span { start: if marker is none { at } else { next }, end: next }
+      blocks.push(Block { marker, start: at, text, indent: words[at].token.indent })
+    } else {
+      blocks[blocks.size - 1].text.end = next
+    }
+
+    at = next
+  }
+
+  blocks
+}
+
+fn History.record(edit self, marker: Marker) {
+  match marker.style {
+    :item(positions) => for position in positions {
+      @expected.add(position.next())
+      if position.is_clause_number() { @clause_number = marker.label }
+    }
+    :heading(_) | :clause_number => if not marker.label.is_empty() { @clause_number = marker.label }
+  }
+}
+
+fn History.is_in_sequence(self, marker: Marker) -> Bool {
+  match marker.style {
+    :heading(_) => true
+    :clause_number => is_next_number(@clause_number, marker.label)
+    :item(positions) => positions.any(position => position.ordinal == 1 or @expected.has(position))
+  }
+}
+
+fn marker_at(words: [Word], at: Size, current: read Block?, history: History) -> Marker? {
+  // One line may have two, as in "4.1 (a) The Contractor".
+  follows_marker = current is some(block) and block.text.is_empty() and key_at(words, at) == "("
+  if not words[at].token.starts_line() and not follows_marker { return none }
+
+  marker = try read_marker(words[at..])
+  if is_cross_reference(words, at, marker) { return none }
+
+  is_set_apart = words[at].token.gap is :blank_line or ends_item(words, at)
+  is_capitalized = words.get(at + marker.size) is some(next)
+    and (next.token.is_capitalized or next.key() is "\"" | "'" | "(")
+  is_likely = match marker.style {
+    // A lone number may be a quantity, as in "5 Tenderers shall attend".
+    :clause_number if not marker.label.has('.') => is_capitalized
+      and (history.is_in_sequence(marker) or (is_set_apart and is_title_line(words[at..])))
+    :clause_number => history.is_in_sequence(marker)
+      or (is_capitalized and (is_set_apart or not is_mid_phrase(words, at)))
+    :heading(_) | :item(_) => history.is_in_sequence(marker) or is_set_apart
+  }
+
+  if is_likely { marker } else { none }
+}
+
+const reference_words = word_set(
+  "clause clauses sub-clause sub-clauses subclause paragraph paragraphs sub-paragraph "
+    + "subparagraph section sections subsection article table figure"
+)
+
+const number_words = word_set("one two three four five six seven eight nine ten eleven twelve")
+
+// As in "clause 4.2", "(a) and (b) above", "Clause 4.2 does not apply" and "one (1) copy".
+fn is_cross_reference(words: [Word], at: Size, marker: Marker) -> Bool {
+  if marker.label.is_empty() { return false }
+  next = words.get(at + marker.size)
+  if words[at].is_in(reference_words) {
+    return not (next is some(word) and (word.token.is_capitalized or word.key() == "-"))
+  }
+
+  if words[at].token.gap is :blank_line { return false }
+  previous = key_at(words, at - 1)
+  reference_words.has(previous)
+    or (number_words.has(previous) and words[at].key() == "(" and words[at + 1].token.is_number())
+    or (not ends_item(words, at)
+      and key_at(words, at + marker.size) is "above" | "below" | "of" | "and" | "or")
+}
+
+// Whether the words before `end` finish as a sentence, a lead-in or a list item does.
+fn ends_item(words: [Word], end: Size) -> Bool {
+  last = if conjunctions.has(key_at(words, end - 1)) { end - 2 } else { end - 1 }
+  key_at(words, last) is "." | ";" | ":" | "-"
+}
+
+fn is_title_line(words: [Word]) -> Bool {
+  end = words[1..].find_where(word => word.token.starts_line()) else words.size - 1
+  not words[..end + 1].any(word => word.is_obligation())
+}
+
+// Whether the word before `at` needs another after it.
+fn is_mid_phrase(words: [Word], at: Size) -> Bool {
+  last = words.get(at - 1) else return false
+  last.role is :obligation(_) | :negative | :qualifier(_)
+    or last.key() is "," | ":" | ";" | "-" | "(" | "that" | "than"
+    or (last.is_in(determiners) and not last.token.is_capitalized)
+    or last.is_in(prepositions)
+    or last.is_in(conjunctions)
+    or last.is_in(auxiliaries)
+}
+
+// Whether a sentence starts on this line, though no full stop need come before it. That happens
+// after a title, and where paragraphs have no punctuation.
+pub fn starts_afresh(words: [Word], at: Size) -> Bool {
+  word = words[at]
+  if not word.token.starts_line() or is_mid_phrase(words, at) { return false }
+  if word.token.gap is :blank_line { return word.token.is_capitalized or not word.token.is_word }
+
+  word.token.is_capitalized
+    and (word.is_in(determiners) or word.is_in(pronouns) or word.is_qualifier())
+}
+
+// Whether a word that isn't a marker belongs to the block before it.
+fn continues(block: Block, words: [Word], at: Size) -> Bool {
+  token = words[at].token
+  if not token.starts_line() { return true }
+  if block.marker?.style is some(:heading(_)) { return false }
+  if block.text.is_empty() { return true }
+  if token.gap is :blank_line or starts_afresh(words, at) { return false }
+
+  // Words that close a list come back to the margin. So do wrapped lines, in some tenders.
+  is_outdented = token.indent < block.indent
+  if not is_outdented and not (block.marker is not none and token.indent == block.indent) {
+    return true
+  }
+
+  is_deliberate = is_outdented or not is_full_line(words[at - 1])
+  match key_at(words, at - 1) {
+    "." | ";" => false
+    "," => not (is_deliberate or words[at].is_qualifier())
+    else => not (is_deliberate and words[at].is_qualifier())
+  }
+}
+
+// Text that's wrapped to fit a page breaks at about these columns.
+fn is_full_line(last: Word) -> Bool { 60 <= last.token.indent + last.key().size <= 100 }

@@ -1,0 +1,52 @@
+import ./fixtures { keys, words_of }
+
+fn blocks(text: Str) -> List<Text> {
+  words = words_of(text)
+  find_blocks(words).map(block => match block.marker {
+    some(marker) => "[{marker.label}] {keys(words, block.text)}"
+    none => keys(words, block.text)
+  })
+}
+
+test "each marker and each paragraph begins a block" {
+  expect blocks("# Title\nintro\n\n4.1 Lead:\n(a) one\n    more\n- two\n\nEnd")
+    == ["[] title", "intro", "[4.1] lead :", "[a] one more", "[] two", "end"]
+  expect blocks("4.1 (a) One\n4.2\nTwo") == ["[4.1] ", "[a] one", "[4.2] two"]
+  expect blocks("4.1 Lead\n4.1.1 one\n4.1.2 two") == ["[4.1] lead", "[4.1.1] one", "[4.1.2] two"]
+}
+
+test "a wrapped line that looks like a marker is text" {
+  expect blocks(
+    each(
+      "4.1 As in clause\n4.2 of this tender",
+      "4.1 As in clauses 3.9 and\n4.2 below",
+      "4.1 As in paragraph\n(a) here",
+      "4.1 A fence at least\n2.5 m high",
+      "4.1 A fence in these sizes:\n2.5 m high",
+      "4.1 Within\n14 Working Days",
+      "4.1 Within seven\n(7) days",
+      "4.1 Send one\n(1) copy",
+      "4.1 By day\n28. Then stop",
+    )
+  ).size == 1
+}
+
+test "a number that begins a sentence stays in it" {
+  expect blocks("7 Site\n\n5 Tenderers shall attend") == ["[7] site", "5 tenderers shall attend"]
+  expect blocks("Clause 4.2 does not apply") == ["clause 4.2 does not apply"]
+}
+
+test "a title is apart from the sentence below it" {
+  expect blocks("4.1 Fencing\nThe Contractor shall") == ["[4.1] fencing", "the contractor shall"]
+  expect blocks("4.1 Then the\nContractor shall") == ["[4.1] then the contractor shall"]
+}
+
+test "closing words are apart from the last item, and a wrapped line isn't" {
+  expect blocks("  (a) one,\nat no cost") == ["[a] one ,", "at no cost"]
+  expect blocks("- one\nunless told") == ["[] one", "unless told"]
+  expect blocks("(a) one,\n    unless told").size == 1
+  expect blocks("  - one\nmore").size == 1
+  expect blocks(
+    "(a) take away from the site at the end of each day all of the timber,\nsteel and glass"
+  ).size == 1
+}

@@ -1,0 +1,143 @@
+// Reads the numbers, letters and bullets that begin clauses and list items.
+import ./words { Word, key_at }
+
+pub type Digits = arabic | letters | capitals | roman | capital_roman | bullet
+
+// Items belong to one list only if they're written alike. `frame` is "()", ")", "." or the bullet.
+pub data Series { digits: Digits, frame: Text }
+
+// Every bullet has the ordinal 1.
+pub data Position { series: Series, ordinal: Int }
+
+pub fn Position.next(self) -> Position {
+  if @series.digits is :bullet { self } else { Position { ..self, ordinal: @ordinal + 1 } }
+}
+
+// "4." may number a clause, as well as an item.
+pub fn Position.is_clause_number(self) -> Bool {
+  @series.digits is :arabic and @series.frame == "."
+}
+
+pub type Style =
+  | heading(level: Size)  // Markdown's #, with or without a number.
+  | clause_number         // 4, 4.2, A1.3 or Clause 4
+  | item(List<Position>)  // (i) has two positions, since it's a numeral and a letter.
+
+// `size` counts words. `label` is the number or the letter alone, and is empty if there's none.
+pub data Marker { style: Style, label: Text, size: Size }
+
+// Says only what the words look like. Whether they are a marker depends on what's around them.
+pub fn read_marker(words: [Word]) -> Marker? {
+  marker = try (read_heading(words) else read_item(words) else read_clause_number(words))
+  if words.get(marker.size) is some(next) and next.token.gap is :touching { return none }
+  marker
+}
+
+fn read_heading(words: [Word]) -> Marker? {
+  level = words.find_where(word => word.key() != "#") else words.size
+  if level == 0 { return none }
+  if words.get(level) is some(next)
+      and next.token.gap is :space
+      and read_clause_number(words[level..]) is some(number) {
+    return Marker { style: :heading(level), label: number.label, size: level + number.size }
+  }
+
+  Marker { style: :heading(level), label: "", size: level }
+}
+
+fn read_clause_number(words: [Word]) -> Marker? {
+  start = if key_at(words, 0) is "clause" | "section" | "article" { 1 } else { 0 }
+  number = key_at(words, start)
+  digits = if number.has('.') and number[0].is_letter() {
+    number[1..].trim_prefix(".")
+  } else {
+    number
+  }
+
+  if not digits.split('.').all(part => small_number(part) is not none) { return none }
+
+  has_stop = key_at(words, start + 1) is "." | ":" and words[start + 1].token.gap is :touching
+  size = start + if has_stop { 2 } else { 1 }
+  Marker { style: :clause_number, label: number.upper_ascii(), size }
+}
+
+// A longer number is a year or a quantity.
+fn small_number(digits: Str) -> Int? {
+  if digits.size > 3 { none } else { digits.parse_digits(10) }
+}
+
+fn read_item(words: [Word]) -> Marker? {
+  first = try words.first()
+  if is_bullet(first) and key_at(words, 1) is not ")" | "." {
+    position = Position { series: Series { digits: :bullet, frame: first.key() }, ordinal: 1 }
+    return Marker { style: :item([position]), label: "", size: 1 }
+  }
+
+  is_enclosed = first.key() == "("
+  at = if is_enclosed { 1 } else { 0 }
+  closing = try words.get(at + 1)
+  frame = if is_enclosed { "({closing.key()}" } else { "{closing.key()}" }
+  if frame[..] is not "()" | ")" | "." or closing.token.gap is not :touching { return none }
+
+  label = words[at]
+  positions = positions_of(label, frame)
+  if positions.is_empty() { return none }
+  spelling = if label.token.is_capitalized { label.key().upper_ascii() } else { "{label.key()}" }
+  Marker { style: :item(positions), label: spelling, size: at + 2 }
+}
+
+// Text that's copied from a word processor has "o", and glyphs from the private use area.
+fn is_bullet(word: Word) -> Bool {
+  word.key() is "-" | "*" | "+" | "•" | "◦" | "▪" | "■" | "□" | "●" | "○" | "‣" | "·" | "➢" | "►"
+    or word.key() is "\u{f0b7}" | "\u{f0a7}" | "\u{f0d8}"
+    or (word.key() == "o" and not word.token.is_capitalized)
+}
+
+fn positions_of(label: Word, frame: Str) -> List<Position> {
+  text = label.key()
+  is_capital = label.token.is_capitalized
+  readings: List<(Digits, Int?)> = [
+    (:arabic, small_number(text)),
+    (if is_capital { :capitals } else { :letters }, letter_value(text)),
+    (if is_capital { :capital_roman } else { :roman }, roman_value(text)),
+  ]
+  readings.filter_map(((digits, ordinal)) => Position {
+    series: Series { digits, frame },
+    ordinal: try ordinal,
+  })
+}
+
+// After (z) come (aa) and (bb).
+fn letter_value(text: Str) -> Int? {
+  letter = try text.get(0)
+  if letter is not 'a'..='z' or text.size > 2 or text[text.size - 1] != letter { return none }
+  26 * (text.size - 1) + Int(letter - 'a') + 1
+}
+
+const roman_units: List<Text> = ["", "i", "ii", "iii", "iv", "v", "vi", "vii", "viii", "ix"]
+const roman_tens: List<Text> = ["", "x", "xx", "xxx", "xl", "l", "lx", "lxx", "lxxx", "xc"]
+
+fn roman_value(text: Str) -> Int? {
+  for tens, prefix in roman_tens {
+    rest = text.strip_prefix(prefix) else continue
+    units = roman_units.find_where(unit => unit == rest) else continue
+    if tens + units > 0 { return 10 * tens + units }
+  }
+
+  none
+}
+
+// Whether clause `next` could come straight after `previous`, as 4.2.1, 4.3 and 5 do after 4.2.
+pub fn is_next_number(previous: Str, next: Str) -> Bool {
+  before = previous.split('.').list()
+  after = next.split('.').list()
+  shared = before.common_prefix(after).size
+  changed = after.get(shared) else return false
+  expected = if before.get(shared) is some(part) {
+    (small_number(part) else return false) + 1
+  } else {
+    1
+  }
+
+  small_number(changed) == expected and after[shared + 1..].all(part => part is "0" | "1")
+}
