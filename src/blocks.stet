@@ -113,7 +113,7 @@ fn is_title_line(words: [Word]) -> Bool {
 }
 
 // Whether the word before `at` needs another after it.
-fn is_mid_phrase(words: [Word], at: Size) -> Bool {
+pub fn is_mid_phrase(words: [Word], at: Size) -> Bool {
   last = words.get(at - 1) else return false
   last.role is :obligation(_) | :negative | :qualifier(_)
     or last.key() is "," | ":" | ";" | "-" | "(" | "that" | "than"

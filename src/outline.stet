@@ -1,0 +1,279 @@
+// Nests blocks into a tree of clauses, and gives each clause the reference by which it's cited.
+import ./blocks { Block, find_blocks, is_mid_phrase, starts_afresh }
+import ./markers { Marker, Position }
+import ./sentences { split_sentences }
+import ./tokens { Span }
+import ./words { Word, key_at }
+
+pub data Paragraph { span: Span, reference: Text }
+
+pub type Piece = title(Span) | text(Paragraph) | clause(Size)
+
+pub data Clause {
+  reference: Text,  // This is empty for the tender itself, and for a heading with no number.
+  span: Span,       // From the marker to the end of the last clause inside.
+  is_item: Bool,    // Whether it's in a list, and may complete the sentence above it.
+  body: List<Piece> = [],
+}
+
+// A clause that's still open, so that the next block may belong to it.
+data Level {
+  clause: Size,
+  indent: Size,
+  is_item: Bool,
+  is_capitalized: Bool = true,
+  heading_level: Size? = none,
+  position: Position? = none,
+  bullets: Size = 0,       // How many bullets its current list has.
+  leads_in: Bool = false,  // Whether its latest sentence introduces a list.
+}
+
+type Outliner { clauses: List<Clause>, open: List<Level>, paragraphs: Size = 0 }
+
+// The first clause is the whole tender, and each clause comes before those inside it.
+pub fn outline(words: [Word]) -> List<Clause> {
+  var outliner = Outliner {
+    clauses: [Clause { reference: "", span: Span { start: 0, end: 0 }, is_item: false }],
+    open: [Level { clause: 0, indent: 0, is_item: false, heading_level: 0 }],
+  }
+
+  blocks = find_blocks(words)
+  var next_marked = 0
+  for at, block in blocks {
+    while next_marked < blocks.size and (next_marked <= at or blocks[next_marked].marker is none) {
+      next_marked += 1
+    }
+
+    if block.marker is some(marker) {
+      outliner.open_clause(words, block, marker)
+    } else {
+      outliner.close_lists(words, block, next_marked: blocks.get(next_marked))
+    }
+
+    outliner.add_text(words, block)
+  }
+
+  outliner.clauses
+}
+
+fn Outliner.top(self) -> edit Level { @open[@open.size - 1] }
+
+fn Outliner.open_clause(edit self, words: [Word], block: Block, marker: Marker) {
+  var level = Level {
+    clause: @clauses.size,
+    indent: block.indent,
+    is_item: false,
+    is_capitalized: starts_with_capital(words, block),
+  }
+
+  match marker.style {
+    :heading(depth) => {
+      @close_until(open => open.heading_level is some(outer) and outer < depth)
+      level.heading_level = depth
+    }
+    :clause_number => {
+      @close_for_number(marker.label)
+      level.is_item = @top().leads_in
+    }
+    :item(positions) => {
+      (position, is_item) = @place_item(words, block, positions, marker.label)
+      level.position = position
+      level.is_item = is_item
+    }
+  }
+
+  reference = match level.position {
+    some(position) if level.is_item => @item_reference(position, marker.label)
+    else => marker.label
+  }
+
+  @clauses[@top().clause].body.push(:clause(level.clause))
+  span = Span { start: block.start, end: block.text.end }
+  @clauses.push(Clause { reference, span, is_item: level.is_item })
+  @open.push(level)
+}
+
+fn starts_with_capital(words: [Word], block: Block) -> Bool {
+  not block.text.is_empty() and words[block.text.start].token.is_capitalized
+}
+
+fn Outliner.close_until(edit self, stays_open: fn(Level) -> Bool) {
+  while @open.size > 1 and not stays_open(@top()) { @open.truncate(@open.size - 1) }
+}
+
+// Clause 4.2 goes inside clause 4, or else under the latest heading that has no other number.
+fn Outliner.close_for_number(edit self, number: Str) {
+  parent = @open.find_last_where(level => {
+    reference = @clauses[level.clause].reference
+    number.starts_with("{reference.trim_suffix(".0")}.") or reference.is_empty()
+  }) else panic("the whole tender stays open")
+
+  @open.truncate(parent + 1)
+}
+
+// Closes the clauses that an item isn't inside. Returns its position, and whether it's in a list.
+fn Outliner.place_item(
+  edit self,
+  words: [Word],
+  block: Block,
+  positions: [Position],
+  label: Str,
+) -> (Position, Bool) {
+  if @previous_item(words, block, positions) is some(depth) {
+    previous = copy @open[depth]
+    @open.truncate(depth)
+    return ((previous.position else panic("an item has a position")).next(), previous.is_item)
+  }
+
+  position = positions.min_by(each => each.ordinal) else panic("a label has a position")
+  starts_list =
+    position.ordinal == 1 and (@top().leads_in or @top().is_item or block.indent > @top().indent)
+  if position.is_clause_number()
+      and not starts_list
+      and not (position.ordinal == 1 and @is_numbered()) {
+    @close_for_number(label)
+    return (position, false)
+  }
+
+  @close_until(open => not open.is_item or open.position is none or open.indent <= block.indent)
+
+  // A list may skip a label.
+  sibling = @open.find_last_where(
+    open => open.position?.series == position.series and open.indent == block.indent
+  )
+  if sibling is some(depth) and position.ordinal != 1 { @open.truncate(depth) }
+  (position, true)
+}
+
+fn Outliner.is_numbered(self) -> Bool { not @clauses[@top().clause].reference.is_empty() }
+
+// Returns the depth of the open item that this one comes next after.
+fn Outliner.previous_item(self, words: [Word], block: Block, positions: [Position]) -> Size? {
+  is_capitalized = starts_with_capital(words, block)
+  var best: (Int, Size)? = none
+  for depth, level in @open {
+    position = level.position else continue
+    if not positions.has(position.next()) { continue }
+
+    // After (h), an (i) that's indented or introduced is a numeral and not a letter.
+    if position.series.digits is :bullet {
+      if level.indent != block.indent { continue }
+    } else if positions.any(each => each.ordinal == 1) {
+      if block.indent > level.indent or key_at(words, block.start - 1) == ":" { continue }
+    }
+
+    // Where two lists expect the same label, the layout decides, and then the inner list wins.
+    misfit = (if level.indent == block.indent { 0 } else { 2 })
+      + (if level.is_capitalized == is_capitalized { 0 } else { 1 })
+    if not (best is some((least, _)) and least < misfit) { best = (misfit, depth) }
+  }
+
+  (try best).1
+}
+
+fn Outliner.item_reference(edit self, position: Position, label: Str) -> Text {
+  parent = @text_reference()
+  if position.series.digits is not :bullet {
+    return if @is_numbered() or parent.is_empty() {
+      "{parent}({label})"
+    } else {
+      "{parent} ({label})"
+    }
+  }
+
+  @top().bullets += 1
+  is_in_bullet = @top().position?.series.digits is some(:bullet)
+  if is_in_bullet { "{parent}.{@top().bullets}" } else { "{parent} bullet {@top().bullets}".trim() }
+}
+
+// Text outside any numbered clause is cited by counting such paragraphs.
+fn Outliner.text_reference(self) -> Text {
+  if @is_numbered() or @paragraphs == 0 { return @clauses[@top().clause].reference }
+  "paragraph {@paragraphs}"
+}
+
+// Closes the lists that a block with no marker stands outside.
+fn Outliner.close_lists(edit self, words: [Word], block: Block, next_marked: read Block?) {
+  if key_at(words, block.start - 1) == ":" or @clauses[@top().clause].body.is_empty() { return }
+
+  resumed = if next_marked is some(next) { @resumed_item(words, block, next) } else { none }
+  kept = (@open[resumed else 0]).clause
+  @close_until(open => not open.is_item or open.indent < block.indent or open.clause == kept)
+}
+
+// Returns the depth of an item whose list goes on after this block, and so isn't closed by it.
+fn Outliner.resumed_item(self, words: [Word], block: Block, next: Block) -> Size? {
+  if not @top().is_item
+      or is_mid_phrase(words, next.start)
+        and key_at(words, next.start - 1) is not ";" | "," | "and" | "or" {
+    return none
+  }
+
+  :item(positions) = (try next.marker).style else return none
+  depth = try @previous_item(words, next, positions)
+
+  // Bullets don't show by their labels where a new list starts.
+  between = words[block.start..next.start]
+  is_new_subject = between[0].token.is_capitalized
+    and (key_at(words, next.start - 1) != "." or between.any(word => word.is_obligation()))
+  if positions[0].series.digits is :bullet and is_new_subject { none } else { depth }
+}
+
+fn Outliner.add_text(edit self, words: [Word], block: Block) {
+  span = block.text
+  for level in @open { @clauses[level.clause].span.end = span.end }
+  if span.is_empty() { return }
+
+  clause = @top().clause
+  if edit @clauses[clause].body.last() is some(:text(paragraph))
+      and not starts_afresh(words, span.start) {
+    paragraph.span.end = span.end
+    @top().leads_in = leads_in(words, paragraph.span)
+  } else if not @top().is_item and is_title(words, block) {
+    @clauses[clause].body.push(:title(span))
+    @top().leads_in = false
+  } else {
+    closes_list =
+      @clauses[clause].body.last() is some(:clause(_)) and not starts_afresh(words, span.start)
+    if not @is_numbered() and not closes_list { @paragraphs += 1 }
+    @clauses[clause].body.push(:text(Paragraph { span, reference: @text_reference() }))
+    @top().leads_in = leads_in(words, span)
+  }
+}
+
+const max_title_words = 12
+
+fn is_title(words: [Word], block: Block) -> Bool {
+  text = words[block.text.start..block.text.end]
+  if text.any(word => word.role is :obligation(_) | :mention(_)) { return false }
+  if block.marker?.style is some(:heading(_)) { return true }
+
+  // "The Contractor" may be the subject of the bullets below it.
+  next_is_obligation = words[block.text.end..].first_items(4).any(word => word.is_obligation())
+    and not starts_afresh(words, block.text.end)
+  text.size <= max_title_words
+    and (text[0].token.is_capitalized and not text[0].is_qualifier() or block.marker is not none)
+    and text[text.size - 1].key() != "."
+    and not is_mid_phrase(words, block.text.end)
+    and not next_is_obligation
+}
+
+// Numbered clauses complete the sentence above them only if it has something to pass down.
+fn leads_in(words: [Word], paragraph: Span) -> Bool {
+  span = split_sentences(words, paragraph).last() else return false
+  sentence = words[span.start..span.end]
+  is_open = sentence[sentence.size - 1].key() != "." or points_forward(sentence)
+  is_open and sentence.any(word => word.role is not :plain | :inside | :mention(_))
+}
+
+pub fn points_forward(sentence: [Word]) -> Bool {
+  for at, word in sentence {
+    if word.key() is "follows" | "below" and key_at(sentence, at + 1) is "" | "." | ":" | "," {
+      return true
+    }
+
+    if word.key() == "following" and key_at(sentence, at - 1) == "the" { return true }
+  }
+
+  false
+}

@@ -1,0 +1,71 @@
+import ./fixtures { keys, words_of }
+
+// Shows each clause as its reference and its body, as in `4.1{lead : 4.1(a){one}}`.
+fn shape(text: Str) -> Text {
+  words = words_of(text)
+  body_shape(words, outline(words), 0)
+}
+
+fn body_shape(words: [Word], clauses: [Clause], index: Size) -> Text {
+  clauses[index].body
+    .map(piece => match piece {
+      :title(span) => "<{keys(words, span)}>"
+      :text(paragraph) => keys(words, paragraph.span)
+      :clause(inner) => "{clauses[inner].reference}[{body_shape(words, clauses, inner)}]"
+    })
+    .join(" ")
+}
+
+test "clauses nest by their numbers, under their titles" {
+  expect shape(
+    each(
+      "4 Site\n4.1 One.\n4.1.1 Two.\n4.2 Three.\n5 Pay",
+      "4. Site\n4.1 One.\n4.1.1 Two.\n4.2 Three.\n5. Pay",
+      "## 4 Site\n4.1 One.\n4.1.1 Two.\n4.2 Three.\n## 5 Pay",
+    )
+  ) == "4[<site> 4.1[one . 4.1.1[two .]] 4.2[three .]] 5[<pay>]"
+}
+
+test "labels nest with or without indentation" {
+  expect shape(
+    each(
+      "4.1 Do:\n  (a) x:\n    (i) y;\n    (ii) z;\n  (b) w.",
+      "4.1 Do:\n(a) x:\n(i) y;\n(ii) z;\n(b) w.",
+      "4.1 Do:\n\ta) x:\n\t\t i. y;\n\t\tii. z;\n\n\tb) w.",
+    )
+  ) == "4.1[do : 4.1(a)[x : 4.1(a)(i)[y ;] 4.1(a)(ii)[z ;]] 4.1(b)[w .]]"
+}
+
+test "bullets nest by indentation or by their shape" {
+  expect shape(each("Do:\n- x\n  - y\n    - z\n- w", "Do:\n• x\no y\n▪ z\n• w"))
+    == "do : paragraph 1 bullet 1[x paragraph 1 bullet 1.1[y paragraph 1 bullet 1.1.1[z]]] paragraph 1 bullet 2[w]"
+}
+
+test "(i) after (h) is a letter, unless it's introduced" {
+  expect shape("1.1 Do:\n(h) x;\n(i) y.") == "1.1[do : 1.1(h)[x ;] 1.1(i)[y .]]"
+  expect shape("1.1 Do:\n(h) x:\n(i) y.") == "1.1[do : 1.1(h)[x : 1.1(h)(i)[y .]]]"
+}
+
+test "a list may skip a label" {
+  expect shape("1.1 Do:\n(a) x;\n(c) y.") == "1.1[do : 1.1(a)[x ;] 1.1(c)[y .]]"
+}
+
+test "a numbered list isn't confused with numbered clauses" {
+  expect shape("1. A.\n2. It shall:\n1. x;\n2. y.\n3. B.")
+    == "1[a .] 2[it shall : 2(1)[x ;] 2(2)[y .]] 3[b .]"
+}
+
+test "closing words belong to the clause that they line up with" {
+  expect shape("1.1 Do:\n  (a) x:\n    (i) y,\n    unless p;\n  (b) z,\n  unless q.")
+    == "1.1[do : 1.1(a)[x : 1.1(a)(i)[y ,] unless p ;] 1.1(b)[z ,] unless q .]"
+}
+
+test "with no indentation, closing words close every list that doesn't go on" {
+  expect shape("1.1 Do:\n(a) x:\n(i) y,\nunless p;\n(b) z:\n(i) w,\nunless q.")
+    == "1.1[do : 1.1(a)[x : 1.1(a)(i)[y ,] unless p ;] 1.1(b)[z : 1.1(b)(i)[w ,]] unless q .]"
+}
+
+test "a new lead-in starts a new list" {
+  expect shape("1.1 It shall:\n- x\n\nIt may:\n- y")
+    == "1.1[it shall : 1.1 bullet 1[x] it may : 1.1 bullet 2[y]]"
+}
