@@ -1,0 +1,90 @@
+// Gathers the text and lists of a clause into whole sentences. One sentence may run through
+// several lists, as in "shall: (a) …; (b) …, and shall not: (c) …, unless …".
+import ./grammar { conjunctions }
+import ./outline { Clause, points_forward }
+import ./sentences { split_sentences }
+import ./tokens { Span }
+import ./words { Word, key_at }
+
+// Some text, and the clauses of the list that follows it, if any.
+pub data Run { text: Span, items: List<Size> = [] }
+
+pub data Sentence { reference: Text, span: Span, runs: List<Run> }
+
+pub type Provision = title(Span) | sentence(Sentence) | clause(Size)
+
+pub fn provisions_of(words: [Word], clauses: [Clause], index: Size) -> List<Provision> {
+  var provisions = List<Provision>()
+  for piece in clauses[index].body {
+    match piece {
+      :title(span) => provisions.push(:title(span))
+      :text(paragraph) => for span in split_sentences(words, paragraph.span) {
+        if edit provisions.last() is some(:sentence(open)) and open.is_closed_by(words, span) {
+          open.runs.push(Run { text: span })
+          open.span.end = span.end
+        } else {
+          runs: List<Run> = [Run { text: span }]
+          provisions.push(:sentence(Sentence { reference: paragraph.reference, span, runs }))
+        }
+      }
+      :clause(inner) => {
+        if edit provisions.last() is some(:sentence(open))
+            and clauses[inner].is_item
+            and open.takes_items(words) {
+          open.runs[open.runs.size - 1].items.push(inner)
+          open.span.end = clauses[inner].span.end
+        } else {
+          provisions.push(:clause(inner))
+        }
+      }
+    }
+  }
+
+  provisions
+}
+
+fn Sentence.last_run(self) -> read Run { @runs[@runs.size - 1] }
+
+// A finished sentence governs the list below it only if it has something to pass down.
+fn Sentence.takes_items(self, words: [Word]) -> Bool {
+  text = within(words, @last_run().text)
+  text[text.size - 1].key() != "."
+    or points_forward(text)
+    or text.any(word => word.role is :obligation(_) | :qualifier(_) | :negative)
+}
+
+// Whether text that follows this sentence's list is the rest of the sentence.
+fn Sentence.is_closed_by(self, words: [Word], text: Span) -> Bool {
+  if @last_run().items.is_empty() { return false }
+  first = words[text.start]
+  list_ending = key_at(words, text.start - 1)
+  if list_ending == ","
+      or (first.token.is_word and not first.token.is_capitalized and not first.token.is_number()) {
+    return true
+  }
+
+  // Some drafters begin every line with a capital.
+  if has_obligation(words, text) {
+    words[@span.start].is_qualifier() and not has_obligation(words, @span)
+  } else {
+    list_ending != "."
+      and words[text.start..text.end].first_items(2).any(word => word.is_qualifier())
+  }
+}
+
+pub fn within(words: [Word], span: Span) -> [Word] { words[span.start..span.end] }
+
+pub fn has_obligation(words: [Word], span: Span) -> Bool {
+  within(words, span).any(word => word.is_obligation())
+}
+
+pub fn is_joiner(word: Word) -> Bool {
+  not word.is_quoted and (word.key() is "," | ";" | "." or word.is_in(conjunctions))
+}
+
+// Leaves out the "; and" or the full stop that joins a span to what follows.
+pub fn without_ending(words: [Word], span: Span) -> Span {
+  var end = span.end
+  while end > span.start and is_joiner(words[end - 1]) { end -= 1 }
+  Span { start: span.start, end }
+}

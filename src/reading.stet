@@ -1,0 +1,43 @@
+// One path through a sentence: the words of an item, between the lead-ins and the closing words of
+// all the lists above it. From here on, a position is an index into a reading and not the tender.
+import ./parts { Passage }
+import ./words { Word, key_at }
+
+pub data Place {
+  passage: Passage,
+  is_aside: Bool,  // In brackets or quotation marks, where punctuation doesn't divide the sentence.
+}
+
+pub data Reading { words: List<Word>, places: List<Place> } where words.size == places.size
+
+pub fn Reading.of(tender: [Word], passages: [Passage]) -> Reading {
+  var words = List<Word>(), places = List<Place>()
+  for passage in passages {
+    if passage.purpose is not :sentence { continue }
+    text = tender[passage.span.start..passage.span.end]
+    words.extend(text)
+    for is_aside in find_asides(text) { places.push(Place { passage, is_aside }) }
+  }
+
+  Reading { words, places }
+}
+
+// A bracket that's never closed makes no aside.
+fn find_asides(text: [Word]) -> List<Bool> {
+  var is_aside = text.map(word => word.is_quoted), openings = List<Size>()
+  for at, word in text {
+    if word.key() == "(" { openings.push(at) }
+    if word.key() == ")" and openings.pop() is some(opening) {
+      is_aside[opening..at + 1].fill(true)
+    }
+  }
+
+  is_aside
+}
+
+pub fn Reading.size(self) -> Size { @words.size }
+
+pub fn Reading.key(self, at: Int) -> Str { key_at(@words, at) }
+
+// The higher this is, the deeper in the lists the word is.
+pub fn Reading.depth(self, at: Size) -> Size { @places[at].passage.part }

@@ -1,0 +1,51 @@
+import ./fixtures { words_of }
+import ./parts { passages_for }
+import ./reading { Reading }
+
+// Returns the reading of each leaf, after its reference.
+fn readings(text: Str) -> List<Text> {
+  words = words_of(text)
+  parts = find_parts(words)
+  var found = List<Text>()
+  for index, part in parts {
+    if not part.is_leaf { continue }
+    reading = Reading.of(words, passages_for(parts, index))
+    found.push("{part.reference}: {reading.words.map(word => word.token.key).join(" ")}")
+  }
+
+  found
+}
+
+test "an item is read with the lead-ins and closing words of every list above it" {
+  tender = """
+    4.1 It shall:
+      (a) keep:
+        - x;
+        - y,
+        if asked; and
+      (b) z,
+    unless told.
+    """
+  expect readings(tender) == [
+    "4.1(a) bullet 1: it shall : keep : x if asked unless told",
+    "4.1(a) bullet 2: it shall : keep : y if asked unless told",
+    "4.1(b): it shall : z unless told",
+  ]
+}
+
+test "numbered clauses complete a lead-in, but not a title or a plain introduction" {
+  expect readings("4.1 It shall:\n4.1.1 x;\n4.1.2 y,\nunless told.\n4.2 Z.")
+    == ["4.1.1: it shall : x unless told", "4.1.2: it shall : y unless told", "4.2: z"]
+  expect readings("4 Site\n4.1 Z.") == ["4.1: z"]
+  expect readings("The terms are:\n1. Site\n1.1 Z.") == ["paragraph 1: the terms are :", "1.1: z"]
+}
+
+test "a sentence after a list stands alone" {
+  expect readings("1.1 It shall:\n- x.\nIt may go.")
+    == ["1.1: it may go", "1.1 bullet 1: it shall : x"]
+}
+
+test "a list belongs to the last sentence above it" {
+  expect readings("1.1 It may go. It shall do the following.\n- x")
+    == ["1.1: it may go", "1.1 bullet 1: it shall do the following . x"]
+}
