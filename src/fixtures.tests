@@ -1,4 +1,7 @@
 // The lists that the tests share, which are the ones in the README's example.
+import ./parts { passages_for }
+import ./reading { Reading }
+import ./structure { find_parts }
 import ./tokens { Span, tokenize }
 import ./vocabulary { Vocabulary }
 import ./words { Word, classify }
@@ -18,4 +21,11 @@ pub fn words_of(text: Str) -> List<Word> { classify(tokenize(text), example_voca
 // Returns a span's words, with one space between them.
 pub fn keys(words: [Word], span: Span) -> Text {
   words[span.start..span.end].map(word => word.token.key).join(" ")
+}
+
+// Returns the reading of a tender's last sentence or item.
+pub fn last_reading(text: Str) -> Reading {
+  words = words_of(text)
+  parts = find_parts(words)
+  Reading.of(words, passages_for(parts, parts.size - 1))
 }

@@ -14,3 +14,15 @@ pub const pronouns = word_set("it they he she we you")
 pub const relatives = word_set("which that who whom whose as whatever whichever")
 pub const conjunctions = word_set("and or and/or but nor")
 pub const auxiliaries = word_set("be is are was were been has have had do does")
+
+const adverbs = word_set(
+  "also then further furthermore however thereafter therefore first always only either otherwise "
+    + "forthwith nevertheless hereby still itself themselves"
+)
+
+const verbs_in_ly =
+  word_set("supply resupply apply reapply comply reply rely imply multiply fly tally")
+
+pub fn is_adverb(key: Str) -> Bool {
+  adverbs.has(key) or (key.ends_with("ly") and not verbs_in_ly.has(key) and key != "assembly")
+}

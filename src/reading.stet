@@ -41,3 +41,9 @@ pub fn Reading.key(self, at: Int) -> Str { key_at(@words, at) }
 
 // The higher this is, the deeper in the lists the word is.
 pub fn Reading.depth(self, at: Size) -> Size { @places[at].passage.part }
+
+// Whether this is the last word of a lead-in.
+pub fn Reading.opens_list(self, at: Size) -> Bool {
+  passage = @places[at].passage
+  passage.leads_in and @words[at].index + 1 == passage.span.end
+}

@@ -7,6 +7,9 @@ const abbreviations = word_set(
   "no nos cl para paras sec art ref fig vol approx min max incl excl etc mr mrs ms dr st ltd co inc plc a.m p.m"
 )
 
+// A letter after one of these is a label, and not someone's initial.
+const labels = word_set("annex appendix schedule part form lot zone block gate type class grade")
+
 // Whether a sentence ends with the word at `at`, which may be a bracket or a quotation mark.
 pub fn ends_sentence(words: [Word], at: Size) -> Bool {
   is_closing_mark = words[at].key() is "\"" | "'" | ")" and words[at].token.gap is :touching
@@ -20,11 +23,13 @@ pub fn ends_sentence(words: [Word], at: Size) -> Bool {
 
   before = key_at(words, stop - 1)
   if before is "e.g" | "i.e" | "viz" | "cf" { return false }
-  is_initial = before.size == 1 and before[0].is_letter()
+  is_initial =
+    before.size == 1 and before[0].is_letter() and not labels.has(key_at(words, stop - 2))
   if not is_initial and not abbreviations.has(before) { return true }
 
   // The full stop of an abbreviation may end the sentence too.
   next.token.is_capitalized
+    and key_at(words, at + 2) != "."
     and (next.is_in(determiners) or next.is_in(pronouns) or next.role is :party(_) | :qualifier(_))
 }
 

@@ -10,7 +10,8 @@ test "a full stop ends a sentence" {
     each(
       "Stop. Go",
       "stop. go.",
-      "See Annex A. The rest follows.",
+      "See Annex A. Waste is next.",
+      "Ask for Mr. A. The rest follows.",
       "Sand, gravel etc. If asked, go.",
       `It reads "Stop. Wait." Then go.`,
       "Stop (see 4.2.) Then go.",

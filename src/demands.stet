@@ -1,0 +1,172 @@
+// Divides a reading into its demands. "The Contractor shall fence the site and shall not burn
+// waste" makes two. "The Contractor shall submit a plan, which must be signed" makes one.
+import ./grammar { auxiliaries, conjunctions, determiners, prepositions, pronouns, relatives }
+import ./phrases {
+  is_adverbial, is_break, is_conjunction, is_separator, opening, party_before, phrases,
+  starts_subject, trimmed,
+}
+import ./reading { Reading }
+import ./tokens { Span }
+
+// `head` is the obligation word that makes the demand. The span may hold others.
+pub data Demand { span: Span, head: Size }
+
+pub fn Demand.after_head(self, reading: Reading) -> Span {
+  Span { start: @head + reading.words[@head].size, end: @span.end }
+}
+
+pub fn find_demands(reading: Reading) -> List<Demand> {
+  var demands = List<Demand>(), previous = 0
+  for at, word in reading.words {
+    if not word.is_obligation() { continue }
+
+    found = Demand { span: Span { start: 0, end: reading.size() }, head: at }
+    if edit demands.last() is some(current) {
+      if start_of_next(reading, current, previous, at) is some(start) {
+        current.span.end = start
+        demands.push(Demand { ..found, span: Span { start, end: reading.size() } })
+      } else if is_subordinate(reading, current.head) and not is_subordinate(reading, at) {
+        current.head = at
+      }
+    } else {
+      demands.push(found)
+    }
+
+    previous = at
+  }
+
+  demands.map(demand => Demand { ..demand, span: trimmed(reading, demand.span) })
+}
+
+// Returns where a new demand starts, if the obligation word at `at` makes one. `previous` is the
+// obligation word before it.
+fn start_of_next(reading: Reading, current: Demand, previous: Size, at: Size) -> Size? {
+  from = min(previous + reading.words[previous].size, at)
+  if last_where(from, at, start => starts_sentence(reading, start)) is some(start) { return start }
+  if is_subordinate(reading, at) { return none }
+
+  // The condition in "If it shall rain, the Contractor shall stop" isn't a demand of its own.
+  if subordinator(reading, current.head) is some(word) and reading.words[word].is_qualifier() {
+    return none
+  }
+
+  division = last_where(from, at, start => is_division(reading, start))
+  joint = find_joint(reading, Span { start: division else from, end: at }) else return division
+  next = opening(reading, Span { start: joint, end: at })
+
+  // In "a plan which must be signed and must be dated", both belong to the plan.
+  if next == at and previous != current.head and division is none { return none }
+
+  // "(a) sand and gravel must be clean" has one subject, and not two demands.
+  joins_clauses = next == at
+    or starts_subject(reading, next)
+    or reading.words[next].is_qualifier()
+    or is_separator(reading, next)
+  if joins_clauses or division is none { joint } else { division }
+}
+
+// Searches `from..=to` backward.
+fn last_where(from: Size, to: Size, is_wanted: fn(Size) -> Bool) -> Size? {
+  for at in reverse from..to + 1 {
+    if is_wanted(at) { return at }
+  }
+
+  none
+}
+
+fn starts_sentence(reading: Reading, at: Size) -> Bool {
+  is_break(reading, at)
+    and (reading.places[at].passage.starts_sentence or reading.key(at - 1) == ".")
+}
+
+fn is_division(reading: Reading, at: Size) -> Bool {
+  is_break(reading, at) or (is_separator(reading, at - 1) and reading.key(at - 1) is ";" | ":")
+}
+
+// Returns the conjunction or comma that begins the clause whose verb comes just after `span`.
+fn find_joint(reading: Reading, span: Span) -> Size? {
+  var after_comma: Size? = if reading.key(span.end - 1) == "," and span.end > span.start {
+    span.end
+  } else {
+    none
+  }
+
+  for phrase in reverse phrases(reading, span) {
+    is_closed = phrase.end < span.end
+    if is_closed and phrase.start > span.start and is_adverbial(reading, phrase) {
+      if is_conjunction(reading, phrase.start) { return phrase.start }
+      continue
+    }
+
+    conjunction = last_where(phrase.start, phrase.end - 1, at => is_conjunction(reading, at))
+    if conjunction is some(at)
+        and (not is_closed or at == phrase.end - 1 or party_before(reading, phrase.end) == at + 1) {
+      return before_joint_subject(reading, span, at)
+    }
+
+    if phrase.start == span.start and is_adverbial(reading, phrase) { return none }
+    if not starts_subject(reading, phrase.start) { break }
+    if phrase.start == span.start { return none }
+    after_comma = phrase.start
+  }
+
+  after_comma
+}
+
+// In "and the Engineer and the Employer may", it's the first "and" that joins the clauses.
+fn before_joint_subject(reading: Reading, span: Span, conjunction: Size) -> Size? {
+  party = party_before(reading, conjunction) else return conjunction
+  if not starts_subject(reading, conjunction + 1) { return conjunction }
+  if party <= span.start { return none }
+  if is_conjunction(reading, party - 1) { party - 1 } else { conjunction }
+}
+
+pub fn is_subordinate(reading: Reading, at: Size) -> Bool {
+  reading.places[at].is_aside or subordinator(reading, at) is not none
+}
+
+// Returns the word, such as "which" or "if", whose clause has the obligation word at `at` as its
+// verb.
+pub fn subordinator(reading: Reading, at: Size) -> Size? {
+  var start = at
+  while start > 0 and not is_break(reading, start) and not is_separator(reading, start - 1) {
+    start -= 1
+    word = reading.words[start]
+    if reading.places[start].is_aside or word.role is :inside { continue }
+    if word.is_obligation() { return none }
+    if not word.is_in(relatives) and not begins_clause(reading, start) { continue }
+
+    between = Span { start: min(start + word.size, at), end: at }
+    is_subject = between.is_empty()
+      or starts_subject(reading, between.start)
+      or reading.key(between.start - 1) == "that"
+    return if is_subject and is_one_noun_phrase(reading, between) { start } else { none }
+  }
+
+  none
+}
+
+// "If" is followed by a clause, but "during" by a noun.
+fn begins_clause(reading: Reading, at: Size) -> Bool {
+  word = reading.words[at]
+  word.is_qualifier()
+    and reading.key(at + word.size - 1) is not "during" | "upon" | "to" | "than" | "of" | "for"
+      | "from" | "excluding" | "without" | "with"
+}
+
+// False for "it rains the Contractor" and "are damaged", which have a verb of their own.
+fn is_one_noun_phrase(reading: Reading, span: Span) -> Bool {
+  for at in span.start..span.end {
+    word = reading.words[at]
+    before = reading.key(at - 1)
+    is_linked = at == span.start
+      or prepositions.has(before)
+      or conjunctions.has(before)
+      or determiners.has(before)
+    is_second_subject = not is_linked and (word.is_in(determiners) or word.is_in(pronouns))
+    if word.is_in(auxiliaries) or is_second_subject { return false }
+    if at == span.end - 1 and is_conjunction(reading, at) { return false }
+  }
+
+  true
+}

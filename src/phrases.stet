@@ -1,0 +1,97 @@
+// The phrases of a reading, which are the stretches between its commas and other separators.
+import ./grammar { conjunctions, determiners, is_adverb, prepositions, pronouns, relatives }
+import ./reading { Reading }
+import ./tokens { Span }
+import ./words { role_at }
+
+// Whether the word at `at` is cut off from the one before, as an item is from its lead-in.
+pub fn is_break(reading: Reading, at: Size) -> Bool {
+  at > 0
+    and (reading.depth(at) != reading.depth(at - 1)
+      or reading.words[at].index != reading.words[at - 1].index + 1)
+}
+
+pub fn is_separator(reading: Reading, at: Size) -> Bool {
+  not reading.places[at].is_aside and reading.key(at) is "," | ";" | ":" | "." | "-"
+}
+
+pub fn is_conjunction(reading: Reading, at: Size) -> Bool {
+  not reading.places[at].is_aside
+    and reading.words[at].is_in(conjunctions)
+    and not reading.words[at].is_qualifier()
+    and reading.words[at].role is not :inside
+}
+
+pub fn phrases(reading: Reading, span: Span) -> List<Span> {
+  var found = List<Span>(), is_open = false
+  for at in span.start..span.end {
+    if is_separator(reading, at) {
+      is_open = false
+    } else if is_open and not is_break(reading, at) {
+      found[found.size - 1].end = at + 1
+    } else {
+      found.push(Span { start: at, end: at + 1 })
+      is_open = true
+    }
+  }
+
+  found
+}
+
+// Returns where a phrase's own words begin, after any "and", "then" or "promptly".
+pub fn opening(reading: Reading, phrase: Span) -> Size {
+  var at = phrase.start
+  while at < phrase.end
+      and not reading.words[at].is_qualifier()
+      and (is_conjunction(reading, at) and reading.key(at) != "nor" or is_adverb(reading.key(at))) {
+    at += 1
+  }
+
+  at
+}
+
+// Whether a phrase says when, where or how, and so isn't a subject or a verb.
+pub fn is_adverbial(reading: Reading, phrase: Span) -> Bool {
+  at = opening(reading, phrase)
+  if at == phrase.end { return true }
+
+  word = reading.words[at]
+  is_participle = word.key().ends_with("ing")
+    and word.key().size > 5
+    and reading.key(phrase.end) == ","
+    and word.role is :plain
+  is_limit = word.key() is "no" | "not" and word.role is :plain and reading.key(at + 2) == "than"
+  word.is_qualifier()
+    or word.is_in(prepositions)
+    or word.is_in(relatives)
+    or word.key() == "("
+    or is_participle
+    or is_limit
+}
+
+pub fn starts_subject(reading: Reading, at: Int) -> Bool {
+  determiners.has(reading.key(at))
+    or pronouns.has(reading.key(at))
+    or role_at(reading.words, at) is some(:party(_))
+}
+
+// If the words before `end` are a party, with or without a "the", returns where they start.
+pub fn party_before(reading: Reading, end: Size) -> Size? {
+  var at = end - 1
+  while role_at(reading.words, at) is some(:inside) or reading.key(at) == "\"" { at -= 1 }
+  if role_at(reading.words, at) is not some(:party(_)) { return none }
+  if reading.key(at - 1) == "\"" { at -= 1 }
+  Size.of(if determiners.has(reading.key(at - 1)) { at - 1 } else { at })
+}
+
+// Leaves out the punctuation and conjunctions at both ends.
+pub fn trimmed(reading: Reading, span: Span) -> Span {
+  var start = span.start, end = span.end
+  while start < end and is_loose(reading, start) and reading.key(start) != "nor" { start += 1 }
+  while end > start and is_loose(reading, end - 1) and not reading.opens_list(end - 1) { end -= 1 }
+  Span { start, end }
+}
+
+fn is_loose(reading: Reading, at: Size) -> Bool {
+  is_separator(reading, at) or is_conjunction(reading, at)
+}
