@@ -11,8 +11,9 @@ import ./tokens { Span }
 // `head` is the obligation word that makes the demand. The span may hold others.
 pub data Demand { span: Span, head: Size }
 
+// An obligation phrase is cut short if it runs over the end of a block.
 pub fn Demand.after_head(self, reading: Reading) -> Span {
-  Span { start: @head + reading.words[@head].size, end: @span.end }
+  Span { start: min(@head + reading.words[@head].size, @span.end), end: @span.end }
 }
 
 pub fn find_demands(reading: Reading) -> List<Demand> {

@@ -1,0 +1,77 @@
+import ./demands { find_demands }
+import ./fixtures { last_reading }
+import ./subjects { find_subject }
+
+// Returns the force of the last demand.
+fn force(text: Str) -> Force {
+  reading = last_reading(text)
+  demand = find_demands(reading).last() else panic("the test has a demand")
+  force_of(reading, demand, find_subject(reading, demand))
+}
+
+test "a negative makes a prohibition, wherever it stands" {
+  expect force(
+    each(
+      "The Contractor shall not burn waste.",
+      "The Contractor mustn't burn waste.",
+      "The Contractor may not burn waste.",
+      "The Contractor shall not:\n(a) on the site:\n(i) burn waste.",
+      "The Contractor shall:\n(a) never burn waste.",
+      "The Contractor shall:\n(a) if it is dry, not burn waste.",
+      "The Contractor shall if it rains not paint.",
+      "The Contractor shall in any event not burn waste.",
+      "The Contractor shall, under no circumstances, burn waste.",
+      "The Contractor shall at no time burn waste.",
+      "The Contractor shall neither burn nor bury waste.",
+      "The Contractor shall burn no waste.",
+      "The Contractor shall do none of the following:\n- burn waste",
+      "The Contractor shall:\n- refrain from burning waste",
+      "The Contractor is not permitted to burn waste.",
+      "The Contractor shall not be entitled to burn waste.",
+      "The Contractor is prohibited from burning waste.",
+      "No Subcontractor may burn waste.",
+      "If it is dry no Subcontractor may burn waste.",
+      "Neither the Contractor nor the Engineer shall burn waste.",
+      "Under no circumstances shall the Contractor burn waste.",
+      "At no time may waste be burned.",
+      "The Contractor shall not smoke, nor shall it burn waste.",
+    )
+  ) == Force { kind: :prohibition, negatives: 1 }
+}
+
+test "a negative elsewhere leaves a duty as it is" {
+  expect force(
+    each(
+      "The Contractor shall paint.",
+      "If it is not raining, the Contractor shall paint.",
+      "If no Engineer attends, the Contractor shall wait.",
+      "The Contractor shall, if it is not raining, paint.",
+      "The Contractor shall, if not told otherwise:\n- paint",
+      "The Contractor shall, at no cost to the Employer, paint.",
+      "The Contractor shall, not later than noon, paint.",
+      "The Contractor shall provide no fewer than two cranes.",
+      "The Contractor shall remove waste that is not needed.",
+      "The Contractor shall ensure that no waste is burned.",
+      "The Contractor shall not burn waste but shall remove it.",
+      "The Contractor shall be required to paint.",
+    )
+  ) == Force { kind: :duty, negatives: 0 }
+}
+
+test "a release from a duty or a ban is a permission" {
+  expect force(
+    each(
+      "The Contractor need not paint.",
+      "The Contractor is not required to paint.",
+      "The Contractor shall not be obliged to paint.",
+      "The Contractor shall have no duty to paint.",
+      "No Tenderer is required to attend.",
+      "The Contractor is not prohibited from painting.",
+    )
+  ).kind == :permission
+}
+
+test "two negatives don't cancel" {
+  expect force("The Contractor shall not:\n- never paint")
+    == Force { kind: :prohibition, negatives: 2 }
+}

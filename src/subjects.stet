@@ -1,0 +1,81 @@
+// Finds the subject and the verb of a demand.
+import ./demands { Demand }
+import ./grammar { determiners, prepositions, pronouns }
+import ./phrases { is_adverbial, is_conjunction, opening, party_before, phrases }
+import ./reading { Reading }
+import ./tokens { Span }
+import ./words { role_at }
+
+// Returns none for "and shall sweep", which shares the subject of the demand before it.
+pub fn find_subject(reading: Reading, demand: Demand) -> Span? {
+  candidates = phrases(reading, Span { start: demand.span.start, end: demand.head })
+  if candidates.last() is some(front)
+      and inverted_subject(reading, demand, front) is some(subject) {
+    return subject
+  }
+
+  for at, phrase in reverse candidates {
+    is_last = reading.key(phrase.end) != ","
+    if is_last and trailing_subject(reading, phrase) is some(subject) { return subject }
+    if is_adverbial(reading, phrase) { continue }
+
+    // "The Contractor, the Engineer and the Employer" has a comma inside it.
+    var start = opening(reading, phrase)
+    is_series =
+      reading.words[phrase.start..phrase.end].any(word => word.key() is "and" | "or" | "nor")
+    for earlier in reverse candidates[..at] {
+      if not is_series or party_before(reading, earlier.end) != earlier.start { break }
+      start = earlier.start
+    }
+
+    return Span { start, end: phrase.end }
+  }
+
+  none
+}
+
+// As in "at no time shall the Contractor" and "nor may it".
+fn inverted_subject(reading: Reading, demand: Demand, front: Span) -> Span? {
+  start = demand.after_head(reading).start
+  is_negative = reading.words[front.start..front.end].any(word => word.role is :negative)
+  if not is_negative or not (reading.key(front.end - 1) == "nor" or is_adverbial(reading, front)) {
+    return none
+  }
+
+  if start >= demand.span.end { return none }
+  if pronouns.has(reading.key(start)) { return Span { start, end: start + 1 } }
+
+  name = if determiners.has(reading.key(start)) { start + 1 } else { start }
+  if role_at(reading.words, name) is not some(:party(_)) { return none }
+  Span { start, end: min(name + reading.words[name].size, demand.span.end) }
+}
+
+// As in "on completion the Contractor" and "it is agreed that the Engineer", where no comma shows
+// where the subject starts. In "on receipt of notice from the Engineer", the party isn't a subject.
+fn trailing_subject(reading: Reading, phrase: Span) -> Span? {
+  is_pronoun = pronouns.has(reading.key(phrase.end - 1))
+  start = if is_pronoun { phrase.end - 1 } else { try party_before(reading, phrase.end) }
+  if start <= phrase.start
+      or prepositions.has(reading.key(start - 1))
+      or is_conjunction(reading, start - 1) {
+    return none
+  }
+
+  if not is_adverbial(reading, phrase) and reading.key(start - 1) != "that" { return none }
+  Span { start, end: phrase.end }
+}
+
+// Returns the main verb, past any negatives and any phrases such as ", at its own cost,". A lead-in
+// such as "shall, unless told otherwise:" has none.
+pub fn find_verb(reading: Reading, after_head: Span) -> Size? {
+  for phrase in phrases(reading, after_head) {
+    var start = opening(reading, phrase)
+    while start < phrase.end and reading.words[start].role is :negative {
+      start = opening(reading, Span { start: start + 1, end: phrase.end })
+    }
+
+    if not is_adverbial(reading, Span { start, end: phrase.end }) { return start }
+  }
+
+  none
+}
