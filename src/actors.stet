@@ -1,0 +1,137 @@
+// Decides who must act, or why that's unclear.
+import ./demands { Demand }
+import ./grammar { determiners, is_adverb, prepositions, pronouns, relatives, word_set }
+import ./phrases { is_conjunction, is_separator }
+import ./reading { Reading }
+import ./subjects { find_verb }
+import ./tokens { Span }
+import ./words { Word }
+
+pub type Parties = List<Text> where it.size > 0
+
+pub table Obscurity | reason: Str {
+  missing           | "the sentence has no subject"
+  pronoun           | "the subject is a pronoun"
+  passive           | "the sentence is passive, and doesn't say by whom"
+  unlisted          | "the subject isn't a listed party"
+  either            | "the duty falls on one party or another"
+}
+
+pub type Actor = named(Parties) | unclear(Obscurity)
+
+pub fn actor_of(reading: Reading, demand: Demand, subject: Span?, is_duty: Bool) -> Actor {
+  var after = demand.after_head(reading)
+  if subject is some(inverted) and inverted.start > demand.head { after.start = inverted.end }
+  if passive_participle(reading, after) is some(participle) {
+    agent = find_agent(reading, Span { start: participle + 1, end: after.end })
+      else return :unclear(:passive)
+    return named_in(reading, agent, is_duty) else :unclear(:passive)
+  }
+
+  span = subject else return :unclear(:missing)
+  if span.end == span.start + 1 and reading.words[span.start].is_in(pronouns) {
+    return :unclear(:pronoun)
+  }
+
+  named_in(reading, span, is_duty) else :unclear(:unlisted)
+}
+
+// These leave a party the same party. "The Roofing Contractor" may be another.
+const modifiers =
+  word_set("successful unsuccessful appointed selected preferred relevant said other")
+
+// Reads "the Contractor and each Subcontractor". Returns none unless they're all listed parties.
+fn named_in(reading: Reading, span: Span, is_duty: Bool) -> Actor? {
+  var names = List<Text>(), is_choice = false, needs_party = true, at = span.start
+  while at < span.end {
+    word = reading.words[at]
+    if word.role is :party(name) and needs_party {
+      names.push_unique(name)
+      needs_party = false
+      at += word.size
+      continue
+    }
+
+    if word.key() is "\"" | "'" {
+      // A defined term may keep its quotation marks.
+    } else if needs_party {
+      if not word.is_in(determiners)
+          and not word.is_in(modifiers)
+          and not is_conjunction(reading, at) {
+        return none
+      }
+    } else if is_conjunction(reading, at)
+        or (word.key() == ","
+          and reading.words[at + 1..span.end].first_items(2).any(next => next.role is :party(_))) {
+      needs_party = true
+      if word.key() is "or" | "and/or" { is_choice = true }
+    } else if describes_party(word) {
+      break
+    } else {
+      return none
+    }
+
+    at += 1
+  }
+
+  if needs_party { return none }
+  if is_duty and is_choice and names.size > 1 {
+    :unclear(:either)
+  } else {
+    :named(try Parties.of(names))
+  }
+}
+
+// As in "a Tenderer who withdraws". "Contractor vehicles" aren't the Contractor.
+fn describes_party(word: Word) -> Bool {
+  not word.token.is_word
+    or word.is_qualifier()
+    or word.is_in(relatives)
+    or word.is_in(prepositions)
+    or is_adverb(word.key())
+    or (not word.token.is_capitalized and (is_participle(word) or word.key().ends_with("ing")))
+}
+
+const irregular_participles = word_set(
+  "made paid laid kept given taken sent built done held worn drawn shown written borne met set put "
+    + "cut left told brought chosen driven hung lit sold spent thrown withdrawn undertaken burnt dug read"
+)
+
+fn is_participle(word: Word) -> Bool {
+  word.key().ends_with("ed") or word.is_in(irregular_participles)
+}
+
+// "Shall be insured" is up to the subject, though it looks like "shall be paid".
+const states = word_set(
+  "required obliged entitled permitted allowed registered certified accredited qualified insured "
+    + "licensed experienced represented prepared"
+)
+
+fn passive_participle(reading: Reading, after_head: Span) -> Size? {
+  verb = try find_verb(reading, after_head)
+  if reading.key(verb) != "be" { return none }
+
+  for at in verb + 1..after_head.end {
+    word = reading.words[at]
+    if is_separator(reading, at) or is_adverb(word.key()) { continue }
+    has_agent = reading.key(at + 1) == "by" and word.key() != "represented"
+    return if is_participle(word) and (has_agent or not word.is_in(states)) { at } else { none }
+  }
+
+  none
+}
+
+// The Engineer doesn't act in "shall be taken to a tip approved by the Engineer".
+fn find_agent(reading: Reading, span: Span) -> Span? {
+  for at in span.start..span.end {
+    word = reading.words[at]
+    is_second_verb = is_participle(word) and reading.key(at - 1) is not "and" | "or" | ","
+    if is_second_verb or word.is_qualifier() or word.is_in(relatives) { return none }
+    if word.key() == "by"
+        and reading.words[at + 1..span.end].first_items(2).any(next => next.role is :party(_)) {
+      return Span { start: at + 1, end: span.end }
+    }
+  }
+
+  none
+}

@@ -1,0 +1,67 @@
+import ./demands { find_demands }
+import ./fixtures { last_reading }
+import ./subjects { find_subject }
+
+fn actor(text: Str) -> Text {
+  reading = last_reading(text)
+  demand = find_demands(reading).last() else panic("the test has a demand")
+  match actor_of(reading, demand, find_subject(reading, demand), is_duty: true) {
+    :named(parties) => parties.join("+")
+    :unclear(obscurity) => obscurity.name
+  }
+}
+
+test "the subject is found past conditions, asides and other parties" {
+  expect actor(
+    each(
+      "The Contractor shall dig.",
+      "The \"Contractor\" shall dig.",
+      "The Main Contractor also must dig.",
+      "If the Engineer asks, the Contractor shall dig.",
+      "If the Engineer asks then the Contractor shall dig.",
+      "On notice from the Engineer the Contractor shall dig.",
+      "The Contractor, if told by the Engineer, shall dig.",
+      "The Contractor, acting for the Employer, shall dig.",
+      "The Contractor (not the Engineer) shall dig.",
+      "The Contractor:\n(a) if asked:\n(i) shall dig.",
+      "The Employer expects that the Contractor shall dig.",
+      "Any Contractor engaged by the Employer shall dig.",
+      "At no time shall the Contractor dig.",
+      "The Contractor shall be insured.",
+      "Waste shall be promptly sorted and removed from the site by the Contractor at its own cost.",
+      "The Engineer shall be told by the Contractor.",
+    )
+  ) == "Contractor"
+  expect actor("The successful Bidder shall sign.") == "Tenderer"
+}
+
+test "several parties may share a demand" {
+  expect actor("The Contractor, the Engineer and the Client shall meet.")
+    == "Contractor+Engineer+Employer"
+  expect actor("Neither the Contractor nor its Subcontractors shall dig.")
+    == "Contractor+Subcontractor"
+}
+
+test "an unclear subject isn't guessed" {
+  expect actor("Must be clean.") == "missing"
+  expect actor(each("It shall dig.", "If the Contractor is late it shall pay.")) == "pronoun"
+  expect actor("The Contractor or the Engineer shall dig.") == "either"
+  expect actor(
+    each(
+      "Waste shall be removed.",
+      "The Contractor shall be paid monthly.",
+      "Waste shall be taken to a tip approved by the Engineer.",
+      "Bids shall be sent by Friday.",
+    )
+  ) == "passive"
+  expect actor(
+    each(
+      "The Architect shall dig.",
+      "The Contractor's staff shall dig.",
+      "Contractor vehicles must stop.",
+      "Vehicles of the Contractor must stop.",
+      "The Roofing Contractor shall dig.",
+      "The Contractor and the Architect shall meet.",
+    )
+  ) == "unlisted"
+}
