@@ -1,0 +1,144 @@
+// Writes a statement from the words that were selected. It adds no words of its own: only the
+// punctuation between runs of them changes, and the case of a run's first letter.
+import unicode
+import ./grammar { auxiliaries, conjunctions, determiners, prepositions, pronouns, relatives }
+import ./outline { points_forward }
+import ./phrases { is_adverbial, is_break, is_separator, opening, phrases }
+import ./reading { Reading }
+import ./scope { Scope }
+import ./subjects { find_verb }
+import ./tokens { Span }
+import ./words { Word }
+
+// Returns the unbroken runs of selected words, without the punctuation at their ends.
+pub fn find_runs(reading: Reading, is_selected: [Bool]) -> List<Span> {
+  var runs = List<Span>(), is_open = false
+  for at in 0..reading.size() {
+    if not is_selected[at] or is_break(reading, at) { is_open = false }
+    if not is_selected[at] or is_separator(reading, at) { continue }
+    if is_open {
+      runs[runs.size - 1].end = at + 1
+    } else {
+      runs.push(Span { start: at, end: at + 1 })
+    }
+
+    is_open = true
+  }
+
+  runs
+}
+
+// Returns the words as they're spelled in the source, on one line.
+pub fn spell(source: Str, words: [Word]) -> Text {
+  var text = ""
+  for at, word in words {
+    if at > 0 and word.token.gap is not :touching { text.add(" ") }
+    text.add(source[word.token.start..word.token.end])
+  }
+
+  text
+}
+
+pub fn write_statement(source: Str, reading: Reading, scope: Scope, runs: [Span]) -> Text {
+  verb = find_verb(reading, scope.demand.after_head(reading))
+  var text = "", has_lead = false
+  for at, run in runs {
+    spelling = spell(source, reading.words[run.start..run.end])
+    if at == 0 {
+      text.add(with_first_letter(spelling, unicode.upper_char))
+    } else {
+      starts_demand = has_lead and run.start == scope.demand.span.start
+      joint = if starts_demand {
+        lead_joint(reading, runs[at - 1], run)
+      } else {
+        joint_between(reading, runs[at - 1], run, verb)
+      }
+
+      is_ordinary = run.start == verb or is_function_word(reading.words[run.start])
+      is_lowered =
+        joint is " " | ", " and is_ordinary and has_one_capital(source, reading.words[run.start])
+      text.add(joint)
+      text.add(if is_lowered { with_first_letter(spelling, unicode.lower_char) } else { spelling })
+    }
+
+    if reading.words[run.start..run.end].any(word => word.is_obligation()) { has_lead = true }
+  }
+
+  as_sentence(text)
+}
+
+pub fn as_sentence(text: Str) -> Text {
+  if text.trim_suffix("”").trim_suffix("\"").bytes.last() is some('.' | '?' | '!') {
+    text
+  } else {
+    "{text}."
+  }
+}
+
+// Joins a lead-in to an item that has an obligation word of its own.
+fn lead_joint(reading: Reading, lead: Span, item: Span) -> Str {
+  is_adjacent =
+    item.start <= lead.end + 1 and not reading.places[item.start].passage.starts_sentence
+  if not is_adjacent { " … " } else if reading.key(lead.end) == "." { ". " } else { ": " }
+}
+
+fn joint_between(reading: Reading, before: Span, after: Span, verb: Size?) -> Str {
+  last = reading.words[before.end - 1]
+  if reading.places[after.start].passage.closes_list and is_break(reading, after.start) {
+    return if reading.words[after.start].is_obligation() { " " } else { ", " }
+  }
+
+  is_lead_in = reading.opens_list(before.end - 1)
+    or (before.end < reading.size() and reading.opens_list(before.end))
+  if is_lead_in
+      and (points_forward(reading.words[before.start..before.end])
+        or reading.key(before.end) == ".") {
+    return ": "
+  }
+
+  runs_on =
+    is_function_word(last) or last.role is :inside and not is_lead_in or verb == before.end - 1
+  if not runs_on and ends_in_aside(reading, before) { return ", " }
+  if starts_with_aside(reading, after, verb) { return ", " }
+
+  is_before_verb = verb is some(at) and before.end <= at
+  if is_lead_in and not runs_on and not is_before_verb { ": " } else { " " }
+}
+
+// As in "if it rains" and "shall, at its own cost", which need a comma after them.
+fn ends_in_aside(reading: Reading, run: Span) -> Bool {
+  phrase = phrases(reading, run).last() else return false
+  has_obligation = reading.words[phrase.start..phrase.end].any(word => word.is_obligation())
+  is_set_off =
+    phrase.start > run.start or phrase.start == 0 or reading.words[phrase.start].is_qualifier()
+  is_set_off and is_adverbial(reading, phrase) and not has_obligation
+}
+
+// As in "if asked, dig", which needs a comma before it.
+fn starts_with_aside(reading: Reading, run: Span, verb: Size?) -> Bool {
+  phrase = phrases(reading, run).first() else return false
+  is_before_verb = verb is some(at) and phrase.end <= at
+  is_before_verb
+    and (reading.words[run.start].is_qualifier()
+      or (phrase.end < run.end and is_adverbial(reading, phrase)))
+}
+
+fn is_function_word(word: Word) -> Bool {
+  word.role is :obligation(_) | :negative | :qualifier(_)
+    or word.is_in(determiners)
+    or word.is_in(prepositions)
+    or word.is_in(relatives)
+    or word.is_in(conjunctions)
+    or word.is_in(auxiliaries)
+}
+
+// "Fence" may lose its capital in the middle of a statement, but "SHALL" may not.
+fn has_one_capital(source: Str, word: Word) -> Bool {
+  source[word.token.start..word.token.end].char_list().count(unicode.is_upper) == 1
+}
+
+fn with_first_letter(text: Str, change: fn(Char) -> Char) -> Text {
+  var rest = text
+  first = rest.next_char() else return ""
+  "{change(first)}{rest}"
+}
