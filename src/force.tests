@@ -19,6 +19,8 @@ test "a negative makes a prohibition, wherever it stands" {
       "The Contractor shall:\n(a) never burn waste.",
       "The Contractor shall:\n(a) if it is dry, not burn waste.",
       "The Contractor shall if it rains not paint.",
+      "The Contractor shall, if rain, sleet, hail or snow falls, not paint.",
+      "The Contractor shall, if rain, high wind and snow come, not paint.",
       "The Contractor shall in any event not burn waste.",
       "The Contractor shall, under no circumstances, burn waste.",
       "The Contractor shall at no time burn waste.",
@@ -43,6 +45,7 @@ test "a negative elsewhere leaves a duty as it is" {
   expect force(
     each(
       "The Contractor shall paint.",
+      "The Contractor shall, if asked, supply sand, not gravel.",
       "If it is not raining, the Contractor shall paint.",
       "If no Engineer attends, the Contractor shall wait.",
       "The Contractor shall, if it is not raining, paint.",

@@ -4,7 +4,7 @@ import ./grammar { determiners, prepositions, pronouns }
 import ./phrases { is_adverbial, is_conjunction, opening, party_before, phrases }
 import ./reading { Reading }
 import ./tokens { Span }
-import ./words { role_at }
+import ./words { Word, role_at }
 
 // Returns none for "and shall sweep", which shares the subject of the demand before it.
 pub fn find_subject(reading: Reading, demand: Demand) -> Span? {
@@ -68,7 +68,24 @@ fn trailing_subject(reading: Reading, phrase: Span) -> Span? {
 // Returns the main verb, past any negatives and any phrases such as ", at its own cost,". A lead-in
 // such as "shall, unless told otherwise:" has none.
 pub fn find_verb(reading: Reading, after_head: Span) -> Size? {
+  var is_in_qualifier = false, is_in_series = false
   for phrase in phrases(reading, after_head) {
+    words = reading.words[phrase.start..phrase.end]
+    has_conjunction = words.any(word => word.key() is "and" | "or")
+    is_paired = reading.key(phrase.start - 1) == "," and reading.key(phrase.end) == ","
+    precedes_negative = has_conjunction and reading.key(phrase.end + 1) is "not" | "never"
+
+    // In "shall, if rain, sleet or snow falls, stop", the condition has a comma inside it.
+    if is_paired
+        and words[0].role is not :negative
+        and (is_in_series or (is_in_qualifier and precedes_negative)) {
+      is_in_series = is_in_series and not has_conjunction
+      continue
+    }
+
+    is_in_qualifier = words.any(word => word.is_qualifier())
+    is_in_series = is_unfinished_condition(words)
+
     var start = opening(reading, phrase)
     while start < phrase.end and reading.words[start].role is :negative {
       start = opening(reading, Span { start: start + 1, end: phrase.end })
@@ -78,4 +95,11 @@ pub fn find_verb(reading: Reading, after_head: Span) -> Size? {
   }
 
   none
+}
+
+// "If rain" needs more words, but "if asked" and "if necessary" don't.
+fn is_unfinished_condition(phrase: [Word]) -> Bool {
+  [first, second] = phrase else return false
+  first.key() is "if" | "unless" | "when" | "where"
+    and not ["ed", "ble", "ary", "ate", "ant"].any(ending => second.key().ends_with(ending))
 }

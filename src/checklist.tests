@@ -1,0 +1,69 @@
+import ./fixtures { example_vocabulary }
+
+fn entries(tender: Str) -> List<Entry> { extract(tender, example_vocabulary()).entries }
+
+// Shows an entry as its clause, kind, parties, statement and flags.
+fn summaries(tender: Str) -> List<Text> {
+  entries(tender).map(entry => {
+    flags = entry.flags.map(flag => " !{flag.concern.name}").join("")
+    "{entry.clause} {entry.kind.name} [{entry.parties.join(", ")}] {entry.statement}{flags}"
+  })
+}
+
+const three_levels = """
+  4 Site
+
+  4.2 If it is windy, the Contractor shall not:
+      (a) lift:
+          (i) over the railway:
+              - panels; or
+              - beams;
+      (b) burn waste,
+      except where the Engineer agrees.
+  """
+
+test "one sentence governs three levels of items and an exception at the end" {
+  expect summaries(three_levels) == [
+    "4.2(a)(i) bullet 1 prohibition [Contractor] If it is windy, the Contractor shall not lift over the railway: panels, except where the Engineer agrees.",
+    "4.2(a)(i) bullet 2 prohibition [Contractor] If it is windy, the Contractor shall not lift over the railway: beams, except where the Engineer agrees.",
+    "4.2(b) prohibition [Contractor] If it is windy, the Contractor shall not burn waste, except where the Engineer agrees.",
+  ]
+  for entry in entries(three_levels) {
+    expect entry.headings == ["Site"]
+    expect entry.conditions == ["If it is windy"]
+    expect entry.exceptions == ["except where the Engineer agrees"]
+  }
+}
+
+test "an entry quotes its words line by line" {
+  expect entries(three_levels)[2].source
+      .map(quotation => (quotation.line, quotation.column, quotation.text))
+    == [
+      (3, 5, "If it is windy, the Contractor shall not"),
+      (8, 9, "burn waste"),
+      (9, 5, "except where the Engineer agrees"),
+    ]
+  expect entries("It  shall\r\ndig.")[0].source.map(quotation => quotation.text)
+    == ["It  shall", "dig"]
+}
+
+test "a demand before a list is listed once, and equal items are each listed" {
+  expect summaries("1.1 The Engineer may watch and the Contractor shall:\n(a) dig;\n(b) dig.") == [
+    "1.1 permission [Engineer] The Engineer may watch.",
+    "1.1(a) duty [Contractor] The Contractor shall dig.",
+    "1.1(b) duty [Contractor] The Contractor shall dig.",
+  ]
+}
+
+test "an unclear subject is flagged, unless a lead-in says who must act" {
+  expect summaries("Skips must be covered.")
+    == ["paragraph 1 duty [] Skips must be covered. !unclear_subject"]
+  expect entries("The Contractor shall obey these:\n- Skips must be covered.")[0].parties
+    == ["Contractor"]
+  expect entries("The Contractor may use the yard.\n- Skips must be covered.")[1].parties == []
+}
+
+test "a double negative is flagged" {
+  expect summaries("1.1 No Tenderer shall:\n(a) not bid.")
+    == ["1.1(a) prohibition [Tenderer] No Tenderer shall not bid. !double_negative"]
+}

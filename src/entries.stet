@@ -1,0 +1,124 @@
+// Makes the entries for one reading.
+import json { Json }
+import ./actors { Actor, actor_of }
+import ./citations { Quotation, quote }
+import ./force { force_of }
+import ./outline { points_forward }
+import ./parts { Part, Passage, passages_for }
+import ./qualifiers { Qualification, find_qualifications }
+import ./reading { Reading }
+import ./scope { Scope, find_governing, find_scopes, is_complete, select }
+import ./vocabulary { Kind, Qualifier }
+import ./wording { find_runs, spell, write_statement }
+import ./words { Word }
+
+pub table Concern | label: Str {
+  unclear_subject | "Unclear subject"
+  double_negative | "Double negative"
+}
+
+// Something that a person should check against the tender.
+pub data Flag { concern: Concern, detail: Text }
+
+pub Flag is Json
+
+pub data Entry {
+  kind: Kind,
+  clause: Text,
+  headings: List<Text>,
+  parties: List<Text>,
+  statement: Text,
+  conditions: List<Text>,
+  exceptions: List<Text>,
+  flags: List<Flag>,
+  source: List<Quotation>,
+}
+
+// An entry, and where it came from. The numbers are positions in the whole tender.
+pub data Finding { entry: Entry, anchor: Size, used: List<Size> }
+
+pub data Tender { source: Text, words: List<Word>, parts: List<Part> }
+
+// What all the demands of one reading have in common.
+data Context {
+  passages: List<Passage>,
+  reading: Reading,
+  scopes: List<Scope>,
+  governs: List<Bool>,
+  qualifications: List<Qualification>,
+}
+
+pub fn findings_for(tender: Tender, leaf: Size) -> List<Finding> {
+  passages = passages_for(tender.parts, leaf)
+  reading = Reading.of(tender.words, passages)
+  scopes = find_scopes(reading)
+  governs = find_governing(reading, scopes)
+  qualifications = scopes.flat_map(scope => find_qualifications(reading, scope))
+  context = Context { passages, reading, scopes, governs, qualifications }
+  context.scopes
+    .filter(scope => is_complete(context.reading, scope.demand))
+    .map(scope => context.finding(tender, scope))
+}
+
+fn Context.finding(self, tender: Tender, scope: Scope) -> Finding {
+  is_selected = select(@reading, @scopes, scope, @governs)
+  runs = find_runs(@reading, is_selected)
+  used = runs.flat_map(run => copy @reading.words[run.start..run.end])
+  force = force_of(@reading, scope.demand, scope.subject)
+  actor = @actor(scope, force.kind, is_selected)
+
+  var flags = List<Flag>()
+  if actor is :unclear(obscurity) {
+    flags.push(Flag { concern: :unclear_subject, detail: obscurity.reason })
+  }
+
+  if force.negatives > 1 {
+    flags.push(Flag {
+      concern: :double_negative,
+      detail: "it's listed as a prohibition, but may not be one",
+    })
+  }
+
+  entry = Entry {
+    kind: force.kind,
+    clause: tender.parts[scope.depth].reference,
+    headings: @passages
+      .filter(passage => passage.purpose is :title)
+      .map(passage => tender.spell(passage)),
+    parties: if actor is :named(parties) { parties } else { [] },
+    statement: write_statement(tender.source, @reading, scope, runs),
+    conditions: @qualifiers(tender, :condition, is_selected),
+    exceptions: @qualifiers(tender, :exception, is_selected),
+    flags,
+    source: quote(tender.source, used),
+  }
+
+  Finding { entry, anchor: @reading.words[scope.anchor].index, used: used.map(word => word.index) }
+}
+
+fn Tender.spell(self, passage: Passage) -> Text {
+  spell(@source, @words[passage.span.start..passage.span.end])
+}
+
+// "Skips must be covered" falls to whoever has the duty in the lead-in above it.
+fn Context.actor(self, scope: Scope, kind: Kind, is_selected: [Bool]) -> Actor {
+  actor = actor_of(@reading, scope.demand, scope.subject, is_duty: kind is :duty)
+  if actor is not :unclear(:passive | :missing) { return actor }
+
+  lead = @scopes.last_where(
+    other => other.demand.head < scope.demand.span.start and is_selected[other.demand.head]
+  ) else return actor
+  if is_complete(@reading, lead.demand) and not points_to_list(@reading, lead) { return actor }
+  if force_of(@reading, lead.demand, lead.subject).kind is not :duty { return actor }
+  actor_of(@reading, lead.demand, lead.subject, is_duty: true)
+}
+
+fn points_to_list(reading: Reading, lead: Scope) -> Bool {
+  points_forward(reading.words[lead.demand.span.start..lead.demand.span.end])
+}
+
+fn Context.qualifiers(self, tender: Tender, kind: Qualifier, is_selected: [Bool]) -> List<Text> {
+  @qualifications
+    .filter(found => found.kind == kind and is_selected[found.span.start])
+    .map(found => spell(tender.source, @reading.words[found.span.start..found.span.end]))
+}

@@ -1,0 +1,80 @@
+// Finds how far each condition and exception runs, so that an entry can list them.
+import ./grammar { relatives }
+import ./phrases { is_adverbial, is_break, is_conjunction, is_separator, trimmed }
+import ./reading { Reading }
+import ./scope { Scope }
+import ./subjects { find_verb }
+import ./tokens { Span }
+import ./vocabulary { Qualifier }
+
+pub data Qualification { kind: Qualifier, span: Span }
+
+pub fn find_qualifications(reading: Reading, scope: Scope) -> List<Qualification> {
+  demand = scope.demand
+  verb = find_verb(reading, demand.after_head(reading)) else demand.span.end
+  subject_start = scope.subject?.start else demand.head
+
+  var found = List<Qualification>()
+  for at in demand.span.start..demand.span.end {
+    :qualifier(kind) = reading.words[at].role else continue
+
+    // The "where" of "except where" is part of the exception, but "unless" starts a new one.
+    if edit found.last() is some(open) and open.span.has(at) {
+      if kind is :condition or open.kind is :exception or reading.places[at].is_aside { continue }
+      open.span = trimmed(reading, Span { start: open.span.start, end: at })
+    }
+
+    limit = if at < subject_start {
+      subject_start
+    } else if at < demand.head {
+      demand.head
+    } else if at < verb {
+      verb
+    } else {
+      demand.span.end
+    }
+
+    is_at_edge = at < min(subject_start, demand.head) or at > verb
+    span = Span { start: at, end: end_of(reading, Span { start: at, end: limit }, is_at_edge) }
+    found.push(Qualification { kind, span: trimmed(reading, span) })
+  }
+
+  found
+}
+
+// `rest` runs from the qualifier's first word to the furthest that it could reach. `is_at_edge`
+// says that it comes before the subject or after the verb.
+fn end_of(reading: Reading, rest: Span, is_at_edge: Bool) -> Size {
+  is_aside = reading.places[rest.start].is_aside
+  for at in rest.start + 1..rest.end {
+    if is_break(reading, at) or (is_aside and reading.key(at) == ")") { return at }
+    if not is_separator(reading, at) { continue }
+    if reading.key(at) == ":" and at + 1 < rest.end and reading.places[at + 1].is_aside { continue }
+    if reading.key(at) != "," or not continues_after_comma(reading, rest, at, is_at_edge) {
+      return at
+    }
+  }
+
+  rest.end
+}
+
+// A comma may end a qualifier, or divide a series in it, as in "except glass, steel and timber".
+fn continues_after_comma(reading: Reading, rest: Span, comma: Size, is_at_edge: Bool) -> Bool {
+  if comma + 1 >= rest.end { return false }
+  next = reading.words[comma + 1]
+  if next.is_qualifier() or next.is_in(relatives) { return false }
+  if not is_at_edge {
+    return not is_adverbial(reading, Span { start: comma + 1, end: rest.end })
+      and next.role is not :negative
+  }
+
+  if reading.key(comma + 2) == "or" { return true }
+
+  // In "provide, where needed, a crane", the commas are a pair.
+  first = rest.start
+  names_things = reading.words[first].role == :qualifier(:exception)
+    and reading.key(first) != "unless"
+    and not reading.words[first + 1].is_qualifier()
+  is_paired = reading.key(first - 1) == "," and not names_things
+  not is_paired and (names_things or not is_conjunction(reading, comma + 1) or next.key() == "or")
+}

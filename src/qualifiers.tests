@@ -1,0 +1,39 @@
+import ./fixtures { keys, last_reading }
+import ./scope { find_scopes }
+
+fn qualifications(text: Str) -> List<Text> {
+  reading = last_reading(text)
+  find_qualifications(reading, find_scopes(reading)[0])
+    .map(found => "{found.kind.name}: {keys(reading.words, found.span)}")
+}
+
+test "a qualifier ends where the sentence resumes" {
+  expect qualifications(
+    each(
+      "If it rains, the Contractor shall stop.",
+      "If it rains the Contractor shall stop.",
+      "The Contractor, if it rains, shall stop.",
+      "The Contractor shall, if it rains, stop, wait and report.",
+      "The Contractor shall provide, if it rains, a tent.",
+      "The Contractor shall stop (if it rains) at once.",
+      "The Contractor shall stop if it rains, and report.",
+      "The Contractor shall:\n(a) if it rains:\n(i) stop",
+    )
+  ) == ["condition: if it rains"]
+}
+
+test "a series stays in its qualifier" {
+  expect qualifications("If rain, hail and snow fall, it shall stop.")
+    == ["condition: if rain , hail and snow fall"]
+  expect qualifications("It shall, if rain, hail or snow falls, stop.")
+    == ["condition: if rain , hail or snow falls"]
+  expect qualifications("It shall paint it all, except glass, steel, and timber.")
+    == ["exception: except glass , steel , and timber"]
+}
+
+test "conditions and exceptions are listed apart" {
+  expect qualifications("It shall dig when asked unless it rains.")
+    == ["condition: when asked", "exception: unless it rains"]
+  expect qualifications("It shall dig, except where it floods.")
+    == ["exception: except where it floods"]
+}
