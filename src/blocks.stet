@@ -18,7 +18,7 @@ type History { clause_number: Text = "0", expected: Set<Position> = Set() }
 pub fn find_blocks(words: [Word]) -> List<Block> {
   var blocks = List<Block>(), history = History {}, at = 0
   while at < words.size {
-    current = blocks.last()
+    current: read Block? = blocks.last()
     marker = marker_at(words, at, current, history)
     if marker is some(found) { history.record(found) }
 

@@ -8,6 +8,8 @@ pub data Quotation { line: Size, column: Size, start: Size, end: Size, text: Tex
 
 pub Quotation is Json
 
+pub fn Quotation.cited(self) -> Text { "{@line}:{@column} \"{@text}\"" }
+
 fn quotation(source: Str, first: Token, last: Token) -> Quotation {
   Quotation {
     line: first.line,

@@ -22,6 +22,8 @@ pub data Flag { concern: Concern, detail: Text }
 
 pub Flag is Json
 
+pub fn Flag.message(self) -> Text { "{@concern.label}: {@detail}" }
+
 pub data Entry {
   kind: Kind,
   clause: Text,
