@@ -1,14 +1,4 @@
-import ./fixtures { example_vocabulary }
-
-fn entries(tender: Str) -> List<Entry> { extract(tender, example_vocabulary()).entries }
-
-// Shows an entry as its clause, kind, parties, statement and flags.
-fn summaries(tender: Str) -> List<Text> {
-  entries(tender).map(entry => {
-    flags = entry.flags.map(flag => " !{flag.concern.name}").join("")
-    "{entry.clause} {entry.kind.name} [{entry.parties.join(", ")}] {entry.statement}{flags}"
-  })
-}
+import ./fixtures { entries, summaries }
 
 const three_levels = """
   4 Site

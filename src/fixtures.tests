@@ -1,4 +1,6 @@
 // The lists that the tests share, which are the ones in the README's example.
+import ./checklist { extract }
+import ./entries { Entry }
 import ./parts { passages_for }
 import ./reading { Reading }
 import ./structure { find_parts }
@@ -28,4 +30,14 @@ pub fn last_reading(text: Str) -> Reading {
   words = words_of(text)
   parts = find_parts(words)
   Reading.of(words, passages_for(parts, parts.size - 1))
+}
+
+pub fn entries(tender: Str) -> List<Entry> { extract(tender, example_vocabulary()).entries }
+
+// Shows an entry as its clause, kind, parties, statement and flags.
+pub fn summaries(tender: Str) -> List<Text> {
+  entries(tender).map(entry => {
+    flags = entry.flags.map(flag => " !{flag.concern.name}").join("")
+    "{entry.clause} {entry.kind.name} [{entry.parties.join(", ")}] {entry.statement}{flags}"
+  })
 }

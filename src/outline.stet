@@ -277,3 +277,15 @@ pub fn points_forward(sentence: [Word]) -> Bool {
 
   false
 }
+
+// Returns the clause that holds the last words of this one, which may be itself.
+pub fn last_clause(clauses: [Clause], index: Size) -> Size {
+  var last = index
+  while clauses[last].body.last() is some(:clause(inner)) { last = inner }
+  last
+}
+
+pub fn last_paragraph(clauses: [Clause], index: Size) -> Span? {
+  :text(paragraph) = (try clauses[last_clause(clauses, index)].body.last()) else return none
+  paragraph.span
+}

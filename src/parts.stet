@@ -3,7 +3,8 @@
 import ./tokens { Span }
 
 pub type Purpose =
-  | sentence  // Words of the sentence itself.
+  | sentence   // Words of the sentence itself.
+  | kept_list  // A list of conditions or exceptions, which stays whole in its sentence.
   | title
 
 pub data Passage {

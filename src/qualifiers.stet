@@ -48,8 +48,8 @@ fn end_of(reading: Reading, rest: Span, is_at_edge: Bool) -> Size {
   is_aside = reading.places[rest.start].is_aside
   for at in rest.start + 1..rest.end {
     if is_break(reading, at) or (is_aside and reading.key(at) == ")") { return at }
+    if reading.key(at) == "then" and at + 1 == rest.end { return at }
     if not is_separator(reading, at) { continue }
-    if reading.key(at) == ":" and at + 1 < rest.end and reading.places[at + 1].is_aside { continue }
     if reading.key(at) != "," or not continues_after_comma(reading, rest, at, is_at_edge) {
       return at
     }
@@ -68,7 +68,7 @@ fn continues_after_comma(reading: Reading, rest: Span, comma: Size, is_at_edge: 
       and next.role is not :negative
   }
 
-  if reading.key(comma + 2) == "or" { return true }
+  if reading.key(comma + 2) == "or" or reading.words[comma - 1].is_qualifier() { return true }
 
   // In "provide, where needed, a crane", the commas are a pair.
   first = rest.start

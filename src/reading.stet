@@ -5,7 +5,7 @@ import ./words { Word, key_at }
 
 pub data Place {
   passage: Passage,
-  is_aside: Bool,  // In brackets or quotation marks, where punctuation doesn't divide the sentence.
+  is_aside: Bool,  // In brackets, quotation marks or a kept list, where commas divide nothing.
 }
 
 pub data Reading { words: List<Word>, places: List<Place> } where words.size == places.size
@@ -13,10 +13,12 @@ pub data Reading { words: List<Word>, places: List<Place> } where words.size == 
 pub fn Reading.of(tender: [Word], passages: [Passage]) -> Reading {
   var words = List<Word>(), places = List<Place>()
   for passage in passages {
-    if passage.purpose is not :sentence { continue }
+    if passage.purpose is not :sentence | :kept_list { continue }
     text = tender[passage.span.start..passage.span.end]
     words.extend(text)
-    for is_aside in find_asides(text) { places.push(Place { passage, is_aside }) }
+    for is_bracketed in find_asides(text) {
+      places.push(Place { passage, is_aside: is_bracketed or passage.purpose is :kept_list })
+    }
   }
 
   Reading { words, places }

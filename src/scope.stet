@@ -20,7 +20,7 @@ pub fn find_scopes(reading: Reading) -> List<Scope> {
   for demand in find_demands(reading) {
     own_subject = find_subject(reading, demand)
     front = front_of(reading, demand, own_subject)
-    lender =
+    lender: read Scope? =
       scopes.last_where(earlier => reading.depth(earlier.demand.head) <= reading.depth(demand.head))
 
     var subject = own_subject, fronts = List<Span>()

@@ -1,7 +1,11 @@
 // Turns the outline into a tree of parts, by deciding which words govern which.
-import ./outline { Clause, outline }
-import ./parts { Part, Passage }
-import ./provisions { Sentence, provisions_of, without_ending }
+import ./grammar { relatives }
+import ./lists { holds_demands }
+import ./outline { Clause, last_paragraph, outline }
+import ./parts { Part, Passage, passages_for }
+import ./provisions { Run, Sentence, has_obligation, provisions_of, within, without_ending }
+import ./reading { Reading }
+import ./tokens { Span }
 import ./words { Word }
 
 // Where a clause's own parts go. `is_item` says that its first sentence completes its parent.
@@ -55,18 +59,69 @@ fn Builder.add_sentence(
   completes_parent: Bool,
 ) {
   part = @add_part(parent, sentence.reference)
+  var has_items = false, closes_list = false
   for at, run in sentence.runs {
-    leads_in = not run.items.is_empty()
-    @parts[part].passages.push(Passage {
-      span: if leads_in { run.text } else { without_ending(words, run.text) },
+    passage = Passage {
+      span: run.text,
       part,
-      leads_in,
-      closes_list: at > 0,
+      closes_list,
       starts_sentence: at == 0 and not completes_parent,
-    })
+    }
 
-    for item in run.items { @anchors[item] = Anchor { parent: part, is_item: true } }
+    closes_list = not run.items.is_empty()
+      and (not has_items or has_obligation(words, run.text))
+      and @is_shared_out(words, run, passage)
+    if closes_list {
+      @parts[part].passages.push(Passage { ..passage, leads_in: true })
+      for item in run.items { @anchors[item] = Anchor { parent: part, is_item: true } }
+      has_items = true
+    } else {
+      passages = @whole_run(words, run, passage, is_last: at + 1 == sentence.runs.size)
+      @parts[part].passages.extend(passages)
+    }
   }
 
-  @parts[part].is_leaf = not @parts[part].passages.any(passage => passage.leads_in)
+  @parts[part].is_leaf = not has_items
+}
+
+// Whether each of a run's items is read on its own. `lead_in` is the run's text.
+fn Builder.is_shared_out(self, words: [Word], run: Run, lead_in: Passage) -> Bool {
+  above = passages_for(@parts, lead_in.part).filter(passage => passage.span.end <= run.text.start)
+
+  // The last item may end with the rest of the sentence, as in "(b) it snows, it shall stop".
+  items = run.items[..max(run.items.size - 1, 1)]
+  holds_demands(
+    Reading.of(words, above + [lead_in]),
+    items_have_obligations: items.any(item => has_obligation(words, @clauses[item].span)),
+  )
+}
+
+// Returns the passages of a run whose list, if it has one, stays in the sentence.
+fn Builder.whole_run(self, words: [Word], run: Run, text: Passage, is_last: Bool) -> List<Passage> {
+  last_item =
+    run.items.last() else return [Passage { ..text, span: without_ending(words, run.text) }]
+  whole = Span { start: run.text.start, end: @clauses[last_item].span.end }
+  list_start = if words[run.text.end - 1].token.is_word { run.text.end } else { run.text.end - 1 }
+  list_end =
+    resumption(words, last_paragraph(@clauses, last_item)) else without_ending(words, whole).end
+  end = if is_last { without_ending(words, whole).end } else { whole.end }
+  passages: List<Passage> = [
+    Passage { ..text, span: Span { start: whole.start, end: list_start } },
+    Passage {
+      span: Span { start: list_start, end: list_end },
+      purpose: :kept_list,
+      part: text.part,
+    },
+    Passage { span: Span { start: list_end, end }, part: text.part },
+  ]
+  passages.filter(passage => not passage.span.is_empty())
+}
+
+// Returns the comma in a kept list's last item after which the sentence goes on to its demand.
+fn resumption(words: [Word], paragraph: Span?) -> Size? {
+  span = try paragraph
+  text = within(words, span)
+  obligation = try text.find_where(word => word.is_obligation())
+  comma = try text[..obligation].find_last_where(word => word.key() == ",")
+  if text[comma + 1].is_in(relatives) { none } else { span.start + comma }
 }

@@ -100,6 +100,11 @@ pub fn find_verb(reading: Reading, after_head: Span) -> Size? {
 // "If rain" needs more words, but "if asked" and "if necessary" don't.
 fn is_unfinished_condition(phrase: [Word]) -> Bool {
   [first, second] = phrase else return false
-  first.key() is "if" | "unless" | "when" | "where"
-    and not ["ed", "ble", "ary", "ate", "ant"].any(ending => second.key().ends_with(ending))
+  first.key() is "if" | "unless" | "when" | "where" and not is_elliptical(second.key())
+}
+
+// Whether a word makes a whole condition after "if", as "asked" and "applicable" do.
+pub fn is_elliptical(key: Str) -> Bool {
+  key is "appropriate" | "relevant" | "told" | "so"
+    or ["ed", "ble", "ary"].any(ending => key.ends_with(ending))
 }

@@ -81,6 +81,7 @@ fn read_phrase(words: [Word], tokens: [Token], at: Size, vocabulary: Vocabulary)
     else return (if is_negative(words, at) { :negative } else { :plain }, 1)
   role: Role = match found.meaning {
     :party(name) => :party(name)
+    :qualifier(_) if key_at(words, at + found.size) is "limited" | "restricted" => :plain
     :qualifier(qualifier) => :qualifier(qualifier)
     :obligation(_) if is_month(words, at) => :plain
     :obligation(kind) if is_descriptive(words, at, kind) => :mention(:descriptive)
@@ -106,10 +107,12 @@ const built_in_qualifiers = Vocabulary.of_qualifiers(
     + "prior to, only if, only when, only where, only after, only with, provided that, "
     + "provided always that, providing that, on condition that, subject to, so long as, "
     + "as long as, in the event, in case, in the case of, to the extent, failing which, "
-    + "notwithstanding",
+    + "notwithstanding, on the following condition, on the following conditions, "
+    + "under the following conditions",
   exceptions: "unless, except, excepting, excluding, other than, apart from, but not, "
     + "with the exception of, save as, save for, save that, save where, save when, save in, "
-    + "save with, save to the extent",
+    + "save with, save to the extent, with the following exception, "
+    + "with the following exceptions",
 )
 
 const approvals = word_set(
