@@ -1,8 +1,8 @@
 // Makes the entries for one reading.
-import json { Json }
 import ./actors { Actor, actor_of }
 import ./citations { Quotation, quote }
-import ./force { force_of }
+import ./flags { Flag, doubtful_qualifiers, further_demands, has_unmarked_list }
+import ./force { Force, force_of }
 import ./outline { points_forward }
 import ./parts { Part, Passage, passages_for }
 import ./qualifiers { Qualification, find_qualifications }
@@ -11,18 +11,6 @@ import ./scope { Scope, find_governing, find_scopes, is_complete, select }
 import ./vocabulary { Kind, Qualifier }
 import ./wording { find_runs, spell, write_statement }
 import ./words { Word }
-
-pub table Concern | label: Str {
-  unclear_subject | "Unclear subject"
-  double_negative | "Double negative"
-}
-
-// Something that a person should check against the tender.
-pub data Flag { concern: Concern, detail: Text }
-
-pub Flag is Json
-
-pub fn Flag.message(self) -> Text { "{@concern.label}: {@detail}" }
 
 pub data Entry {
   kind: Kind,
@@ -69,18 +57,6 @@ fn Context.finding(self, tender: Tender, scope: Scope) -> Finding {
   force = force_of(@reading, scope.demand, scope.subject)
   actor = @actor(scope, force.kind, is_selected)
 
-  var flags = List<Flag>()
-  if actor is :unclear(obscurity) {
-    flags.push(Flag { concern: :unclear_subject, detail: obscurity.reason })
-  }
-
-  if force.negatives > 1 {
-    flags.push(Flag {
-      concern: :double_negative,
-      detail: "it's listed as a prohibition, but may not be one",
-    })
-  }
-
   entry = Entry {
     kind: force.kind,
     clause: tender.parts[scope.depth].reference,
@@ -91,7 +67,7 @@ fn Context.finding(self, tender: Tender, scope: Scope) -> Finding {
     statement: write_statement(tender.source, @reading, scope, runs),
     conditions: @qualifiers(tender, :condition, is_selected),
     exceptions: @qualifiers(tender, :exception, is_selected),
-    flags,
+    flags: @flags(tender, scope, force, actor, is_selected),
     source: quote(tender.source, used),
   }
 
@@ -123,4 +99,65 @@ fn Context.qualifiers(self, tender: Tender, kind: Qualifier, is_selected: [Bool]
   @qualifications
     .filter(found => found.kind == kind and is_selected[found.span.start])
     .map(found => spell(tender.source, @reading.words[found.span.start..found.span.end]))
+}
+
+fn Context.flags(
+  self,
+  tender: Tender,
+  scope: Scope,
+  force: Force,
+  actor: Actor,
+  is_selected: [Bool],
+) -> List<Flag> {
+  var flags = List<Flag>()
+  if actor is :unclear(obscurity) {
+    flags.push(Flag { concern: :unclear_subject, detail: obscurity.reason })
+  }
+
+  last_head = @scopes[@scopes.size - 1].demand.head
+  doubtful = doubtful_qualifiers(@reading, scope, last_head, is_selected)
+  for found in @qualifications {
+    if not doubtful.any(at => found.span.has(at)) { continue }
+    flags.push(Flag {
+      concern: :may_also_apply,
+      detail: tender.cite(@reading.words[found.span.start..found.span.end]),
+    })
+  }
+
+  if force.negatives > 1 {
+    flags.push(Flag {
+      concern: :double_negative,
+      detail: "it's listed as a prohibition, but may not be one",
+    })
+  }
+
+  for at in further_demands(@reading, scope.demand) {
+    flags.push(Flag {
+      concern: :further_demand,
+      detail: tender.cite(@reading.words[at..].first_items(@reading.words[at].size)),
+    })
+  }
+
+  // Under "shall not" or "may", each item holds whichever way the list is joined.
+  span = scope.demand.span
+  if force.kind is :duty
+      and @reading.places[span.start..span.end].any(place => place.passage.offers_choice) {
+    flags.push(Flag {
+      concern: :alternative,
+      detail: "its list offers a choice, so one item may be enough",
+    })
+  }
+
+  if has_unmarked_list(@reading, scope.demand) {
+    flags.push(Flag {
+      concern: :unmarked_list,
+      detail: "check the lines after the colon for more demands",
+    })
+  }
+
+  flags
+}
+
+fn Tender.cite(self, words: [Word]) -> Text {
+  "\"{spell(@source, words)}\" (line {words[0].token.line})"
 }

@@ -41,3 +41,8 @@ pub fn summaries(tender: Str) -> List<Text> {
     "{entry.clause} {entry.kind.name} [{entry.parties.join(", ")}] {entry.statement}{flags}"
   })
 }
+
+// Returns the flags of each entry, with a semicolon between them.
+pub fn flags(tender: Str) -> List<Text> {
+  entries(tender).map(entry => entry.flags.map(flag => flag.message()).join("; "))
+}

@@ -12,6 +12,7 @@ pub data Passage {
   purpose: Purpose = :sentence,
   part: Size,  // Parents come first, so a passage with a lower number is higher in the tree.
   leads_in: Bool = false,  // A list comes straight after it.
+  offers_choice: Bool = false,  // That list's items are alternatives.
   closes_list: Bool = false,  // A list comes straight before it.
   starts_sentence: Bool = false,  // It doesn't complete the lead-in above it.
 }

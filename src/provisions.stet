@@ -88,3 +88,13 @@ pub fn without_ending(words: [Word], span: Span) -> Span {
   while end > span.start and is_joiner(words[end - 1]) { end -= 1 }
   Span { start: span.start, end }
 }
+
+// Whether a run's items are joined by "or", or introduced by "either" or "one of".
+pub fn is_choice(words: [Word], clauses: [Clause], run: Run) -> Bool {
+  ending = within(words, run.text).last_items(8).map(word => word.token.key).join(" ")
+  has_or = run.items.any(item => key_at(words, clauses[item].span.end - 1) is "or" | "and/or")
+  has_or
+    or ending.ends_with("either :")
+    or ending.contains(" one of ")
+    or ending.contains(" one or more of ")
+}

@@ -3,7 +3,9 @@ import ./grammar { relatives }
 import ./lists { holds_demands }
 import ./outline { Clause, last_paragraph, outline }
 import ./parts { Part, Passage, passages_for }
-import ./provisions { Run, Sentence, has_obligation, provisions_of, within, without_ending }
+import ./provisions {
+  Run, Sentence, has_obligation, is_choice, provisions_of, within, without_ending,
+}
 import ./reading { Reading }
 import ./tokens { Span }
 import ./words { Word }
@@ -72,7 +74,8 @@ fn Builder.add_sentence(
       and (not has_items or has_obligation(words, run.text))
       and @is_shared_out(words, run, passage)
     if closes_list {
-      @parts[part].passages.push(Passage { ..passage, leads_in: true })
+      offers_choice = is_choice(words, @clauses, run)
+      @parts[part].passages.push(Passage { ..passage, leads_in: true, offers_choice })
       for item in run.items { @anchors[item] = Anchor { parent: part, is_item: true } }
       has_items = true
     } else {
