@@ -124,6 +124,18 @@ fn Context.flags(
     })
   }
 
+  for passage in @passages {
+    if passage.purpose is not :doubt
+        or @reading.words.any(word => word.index == passage.span.start) {
+      continue
+    }
+
+    flags.push_unique(Flag {
+      concern: :may_also_apply,
+      detail: tender.cite(tender.words[passage.span.start..passage.span.end]),
+    })
+  }
+
   if force.negatives > 1 {
     flags.push(Flag {
       concern: :double_negative,

@@ -278,14 +278,22 @@ pub fn points_forward(sentence: [Word]) -> Bool {
   false
 }
 
-// Returns the clause that holds the last words of this one, which may be itself.
-pub fn last_clause(clauses: [Clause], index: Size) -> Size {
+// Returns the text that a clause ends with, which may be in a clause inside it.
+pub fn last_paragraph(clauses: [Clause], index: Size) -> Span? {
   var last = index
   while clauses[last].body.last() is some(:clause(inner)) { last = inner }
-  last
+  :text(paragraph) = (try clauses[last].body.last()) else return none
+  paragraph.span
 }
 
-pub fn last_paragraph(clauses: [Clause], index: Size) -> Span? {
-  :text(paragraph) = (try clauses[last_clause(clauses, index)].body.last()) else return none
-  paragraph.span
+// Ends a clause at `end`, which is inside its last paragraph.
+pub fn cut_short(edit clauses: List<Clause>, index: Size, end: Size) {
+  var last = index
+  loop {
+    clauses[last].span.end = end
+    some(:clause(inner)) = clauses[last].body.last() else break
+    last = inner
+  }
+
+  if edit clauses[last].body.last() is some(:text(paragraph)) { paragraph.span.end = end }
 }

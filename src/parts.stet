@@ -5,6 +5,7 @@ import ./tokens { Span }
 pub type Purpose =
   | sentence   // Words of the sentence itself.
   | kept_list  // A list of conditions or exceptions, which stays whole in its sentence.
+  | doubt      // A qualifier of a neighboring item, which may govern this part too.
   | title
 
 pub data Passage {

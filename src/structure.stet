@@ -1,14 +1,15 @@
 // Turns the outline into a tree of parts, by deciding which words govern which.
+import ./endings { exception_item, find_ending }
 import ./grammar { relatives }
 import ./lists { holds_demands }
-import ./outline { Clause, last_paragraph, outline }
-import ./parts { Part, Passage, passages_for }
+import ./outline { Clause, cut_short, last_paragraph, outline }
+import ./parts { Part, Passage, Purpose, passages_for }
 import ./provisions {
   Run, Sentence, has_obligation, is_choice, provisions_of, within, without_ending,
 }
 import ./reading { Reading }
 import ./tokens { Span }
-import ./words { Word }
+import ./words { Word, key_at }
 
 // Where a clause's own parts go. `is_item` says that its first sentence completes its parent.
 data Anchor { parent: Size, is_item: Bool }
@@ -76,8 +77,8 @@ fn Builder.add_sentence(
     if closes_list {
       offers_choice = is_choice(words, @clauses, run)
       @parts[part].passages.push(Passage { ..passage, leads_in: true, offers_choice })
-      for item in run.items { @anchors[item] = Anchor { parent: part, is_item: true } }
-      has_items = true
+      @add_items(words, run.items, part, ends_sentence: at + 1 == sentence.runs.size)
+      if run.items.any(item => @anchors[item] is not none) { has_items = true }
     } else {
       passages = @whole_run(words, run, passage, is_last: at + 1 == sentence.runs.size)
       @parts[part].passages.extend(passages)
@@ -85,6 +86,47 @@ fn Builder.add_sentence(
   }
 
   @parts[part].is_leaf = not has_items
+}
+
+fn Builder.add_items(edit self, words: [Word], items: [Size], part: Size, ends_sentence: Bool) {
+  // After "; and", what looks like an exception is the next demand, with no comma in it.
+  exceptions = items.map(item => exception_item(words, @clauses[item]))
+  is_joined = exceptions[0] is none
+    and items.any(item => key_at(words, @clauses[item].span.end - 1) is "and" | "or")
+  demands = if is_joined {
+    items.size
+  } else {
+    (exceptions.find_last_where(span => span is none) else -1) + 1
+  }
+
+  for at, item in items {
+    if exceptions[at] is some(span) and not is_joined {
+      purpose: Purpose = if at < demands { :doubt } else { :sentence }
+      @parts[part].passages.push(Passage { span, purpose, part, closes_list: true })
+    } else {
+      @anchors[item] = Anchor { parent: part, is_item: true }
+    }
+  }
+
+  // With no demands in it, the list was only the end of its sentence.
+  if demands == 0 {
+    for edit passage in @parts[part].passages { passage.leads_in = false }
+  } else if ends_sentence and demands == items.size {
+    @add_ending(words, items[items.size - 1], part)
+  }
+}
+
+fn Builder.add_ending(edit self, words: [Word], last_item: Size, part: Size) {
+  paragraph = last_paragraph(@clauses, last_item) else return
+  is_nested = @clauses[last_item].body.last() is some(:clause(_))
+  ending = find_ending(words, paragraph, is_nested) else return
+  match ending {
+    :doubtful(span) => @parts[part].passages.push(Passage { span, purpose: :doubt, part })
+    :closing(span) => {
+      @parts[part].passages.push(Passage { span, part, closes_list: true })
+      cut_short(edit @clauses, last_item, span.start)
+    }
+  }
 }
 
 // Whether each of a run's items is read on its own. `lead_in` is the run's text.

@@ -1,0 +1,105 @@
+// Finds an exception that ends a list but is laid out as part of an item, or as an item itself.
+import ./grammar { prepositions }
+import ./outline { Clause }
+import ./provisions { has_obligation, within, without_ending }
+import ./sentences { split_sentences }
+import ./tokens { Span }
+import ./words { Word, key_at }
+
+pub type Ending =
+  | closing(Span)   // It governs the whole list.
+  | doubtful(Span)  // It governs the last item, and perhaps the others.
+
+// `paragraph` is the text that a list's last item ends with. `is_nested` says that it's in a list
+// inside that item.
+pub fn find_ending(words: [Word], paragraph: Span, is_nested: Bool) -> Ending? {
+  sentence = without_ending(words, try split_sentences(words, paragraph).first())
+  is_only_sentence = sentence.end == without_ending(words, paragraph).end
+
+  // These words close an inner list, by their layout, and the whole sentence ends with them.
+  if words[paragraph.start].token.starts_line() and words[paragraph.start].is_qualifier() {
+    return :doubtful(sentence)
+  }
+
+  var depth = 0
+  for at in sentence.start + 1..sentence.end {
+    if words[at - 1].key() == "(" { depth += 1 }
+    if words[at - 1].key() == ")" { depth -= 1 }
+    if depth > 0 or not (words[at].is_qualifier() or covers_every_item(words, at)) { continue }
+
+    // "In each case in red" is about the nearest list.
+    rest = Span { start: at, end: sentence.end }
+    if is_nested and not within(words, rest).any(word => word.is_qualifier()) { continue }
+    before = words[at - 1].key()
+    is_set_off = before is "," | ";" or words[at].token.starts_line()
+    is_closing =
+      (is_set_off and covers_every_item(words, at)) or (before == ";" and is_proviso(words, rest))
+    if is_closing and is_only_sentence { return :closing(rest) }
+
+    // In "(c) dig, unless wet, a trench" and "(c) if asked, dig", it's the item's alone.
+    is_trailing =
+      not has_obligation(words, rest) and (names_things(words, at) or not has_comma(words, rest))
+    if is_closing
+        or (is_trailing
+          and (is_exception(words[at]) or (is_set_off and words[at].is_qualifier()))) {
+      return :doubtful(rest)
+    }
+  }
+
+  none
+}
+
+// As in "in each case" and "all unless".
+fn covers_every_item(words: [Word], at: Size) -> Bool {
+  is_in_each_case = key_at(words, at) == "in"
+    and key_at(words, at + 1) is "each" | "every" | "either" | "all" | "both"
+    and key_at(words, at + 2) is "case" | "cases"
+  is_in_each_case
+    or (key_at(words, at) == "all" and words.get(at + 1) is some(next) and next.is_qualifier())
+}
+
+fn is_exception(word: Word) -> Bool { word.role == :qualifier(:exception) }
+
+fn has_comma(words: [Word], span: Span) -> Bool {
+  within(words, span).any(word => word.key() == ",")
+}
+
+// As "except glass, steel and timber" does, and "except in winter, dig" doesn't.
+fn names_things(words: [Word], at: Size) -> Bool {
+  next = words.get(at + words[at].size) else return false
+  is_exception(words[at])
+    and words[at].key() is not "unless" | "without" | "save"
+    and not next.is_qualifier()
+    and (next.key() == "for" or not next.is_in(prepositions))
+}
+
+// Whether some words are an exception or a proviso, with no demand of their own after it.
+fn is_proviso(words: [Word], span: Span) -> Bool {
+  first = words[span.start]
+  if first.is_qualifier() and first.key() is "provided" | "providing" { return true }
+  is_exception(first) and not has_obligation(words, span)
+}
+
+// Returns the words of an item that's only an exception, such as "- except glass".
+pub fn exception_item(words: [Word], item: Clause) -> Span? {
+  :text(paragraph) = (try item.body.first()) else return none
+  text = without_ending(words, paragraph.span)
+  if text.is_empty() or not is_proviso(words, text) or has_obligation(words, item.span) {
+    return none
+  }
+
+  // "Except:" introduces exceptions, but "unless told otherwise:" introduces demands.
+  is_bare =
+    text.end - text.start <= words[text.start].size + 2 and words[text.start].key() != "without"
+  is_whole = if item.body.size > 1 {
+    is_bare
+  } else {
+    names_things(words, text.start) or not has_comma(words, text)
+  }
+
+  if is_whole {
+    without_ending(words, Span { start: text.start, end: item.span.end })
+  } else {
+    none
+  }
+}

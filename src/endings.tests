@@ -1,0 +1,57 @@
+import ./fixtures { entries, flags }
+
+fn statements(tender: Str) -> List<Text> { entries(tender).map(entry => entry.statement) }
+
+const start = "The Contractor shall:\n- dig;\n- paint:\n  - walls;\n  - doors"
+
+test "an exception that's set off from the last item governs them all" {
+  expect statements(
+    each("{start}; unless told.", "{start};\n    unless told.", "{start}\n- unless told")
+  )
+    == [
+      "The Contractor shall dig, unless told.",
+      "The Contractor shall paint walls, unless told.",
+      "The Contractor shall paint doors, unless told.",
+    ]
+  expect statements("{start}, in each case if asked.")[0]
+    == "The Contractor shall dig, in each case if asked."
+}
+
+test "after a comma it stays with the last item, and the others are flagged" {
+  tender = each("{start}, unless told.", "{start} unless told.")
+  doubt = `May also apply: "unless told" (line 5)`
+  expect flags(tender) == [doubt, doubt, ""]
+  expect entries(tender).map(entry => entry.exceptions.size) == [0, 0, 1]
+}
+
+test "words that close only the last inner list aren't carried further" {
+  expect statements("{start}, in each case in red.")[..2]
+    == ["The Contractor shall dig.", "The Contractor shall paint walls, in each case in red."]
+  expect flags("{start},\n  unless told.") == [`May also apply: "unless told" (line 6)`, "", ""]
+}
+
+test "a qualifier that's plainly the last item's own raises no flag" {
+  expect flags(each("{start} if asked.", "{start} (except glass).", "{start}, if asked, in red."))
+    == ["", "", ""]
+}
+
+test "an item that's only an exception closes its own list" {
+  expect statements("The Contractor shall:\n- paint doors\n  - except glass, steel and oak\n- dig")
+    == [
+      "The Contractor shall paint doors, except glass, steel and oak.",
+      "The Contractor shall dig.",
+    ]
+  expect flags("The Contractor shall:\n- paint\n- except glass\n- dig")
+    == List.filled(2, "May also apply: \"except glass\" (line 3)")
+}
+
+test "an item that only begins with an exception is a demand" {
+  expect entries(
+    each(
+      "The Contractor shall:\n- paint\n- unless told, dig",
+      "The Contractor shall:\n- paint\n- except in winter, dig",
+      "The Contractor shall:\n- paint; and\n- unless told dig",
+      "The Contractor shall:\n- paint\n- unless told otherwise:\n  - dig",
+    )
+  ).size == 2
+}
