@@ -2,6 +2,7 @@
 import ./grammar { prepositions }
 import ./outline { Clause }
 import ./provisions { has_obligation, within, without_ending }
+import ./riders { read_scope_rider }
 import ./sentences { split_sentences }
 import ./tokens { Span }
 import ./words { Word, key_at }
@@ -13,8 +14,16 @@ pub type Ending =
 // `paragraph` is the text that a list's last item ends with. `is_nested` says that it's in a list
 // inside that item.
 pub fn find_ending(words: [Word], paragraph: Span, is_nested: Bool) -> Ending? {
-  sentence = without_ending(words, try split_sentences(words, paragraph).first())
-  is_only_sentence = sentence.end == without_ending(words, paragraph).end
+  sentences = split_sentences(words, paragraph)
+  last = without_ending(words, try sentences.last())
+  if sentences.size > 1
+      and not last.is_empty()
+      and (is_proviso(words, last) or read_scope_rider(within(words, last)) is not none) {
+    return :doubtful(last)
+  }
+
+  sentence = without_ending(words, sentences[0])
+  is_only_sentence = sentences.size == 1
 
   // These words close an inner list, by their layout, and the whole sentence ends with them.
   if words[paragraph.start].token.starts_line() and words[paragraph.start].is_qualifier() {

@@ -1,6 +1,4 @@
-import ./fixtures { entries, flags }
-
-fn statements(tender: Str) -> List<Text> { entries(tender).map(entry => entry.statement) }
+import ./fixtures { entries, flags, statements }
 
 const start = "The Contractor shall:\n- dig;\n- paint:\n  - walls;\n  - doors"
 

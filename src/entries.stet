@@ -5,11 +5,12 @@ import ./flags { Flag, doubtful_qualifiers, further_demands, has_unmarked_list }
 import ./force { Force, force_of }
 import ./outline { points_forward }
 import ./parts { Part, Passage, passages_for }
+import ./provisions { within }
 import ./qualifiers { Qualification, find_qualifications }
 import ./reading { Reading }
 import ./scope { Scope, find_governing, find_scopes, is_complete, select }
 import ./vocabulary { Kind, Qualifier }
-import ./wording { find_runs, spell, write_statement }
+import ./wording { as_sentence, find_runs, spell, write_statement }
 import ./words { Word }
 
 pub data Entry {
@@ -53,7 +54,11 @@ pub fn findings_for(tender: Tender, leaf: Size) -> List<Finding> {
 fn Context.finding(self, tender: Tender, scope: Scope) -> Finding {
   is_selected = select(@reading, @scopes, scope, @governs)
   runs = find_runs(@reading, is_selected)
+  riders = @riders(scope)
   used = runs.flat_map(run => copy @reading.words[run.start..run.end])
+    + riders.flat_map(rider => copy within(tender.words, rider.span))
+  sentences = [write_statement(tender.source, @reading, scope, runs)].list()
+    + riders.map(rider => as_sentence(tender.spell(rider)))
   force = force_of(@reading, scope.demand, scope.subject)
   actor = @actor(scope, force.kind, is_selected)
 
@@ -64,9 +69,9 @@ fn Context.finding(self, tender: Tender, scope: Scope) -> Finding {
       .filter(passage => passage.purpose is :title)
       .map(passage => tender.spell(passage)),
     parties: if actor is :named(parties) { parties } else { [] },
-    statement: write_statement(tender.source, @reading, scope, runs),
-    conditions: @qualifiers(tender, :condition, is_selected),
-    exceptions: @qualifiers(tender, :exception, is_selected),
+    statement: sentences.join(" "),
+    conditions: @qualifiers(tender, :condition, is_selected, riders),
+    exceptions: @qualifiers(tender, :exception, is_selected, riders),
     flags: @flags(tender, scope, force, actor, is_selected),
     source: quote(tender.source, used),
   }
@@ -95,10 +100,25 @@ fn points_to_list(reading: Reading, lead: Scope) -> Bool {
   points_forward(reading.words[lead.demand.span.start..lead.demand.span.end])
 }
 
-fn Context.qualifiers(self, tender: Tender, kind: Qualifier, is_selected: [Bool]) -> List<Text> {
-  @qualifications
+fn Context.qualifiers(
+  self,
+  tender: Tender,
+  kind: Qualifier,
+  is_selected: [Bool],
+  riders: [Passage],
+) -> List<Text> {
+  phrases = @qualifications
     .filter(found => found.kind == kind and is_selected[found.span.start])
-    .map(found => spell(tender.source, @reading.words[found.span.start..found.span.end]))
+    .map(found => spell(tender.source, within(@reading.words, found.span)))
+  phrases + riders.filter(rider => rider.purpose == :rider(kind)).map(rider => tender.spell(rider))
+}
+
+// A rider on an item isn't about a demand that was complete before the item's list began.
+fn Context.riders(self, scope: Scope) -> List<Passage> {
+  var riders =
+    @passages.filter(passage => passage.purpose is :rider(_) and passage.part <= scope.depth)
+  riders.dedup_by(rider => rider.span.start)
+  riders
 }
 
 fn Context.flags(
@@ -125,8 +145,8 @@ fn Context.flags(
   }
 
   for passage in @passages {
-    if passage.purpose is not :doubt
-        or @reading.words.any(word => word.index == passage.span.start) {
+    if passage.purpose is not :doubt or passage.part > scope.depth { continue }
+    if @passages.any(other => other.purpose is not :doubt and other.span.has(passage.span.start)) {
       continue
     }
 

@@ -46,3 +46,5 @@ pub fn summaries(tender: Str) -> List<Text> {
 pub fn flags(tender: Str) -> List<Text> {
   entries(tender).map(entry => entry.flags.map(flag => flag.message()).join("; "))
 }
+
+pub fn statements(tender: Str) -> List<Text> { entries(tender).map(entry => entry.statement) }

@@ -1,11 +1,13 @@
 // A tender as a tree of parts. A part is a sentence, less the lists inside it, or a title. Each
 // part governs those below it, so an item is read together with all of its ancestors.
 import ./tokens { Span }
+import ./vocabulary { Qualifier }
 
 pub type Purpose =
-  | sentence   // Words of the sentence itself.
-  | kept_list  // A list of conditions or exceptions, which stays whole in its sentence.
-  | doubt      // A qualifier of a neighboring item, which may govern this part too.
+  | sentence           // Words of the sentence itself.
+  | kept_list          // A list of conditions or exceptions, which stays whole in its sentence.
+  | rider(Qualifier?)  // Another sentence, which limits or adds to this part.
+  | doubt              // A qualifier of a neighboring item, which may govern this part too.
   | title
 
 pub data Passage {

@@ -8,13 +8,27 @@ import ./provisions {
   Run, Sentence, has_obligation, is_choice, provisions_of, within, without_ending,
 }
 import ./reading { Reading }
+import ./riders { ClauseRange, Rider, read_continuation, read_scope_rider }
 import ./tokens { Span }
 import ./words { Word, key_at }
 
-// Where a clause's own parts go. `is_item` says that its first sentence completes its parent.
-data Anchor { parent: Size, is_item: Bool }
+// Where a clause's own parts go.
+data Anchor {
+  parent: Size,
+  is_item: Bool,   // Its first sentence completes its parent.
+  section: Size?,  // The part for the nearest clause around it that isn't an item.
+}
 
-type Builder { clauses: List<Clause>, anchors: List<Anchor?>, parts: List<Part> }
+// A rider that names its clauses, which may come later in the tender.
+data CrossReference { passage: Passage, ranges: List<ClauseRange> }
+
+type Builder {
+  clauses: List<Clause>,
+  anchors: List<Anchor?>,
+  parts: List<Part>,
+  clause_parts: Map<Text, List<Size>> = Map(),  // By reference, in lower case.
+  cross_references: List<CrossReference> = [],
+}
 
 pub fn find_parts(words: [Word]) -> List<Part> {
   clauses = outline(words)
@@ -24,13 +38,14 @@ pub fn find_parts(words: [Word]) -> List<Part> {
     parts: [Part { parent: none, reference: "" }],
   }
 
-  builder.anchors[0] = Anchor { parent: 0, is_item: false }
+  builder.anchors[0] = Anchor { parent: 0, is_item: false, section: none }
 
   // A clause's anchor is set by the clause around it, which comes earlier.
   for index in 0..builder.clauses.size {
     if builder.anchors[index] is some(anchor) { builder.add_clause(words, index, anchor) }
   }
 
+  builder.resolve_cross_references()
   builder.parts
 }
 
@@ -39,36 +54,107 @@ fn Builder.add_part(edit self, parent: Size, reference: Str) -> Size {
   @parts.size - 1
 }
 
+fn Builder.attach(edit self, part: Size, passage: Passage) {
+  @parts[part].passages.push(Passage { ..passage, part })
+}
+
 fn Builder.add_clause(edit self, words: [Word], index: Size, anchor: Anchor) {
-  var parent = anchor.parent
-  for at, provision in provisions_of(words, @clauses, index) {
+  reference = copy @clauses[index].reference
+  own = @add_part(anchor.parent, reference)
+  @clause_parts.get_or_insert(reference.lower_ascii(), []).push(own)
+
+  provisions = provisions_of(words, @clauses, index)
+  section = if anchor.is_item or index == 0 { anchor.section } else { own }
+  var parent = own, previous: Size? = none
+  for at, provision in provisions {
+    completes_parent = anchor.is_item and at == 0
     match provision {
       :title(span) => {
-        parent = @add_part(anchor.parent, @clauses[index].reference)
-        @parts[parent].passages.push(Passage { span, purpose: :title, part: parent })
+        parent = @add_title(words, span, own)
+        previous = none
       }
-      :sentence(sentence) =>
-        @add_sentence(words, sentence, parent, completes_parent: anchor.is_item and at == 0)
-      :clause(inner) => @anchors[inner] = Anchor { parent, is_item: anchor.is_item and at == 0 }
+      :clause(inner) => @anchors[inner] = Anchor { parent, is_item: completes_parent, section }
+      :sentence(sentence) => {
+        span = without_ending(words, sentence.span)
+        if read_scope_rider(within(words, sentence.span)) is some(rider) {
+          // A clause that holds only a rider means the clause around it.
+          around = if provisions.size == 1 { anchor.section } else { section }
+          target = match rider.target {
+            :previous_sentence => previous else if completes_parent { anchor.parent } else { none }
+            :this_clause => around else previous
+            :this_section => anchor.section else around else previous
+            :clauses(_) => none
+          }
+
+          @add_scope_rider(rider, span, target, parent)
+          continue
+        }
+
+        if previous is some(part)
+            and not span.is_empty()
+            and read_continuation(words, sentence, anchor.is_item) is some(rider) {
+          @attach(part, Passage { span, purpose: :rider(rider.qualifier), part })
+          if not has_obligation(words, span) { continue }
+        }
+
+        part = @add_sentence(words, sentence, Anchor { parent, is_item: completes_parent, section })
+        previous = if anchor.is_item or has_obligation(words, span) { part } else { none }
+      }
     }
   }
 }
 
-fn Builder.add_sentence(
-  edit self,
-  words: [Word],
-  sentence: Sentence,
-  parent: Size,
-  completes_parent: Bool,
-) {
-  part = @add_part(parent, sentence.reference)
+// A title such as "If the site floods" is a condition of all that comes under it.
+fn Builder.add_title(edit self, words: [Word], span: Span, parent: Size) -> Size {
+  part = @add_part(parent, copy @parts[parent].reference)
+  is_condition = words[span.start].is_qualifier()
+  @attach(part, Passage {
+    span,
+    part,
+    purpose: if is_condition { :sentence } else { :title },
+    leads_in: is_condition,
+  })
+
+  part
+}
+
+// A rider with no target gets a part of its own, so that it's reported as passed over.
+fn Builder.add_scope_rider(edit self, rider: Rider, span: Span, target: Size?, parent: Size) {
+  part = target else @add_part(parent, "")
+  passage = Passage { span, purpose: :rider(rider.qualifier), part }
+  @attach(part, passage)
+  if rider.target is :clauses(ranges) { @cross_references.push(CrossReference { passage, ranges }) }
+}
+
+fn Builder.resolve_cross_references(edit self) {
+  for CrossReference { passage, ranges } in replace(edit @cross_references, []) {
+    for range in ranges {
+      firsts = copy (@clause_parts.get(range.first) else continue)
+      lasts = copy (@clause_parts.get(range.last) else continue)
+      if firsts.size > 1 or lasts.size > 1 {
+        // Schedules often reuse the numbers of the main text.
+        for part in firsts + lasts { @attach(part, Passage { ..passage, purpose: :doubt }) }
+        continue
+      }
+
+      for part in firsts[0]..lasts[0] + 1 {
+        if @parts[part].parent == @parts[firsts[0]].parent or part == lasts[0] {
+          @attach(part, passage)
+        }
+      }
+    }
+  }
+}
+
+fn Builder.add_sentence(edit self, words: [Word], sentence: Sentence, anchor: Anchor) -> Size {
+  part = @add_part(anchor.parent, sentence.reference)
   var has_items = false, closes_list = false
   for at, run in sentence.runs {
     passage = Passage {
       span: run.text,
       part,
       closes_list,
-      starts_sentence: at == 0 and not completes_parent,
+      starts_sentence: at == 0 and not anchor.is_item,
     }
 
     closes_list = not run.items.is_empty()
@@ -77,7 +163,12 @@ fn Builder.add_sentence(
     if closes_list {
       offers_choice = is_choice(words, @clauses, run)
       @parts[part].passages.push(Passage { ..passage, leads_in: true, offers_choice })
-      @add_items(words, run.items, part, ends_sentence: at + 1 == sentence.runs.size)
+      @add_items(
+        words,
+        run.items,
+        Anchor { ..anchor, parent: part, is_item: true },
+        ends_sentence: at + 1 == sentence.runs.size,
+      )
       if run.items.any(item => @anchors[item] is not none) { has_items = true }
     } else {
       passages = @whole_run(words, run, passage, is_last: at + 1 == sentence.runs.size)
@@ -86,9 +177,12 @@ fn Builder.add_sentence(
   }
 
   @parts[part].is_leaf = not has_items
+  part
 }
 
-fn Builder.add_items(edit self, words: [Word], items: [Size], part: Size, ends_sentence: Bool) {
+fn Builder.add_items(edit self, words: [Word], items: [Size], anchor: Anchor, ends_sentence: Bool) {
+  part = anchor.parent
+
   // After "; and", what looks like an exception is the next demand, with no comma in it.
   exceptions = items.map(item => exception_item(words, @clauses[item]))
   is_joined = exceptions[0] is none
@@ -104,7 +198,7 @@ fn Builder.add_items(edit self, words: [Word], items: [Size], part: Size, ends_s
       purpose: Purpose = if at < demands { :doubt } else { :sentence }
       @parts[part].passages.push(Passage { span, purpose, part, closes_list: true })
     } else {
-      @anchors[item] = Anchor { parent: part, is_item: true }
+      @anchors[item] = anchor
     }
   }
 
