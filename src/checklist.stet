@@ -1,5 +1,7 @@
 // Extracts a tender's checklist.
+import ./definitions { mark_definitions }
 import ./entries { Entry, Finding, Tender, findings_for }
+import ./outline { outline }
 import ./structure { find_parts }
 import ./tokens { tokenize }
 import ./vocabulary { Vocabulary }
@@ -9,8 +11,10 @@ import ./words { classify }
 pub data Checklist { entries: List<Entry> }
 
 pub fn extract(source: Str, vocabulary: Vocabulary) -> Checklist {
-  words = classify(tokenize(source), vocabulary)
-  parts = find_parts(words)
+  var words = classify(tokenize(source), vocabulary)
+  clauses = outline(words)
+  mark_definitions(edit words, clauses)
+  parts = find_parts(words, clauses)
   tender = Tender { source, words, parts }
 
   // A demand that's complete before its sentence's list starts is in the reading of every item.

@@ -1,6 +1,7 @@
 // The lists that the tests share, which are the ones in the README's example.
 import ./checklist { extract }
 import ./entries { Entry }
+import ./outline { outline }
 import ./parts { passages_for }
 import ./reading { Reading }
 import ./structure { find_parts }
@@ -28,7 +29,7 @@ pub fn keys(words: [Word], span: Span) -> Text {
 // Returns the reading of a tender's last sentence or item.
 pub fn last_reading(text: Str) -> Reading {
   words = words_of(text)
-  parts = find_parts(words)
+  parts = find_parts(words, outline(words))
   Reading.of(words, passages_for(parts, parts.size - 1))
 }
 

@@ -1,8 +1,9 @@
 // Turns the outline into a tree of parts, by deciding which words govern which.
+import ./definitions { is_definition }
 import ./endings { exception_item, find_ending }
 import ./grammar { relatives }
 import ./lists { holds_demands }
-import ./outline { Clause, cut_short, last_paragraph, outline }
+import ./outline { Clause, cut_short, last_paragraph }
 import ./parts { Part, Passage, Purpose, passages_for }
 import ./provisions {
   Run, Sentence, has_obligation, is_choice, provisions_of, within, without_ending,
@@ -30,8 +31,7 @@ type Builder {
   cross_references: List<CrossReference> = [],
 }
 
-pub fn find_parts(words: [Word]) -> List<Part> {
-  clauses = outline(words)
+pub fn find_parts(words: [Word], take clauses: List<Clause>) -> List<Part> {
   var builder = Builder {
     anchors: List.filled_by(clauses.size, _ => none),
     clauses,
@@ -74,6 +74,7 @@ fn Builder.add_clause(edit self, words: [Word], index: Size, anchor: Anchor) {
         previous = none
       }
       :clause(inner) => @anchors[inner] = Anchor { parent, is_item: completes_parent, section }
+      :sentence(sentence) if is_definition(words, sentence) => previous = none
       :sentence(sentence) => {
         span = without_ending(words, sentence.span)
         if read_scope_rider(within(words, sentence.span)) is some(rider) {

@@ -1,11 +1,12 @@
 import ./fixtures { words_of }
+import ./outline { outline }
 import ./parts { passages_for }
 import ./reading { Reading }
 
 // Returns the reading of each leaf, after its reference.
 fn readings(text: Str) -> List<Text> {
   words = words_of(text)
-  parts = find_parts(words)
+  parts = find_parts(words, outline(words))
   var found = List<Text>()
   for index, part in parts {
     if not part.is_leaf { continue }

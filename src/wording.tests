@@ -1,11 +1,12 @@
 import ./fixtures { words_of }
+import ./outline { outline }
 import ./parts { passages_for }
 import ./scope { find_governing, find_scopes, is_complete, select }
 import ./structure { find_parts }
 
 fn statements(source: Str) -> List<Text> {
   words = words_of(source)
-  parts = find_parts(words)
+  parts = find_parts(words, outline(words))
   var found = List<Text>()
   for index, part in parts {
     if not part.is_leaf { continue }

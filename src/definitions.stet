@@ -1,0 +1,114 @@
+// A definition of a quoted term demands nothing, whatever obligation words it uses.
+import ./outline { Clause }
+import ./provisions { Sentence, provisions_of, within }
+import ./tokens { Span }
+import ./words { Word, key_at, role_at }
+
+// Turns each obligation word in a definition into a mention.
+pub fn mark_definitions(edit words: List<Word>, clauses: [Clause]) {
+  for index in 0..clauses.size {
+    for provision in provisions_of(words, clauses, index) {
+      :sentence(sentence) = provision else continue
+      for span in find_definitions(words, sentence) {
+        for edit word in words[span.start..span.end] {
+          if word.is_obligation() { word.role = :mention(:defined) }
+        }
+      }
+    }
+  }
+}
+
+// Whether a sentence is a definition and nothing else. Its words have to be marked already.
+pub fn is_definition(words: [Word], sentence: Sentence) -> Bool {
+  not within(words, sentence.span).any(word => word.is_obligation())
+    and find_definitions(words, sentence).first() is some(span)
+    and span.end == sentence.span.end
+    and is_lead_of_definition(words[sentence.span.start..span.start])
+}
+
+// Each span starts after its term.
+fn find_definitions(words: [Word], sentence: Sentence) -> List<Span> {
+  var found = List<Span>()
+  text = sentence.runs[0].text
+  for at in text.start + 1..text.end {
+    if not follows_term(words, at) or (found.last() is some(open) and open.has(at)) { continue }
+
+    is_first = is_lead_of_definition(words[text.start..at])
+    if says_means(words[at..text.end], is_first) or (is_first and describes(words, at)) {
+      found.push(Span { start: at, end: end_of_definition(words, sentence, at) })
+    }
+  }
+
+  found
+}
+
+// Whether a closing quotation mark comes before `at`, with at most Markdown's asterisks between.
+fn follows_term(words: [Word], at: Size) -> Bool {
+  if words[at].key() == "*" { return false }
+  mark = words[..at].find_last_where(word => word.key() != "*") else return false
+  mark > 0 and words[mark - 1].is_quoted and not words[mark].is_quoted
+}
+
+// Whether these words, which end with a term, are like `In this tender, the term "A" or "B"`.
+fn is_lead_of_definition(words: [Word]) -> Bool {
+  start = words.find_last_where(word => word.key() is "," | ":" and not word.is_quoted) else -1
+  not words.any(word => word.is_obligation())
+    and words[start + 1..].all(
+      word => word.is_quoted
+        or not word.token.is_word
+        or word.key() is "the" | "a" | "an" | "term" | "terms" | "word" | "words" | "expression"
+          | "or" | "and"
+    )
+}
+
+// At the start of a sentence, words may come between, as in `"Site", for Lot 2, means`.
+fn says_means(rest: [Word], is_first: Bool) -> Bool {
+  for at, word in rest {
+    verb = if word.key() is "shall" | "will" { at + 1 } else { at }
+    next = key_at(rest, verb + 1)
+    is_defining = match key_at(rest, verb) {
+      "means" | "mean" =>
+        next != "of" and key_at(rest, verb - 1) is not "by" | "any" | "other" | "no"
+      "has" | "have" | "bears" | "bear" =>
+        rest[verb..].first_items(4).any(later => later.key() is "meaning" | "meanings")
+      "refers" | "refer" => next == "to"
+      "is" | "are" | "be" => next is "defined" | "construed"
+      else => false
+    }
+
+    if is_defining { return true }
+    if not is_first or word.is_obligation() { return false }
+  }
+
+  false
+}
+
+// These words define a term only if it begins the sentence.
+fn describes(words: [Word], at: Size) -> Bool {
+  if words[at].is_obligation() { return key_at(words, at + 1) == "include" }
+  words[at].key() is "includes" | "include" | "is" | "are" | ":" | "-" | "="
+}
+
+// A definition ends with its sentence, with the brackets around it, or where a party takes over
+// after a semicolon.
+fn end_of_definition(words: [Word], sentence: Sentence, start: Size) -> Size {
+  var depth = 0
+  is_bracketed = words[sentence.span.start..start].count(word => word.key() == "(")
+    > words[sentence.span.start..start].count(word => word.key() == ")")
+  for at in start..sentence.runs[0].text.end {
+    if words[at].is_quoted { continue }
+    if words[at].key() == "(" { depth += 1 }
+    if words[at].key() == ")" { depth -= 1 }
+    if is_bracketed and depth < 0 { return at }
+    if words[at].key() == ";" and starts_demand(words, at + 1) { return at }
+  }
+
+  sentence.span.end
+}
+
+fn starts_demand(words: [Word], start: Size) -> Bool {
+  var at = start
+  while key_at(words, at) is "and" | "but" | "the" { at += 1 }
+  role_at(words, at) is some(:party(_))
+    and role_at(words, at + words[at].size) is some(:obligation(_))
+}

@@ -1,0 +1,40 @@
+import ./fixtures { statements }
+
+const duty = "The Contractor shall dig."
+
+test "an obligation word in a quoted definition creates no duty" {
+  definition = each(
+    `"Works" means all that the Contractor shall build.`,
+    `“Works” shall mean all that the Contractor must build and shall keep.`,
+    `'Works' means all that the Contractor's staff shall build.`,
+    `Works means "all that the Contractor shall build. It must stand."`,
+    `In this tender, the term "Works" or "Job" refers to what the Contractor shall build.`,
+    `"Works", for Lot 2, means what the Contractor shall build.`,
+    `"Works" shall have the meaning that the Engineer shall give it.`,
+    `"Works" shall include what the Contractor must build.`,
+    `**"Works"**: what the Contractor shall build.`,
+    `"Works" are what the Contractor shall build.`,
+    "\"Works\" means:\n(a) what the Contractor shall build; and\n(b) what it must remove.",
+    "Works is defined as \"the following:\n(a) the Contractor shall build;\n(b) it must remove.\"",
+    "These definitions shall apply:\n(a) \"Works\" means what the Contractor shall build;\n(b) \"Day\" means a day.",
+  )
+  expect statements("1.1 {definition}\n1.2 {duty}") == [duty]
+  expect statements("{duty}\n\n{definition}\n\n{duty}") == [duty, duty]
+}
+
+test "a duty beside a definition is kept" {
+  expect statements("\"Site\" means the yard. {duty}") == [duty]
+  expect statements(`"Site" means the yard; the Contractor shall dig.`).size == 1
+  expect statements(`The yard ("Site" means what the Employer shall let) must be fenced.`).size == 1
+  expect statements(`The Contractor shall dig; "Site" means what the Employer shall let.`).size == 1
+}
+
+test "a quoted term that isn't being defined hides nothing" {
+  tender = each(
+    `The "Contractor" shall dig.`,
+    `"Type 1" fill shall be laid by any means.`,
+    `The Contractor shall fit "Type A" means of escape.`,
+    `The Contractor shall put up a sign reading "Visitors must report".`,
+  )
+  expect statements(tender) == [tender]
+}
