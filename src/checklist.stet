@@ -1,14 +1,19 @@
 // Extracts a tender's checklist.
+import ./citations { Quotation, quote }
 import ./definitions { mark_definitions }
 import ./entries { Entry, Finding, Tender, findings_for }
 import ./outline { outline }
+import ./provisions { within }
 import ./structure { find_parts }
 import ./tokens { tokenize }
 import ./vocabulary { Vocabulary }
-import ./words { classify }
+import ./words { Word, classify }
 
-// The entries are in the tender's order.
-pub data Checklist { entries: List<Entry> }
+// Words that might have made or limited an entry, but are in none.
+pub data Omission { reason: Text, context: Quotation }
+
+// Both lists are in the tender's order.
+pub data Checklist { entries: List<Entry>, passed_over: List<Omission> }
 
 pub fn extract(source: Str, vocabulary: Vocabulary) -> Checklist {
   var words = classify(tokenize(source), vocabulary)
@@ -29,5 +34,54 @@ pub fn extract(source: Str, vocabulary: Vocabulary) -> Checklist {
   }
 
   findings.sort_by_int(finding => finding.anchor)
-  Checklist { entries: findings.map(finding => finding.entry) }
+  var is_used = List.filled(tender.words.size, false)
+  for finding in findings {
+    for index in finding.used { is_used[index] = true }
+  }
+
+  var passed_over = unused_obligations(tender.words, is_used)
+      .map(index => omitted_word(tender, index))
+    + unused_riders(tender, is_used)
+  passed_over.sort_by_int(omission => omission.context.start)
+  Checklist { entries: findings.map(finding => finding.entry), passed_over }
+}
+
+fn unused_obligations(words: [Word], is_used: [Bool]) -> List<Size> {
+  var found = List<Size>()
+  for index, word in words {
+    if word.role is :obligation(_) | :mention(_) and not is_used[index] { found.push(index) }
+  }
+
+  found
+}
+
+// How many words are quoted on each side of one that was passed over, if its line has them.
+const context_words = 8
+
+fn omitted_word(tender: Tender, index: Size) -> Omission {
+  word = tender.words[index]
+  nearby = tender.words[max(index - context_words, 0)..].first_items(
+    min(index, context_words) + 1 + context_words
+  )
+  context = quote(tender.source, nearby.filter(other => other.token.line == word.token.line))[0]
+  why = if word.role is :mention(mention) {
+    mention.reason
+  } else {
+    "introduces a list with no demand in it"
+  }
+
+  Omission { reason: "\"{word.key()}\" {why}", context }
+}
+
+fn unused_riders(tender: Tender, is_used: [Bool]) -> List<Omission> {
+  var riders = tender.parts.flat_map(
+    part => part.passages.filter(passage => passage.purpose is :rider(some(_)))
+  )
+  riders.retain(rider => not is_used[rider.span.start])
+  riders.sort_by_int(rider => rider.span.start)
+  riders.dedup_by(rider => rider.span.start)
+  riders.map(rider => Omission {
+    reason: "this may limit a demand, but it's unclear which",
+    context: quote(tender.source, within(tender.words, rider.span))[0],
+  })
 }

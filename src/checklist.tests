@@ -1,4 +1,4 @@
-import ./fixtures { entries, summaries }
+import ./fixtures { entries, example_vocabulary, summaries }
 
 const three_levels = """
   4 Site
@@ -56,4 +56,26 @@ test "an unclear subject is flagged, unless a lead-in says who must act" {
 test "a double negative is flagged" {
   expect summaries("1.1 No Tenderer shall:\n(a) not bid.")
     == ["1.1(a) prohibition [Tenderer] No Tenderer shall not bid. !double_negative"]
+}
+
+fn passed_over(tender: Str) -> List<Text> {
+  extract(tender, example_vocabulary()).passed_over
+    .map(omission => "{omission.context.cited()} {omission.reason}")
+}
+
+test "an obligation word that's in no entry is listed, with the reason" {
+  tender = """
+    1.1 "Works" means what it shall build.
+    1.2 Signs read "you must stop".
+    1.3 Rain that may fall is its risk.
+    1.4 Clause 9.9 does not apply.
+    1.5 It shall put up "you must stop" signs.
+    """
+  expect passed_over(tender) == [
+    `1:1 "1.1 "Works" means what it shall build." "shall" is inside a definition`,
+    `2:1 "1.2 Signs read "you must stop"." "must" is inside quotation marks`,
+    `3:1 "1.3 Rain that may fall is its risk." "may" describes something, and demands nothing`,
+    `4:5 "Clause 9.9 does not apply" this may limit a demand, but it's unclear which`,
+  ]
+  expect passed_over(three_levels).is_empty()
 }

@@ -19,6 +19,7 @@ const tender = """
       (a) burn waste,
       unless it is timber.
   4.2 Skips must be covered.
+  4.3 "Skip" means what may hold waste.
   """
 
 test "the checklist has a section for each kind" with scenarios {
@@ -43,6 +44,11 @@ test "the checklist has a section for each kind" with scenarios {
                    4:5 "unless it is timber"
 
     PERMISSIONS (0)
+
+    PASSED OVER (1)
+
+        6:1 "4.3 "Skip" means what may hold waste."
+        Why: "may" is inside a definition
 
     2 entries, 1 to check.
 

@@ -19,6 +19,14 @@ pub fn as_text(checklist: Checklist) -> Text {
     for position, entry in entries { add_entry(edit text, entry_id(kind, position), entry) }
   }
 
+  if not checklist.passed_over.is_empty() {
+    text.add("PASSED OVER ({checklist.passed_over.size})\n\n")
+  }
+
+  for omission in checklist.passed_over {
+    text.add("    {printable(omission.context.cited())}\n    Why: {printable(omission.reason)}\n\n")
+  }
+
   flagged = checklist.entries.count(entry => not entry.flags.is_empty())
   text.add("{checklist.entries.size.with_noun("entry", "entries")}, {flagged} to check.\n")
   text

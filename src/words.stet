@@ -7,8 +7,8 @@ import ./vocabulary { Kind, Match, Qualifier, Vocabulary }
 
 // Why an obligation word doesn't make a demand.
 pub table Mention | reason: Str {
-  quoted          | "inside quotation marks"
-  defined         | "inside a definition"
+  quoted          | "is inside quotation marks"
+  defined         | "is inside a definition"
   descriptive     | "describes something, and demands nothing"
 }
 
