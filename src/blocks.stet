@@ -2,6 +2,7 @@
 // The hard part is that a wrapped line can begin with something that only looks like a marker.
 import ./grammar { auxiliaries, conjunctions, determiners, prepositions, pronouns, word_set }
 import ./markers { Marker, Position, is_next_number, read_marker }
+import ./sentences { ends_sentence }
 import ./tokens { Span }
 import ./words { Word, key_at }
 
@@ -62,6 +63,7 @@ fn marker_at(words: [Word], at: Size, current: read Block?, history: History) ->
 
   marker = try read_marker(words[at..])
   if is_cross_reference(words, at, marker) { return none }
+  if current is some(block) and is_in_inline_list(words, at, marker, block) { return none }
 
   is_set_apart = words[at].token.gap is :blank_line or ends_item(words, at)
   is_capitalized = words.get(at + marker.size) is some(next)
@@ -76,6 +78,45 @@ fn marker_at(words: [Word], at: Size, current: read Block?, history: History) ->
   }
 
   if is_likely { marker } else { none }
+}
+
+// Reads a label such as (a), wherever it stands in its line.
+pub fn inline_label(words: [Word], at: Size) -> Marker? {
+  word = words[at]
+  if word.key() != "(" or word.token.gap is :touching or word.is_quoted { return none }
+  marker = try read_marker(words[at..])
+  if is_cross_reference(words, at, marker) { none } else { marker }
+}
+
+// Whether a comma or a semicolon comes before `at`, with at most an "and" after it.
+pub fn ends_inline_item(words: [Word], at: Size) -> Bool {
+  key_at(words, if conjunctions.has(key_at(words, at - 1)) { at - 2 } else { at - 1 }) is "," | ";"
+}
+
+// Whether a label starts its line only because a list that runs on in a sentence was wrapped there.
+fn is_in_inline_list(words: [Word], at: Size, marker: Marker, current: Block) -> Bool {
+  if words[at].key() != "(" or current.text.is_empty() { return false }
+  positions = marker.positions()
+  if current.marker is some(own)
+      and own.positions().any(position => positions.has(position.next())) {
+    return false
+  }
+
+  for earlier in current.text.start..at {
+    label = inline_label(words, earlier) else continue
+    if label.positions().any(position => positions.has(position.next())) { return true }
+  }
+
+  first = positions.first_where(position => position.ordinal == 1) else return false
+  for later in at + marker.size..words.size {
+    if words[later].token.gap is :blank_line or ends_sentence(words, later - 1) { break }
+    if words[later].token.starts_line() and read_marker(words[later..]) is not none { break }
+    if inline_label(words, later) is some(label) and label.positions().has(first.next()) {
+      return ends_inline_item(words, later)
+    }
+  }
+
+  false
 }
 
 const reference_words = word_set(

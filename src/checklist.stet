@@ -2,6 +2,7 @@
 import ./citations { Quotation, quote }
 import ./definitions { mark_definitions }
 import ./entries { Entry, Finding, Tender, findings_for }
+import ./inline_lists { split_inline_lists }
 import ./outline { outline }
 import ./provisions { within }
 import ./structure { find_parts }
@@ -17,7 +18,8 @@ pub data Checklist { entries: List<Entry>, passed_over: List<Omission> }
 
 pub fn extract(source: Str, vocabulary: Vocabulary) -> Checklist {
   var words = classify(tokenize(source), vocabulary)
-  clauses = outline(words)
+  var clauses = outline(words)
+  split_inline_lists(words, edit clauses)
   mark_definitions(edit words, clauses)
   parts = find_parts(words, clauses)
   tender = Tender { source, words, parts }

@@ -26,6 +26,10 @@ pub type Style =
 // `size` counts words. `label` is the number or the letter alone, and is empty if there's none.
 pub data Marker { style: Style, label: Text, size: Size }
 
+pub fn Marker.positions(self) -> List<Position> {
+  if @style is :item(positions) { positions } else { [] }
+}
+
 // Says only what the words look like. Whether they are a marker depends on what's around them.
 pub fn read_marker(words: [Word]) -> Marker? {
   marker = try (read_heading(words) else read_item(words) else read_clause_number(words))

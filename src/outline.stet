@@ -173,13 +173,7 @@ fn Outliner.previous_item(self, words: [Word], block: Block, positions: [Positio
 
 fn Outliner.item_reference(edit self, position: Position, label: Str) -> Text {
   parent = @text_reference()
-  if position.series.digits is not :bullet {
-    return if @is_numbered() or parent.is_empty() {
-      "{parent}({label})"
-    } else {
-      "{parent} ({label})"
-    }
-  }
+  if position.series.digits is not :bullet { return "{parent}({label})" }
 
   @top().bullets += 1
   is_in_bullet = @top().position?.series.digits is some(:bullet)
