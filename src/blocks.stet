@@ -72,7 +72,11 @@ fn marker_at(words: [Word], at: Size, current: read Block?, history: History) ->
     // A lone number may be a quantity, as in "5 Tenderers shall attend".
     :clause_number if not marker.label.has('.') => is_capitalized
       and (history.is_in_sequence(marker) or (is_set_apart and is_title_line(words[at..])))
-    :clause_number => history.is_in_sequence(marker)
+    :clause_number => at == 0
+      or history.is_in_sequence(marker)
+      or (is_set_apart
+        and marker.label.cut_last('.').0 == history.clause_number.cut_last('.').0
+        and key_at(words, at - 1) != ":")
       or (is_capitalized and (is_set_apart or not is_mid_phrase(words, at)))
     :heading(_) | :item(_) => history.is_in_sequence(marker) or is_set_apart
   }

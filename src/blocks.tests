@@ -13,6 +13,7 @@ test "each marker and each paragraph begins a block" {
     == ["[] title", "intro", "[4.1] lead :", "[a] one more", "[] two", "end"]
   expect blocks("4.1 (a) One\n4.2\nTwo") == ["[4.1] ", "[a] one", "[4.2] two"]
   expect blocks("4.1 Lead\n4.1.1 one\n4.1.2 two") == ["[4.1] lead", "[4.1.1] one", "[4.1.2] two"]
+  expect blocks("4.1.1 one;\n4.1.3 two") == ["[4.1.1] one ;", "[4.1.3] two"]
 }
 
 test "a wrapped line that looks like a marker is text" {

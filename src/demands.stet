@@ -6,6 +6,7 @@ import ./phrases {
   starts_subject, trimmed,
 }
 import ./reading { Reading }
+import ./subjects { find_verb }
 import ./tokens { Span }
 
 // `head` is the obligation word that makes the demand. The span may hold others.
@@ -57,6 +58,10 @@ fn start_of_next(reading: Reading, current: Demand, previous: Size, at: Size) ->
 
   // In "a plan which must be signed and must be dated", both belong to the plan.
   if next == at and previous != current.head and division is none { return none }
+
+  // In "shall not, and shall ensure that its staff do not, smoke", the verb is shared.
+  first = Span { start: from, end: max(joint, from) }
+  if next == at and division is none and find_verb(reading, first) is none { return none }
 
   // "(a) sand and gravel must be clean" has one subject, and not two demands.
   joins_clauses = next == at

@@ -48,6 +48,11 @@ test "a subordinate obligation word makes no demand of its own" {
   expect demands("Pipes that are bent shall go.") == ["pipes that are bent [shall] go"]
 }
 
+test "obligation words that share a verb make one demand" {
+  expect demands("It shall not, and must see that staff do not, smoke.")
+    == ["it [shall] not , and must see that staff do not , smoke"]
+}
+
 test "an item with an obligation word of its own is a new demand" {
   expect demands("It shall obey these:\n- sand and gravel must be clean")
     == ["it [shall] obey these :", "sand and gravel [must] be clean"]

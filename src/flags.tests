@@ -26,6 +26,7 @@ test "alternative duties are pointed out" {
       "The Contractor shall do one of the following:\n- mend it\n- replace it",
     )
   ) == [choice, choice]
+  expect flags("The Contractor shall see that staff do not:\n(a) smoke; or\n(b) drink.") == ["", ""]
   expect flags("The Contractor shall not:\n(a) mend it; or\n(b) replace it.") == ["", ""]
 }
 

@@ -1,6 +1,6 @@
 // Decides whether a demand is a duty, a prohibition or a permission.
 import ./demands { Demand }
-import ./grammar { auxiliaries, word_set }
+import ./grammar { auxiliaries, pronouns, word_set }
 import ./phrases { phrases }
 import ./reading { Reading }
 import ./subjects { find_verb }
@@ -45,6 +45,12 @@ pub fn force_of(reading: Reading, demand: Demand, subject: Span?) -> Force {
   verb = find_verb(reading, after)
   is_subject_negative = subject is some(span) and reading.words[span.start].role is :negative
   has_negative_verb = verb is some(at) and is_negative_verb(reading, at)
+
+  // "Workers shall not be required to stay" forbids something, and releases no party.
+  is_person = subject is some(span)
+    and reading.words[span.start..span.end].any(
+      word => word.role is :party(_) or word.is_in(pronouns)
+    )
   weigh(Evidence {
     listed,
     is_negated_inside: head.size > 2 and head[1].key() is "not" | "never",
@@ -52,7 +58,7 @@ pub fn force_of(reading: Reading, demand: Demand, subject: Span?) -> Force {
       + negatives_in_front(reading, Span { start: demand.span.start, end: demand.head })
       + negatives_before_verb(reading, Span { start: after.start, end: verb else after.end }),
     names_burden: head.any(word => word.is_in(burdens))
-      or (verb is some(at) and is_burden(reading, at)),
+      or (is_person and verb is some(at) and is_burden(reading, at)),
   })
 }
 

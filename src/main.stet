@@ -8,13 +8,17 @@ import ./vocabulary { Vocabulary }
 
 // Lists a tender's duties, prohibitions and permissions, each as a statement that stands alone.
 data Options {
-  tender: cli.FileOrDash,  // plain text or Markdown, or - for standard input
-  parties: cli.File,       // a line for each party, as in "Tenderer: Bidder"
-  words: cli.File,         // the obligation words, in lines such as "duty: shall, must"
+  tender: cli.FileOrDash,         // plain text or Markdown, or - for standard input
+  parties: cli.File,              // a line for each party, as in "Tenderer: Bidder"
+  words: cli.File,                // the obligation words, in lines such as "duty: shall, must"
+  format: report.Format = :text,  // text to read, csv for a spreadsheet, or json
 }
 
 Options is cli.Cli {
-  tender as "TENDER", parties as "-p --parties FILE", words as "-w --words FILE"
+  tender as "TENDER",
+  parties as "-p --parties FILE",
+  words as "-w --words FILE",
+  format as "-f --format"
 }
 
 // Each holds the message for the user.
@@ -47,7 +51,7 @@ fn read_vocabulary(options: Options) -> Vocabulary {
 fn run(options: Options) {
   vocabulary = read_vocabulary(options)
   checklist = extract(read_text(options.tender.path(), options.tender.text()), vocabulary)
-  output = report.as_text(checklist)
+  output = report.write(checklist, options.format)
   io.with_stdout(add => add(output)) catch e {
     fail Failure.write_failed("the output is incomplete: {e.text()}")
   }

@@ -1,4 +1,6 @@
 // These tests run the real main on a simulated machine.
+import csv
+import json
 import server/scenarios { CommandResult, run_command, write_file }
 import ./fixtures { obligation_words, parties }
 
@@ -57,6 +59,44 @@ test "the checklist has a section for each kind" with scenarios {
     write_file("tender", tender)
     expect run_command("tender {lists}") == CommandResult { stdout: expected }
     expect run_command("- {lists}", input: tender) == CommandResult { stdout: expected }
+  })
+}
+
+test "CSV has a row for each entry, and no cell runs as a formula" with scenarios {
+  with_tool(() => {
+    output = run_command("- {lists} --format csv", input: "{tender}\n4.10 =1+1 shall run.").stdout
+    rows = csv.rows(output, ',')
+    expect rows.map(row => row[..3].join(" ")) == [
+      "Id Kind Clause",
+      "D1 duty clause 4.2",
+      "D2 duty clause 4.10",
+      "N1 prohibition clause 4.1(a)",
+      " passed over ",
+    ]
+    expect rows[2][5] == "'=1+1 shall run."
+    expect rows[3][3..] == [
+      "Site",
+      "Contractor",
+      "If asked, the Contractor shall not burn waste, unless it is timber.",
+      "If asked",
+      "unless it is timber",
+      "",
+      "2:5 \"If asked, the Contractor shall not\"\n3:9 \"burn waste\"\n4:5 \"unless it is timber\"",
+      "",
+    ]
+  })
+}
+
+test "JSON has a list for each kind, and gives byte offsets" with scenarios {
+  with_tool(() => {
+    document = json.parse(run_command("- {lists} -f json", input: tender).stdout)
+    entry = document.at("prohibitions").item(0)
+    expect entry.at("id").text() == "N1" and entry.at("clause").text() == "4.1(a)"
+    quotation = entry.at("source").item(1)
+    expect tender[quotation.at("start").int()..quotation.at("end").int()] == "burn waste"
+    expect document.at("duties").item(0).at("flags").item(0).at("concern").text()
+      == "unclear_subject"
+    expect document.at("passed_over").item(0).at("context").at("line").int() == 6
   })
 }
 

@@ -1,9 +1,9 @@
 // Nests blocks into a tree of clauses, and gives each clause the reference by which it's cited.
 import ./blocks { Block, find_blocks, is_mid_phrase, starts_afresh }
-import ./markers { Marker, Position }
+import ./markers { Marker, Position, read_marker }
 import ./sentences { split_sentences }
 import ./tokens { Span }
-import ./words { Word, key_at }
+import ./words { Word, key_at, role_at }
 
 pub data Paragraph { span: Span, reference: Text }
 
@@ -243,8 +243,8 @@ fn is_title(words: [Word], block: Block) -> Bool {
   if block.marker?.style is some(:heading(_)) { return true }
 
   // "The Contractor" may be the subject of the bullets below it.
-  next_is_obligation = words[block.text.end..].first_items(4).any(word => word.is_obligation())
-    and not starts_afresh(words, block.text.end)
+  next = block.text.end + (read_marker(words[block.text.end..])?.size else 0)
+  next_is_obligation = role_at(words, next) is some(:obligation(_))
   text.size <= max_title_words
     and (text[0].token.is_capitalized and not text[0].is_qualifier() or block.marker is not none)
     and text[text.size - 1].key() != "."

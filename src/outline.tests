@@ -26,6 +26,11 @@ test "clauses nest by their numbers, under their titles" {
   ) == "4[<site> 4.1[one . 4.1.1[two .]] 4.2[three .]] 5[<pay>]"
 }
 
+test "a title isn't the subject of the sentence below it" {
+  expect shape("2 Bids\n2.1 It must bid.") == "2[<bids> 2.1[it must bid .]]"
+  expect shape("2 The Bidder\n(a) must bid.") == "2[the bidder 2(a)[must bid .]]"
+}
+
 test "labels nest with or without indentation" {
   expect shape(
     each(

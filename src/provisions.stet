@@ -91,6 +91,9 @@ pub fn without_ending(words: [Word], span: Span) -> Span {
 
 // Whether a run's items are joined by "or", or introduced by "either" or "one of".
 pub fn is_choice(words: [Word], clauses: [Clause], run: Run) -> Bool {
+  // After "do not:", an "or" rules out every item.
+  if within(words, run.text).last_items(2).any(word => word.role is :negative) { return false }
+
   ending = within(words, run.text).last_items(8).map(word => word.token.key).join(" ")
   has_or = run.items.any(item => key_at(words, clauses[item].span.end - 1) is "or" | "and/or")
   has_or

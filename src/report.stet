@@ -1,17 +1,30 @@
-// Writes a checklist for people to read.
+// Writes a checklist: as text to read, as CSV to answer in a spreadsheet, or as JSON.
+import csv
+import format
+import json { Json }
 import printf
-import ./checklist { Checklist }
+import ./checklist { Checklist, Omission }
 import ./entries { Entry }
 import ./vocabulary { Kind }
 
+pub type Format = text | csv | json
+
+pub fn write(checklist: Checklist, chosen: Format) -> Text {
+  match chosen {
+    :text => as_text(checklist)
+    :csv => as_csv(checklist)
+    :json => as_json(checklist)
+  }
+}
+
 // Returns the entries that are listed under one kind's heading.
-pub fn section(checklist: Checklist, kind: Kind) -> List<Entry> {
+fn section(checklist: Checklist, kind: Kind) -> List<Entry> {
   checklist.entries.filter(entry => entry.kind == kind)
 }
 
-pub fn entry_id(kind: Kind, position: Size) -> Text { "{kind.letter}{position + 1}" }
+fn entry_id(kind: Kind, position: Size) -> Text { "{kind.letter}{position + 1}" }
 
-pub fn as_text(checklist: Checklist) -> Text {
+fn as_text(checklist: Checklist) -> Text {
   var text = ""
   for kind in Kind.all {
     entries = section(checklist, kind)
@@ -57,4 +70,87 @@ fn add_field(edit text: Text, label: Str, value: Str) {
 // A tender comes from outside, so it mustn't be able to send escape codes to the terminal.
 fn printable(text: Str) -> Text {
   text.split('\t').map(part => printf.replace_control_chars(part)).join("\t")
+}
+
+const columns: List<Text> = [
+  "Id", "Kind", "Clause", "Heading", "Who", "Statement", "Conditions", "Exceptions", "Check",
+  "Source", "Response",
+]
+
+// Excel needs the byte-order mark. A cell with several values has a line for each.
+fn as_csv(checklist: Checklist) -> Text {
+  var writer = csv.Writer.for_people(',')
+  writer.write_row(columns)
+  for kind in Kind.all {
+    for position, entry in section(checklist, kind) {
+      writer.write_row([
+        entry_id(kind, position),
+        kind.name,
+        clause_cell(entry.clause),
+        cell(entry.headings),
+        cell(entry.parties),
+        printable(entry.statement),
+        cell(entry.conditions),
+        cell(entry.exceptions),
+        cell(entry.flags.map(flag => flag.message())),
+        cell(entry.source.map(quotation => quotation.cited())),
+        "",
+      ])
+    }
+  }
+
+  for omission in checklist.passed_over {
+    writer.write_row([
+      "",
+      "passed over",
+      "",
+      "",
+      "",
+      "",
+      "",
+      "",
+      printable(omission.reason),
+      printable(omission.context.cited()),
+      "",
+    ])
+  }
+
+  "\u{feff}{writer.take_text()}"
+}
+
+// A spreadsheet would show a bare 4.10 as 4.1.
+fn clause_cell(reference: Str) -> Text {
+  if reference.get(0) is some('0'..='9') { "clause {reference}" } else { reference }
+}
+
+fn cell(values: [Text]) -> Text { values.map(value => printable(value)).join("\n") }
+
+data JsonEntry { id: Text, entry: format.Flat<Entry> }
+
+data JsonChecklist {
+  duties: List<JsonEntry>,
+  prohibitions: List<JsonEntry>,
+  permissions: List<JsonEntry>,
+  passed_over: List<Omission>,
+}
+
+JsonChecklist is Json
+
+fn as_json(checklist: Checklist) -> Text {
+  document = JsonChecklist {
+    duties: json_section(checklist, :duty),
+    prohibitions: json_section(checklist, :prohibition),
+    permissions: json_section(checklist, :permission),
+    passed_over: checklist.passed_over,
+  }
+
+  "{json.pretty(json.encode(document))}\n"
+}
+
+fn json_section(checklist: Checklist, kind: Kind) -> List<JsonEntry> {
+  entries = section(checklist, kind)
+  List.filled_by(entries.size, at => JsonEntry {
+    id: entry_id(kind, at),
+    entry: format.Flat { value: entries[at] },
+  })
 }

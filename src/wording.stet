@@ -98,7 +98,7 @@ fn joint_between(reading: Reading, before: Span, after: Span, verb: Size?) -> St
 
   runs_on =
     is_function_word(last) or last.role is :inside and not is_lead_in or verb == before.end - 1
-  if not runs_on and ends_in_aside(reading, before) { return ", " }
+  if not runs_on and ends_in_aside(reading, before, verb) { return ", " }
   if starts_with_aside(reading, after, verb) { return ", " }
 
   is_before_verb = verb is some(at) and before.end <= at
@@ -106,11 +106,12 @@ fn joint_between(reading: Reading, before: Span, after: Span, verb: Size?) -> St
 }
 
 // As in "if it rains" and "shall, at its own cost", which need a comma after them.
-fn ends_in_aside(reading: Reading, run: Span) -> Bool {
+fn ends_in_aside(reading: Reading, run: Span, verb: Size?) -> Bool {
   phrase = phrases(reading, run).last() else return false
   has_obligation = reading.words[phrase.start..phrase.end].any(word => word.is_obligation())
-  is_set_off =
-    phrase.start > run.start or phrase.start == 0 or reading.words[phrase.start].is_qualifier()
+  is_set_off = phrase.start > run.start
+    or (verb is some(at) and phrase.end <= at)
+    or reading.words[phrase.start].is_qualifier()
   is_set_off and is_adverbial(reading, phrase) and not has_obligation
 }
 
@@ -119,8 +120,8 @@ fn starts_with_aside(reading: Reading, run: Span, verb: Size?) -> Bool {
   phrase = phrases(reading, run).first() else return false
   is_before_verb = verb is some(at) and phrase.end <= at
   is_before_verb
-    and (reading.words[run.start].is_qualifier()
-      or (phrase.end < run.end and is_adverbial(reading, phrase)))
+    and is_adverbial(reading, phrase)
+    and not reading.words[phrase.start..phrase.end].any(word => word.is_obligation())
 }
 
 fn is_function_word(word: Word) -> Bool {
