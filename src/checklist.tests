@@ -79,3 +79,7 @@ test "an obligation word that's in no entry is listed, with the reason" {
   ]
   expect passed_over(three_levels).is_empty()
 }
+
+test "text that follows a list with no lead-in still has a clause to cite" {
+  expect entries("(a) one\n\nit shall dig")[0].clause == "paragraph 1"
+}

@@ -51,14 +51,20 @@ pub fn force_of(reading: Reading, demand: Demand, subject: Span?) -> Force {
     and reading.words[span.start..span.end].any(
       word => word.role is :party(_) or word.is_in(pronouns)
     )
+  is_negated_inside = head.size > 2 and head[1].key() is "not" | "never"
+  before_head = negatives_in_front(reading, Span { start: demand.span.start, end: demand.head })
+    + if is_subject_negative { 1 } else { 0 }
+  after_head = negatives_before_verb(reading, Span { start: after.start, end: verb else after.end })
+    + if has_negative_verb { 1 } else { 0 }
+
+  // "Is not required to paint" is a release, but "is required to: not paint" is a ban.
+  names_burden = (after_head == 0 and head.any(word => word.is_in(burdens)))
+    or (is_person and verb is some(at) and is_burden(reading, at))
   weigh(Evidence {
     listed,
-    is_negated_inside: head.size > 2 and head[1].key() is "not" | "never",
-    other_negatives: [is_subject_negative, has_negative_verb].count(is_negative => is_negative)
-      + negatives_in_front(reading, Span { start: demand.span.start, end: demand.head })
-      + negatives_before_verb(reading, Span { start: after.start, end: verb else after.end }),
-    names_burden: head.any(word => word.is_in(burdens))
-      or (is_person and verb is some(at) and is_burden(reading, at)),
+    is_negated_inside,
+    other_negatives: before_head + after_head,
+    names_burden,
   })
 }
 

@@ -36,6 +36,7 @@ test "a negative makes a prohibition, wherever it stands" {
       "Neither the Contractor nor the Engineer shall burn waste.",
       "Under no circumstances shall the Contractor burn waste.",
       "At no time may waste be burned.",
+      "The Contractor is required to:\n- not burn waste",
       "Workers shall not be required to stay late.",
       "The Contractor shall not smoke, nor shall it burn waste.",
     )

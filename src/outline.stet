@@ -229,7 +229,7 @@ fn Outliner.add_text(edit self, words: [Word], block: Block) {
   } else {
     closes_list =
       @clauses[clause].body.last() is some(:clause(_)) and not starts_afresh(words, span.start)
-    if not @is_numbered() and not closes_list { @paragraphs += 1 }
+    if not @is_numbered() and (not closes_list or @paragraphs == 0) { @paragraphs += 1 }
     @clauses[clause].body.push(:text(Paragraph { span, reference: @text_reference() }))
     @top().leads_in = leads_in(words, span)
   }
