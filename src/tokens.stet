@@ -46,6 +46,8 @@ pub fn tokenize(text: Str) -> List<Token> {
       column += 1
       indent = if char == '\t' { (indent + 1).round_up(tab_width) } else { indent + 1 }
       if gap is :touching { gap = :space }
+    } else if gap is :line_break | :blank_line and furniture_size(text[at..]) is some(size) {
+      at += size
     } else {
       is_word = starts_word(text, at)
       end = if is_word { word_end(text, at) } else { at + char.utf8_size() }
@@ -67,6 +69,23 @@ pub fn tokenize(text: Str) -> List<Token> {
 fn char_at(text: Str, at: Size) -> Char? {
   var rest = text[at..]
   rest.next_char()
+}
+
+const rule_marks = ascii_set("-=_* \t")
+
+// If a line is only a ruled line or "Page 3 of 10", returns its size. Such a line may fall in the
+// middle of a list or a sentence.
+fn furniture_size(rest: Str) -> Size? {
+  line = rest.cut_in(ascii_set("\r\n")).0
+  is_rule = line.trim().size >= 3 and line.trim_chars(rule_marks).is_empty()
+  is_page_number = match line.words_n(5) {
+    ["Page", number] => number.to_u64() is not none
+    ["Page", number, "of", total] =>
+      number.to_u64() is not none and total.trim().to_u64() is not none
+    else => false
+  }
+
+  if is_rule or is_page_number { line.size } else { none }
 }
 
 // Whether this > marks a Markdown block quote, and not "more than" in a wrapped line.

@@ -16,6 +16,11 @@ test "Markdown's emphasis and block quotes don't hide a word" {
   expect keys("loads\n> 5 t") == "loads|>|5|t"
 }
 
+test "ruled lines and page numbers are left out" {
+  expect keys("Site\n====\none\n\u{c}Page 3 of 10\r\n* * *\ntwo\nPage 3 applies")
+    == "site|one|two|page|3|applies"
+}
+
 test "lines, columns and gaps are counted for each kind of line ending" {
   tokens = tokenize("\u{feff}é b\r\n\tc\r\rd")
   expect tokens.map(token => (token.line, token.column, token.indent))
@@ -29,7 +34,12 @@ test "tokens are in order, and stand at the line and column that they name" (pie
   var end = 0
   for token in tokenize(text) {
     expect end <= token.start < token.end
-    expect text[end..token.start].char_list().all(char => char.is_space() or char == '>')
+    for skipped in text[end..token.start].split('\n') {
+      marks = skipped.char_list().filter(char => not char.is_space() and char != '>')
+      is_rule = skipped.size >= 3 and marks.all(char => char is '-' | '=' | '_' | '*')
+      expect marks.is_empty() or is_rule or skipped.contains("Page")
+    }
+
     line = lines[token.line - 1]
     expect line[line.first_chars(token.column - 1).size..].starts_with(text[token.start..token.end])
     end = token.end
