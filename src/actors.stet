@@ -29,11 +29,8 @@ pub fn actor_of(reading: Reading, demand: Demand, subject: Span?, is_duty: Bool)
   }
 
   span = subject else return :unclear(:missing)
-  if span.end == span.start + 1 and reading.words[span.start].is_in(pronouns) {
-    return :unclear(:pronoun)
-  }
-
-  named_in(reading, span, is_duty) else :unclear(:unlisted)
+  is_pronoun = span.end == span.start + 1 and reading.words[span.start].is_in(pronouns)
+  named_in(reading, span, is_duty) else :unclear(if is_pronoun { :pronoun } else { :unlisted })
 }
 
 // These leave a party the same party. "The Roofing Contractor" may be another.

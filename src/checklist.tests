@@ -83,3 +83,9 @@ test "an obligation word that's in no entry is listed, with the reason" {
 test "text that follows a list with no lead-in still has a clause to cite" {
   expect entries("(a) one\n\nit shall dig")[0].clause == "paragraph 1"
 }
+
+test "a pronoun may be listed as a party" {
+  var vocabulary = example_vocabulary()
+  vocabulary.add_parties("Tenderer: you")
+  expect extract("You must bid.", vocabulary).entries[0].parties == ["Tenderer"]
+}

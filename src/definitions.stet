@@ -26,15 +26,22 @@ pub fn is_definition(words: [Word], sentence: Sentence) -> Bool {
     and is_lead_of_definition(words[sentence.span.start..span.start])
 }
 
+// How many words around a term are searched for those that define it.
+const reach = 40
+
 // Each span starts after its term.
 fn find_definitions(words: [Word], sentence: Sentence) -> List<Span> {
   var found = List<Span>()
   text = sentence.runs[0].text
+  first_obligation =
+    within(words, text).first_where(word => word.is_obligation())?.index else text.end
   for at in text.start + 1..text.end {
     if not follows_term(words, at) or (found.last() is some(open) and open.has(at)) { continue }
 
-    is_first = is_lead_of_definition(words[text.start..at])
-    if says_means(words[at..text.end], is_first) or (is_first and describes(words, at)) {
+    is_first =
+      at <= first_obligation and is_lead_of_definition(words[text.start..at].last_items(reach))
+    if says_means(words[at..text.end].first_items(reach), is_first)
+        or (is_first and describes(words, at)) {
       found.push(Span { start: at, end: end_of_definition(words, sentence, at) })
     }
   }
@@ -52,13 +59,12 @@ fn follows_term(words: [Word], at: Size) -> Bool {
 // Whether these words, which end with a term, are like `In this tender, the term "A" or "B"`.
 fn is_lead_of_definition(words: [Word]) -> Bool {
   start = words.find_last_where(word => word.key() is "," | ":" and not word.is_quoted) else -1
-  not words.any(word => word.is_obligation())
-    and words[start + 1..].all(
-      word => word.is_quoted
-        or not word.token.is_word
-        or word.key() is "the" | "a" | "an" | "term" | "terms" | "word" | "words" | "expression"
-          | "or" | "and"
-    )
+  words[start + 1..].all(
+    word => word.is_quoted
+      or not word.token.is_word
+      or word.key() is "the" | "a" | "an" | "term" | "terms" | "word" | "words" | "expression"
+        | "or" | "and"
+  )
 }
 
 // At the start of a sentence, words may come between, as in `"Site", for Lot 2, means`.

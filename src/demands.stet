@@ -68,7 +68,10 @@ fn start_of_next(reading: Reading, current: Demand, previous: Size, at: Size) ->
     or starts_subject(reading, next)
     or reading.words[next].is_qualifier()
     or is_separator(reading, next)
-  if joins_clauses or division is none { joint } else { division }
+
+  // In "shall not lose or alter the plans it must keep", what follows "or" isn't a subject.
+  is_new_subject = division is none and is_one_noun_phrase(reading, Span { start: next, end: at })
+  if joins_clauses or is_new_subject { joint } else { division }
 }
 
 // Searches `from..=to` backward.

@@ -45,6 +45,7 @@ test "a subordinate obligation word makes no demand of its own" {
   expect demands("It shall x (and must y).") == ["it [shall] x ( and must y )"]
   expect demands("If the Contractor shall fail, the Employer may y.")
     == ["if the contractor shall fail , the employer [may] y"]
+  expect demands("It shall not lose or alter the plans it must keep.").size == 1
   expect demands("Pipes that are bent shall go.") == ["pipes that are bent [shall] go"]
 }
 

@@ -52,6 +52,11 @@ test "a list of conditions may come first" {
     == List.filled(2, ["If: (a) it rains; and (b) it is dark"].map(text => "{text}"))
 }
 
+test "a kept list isn't cut short at a comma in its last item" {
+  tender = "The Contractor shall dig if:\n(a) it is dry; and\n(b) in winter, the Engineer shall have agreed."
+  expect entries(tender).map(entry => entry.statement) == [tender.replace("\n", " ")]
+}
+
 test "exceptions at the end may be a list too" {
   expect summaries(
     "1.1 The Contractor shall:\n(a) dig; and\n(b) fill,\nunless:\n(i) wet; or\n(ii) cold."

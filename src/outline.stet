@@ -48,6 +48,9 @@ pub fn outline(words: [Word]) -> List<Clause> {
       outliner.open_clause(words, block, marker)
     } else {
       outliner.close_lists(words, block, next_marked: blocks.get(next_marked))
+      if next_marked == at + 1 and blocks.get(next_marked) is some(next) {
+        outliner.close_for_title(words, block, next)
+      }
     }
 
     outliner.add_text(words, block)
@@ -126,11 +129,8 @@ fn Outliner.place_item(
   }
 
   position = positions.min_by(each => each.ordinal) else panic("a label has a position")
-  starts_list =
-    position.ordinal == 1 and (@top().leads_in or @top().is_item or block.indent > @top().indent)
-  if position.is_clause_number()
-      and not starts_list
-      and not (position.ordinal == 1 and @is_numbered()) {
+  starts_list = position.ordinal == 1 and (@top().leads_in or @top().is_item or @is_numbered())
+  if position.is_clause_number() and not starts_list {
     @close_for_number(label)
     return (position, false)
   }
@@ -193,6 +193,17 @@ fn Outliner.close_lists(edit self, words: [Word], block: Block, next_marked: rea
   resumed = if next_marked is some(next) { @resumed_item(words, block, next) } else { none }
   kept = (@open[resumed else 0]).clause
   @close_until(open => not open.is_item or open.indent < block.indent or open.clause == kept)
+}
+
+// A title such as "Schedule 2" belongs with the numbered clause below it, and not the one above.
+fn Outliner.close_for_title(edit self, words: [Word], block: Block, next: Block) {
+  marker = next.marker else return
+  is_clause = marker.style is :clause_number
+    or marker.positions().any(position => position.is_clause_number())
+  is_alone = starts_afresh(words, block.start) and not @clauses[@top().clause].body.is_empty()
+  if is_clause and is_alone and not @top().is_item and is_title(words, block) {
+    @close_for_number(marker.label)
+  }
 }
 
 // Returns the depth of an item whose list goes on after this block, and so isn't closed by it.

@@ -31,6 +31,10 @@ test "a title isn't the subject of the sentence below it" {
   expect shape("2 The Bidder\n(a) must bid.") == "2[the bidder 2(a)[must bid .]]"
 }
 
+test "a schedule starts its own numbering" {
+  expect shape("5.3 One.\n\nSchedule 2\n\n  1. Two.") == "5.3[one .] <schedule 2> 1[two .]"
+}
+
 test "labels nest with or without indentation" {
   expect shape(
     each(

@@ -9,6 +9,9 @@ import ./vocabulary { Qualifier }
 
 pub data Qualification { kind: Qualifier, span: Span }
 
+// Where a qualifier stands: before the subject, between that and the verb, or after the verb.
+type Zone = front | middle | back
+
 pub fn find_qualifications(reading: Reading, scope: Scope) -> List<Qualification> {
   demand = scope.demand
   verb = find_verb(reading, demand.after_head(reading)) else demand.span.end
@@ -34,36 +37,44 @@ pub fn find_qualifications(reading: Reading, scope: Scope) -> List<Qualification
       demand.span.end
     }
 
-    is_at_edge = at < min(subject_start, demand.head) or at > verb
-    span = Span { start: at, end: end_of(reading, Span { start: at, end: limit }, is_at_edge) }
+    zone: Zone = if at < min(subject_start, demand.head) {
+      :front
+    } else if at > verb {
+      :back
+    } else {
+      :middle
+    }
+
+    span = Span { start: at, end: end_of(reading, Span { start: at, end: limit }, zone) }
     found.push(Qualification { kind, span: trimmed(reading, span) })
   }
 
   found
 }
 
-// `rest` runs from the qualifier's first word to the furthest that it could reach. `is_at_edge`
-// says that it comes before the subject or after the verb.
-fn end_of(reading: Reading, rest: Span, is_at_edge: Bool) -> Size {
+// `rest` runs from the qualifier's first word to the furthest that it could reach.
+fn end_of(reading: Reading, rest: Span, zone: Zone) -> Size {
   is_aside = reading.places[rest.start].is_aside
   for at in rest.start + 1..rest.end {
     if is_break(reading, at) or (is_aside and reading.key(at) == ")") { return at }
-    if reading.key(at) == "then" and at + 1 == rest.end { return at }
-    if not is_separator(reading, at) { continue }
-    if reading.key(at) != "," or not continues_after_comma(reading, rest, at, is_at_edge) {
+    if reading.key(at) == "then" and (at + 1 == rest.end or reading.key(at + 1) == ":") {
       return at
     }
+
+    if not is_separator(reading, at) { continue }
+    if reading.key(at) != "," or not continues_after_comma(reading, rest, at, zone) { return at }
   }
 
   rest.end
 }
 
 // A comma may end a qualifier, or divide a series in it, as in "except glass, steel and timber".
-fn continues_after_comma(reading: Reading, rest: Span, comma: Size, is_at_edge: Bool) -> Bool {
+fn continues_after_comma(reading: Reading, rest: Span, comma: Size, zone: Zone) -> Bool {
   if comma + 1 >= rest.end { return false }
   next = reading.words[comma + 1]
   if next.is_qualifier() or next.is_in(relatives) { return false }
-  if not is_at_edge {
+  if zone is :front { return true }
+  if zone is :middle {
     return not is_adverbial(reading, Span { start: comma + 1, end: rest.end })
       and next.role is not :negative
   }

@@ -23,6 +23,8 @@ test "a qualifier ends where the sentence resumes" {
 }
 
 test "a series stays in its qualifier" {
+  expect qualifications("If it rains, and it is dark, it shall stop.")
+    == ["condition: if it rains , and it is dark"]
   expect qualifications("If rain, hail and snow fall, it shall stop.")
     == ["condition: if rain , hail and snow fall"]
   expect qualifications("It shall, if rain, hail or snow falls, stop.")

@@ -1,7 +1,7 @@
 // Turns the outline into a tree of parts, by deciding which words govern which.
 import ./definitions { is_definition }
 import ./endings { exception_item, find_ending }
-import ./grammar { relatives }
+import ./grammar { conjunctions, relatives }
 import ./lists { holds_demands }
 import ./outline { Clause, cut_short, last_paragraph }
 import ./parts { Part, Passage, Purpose, passages_for }
@@ -10,6 +10,7 @@ import ./provisions {
 }
 import ./reading { Reading }
 import ./riders { ClauseRange, Rider, read_continuation, read_scope_rider }
+import ./sentences { split_sentences }
 import ./tokens { Span }
 import ./words { Word, key_at }
 
@@ -242,8 +243,8 @@ fn Builder.whole_run(self, words: [Word], run: Run, text: Passage, is_last: Bool
     run.items.last() else return [Passage { ..text, span: without_ending(words, run.text) }]
   whole = Span { start: run.text.start, end: @clauses[last_item].span.end }
   list_start = if words[run.text.end - 1].token.is_word { run.text.end } else { run.text.end - 1 }
-  list_end =
-    resumption(words, last_paragraph(@clauses, last_item)) else without_ending(words, whole).end
+  list_end = resumption(words, last_paragraph(@clauses, last_item), has_obligation(words, run.text))
+    else without_ending(words, whole).end
   end = if is_last { without_ending(words, whole).end } else { whole.end }
   passages: List<Passage> = [
     Passage { ..text, span: Span { start: whole.start, end: list_start } },
@@ -258,10 +259,14 @@ fn Builder.whole_run(self, words: [Word], run: Run, text: Passage, is_last: Bool
 }
 
 // Returns the comma in a kept list's last item after which the sentence goes on to its demand.
-fn resumption(words: [Word], paragraph: Span?) -> Size? {
+fn resumption(words: [Word], paragraph: Span?, follows_demand: Bool) -> Size? {
   span = try paragraph
+  if split_sentences(words, span).size > 1 { return none }
+
   text = within(words, span)
   obligation = try text.find_where(word => word.is_obligation())
   comma = try text[..obligation].find_last_where(word => word.key() == ",")
-  if text[comma + 1].is_in(relatives) { none } else { span.start + comma }
+  next = text[comma + 1]
+  resumes = if follows_demand { next.is_in(conjunctions) } else { not next.is_in(relatives) }
+  if resumes { span.start + comma } else { none }
 }

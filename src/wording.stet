@@ -96,8 +96,10 @@ fn joint_between(reading: Reading, before: Span, after: Span, verb: Size?) -> St
     return ": "
   }
 
-  runs_on =
-    is_function_word(last) or last.role is :inside and not is_lead_in or verb == before.end - 1
+  runs_on = is_function_word(last)
+    or last.key() == "then"
+    or last.role is :inside and not is_lead_in
+    or verb == before.end - 1
   if not runs_on and ends_in_aside(reading, before, verb) { return ", " }
   if starts_with_aside(reading, after, verb) { return ", " }
 
