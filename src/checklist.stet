@@ -49,6 +49,12 @@ pub fn extract(source: Str, vocabulary: Vocabulary) -> Checklist {
 }
 
 fn unused_obligations(words: [Word], is_used: [Bool]) -> List<Size> {
+  require is_used.size == words.size
+
+  claim every at in 0..words.size {
+    if words[at].role is :obligation(_) | :mention(_) { is_used[at] or result.has(at) }
+  }
+
   var found = List<Size>()
   for index, word in words {
     if word.role is :obligation(_) | :mention(_) and not is_used[index] { found.push(index) }

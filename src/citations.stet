@@ -21,8 +21,15 @@ fn quotation(source: Str, first: Token, last: Token) -> Quotation {
 }
 
 pub fn quote(source: Str, words: [Word]) -> List<Quotation> {
+  // Each quotation is the source's own bytes, at the offsets that it gives.
+  claim every found in result { is_exact(source, found) }
+  claim result.is_empty() == words.is_empty()
+
   var quotations = List<Quotation>(), first = 0
   for at, word in words {
+    invariant every found in quotations { is_exact(source, found) }
+    invariant if at == words.size { quotations.is_empty() == words.is_empty() }
+
     is_last = not (words.get(at + 1) is some(next)
       and next.index == word.index + 1
       and next.token.line == word.token.line)
@@ -33,4 +40,9 @@ pub fn quote(source: Str, words: [Word]) -> List<Quotation> {
   }
 
   quotations
+}
+
+spec fn is_exact(source: Str, found: Quotation) -> Bool {
+  found.start <= found.end <= source.size
+    and found.text.bytes == source.bytes[found.start..found.end]
 }

@@ -6,6 +6,12 @@ import ./words { Word, key_at, role_at }
 
 // Turns each obligation word in a definition into a mention.
 pub fn mark_definitions(edit words: List<Word>, clauses: [Clause]) {
+  // It never makes an obligation word.
+  claim words.size == (old words).size
+  claim every at in 0..words.size {
+    if words[at].is_obligation() { words[at] == (old words)[at] }
+  }
+
   for index in 0..clauses.size {
     for provision in provisions_of(words, clauses, index) {
       :sentence(sentence) = provision else continue

@@ -18,6 +18,13 @@ pub fn Demand.after_head(self, reading: Reading) -> Span {
 }
 
 pub fn find_demands(reading: Reading) -> List<Demand> {
+  // Only an obligation word makes a demand, and a reading that has one always makes some demand.
+  claim every demand in result {
+    demand.head < reading.size() and reading.words[demand.head].is_obligation()
+  }
+
+  claim result.is_empty() == not reading.words.any(word => word.is_obligation())
+
   var demands = List<Demand>(), previous = 0
   for at, word in reading.words {
     if not word.is_obligation() { continue }

@@ -52,6 +52,10 @@ pub fn findings_for(tender: Tender, leaf: Size) -> List<Finding> {
 }
 
 fn Context.finding(self, tender: Tender, scope: Scope) -> Finding {
+  // An entry names who must act, or is flagged.
+  claim result.entry.parties.size > 0
+    or result.entry.flags.any(flag => flag.concern is :unclear_subject)
+
   is_selected = select(@reading, @scopes, scope, @governs)
   runs = find_runs(@reading, is_selected)
   riders = @riders(scope)
@@ -129,6 +133,8 @@ fn Context.flags(
   actor: Actor,
   is_selected: [Bool],
 ) -> List<Flag> {
+  claim if actor is :unclear(_) { result.size > 0 and result[0].concern is :unclear_subject }
+
   var flags = List<Flag>()
   if actor is :unclear(obscurity) {
     flags.push(Flag { concern: :unclear_subject, detail: obscurity.reason })

@@ -28,6 +28,15 @@ pub fn doubtful_qualifiers(
   last_head: Size,
   is_selected: [Bool],
 ) -> List<Size> {
+  require is_selected.size == reading.size()
+
+  // A condition or an exception anywhere in the lists above is in the statement, or is reported.
+  claim every at in 0..reading.size() {
+    if reading.words[at].is_qualifier() and reading.depth(at) < scope.depth {
+      is_selected[at] or result.has(at)
+    }
+  }
+
   var found = List<Size>()
   for at, word in reading.words {
     if not word.is_qualifier() or is_selected[at] { continue }

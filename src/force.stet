@@ -20,6 +20,15 @@ data Evidence {
 
 // Two negatives don't cancel. Drafters use them for emphasis, and the entry is flagged.
 fn weigh(evidence: Evidence) -> Force {
+  spec is_negated = evidence.is_negated_inside or evidence.other_negatives > 0
+  claim if not is_negated and not evidence.names_burden { result.kind == evidence.listed }
+
+  // What a tender forbids is never demanded, and only a release turns it into a permission.
+  claim if is_negated or evidence.listed is :prohibition { result.kind is not :duty }
+  claim if is_negated and evidence.listed is not :prohibition and not evidence.names_burden {
+    result.kind is :prohibition
+  }
+
   is_ban = evidence.listed is :prohibition
   if is_ban and evidence.is_negated_inside and evidence.other_negatives == 0 {
     return Force { kind: :permission, negatives: 1 }  // "is not prohibited from"

@@ -57,6 +57,21 @@ test "a kept list isn't cut short at a comma in its last item" {
   expect entries(tender).map(entry => entry.statement) == [tender.replace("\n", " ")]
 }
 
+test "a condition that's a demand gets an entry of its own too" {
+  expect summaries(
+    "1.1 The Contractor may dig, provided that:\n(a) the Engineer shall attend; and\n(b) it is dry."
+  )
+    == [
+      "1.1 permission [Contractor] The Contractor may dig, provided that: (a) the Engineer shall attend; and (b) it is dry. !further_demand",
+      "1.1(a) duty [Engineer] The Contractor may dig, provided that … the Engineer shall attend.",
+    ]
+}
+
+test "a rider reaches that entry too" {
+  found = entries("It may dig, provided that:\n(a) it shall fill.\nThis does not apply in June.")
+  expect found.map(entry => entry.exceptions.size) == [1, 1]
+}
+
 test "exceptions at the end may be a list too" {
   expect summaries(
     "1.1 The Contractor shall:\n(a) dig; and\n(b) fill,\nunless:\n(i) wet; or\n(ii) cold."

@@ -29,11 +29,53 @@ pub data Part {
 
 // Returns what a part says together with everything that governs it, in the tender's order.
 pub fn passages_for(parts: [Part], index: Size) -> List<Passage> {
-  var passages = List<Passage>(), next: Size? = index
-  while next is some(at) {
+  // Nothing is lost from any list above, however deep the part is.
+  claim every above in 0..parts.size {
+    if is_within(parts, index, above) {
+      every passage in parts[above].passages { result.has(passage) }
+    }
+  }
+
+  // Nothing comes in from a neighboring item or another clause.
+  claim every passage in result {
+    any above in 0..parts.size {
+      is_within(parts, index, above) and parts[above].passages.has(passage)
+    }
+  }
+
+  var passages = List<Passage>(), at = index
+  loop {
+    invariant is_within(parts, index, at)
+    invariant every above in 0..parts.size {
+      if is_within(parts, at, above) { is_within(parts, index, above) }
+    }
+
+    invariant every above in 0..parts.size {
+      if is_within(parts, index, above) and not is_within(parts, at, above) {
+        every passage in parts[above].passages { passages.has(passage) }
+      }
+    }
+
+    invariant every passage in passages {
+      any above in 0..parts.size {
+        is_within(parts, index, above) and parts[above].passages.has(passage)
+      }
+    }
+
     passages.extend(parts[at].passages)
-    next = parts[at].parent
+    parent = parts[at].parent else break
+    if parent >= at { panic("a parent comes before its children") }
+    at = parent
   }
 
   passages.sorted_by(passage => passage.span.start)
+}
+
+// Whether `inner` is `outer`, or is below it.
+spec fn is_within(parts: [Part], inner: Size, outer: Int) -> Bool {
+  decreases inner
+
+  if inner == outer { return true }
+  if inner >= parts.size { return false }
+  parts[inner].parent is some(parent) and parent < inner and is_within(parts, parent, outer)
 }

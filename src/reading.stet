@@ -11,8 +11,13 @@ pub data Place {
 pub data Reading { words: List<Word>, places: List<Place> } where words.size == places.size
 
 pub fn Reading.of(tender: [Word], passages: [Passage]) -> Reading {
+  // No word of the sentence is left out.
+  claim every passage in passages { is_read(tender, passage, result.words) }
+
   var words = List<Word>(), places = List<Place>()
-  for passage in passages {
+  for done, passage in passages {
+    invariant every earlier in passages[..done] { is_read(tender, earlier, words) }
+
     if passage.purpose is not :sentence | :kept_list { continue }
     text = tender[passage.span.start..passage.span.end]
     words.extend(text)
@@ -22,6 +27,13 @@ pub fn Reading.of(tender: [Word], passages: [Passage]) -> Reading {
   }
 
   Reading { words, places }
+}
+
+spec fn is_read(tender: [Word], passage: Passage, words: [Word]) -> Bool {
+  passage.purpose is not :sentence | :kept_list
+    or every at in passage.span.start..passage.span.end {
+      at < tender.size and words.has(tender[at])
+    }
 }
 
 // A bracket that's never closed makes no aside.

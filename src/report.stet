@@ -19,6 +19,8 @@ pub fn write(checklist: Checklist, chosen: Format) -> Text {
 
 // Returns the entries that are listed under one kind's heading.
 fn section(checklist: Checklist, kind: Kind) -> List<Entry> {
+  claim every entry in checklist.entries { result.has(entry) == (entry.kind == kind) }
+
   checklist.entries.filter(entry => entry.kind == kind)
 }
 

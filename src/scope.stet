@@ -66,7 +66,9 @@ fn shares_front(reading: Reading, earlier: Scope, demand: Demand, has_own_start:
 // Whether a demand is whole in this reading. A lead-in isn't, unless one of its items completes it.
 pub fn is_complete(reading: Reading, demand: Demand) -> Bool {
   for at in demand.span.start..demand.span.end {
-    is_completed = at + 1 < demand.span.end and reading.depth(at + 1) > reading.depth(at)
+    is_completed = at + 1 < demand.span.end
+      and reading.depth(at + 1) > reading.depth(at)
+      and (at < demand.head or not reading.places[at + 1].passage.starts_sentence)
     if reading.opens_list(at) and reading.key(at) != "." and not is_completed { return false }
   }
 
@@ -106,13 +108,31 @@ pub fn find_governing(reading: Reading, scopes: [Scope]) -> List<Bool> {
 
 // Returns a flag for each word of the reading.
 pub fn select(reading: Reading, scopes: [Scope], scope: Scope, governs: [Bool]) -> List<Bool> {
+  require governs.size == reading.size()
+
+  claim result.size == reading.size()
+  claim every at in 0..reading.size() {
+    if scope.demand.span.has(at) { result[at] }
+  }
+
+  // A negative, a condition or an exception that governs a list above is never dropped.
+  claim every at in 0..reading.size() {
+    if governs[at]
+        and reading.depth(at) < scope.depth
+        and reading.words[at].role is :negative | :qualifier(_) {
+      result[at]
+    }
+  }
+
   replaced = replaced_words(reading, scopes, scope, governs)
   List.filled_by(
     reading.size(),
     at => scope.demand.span.has(at)
       or (scope.subject is some(subject) and subject.has(at))
       or scope.fronts.any(front => front.has(at))
-      or (governs[at] and reading.depth(at) < scope.depth and not replaced.has(at)),
+      or (governs[at]
+        and reading.depth(at) < scope.depth
+        and (reading.words[at].is_limiting() or not replaced.has(at))),
   )
 }
 

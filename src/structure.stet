@@ -148,8 +148,10 @@ fn Builder.resolve_cross_references(edit self) {
   }
 }
 
+// Returns the part that governs every entry from the sentence, which is where its riders go.
 fn Builder.add_sentence(edit self, words: [Word], sentence: Sentence, anchor: Anchor) -> Size {
-  part = @add_part(anchor.parent, sentence.reference)
+  whole = @add_part(anchor.parent, sentence.reference)
+  part = @add_part(whole, sentence.reference)
   var has_items = false, closes_list = false
   for at, run in sentence.runs {
     passage = Passage {
@@ -175,11 +177,31 @@ fn Builder.add_sentence(edit self, words: [Word], sentence: Sentence, anchor: An
     } else {
       passages = @whole_run(words, run, passage, is_last: at + 1 == sentence.runs.size)
       @parts[part].passages.extend(passages)
+      if sentence.runs.size == 1 and not run.items.is_empty() {
+        @add_provisos(words, run, passage, Anchor { ..anchor, parent: whole })
+      }
     }
   }
 
   @parts[part].is_leaf = not has_items
-  part
+  whole
+}
+
+// In "may dig, provided that: (a) it shall give notice", an item is a condition of the sentence,
+// and a demand of its own too. `anchor` is the sentence's.
+fn Builder.add_provisos(edit self, words: [Word], run: Run, lead_in: Passage, anchor: Anchor) {
+  text = within(words, run.text)
+  qualifier = text.last_where(word => word.is_qualifier()) else return
+  if qualifier.key() is not "provided" | "providing" | "subject" | "on" | "under"
+      or not has_obligation(words, run.text) {
+    return
+  }
+
+  part = @add_part(anchor.parent, copy @parts[lead_in.part].reference)
+  @attach(part, Passage { ..lead_in, leads_in: true })
+  for item in run.items {
+    @anchors[item] = Anchor { ..anchor, parent: part, is_item: false }
+  }
 }
 
 fn Builder.add_items(edit self, words: [Word], items: [Size], anchor: Anchor, ends_sentence: Bool) {

@@ -38,6 +38,9 @@ pub fn Word.is_obligation(self) -> Bool { @role is :obligation(_) }
 
 pub fn Word.is_qualifier(self) -> Bool { @role is :qualifier(_) }
 
+// Whether a demand would say more than the tender does without this word.
+pub fn Word.is_limiting(self) -> Bool { @role is :negative | :qualifier(_) }
+
 // Returns "" beyond either end, so that a rule can look at a word's neighbors freely.
 pub fn key_at(words: [Word], at: Int) -> Str {
   word = words.get(at) else return ""
@@ -47,6 +50,10 @@ pub fn key_at(words: [Word], at: Int) -> Str {
 pub fn role_at(words: [Word], at: Int) -> Role? { (try words.get(at)).role }
 
 pub fn classify(tokens: [Token], vocabulary: Vocabulary) -> List<Word> {
+  // A word in quotation marks is never an obligation word.
+  claim result.size == tokens.size
+  claim every word in result { not (word.is_quoted and word.role is :obligation(_)) }
+
   is_quoted = find_quoted(tokens)
   var words = List<Word>()
   for index, token in tokens {
