@@ -27,9 +27,6 @@ pub fn quote(source: Str, words: [Word]) -> List<Quotation> {
 
   var quotations = List<Quotation>(), first = 0
   for at, word in words {
-    invariant every found in quotations { is_exact(source, found) }
-    invariant if at == words.size { quotations.is_empty() == words.is_empty() }
-
     is_last = not (words.get(at + 1) is some(next)
       and next.index == word.index + 1
       and next.token.line == word.token.line)

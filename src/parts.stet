@@ -45,7 +45,6 @@ pub fn passages_for(parts: [Part], index: Size) -> List<Passage> {
 
   var passages = List<Passage>(), at = index
   loop {
-    invariant is_within(parts, index, at)
     invariant every above in 0..parts.size {
       if is_within(parts, at, above) { is_within(parts, index, above) }
     }

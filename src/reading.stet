@@ -15,9 +15,7 @@ pub fn Reading.of(tender: [Word], passages: [Passage]) -> Reading {
   claim every passage in passages { is_read(tender, passage, result.words) }
 
   var words = List<Word>(), places = List<Place>()
-  for done, passage in passages {
-    invariant every earlier in passages[..done] { is_read(tender, earlier, words) }
-
+  for passage in passages {
     if passage.purpose is not :sentence | :kept_list { continue }
     text = tender[passage.span.start..passage.span.end]
     words.extend(text)

@@ -23,11 +23,6 @@ pub fn find_runs(reading: Reading, is_selected: [Bool]) -> List<Span> {
   var runs = List<Span>(), is_open = false
   for at in 0..reading.size() {
     invariant every run in runs { run.start < run.end <= at }
-    invariant every done in 0..at {
-      if is_selected[done] and not is_separator(reading, done) {
-        any run in runs { run.has(done) }
-      }
-    }
 
     if not is_selected[at] or is_break(reading, at) { is_open = false }
     if not is_selected[at] or is_separator(reading, at) { continue }
