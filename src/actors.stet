@@ -3,7 +3,7 @@ import ./demands { Demand }
 import ./grammar { determiners, is_adverb, prepositions, pronouns, relatives, word_set }
 import ./phrases { is_conjunction, is_separator }
 import ./reading { Reading }
-import ./subjects { find_verb }
+import ./subjects { find_verb, predicate }
 import ./tokens { Span }
 import ./words { Word }
 
@@ -20,8 +20,7 @@ pub table Obscurity | reason: Str {
 pub type Actor = named(Parties) | unclear(Obscurity)
 
 pub fn actor_of(reading: Reading, demand: Demand, subject: Span?, is_duty: Bool) -> Actor {
-  var after = demand.after_head(reading)
-  if subject is some(inverted) and inverted.start > demand.head { after.start = inverted.end }
+  after = predicate(reading, demand, subject)
   if passive_participle(reading, after) is some(participle) {
     agent = find_agent(reading, Span { start: participle + 1, end: after.end })
       else return :unclear(:passive)

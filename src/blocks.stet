@@ -174,9 +174,21 @@ pub fn starts_afresh(words: [Word], at: Size) -> Bool {
   word = words[at]
   if not word.token.starts_line() or is_mid_phrase(words, at) { return false }
   if word.token.gap is :blank_line { return word.token.is_capitalized or not word.token.is_word }
+  if not word.token.is_capitalized or word.role is :inside { return false }
+  if word.is_in(determiners) or word.is_in(pronouns) or word.is_qualifier() { return true }
 
-  word.token.is_capitalized
-    and (word.is_in(determiners) or word.is_in(pronouns) or word.is_qualifier())
+  // As in "Tenderers must attend", below "4.1 Site visit".
+  words[at + 1..].first_items(4).any(next => next.is_obligation())
+    and follows_short_label(words, at)
+}
+
+// Whether the line before `at` is too short to have been wrapped, and limits nothing after it.
+fn follows_short_label(words: [Word], at: Size) -> Bool {
+  start = words[..at].find_last_where(word => word.token.starts_line()) else return false
+  words[at - 1].token.indent + words[at - 1].key().size < min_page_width
+    and not words[start..at].any(
+      word => word.is_limiting() or word.key() is "any" | "each" | "every" | "all"
+    )
 }
 
 // Whether a word that isn't a marker belongs to the block before it.
@@ -202,4 +214,9 @@ fn continues(block: Block, words: [Word], at: Size) -> Bool {
 }
 
 // Text that's wrapped to fit a page breaks at about these columns.
-fn is_full_line(last: Word) -> Bool { 60 <= last.token.indent + last.key().size <= 100 }
+const min_page_width = 60
+const max_page_width = 100
+
+fn is_full_line(last: Word) -> Bool {
+  min_page_width <= last.token.indent + last.key().size <= max_page_width
+}

@@ -39,6 +39,9 @@ test "a number that begins a sentence stays in it" {
 
 test "a title is apart from the sentence below it" {
   expect blocks("4.1 Fencing\nThe Contractor shall") == ["[4.1] fencing", "the contractor shall"]
+  expect blocks("4.1 Site visit\nBidders must attend")
+    == ["[4.1] site visit", "bidders must attend"]
+  expect blocks("4.1 No nominated\nSubcontractor may bid").size == 1
   expect blocks("4.1 Then the\nContractor shall") == ["[4.1] then the contractor shall"]
 }
 

@@ -3,7 +3,7 @@ import ./demands { Demand }
 import ./grammar { auxiliaries, pronouns, word_set }
 import ./phrases { phrases }
 import ./reading { Reading }
-import ./subjects { find_verb }
+import ./subjects { find_verb, predicate }
 import ./tokens { Span }
 import ./vocabulary { Kind }
 
@@ -47,9 +47,8 @@ const burdens = word_set(
 // `subject` may have been lent by an earlier demand.
 pub fn force_of(reading: Reading, demand: Demand, subject: Span?) -> Force {
   :obligation(listed) = reading.words[demand.head].role else panic("a head is an obligation word")
-  var after = demand.after_head(reading)
-  head = reading.words[demand.head..after.start]
-  if subject is some(inverted) and inverted.start > demand.head { after.start = inverted.end }
+  head = reading.words[demand.head..demand.after_head(reading).start]
+  after = predicate(reading, demand, subject)
 
   verb = find_verb(reading, after)
   is_subject_negative = subject is some(span) and reading.words[span.start].role is :negative

@@ -3,7 +3,7 @@ import ./grammar { relatives }
 import ./phrases { is_adverbial, is_break, is_conjunction, is_separator, trimmed }
 import ./reading { Reading }
 import ./scope { Scope }
-import ./subjects { find_verb }
+import ./subjects { find_verb, predicate }
 import ./tokens { Span }
 import ./vocabulary { Qualifier }
 
@@ -14,7 +14,7 @@ type Zone = front | middle | back
 
 pub fn find_qualifications(reading: Reading, scope: Scope) -> List<Qualification> {
   demand = scope.demand
-  verb = find_verb(reading, demand.after_head(reading)) else demand.span.end
+  verb = find_verb(reading, predicate(reading, demand, scope.subject)) else demand.span.end
   subject_start = scope.subject?.start else demand.head
 
   var found = List<Qualification>()

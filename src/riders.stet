@@ -32,7 +32,13 @@ pub fn read_scope_rider(text: [Word]) -> Rider? {
   subject_end = text[..verb].find_where(
     word => word.is_obligation() or word.key() is "not" | "is" | "are" | "does" | "do"
   ) else verb
-  subject = text[..subject_end]
+  front = if text[0].is_qualifier() {
+    text[..subject_end].find_where(word => word.key() == ",")
+  } else {
+    none
+  }
+
+  subject = text[(front else 0)..subject_end]
 
   // "The Contractor shall not apply paint" is a demand, and so is "This coat shall be applied".
   is_main_verb = verb - subject_end <= 3 and not text[verb - min(verb, 1)].is_qualifier()

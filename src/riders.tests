@@ -39,6 +39,8 @@ test "a rider reaches only what it's about" {
 }
 
 test "a rider may name its clauses" {
+  expect exceptions("1.1 Unless agreed, clause 1.2 applies.\n1.2 It shall dig.")
+    == ["Unless agreed, clause 1.2 applies"]
   tender = "{two_items}\n1.2 It shall rest.\n1.3 It shall pay.\n1.4 It shall go.\n1.5 "
   expect exceptions("{tender}Clause 1.1(b) does not apply here.").map(text => text.size > 0)
     == [false, true, false, false, false]

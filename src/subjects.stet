@@ -108,3 +108,13 @@ pub fn is_elliptical(key: Str) -> Bool {
   key is "appropriate" | "relevant" | "told" | "so"
     or ["ed", "ble", "ary"].any(ending => key.ends_with(ending))
 }
+
+// Returns what follows the obligation word, and the subject too if that comes after it.
+pub fn predicate(reading: Reading, demand: Demand, subject: Span?) -> Span {
+  after = demand.after_head(reading)
+  if subject is some(inverted) and inverted.start > demand.head {
+    Span { ..after, start: inverted.end }
+  } else {
+    after
+  }
+}

@@ -6,7 +6,7 @@ import ./outline { points_forward }
 import ./phrases { is_adverbial, is_break, is_separator, opening, phrases }
 import ./reading { Reading }
 import ./scope { Scope }
-import ./subjects { find_verb }
+import ./subjects { find_verb, predicate }
 import ./tokens { Span }
 import ./words { Word }
 
@@ -50,7 +50,7 @@ pub fn spell(source: Str, words: [Word]) -> Text {
 }
 
 pub fn write_statement(source: Str, reading: Reading, scope: Scope, runs: [Span]) -> Text {
-  verb = find_verb(reading, scope.demand.after_head(reading))
+  verb = find_verb(reading, predicate(reading, scope.demand, scope.subject))
   var text = "", has_lead = false
   for at, run in runs {
     spelling = spell(source, reading.words[run.start..run.end])

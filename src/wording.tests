@@ -34,6 +34,8 @@ test "an item and its lead-ins read as one sentence" {
   expect statements("It shall:\n(a) if asked:\n(i) dig,\nunless told.")
     == ["It shall, if asked, dig, unless told."]
   expect statements("It shall:\n(a) at night:\n(i) dig.") == ["It shall, at night, dig."]
+  expect statements("At no time shall the Contractor:\n- dig")
+    == ["At no time shall the Contractor dig."]
   expect statements("It shall:\n(a) If asked, dig.") == ["It shall, if asked, dig."]
   expect statements("If it rains:\n- The Engineer may stop work.")
     == ["If it rains, the Engineer may stop work."]
