@@ -1,0 +1,41 @@
+#!/bin/sh
+# Runs the built program on tenders far larger than real ones: long, wide and deep.
+set -eu
+
+printf 'Contractor\n' > parties
+printf 'duty: shall\npermission: may\n' > words
+
+expect_summary() {
+  summary=$("$PROGRAM" "$1" -p parties -w words | tail -n 1)
+  test "$summary" = "$2" || { echo "$1: expected '$2', but got '$summary'"; exit 1; }
+}
+
+# About 4 MB, or 2,000 pages.
+awk 'BEGIN {
+  for (section = 1; section <= 200; section++) for (clause = 1; clause <= 100; clause++) {
+    print section "." clause " If the road is open, the Contractor shall:"
+    print "    (a) keep the footway clear; and"
+    print "    (b) not use:\n        - a breaker; or\n        - a saw,"
+    print "    except where the Engineer agrees otherwise."
+  }
+}' > long
+expect_summary long '60,000 entries, 0 to check.'
+
+awk 'BEGIN {
+  print "The Contractor shall:"
+  for (item = 0; item < 50000; item++) print "- dig hole " item ";"
+  print "unless told otherwise."
+}' > wide
+expect_summary wide '50,000 entries, 0 to check.'
+
+awk 'BEGIN {
+  print "The Contractor shall not:"
+  for (level = 0; level < 1000; level++) { print margin "- if asked:"; margin = margin " " }
+  print margin "- dig"
+}' > deep
+expect_summary deep '1 entry, 0 to check.'
+test "$("$PROGRAM" deep -p parties -w words | grep -c 'Condition: if asked')" = 1000
+
+# One sentence with very many quoted terms once took quadratic time.
+awk 'BEGIN { for (term = 0; term < 50000; term++) printf "\"a\" b " }' > quoted
+expect_summary quoted '0 entries, 0 to check.'
