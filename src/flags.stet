@@ -57,12 +57,16 @@ fn reaches(reading: Reading, at: Size, demand: Demand, last_head: Size) -> Bool 
   at > last_head and (is_set_off or reading.words[at].role == :qualifier(:exception))
 }
 
-// Returns the obligation words in a demand that its entry doesn't account for. "A plan, which must
-// be signed" only describes the duty to send it.
+// Returns the obligation words in a demand that its entry doesn't account for, and the negative of
+// "shall sweep and not smoke". "A plan, which must be signed" only describes the duty to send it.
 pub fn further_demands(reading: Reading, demand: Demand) -> List<Size> {
   var found = List<Size>()
   for at in demand.span.start..demand.span.end {
     word = reading.words[at]
+    if at > demand.head and word.role is :negative and reading.key(at - 1) == "and" {
+      found.push(at)
+    }
+
     if at == demand.head or not word.is_obligation() { continue }
     is_description = subordinator(reading, at) == at - 1
       and reading.key(at - 1) is "which" | "that"

@@ -11,6 +11,8 @@ test "another demand's qualifier is quoted, if it might govern this one" {
 }
 
 test "a demand inside another is pointed out" {
+  expect flags("The Contractor shall sweep and not smoke.")
+    == [`Holds another demand: "not" (line 1)`]
   expect flags("The Contractor may dig, provided that it shall fill.")
     == [`Holds another demand: "shall" (line 1)`]
   expect flags("The Contractor shall send a plan, which must not be late.")
