@@ -16,3 +16,23 @@
 4. No demand vanishes: an obligation word is in an entry, or is listed as passed over.
 5. A prohibition is never shown as a duty or a permission.
 6. An entry names who must act, or is flagged as unclear.
+
+## Other rules that a user would notice
+- A list of conditions or exceptions ("unless: (a) …; and (b) …") stays whole in one entry. So does
+  a list that might be one. An item of a "provided that:" list that has an obligation word gets an
+  entry of its own too.
+- "Shall dig and shall fill" makes two entries, and "shall dig and fill" makes one.
+- A sentence such as "This does not apply on Sundays" is added to the statements that it's about:
+  those of the sentence before it, of "this clause" or "this section", or of the clauses that it
+  names. If those can't be found, it's listed as passed over. Other cross-references aren't followed.
+- A title is shown beside an entry's clause. One that begins with a condition is in the statement.
+- A statement has only the tender's words. Punctuation and capitals may change where pieces meet,
+  and "…" shows where an item with its own obligation word doesn't complete its lead-in.
+- A passive sentence's party is the one after "by", or else the one whose duty leads into its list.
+  A pronoun is never resolved.
+- Two negatives don't cancel. The entry is a flagged prohibition.
+- "May" makes no entry as a month, or in "which may" and "as the Engineer may direct".
+- Text outside any numbered clause is cited as "paragraph 3", and a bullet as "4.2 bullet 1.2".
+- Ruled lines and lines such as "Page 3 of 10" are skipped.
+- A party is also found in the plural.
+- Text and CSV show control characters, apart from tabs, as U+FFFD. JSON keeps the exact text.
