@@ -133,3 +133,150 @@ test "bad input is refused, with the file's name" with scenarios {
     }
   })
 }
+
+fn expect_checklist(input: Str, expected: Str) {
+  with_tool(() => {
+    expect run_command("- {lists}", input) == CommandResult { stdout: expected }
+  })
+}
+
+test "an exception is added to the items that it names" with scenarios {
+  input = """
+    3.1 The Contractor shall:
+        (a) fence the site;
+        (b) post a guard; and
+        (c) light the site.
+        Items (a) and (b) are not required if the site is empty.
+    """
+  expected = """
+    DUTIES (3)
+
+    [ ] D1  3.1(a)
+        The Contractor shall fence the site. Items (a) and (b) are not required if the site is empty.
+        Who:       Contractor
+        Exception: Items (a) and (b) are not required if the site is empty
+        Source:    1:5 "The Contractor shall"
+                   2:9 "fence the site"
+                   5:5 "Items (a) and (b) are not required if the site is empty"
+
+    [ ] D2  3.1(b)
+        The Contractor shall post a guard. Items (a) and (b) are not required if the site is empty.
+        Who:       Contractor
+        Exception: Items (a) and (b) are not required if the site is empty
+        Source:    1:5 "The Contractor shall"
+                   3:9 "post a guard"
+                   5:5 "Items (a) and (b) are not required if the site is empty"
+
+    [ ] D3  3.1(c)
+        The Contractor shall light the site.
+        Who:       Contractor
+        Source:    1:5 "The Contractor shall"
+                   4:9 "light the site"
+
+    PROHIBITIONS (0)
+
+    PERMISSIONS (0)
+
+    3 entries, 0 to check.
+
+    """
+  expect_checklist(input, expected)
+}
+
+test "an exception reaches everything beneath the item that it names" with scenarios {
+  input = """
+    3.1 The Contractor shall not:
+        (a) burn waste; or
+        (b) at night:
+            (i) dig; or
+            (ii) pour concrete.
+        Paragraph (b) does not apply in an emergency.
+    3.2 The Contractor shall:
+        (a) sweep the road; and
+        (b) lock the gate.
+    """
+  expected = """
+    DUTIES (2)
+
+    [ ] D1  3.2(a)
+        The Contractor shall sweep the road.
+        Who:       Contractor
+        Source:    7:5 "The Contractor shall"
+                   8:9 "sweep the road"
+
+    [ ] D2  3.2(b)
+        The Contractor shall lock the gate.
+        Who:       Contractor
+        Source:    7:5 "The Contractor shall"
+                   9:9 "lock the gate"
+
+    PROHIBITIONS (3)
+
+    [ ] N1  3.1(a)
+        The Contractor shall not burn waste.
+        Who:       Contractor
+        Source:    1:5 "The Contractor shall not"
+                   2:9 "burn waste"
+
+    [ ] N2  3.1(b)(i)
+        The Contractor shall not, at night, dig. Paragraph (b) does not apply in an emergency.
+        Who:       Contractor
+        Exception: Paragraph (b) does not apply in an emergency
+        Source:    1:5 "The Contractor shall not"
+                   3:9 "at night"
+                   4:13 "dig"
+                   6:5 "Paragraph (b) does not apply in an emergency"
+
+    [ ] N3  3.1(b)(ii)
+        The Contractor shall not, at night, pour concrete. Paragraph (b) does not apply in an emergency.
+        Who:       Contractor
+        Exception: Paragraph (b) does not apply in an emergency
+        Source:    1:5 "The Contractor shall not"
+                   3:9 "at night"
+                   5:14 "pour concrete"
+                   6:5 "Paragraph (b) does not apply in an emergency"
+
+    PERMISSIONS (0)
+
+    5 entries, 0 to check.
+
+    """
+  expect_checklist(input, expected)
+}
+
+test "an exception that names a missing item is passed over" with scenarios {
+  input = """
+    3.1 The Contractor shall:
+        (a) fence the site; and
+        (b) post a guard.
+        Item (d) is not required if the site is empty.
+    """
+  expected = """
+    DUTIES (2)
+
+    [ ] D1  3.1(a)
+        The Contractor shall fence the site.
+        Who:       Contractor
+        Source:    1:5 "The Contractor shall"
+                   2:9 "fence the site"
+
+    [ ] D2  3.1(b)
+        The Contractor shall post a guard.
+        Who:       Contractor
+        Source:    1:5 "The Contractor shall"
+                   3:9 "post a guard"
+
+    PROHIBITIONS (0)
+
+    PERMISSIONS (0)
+
+    PASSED OVER (1)
+
+        4:5 "Item (d) is not required if the site is empty"
+        Why: this may limit a demand, but it's unclear which
+
+    2 entries, 0 to check.
+
+    """
+  expect_checklist(input, expected)
+}
