@@ -163,6 +163,144 @@ test "each item keeps exactly the words of the lists above it" (
   }
 }
 
+table Noun  | text: Str {
+  item      | "item"
+  items     | "items"
+  paragraph | "paragraph"
+  clause    | "clause"
+}
+
+table Release     | text: Str                     | is_exception: Bool {
+  does_not_apply  | "does not apply on Sundays"   | true
+  is_not          | "is not required if it snows" | true
+  are_not         | "are not required"            | true
+  shall_not_be    | "shall not be required"       | true
+  applies_only_if | "applies only if it snows"    | false
+}
+
+table Front | text: Str {
+  bare      | ""
+  however   | "however, "
+  condition | "if the site is empty, "
+  reference | "subject to clause 1.2, "
+}
+
+// Item 1.1(b)(i) may be called "(i)", "(b)(i)", "1.1(b)(i)" or "(b)(i) of clause 1.1".
+type Spelling = last_marker | all_markers | in_full | of_clause
+type Names = one | two | range | with_missing
+type Position = before_list | after_list | in_last_item
+
+data Naming {
+  front: Front,
+  noun: Noun,
+  spelling: Spelling,
+  names: Names,
+  picks: (u8, u8),
+  release: Release,
+  position: Position,
+}
+
+// Returns the references of all the items, at every level, in the tender's order.
+fn item_references(leaves: [Expected]) -> List<Text> {
+  var references = List<Text>()
+  for leaf in leaves {
+    for at, byte in leaf.clause.bytes {
+      if byte == ')' { references.push_unique(leaf.clause[..at + 1]) }
+    }
+  }
+
+  references
+}
+
+fn Spelling.of(self, reference: Str) -> Text {
+  match self {
+    :last_marker => "({reference.cut_last('(').1 else ""}"
+    :all_markers | :of_clause => reference.trim_prefix("1.1")
+    :in_full => reference
+  }
+}
+
+// Returns how the items are written, and which they are. That's none of them if any is in doubt.
+fn Naming.choose(self, references: [Text]) -> (Text, List<Text>) {
+  first = references[Int(@picks.0) % references.size]
+  siblings = references.filter(other => other.cut_last('(').0 == first.cut_last('(').0)
+  later = siblings[siblings.find(first) else 0..]
+  last = later[Int(@picks.1) % later.size]
+  other = references[Int(@picks.1) % references.size]
+  (ends, joiner): (List<Text>, Str) = match @names {
+    :one => ([first], "")
+    :two => ([first, other], " and ")
+    :range => ([first, last], " to ")
+    :with_missing => ([first], "")
+  }
+
+  spellings = ends.map(reference => @spelling.of(reference))
+  text = spellings.join(joiner)
+    + (if @names is :with_missing { " and (z)" } else { "" })
+    + (if @spelling is :of_clause { " of clause 1.1" } else { "" })
+  is_clear = @names is not :with_missing
+    and spellings.all(spelling => references.count(each => each.ends_with(spelling)) == 1)
+  if not is_clear { return (text, []) }
+  (text, if @names is :range { copy later[..=later.find(last) else 0] } else { ends })
+}
+
+test "a sentence that names items is in their entries and no others, or else is passed over" (
+  sentence: Sentence,
+  layout: Layout,
+  naming: Naming,
+) {
+  var list = Writer { layout: Layout { ..layout, labels: :letters } }
+  top = Expected { clause: "1.1", words: [], negatives: 0, conditions: [], exceptions: [] }
+  list.add_item(tree(sentence), 0, "", top, "{sentence.party.subject} {sentence.verb.text}")
+  (names, named) = naming.choose(item_references(list.expected))
+  lower = "{naming.front.text}{naming.noun.text} {names} {naming.release.text}"
+  rider = lower[..1].upper_ascii() + lower[1..]
+
+  var added = Writer { layout }
+  added.add_line(if naming.position is :in_last_item { 2 } else { 1 }, "", "{rider}.")
+  body = list.lines.join("\n").trim_end().trim_suffix(";") + "."
+  neighbor = "1.2 The Engineer may:\n    (a) watch; and\n    (b) wait."
+  tender = if naming.position is :before_list {
+    "1.1 {added.lines.join("\n").trim()}\n\n{body}\n{neighbor}"
+  } else {
+    "1.1 {body}\n{added.lines.join("\n")}\n{neighbor}"
+  }
+
+  Log.line("{tender}")
+  before = extract("1.1 {body}\n{neighbor}", example_vocabulary()).entries
+  checklist = extract(tender, example_vocabulary())
+  expect checklist.entries.map(entry => entry.clause) == before.map(entry => entry.clause)
+  for at, entry in checklist.entries {
+    is_named = named.any(reference => entry.clause.starts_with(reference))
+    expect entry.statement == before[at].statement + if is_named { " {rider}." } else { "" }
+    expect entry.exceptions.has(rider) == (is_named and naming.release.is_exception)
+    expect entry.conditions.has(rider) == (is_named and not naming.release.is_exception)
+    expect entry.flags.map(flag => flag.concern) == before[at].flags.map(flag => flag.concern)
+  }
+
+  unclear = checklist.passed_over.filter(omission => omission.reason.starts_with("this may limit"))
+  expect unclear.size == if named.is_empty() { 1 } else { 0 }
+  expect unclear.all(omission => rider.starts_with(omission.context.text))
+}
+
+test "whatever is said to be not required is in an entry, or else is passed over" {
+  sentence = each("A guard is", "If it is empty, guards are", "The guard in item (a) is")
+    + each(" not required.", " not required unless asked.", " not required")
+  list = "The Contractor shall:\n(a) post a guard; and\n(b) dig."
+  tender = each(
+    "1.1 {list}\n{sentence}",
+    "1.1 {list} {sentence}",
+    "1.1 {list}\n\n1.2 {sentence}",
+    "{sentence}\n\n1.1 {list}",
+    "1.1 Note these points:\n- {sentence}\n- It is flat.",
+    "1.1 If it is empty:\n- {sentence}\n- It is flat.",
+  )
+  checklist = extract(tender, example_vocabulary())
+  says_it = checklist.entries.any(entry => entry.statement.contains("not required"))
+  listed = checklist.passed_over.count(omission => omission.context.text.contains("not required"))
+  expect listed == if says_it { 0 } else { 1 }
+}
+
 // The pieces that the parser reacts to, to be strung together in any order.
 const pieces: List<Text> = [
   "the Contractor ",
@@ -190,6 +328,10 @@ const pieces: List<Text> = [
   "the following",
   "This does not apply ",
   "Clause 1.1 applies ",
+  "Items ",
+  "(a) to (b) ",
+  "of clause 1.1 ",
+  "are not required ",
   "means ",
   "é",
   "can't ",
