@@ -16,6 +16,8 @@
 4. No demand vanishes: an obligation word is in an entry, or is listed as passed over.
 5. A prohibition is never shown as a duty or a permission.
 6. An entry names who must act, or is flagged as unclear.
+7. An exception that names an item is in that item's entries and no others, or else is listed as
+   passed over.
 
 ## Other rules that a user would notice
 - A list of conditions or exceptions ("unless: (a) …; and (b) …") stays whole in one entry. So does
@@ -25,6 +27,11 @@
 - A sentence such as "This does not apply on Sundays" is added to the statements that it's about:
   those of the sentence before it, of "this clause" or "this section", or of the clauses that it
   names. If those can't be found, it's listed as passed over. Other cross-references aren't followed.
+- A bare marker is looked for at every depth of its numbered clause, in the same case, so (A) isn't
+  (a). After "3.1(a) and" it's an item of 3.1. Outside any numbered clause it fits nothing.
+- If one marker of a sentence is in doubt, none of its items gets the sentence. An item of a list
+  that stays whole has no entry of its own, so a sentence that names it is passed over.
+- "Item 2" is the item marked 2 in the sentence's clause, or else clause 2.
 - A title is shown beside an entry's clause. One that begins with a condition is in the statement.
 - A statement has only the tender's words. Punctuation and capitals may change where pieces meet,
   and "…" shows where an item with its own obligation word doesn't complete its lead-in.

@@ -60,6 +60,19 @@ that has no listed word, such as "Provide a crane", isn't found, and tables aren
 
 `PASSED OVER`, at the end, lists each obligation word that's in no entry, with the reason.
 
+### Exceptions that name items
+"Items (a) and (b) are not required if the site is empty" is added to those items, and to all that's
+beneath them. It has to be a sentence whose subject is the items, with a verb such as "does not
+apply", "applies only if" or "is not required".
+- The subject may say "item", "clause" or "paragraph", and has numbers such as `3.1(b)`, markers in
+  brackets such as `(b)`, or ranges such as `(a) to (c)`. A marker means an item of the numbered
+  clause that the sentence is in, unless it says "(b) of clause 3.2".
+- The sentence is passed over if a marker fits no item or more than one, or the subject has other
+  words, as "item (b) of Schedule 2" does. So is any other "is not required" that's in no entry.
+- Other verbs ("Item (b) is waived") and names ("the second item") aren't recognized. An item that's
+  named in a list's closing words ("except that item (b) …") or as an object ("This does not apply
+  to item (b)") isn't picked out, so those words go to the whole list.
+
 ## What's proved, and what's only tested
 Each of these is proved of one stage of the program, for every input to that stage:
 - An item is read with every word of the lead-ins and closing words above it, and with no passage

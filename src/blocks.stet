@@ -2,6 +2,7 @@
 // The hard part is that a wrapped line can begin with something that only looks like a marker.
 import ./grammar { auxiliaries, conjunctions, determiners, prepositions, pronouns, word_set }
 import ./markers { Marker, Position, is_next_number, read_marker }
+import ./riders { is_in_ruling, starts_ruling }
 import ./sentences { ends_sentence }
 import ./tokens { Span }
 import ./words { Word, key_at }
@@ -130,7 +131,7 @@ const reference_words = word_set(
 
 const number_words = word_set("one two three four five six seven eight nine ten eleven twelve")
 
-// As in "clause 4.2", "(a) and (b) above", "Clause 4.2 does not apply" and "one (1) copy".
+// As in "clause 4.2", "(a) and (b) above", "Items (a) and (b) do not apply" and "one (1) copy".
 fn is_cross_reference(words: [Word], at: Size, marker: Marker) -> Bool {
   if marker.label.is_empty() { return false }
   next = words.get(at + marker.size)
@@ -141,6 +142,7 @@ fn is_cross_reference(words: [Word], at: Size, marker: Marker) -> Bool {
   if words[at].token.gap is :blank_line { return false }
   previous = key_at(words, at - 1)
   reference_words.has(previous)
+    or is_in_ruling(words, at)
     or (number_words.has(previous) and words[at].key() == "(" and words[at + 1].token.is_number())
     or (not ends_item(words, at)
       and key_at(words, at + marker.size) is "above" | "below" | "of" | "and" | "or")
@@ -172,7 +174,15 @@ pub fn is_mid_phrase(words: [Word], at: Size) -> Bool {
 // after a title, and where paragraphs have no punctuation.
 pub fn starts_afresh(words: [Word], at: Size) -> Bool {
   word = words[at]
-  if not word.token.starts_line() or is_mid_phrase(words, at) { return false }
+  if not word.token.starts_line() { return false }
+
+  // "Item (b) does not apply" is no part of an item above it that lacks a full stop.
+  previous = key_at(words, at - 1)
+  if word.token.is_capitalized and previous != "." and starts_ruling(words, at) {
+    return previous == ";" or not is_mid_phrase(words, at)
+  }
+
+  if is_mid_phrase(words, at) { return false }
   if word.token.gap is :blank_line { return word.token.is_capitalized or not word.token.is_word }
   if not word.token.is_capitalized or word.role is :inside { return false }
   if word.is_in(determiners) or word.is_in(pronouns) or word.is_qualifier() { return true }

@@ -4,9 +4,11 @@ import ./definitions { mark_definitions }
 import ./entries { Entry, Finding, Tender, findings_for }
 import ./inline_lists { split_inline_lists }
 import ./outline { outline }
+import ./parts { Passage }
 import ./provisions { within }
+import ./riders { find_not_required }
 import ./structure { find_parts }
-import ./tokens { tokenize }
+import ./tokens { Span, tokenize }
 import ./vocabulary { Vocabulary }
 import ./words { Word, classify }
 
@@ -41,9 +43,16 @@ pub fn extract(source: Str, vocabulary: Vocabulary) -> Checklist {
     for index in finding.used { is_used[index] = true }
   }
 
-  var passed_over = unused_obligations(tender.words, is_used)
-      .map(index => omitted_word(tender, index))
-    + unused_riders(tender, is_used)
+  // The "shall" of "Item (d) shall not apply" is listed with its sentence, and not again.
+  var passed_over = unused_riders(tender, is_used)
+  rider_count = passed_over.size
+  for index in unused_obligations(tender.words, is_used) {
+    word = tender.words[index]
+    if not (word.is_obligation() and is_quoted_in(passed_over[..rider_count], word)) {
+      passed_over.push(omitted_word(tender, index))
+    }
+  }
+
   passed_over.sort_by_int(omission => omission.context.start)
   Checklist { entries: findings.map(finding => finding.entry), passed_over }
 }
@@ -61,6 +70,12 @@ fn unused_obligations(words: [Word], is_used: [Bool]) -> List<Size> {
   }
 
   found
+}
+
+// The omissions are in the tender's order.
+fn is_quoted_in(omissions: [Omission], word: Word) -> Bool {
+  earlier = omissions.partition_point(omission => omission.context.start <= word.token.start)
+  omissions.get(earlier - 1) is some(omission) and word.token.end <= omission.context.end
 }
 
 // How many words are quoted on each side of one that was passed over, if its line has them.
@@ -82,14 +97,35 @@ fn omitted_word(tender: Tender, index: Size) -> Omission {
 }
 
 fn unused_riders(tender: Tender, is_used: [Bool]) -> List<Omission> {
-  var riders = tender.parts.flat_map(
-    part => part.passages.filter(passage => passage.purpose is :rider(some(_)))
+  var spans = tender.parts.flat_map(
+    part => part.passages.filter_map(passage => unused_limit(tender.words, passage, is_used))
   )
-  riders.retain(rider => not is_used[rider.span.start])
-  riders.sort_by_int(rider => rider.span.start)
-  riders.dedup_by(rider => rider.span.start)
-  riders.map(rider => Omission {
+  spans.sort_by_int(span => span.start)
+  spans.dedup_by(span => span.start)
+  spans.map(span => Omission {
     reason: "this may limit a demand, but it's unclear which",
-    context: quote(tender.source, within(tender.words, rider.span))[0],
+    context: quote(tender.source, within(tender.words, span))[0],
   })
+}
+
+// Returns the words to quote, if a passage is in no entry, and is a rider or says that something is
+// not required.
+fn unused_limit(words: [Word], passage: Passage, is_used: [Bool]) -> Span? {
+  span = passage.span
+  if passage.purpose is :rider(some(_)) {
+    return if is_used[span.start] { none } else { span }
+  }
+
+  if passage.purpose is :doubt { return none }
+
+  text = within(words, span)
+  at = try find_not_required(text)
+  if is_used[span.start + at] { return none }
+  if passage.purpose is not :kept_list { return span }
+
+  // The first line of a list would say nothing of an item further down.
+  Span {
+    ..span,
+    start: span.start + (text[..at].find_last_where(word => word.token.starts_line()) else 0),
+  }
 }

@@ -80,6 +80,11 @@ test "an obligation word that's in no entry is listed, with the reason" {
   expect passed_over(three_levels).is_empty()
 }
 
+test "a sentence that's passed over is listed once" {
+  expect passed_over("1.1 Item (d) shall not be required.")
+    == [`1:5 "Item (d) shall not be required" this may limit a demand, but it's unclear which`]
+}
+
 test "text that follows a list with no lead-in still has a clause to cite" {
   expect entries("(a) one\n\nit shall dig")[0].clause == "paragraph 1"
 }

@@ -2,7 +2,7 @@
 import ./grammar { prepositions }
 import ./outline { Clause }
 import ./provisions { has_obligation, within, without_ending }
-import ./riders { read_scope_rider }
+import ./riders { is_named_rider, read_scope_rider }
 import ./sentences { split_sentences }
 import ./tokens { Span }
 import ./words { Word, key_at }
@@ -11,22 +11,48 @@ pub type Ending =
   | closing(Span)   // It governs the whole list.
   | doubtful(Span)  // It governs the last item, and perhaps the others.
 
-// `paragraph` is the text that a list's last item ends with. `is_nested` says that it's in a list
-// inside that item.
-pub fn find_ending(words: [Word], paragraph: Span, is_nested: Bool) -> Ending? {
-  sentences = split_sentences(words, paragraph)
+// A sentence that names its items leaves no doubt about the others, so the search goes on before
+// it.
+pub fn find_ending(words: [Word], clauses: [Clause], last_item: Size) -> Ending? {
+  var pieces = copy clauses[last_item].body, is_nested = false, is_last_text = true
+  while pieces.pop() is some(piece) {
+    match piece {
+      :title(_) => return none
+      :clause(inner) => {
+        pieces = copy clauses[inner].body
+        is_nested = true
+      }
+      :text(paragraph) => {
+        every_sentence = split_sentences(words, paragraph.span)
+        sentences = every_sentence.filter(span => not names_its_items(within(words, span)))
+        is_only_sentence = is_last_text and every_sentence.size == 1
+        if not sentences.is_empty() {
+          return ending_in(words, sentences, is_nested, is_only_sentence)
+        }
+
+        is_last_text = false
+      }
+    }
+  }
+
+  none
+}
+
+// `sentences` are what a list's last item ends with. `is_nested` says that they're in a list inside
+// that item.
+fn ending_in(words: [Word], sentences: [Span], is_nested: Bool, is_only_sentence: Bool) -> Ending? {
   last = without_ending(words, try sentences.last())
   if sentences.size > 1
       and not last.is_empty()
-      and (is_proviso(words, last) or read_scope_rider(within(words, last)) is not none) {
+      and (is_proviso(words, last)
+        or read_scope_rider(within(words, last), last.end - last.start) is not none) {
     return :doubtful(last)
   }
 
   sentence = without_ending(words, sentences[0])
-  is_only_sentence = sentences.size == 1
 
   // These words close an inner list, by their layout, and the whole sentence ends with them.
-  if words[paragraph.start].token.starts_line() and words[paragraph.start].is_qualifier() {
+  if words[sentence.start].token.starts_line() and words[sentence.start].is_qualifier() {
     return :doubtful(sentence)
   }
 
@@ -56,6 +82,10 @@ pub fn find_ending(words: [Word], paragraph: Span, is_nested: Bool) -> Ending? {
   }
 
   none
+}
+
+fn names_its_items(text: [Word]) -> Bool {
+  is_named_rider(text) or read_scope_rider(text, text.size)?.target is some(:clauses(_))
 }
 
 // As in "in each case" and "all unless".

@@ -1,6 +1,7 @@
 // Nests blocks into a tree of clauses, and gives each clause the reference by which it's cited.
 import ./blocks { Block, find_blocks, is_mid_phrase, starts_afresh }
 import ./markers { Marker, Position, read_marker }
+import ./riders { is_named_rider }
 import ./sentences { split_sentences }
 import ./tokens { Span }
 import ./words { Word, key_at, role_at }
@@ -11,8 +12,9 @@ pub type Piece = title(Span) | text(Paragraph) | clause(Size)
 
 pub data Clause {
   reference: Text,  // This is empty for the tender itself, and for a heading with no number.
-  span: Span,       // From the marker to the end of the last clause inside.
-  is_item: Bool,    // Whether it's in a list, and may complete the sentence above it.
+  span: Span,  // From the marker to the end of the last clause inside.
+  is_item: Bool,  // Whether it's in a list, and may complete the sentence above it.
+  has_number: Bool = false,  // Such as 4.2, and not a marker such as (a) or a bullet.
   body: List<Piece> = [],
 }
 
@@ -92,7 +94,8 @@ fn Outliner.open_clause(edit self, words: [Word], block: Block, marker: Marker) 
 
   @clauses[@top().clause].body.push(:clause(level.clause))
   span = Span { start: block.start, end: block.text.end }
-  @clauses.push(Clause { reference, span, is_item: level.is_item })
+  has_number = marker.label != "" and reference == marker.label
+  @clauses.push(Clause { reference, span, is_item: level.is_item, has_number })
   @open.push(level)
 }
 
@@ -261,6 +264,7 @@ fn is_title(words: [Word], block: Block) -> Bool {
     and text[text.size - 1].key() != "."
     and not is_mid_phrase(words, block.text.end)
     and not next_is_obligation
+    and not is_named_rider(text)
 }
 
 // Numbered clauses complete the sentence above them only if it has something to pass down.

@@ -2,6 +2,7 @@
 // several lists, as in "shall: (a) …; (b) …, and shall not: (c) …, unless …".
 import ./grammar { conjunctions }
 import ./outline { Clause, points_forward }
+import ./riders { is_named_rider }
 import ./sentences { split_sentences }
 import ./tokens { Span }
 import ./words { Word, key_at }
@@ -30,7 +31,7 @@ pub fn provisions_of(words: [Word], clauses: [Clause], index: Size) -> List<Prov
       :clause(inner) => {
         if edit provisions.last() is some(:sentence(open))
             and clauses[inner].is_item
-            and open.takes_items(words) {
+            and open.takes_item(words, clauses[inner]) {
           open.runs[open.runs.size - 1].items.push(inner)
           open.span.end = clauses[inner].span.end
         } else {
@@ -46,17 +47,20 @@ pub fn provisions_of(words: [Word], clauses: [Clause], index: Size) -> List<Prov
 fn Sentence.last_run(self) -> read Run { @runs[@runs.size - 1] }
 
 // A finished sentence governs the list below it only if it has something to pass down.
-fn Sentence.takes_items(self, words: [Word]) -> Bool {
+fn Sentence.takes_item(self, words: [Word], item: Clause) -> Bool {
   text = within(words, @last_run().text)
-  text[text.size - 1].key() != "."
-    or points_forward(text)
-    or text.any(word => word.role is :obligation(_) | :qualifier(_) | :negative)
+  if text[text.size - 1].key() != "." or points_forward(text) { return true }
+  text.any(word => word.role is :obligation(_) | :qualifier(_) | :negative)
+    and not (is_named_rider(text) and has_obligation(words, item.span))
 }
 
 // Whether text that follows this sentence's list is the rest of the sentence.
 fn Sentence.is_closed_by(self, words: [Word], text: Span) -> Bool {
   if @last_run().items.is_empty() { return false }
   first = words[text.start]
+  closes_with_qualifier = first.is_qualifier() and not first.token.is_capitalized
+  if not closes_with_qualifier and is_named_rider(within(words, text)) { return false }
+
   list_ending = key_at(words, text.start - 1)
   if list_ending == ","
       or (first.token.is_word and not first.token.is_capitalized and not first.token.is_number()) {

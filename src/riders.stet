@@ -1,20 +1,22 @@
 // A rider is a sentence that demands nothing itself, but limits or adds to a demand in another, as
 // "This does not apply on Sundays" does.
-import ./grammar { word_set }
+import ./blocks { is_mid_phrase }
+import ./grammar { conjunctions, is_adverb, prepositions, word_set }
 import ./provisions { Sentence, has_obligation, within }
+import ./references {
+  ClauseRange, Names, divisions, is_item_word, is_link, read_names, read_reference,
+}
 import ./vocabulary { Qualifier }
 import ./words { Word, key_at }
 
-// What a rider is about.
+// What a rider is about. A sentence that names clauses, but not clearly, has an empty list.
 pub type Target = previous_sentence | this_clause | this_section | clauses(List<ClauseRange>)
 
-// References in lower case, such as "4.2(a)". They're the same unless it says "4.1 to 4.3".
-pub data ClauseRange { first: Text, last: Text }
-
-pub data Rider { qualifier: Qualifier?, target: Target }
-
-const divisions =
-  word_set("clause clauses sub-clause sub-clauses subclause paragraph paragraphs section sections")
+pub data Rider {
+  qualifier: Qualifier?,
+  target: Target,
+  says_more: Bool = false,  // The sentence has other words, which may make a demand.
+}
 
 const exemptions = word_set("exempt exempted excepted excluded exception exceptions")
 const backward_words = word_set("this these that those such however above foregoing")
@@ -24,11 +26,186 @@ const rules = word_set(
     + "provisions"
 )
 
-// Reads a sentence that says when a sentence or a clause applies, or doesn't.
-pub fn read_scope_rider(text: [Word]) -> Rider? {
-  verb = try text.find_where(
-    word => word.key() is "apply" | "applies" | "applicable" and not word.is_quoted
-  )
+// As in "items (a) and (b) are not required".
+data Ruling {
+  names: Names,
+  verb: Size,
+  is_release: Bool,  // It says that they don't apply.
+  limits: Bool,      // It says that, or that they only sometimes do.
+}
+
+// Reads a subject that's nothing but the names of clauses, and a verb that says if they apply.
+fn read_ruling(words: [Word], start: Size) -> Ruling? {
+  if not words[start].is_in(divisions) and words[start].key() != "(" { return none }
+  names = try read_names(words, start)
+  verb = names.end + try words[names.end..].find_where(word => not is_before_verb(word))
+  helpers = words[names.end..verb]
+  is_exempt = words[verb].is_in(exemptions) and names.has_item
+  is_release = is_exempt or helpers.any(word => word.key() is "not" | "never" | "no")
+  limits = is_release
+    or words[names.end..].first_items(helpers.size + 2).any(word => word.key() == "only")
+    or (words.get(verb + 1) is some(next) and next.is_qualifier() and not has_demand(helpers))
+  is_ruling = if is_apply(words[verb]) {
+    limits or names.has_item
+  } else {
+    is_exempt or (words[verb].key() is "required" | "needed" and limits)
+  }
+
+  if is_ruling and not words[verb].is_quoted {
+    Ruling { names, verb, is_release, limits }
+  } else {
+    none
+  }
+}
+
+fn is_before_verb(word: Word) -> Bool {
+  word.key() is "shall" | "will" | "do" | "does" | "is" | "are" | "be" | "not" | "never" | "no"
+      | "longer"
+    or is_adverb(word.key())
+}
+
+fn is_apply(word: Word) -> Bool {
+  word.key() is "apply" | "applies" | "applicable" and not word.is_quoted
+}
+
+fn has_demand(text: [Word]) -> Bool { text.any(word => word.is_obligation()) }
+
+// Returns where a subject starts, if its names start at `at`, as in "the provisions of clause 4".
+fn subject_start(words: [Word], at: Size) -> Size {
+  (words[..at].find_last_where(
+    word => word.key() is not "the" | "of" | "in" | "both" and not word.is_in(rules)
+  ) else -1) + 1
+}
+
+// Whether a rider's subject starts at `at`, which may be anywhere in a tender.
+pub fn starts_ruling(words: [Word], at: Size) -> Bool {
+  words[at].is_in(divisions) and read_ruling(words, at) is not none
+}
+
+// Whether what looks like a marker at `at` is part of a rider's subject.
+pub fn is_in_ruling(words: [Word], at: Size) -> Bool {
+  if key_at(words, at + 3) is "and" | "or" | "to" and words[at].key() == "(" {
+    if key_at(words, at + 4) == "(" and read_ruling(words, at) is not none { return true }
+  }
+
+  var start = at
+  while not words[start].is_in(divisions) {
+    gap = words[start].token.gap
+    if start == 0 or gap is :blank_line { return false }
+    if gap is not :touching and not is_link(words, start) and not is_link(words, start - 1) {
+      return false
+    }
+
+    start -= 1
+  }
+
+  // After "shall obey clause 4, and" comes a real item.
+  first = subject_start(words, start)
+  is_object = first > 0 and words[first - 1].token.is_word and not words[first].token.is_capitalized
+  (start == at - 1 or not is_object)
+    and read_ruling(words, start) is some(ruling)
+    and at < ruling.names.end
+}
+
+// Reads a sentence whose subject is some clauses or items, and says when they apply. Any list that
+// it has comes after its first `lead` words.
+pub fn read_named_rider(sentence: [Word], lead: Size) -> Rider? {
+  text = sentence[..lead]
+  var rulings = List<Ruling>(), says_more = false, is_clear = true, done = 0
+  for at in 0..text.size {
+    if at < done { continue }
+    ruling = read_ruling(text, at) else continue
+    if text[at].key() == "(" and has_demand(sentence) { continue }
+
+    front = text[..subject_start(text, at)]
+    if not begins_statement(front, text[front.size..], ruling) {
+      // In "if it rains and item (b) does not apply", this may be a condition or a second ruling.
+      if text[at].key() != "(" and conjunctions.has(key_at(text, front.size - 1)) {
+        is_clear = false
+      }
+
+      continue
+    }
+
+    if has_demand(text[done..at]) or (rulings.is_empty() and not is_introduction(front)) {
+      says_more = true
+    }
+
+    done = ruling.verb + 1
+    rulings.push(ruling)
+  }
+
+  if has_demand(sentence[done..]) { says_more = true }
+  if not rulings.any(ruling => ruling.limits or not says_more) { return none }
+
+  is_exception = rulings.any(ruling => ruling.is_release) or has_exception(sentence)
+  Rider {
+    qualifier: if is_exception { :exception } else { :condition },
+    target: :clauses(if is_clear { rulings.flat_map(ruling => ruling.names.ranges) } else { [] }),
+    says_more,
+  }
+}
+
+// Whether some words are a rider that names its clauses, and nothing else.
+pub fn is_named_rider(text: [Word]) -> Bool {
+  read_named_rider(text, text.size) is some(rider) and not rider.says_more
+}
+
+// Whether a ruling is something that the sentence states, and not part of the words in front of it.
+fn begins_statement(front: [Word], rest: [Word], ruling: Ruling) -> Bool {
+  end = (front.find_last_where(word => not is_connective(word)) else return true) + 1
+  if front[end - 1].key() is "," | ";" | ":" {
+    return rest[0].key() != "(" or not is_in_series(front)
+  }
+
+  // As in "on Sundays item (b) does not apply" and "except that item (b) does not apply".
+  is_proviso = front.size <= 3 and front[front.size - 1].key() == "that" and ruling.names.has_item
+  is_introduction(front)
+    and rest[0].is_in(divisions)
+    and not has_comma(rest[ruling.verb - front.size..])
+    and (is_proviso or not (is_mid_phrase(front, front.size) or is_in_qualifier(front)))
+}
+
+fn is_connective(word: Word) -> Bool {
+  word.is_in(conjunctions) or (is_adverb(word.key()) and word.key() != "only")
+}
+
+// Whether a marker after these words would only be the next in a row of them.
+fn is_in_series(front: [Word]) -> Bool { front.last_items(3).any(word => word.key() == ")") }
+
+fn is_in_qualifier(front: [Word]) -> Bool { front[front.size - 1].role is :inside }
+
+// As in "If the site is empty," and "However,".
+fn is_introduction(front: [Word]) -> Bool {
+  first = front.first() else return true
+  (first.is_qualifier()
+      or first.is_in(prepositions)
+      or is_connective(first)
+      or first.key() == "note")
+    and not front.any(word => word.key() == ";")
+    and not (front.size > 1 and front[front.size - 1].is_in(conjunctions))
+}
+
+fn has_exception(text: [Word]) -> Bool {
+  text.any(word => word.role is :negative | :qualifier(:exception))
+}
+
+// Returns the position of the last word of "is not required", if the words say that.
+pub fn find_not_required(text: [Word]) -> Size? {
+  for at, word in text {
+    if word.key() != "required" or word.is_quoted { continue }
+    helpers = text[(text[..at].find_last_where(other => not is_before_verb(other)) else -1) + 1..at]
+    if helpers.any(helper => helper.key() is "not" | "never" | "no") { return at }
+  }
+
+  none
+}
+
+// Reads any other sentence that says when a sentence or a clause applies, or doesn't.
+pub fn read_scope_rider(text: [Word], lead: Size) -> Rider? {
+  verb = try (text.find_where(is_apply) else find_not_required(text[..lead]))
+  if has_demand(text) and not is_apply(text[verb]) { return none }
+
   subject_end = text[..verb].find_where(
     word => word.is_obligation() or word.key() is "not" | "is" | "are" | "does" | "do"
   ) else verb
@@ -45,16 +222,19 @@ pub fn read_scope_rider(text: [Word]) -> Rider? {
   if not is_main_verb or text[verb..].any(word => word.is_obligation()) { return none }
   if subject.any(word => word.role is :party(_)) { return none }
 
-  is_exception = text.any(word => word.role is :negative | :qualifier(:exception))
-  Rider {
-    qualifier: if is_exception { :exception } else { :condition },
-    target: try target_of(subject),
+  target: Target = if loosely_named(subject, says_more: verb >= lead or has_demand(text))
+      is some(ranges) {
+    :clauses(ranges)
+  } else if is_apply(text[verb]) {
+    try target_of(subject)
+  } else {
+    return none
   }
+
+  Rider { qualifier: if has_exception(text) { :exception } else { :condition }, target }
 }
 
 fn target_of(subject: [Word]) -> Target? {
-  named = named_clauses(subject)
-  if not named.is_empty() { return :clauses(named) }
   if not subject.any(word => word.is_in(backward_words)) { return none }
   if subject.any(word => word.key() == "section") { return :this_section }
   if subject.any(word => word.key() is "clause" | "requirements" | "obligations" | "restrictions") {
@@ -69,27 +249,15 @@ fn target_of(subject: [Word]) -> Target? {
   }
 }
 
-fn named_clauses(subject: [Word]) -> List<ClauseRange> {
-  var ranges = List<ClauseRange>()
-  start = subject.find_where(word => word.is_in(divisions)) else return ranges
-
-  // The subject of "firms named in clause 4 must apply" isn't the clause.
-  if not subject[..start].all(
-    word => word.key() is "the" | "of" | "in" | "however" | "," or word.is_in(rules)
-  ) {
-    return ranges
-  }
-
+// Reads a subject that has other words among its names. Those may change what an item's name means,
+// as in "item (b) of Schedule 2", so only clause numbers are followed.
+fn loosely_named(subject: [Word], says_more: Bool) -> List<ClauseRange>? {
+  start = try subject.find_where(word => word.is_in(divisions))
+  var ranges = List<ClauseRange>(), has_item = false
   for at in start + 1..subject.size {
-    token = subject[at].token
-    if token.gap is :touching or not (token.is_number() or token.key == "(") { continue }
-
-    var reference = token.key
-    for word in subject[at + 1..] {
-      if word.token.gap is not :touching or word.key() == "," { break }
-      reference.add(word.key())
-    }
-
+    if subject[at].token.gap is :touching { continue }
+    (reference, end) = read_reference(subject, at) else continue
+    if is_item_word(subject[at - 1]) or subject[end - 1].key() == ")" { has_item = true }
     if key_at(subject, at - 1) == "to" and edit ranges.last() is some(range) {
       range.last = reference
     } else {
@@ -97,7 +265,14 @@ fn named_clauses(subject: [Word]) -> List<ClauseRange> {
     }
   }
 
-  ranges
+  // The subject of "firms named in clause 4 must apply" isn't the clause.
+  is_clause = not is_item_word(subject[start])
+    and subject[..start].all(
+      word => word.key() is "the" | "of" | "in" | "however" | "," or word.is_in(rules)
+    )
+  is_about_item = has_item and not says_more and not subject.any(word => word.key() is ";" | "that")
+  if ranges.is_empty() or not (is_clause or is_about_item) { return none }
+  if is_clause and not ranges.any(range => range.has_markers()) { ranges } else { [] }
 }
 
 // Reads a sentence that goes on from the demand before it, as "This includes: …" does.
@@ -111,6 +286,12 @@ pub fn read_continuation(words: [Word], sentence: Sentence, is_in_item: Bool) ->
   if has_obligation(words, sentence.span) { return none }
 
   is_exception = text.any(word => word.role == :qualifier(:exception) or word.is_in(exemptions))
+
+  // "Item (b) is optional unless asked for" isn't about the sentence before it.
+  if is_exception and text[0].is_in(divisions) and read_names(text, 0)?.has_item == true {
+    return Rider { qualifier: :exception, target: :clauses([]) }
+  }
+
   has_list = not sentence.runs[0].items.is_empty()
   refers_back = text.first_items(2).any(word => word.is_in(backward_words))
   is_fragment = text[0].is_qualifier() and (is_exception or not has_comma(text))

@@ -9,7 +9,8 @@ import ./provisions {
   Run, Sentence, has_obligation, is_choice, provisions_of, within, without_ending,
 }
 import ./reading { Reading }
-import ./riders { ClauseRange, Rider, read_continuation, read_scope_rider }
+import ./references { ClauseRange, Directory, divisions }
+import ./riders { Rider, read_continuation, read_named_rider, read_scope_rider }
 import ./sentences { split_sentences }
 import ./tokens { Span }
 import ./words { Word, key_at }
@@ -21,14 +22,14 @@ data Anchor {
   section: Size?,  // The part for the nearest clause around it that isn't an item.
 }
 
-// A rider that names its clauses, which may come later in the tender.
-data CrossReference { passage: Passage, ranges: List<ClauseRange> }
+// A rider that names its clauses, which may come later in the tender. It's in clause `home`.
+data CrossReference { passage: Passage, home: Size, ranges: List<ClauseRange> }
 
 type Builder {
   clauses: List<Clause>,
   anchors: List<Anchor?>,
   parts: List<Part>,
-  clause_parts: Map<Text, List<Size>> = Map(),  // By reference, in lower case.
+  clause_parts: Map<Size, Size> = Map(),  // An item of a list that's kept whole has none.
   cross_references: List<CrossReference> = [],
 }
 
@@ -62,7 +63,7 @@ fn Builder.attach(edit self, part: Size, passage: Passage) {
 fn Builder.add_clause(edit self, words: [Word], index: Size, anchor: Anchor) {
   reference = copy @clauses[index].reference
   own = @add_part(anchor.parent, reference)
-  @clause_parts.get_or_insert(reference.lower_ascii(), []).push(own)
+  @clause_parts[index] = own
 
   provisions = provisions_of(words, @clauses, index)
   section = if anchor.is_item or index == 0 { anchor.section } else { own }
@@ -78,7 +79,17 @@ fn Builder.add_clause(edit self, words: [Word], index: Size, anchor: Anchor) {
       :sentence(sentence) if is_definition(words, sentence) => previous = none
       :sentence(sentence) => {
         span = without_ending(words, sentence.span)
-        if read_scope_rider(within(words, sentence.span)) is some(rider) {
+        text = within(words, sentence.span)
+        lead = sentence.runs[0].text.end - span.start
+
+        // An item such as "(c) say why item (a) is not required" is still a demand.
+        may_be_demand = completes_parent and not text[0].is_in(divisions)
+        if read_named_rider(text, lead) is some(rider) {
+          @add_rider(rider, span, none, parent, home: index)
+          if not rider.says_more and not may_be_demand { continue }
+        }
+
+        if read_scope_rider(text, lead) is some(rider) {
           // A clause that holds only a rider means the clause around it.
           around = if provisions.size == 1 { anchor.section } else { section }
           target = match rider.target {
@@ -88,14 +99,15 @@ fn Builder.add_clause(edit self, words: [Word], index: Size, anchor: Anchor) {
             :clauses(_) => none
           }
 
-          @add_scope_rider(rider, span, target, parent)
-          continue
+          @add_rider(rider, span, target, parent, home: index)
+          if not (may_be_demand and rider.target == :clauses([])) { continue }
         }
 
         if previous is some(part)
             and not span.is_empty()
             and read_continuation(words, sentence, anchor.is_item) is some(rider) {
-          @attach(part, Passage { span, purpose: :rider(rider.qualifier), part })
+          target = if rider.target is :previous_sentence { part } else { none }
+          @add_rider(rider, span, target, parent, home: index)
           if not has_obligation(words, span) { continue }
         }
 
@@ -121,31 +133,52 @@ fn Builder.add_title(edit self, words: [Word], span: Span, parent: Size) -> Size
 }
 
 // A rider with no target gets a part of its own, so that it's reported as passed over.
-fn Builder.add_scope_rider(edit self, rider: Rider, span: Span, target: Size?, parent: Size) {
+fn Builder.add_rider(edit self, rider: Rider, span: Span, target: Size?, parent: Size, home: Size) {
   part = target else @add_part(parent, "")
   passage = Passage { span, purpose: :rider(rider.qualifier), part }
   @attach(part, passage)
-  if rider.target is :clauses(ranges) { @cross_references.push(CrossReference { passage, ranges }) }
+  if rider.target is :clauses(ranges) {
+    @cross_references.push(CrossReference { passage, home, ranges })
+  }
 }
 
 fn Builder.resolve_cross_references(edit self) {
-  for CrossReference { passage, ranges } in replace(edit @cross_references, []) {
-    for range in ranges {
-      firsts = copy (@clause_parts.get(range.first) else continue)
-      lasts = copy (@clause_parts.get(range.last) else continue)
-      if firsts.size > 1 or lasts.size > 1 {
-        // Schedules often reuse the numbers of the main text.
-        for part in firsts + lasts { @attach(part, Passage { ..passage, purpose: :doubt }) }
-        continue
-      }
+  if @cross_references.is_empty() { return }
 
-      for part in firsts[0]..lasts[0] + 1 {
-        if @parts[part].parent == @parts[firsts[0]].parent or part == lasts[0] {
-          @attach(part, passage)
-        }
+  directory = Directory.of(@clauses)
+  for cross_reference in replace(edit @cross_references, []) {
+    for (clause, passage) in @destinations(directory, cross_reference) {
+      if @clause_parts.get(clause) is some(part) { @attach(part, passage) }
+    }
+  }
+}
+
+// Returns the clauses that a rider is added to, each with its passage. If one of its items can't be
+// reached, it's added to none of them, so that it's reported as passed over.
+fn Builder.destinations(
+  self,
+  directory: Directory,
+  rider: CrossReference,
+) -> List<(Size, Passage)> {
+  var found = List<(Size, Passage)>()
+  for range in rider.ranges {
+    firsts = directory.find(@clauses, range.first, rider.home, rider.passage.span)
+    lasts = directory.find(@clauses, range.last, rider.home, rider.passage.span)
+    if firsts is [first] and lasts is [last] {
+      clauses = directory.between(@clauses, first, last)
+      if clauses.is_empty() or not [first, last].all(end => @clause_parts.has(end)) { return [] }
+      for clause in clauses { found.push((clause, rider.passage)) }
+    } else if range.has_markers() {
+      return []
+    } else if not firsts.is_empty() and not lasts.is_empty() {
+      // Schedules often reuse the numbers of the main text.
+      for clause in firsts + lasts {
+        found.push((clause, Passage { ..rider.passage, purpose: :doubt }))
       }
     }
   }
+
+  found
 }
 
 // Returns the part that governs every entry from the sentence, which is where its riders go.
@@ -235,9 +268,7 @@ fn Builder.add_items(edit self, words: [Word], items: [Size], anchor: Anchor, en
 }
 
 fn Builder.add_ending(edit self, words: [Word], last_item: Size, part: Size) {
-  paragraph = last_paragraph(@clauses, last_item) else return
-  is_nested = @clauses[last_item].body.last() is some(:clause(_))
-  ending = find_ending(words, paragraph, is_nested) else return
+  ending = find_ending(words, @clauses, last_item) else return
   match ending {
     :doubtful(span) => @parts[part].passages.push(Passage { span, purpose: :doubt, part })
     :closing(span) => {

@@ -1,0 +1,218 @@
+// Reads the names that a sentence gives to clauses and items, as in "items (a) to (c) of clause
+// 4.2", and finds what they name.
+import ./grammar { conjunctions, word_set }
+import ./markers { read_marker }
+import ./outline { Clause }
+import ./tokens { Span }
+import ./words { Word, key_at }
+
+// "Item 2" has both a number and markers, since it's clause 2 where no item is marked 2.
+pub data Reference {
+  number: Text = "",   // A whole reference in lower case, such as "4.2(a)".
+  markers: Text = "",  // Bare markers, such as "(b)(i)".
+  within: Text = "",   // The clause that has those markers, unless it's the sentence's own.
+}
+
+// These are the same unless it says "4.1 to 4.3".
+pub data ClauseRange { first: Reference, last: Reference }
+
+pub fn ClauseRange.has_markers(self) -> Bool { @first.markers != "" or @last.markers != "" }
+
+pub const divisions = word_set(
+  "clause clauses sub-clause sub-clauses subclause paragraph paragraphs sub-paragraph "
+    + "sub-paragraphs section sections item items"
+)
+
+pub fn is_item_word(word: Word) -> Bool { word.key() is "item" | "items" }
+
+// Reads "4.2", "4.2(a)" or "(b)(i)", and returns it with the position after it.
+pub fn read_reference(words: [Word], start: Size) -> (Reference, Size)? {
+  has_number = (try words.get(start)).token.is_number()
+  var markers = "", at = if has_number { start + 1 } else { start }
+  while key_at(words, at) == "(" and read_marker(words[at..].first_items(3)) is some(marker) {
+    markers.add("({marker.label})")
+    at += marker.size
+  }
+
+  if has_number {
+    return (Reference { number: words[start].key() + markers.lower_ascii() }, at)
+  }
+
+  if markers == "" { none } else { (Reference { markers }, at) }
+}
+
+// Whether a word may stand between the references of one subject, or after them.
+pub fn is_link(words: [Word], at: Size) -> Bool {
+  word = words[at]
+  word.key() is "," | "-" | "to" | "through" | "of" | "in" | "this" | "above" | "below"
+      | "inclusive"
+    or word.is_in(conjunctions)
+    or key_at(words, at - 1) == "this"
+    or (word.is_in(divisions) and read_reference(words, at + 1) is not none)
+}
+
+pub data Names {
+  ranges: List<ClauseRange> = [],
+  end: Size,
+  has_item: Bool = false,  // Something is called an item, or is named by a marker.
+}
+
+// Reads on from a word such as "clauses", for as long as the words do nothing but name them.
+pub fn read_names(words: [Word], start: Size) -> Names? {
+  if not is_link(words, start) and key_at(words, start) != "(" { return none }
+
+  var reader = NameReader {}, has_item = false, at = start, last_end = start
+  while at < words.size {
+    if read_reference(words, at) is some((reference, end)) {
+      reader.add(reference, links: words[last_end..at])
+      if reader.is_item or words[end - 1].key() == ")" { has_item = true }
+      at = end
+      last_end = end
+    } else if is_link(words, at) {
+      at += 1
+    } else {
+      at += title_size(words[at..]) else break
+    }
+  }
+
+  if reader.ranges.is_empty() { none } else { Names { ranges: reader.ranges, end: at, has_item } }
+}
+
+// As in "clause 4.2 (Fencing)".
+fn title_size(words: [Word]) -> Size? {
+  if key_at(words, 0) != "(" { return none }
+  (try words[1..].find_where(word => word.key() is "(" | ")" | ".")) + 2
+}
+
+type NameReader {
+  ranges: List<ClauseRange> = [],
+  group: Size = 0,          // The first of the ranges that an "of clause 4.2" would be about.
+  is_placed: Bool = false,  // That group has had its "of".
+  is_item: Bool = false,    // The latest word for a division was "item".
+  within: Text = "",        // In "4.2(a) and (b)", the second marker is 4.2's as well.
+}
+
+// `links` are the words since the reference before this one.
+fn NameReader.add(edit self, take reference: Reference, links: [Word]) {
+  noun = links.last_where(word => word.is_in(divisions))
+  if noun is some(word) { @is_item = is_item_word(word) }
+  if not @ranges.is_empty() and links.any(word => word.key() is "of" | "in") {
+    for edit range in @ranges[@group..] {
+      range.first.place_in(reference)
+      range.last.place_in(reference)
+    }
+
+    @is_placed = true
+    return
+  }
+
+  if replace(edit @is_placed, false) { @group = @ranges.size }
+  if @is_item and reference.is_whole_number() { reference.markers = "({reference.number})" }
+
+  ends_range = links.any(word => word.key() is "to" | "through" | "-")
+  is_joined = links.any(word => word.is_in(conjunctions))
+  follows_number = @within != "" and @ranges.last()?.last.number == @within
+  if reference.markers == "" {
+    @within = reference.number.cut('(').0
+  } else if follows_number and not ends_range and not is_joined {
+    @ranges.truncate(@ranges.size - 1)  // "Clause 4.2, item (b)" names only the item.
+  } else if noun is not none and not ends_range {
+    @within = ""
+  }
+
+  reference.within = @within
+  if ends_range and edit @ranges.last() is some(range) {
+    range.last = reference
+  } else {
+    @ranges.push(ClauseRange { first: reference, last: reference })
+  }
+}
+
+fn Reference.is_whole_number(self) -> Bool { @number.parse_digits(10) is not none }
+
+fn Reference.place_in(edit self, outer: Reference) {
+  if @is_whole_number() { @markers = "({replace(edit @number, "")})" }
+  if @markers == "" { return }
+  @markers = outer.markers + @markers
+  @within = outer.number
+}
+
+// An index of a tender's clauses. Each method is given the clauses that it was made from.
+pub type Directory {
+  in_order: List<Size>,  // By where they start.
+  by_reference: Map<Text, List<Size>>,  // In lower case.
+  numbered: List<Size?>,  // For each, the nearest numbered clause that it is or is in.
+}
+
+pub fn Directory.of(clauses: [Clause]) -> Directory {
+  var by_reference = Map<Text, List<Size>>()
+  var numbered: List<Size?> = List.filled_by(clauses.size, _ => none)
+  for index, clause in clauses {
+    by_reference.get_or_insert(clause.reference.lower_ascii(), []).push(index)
+    if clause.has_number { numbered[index] = index }
+    for piece in clause.body {
+      if piece is :clause(inner) { numbered[inner] = numbered[index] }
+    }
+  }
+
+  var in_order: List<Size> = List.filled_by(clauses.size, index => index)
+  in_order.sort_by_int(index => clauses[index].span.start)
+  Directory { in_order, by_reference, numbered }
+}
+
+// Returns every clause that a reference fits. It's made by `sentence`, which is in clause `home`.
+pub fn Directory.find(
+  self,
+  clauses: [Clause],
+  reference: Reference,
+  home: Size,
+  sentence: Span,
+) -> List<Size> {
+  if reference.markers == "" { return @with_reference(reference.number) }
+
+  scopes: List<Size> = if reference.within != "" {
+    @with_reference(reference.within)
+  } else if @numbered[home] is some(own) {
+    [own]
+  } else {
+    []
+  }
+
+  items = scopes.flat_map(
+    scope => @starting_in(clauses, clauses[scope].span).filter(
+      item => item != scope
+        and clauses[item].reference.ends_with(reference.markers)
+        and not sentence.has(clauses[item].span.start)
+    )
+  )
+  if items.is_empty() and reference.number != "" {
+    @with_reference(reference.number)
+  } else {
+    items
+  }
+}
+
+// Returns the clauses from `first` to `last`, without those that are inside the others.
+pub fn Directory.between(self, clauses: [Clause], first: Size, last: Size) -> List<Size> {
+  if first == last { return [first] }
+
+  var found = List<Size>(), rest = clauses[last].span
+  rest.start = clauses[first].span.start
+  for index in @starting_in(clauses, copy rest) {
+    span = clauses[index].span
+    if index == 0 or span.start < rest.start or span.end > rest.end { continue }
+    found.push(index)
+    rest.start = span.end
+  }
+
+  found
+}
+
+fn Directory.with_reference(self, reference: Str) -> List<Size> {
+  copy (@by_reference.get(reference) else return [])
+}
+
+fn Directory.starting_in(self, clauses: [Clause], span: Span) -> List<Size> {
+  later = @in_order[@in_order.partition_point(index => clauses[index].span.start < span.start)..]
+  copy later[..later.partition_point(index => clauses[index].span.start < span.end)]
+}
