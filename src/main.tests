@@ -280,3 +280,74 @@ test "an exception that names a missing item is passed over" with scenarios {
     """
   expect_checklist(input, expected)
 }
+
+test "an exception that begins with save closes a list" with scenarios {
+  input = """
+    4.1 The Contractor shall:
+        (a) keep the road clean; and
+        (b) lock the gate; save on Sundays.
+    """
+  expected = """
+    DUTIES (2)
+
+    [ ] D1  4.1(a)
+        The Contractor shall keep the road clean, save on Sundays.
+        Who:       Contractor
+        Exception: save on Sundays
+        Source:    1:5 "The Contractor shall"
+                   2:9 "keep the road clean"
+                   3:24 "save on Sundays"
+
+    [ ] D2  4.1(b)
+        The Contractor shall lock the gate, save on Sundays.
+        Who:       Contractor
+        Exception: save on Sundays
+        Source:    1:5 "The Contractor shall"
+                   3:9 "lock the gate"
+                   3:24 "save on Sundays"
+
+    PROHIBITIONS (0)
+
+    PERMISSIONS (0)
+
+    2 entries, 0 to check.
+
+    """
+  expect_checklist(input, expected)
+}
+
+test "save begins an exception, unless it is the verb" with scenarios {
+  input = """
+    4.1 The Contractor shall lock the gate save during school holidays.
+    4.2 The Contractor shall not dig, save if the Engineer agrees.
+    4.3 The Contractor shall save on fuel.
+    """
+  expected = """
+    DUTIES (2)
+
+    [ ] D1  4.1
+        The Contractor shall lock the gate save during school holidays.
+        Who:       Contractor
+        Exception: save during school holidays
+        Source:    1:5 "The Contractor shall lock the gate save during school holidays"
+
+    [ ] D2  4.3
+        The Contractor shall save on fuel.
+        Who:       Contractor
+        Source:    3:5 "The Contractor shall save on fuel"
+
+    PROHIBITIONS (1)
+
+    [ ] N1  4.2
+        The Contractor shall not dig, save if the Engineer agrees.
+        Who:       Contractor
+        Exception: save if the Engineer agrees
+        Source:    2:5 "The Contractor shall not dig, save if the Engineer agrees"
+
+    PERMISSIONS (0)
+
+    3 entries, 0 to check.
+
+    """
+  expect_checklist(input, expected)
+}
