@@ -18,6 +18,7 @@
 6. An entry names who must act, or is flagged as unclear.
 7. An exception that names an item is in that item's entries and no others, or else is listed as
    passed over.
+8. An exception is never shown as a condition because it begins with "save".
 
 ## Other rules that a user would notice
 - A list of conditions or exceptions ("unless: (a) …; and (b) …") stays whole in one entry. So does

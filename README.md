@@ -73,6 +73,16 @@ apply", "applies only if" or "is not required".
   named in a list's closing words ("except that item (b) …") or as an object ("This does not apply
   to item (b)") isn't picked out, so those words go to the whole list.
 
+### "Save"
+Before a preposition, a word that begins a condition, "that" or a colon, "save" is read as "except"
+is. Before anything else ("save Sundays") it isn't recognized.
+- It's a verb where a demand's verb is due and no other follows: "shall save on fuel", "shall reduce
+  waste and save on fuel", or an item under "shall:". A comma or a second noun phrase shows another
+  verb, as in "shall save on Sundays lock the gate", but "shall save on Sundays dig" is misread.
+- A later item under "shall:" with no "and" or "or" before it could be either. It's an exception if
+  it has a condition, a day, a season, an emergency or a consent, or begins "save as" or "save for".
+- After a noun or a comma, as in "ensure that staff save on fuel", the verb is taken for an exception.
+
 ## What's proved, and what's only tested
 Each of these is proved of one stage of the program, for every input to that stage:
 - An item is read with every word of the lead-ins and closing words above it, and with no passage

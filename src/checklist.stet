@@ -3,10 +3,11 @@ import ./citations { Quotation, quote }
 import ./definitions { mark_definitions }
 import ./entries { Entry, Finding, Tender, findings_for }
 import ./inline_lists { split_inline_lists }
-import ./outline { outline }
+import ./outline { Clause, outline }
 import ./parts { Passage }
 import ./provisions { within }
 import ./riders { find_not_required }
+import ./saving { unmark_saving_verbs }
 import ./structure { find_parts }
 import ./tokens { Span, tokenize }
 import ./vocabulary { Vocabulary }
@@ -20,8 +21,10 @@ pub data Checklist { entries: List<Entry>, passed_over: List<Omission> }
 
 pub fn extract(source: Str, vocabulary: Vocabulary) -> Checklist {
   var words = classify(tokenize(source), vocabulary)
-  var clauses = outline(words)
-  split_inline_lists(words, edit clauses)
+  var clauses = find_clauses(words)
+
+  // The layout is read differently around an exception than around a verb.
+  if unmark_saving_verbs(edit words, clauses) { clauses = find_clauses(words) }
   mark_definitions(edit words, clauses)
   parts = find_parts(words, clauses)
   tender = Tender { source, words, parts }
@@ -55,6 +58,12 @@ pub fn extract(source: Str, vocabulary: Vocabulary) -> Checklist {
 
   passed_over.sort_by_int(omission => omission.context.start)
   Checklist { entries: findings.map(finding => finding.entry), passed_over }
+}
+
+fn find_clauses(words: [Word]) -> List<Clause> {
+  var clauses = outline(words)
+  split_inline_lists(words, edit clauses)
+  clauses
 }
 
 fn unused_obligations(words: [Word], is_used: [Bool]) -> List<Size> {

@@ -107,7 +107,7 @@ fn has_comma(words: [Word], span: Span) -> Bool {
 fn names_things(words: [Word], at: Size) -> Bool {
   next = words.get(at + words[at].size) else return false
   is_exception(words[at])
-    and words[at].key() is not "unless" | "without" | "save"
+    and words[at].key() is not "unless" | "without"
     and not next.is_qualifier()
     and (next.key() == "for" or not next.is_in(prepositions))
 }

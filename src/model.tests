@@ -320,6 +320,8 @@ const pieces: List<Text> = [
   "If ",
   "unless ",
   "except ",
+  "save ",
+  "save on ",
   "provided that ",
   "in each case ",
   "which ",

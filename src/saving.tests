@@ -47,6 +47,7 @@ test "save begins an exception wherever except does" {
     "@@ #, the Contractor shall dig.",
     "The Contractor shall dig. @@ #.",
     "Smoking is prohibited @ #.",
+    "It shall work in May @ #.",
     "It shall, @ #:\n(a) dig; and\n(b) fill.",
     "It shall:\n(a) dig; and\n(b) fill; @ #.",
     "It shall:\n(a) dig; and\n(b) fill, @ #.",
@@ -109,7 +110,7 @@ test "as a demand's verb, save is like any other" {
   expect checklist_with("save", tender) == checklist_with("skimp", tender)
 }
 
-test "so it is in an item that's not joined to the others" {
+test "so it is in an item that's not joined to the others, and before an object" {
   tender = each(
     "It shall:\n- dig\n- @ on fuel",
     "It shall:\n(a) dig;\n(b) @ at least 10%;\n(c) fill.",
@@ -117,6 +118,14 @@ test "so it is in an item that's not joined to the others" {
     "It shall @ on:\n(a) fuel; and\n(b) water.",
     "It shall @:\n(a) fuel; and\n(b) water.",
     "It shall dig and @ fuel.",
+    "4.1 @@ on fuel\nIt shall walk.",
+    "It shall @, where possible, all topsoil.",
+    "It shall @ in PDF format a copy of each drawing.",
   )
   expect checklist_with("save", tender) == checklist_with("skimp", tender)
+}
+
+test "save that keeps its whole clause" {
+  expect entries("Save that the Engineer may enter, it shall lock up.")[0].exceptions
+    == ["Save that the Engineer may enter"]
 }

@@ -1,6 +1,6 @@
 // Gives each token its role: an obligation word, a party, a negative, or the start of a condition
 // or an exception.
-import ./grammar { determiners, pronouns, relatives, word_set }
+import ./grammar { determiners, is_adverb, prepositions, pronouns, relatives, word_set }
 import ./quotes { find_quoted }
 import ./tokens { Token }
 import ./vocabulary { Kind, Match, Qualifier, Vocabulary }
@@ -86,7 +86,7 @@ fn read_phrase(words: [Word], tokens: [Token], at: Size, vocabulary: Vocabulary)
 
   found = listed_phrase(words, tokens, at, vocabulary)
     else built_in_qualifiers.longest_match(tokens[at..])
-    else return (if is_negative(words, at) { :negative } else { :plain }, 1)
+    else return (unlisted_role(words, tokens, at, vocabulary), 1)
   role: Role = match found.meaning {
     :party(name) => :party(name)
     :qualifier(_) if key_at(words, at + found.size) is "limited" | "restricted" => :plain
@@ -97,6 +97,31 @@ fn read_phrase(words: [Word], tokens: [Token], at: Size, vocabulary: Vocabulary)
   }
 
   (role, found.size)
+}
+
+fn unlisted_role(words: [Word], tokens: [Token], at: Size, vocabulary: Vocabulary) -> Role {
+  if words[at].key() == "save" and may_follow_except(tokens[at + 1..], vocabulary) {
+    return :qualifier(:exception)
+  }
+
+  if is_negative(words, at) { :negative } else { :plain }
+}
+
+// Besides the commonest prepositions, and the phrases that are listed as conditions.
+const exception_openers = word_set(
+  ": should provided once insofar above below beneath underneath behind beside off past since "
+    + "till toward towards opposite pursuant according"
+)
+
+// Whether "save" would mean "except" before these words. It may still turn out to be a verb.
+fn may_follow_except(tokens: [Token], vocabulary: Vocabulary) -> Bool {
+  start =
+    tokens.find_where(token => token.key != "," and not is_adverb(token.key)) else return false
+  rest = tokens[start..]
+  found = vocabulary.longest_match(rest) else built_in_qualifiers.longest_match(rest)
+  prepositions.has(rest[0].key)
+    or exception_openers.has(rest[0].key)
+    or found?.meaning is some(:qualifier(:condition))
 }
 
 // A list may have "shall not", which "shall not later than Monday submit" doesn't use.
@@ -118,12 +143,11 @@ const built_in_qualifiers = Vocabulary.of_qualifiers(
     + "notwithstanding, on the following condition, on the following conditions, "
     + "under the following conditions",
   exceptions: "unless, except, excepting, excluding, other than, apart from, but not, "
-    + "with the exception of, save as, save for, save that, save where, save when, save in, "
-    + "save with, save to the extent, with the following exception, "
+    + "with the exception of, save that, with the following exception, "
     + "with the following exceptions",
 )
 
-const approvals = word_set(
+pub const approvals = word_set(
   "consent approval permission permit agreement authority authorisation authorization licence "
     + "license leave instruction"
 )

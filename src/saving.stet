@@ -1,0 +1,207 @@
+// "Save" begins an exception in "shall dig save on Sundays", and is a verb in "shall save on fuel".
+// Telling them apart needs the outline, since an item's verb may be missing from its lead-in.
+import ./grammar {
+  auxiliaries, conjunctions, determiners, is_adverb, prepositions, relatives, word_set,
+}
+import ./outline { Clause, points_forward }
+import ./provisions { Run, provisions_of, within }
+import ./words { Word, approvals, key_at }
+
+// Whether a demand's verb comes next. It may or may not in "- dig" and then "- save …".
+type VerbSlot = open | doubtful | closed
+
+// Takes the exception's role from each "save" that's a verb. Returns whether there were any.
+pub fn unmark_saving_verbs(edit words: List<Word>, clauses: [Clause]) -> Bool {
+  var slots = List.filled(clauses.size, VerbSlot.closed), has_verb = false
+  for index, clause in clauses {
+    if not within(words, clause.span).any(is_save) { continue }
+
+    var slot = slots[index]
+    for provision in provisions_of(words, clauses, index) {
+      runs: List<Run> = match provision {
+        :sentence(sentence) => sentence.runs
+        :title(span) => [Run { text: span }]
+        :clause(_) => continue
+      }
+
+      if provision is :title(_) { slot = :doubtful }
+      for run in runs {
+        for at in run.text.start..run.text.end {
+          if not is_save(words[at]) or not is_verb(words, run, at, slot) { continue }
+          words[at].role = :plain
+          has_verb = true
+        }
+
+        if not run.items.is_empty() and leaves_verb_to_items(within(words, run.text), slot) {
+          for item in run.items {
+            is_demand = key_at(words, clauses[item].span.start - 1) is ":" | "and" | "or"
+            slots[item] = if is_demand { :open } else { :doubtful }
+          }
+        }
+
+        slot = :closed
+      }
+    }
+  }
+
+  has_verb
+}
+
+fn is_save(word: Word) -> Bool {
+  word.role is :qualifier(:exception) and word.size == 1 and word.key() == "save"
+}
+
+// `slot` is that of the run's first word.
+fn is_verb(words: [Word], run: Run, at: Size, slot: VerbSlot) -> Bool {
+  rest = words[at + 1..run.text.end]
+  match if follows_verb_cue(words[..at]) {
+    :open
+  } else {
+    slot_after(words[run.text.start..at], slot)
+  } {
+    :open => key_at(rest, 0) == "," or not has_other_verb(rest)
+    :doubtful =>
+      not has_other_verb(rest) and not names_occasion(rest) and key_at(rest, 0) is not "as" | "for"
+    :closed => false
+  }
+}
+
+const modals = word_set("shall must may should will would can could to")
+
+// As in "try to", "lamps that" and "reduce waste and", but not "unless told and".
+fn follows_verb_cue(before: [Word]) -> Bool {
+  at = before.find_last_where(word => not is_adverb(word.key())) else return false
+  cue = before[at]
+  if cue.key() == "may" and cue.role is :plain { return false }  // It's the month.
+  if cue.is_in(modals) or cue.key() is "help" | "that" | "which" | "who" | "they" { return true }
+  if not cue.is_in(conjunctions) { return false }
+
+  phrase = before[..if key_at(before, at - 1) == "," { at - 1 } else { at }]
+  start = phrase.last_where(
+    word => word.role is :obligation(_) | :qualifier(:exception)
+      or word.key() is "," | ";" | ":" | "."
+  )
+  start?.role is not some(:qualifier(_))
+}
+
+// Returns the slot after some words of a run, given the slot before them.
+fn slot_after(text: [Word], first: VerbSlot) -> VerbSlot {
+  var slot = first, start = 0
+  if text.find_last_where(word => word.is_obligation()) is some(head) {
+    // "Is prohibited" needs no verb.
+    start = min(head + text[head].size, text.size)
+    slot = if text[start - 1].is_in(modals) or text[start - 1].key() == "not" {
+      :open
+    } else {
+      :closed
+    }
+  }
+
+  rest = without_fillers(text[start..])
+  if slot is :closed or rest.is_empty() { return slot }
+  if rest.size == 1 or rest.any(word => word.key() == ";") { return :closed }  // "shall, save …"
+
+  // Only phrases such as ", at its own cost," may come between. With no comma to end one, the verb
+  // may be inside it.
+  var is_open = false
+  for words in rest.split_where(word => word.key() is "," | ":") {
+    phrase = without_fillers(words)
+    is_open = not phrase.is_empty()
+    if is_open and not phrase[0].is_qualifier() and not phrase[0].is_in(prepositions) {
+      return :closed
+    }
+  }
+
+  if not is_open { return slot }
+  if rest.size <= 3 { :doubtful } else { :closed }
+}
+
+// Skips the words of "shall not always", "shall:" and "at no time shall the Contractor".
+fn without_fillers(text: [Word]) -> [Word] {
+  start = text.find_where(
+    word => word.role is not :negative | :party(_) | :inside
+      and word.key() is not "the" | ":"
+      and (word.is_qualifier() or not is_adverb(word.key()))
+  )
+  text[start else text.size..]
+}
+
+// As "shall:", "shall take steps to:" and "shall ensure that its staff:" do.
+fn leaves_verb_to_items(lead_in: [Word], first: VerbSlot) -> Bool {
+  slot_after(lead_in, first) is not :closed
+    or lead_in.last_items(2).any(word => word.is_in(modals))
+    or lead_in.any(word => word.key() == "that")
+}
+
+const occasion_words = word_set(
+  "monday tuesday wednesday thursday friday saturday sunday weekday weekend holiday night winter "
+    + "summer emergency emergencies case circumstance"
+)
+
+// Whether the words after "save" say when, or with whose consent.
+fn names_occasion(rest: [Word]) -> Bool {
+  starts_condition(rest)
+    or rest.first_items(5)
+      .any(word => occasion_words.has(word.key().trim_suffix("s")) or word.is_in(approvals))
+}
+
+fn starts_condition(rest: [Word]) -> Bool {
+  without_fillers(rest).first() is some(word) and word.is_qualifier()
+}
+
+// A verb's own condition is short, as in "shall save where possible".
+const max_condition_words = 5
+
+// Whether the words after "save" go on to the demand's real verb, as in "shall save on Sundays lock
+// the gate" and "(a) save on Sundays, dig".
+fn has_other_verb(rest: [Word]) -> Bool {
+  var is_first_phrase = true
+  for at in 1..rest.size {
+    word = rest[at]
+    if word.key() is ";" | "." { break }
+    if word.key() == ":" {
+      return not rest[at - 1].is_in(prepositions) and not points_forward(rest[..at])
+    }
+
+    if word.key() == "," and resumes_after_comma(rest, at) { return true }
+    if word.key() == ","
+        or word.is_in(conjunctions)
+        or word.is_in(relatives)
+        or (word.is_qualifier() and at > 1) {
+      is_first_phrase = false
+    }
+
+    is_long = at >= max_condition_words and starts_condition(rest)
+    if is_first_phrase and (is_long or shows_verb(rest, at)) { return true }
+  }
+
+  false
+}
+
+// It doesn't in "save on fuel, water and power".
+fn resumes_after_comma(rest: [Word], comma: Size) -> Bool {
+  next = rest.get(comma + 1) else return false
+  is_series = key_at(rest, comma + 2) is "," | "and" | "or" and not names_occasion(rest)
+  not is_series and not links_phrases(next)
+}
+
+fn links_phrases(word: Word) -> Bool {
+  word.role is :qualifier(_) | :inside
+    or word.is_in(prepositions)
+    or word.is_in(conjunctions)
+    or word.is_in(relatives)
+    or word.key().ends_with("ing")
+}
+
+// A second noun phrase, as in "on Sundays lock the gate", shows that a verb came between. It needs
+// an occasion, since "in PDF format a copy" has no verb.
+fn shows_verb(rest: [Word], at: Size) -> Bool {
+  word = rest[at]
+  previous = rest[at - 1]
+  if word.is_obligation() or word.key() == "otherwise" { return true }
+  if previous.is_in(auxiliaries) or links_phrases(previous) { return false }
+  word.key() is "not" | "never" | "be"
+    or (word.key() is "the" | "a" | "an" | "its"
+      and names_occasion(rest)
+      and not determiners.has(key_at(rest, at - 2)))
+}
