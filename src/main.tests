@@ -351,3 +351,74 @@ test "save begins an exception, unless it is the verb" with scenarios {
     """
   expect_checklist(input, expected)
 }
+
+test "an item that begins with a term is a definition, under a lead-in that says so"
+    with scenarios {
+  input = """
+    1.1 The following definitions apply:
+        (a) "Works" the works which the Contractor shall build;
+        (b) "End Date" the day the Contractor must finish.
+    1.2 "No smoking" signs shall be put up by the Contractor.
+    """
+  expected = """
+    DUTIES (1)
+
+    [ ] D1  1.2
+        "No smoking" signs shall be put up by the Contractor.
+        Who:       Contractor
+        Source:    4:5 ""No smoking" signs shall be put up by the Contractor"
+
+    PROHIBITIONS (0)
+
+    PERMISSIONS (0)
+
+    PASSED OVER (2)
+
+        2:9 ""Works" the works which the Contractor shall build;"
+        Why: "shall" is inside a definition
+
+        3:9 ""End Date" the day the Contractor must finish."
+        Why: "must" is inside a definition
+
+    1 entry, 0 to check.
+
+    """
+  expect_checklist(input, expected)
+}
+
+test "so is a line of two columns, under a title that says so" with scenarios {
+  input = """
+    1 Definitions
+
+    "Works"\tthe works which the Contractor shall build
+    "Site"\tthe land which the Employer must provide
+
+    2 Insurance
+
+    2.1 The Contractor shall insure the Works.
+    """
+  expected = """
+    DUTIES (1)
+
+    [ ] D1  2.1 (Insurance)
+        The Contractor shall insure the Works.
+        Who:       Contractor
+        Source:    8:5 "The Contractor shall insure the Works"
+
+    PROHIBITIONS (0)
+
+    PERMISSIONS (0)
+
+    PASSED OVER (2)
+
+        3:1 ""Works"\tthe works which the Contractor shall build"
+        Why: "shall" is inside a definition
+
+        4:1 ""Site"\tthe land which the Employer must provide"
+        Why: "must" is inside a definition
+
+    1 entry, 0 to check.
+
+    """
+  expect_checklist(input, expected)
+}
