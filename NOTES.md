@@ -33,6 +33,10 @@
 - If one marker of a sentence is in doubt, none of its items gets the sentence. An item of a list
   that stays whole has no entry of its own, so a sentence that names it is passed over.
 - "Item 2" is the item marked 2 in the sentence's clause, or else clause 2.
+- A numbered clause's or a heading's title of definitions covers all that's inside it. A lead-in, or
+  a title with no number, covers only the list that comes next.
+- A lead-in such as "These words shall have the following meanings:" makes no entry above lines of
+  definitions, unless it names a party.
 - A title is shown beside an entry's clause. One that begins with a condition is in the statement.
 - A statement has only the tender's words. Punctuation and capitals may change where pieces meet,
   and "…" shows where an item with its own obligation word doesn't complete its lead-in.

@@ -83,6 +83,18 @@ is. Before anything else ("save Sundays") it isn't recognized.
   it has a condition, a day, a season, an emergency or a consent, or begins "save as" or "save for".
 - After a noun or a comma, as in "ensure that staff save on fuel", the verb is taken for an exception.
 
+### Definitions
+An obligation word makes no entry between quotation marks, or in a sentence such as `"Works" means …`.
+Under a title or a lead-in that has the word "definition" or "meaning", or their plurals, an item or
+a line that begins with a quoted term is a definition too, with no need for a verb.
+- It runs to the end of its item or line, with any wrapped lines. But a party's own demand after a
+  full stop or a semicolon ("The Contractor shall …") is kept.
+- A term that's followed straight away by an obligation word (`"Secrets" shall not …`) is a demand's
+  subject. Any other line there that begins with a quoted term is taken for a definition, even
+  `"No smoking" signs shall …`.
+- A term with no quotation marks, a table drawn with `|`, and a title such as "Glossary" or
+  "Interpretation" aren't recognized.
+
 ## What's proved, and what's only tested
 Each of these is proved of one stage of the program, for every input to that stage:
 - An item is read with every word of the lead-ins and closing words above it, and with no passage

@@ -2,6 +2,7 @@
 import ./citations { Quotation, quote }
 import ./definitions { mark_definitions }
 import ./entries { Entry, Finding, Tender, findings_for }
+import ./glossary { split_glossaries }
 import ./inline_lists { split_inline_lists }
 import ./outline { Clause, outline }
 import ./parts { Passage }
@@ -25,6 +26,8 @@ pub fn extract(source: Str, vocabulary: Vocabulary) -> Checklist {
 
   // The layout is read differently around an exception than around a verb.
   if unmark_saving_verbs(edit words, clauses) { clauses = find_clauses(words) }
+
+  split_glossaries(words, edit clauses)
   mark_definitions(edit words, clauses)
   parts = find_parts(words, clauses)
   tender = Tender { source, words, parts }

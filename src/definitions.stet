@@ -35,10 +35,14 @@ pub fn is_definition(words: [Word], sentence: Sentence) -> Bool {
 // How many words around a term are searched for those that define it.
 const reach = 40
 
-// Each span starts after its term.
+// Each span starts after its term, unless the sentence is a definition by its place.
 fn find_definitions(words: [Word], sentence: Sentence) -> List<Span> {
   var found = List<Span>()
   text = sentence.runs[0].text
+  if sentence.is_definition {
+    found.push(Span { ..text, end: end_of_definition(words, sentence, text.start) })
+  }
+
   first_obligation =
     within(words, text).first_where(word => word.is_obligation())?.index else text.end
   for at in text.start + 1..text.end {
@@ -71,6 +75,12 @@ fn is_lead_of_definition(words: [Word]) -> Bool {
       or word.key() is "the" | "a" | "an" | "term" | "terms" | "word" | "words" | "expression"
         | "or" | "and"
   )
+}
+
+// Whether the words after a term that begins its sentence would define it anywhere.
+pub fn has_defining_verb(rest: [Word]) -> Bool {
+  not rest.is_empty()
+    and (says_means(rest.first_items(reach), is_first: true) or describes(rest, 0))
 }
 
 // At the start of a sentence, words may come between, as in `"Site", for Lot 2, means`.
@@ -118,7 +128,7 @@ fn end_of_definition(words: [Word], sentence: Sentence, start: Size) -> Size {
   sentence.span.end
 }
 
-fn starts_demand(words: [Word], start: Size) -> Bool {
+pub fn starts_demand(words: [Word], start: Size) -> Bool {
   var at = start
   while key_at(words, at) is "and" | "but" | "the" { at += 1 }
   role_at(words, at) is some(:party(_))

@@ -1,6 +1,6 @@
 // Generates a list of definitions in one of many layouts, between real demands.
 import ./checklist { extract }
-import ./fixtures { example_vocabulary }
+import ./fixtures { example_vocabulary, statements }
 
 table Heading    | text: Str {
   title          | "2 Definitions\n\n"
@@ -98,4 +98,56 @@ test "a list of definitions makes no entry, and hides none" (glossary: Glossary)
   listed = checklist.passed_over.filter(omission => omission.context.line >= first_line)
   expect listed.size == defined
   expect listed.all(omission => omission.reason.ends_with("is inside a definition"))
+}
+
+const works = `"Works" the works which the Contractor shall build`
+const signs = `"No smoking" signs shall be put up`
+
+test "other layouts of definitions make no entry" {
+  tender = each(
+    "Definitions\n\n{works}",
+    "Definitions\n\n1.1 {works}",
+    "1 Definitions:\n\"Day\" a day.\n1.1 {works}",
+    "1 Definitions and how this tender is read\n\"Day\" a day\n1.1 {works}",
+    "1 Definitions\n1.1 General\n1.1.1 {works}",
+    "1 Definitions\nThe singular includes the plural.\n{works}",
+    "1 Terms\nThe following definitions apply:\n1.1 \"Day\" a day\n1.2 {works}",
+    "1.1 These definitions apply: (a) {works}; and (b) {works}.",
+    "1.1 These definitions apply: (a) \"Day\" a day; and (b) {works}.",
+    "1 Definitions\n\n\"Works\"\nThe works which the Contractor shall build.",
+    "1 Definitions\n\n1.1 \"Works\"\nThe works which the Contractor shall build.",
+    "1 Definitions\n\n\"Works\"   the works.\n          They include what it shall build.",
+    "1 Definitions\n\n\"Works\" all of:\n(a) what it shall build; and\n(b) what it must keep.",
+    "1 Definitions\n\n'Works' or 'Job' the works which the Contractor shall build",
+  )
+  expect statements(tender) == []
+}
+
+test "a quoted term anywhere else is read as usual" {
+  tender = each(
+    "1 Safety\n\n{signs}.",
+    "1.1 Words have their ordinary meaning.\n{signs}.",
+    "Definitions\n\n{works}\n\nSafety\n\n{signs}.",
+    "Definitions\n\n{works}\n\n2.1 {signs}.",
+    "Definitions\n\n1.1 {works}\n\n2 Safety\n\n2.1 {signs}.",
+    "1.1 These definitions apply:\n    (a) {works}.\n{signs}.",
+    "1 Definitions\n\n1.1 This is a building site. {signs}.",
+  )
+  expect statements(tender) == ["{signs}."]
+  expect statements("1 Definitions\n\n1.1 It shall put up\n\"Stop\" signs and shall light them.")
+    == ["It shall put up \"Stop\" signs.", "It shall light them."]
+}
+
+test "a party's demand after a definition is kept" {
+  duty = "The Contractor shall insure them."
+  tender = each("{works}. {duty}", "{works}\n{duty}", "(a) {works}. {duty}", "{works}\n1.1 {duty}")
+  expect statements("1 Definitions\n\n{tender}") == [duty]
+  expect statements("1 Definitions\n\n\"Site\" the yard; the Contractor shall fence it.").size == 1
+  expect statements("1 Definitions\n\n\"Site\" means the yard. It must be fenced.")
+    == ["It must be fenced."]
+}
+
+test "a demand under a title of definitions keeps its lead-in" {
+  expect statements("1 Definitions\n\nUnless agreed:\n\"Secrets\" shall not be told.")
+    == ["Unless agreed: \"Secrets\" shall not be told."]
 }

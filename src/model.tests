@@ -335,6 +335,8 @@ const pieces: List<Text> = [
   "of clause 1.1 ",
   "are not required ",
   "means ",
+  "Definitions",
+  "\n\"Site\"\t",
   "é",
   "can't ",
   ", ",

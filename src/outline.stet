@@ -6,7 +6,11 @@ import ./sentences { split_sentences }
 import ./tokens { Span }
 import ./words { Word, key_at, role_at }
 
-pub data Paragraph { span: Span, reference: Text }
+pub data Paragraph {
+  span: Span,
+  reference: Text,
+  is_definition: Bool = false,  // It's one by its place in a list of them.
+}
 
 pub type Piece = title(Span) | text(Paragraph) | clause(Size)
 

@@ -10,7 +10,7 @@ import ./words { Word, key_at }
 // Some text, and the clauses of the list that follows it, if any.
 pub data Run { text: Span, items: List<Size> = [] }
 
-pub data Sentence { reference: Text, span: Span, runs: List<Run> }
+pub data Sentence { reference: Text, span: Span, runs: List<Run>, is_definition: Bool }
 
 pub type Provision = title(Span) | sentence(Sentence) | clause(Size)
 
@@ -20,12 +20,19 @@ pub fn provisions_of(words: [Word], clauses: [Clause], index: Size) -> List<Prov
     match piece {
       :title(span) => provisions.push(:title(span))
       :text(paragraph) => for span in split_sentences(words, paragraph.span) {
-        if edit provisions.last() is some(:sentence(open)) and open.is_closed_by(words, span) {
+        if edit provisions.last() is some(:sentence(open))
+            and not paragraph.is_definition
+            and open.is_closed_by(words, span) {
           open.runs.push(Run { text: span })
           open.span.end = span.end
         } else {
           runs: List<Run> = [Run { text: span }]
-          provisions.push(:sentence(Sentence { reference: paragraph.reference, span, runs }))
+          provisions.push(:sentence(Sentence {
+            reference: paragraph.reference,
+            span,
+            runs,
+            is_definition: paragraph.is_definition,
+          }))
         }
       }
       :clause(inner) => {
@@ -49,7 +56,12 @@ fn Sentence.last_run(self) -> read Run { @runs[@runs.size - 1] }
 // A finished sentence governs the list below it only if it has something to pass down.
 fn Sentence.takes_item(self, words: [Word], item: Clause) -> Bool {
   text = within(words, @last_run().text)
-  if text[text.size - 1].key() != "." or points_forward(text) { return true }
+  ending = text[text.size - 1].key()
+  if ending == ":" or points_forward(text) { return true }
+
+  // The last line of a column of definitions often has no full stop.
+  if @is_definition { return ending != "." and not item.has_number }
+  if ending != "." { return true }
   text.any(word => word.role is :obligation(_) | :qualifier(_) | :negative)
     and not (is_named_rider(text) and has_obligation(words, item.span))
 }
@@ -104,4 +116,8 @@ pub fn is_choice(words: [Word], clauses: [Clause], run: Run) -> Bool {
     or ending.ends_with("either :")
     or ending.contains(" one of ")
     or ending.contains(" one or more of ")
+}
+
+pub fn lists_definitions(clauses: [Clause], run: Run) -> Bool {
+  run.items.any(item => clauses[item].body.first() is some(:text(text)) and text.is_definition)
 }

@@ -6,7 +6,8 @@ import ./lists { holds_demands }
 import ./outline { Clause, cut_short, last_paragraph }
 import ./parts { Part, Passage, Purpose, passages_for }
 import ./provisions {
-  Run, Sentence, has_obligation, is_choice, provisions_of, within, without_ending,
+  Run, Sentence, has_obligation, is_choice, lists_definitions, provisions_of, within,
+  without_ending,
 }
 import ./reading { Reading }
 import ./references { ClauseRange, Directory, divisions }
@@ -77,6 +78,12 @@ fn Builder.add_clause(edit self, words: [Word], index: Size, anchor: Anchor) {
       }
       :clause(inner) => @anchors[inner] = Anchor { parent, is_item: completes_parent, section }
       :sentence(sentence) if is_definition(words, sentence) => previous = none
+
+      // "In this clause these definitions apply:" is no rider.
+      :sentence(sentence) if lists_definitions(@clauses, sentence.runs[0]) => {
+        part = @add_sentence(words, sentence, Anchor { parent, is_item: completes_parent, section })
+        previous = if has_obligation(words, sentence.span) { part } else { none }
+      }
       :sentence(sentence) => {
         span = without_ending(words, sentence.span)
         text = within(words, sentence.span)
@@ -280,6 +287,8 @@ fn Builder.add_ending(edit self, words: [Word], last_item: Size, part: Size) {
 
 // Whether each of a run's items is read on its own. `lead_in` is the run's text.
 fn Builder.is_shared_out(self, words: [Word], run: Run, lead_in: Passage) -> Bool {
+  if lists_definitions(@clauses, run) { return true }
+
   above = passages_for(@parts, lead_in.part).filter(passage => passage.span.end <= run.text.start)
 
   // The last item may end with the rest of the sentence, as in "(b) it snows, it shall stop".
