@@ -47,7 +47,7 @@ pub fn is_link(words: [Word], at: Size) -> Bool {
   word.key() is "," | "-" | "to" | "through" | "of" | "in" | "this" | "above" | "below"
       | "inclusive"
     or word.is_in(conjunctions)
-    or key_at(words, at - 1) == "this"
+    or (key_at(words, at - 1) == "this" and key_at(words, at - 2) is "of" | "in")
     or (word.is_in(divisions) and read_reference(words, at + 1) is not none)
 }
 
@@ -57,9 +57,11 @@ pub data Names {
   has_item: Bool = false,  // Something is called an item, or is named by a marker.
 }
 
-// Reads on from a word such as "clauses", for as long as the words do nothing but name them.
+// Reads on from a marker, or a word such as "clauses", for as long as the words do nothing but name
+// them.
 pub fn read_names(words: [Word], start: Size) -> Names? {
-  if not is_link(words, start) and key_at(words, start) != "(" { return none }
+  first = if words[start].is_in(divisions) { start + 1 } else { start }
+  if words[start].token.is_number() or read_reference(words, first) is none { return none }
 
   var reader = NameReader {}, has_item = false, at = start, last_end = start
   while at < words.size {

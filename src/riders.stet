@@ -36,8 +36,10 @@ data Ruling {
 
 // Reads a subject that's nothing but the names of clauses, and a verb that says if they apply.
 fn read_ruling(words: [Word], start: Size) -> Ruling? {
-  if not words[start].is_in(divisions) and words[start].key() != "(" { return none }
-  names = try read_names(words, start)
+  ruling_on(words, try read_names(words, start))
+}
+
+fn ruling_on(words: [Word], take names: Names) -> Ruling? {
   verb = names.end + try words[names.end..].find_where(word => not is_before_verb(word))
   helpers = words[names.end..verb]
   is_exempt = words[verb].is_in(exemptions) and names.has_item
@@ -73,7 +75,7 @@ fn has_demand(text: [Word]) -> Bool { text.any(word => word.is_obligation()) }
 // Returns where a subject starts, if its names start at `at`, as in "the provisions of clause 4".
 fn subject_start(words: [Word], at: Size) -> Size {
   (words[..at].find_last_where(
-    word => word.key() is not "the" | "of" | "in" | "both" and not word.is_in(rules)
+    word => word.key() is not "the" | "of" | "in" | "both" | "this" and not word.is_in(rules)
   ) else -1) + 1
 }
 
@@ -84,9 +86,9 @@ pub fn starts_ruling(words: [Word], at: Size) -> Bool {
 
 // Whether what looks like a marker at `at` is part of a rider's subject.
 pub fn is_in_ruling(words: [Word], at: Size) -> Bool {
-  if key_at(words, at + 3) is "and" | "or" | "to" and words[at].key() == "(" {
-    if key_at(words, at + 4) == "(" and read_ruling(words, at) is not none { return true }
-  }
+  // No item begins "(a) and (b) are not required".
+  is_pair = key_at(words, at + 3) is "and" | "or" | "to" and key_at(words, at + 4) == "("
+  if is_pair and read_ruling(words, at) is not none { return true }
 
   var start = at
   while not words[start].is_in(divisions) {
@@ -111,10 +113,15 @@ pub fn is_in_ruling(words: [Word], at: Size) -> Bool {
 // it has comes after its first `lead` words.
 pub fn read_named_rider(sentence: [Word], lead: Size) -> Rider? {
   text = sentence[..lead]
-  var rulings = List<Ruling>(), says_more = false, is_clear = true, done = 0
+  var rulings = List<Ruling>(), says_more = false, is_clear = true, done = 0, skipped = 0
   for at in 0..text.size {
-    if at < done { continue }
-    ruling = read_ruling(text, at) else continue
+    if at < max(done, skipped) { continue }
+    names = read_names(text, at) else continue
+    ruling = ruling_on(text, names) else {
+      skipped = names.end
+      continue
+    }
+
     if text[at].key() == "(" and has_demand(sentence) { continue }
 
     front = text[..subject_start(text, at)]

@@ -130,6 +130,8 @@ test reach_from_site {
   "Item (c) is not needed on Sundays"                   => "3.1(c)"
   "Item (c) is optional unless asked for"               => "passed over"
   "Only item (c) applies on Sundays"                    => "passed over"
+  "This clause 3.1 does not apply"                      => "3.1(a) 3.1(b)(i) 3.1(b)(ii) 3.1(c)"
+  "This paragraph (c) does not apply"                   => "3.1(c)"
   "Items (c) to (a) do not apply"                       => "passed over"
   "Items (a) and (d) do not apply"                      => "passed over"
 }

@@ -39,3 +39,26 @@ test "$("$PROGRAM" deep -p parties -w words | grep -c 'Condition: if asked')" = 
 # One sentence with very many quoted terms once took quadratic time.
 awk 'BEGIN { for (term = 0; term < 50000; term++) printf "\"a\" b " }' > quoted
 expect_summary quoted '0 entries, 0 to check.'
+
+awk 'BEGIN {
+  for (section = 1; section <= 200; section++) for (clause = 1; clause <= 100; clause++) {
+    print section "." clause " The Contractor shall:"
+    print "    (a) save on fuel; and\n    (b) dig; save on Sundays."
+    print "    Items (a) to (b) are not required if it snows."
+  }
+}' > named
+"$PROGRAM" named -p parties -w words > checklist
+test "$(grep -c 'Exception: save on Sundays' checklist)" = 40000
+test "$(grep -c 'Exception: Items (a) to (b)' checklist)" = 40000
+
+awk 'BEGIN {
+  print "1 Definitions\n"
+  for (term = 0; term < 50000; term++) print "\"Term " term "\"\twhat the Contractor shall build"
+}' > glossary
+expect_summary glossary '0 entries, 0 to check.'
+
+awk 'BEGIN {
+  printf "The Contractor shall obey "
+  for (name = 0; name < 50000; name++) printf "clause 1, "
+}' > names
+expect_summary names '1 entry, 0 to check.'
