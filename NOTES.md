@@ -1,13 +1,19 @@
 # Notes
 
 ## Open questions about the spec
-- **How far does an exception in the last item reach?** In "(c) remove waste, unless told
-  otherwise", it may govern (c) or the whole list. After a comma it stays with (c), and the other
-  items are flagged with its words. After a semicolon or "in each case", or set out below the list,
-  it governs every item.
-- **What is a "quoted definition"?** Both readings are taken. An obligation word creates no entry
-  between quotation marks, nor in a sentence that defines a quoted term (`"Works" means …`).
-- **Where does "need not" go?** The spec has three kinds. A release from a duty is a permission.
+- **Does a later sentence belong to a definition that has no "means"?** The whole item or line is
+  taken for the definition, but a party's own demand is kept. So after `(a) "Works" the works.`,
+  "The Contractor shall insure them" is a duty, and "They shall be insured" is passed over.
+- **Does "…, except that item (b) is not required" belong to (b) alone, where it closes the list?**
+  Rules 1 and 7 clash there. Rule 1 is kept, so every item has those words.
+
+## Readings that the owner has settled
+- **An exception in the last item,** as in "(c) remove waste, unless told otherwise", stays with (c)
+  after a comma, and the other items are flagged with its words. After a semicolon or "in each
+  case", or set out below the list, it governs every item.
+- **A "quoted definition"** has both senses. An obligation word creates no entry
+  between quotation marks, nor in the definition of a quoted term (`"Works" means …`).
+- **"Need not"** is a permission, as is any other release from a duty.
 
 ## Rules that must always hold
 1. An item keeps every negative, condition and exception from the lists above it.

@@ -58,7 +58,8 @@ that has no listed word, such as "Provide a crane", isn't found, and tables aren
 | May be an alternative | a duty's list is joined by "or" |
 | List without bullets | the lines after a colon have no markers |
 
-`PASSED OVER`, at the end, lists each obligation word that's in no entry, with the reason.
+`PASSED OVER`, at the end, lists each obligation word that's in no entry, with the reason. It also
+lists each sentence that may limit a demand, where it's unclear which.
 
 ### Exceptions that name items
 "Items (a) and (b) are not required if the site is empty" is added to those items, and to all that's
@@ -101,16 +102,21 @@ Each of these is proved of one stage of the program, for every input to that sta
   from elsewhere. Working out the nesting from the layout is only tested.
 - A word above an item that's recognized as starting a condition or an exception is chosen for the
   statement, or picked out for a flag. One that governs the item's list is always chosen, and so is
-  a negative. Recognizing those words, what they govern and where their phrases end is only tested.
+  a negative. Recognizing those words, "save" among them, what they govern and where their phrases
+  end is only tested.
 - A word found to be in quotation marks is never an obligation word, and only an obligation word
-  starts a demand. Pairing the marks and recognizing `"Works" means …` are only tested.
+  starts a demand. Pairing the marks and recognizing definitions are only tested.
 - A demand found to be negated is never a duty. Finding its negatives is only tested, and so is
   telling a ban from a release such as "is not required to".
 - A quotation is exactly the tender's bytes at its offsets. Its line and column, and the clause's
   reference, are only tested.
 - An entry names a party or is flagged as unclear. That it's the right party is only tested.
 - An obligation word that no entry used is picked out for `PASSED OVER`, and each entry is in the
-  section for its kind and no other.
+  section for its kind and no other. Leaving it out there, when a sentence that's passed over
+  already quotes it, is only tested.
+
+That an exception reaches just the items that it names, or else is passed over, is only tested.
 
 How the stages fit together, the wording and the three formats are only tested: by examples, against
-a model of three-level lists in several layouts, on jumbled text, and on a tender of 2,000 pages.
+models of three-level lists and of lists of definitions in several layouts, on jumbled text, and on
+a tender of 2,000 pages.
