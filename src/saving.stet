@@ -12,6 +12,12 @@ type VerbSlot = open | doubtful | closed
 
 // Takes the exception's role from each "save" that's a verb. Returns whether there were any.
 pub fn unmark_saving_verbs(edit words: List<Word>, clauses: [Clause]) -> Bool {
+  // It changes no word but such a "save", so no negative or other qualifier is lost.
+  claim words.size == (old words).size
+  claim every at in 0..words.size {
+    words[at] == (old words)[at] or ((old words)[at].key() == "save" and words[at].role is :plain)
+  }
+
   var slots = List.filled(clauses.size, VerbSlot.closed), has_verb = false
   for index, clause in clauses {
     if not within(words, clause.span).any(is_save) { continue }
