@@ -79,7 +79,8 @@ Before a preposition, a word that begins a condition, "that" or a colon, "save" 
 is. Before anything else ("save Sundays") it isn't recognized.
 - It's a verb where a demand's verb is due and no other follows: "shall save on fuel", "shall reduce
   waste and save on fuel", or an item under "shall:". A comma or a second noun phrase shows another
-  verb, as in "shall save on Sundays lock the gate", but "shall save on Sundays dig" is misread.
+  verb, as in "shall save on Sundays lock the gate", but with neither, as in "shall save during
+  frost dig", "save" is misread as the verb.
 - A later item under "shall:" with no "and" or "or" before it could be either. It's an exception if
   it has a condition, a day, a season, an emergency or a consent, or begins "save as" or "save for".
 - After a noun or a comma, as in "ensure that staff save on fuel", the verb is taken for an exception.

@@ -206,7 +206,14 @@ fn shows_verb(rest: [Word], at: Size) -> Bool {
   previous = rest[at - 1]
   if word.is_obligation() or word.key() == "otherwise" { return true }
   if previous.is_in(auxiliaries) or links_phrases(previous) { return false }
+
+  // "Sundays" ends its phrase, as "Sunday" needn't.
+  follows_days = previous.key().strip_suffix("s") is some(day) and occasion_words.has(day)
   word.key() is "not" | "never" | "be"
+    or (follows_days
+      and word.token.is_word
+      and not links_phrases(word)
+      and not is_adverb(word.key()))
     or (word.key() is "the" | "a" | "an" | "its"
       and names_occasion(rest)
       and not determiners.has(key_at(rest, at - 2)))

@@ -74,6 +74,11 @@ test "so it does where a verb could have stood" {
   expect checklist_with("save", tender) == checklist_with("except", tender)
 }
 
+test "so it does before a verb that has no object" {
+  tender = each("It shall @ on Sundays dig.", "It shall @ during school holidays work late.")
+  expect checklist_with("save", tender) == checklist_with("except", tender)
+}
+
 test "as a demand's verb, save is like any other" {
   tender = each(
     "The Contractor shall @ #.",
