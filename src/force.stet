@@ -59,7 +59,10 @@ pub fn force_of(reading: Reading, demand: Demand, subject: Span?) -> Force {
     and reading.words[span.start..span.end].any(
       word => word.role is :party(_) or word.is_in(pronouns)
     )
-  is_negated_inside = head.size > 2 and head[1].key() is "not" | "never"
+
+  // A list that has "prohibition: is not permitted to" has already counted that "not".
+  is_negated_inside = reading.words[demand.head].has_inserted_negative
+    or (listed is :duty and head.any(word => word.key() is "not" | "never"))
   before_head = negatives_in_front(reading, Span { start: demand.span.start, end: demand.head })
     + if is_subject_negative { 1 } else { 0 }
   after_head = negatives_before_verb(reading, Span { start: after.start, end: verb else after.end })

@@ -1,6 +1,8 @@
+import ./checklist { extract }
 import ./demands { find_demands }
 import ./fixtures { last_reading }
 import ./subjects { find_subject }
+import ./vocabulary { Vocabulary }
 
 // Returns the force of the last demand.
 fn force(text: Str) -> Force {
@@ -79,4 +81,22 @@ test "a release from a duty or a ban is a permission" {
 test "two negatives don't cancel" {
   expect force("The Contractor shall not:\n- never paint")
     == Force { kind: :prohibition, negatives: 2 }
+}
+
+// Returns the kind of the entry that a phrase makes, when the user's list has it under `heading`.
+fn kind_when_listed(heading: Str, phrase: Str) -> Kind {
+  var vocabulary = Vocabulary.new()
+  vocabulary.add_parties("Contractor")
+  vocabulary.add_words("{heading}: {phrase}")
+  extract("The Contractor {phrase} dig.", vocabulary).entries[0].kind
+}
+
+test "a ban that's listed with its negative is a prohibition" {
+  phrase = each("is not permitted to", "shall not be entitled to", "must never try to", "must not")
+  expect kind_when_listed(each("prohibition", "duty"), phrase) == :prohibition
+}
+
+test "a release that's listed with its negative is a permission" {
+  expect kind_when_listed("permission", each("is not required to", "does not need to", "need not"))
+    == :permission
 }

@@ -28,6 +28,7 @@ pub data Word {
   role: Role,
   size: Size,  // How many words the phrase that starts here has.
   is_quoted: Bool,
+  has_inserted_negative: Bool = false,  // The phrase has a negative that its listed form lacks.
 }
 
 pub fn Word.key(self) -> Str { @token.key }
@@ -62,11 +63,12 @@ pub fn classify(tokens: [Token], vocabulary: Vocabulary) -> List<Word> {
 
   var at = 0
   while at < words.size {
-    (role, size) = read_phrase(words, tokens, at, vocabulary)
-    words[at].role = if words[at].is_quoted { role.when_quoted() } else { role }
-    words[at].size = size
-    for edit word in words[at + 1..at + size] { word.role = :inside }
-    at += size
+    phrase = read_phrase(words, tokens, at, vocabulary)
+    words[at].role = if words[at].is_quoted { phrase.role.when_quoted() } else { phrase.role }
+    words[at].size = phrase.size
+    words[at].has_inserted_negative = phrase.has_inserted_negative
+    for edit word in words[at + 1..at + phrase.size] { word.role = :inside }
+    at += phrase.size
   }
 
   words
@@ -80,13 +82,17 @@ fn Role.when_quoted(self) -> Role {
   }
 }
 
+data Phrase { role: Role, size: Size = 1, has_inserted_negative: Bool = false }
+
 // The words before `at` already have their roles.
-fn read_phrase(words: [Word], tokens: [Token], at: Size, vocabulary: Vocabulary) -> (Role, Size) {
-  if qualifier_by_context(words, at) is some(qualifier) { return (:qualifier(qualifier), 1) }
+fn read_phrase(words: [Word], tokens: [Token], at: Size, vocabulary: Vocabulary) -> Phrase {
+  if qualifier_by_context(words, at) is some(qualifier) {
+    return Phrase { role: :qualifier(qualifier) }
+  }
 
   found = listed_phrase(words, tokens, at, vocabulary)
     else built_in_qualifiers.longest_match(tokens[at..])
-    else return (unlisted_role(words, tokens, at, vocabulary), 1)
+    else return Phrase { role: unlisted_role(words, tokens, at, vocabulary) }
   role: Role = match found.meaning {
     :party(name) => :party(name)
     :qualifier(_) if key_at(words, at + found.size) is "limited" | "restricted" => :plain
@@ -96,7 +102,7 @@ fn read_phrase(words: [Word], tokens: [Token], at: Size, vocabulary: Vocabulary)
     :obligation(kind) => :obligation(kind)
   }
 
-  (role, found.size)
+  Phrase { role, size: found.size, has_inserted_negative: found.has_inserted_negative }
 }
 
 fn unlisted_role(words: [Word], tokens: [Token], at: Size, vocabulary: Vocabulary) -> Role {
