@@ -1,11 +1,12 @@
 // Decides whether a demand is a duty, a prohibition or a permission.
 import ./demands { Demand }
-import ./grammar { auxiliaries, pronouns, word_set }
+import ./grammar { auxiliaries, conjunctions, is_adverb, prepositions, pronouns, word_set }
 import ./phrases { phrases }
 import ./reading { Reading }
 import ./subjects { find_verb, predicate }
 import ./tokens { Span }
 import ./vocabulary { Kind }
+import ./words { Word }
 
 // `negatives` counts those that apply to the obligation word itself.
 pub data Force { kind: Kind, negatives: Size }
@@ -15,34 +16,48 @@ data Evidence {
   listed: Kind,             // The kind that the user's list gives the obligation word.
   is_negated_inside: Bool,  // As in "is not required to".
   other_negatives: Size,
+  is_passive: Bool,    // As "is prohibited from" is, and "shall refrain from" isn't.
   names_burden: Bool,  // It speaks of being required or liable.
 }
 
 // Two negatives don't cancel. Drafters use them for emphasis, and the entry is flagged.
 fn weigh(evidence: Evidence) -> Force {
-  spec is_negated = evidence.is_negated_inside or evidence.other_negatives > 0
-  claim if not is_negated and not evidence.names_burden { result.kind == evidence.listed }
+  spec count = evidence.other_negatives + if evidence.is_negated_inside { 1 } else { 0 }
+  claim if count == 0 { result.kind == evidence.listed }
 
-  // What a tender forbids is never demanded, and only a release turns it into a permission.
-  claim if is_negated or evidence.listed is :prohibition { result.kind is not :duty }
-  claim if is_negated and evidence.listed is not :prohibition and not evidence.names_burden {
-    result.kind is :prohibition
+  // What a tender forbids is never demanded, and two negatives never allow anything.
+  claim if count > 0 { result.kind is not :duty }
+  claim if count > 1 { result.kind is :prohibition and result.negatives > 1 }
+
+  // One negative makes a permission only as "is not prohibited" and "is not required" do.
+  claim if count == 1 {
+    (result.kind is :permission)
+      == if evidence.listed is :prohibition {
+        evidence.is_negated_inside and evidence.is_passive
+      } else {
+        evidence.names_burden
+      }
   }
 
   is_ban = evidence.listed is :prohibition
-  if is_ban and evidence.is_negated_inside and evidence.other_negatives == 0 {
-    return Force { kind: :permission, negatives: 1 }  // "is not prohibited from"
+  stated = evidence.other_negatives + if evidence.is_negated_inside { 1 } else { 0 }
+  is_release = if is_ban {
+    evidence.is_negated_inside and evidence.is_passive
+  } else {
+    evidence.names_burden
   }
 
-  negatives = evidence.other_negatives + if is_ban or evidence.is_negated_inside { 1 } else { 0 }
-  if negatives == 0 { return Force { kind: evidence.listed, negatives } }
-  is_release = negatives == 1 and evidence.names_burden
-  Force { kind: if is_release { :permission } else { :prohibition }, negatives }
+  if stated == 1 and is_release { return Force { kind: :permission, negatives: 1 } }
+
+  negatives = stated + if is_ban { 1 } else { 0 }
+  Force { kind: if negatives == 0 { evidence.listed } else { :prohibition }, negatives }
 }
 
-const burdens = word_set(
-  "required obliged obligated bound expected liable responsible obligation duty liability responsibility"
-)
+// Only another person can impose these, so no tender can forbid a party to be "required".
+const compulsions = word_set("required obliged obligated expected")
+
+const burdens =
+  compulsions.union(word_set("bound liable responsible obligation duty liability responsibility"))
 
 // `subject` may have been lent by an earlier demand.
 pub fn force_of(reading: Reading, demand: Demand, subject: Span?) -> Force {
@@ -70,11 +85,12 @@ pub fn force_of(reading: Reading, demand: Demand, subject: Span?) -> Force {
 
   // "Is not required to paint" is a release, but "is required to: not paint" is a ban.
   names_burden = (after_head == 0 and head.any(word => word.is_in(burdens)))
-    or (is_person and verb is some(at) and is_burden(reading, at))
+    or (is_person and verb is some(at) and is_burden(reading, head, at))
   weigh(Evidence {
     listed,
     is_negated_inside,
     other_negatives: before_head + after_head,
+    is_passive: head.any(word => word.key() is "is" | "are" | "be"),
     names_burden,
   })
 }
@@ -133,9 +149,30 @@ fn is_negative_verb(reading: Reading, verb: Size) -> Bool {
     and word.key() != "nor"
 }
 
-// As in "be required to", "have to" and "have no duty".
-fn is_burden(reading: Reading, verb: Size) -> Bool {
+// As in "be required to", "have to" and "have no duty". "Shall not be responsible for" says what
+// the contract does, but "must not be responsible for" tells a party what to avoid.
+fn is_burden(reading: Reading, head: [Word], verb: Size) -> Bool {
   if reading.key(verb) is not "be" | "have" | "bear" { return false }
-  reading.key(verb + 1) == "to"
-    or reading.words[verb + 1..].first_items(2).any(word => word.is_in(burdens))
+
+  declares = head.all(word => word.key() is "shall" | "will" | "is" | "are" | "not" | "to")
+  if reading.key(verb + 1) == "to" { return declares }
+
+  at = verb
+    + 1
+    + (reading.words[verb + 1..].first_items(2).find_where(word => word.is_in(burdens))
+      else return false)
+  (declares or reading.words[at].is_in(compulsions)) and not begins_compound(reading, at)
+}
+
+// As "liability" does in "shall not have liability insurance below £5m".
+fn begins_compound(reading: Reading, at: Size) -> Bool {
+  next = reading.words.get(at + 1) else return false
+  reading.key(at) is "obligation" | "duty" | "liability" | "responsibility"
+    and next.token.is_word
+    and next.role is :plain
+    and not next.is_in(prepositions)
+    and not next.is_in(conjunctions)
+    and not is_adverb(next.key())
+    and next.key() is not "whatsoever" | "whatever" | "hereunder" | "towards"
+    and not next.key().ends_with("ing")
 }

@@ -74,13 +74,36 @@ test "a release from a duty or a ban is a permission" {
       "The Contractor shall have no duty to paint.",
       "No Tenderer is required to attend.",
       "The Contractor is not prohibited from painting.",
+      "The Contractor shall not be liable for delay.",
+      "The Contractor is not to be held liable.",
+      "The Contractor shall not have to paint.",
+      "The Contractor shall bear no liability whatsoever.",
+      "The Contractor may not be required to work on Sundays.",
     )
   ).kind == :permission
 }
 
+test "a ban isn't a release just because it speaks of a burden" {
+  expect force(
+    each(
+      "The Contractor is forbidden to be responsible for two sites.",
+      "The Contractor is not permitted to be responsible for two sites.",
+      "The Contractor may not be responsible for two sites.",
+      "The Contractor must not be liable to prosecution.",
+      "The Contractor is required to:\n- not be bound by a cartel",
+      "The Contractor shall not have liability insurance below £5m.",
+      "The Contractor shall have no duty officers under 18.",
+    )
+  ) == Force { kind: :prohibition, negatives: 1 }
+}
+
 test "two negatives don't cancel" {
-  expect force("The Contractor shall not:\n- never paint")
-    == Force { kind: :prohibition, negatives: 2 }
+  expect force(
+    each(
+      "The Contractor shall not:\n- never paint",
+      "The Contractor shall not refrain from painting.",
+    )
+  ) == Force { kind: :prohibition, negatives: 2 }
 }
 
 // Returns the kind of the entry that a phrase makes, when the user's list has it under `heading`.
