@@ -96,8 +96,10 @@ pub fn force_of(reading: Reading, demand: Demand, subject: Span?) -> Force {
 }
 
 // "At no time" forbids something, but "at no cost" doesn't.
-const occasions =
-  word_set("time circumstances circumstance event account case way point stage means reason")
+const occasions = word_set(
+  "time circumstances circumstance event account case way point stage means reason occasion manner "
+    + "condition conditions instance situation day hour moment place purpose longer"
+)
 
 fn is_emphatic(reading: Reading, at: Size) -> Bool {
   reading.words[at].role is :negative
@@ -130,7 +132,8 @@ fn negatives_before_verb(reading: Reading, span: Span) -> Size {
         and reading.key(phrase.end) != ","
         and not auxiliaries.has(reading.key(at - 1))
         and not reading.words[at - 1].is_qualifier()
-      is_negating = word.key() is "not" | "never" | "neither" or is_emphatic(reading, at)
+      is_negating =
+        word.key() is "not" | "never" | "neither" | "nowhere" or is_emphatic(reading, at)
       if is_negating and (runs_on or not is_qualified) { count += 1 }
     }
   }
@@ -138,15 +141,24 @@ fn negatives_before_verb(reading: Reading, span: Span) -> Size {
   count
 }
 
-// As in "burn no waste", "do none of the following" and "refrain from". "Ensure no waste is
-// burned" is a duty.
+// As in "burn no waste", "do none of the following", "refrain from" and "be forbidden". "Ensure no
+// waste is burned" is a duty.
 fn is_negative_verb(reading: Reading, verb: Size) -> Bool {
   if reading.key(verb) is "refrain" | "abstain" { return true }
+  if reading.key(verb) == "be" and is_forbidden(reading, verb + 1) { return true }
+
   object = if reading.key(verb + 1) == ":" { verb + 2 } else { verb + 1 }
   reading.key(verb) is not "ensure" | "confirm" | "check" | "certify" | "warrant"
     and reading.words.get(object) is some(word)
     and word.role is :negative
     and word.key() != "nor"
+}
+
+// Windows can be "barred" too.
+fn is_forbidden(reading: Reading, start: Size) -> Bool {
+  at = if is_adverb(reading.key(start)) { start + 1 } else { start }
+  reading.key(at) is "prohibited" | "forbidden" | "banned"
+    or (reading.key(at) is "barred" | "precluded" and reading.key(at + 1) == "from")
 }
 
 // As in "be required to", "have to" and "have no duty". "Shall not be responsible for" says what

@@ -26,6 +26,14 @@ test "a negative makes a prohibition, wherever it stands" {
       "The Contractor shall in any event not burn waste.",
       "The Contractor shall, under no circumstances, burn waste.",
       "The Contractor shall at no time burn waste.",
+      "The Contractor shall on no occasion burn waste.",
+      "The Contractor shall in no manner burn waste.",
+      "The Contractor shall no longer burn waste.",
+      "The Contractor shall nowhere burn waste.",
+      "The Contractor shall be prohibited from burning waste.",
+      "The Contractor shall be barred from burning waste.",
+      "Burning waste shall be strictly forbidden.",
+      "Under no condition may the Contractor burn waste.",
       "The Contractor shall neither burn nor bury waste.",
       "The Contractor shall burn no waste.",
       "The Contractor shall do none of the following:\n- burn waste",
@@ -61,6 +69,8 @@ test "a negative elsewhere leaves a duty as it is" {
       "The Contractor shall ensure that no waste is burned.",
       "The Contractor shall not burn waste but shall remove it.",
       "The Contractor shall be required to paint.",
+      "The Contractor shall wait no longer than a day.",
+      "The windows shall be barred.",
     )
   ) == Force { kind: :duty, negatives: 0 }
 }
@@ -77,6 +87,7 @@ test "a release from a duty or a ban is a permission" {
       "The Contractor shall not be liable for delay.",
       "The Contractor is not to be held liable.",
       "The Contractor shall not have to paint.",
+      "The Contractor shall no longer be required to paint.",
       "The Contractor shall bear no liability whatsoever.",
       "The Contractor may not be required to work on Sundays.",
     )

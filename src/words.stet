@@ -180,7 +180,7 @@ fn next_words(words: [Word], at: Size) -> [Word] {
   near[..near.find_where(word => not word.token.is_word) else near.size]
 }
 
-const negatives = word_set("not never no neither nor none nobody nothing no-one")
+const negatives = word_set("not never no neither nor none nobody nothing nowhere no-one")
 const comparatives = word_set("later earlier sooner less fewer more greater longer")
 
 // "Not later than" and "not only" set a limit or add something, and "No. 4" is a number.
