@@ -76,12 +76,17 @@ pub fn force_of(reading: Reading, demand: Demand, subject: Span?) -> Force {
     )
 
   // A list that has "prohibition: is not permitted to" has already counted that "not".
-  is_negated_inside = reading.words[demand.head].has_inserted_negative
+  has_negative = reading.words[demand.head].has_inserted_negative
     or (listed is :duty and head.any(word => word.key() is "not" | "never"))
+
+  // The "not" of "is required not to" belongs to the verb, and "is permitted not to" bans nothing.
+  is_late = has_negative and reading.key(demand.head + 1) is not "not" | "never"
+  is_negated_inside = has_negative and not is_late
   before_head = negatives_in_front(reading, Span { start: demand.span.start, end: demand.head })
     + if is_subject_negative { 1 } else { 0 }
   after_head = negatives_before_verb(reading, Span { start: after.start, end: verb else after.end })
-    + if has_negative_verb { 1 } else { 0 }
+    + (if has_negative_verb { 1 } else { 0 })
+    + if is_late and listed is not :permission { 1 } else { 0 }
 
   // "Is not required to paint" is a release, but "is required to: not paint" is a ban.
   names_burden = (after_head == 0 and head.any(word => word.is_in(burdens)))

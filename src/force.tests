@@ -47,6 +47,8 @@ test "a negative makes a prohibition, wherever it stands" {
       "Under no circumstances shall the Contractor burn waste.",
       "At no time may waste be burned.",
       "The Contractor is required to:\n- not burn waste",
+      "The Contractor is required not to burn waste.",
+      "The Contractor is obliged never to burn waste.",
       "Workers shall not be required to stay late.",
       "The Contractor shall not smoke, nor shall it burn waste.",
     )
@@ -87,6 +89,7 @@ test "a release from a duty or a ban is a permission" {
       "The Contractor shall not be liable for delay.",
       "The Contractor is not to be held liable.",
       "The Contractor shall not have to paint.",
+      "The Contractor is permitted not to paint.",
       "The Contractor shall no longer be required to paint.",
       "The Contractor shall bear no liability whatsoever.",
       "The Contractor may not be required to work on Sundays.",

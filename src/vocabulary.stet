@@ -111,7 +111,7 @@ fn Vocabulary.add(edit self, phrase: Str, meaning: Meaning, line: Size) {
 pub data Match { size: Size, meaning: Meaning, has_inserted_negative: Bool }
 
 // Returns the longest listed phrase that `tokens` begins with. A party may be in the plural, and an
-// obligation may have a negative after its first word, as "is not required to" does.
+// obligation may have a negative inside it, as "is not required to" and "is required not to" do.
 pub fn Vocabulary.longest_match(self, tokens: [Token]) -> Match? {
   first = try tokens.first()
   var best: Match? = none
@@ -139,11 +139,16 @@ fn Phrase.match_at(self, tokens: [Token]) -> Match? {
   is_negated = @meaning is :obligation(_)
     and size > 1
     and tokens.size > size
-    and tokens[0].key == @keys[0]
-    and tokens[1].key is "not" | "never"
-    and spells(tokens[2..], @keys[1..], allows_plural: false)
+    and (is_negated_at(tokens, @keys, 1)
+      or (@keys[size - 1] == "to" and is_negated_at(tokens, @keys, size - 1)))
   if not is_negated { return none }
   Match { size: size + 1, meaning: @meaning, has_inserted_negative: true }
+}
+
+fn is_negated_at(tokens: [Token], keys: [Text], at: Size) -> Bool {
+  tokens[at].key is "not" | "never"
+    and spells(tokens, keys[..at], allows_plural: false)
+    and spells(tokens[at + 1..], keys[at..], allows_plural: false)
 }
 
 fn spells(tokens: [Token], keys: [Text], allows_plural: Bool) -> Bool {

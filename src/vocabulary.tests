@@ -14,6 +14,8 @@ test "the longest phrase wins, whatever its case or spacing" {
 
 test "a phrase may have a negative inside it" {
   expect find("is not required to") == (4, :obligation(:duty), true)
+  expect find("is required not to") == (4, :obligation(:duty), true)
+  expect find("is responsible not for") is none
   expect find("shall never be entitled to") == (5, :obligation(:permission), true)
 }
 
