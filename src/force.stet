@@ -1,7 +1,7 @@
 // Decides whether a demand is a duty, a prohibition or a permission.
 import ./demands { Demand }
 import ./grammar { auxiliaries, conjunctions, is_adverb, prepositions, pronouns, word_set }
-import ./phrases { phrases }
+import ./phrases { opens_with_not, phrases }
 import ./reading { Reading }
 import ./subjects { find_verb, predicate }
 import ./tokens { Span }
@@ -61,6 +61,22 @@ const burdens =
 
 // `subject` may have been lent by an earlier demand.
 pub fn force_of(reading: Reading, demand: Demand, subject: Span?) -> Force {
+  spec role = reading.words[demand.head].role
+  spec is_listed_ban = role is :obligation(:prohibition)
+
+  // "Is prohibited from" is a prohibition, unless a negative has been put inside it.
+  claim if is_listed_ban and not reading.words[demand.head].has_inserted_negative {
+    result.kind is :prohibition
+  }
+
+  // "Shall not dig", "shall: (a) never dig" and "nobody may dig" are prohibitions. If they speak of
+  // a burden they may be releases, but they're never duties.
+  claim if opens_with_not(reading, predicate(reading, demand, subject))
+      or has_negative_subject(reading, subject) {
+    result.kind is :prohibition
+      or (result.kind is :permission and speaks_of_burden(reading, demand))
+  }
+
   :obligation(listed) = reading.words[demand.head].role else panic("a head is an obligation word")
   head = reading.words[demand.head..demand.after_head(reading).start]
   after = predicate(reading, demand, subject)
@@ -100,6 +116,23 @@ pub fn force_of(reading: Reading, demand: Demand, subject: Span?) -> Force {
   })
 }
 
+spec fn has_negative_subject(reading: Reading, subject: Span?) -> Bool {
+  subject is some(span)
+    and span.start < reading.size()
+    and reading.words[span.start].role is :negative
+}
+
+// As "is required to", "be liable", "have no duty" and "have to" do.
+spec fn speaks_of_burden(reading: Reading, demand: Demand) -> Bool {
+  (any at in demand.head..demand.after_head(reading).start { burdens.has(reading.key(at)) })
+    or any at in demand.head..demand.span.end {
+      reading.key(at) is "be" | "have" | "bear"
+        and (reading.key(at + 1) == "to"
+          or burdens.has(reading.key(at + 1))
+          or burdens.has(reading.key(at + 2)))
+    }
+}
+
 // "At no time" forbids something, but "at no cost" doesn't.
 const occasions = word_set(
   "time circumstances circumstance event account case way point stage means reason occasion manner "
@@ -124,10 +157,17 @@ fn negatives_in_front(reading: Reading, front: Span) -> Size {
 
 // The "not" in "shall, if it is not raining, paint" belongs to the condition.
 fn negatives_before_verb(reading: Reading, span: Span) -> Size {
+  claim if opens_with_not(reading, span) { result > 0 }
+
   var count = 0
-  for phrase in phrases(reading, span) {
+  for index, phrase in phrases(reading, span) {
+    invariant if opens_with_not(reading, span) and index > 0 { count > 0 }
+
     var is_qualified = false
     for at in phrase.start..phrase.end {
+      invariant if opens_with_not(reading, span) and (index > 0 or at > phrase.start) { count > 0 }
+      invariant if at == phrase.start { not is_qualified }
+
       word = reading.words[at]
       if word.is_qualifier() { is_qualified = true }
       if word.role is not :negative or reading.places[at].is_aside { continue }

@@ -22,9 +22,41 @@ pub fn is_conjunction(reading: Reading, at: Size) -> Bool {
     and reading.words[at].role is not :inside
 }
 
+// Whether only punctuation comes before `at` in a span.
+pub spec fn is_first_word(reading: Reading, span: Span, at: Int) -> Bool {
+  span.start <= at < span.end <= reading.size()
+    and not is_separator(reading, at)
+    and every before in span.start..at { is_separator(reading, before) }
+}
+
+pub spec fn opens_with_not(reading: Reading, span: Span) -> Bool {
+  any at in span.start..span.end {
+    is_first_word(reading, span, at)
+      and reading.words[at].role is :negative
+      and reading.key(at) is "not" | "never"
+      and not reading.places[at].is_aside
+  }
+}
+
 pub fn phrases(reading: Reading, span: Span) -> List<Span> {
+  claim every phrase in result { span.start <= phrase.start < phrase.end <= span.end }
+  claim every phrase in result {
+    every at in phrase.start..phrase.end { at < reading.size() and not is_separator(reading, at) }
+  }
+
+  claim every at in span.start..span.end {
+    if is_first_word(reading, span, at) { result.size > 0 and result[0].start == at }
+  }
+
   var found = List<Span>(), is_open = false
   for at in span.start..span.end {
+    invariant if is_open { found.size > 0 and found[found.size - 1].end == at }
+    invariant every phrase in found {
+      every inner in phrase.start..phrase.end {
+        inner < reading.size() and not is_separator(reading, inner)
+      }
+    }
+
     if is_separator(reading, at) {
       is_open = false
     } else if is_open and not is_break(reading, at) {

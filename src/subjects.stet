@@ -1,7 +1,7 @@
 // Finds the subject and the verb of a demand.
 import ./demands { Demand }
 import ./grammar { determiners, prepositions, pronouns }
-import ./phrases { is_adverbial, is_conjunction, opening, party_before, phrases }
+import ./phrases { is_adverbial, is_conjunction, is_separator, opening, party_before, phrases }
 import ./reading { Reading }
 import ./tokens { Span }
 import ./words { Word, role_at }
@@ -68,6 +68,12 @@ fn trailing_subject(reading: Reading, phrase: Span) -> Span? {
 // Returns the main verb, past any negatives and any phrases such as ", at its own cost,". A lead-in
 // such as "shall, unless told otherwise:" has none.
 pub fn find_verb(reading: Reading, after_head: Span) -> Size? {
+  claim if result is some(verb) {
+    after_head.has(verb)
+      and reading.words[verb].role is not :negative
+      and not is_separator(reading, verb)
+  }
+
   var is_in_qualifier = false, is_in_series = false
   for phrase in phrases(reading, after_head) {
     words = reading.words[phrase.start..phrase.end]
@@ -88,6 +94,8 @@ pub fn find_verb(reading: Reading, after_head: Span) -> Size? {
 
     var start = opening(reading, phrase)
     while start < phrase.end and reading.words[start].role is :negative {
+      invariant phrase.start <= start <= phrase.end
+
       start = opening(reading, Span { start: start + 1, end: phrase.end })
     }
 
