@@ -60,6 +60,8 @@ fn is_save(word: Word) -> Bool {
 // `slot` is that of the run's first word.
 fn is_verb(words: [Word], run: Run, at: Size, slot: VerbSlot) -> Bool {
   rest = words[at + 1..run.text.end]
+  if may_hide_verb(rest) { return false }
+
   match if follows_verb_cue(words[..at]) {
     :open
   } else {
@@ -155,8 +157,24 @@ fn starts_condition(rest: [Word]) -> Bool {
   without_fillers(rest).first() is some(word) and word.is_qualifier()
 }
 
-// A verb's own condition is short, as in "shall save where possible".
-const max_condition_words = 5
+// Nothing but a dictionary tells "shall save during frost dig" from "shall save during term time".
+// To call an exception a condition would say the opposite of the tender, so "save" is only taken
+// for the verb if its condition has no room for another.
+fn may_hide_verb(rest: [Word]) -> Bool {
+  at = rest.find_where(word => word.is_qualifier() or word.key() is "," | ";" | ".")
+    else return false
+  rest[at].is_qualifier()
+    and names_occasion(rest)
+    and not is_one_word(rest[min(at + rest[at].size, rest.size)..])
+}
+
+// Whether a condition ends after its first word, as in "where possible" and "during the works".
+fn is_one_word(text: [Word]) -> Bool {
+  after = text[min(if determiners.has(key_at(text, 0)) { 2 } else { 1 }, text.size)..]
+  at = after.find_where(word => word.key() != "," and not word.is_in(conjunctions)) else return true
+  after[at].key() is ";" | "."
+    or (at > 0 and after[at].role is :obligation(_) | :qualifier(:exception))
+}
 
 // Whether the words after "save" go on to the demand's real verb, as in "shall save on Sundays lock
 // the gate" and "(a) save on Sundays, dig".
@@ -177,8 +195,7 @@ fn has_other_verb(rest: [Word]) -> Bool {
       is_first_phrase = false
     }
 
-    is_long = at >= max_condition_words and starts_condition(rest)
-    if is_first_phrase and (is_long or shows_verb(rest, at)) { return true }
+    if is_first_phrase and shows_verb(rest, at) { return true }
   }
 
   false

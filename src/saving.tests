@@ -134,3 +134,41 @@ test "save that keeps its whole clause" {
   expect entries("Save that the Engineer may enter, it shall lock up.")[0].exceptions
     == ["Save that the Engineer may enter"]
 }
+
+test "an exception that begins with save is never a condition, even with no commas" {
+  tender = each(
+    "It shall @ # dig.",
+    "It shall @ # work late.",
+    "It shall rest and @ # dig.",
+    "It shall:\n- rest; and\n- @ # dig",
+    "It shall:\n- @ # dig\n- rest",
+  )
+    .replace(
+      "#",
+      each(
+        "during frost",
+        "during the frost",
+        "during frost and snow",
+        "during frost, sleet or snow",
+        "only after noon",
+        "if frozen",
+        "when told",
+        "where agreed",
+        "in winter when frozen",
+      ),
+    )
+  Log.line("{tender}")
+  expect entries(tender.replace("@", "save")).all(entry => entry.conditions.is_empty())
+  expect checklist_with("save", tender) == checklist_with("except", tender)
+}
+
+test "save may name the things that are excepted" {
+  expect entries("It shall lift the pipes save those laid before 1990.")[0].exceptions
+    == ["save those laid before 1990"]
+}
+
+test "a one-word condition leaves save as the verb, though another demand follows" {
+  tender =
+    "It shall @ where possible" + each(" and shall dig.", "; it shall dig.", ", and must dig.")
+  expect checklist_with("save", tender) == checklist_with("skimp", tender)
+}

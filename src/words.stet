@@ -116,7 +116,7 @@ fn unlisted_role(words: [Word], tokens: [Token], at: Size, vocabulary: Vocabular
 // Besides the commonest prepositions, and the phrases that are listed as conditions.
 const exception_openers = word_set(
   ": should provided once insofar above below beneath underneath behind beside off past since "
-    + "till toward towards opposite pursuant according"
+    + "till toward towards opposite pursuant according those"
 )
 
 // Whether "save" would mean "except" before these words. It may still turn out to be a verb.
