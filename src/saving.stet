@@ -4,53 +4,141 @@ import ./grammar {
   auxiliaries, conjunctions, determiners, is_adverb, prepositions, relatives, word_set,
 }
 import ./outline { Clause, points_forward }
-import ./provisions { Run, provisions_of, within }
+import ./provisions { Provision, Run, provisions_of, within }
+import ./tokens { Span }
 import ./words { Word, approvals, key_at }
 
 // Whether a demand's verb comes next. It may or may not in "- dig" and then "- save …".
 type VerbSlot = open | doubtful | closed
+
+// A run of a sentence, or a title, and the clause that it's in.
+data Stretch { clause: Size, run: Run, is_title: Bool = false }
 
 // Takes the exception's role from each "save" that's a verb. Returns whether there were any.
 pub fn unmark_saving_verbs(edit words: List<Word>, clauses: [Clause]) -> Bool {
   // It changes no word but such a "save", so no negative or other qualifier is lost.
   claim words.size == (old words).size
   claim every at in 0..words.size {
-    words[at] == (old words)[at] or ((old words)[at].key() == "save" and words[at].role is :plain)
+    words[at] == (old words)[at]
+      or (is_save((old words)[at]) and words[at] == Word { ..(old words)[at], role: :plain })
+  }
+
+  claim if not result { words == old words }
+
+  // "Shall save on fuel" has no exception.
+  claim every stretch in find_stretches(old words, clauses) {
+    every at in 0..words.size {
+      if is_plainly_verb(old words, stretch.run.text, at) { words[at].role is :plain }
+    }
+  }
+
+  // "Shall save during frost dig" keeps its exception.
+  claim every at in 0..words.size {
+    words[at] == (old words)[at] or any stretch in find_stretches(old words, clauses) {
+      stretch.run.text.has(at) and not precedes_long_condition(old words, stretch.run.text, at)
+    }
   }
 
   var slots = List.filled(clauses.size, VerbSlot.closed), has_verb = false
-  for index, clause in clauses {
-    if not within(words, clause.span).any(is_save) { continue }
+  for stretch in find_stretches(words, clauses) {
+    run = stretch.run
+    slot = if stretch.is_title { :doubtful } else { slots[stretch.clause] }
+    slots[stretch.clause] = :closed
+    for at in run.text.start..run.text.end {
+      if not is_save(words[at]) or not is_verb(words, run, at, slot) { continue }
+      words[at].role = :plain
+      has_verb = true
+    }
 
-    var slot = slots[index]
-    for provision in provisions_of(words, clauses, index) {
-      runs: List<Run> = match provision {
-        :sentence(sentence) => sentence.runs
-        :title(span) => [Run { text: span }]
-        :clause(_) => continue
-      }
-
-      if provision is :title(_) { slot = :doubtful }
-      for run in runs {
-        for at in run.text.start..run.text.end {
-          if not is_save(words[at]) or not is_verb(words, run, at, slot) { continue }
-          words[at].role = :plain
-          has_verb = true
-        }
-
-        if not run.items.is_empty() and leaves_verb_to_items(within(words, run.text), slot) {
-          for item in run.items {
-            is_demand = key_at(words, clauses[item].span.start - 1) is ":" | "and" | "or"
-            slots[item] = if is_demand { :open } else { :doubtful }
-          }
-        }
-
-        slot = :closed
+    if not run.items.is_empty() and leaves_verb_to_items(within(words, run.text), slot) {
+      for item in run.items {
+        is_demand = key_at(words, clauses[item].span.start - 1) is ":" | "and" | "or"
+        slots[item] = if is_demand { :open } else { :doubtful }
       }
     }
   }
 
   has_verb
+}
+
+// Whether `text` ends as in "shall save on fuel."
+spec fn is_plainly_verb(words: [Word], text: Span, at: Int) -> Bool {
+  text.start < at < text.end <= words.size
+    and words[at - 1].key() is "shall" | "must"
+    and is_save(words[at])
+    and is_short_object(words[at + 1..text.end])
+}
+
+// A preposition, one word and a full stop.
+spec fn is_short_object(rest: [Word]) -> Bool {
+  rest.size == 3
+    and (every word in rest { word.role is :plain })
+    and rest[0].is_in(prepositions)
+    and rest[1].key() is not "," | ":" | "otherwise"
+    and rest[2].key() == "."
+}
+
+// Whether the word at `at` is followed in `text` by a condition that has two words of its own.
+spec fn precedes_long_condition(words: [Word], text: Span, at: Int) -> Bool {
+  if not (0 <= at and at + 1 < text.end <= words.size) { return false }
+  cue = words[at + 1]
+  first = at + 1 + cue.size
+  cue.role is :qualifier(:condition)
+    and cue.key() is not "the" | ":"
+    and first + 1 < text.end
+    and not words[first].is_in(determiners)
+    and not words[first + 1].is_in(conjunctions)
+    and words[first + 1].key() is not "," | ";" | "."
+}
+
+// Returns all the text of each clause that has a "save" to decide on. A clause's comes before that
+// of its items.
+fn find_stretches(words: [Word], clauses: [Clause]) -> List<Stretch> {
+  claim every index, clause in clauses {
+    if within(words, clause.span).any(is_save) {
+      every provision in provisions_of(words, clauses, index) { is_covered(provision, result) }
+    }
+  }
+
+  var stretches = List<Stretch>()
+  for index, clause in clauses {
+    invariant every done in 0..index {
+      if within(words, clauses[done].span).any(is_save) {
+        every provision in provisions_of(words, clauses, done) { is_covered(provision, stretches) }
+      }
+    }
+
+    if within(words, clause.span).any(is_save) {
+      stretches.append(stretches_of(provisions_of(words, clauses, index), index))
+    }
+  }
+
+  stretches
+}
+
+fn stretches_of(provisions: [Provision], clause: Size) -> List<Stretch> {
+  claim every provision in provisions { is_covered(provision, result) }
+
+  var stretches = List<Stretch>()
+  for provision in provisions {
+    match provision {
+      :sentence(sentence) => stretches.append(sentence.runs.map(run => Stretch { clause, run }))
+      :title(text) => stretches.push(Stretch { clause, run: Run { text }, is_title: true })
+      :clause(_) => {}
+    }
+  }
+
+  stretches
+}
+
+spec fn is_covered(provision: Provision, stretches: [Stretch]) -> Bool {
+  if provision is :sentence(sentence) {
+    every run in sentence.runs {
+      any stretch in stretches { stretch.run.text == run.text }
+    }
+  } else {
+    true
+  }
 }
 
 fn is_save(word: Word) -> Bool {
@@ -59,6 +147,9 @@ fn is_save(word: Word) -> Bool {
 
 // `slot` is that of the run's first word.
 fn is_verb(words: [Word], run: Run, at: Size, slot: VerbSlot) -> Bool {
+  claim if is_plainly_verb(words, run.text, at) { result }
+  claim if precedes_long_condition(words, run.text, at) { not result }
+
   rest = words[at + 1..run.text.end]
   if may_hide_verb(rest) { return false }
 
@@ -78,6 +169,8 @@ const modals = word_set("shall must may should will would can could to")
 
 // As in "try to", "lamps that" and "reduce waste and", but not "unless told and".
 fn follows_verb_cue(before: [Word]) -> Bool {
+  claim if before.last() is some(last) and last.key() is "shall" | "must" { result }
+
   at = before.find_last_where(word => not is_adverb(word.key())) else return false
   cue = before[at]
   if cue.key() == "may" and cue.role is :plain { return false }  // It's the month.
@@ -179,6 +272,8 @@ fn is_one_word(text: [Word]) -> Bool {
 // Whether the words after "save" go on to the demand's real verb, as in "shall save on Sundays lock
 // the gate" and "(a) save on Sundays, dig".
 fn has_other_verb(rest: [Word]) -> Bool {
+  claim if is_short_object(rest) { not result }
+
   var is_first_phrase = true
   for at in 1..rest.size {
     word = rest[at]
