@@ -6,20 +6,99 @@ import ./words { Word, key_at, role_at }
 
 // Turns each obligation word in a definition into a mention.
 pub fn mark_definitions(edit words: List<Word>, clauses: [Clause]) {
-  // It never makes an obligation word.
+  // It changes nothing else.
   claim words.size == (old words).size
   claim every at in 0..words.size {
-    if words[at].is_obligation() { words[at] == (old words)[at] }
+    words[at] == (old words)[at]
+      or ((old words)[at].is_obligation()
+        and words[at] == Word { ..(old words)[at], role: :mention(:defined) }
+        and any span in all_definitions(old words, clauses) { span.has(at) })
   }
 
-  for index in 0..clauses.size {
-    for provision in provisions_of(words, clauses, index) {
-      :sentence(sentence) = provision else continue
-      for span in find_definitions(words, sentence) {
-        for edit word in words[span.start..span.end] {
-          if word.is_obligation() { word.role = :mention(:defined) }
-        }
+  // No obligation word is left in the rest of a sentence that defines a term.
+  claim every sentence in all_sentences(old words, clauses) {
+    every start in 0..words.size {
+      if opens_definition(old words, sentence, start) {
+        every at in start..sentence.span.end { at < words.size and not words[at].is_obligation() }
       }
+    }
+  }
+
+  mark_spans(edit words, all_definitions(words, clauses))
+}
+
+fn mark_spans(edit words: List<Word>, spans: [Span]) {
+  claim words.size == (old words).size
+  claim every span in spans { span.end <= words.size }
+  claim every at in 0..words.size {
+    words[at]
+      == if (old words)[at].is_obligation() and spans.any(span => span.has(at)) {
+        Word { ..(old words)[at], role: :mention(:defined) }
+      } else {
+        (old words)[at]
+      }
+  }
+
+  for span in spans {
+    for edit word in words[span.start..span.end] {
+      if word.is_obligation() { word.role = :mention(:defined) }
+    }
+  }
+}
+
+// Whether `"Works" means` has its verb at `at`, or a line in a list of definitions starts there. A
+// bracket or a semicolon could end the definition early.
+spec fn opens_definition(words: [Word], sentence: Sentence, at: Int) -> Bool {
+  run = sentence.runs.first() else return false
+  text = run.text
+  if not (text.start <= at < text.end <= words.size) { return false }
+
+  has_verb = at > max(text.start, 1)
+    and words[at - 2].is_quoted
+    and words[at - 1].key() is "\"" | "'"
+    and not words[at - 1].is_quoted
+    and words[at].key() == "means"
+    and key_at(words, at + 1) != "of"
+  (has_verb or (sentence.is_definition and at == text.start)) and runs_to_end(words, sentence, at)
+}
+
+spec fn runs_to_end(words: [Word], sentence: Sentence, start: Int) -> Bool {
+  run = sentence.runs.first() else return false
+  text = run.text
+  text.start <= start <= text.end <= words.size
+    and (every at in sentence.span.start..start { words[at].key() != "(" })
+    and every at in text.start..text.end { words[at].key() != ";" }
+}
+
+fn all_sentences(words: [Word], clauses: [Clause]) -> List<Sentence> {
+  claim every index in 0..clauses.size {
+    every provision in provisions_of(words, clauses, index) {
+      if provision is :sentence(sentence) { result.has(sentence) }
+    }
+  }
+
+  var sentences = List<Sentence>()
+  for index in 0..clauses.size {
+    for provision in take provisions_of(words, clauses, index) {
+      if take provision is :sentence(sentence) { sentences.push(sentence) }
+    }
+  }
+
+  sentences
+}
+
+fn all_definitions(words: [Word], clauses: [Clause]) -> List<Span> {
+  claim every sentence in all_sentences(words, clauses) {
+    covers_definitions(words, sentence, result)
+  }
+
+  all_sentences(words, clauses).flat_map(sentence => find_definitions(words, sentence))
+}
+
+spec fn covers_definitions(words: [Word], sentence: Sentence, spans: [Span]) -> Bool {
+  every at in 0..words.size {
+    if opens_definition(words, sentence, at) {
+      any span in spans { span.start <= at and span.end == sentence.span.end }
     }
   }
 }
@@ -37,6 +116,11 @@ const reach = 40
 
 // Each span starts after its term, unless the sentence is a definition by its place.
 fn find_definitions(words: [Word], sentence: Sentence) -> List<Span> {
+  claim covers_definitions(words, sentence, result)
+
+  // A sentence with no quoted term hides no demand.
+  claim every span in result { sentence.is_definition or follows_term(words, span.start) }
+
   var found = List<Span>()
   text = sentence.runs[0].text
   if sentence.is_definition {
@@ -46,6 +130,21 @@ fn find_definitions(words: [Word], sentence: Sentence) -> List<Span> {
   first_obligation =
     within(words, text).first_where(word => word.is_obligation())?.index else text.end
   for at in text.start + 1..text.end {
+    invariant every span in found {
+      text.start <= span.start < at
+        and (not runs_to_end(words, sentence, span.start) or span.end == sentence.span.end)
+    }
+
+    invariant every start in 0..at {
+      if opens_definition(words, sentence, start) {
+        any span in found { span.start <= start and span.end == sentence.span.end }
+      }
+    }
+
+    prove if opens_definition(words, sentence, at) {
+      every span in found { runs_to_end(words, sentence, span.start) }
+    }
+
     if not follows_term(words, at) or (found.last() is some(open) and open.has(at)) { continue }
 
     is_first =
@@ -61,6 +160,10 @@ fn find_definitions(words: [Word], sentence: Sentence) -> List<Span> {
 
 // Whether a closing quotation mark comes before `at`, with at most Markdown's asterisks between.
 fn follows_term(words: [Word], at: Size) -> Bool {
+  claim if at > 1 and words[at].key() != "*" and words[at - 1].key() != "*" {
+    result == (words[at - 2].is_quoted and not words[at - 1].is_quoted)
+  }
+
   if words[at].key() == "*" { return false }
   mark = words[..at].find_last_where(word => word.key() != "*") else return false
   mark > 0 and words[mark - 1].is_quoted and not words[mark].is_quoted
@@ -85,6 +188,8 @@ pub fn has_defining_verb(rest: [Word]) -> Bool {
 
 // At the start of a sentence, words may come between, as in `"Site", for Lot 2, means`.
 fn says_means(rest: [Word], is_first: Bool) -> Bool {
+  claim if key_at(rest, 0) == "means" and key_at(rest, 1) != "of" { result }
+
   for at, word in rest {
     verb = if word.key() is "shall" | "will" { at + 1 } else { at }
     next = key_at(rest, verb + 1)
@@ -114,6 +219,8 @@ fn describes(words: [Word], at: Size) -> Bool {
 // A definition ends with its sentence, with the brackets around it, or where a party takes over
 // after a semicolon.
 fn end_of_definition(words: [Word], sentence: Sentence, start: Size) -> Size {
+  claim if runs_to_end(words, sentence, start) { result == sentence.span.end }
+
   var depth = 0
   is_bracketed = words[sentence.span.start..start].count(word => word.key() == "(")
     > words[sentence.span.start..start].count(word => word.key() == ")")
