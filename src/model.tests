@@ -175,6 +175,7 @@ table Release     | text: Str                     | is_exception: Bool {
   is_not          | "is not required if it snows" | true
   are_not         | "are not required"            | true
   shall_not_be    | "shall not be required"       | true
+  is_waived       | "is waived on Sundays"        | true
   applies_only_if | "applies only if it snows"    | false
 }
 

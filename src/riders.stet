@@ -19,6 +19,7 @@ pub data Rider {
 }
 
 const exemptions = word_set("exempt exempted excepted excluded exception exceptions")
+const waivers = word_set("waived disapplied omitted suspended deleted")
 const backward_words = word_set("this these that those such however above foregoing")
 
 const rules = word_set(
@@ -42,8 +43,12 @@ fn read_ruling(words: [Word], start: Size) -> Ruling? {
 fn ruling_on(words: [Word], take names: Names) -> Ruling? {
   verb = names.end + try words[names.end..].find_where(word => not is_before_verb(word))
   helpers = words[names.end..verb]
-  is_exempt = words[verb].is_in(exemptions) and names.has_item
-  is_release = is_exempt or helpers.any(word => word.key() is "not" | "never" | "no")
+  is_negated = helpers.any(word => word.key() is "not" | "never" | "no")
+
+  // "Item (b) shall not be omitted" is a demand.
+  is_exempt = (words[verb].is_in(exemptions) and names.has_item)
+    or (words[verb].is_in(waivers) and not is_negated)
+  is_release = is_exempt or is_negated
   limits = is_release
     or words[names.end..].first_items(helpers.size + 2).any(word => word.key() == "only")
     or (words.get(verb + 1) is some(next) and next.is_qualifier() and not has_demand(helpers))

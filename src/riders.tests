@@ -108,6 +108,9 @@ test reach_from_site {
   "Item (ii) shall not be required"                     => "3.1(b)(ii)"
   "Item (c) is not required to be done on Sundays"      => "3.1(c)"
   "Item (c) is only required in June"                   => "3.1(c)"
+  "Item (c) is waived on Sundays"                       => "3.1(c)"
+  "However, item (c) shall be omitted unless asked for" => "3.1(c)"
+  "Clause 3.2 is suspended in June"                     => "3.2(a) 3.2(b)"
   "Item (c) is excluded"                                => "3.1(c)"
   "Items (a)-(b) above do not apply"                    => "3.1(a) 3.1(b)(i) 3.1(b)(ii)"
   "Items (a), (b)(i), and (c) (sweeping) do not apply"  => "3.1(a) 3.1(b)(i) 3.1(c)"
@@ -173,6 +176,7 @@ test "a demand isn't lost for naming an item" {
   expect entries(
     each(
       "Item 4 is required to be painted.",
+      "Item 4 shall not be omitted.",
       "Item 4 painters shall apply for passes.",
       "Items over 4 tonnes are not required to be painted.",
       "Where item (a) does not apply, the Contractor shall dig.",
