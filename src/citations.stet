@@ -1,6 +1,6 @@
 // Quotes the source words from which an entry was assembled.
 import json { Json }
-import ./tokens { Token }
+import ./tokens { Span, Token }
 import ./words { Word }
 
 // Words that stand together on one line. `start` and `end` are byte offsets in the tender.
@@ -37,6 +37,15 @@ pub fn quote(source: Str, words: [Word]) -> List<Quotation> {
   }
 
   quotations
+}
+
+// Quotes the words of `span` that are on the same line as the one at `at`.
+pub fn quote_line(source: Str, words: [Word], span: Span, at: Size) -> Quotation {
+  line = words[at].token.line
+  var first = at, last = at
+  while first > span.start and words[first - 1].token.line == line { first -= 1 }
+  while last + 1 < span.end and words[last + 1].token.line == line { last += 1 }
+  quotation(source, words[first].token, words[last].token)
 }
 
 spec fn is_exact(source: Str, found: Quotation) -> Bool {

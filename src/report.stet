@@ -3,8 +3,9 @@ import csv
 import format
 import json { Json }
 import printf
-import ./checklist { Checklist, Omission }
+import ./checklist { Checklist }
 import ./entries { Entry }
+import ./omissions { Omission }
 import ./vocabulary { Kind }
 
 pub type Format = text | csv | json
