@@ -1,11 +1,13 @@
-// Lists what's passed over: the words that might have made or limited an entry, but are in none.
+// Lists what's passed over: the words that might have made or limited an entry, but are in none,
+// and those that name an item and may be in the wrong ones.
 import ./citations { Quotation, quote_line }
 import ./entries { Tender }
 import ./parts { Passage }
 import ./provisions { within }
+import ./references { names_item, read_names }
 import ./riders { find_not_required }
 import ./tokens { Span }
-import ./words { Word }
+import ./words { Word, role_at }
 
 pub data Omission { reason: Text, context: Quotation }
 
@@ -72,9 +74,15 @@ fn stray_limits(tender: Tender, is_used: [Bool]) -> List<Omission> {
   var omissions = List<Omission>()
   for part in tender.parts {
     for passage in part.passages {
-      at = stray_limit(tender.words, passage, is_used) else continue
+      at = stray_limit(tender.words, passage, is_used)
+        else stray_name(tender.words, passage, is_used)
+        else continue
       omissions.push(Omission {
-        reason: "this may limit a demand, but it's unclear which",
+        reason: if is_used[at] {
+          "this names an item, and may be in the wrong entries"
+        } else {
+          "this may limit a demand, but it's unclear which"
+        },
         context: quote_line(tender.source, tender.words, passage.span, at),
       })
     }
@@ -100,4 +108,30 @@ fn stray_limit(words: [Word], passage: Passage, is_used: [Bool]) -> Size? {
 
   // The first line of a list would say nothing of an item further down.
   if passage.purpose is :kept_list { at } else { span.start }
+}
+
+// Returns where a passage names an item, if it may be an exception to that item and hasn't been
+// added to it by name. This needs no list of verbs, so "Item (b) lapses in June" is caught too.
+fn stray_name(words: [Word], passage: Passage, is_used: [Bool]) -> Size? {
+  if passage.is_placed { return none }
+
+  is_limit = passage.closes_list or passage.purpose is :rider(_) | :doubt
+  var is_in_exception = false
+  for at in passage.span.start..passage.span.end {
+    word = words[at]
+    if word.role is :qualifier(:exception) { is_in_exception = true }
+    if word.is_obligation() or word.key() is "," | ";" { is_in_exception = false }
+    if names_item(words, at)
+        and (is_limit or is_in_exception or not is_used[at] or is_made_optional(words, at)) {
+      return at
+    }
+  }
+
+  none
+}
+
+// As in "item (b) may be left out" and "item (b) need not be done".
+fn is_made_optional(words: [Word], at: Size) -> Bool {
+  read_names(words, at) is some(names)
+    and role_at(words, names.end) is some(:obligation(:permission))
 }

@@ -41,6 +41,27 @@ pub fn read_reference(words: [Word], start: Size) -> (Reference, Size)? {
   if markers == "" { none } else { (Reference { markers }, at) }
 }
 
+const ordinals = word_set("first second third fourth fifth sixth seventh eighth ninth tenth last")
+
+// Whether "item (b)", "clause 3.1(b)", "item 2" or "second item" starts at `at`. A row of a table,
+// such as "Item 2 Excavation", names nothing.
+pub fn names_item(words: [Word], at: Size) -> Bool {
+  word = words[at]
+  if word.is_in(ordinals) {
+    return key_at(words, at + 1) == "item" and key_at(words, at + 2) != "of"
+  }
+
+  if not word.is_in(divisions) { return false }
+
+  (_, end) = read_reference(words, at + 1) else return false
+  if words[end - 1].key() == ")" { return true }
+
+  is_row = words.get(end) is some(next)
+    and not next.token.starts_line()
+    and (next.token.is_capitalized or next.key() is ":" | "-" | "|")
+  is_item_word(word) and not is_row
+}
+
 // Whether a word may stand between the references of one subject, or after them.
 pub fn is_link(words: [Word], at: Size) -> Bool {
   word = words[at]

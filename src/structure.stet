@@ -155,7 +155,9 @@ fn Builder.resolve_cross_references(edit self) {
   directory = Directory.of(@clauses)
   for cross_reference in replace(edit @cross_references, []) {
     for (clause, passage) in @destinations(directory, cross_reference) {
-      if @clause_parts.get(clause) is some(part) { @attach(part, passage) }
+      part = @clause_parts.get(clause) else continue
+      @attach(part, Passage { ..passage, is_placed: true })
+      @parts[cross_reference.passage.part].passages[0].is_placed = true
     }
   }
 }

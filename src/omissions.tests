@@ -1,0 +1,65 @@
+import ./checklist { extract }
+import ./fixtures { example_vocabulary, statements }
+
+fn passed_over(tender: Str) -> List<Text> {
+  extract(tender, example_vocabulary()).passed_over
+    .map(omission => "{omission.context.text}: {omission.reason}")
+}
+
+const list = "1.1 The Contractor shall:\n    (a) fence;\n    (b) guard; and\n    (c) light"
+
+test "whatever its verb, an exception that names an item is in just that item or is passed over" {
+  name = each("item (b)", "paragraph (b)", "clause 1.1(b)", "the second item")
+  exception = each(
+    "On Sundays, # is waived",
+    "On Sundays # lapses",
+    "However, # is dropped on Sundays unless asked for",
+    "The Employer waives # on Sundays",
+    "There is no need for # on Sundays",
+    "This does not apply to # on Sundays",
+    "Sundays are exempt from #",
+    "Except for #, this applies on Sundays",
+  ).replace("#", name)
+  tender = each(
+    "{list}.\n{exception}.",
+    "{list}. {exception}.",
+    "{list}.\n\n{exception}\n\n1.2 It shall go.",
+    "{list}.\n1.2 {exception}.",
+    "{exception}.\n\n{list}.",
+    list.replace("fence;", "fence. {exception}."),
+  )
+  Log.line("{tender}")
+  checklist = extract(tender, example_vocabulary())
+  reached = checklist.entries.filter(entry => entry.statement.contains("Sundays"))
+  listed = checklist.passed_over.count(omission => omission.context.text.contains(name))
+  expect listed == if reached.map(entry => entry.clause) == ["1.1(b)"] { 0 } else { 1 }
+}
+
+test "closing words that name an item stay with every item, and are passed over too" {
+  closing = each("except that item (b) is not required", "except, on Sundays, for item (b)")
+  tender = "{list},\n{closing}."
+  expect statements(tender).map(statement => statement.contains(closing)) == [true, true, true]
+  expect passed_over(tender) == ["{closing}: this names an item, and may be in the wrong entries"]
+}
+
+test "an exception in a demand's own sentence is passed over, if its item doesn't get it" {
+  sentence = each(
+    "Items (a) and (z) are not required, but it shall pump",
+    "It shall pump, except that item (b) lapses",
+    "Item (b) need not be done on Sundays",
+    "Item (b) may be left out",
+  )
+  expect passed_over("{list}.\n{sentence}.")
+    == ["{sentence}: this names an item, and may be in the wrong entries"]
+}
+
+test "a demand may refer to an item, and a table may number its rows" {
+  sentence = each(
+    "It shall comply with clause 1.1(b).",
+    "Unless told, it shall pay for item (b).",
+    "It shall pump, but item (b) is not required.",
+    "Item 2 Excavation",
+    "The first item of plant is a crane.",
+  )
+  expect passed_over("{list}.\n\n{sentence}").is_empty()
+}
