@@ -183,8 +183,30 @@ pub fn Directory.of(clauses: [Clause]) -> Directory {
   Directory { in_order, by_reference, numbered }
 }
 
-// Returns every clause that a reference fits. It's made by `sentence`, which is in clause `home`.
-pub fn Directory.find(
+// The clauses that a range names. Schedules often reuse the numbers of the main text.
+pub type Resolution = clear(List<Size>) | doubtful(List<Size>)
+
+// The range is in `sentence`, which is in clause `home`.
+pub fn Directory.resolve(
+  self,
+  clauses: [Clause],
+  range: ClauseRange,
+  home: Size,
+  sentence: Span,
+) -> Resolution? {
+  firsts = @find(clauses, range.first, home, sentence)
+  lasts = @find(clauses, range.last, home, sentence)
+  if firsts is [first] and lasts is [last] {
+    found = @between(clauses, first, last)
+    return if found.is_empty() { none } else { :clear(found) }
+  }
+
+  if range.has_markers() or firsts.is_empty() or lasts.is_empty() { return none }
+  :doubtful(firsts + lasts)
+}
+
+// Returns every clause that a reference fits.
+fn Directory.find(
   self,
   clauses: [Clause],
   reference: Reference,
@@ -216,7 +238,7 @@ pub fn Directory.find(
 }
 
 // Returns the clauses from `first` to `last`, without those that are inside the others.
-pub fn Directory.between(self, clauses: [Clause], first: Size, last: Size) -> List<Size> {
+fn Directory.between(self, clauses: [Clause], first: Size, last: Size) -> List<Size> {
   if first == last { return [first] }
 
   var found = List<Size>(), rest = clauses[last].span

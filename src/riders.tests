@@ -136,6 +136,8 @@ test reach_from_site {
   "This clause 3.1 does not apply"                      => "3.1(a) 3.1(b)(i) 3.1(b)(ii) 3.1(c)"
   "This paragraph (c) does not apply"                   => "3.1(c)"
   "Items (c) to (a) do not apply"                       => "passed over"
+  "Clauses 3.1(a) and 3.2(d) do not apply"              => "passed over"
+  "Clauses 3.1(a) and 3.2 to 3.9 do not apply"          => "passed over"
   "Items (a) and (d) do not apply"                      => "passed over"
 }
 
@@ -186,4 +188,10 @@ test "a demand isn't lost for naming an item" {
   expect statements("1.1 It shall:\n(a) dig;\n(b) {item}.").size == 2
   expect entries("It shall supply these items\n(a) sand;\n(b) lime.").size == 2
   expect entries("It:\n(a) shall obey clause 4, and\n(b) is not required to dig.").size == 2
+}
+
+test "a rider isn't lost from an item that has no clause of its own" {
+  rider = "Clauses 3.1(a) and 3.2(b) do not apply"
+  expect reach("{site}.\n3.2 It shall (a) supply and (b) fit the doors.\n3.3 {rider}.", rider)
+    == "passed over"
 }

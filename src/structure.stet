@@ -153,36 +153,38 @@ fn Builder.resolve_cross_references(edit self) {
   if @cross_references.is_empty() { return }
 
   directory = Directory.of(@clauses)
-  for cross_reference in replace(edit @cross_references, []) {
-    for (clause, passage) in @destinations(directory, cross_reference) {
-      part = @clause_parts.get(clause) else continue
-      @attach(part, Passage { ..passage, is_placed: true })
-      @parts[cross_reference.passage.part].passages[0].is_placed = true
-    }
-  }
+  for rider in replace(edit @cross_references, []) { @place(directory, rider) }
 }
 
-// Returns the clauses that a rider is added to, each with its passage. If one of its items can't be
-// reached, it's added to none of them, so that it's reported as passed over.
-fn Builder.destinations(
-  self,
-  directory: Directory,
-  rider: CrossReference,
-) -> List<(Size, Passage)> {
-  var found = List<(Size, Passage)>()
+// Adds a rider to the clauses that it names. If one of them can't be reached, it's added to none,
+// so that it's reported as passed over.
+fn Builder.place(edit self, directory: Directory, rider: CrossReference) {
+  found = @destinations(directory, rider) else return
+  for destination in found {
+    @attach(destination.part, Passage {
+      ..rider.passage,
+      purpose: destination.purpose,
+      is_placed: true,
+    })
+  }
+
+  @parts[rider.passage.part].passages[0].is_placed = not found.is_empty()
+}
+
+data Destination { part: Size, purpose: Purpose }
+
+fn Builder.destinations(self, directory: Directory, rider: CrossReference) -> List<Destination>? {
+  var found = List<Destination>()
   for range in rider.ranges {
-    firsts = directory.find(@clauses, range.first, rider.home, rider.passage.span)
-    lasts = directory.find(@clauses, range.last, rider.home, rider.passage.span)
-    if firsts is [first] and lasts is [last] {
-      clauses = directory.between(@clauses, first, last)
-      if clauses.is_empty() or not [first, last].all(end => @clause_parts.has(end)) { return [] }
-      for clause in clauses { found.push((clause, rider.passage)) }
-    } else if range.has_markers() {
-      return []
-    } else if not firsts.is_empty() and not lasts.is_empty() {
-      // Schedules often reuse the numbers of the main text.
-      for clause in firsts + lasts {
-        found.push((clause, Passage { ..rider.passage, purpose: :doubt }))
+    match try directory.resolve(@clauses, range, rider.home, rider.passage.span) {
+      :clear(clauses) => for clause in clauses {
+        found.push(Destination {
+          part: try @clause_parts.get(clause),
+          purpose: rider.passage.purpose,
+        })
+      }
+      :doubtful(clauses) => for clause in clauses {
+        found.push(Destination { part: @clause_parts.get(clause) else continue, purpose: :doubt })
       }
     }
   }
