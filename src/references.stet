@@ -194,6 +194,14 @@ pub fn Directory.resolve(
   home: Size,
   sentence: Span,
 ) -> Resolution? {
+  // "Item (b)" is never guessed: it's the one clause that fits, whose reference ends in (b).
+  claim if range.has_markers() { result is not some(:doubtful(_)) }
+  claim if range.first == range.last and result is some(:clear(named)) {
+    named.size == 1
+      and named == @find(clauses, range.first, home, sentence)
+      and fits_markers(clauses, named, range.first)
+  }
+
   firsts = @find(clauses, range.first, home, sentence)
   lasts = @find(clauses, range.last, home, sentence)
   if firsts is [first] and lasts is [last] {
@@ -205,6 +213,12 @@ pub fn Directory.resolve(
   :doubtful(firsts + lasts)
 }
 
+spec fn fits_markers(clauses: [Clause], found: [Size], reference: Reference) -> Bool {
+  reference.markers == "" or reference.number != "" or every item in found {
+    item < clauses.size and clauses[item].reference.ends_with(reference.markers)
+  }
+}
+
 // Returns every clause that a reference fits.
 fn Directory.find(
   self,
@@ -213,6 +227,8 @@ fn Directory.find(
   home: Size,
   sentence: Span,
 ) -> List<Size> {
+  claim fits_markers(clauses, result, reference)
+
   if reference.markers == "" { return @with_reference(reference.number) }
 
   scopes: List<Size> = if reference.within != "" {
