@@ -4,11 +4,12 @@ import ./citations { Quotation, quote }
 import ./flags { Flag, doubtful_qualifiers, further_demands, has_unmarked_list }
 import ./force { Force, force_of }
 import ./outline { points_forward }
-import ./parts { Part, Passage, passages_for }
+import ./parts { Passage, passages_for }
 import ./provisions { within }
 import ./qualifiers { Qualification, find_qualifications }
 import ./reading { Reading }
 import ./scope { Scope, find_governing, find_scopes, is_complete, select }
+import ./tender { Tender }
 import ./vocabulary { Kind, Qualifier }
 import ./wording { as_sentence, find_runs, spell, write_statement }
 import ./words { Word }
@@ -27,8 +28,6 @@ pub data Entry {
 
 // An entry, and where it came from. The numbers are positions in the whole tender.
 pub data Finding { entry: Entry, anchor: Size, used: List<Size> }
-
-pub data Tender { source: Text, words: List<Word>, parts: List<Part> }
 
 // What all the demands of one reading have in common.
 data Context {
@@ -62,7 +61,7 @@ fn Context.finding(self, tender: Tender, scope: Scope) -> Finding {
   used = runs.flat_map(run => copy @reading.words[run.start..run.end])
     + riders.flat_map(rider => copy within(tender.words, rider.span))
   sentences = [write_statement(tender.source, @reading, scope, runs)].list()
-    + riders.map(rider => as_sentence(tender.spell(rider)))
+    + riders.map(rider => as_sentence(spell_passage(tender, rider)))
   force = force_of(@reading, scope.demand, scope.subject)
   actor = @actor(scope, force.kind, is_selected)
 
@@ -71,7 +70,7 @@ fn Context.finding(self, tender: Tender, scope: Scope) -> Finding {
     clause: tender.parts[scope.depth].reference,
     headings: @passages
       .filter(passage => passage.purpose is :title)
-      .map(passage => tender.spell(passage)),
+      .map(passage => spell_passage(tender, passage)),
     parties: if actor is :named(parties) { parties } else { [] },
     statement: sentences.join(" "),
     conditions: @qualifiers(tender, :condition, is_selected, riders),
@@ -83,8 +82,8 @@ fn Context.finding(self, tender: Tender, scope: Scope) -> Finding {
   Finding { entry, anchor: @reading.words[scope.anchor].index, used: used.map(word => word.index) }
 }
 
-fn Tender.spell(self, passage: Passage) -> Text {
-  spell(@source, @words[passage.span.start..passage.span.end])
+fn spell_passage(tender: Tender, passage: Passage) -> Text {
+  spell(tender.source, within(tender.words, passage.span))
 }
 
 // "Skips must be covered" falls to whoever has the duty in the lead-in above it.
@@ -114,7 +113,9 @@ fn Context.qualifiers(
   phrases = @qualifications
     .filter(found => found.kind == kind and is_selected[found.span.start])
     .map(found => spell(tender.source, within(@reading.words, found.span)))
-  phrases + riders.filter(rider => rider.purpose == :rider(kind)).map(rider => tender.spell(rider))
+  phrases + riders
+    .filter(rider => rider.purpose == :rider(kind))
+    .map(rider => spell_passage(tender, rider))
 }
 
 // A rider on an item isn't about a demand that was complete before the item's list began.
@@ -146,7 +147,7 @@ fn Context.flags(
     if not doubtful.any(at => found.span.has(at)) { continue }
     flags.push(Flag {
       concern: :may_also_apply,
-      detail: tender.cite(@reading.words[found.span.start..found.span.end]),
+      detail: cite(tender, @reading.words[found.span.start..found.span.end]),
     })
   }
 
@@ -158,7 +159,7 @@ fn Context.flags(
 
     flags.push_unique(Flag {
       concern: :may_also_apply,
-      detail: tender.cite(tender.words[passage.span.start..passage.span.end]),
+      detail: cite(tender, tender.words[passage.span.start..passage.span.end]),
     })
   }
 
@@ -172,7 +173,7 @@ fn Context.flags(
   for at in further_demands(@reading, scope.demand) {
     flags.push(Flag {
       concern: :further_demand,
-      detail: tender.cite(@reading.words[at..].first_items(@reading.words[at].size)),
+      detail: cite(tender, @reading.words[at..].first_items(@reading.words[at].size)),
     })
   }
 
@@ -196,6 +197,6 @@ fn Context.flags(
   flags
 }
 
-fn Tender.cite(self, words: [Word]) -> Text {
-  "\"{spell(@source, words)}\" (line {words[0].token.line})"
+fn cite(tender: Tender, words: [Word]) -> Text {
+  "\"{spell(tender.source, words)}\" (line {words[0].token.line})"
 }

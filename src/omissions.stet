@@ -1,11 +1,11 @@
 // Lists what's passed over: the words that might have made or limited an entry, but are in none,
 // and those that name an item and may be in the wrong ones.
 import ./citations { Quotation, quote_line }
-import ./entries { Tender }
 import ./parts { Passage }
 import ./provisions { within }
 import ./references { names_item, read_names }
 import ./riders { find_not_required }
+import ./tender { Tender }
 import ./tokens { Span }
 import ./words { Word, role_at }
 

@@ -31,6 +31,11 @@ pub fn Token.is_number(self) -> Bool { @key.get(0) is some(first) and first.is_d
 const tab_width = 8
 
 pub fn tokenize(text: Str) -> List<Token> {
+  claim every token in result { token.start <= token.end }
+  claim every later in 0..result.size {
+    every earlier in 0..later { result[earlier].end <= result[later].start }
+  }
+
   var tokens = List<Token>(), at = 0, line = 1, column = 1, indent = 0, gap = Gap.blank_line
   while char_at(text, at) is some(char) {
     if char is '\n' | '\r' {

@@ -50,9 +50,20 @@ pub fn key_at(words: [Word], at: Int) -> Str {
 
 pub fn role_at(words: [Word], at: Int) -> Role? { (try words.get(at)).role }
 
+// Whether words with higher indexes come later in the source, and none overlap.
+pub spec fn are_in_order(words: [Word]) -> Bool {
+  every first in words {
+    first.token.start <= first.token.end and every second in words {
+      if first.index < second.index { first.token.end <= second.token.start }
+    }
+  }
+}
+
 pub fn classify(tokens: [Token], vocabulary: Vocabulary) -> List<Word> {
-  // A word in quotation marks is never an obligation word.
   claim result.size == tokens.size
+  claim every at, word in result { word.index == at and word.token == tokens[at] }
+
+  // A word in quotation marks is never an obligation word.
   claim every word in result { not (word.is_quoted and word.role is :obligation(_)) }
 
   is_quoted = find_quoted(tokens)
