@@ -40,8 +40,12 @@ pub fn find_runs(reading: Reading, is_selected: [Bool]) -> List<Span> {
 
 // Returns the words as they're spelled in the source, on one line.
 pub fn spell(source: Str, words: [Word]) -> Text {
+  claim result.bytes == spelled(source, words)
+
   var text = ""
   for at, word in words {
+    invariant text.bytes == spelled(source, words[..at])
+
     if at > 0 and word.token.gap is not :touching { text.add(" ") }
     text.add(source[word.token.start..word.token.end])
   }
@@ -49,13 +53,42 @@ pub fn spell(source: Str, words: [Word]) -> Text {
   text
 }
 
+// Each word's own bytes, in order, with one space wherever the source has a gap.
+pub spec fn spelled(source: [u8], words: [Word]) -> [u8] {
+  decreases words.size
+
+  last = words.last() else return []
+  token = last.token
+  spelled(source, words[..words.size - 1])
+    + (if words.size > 1 and token.gap is not :touching { [' '] } else { [] })
+    + if token.start <= token.end <= source.size { source[token.start..token.end] } else { [] }
+}
+
+// Whether a text has these words, though their first letter may have changed its case.
+pub spec fn says(text: [u8], words: [u8]) -> Bool {
+  text.contains(words)
+    or text.contains(recased(words, to_upper: true))
+    or text.contains(recased(words, to_upper: false))
+}
+
+spec fn recased(text: [u8], to_upper: Bool) -> [u8] {
+  if text.is_empty() or not utf8_whole(text, 0) { return text }
+  first = Char.of(u32.of(utf8_point(text, 0)) else 0) else return text
+  letter = if to_upper { unicode.upper_char(first) } else { unicode.lower_char(first) }
+  utf8_of(Int(letter)) + text[utf8_width(text[0])..]
+}
+
 pub fn write_statement(source: Str, reading: Reading, scope: Scope, runs: [Span]) -> Text {
+  claim every run in runs { says_run(result, source, reading, run) }
+
   verb = find_verb(reading, predicate(reading, scope.demand, scope.subject))
   var text = "", has_lead = false
   for at, run in runs {
+    invariant every done in runs[..at] { says_run(text, source, reading, done) }
+
     spelling = spell(source, reading.words[run.start..run.end])
     if at == 0 {
-      text.add(with_first_letter(spelling, unicode.upper_char))
+      text.add(with_first_letter(spelling, to_upper: true))
     } else {
       starts_demand = has_lead and run.start == scope.demand.span.start
       joint = if starts_demand {
@@ -68,7 +101,7 @@ pub fn write_statement(source: Str, reading: Reading, scope: Scope, runs: [Span]
       is_lowered =
         joint is " " | ", " and is_ordinary and has_one_capital(source, reading.words[run.start])
       text.add(joint)
-      text.add(if is_lowered { with_first_letter(spelling, unicode.lower_char) } else { spelling })
+      text.add(if is_lowered { with_first_letter(spelling, to_upper: false) } else { spelling })
     }
 
     if reading.words[run.start..run.end].any(word => word.is_obligation()) { has_lead = true }
@@ -77,7 +110,14 @@ pub fn write_statement(source: Str, reading: Reading, scope: Scope, runs: [Span]
   as_sentence(text)
 }
 
+pub spec fn says_run(text: [u8], source: [u8], reading: Reading, run: Span) -> Bool {
+  run.start <= run.end <= reading.words.size
+    and says(text, spelled(source, reading.words[run.start..run.end]))
+}
+
 pub fn as_sentence(text: Str) -> Text {
+  claim result == text or result.bytes == text.bytes + "."
+
   if text.trim_suffix("”").trim_suffix("\"").bytes.last() is some('.' | '?' | '!') {
     text
   } else {
@@ -150,8 +190,11 @@ fn has_one_capital(source: Str, word: Word) -> Bool {
   source[word.token.start..word.token.end].char_list().count(unicode.is_upper) == 1
 }
 
-fn with_first_letter(text: Str, change: fn(Char) -> Char) -> Text {
+fn with_first_letter(text: Str, to_upper: Bool) -> Text {
+  claim result.bytes == recased(text, to_upper)
+
   var rest = text
   first = rest.next_char() else return ""
-  "{change(first)}{rest}"
+  letter = if to_upper { unicode.upper_char(first) } else { unicode.lower_char(first) }
+  "{letter}{rest}"
 }
