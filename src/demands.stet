@@ -2,8 +2,8 @@
 // waste" makes two. "The Contractor shall submit a plan, which must be signed" makes one.
 import ./grammar { auxiliaries, conjunctions, determiners, prepositions, pronouns, relatives }
 import ./phrases {
-  is_adverbial, is_break, is_conjunction, is_separator, opening, party_before, phrases,
-  starts_subject, trimmed,
+  is_adverbial, is_break, is_conjunction, is_qualifier_at, is_separator, opening, party_before,
+  phrases, starts_subject, trimmed,
 }
 import ./reading { Reading }
 import ./subjects { find_verb }
@@ -25,8 +25,20 @@ pub fn find_demands(reading: Reading) -> List<Demand> {
 
   claim result.is_empty() == not reading.words.any(word => word.is_obligation())
 
+  // No condition or exception falls between two demands.
+  claim every at in 0..reading.size() {
+    if is_qualifier_at(reading, at) {
+      result.is_empty() or result.any(demand => demand.span.has(at))
+    }
+  }
+
   var demands = List<Demand>(), previous = 0
   for at, word in reading.words {
+    invariant demands.is_empty() or demands[demands.size - 1].span.end == reading.size()
+    invariant demands.is_empty() or every inner in 0..reading.size() {
+      any demand in demands { demand.span.has(inner) }
+    }
+
     if not word.is_obligation() { continue }
 
     found = Demand { span: Span { start: 0, end: reading.size() }, head: at }

@@ -12,7 +12,9 @@ pub fn is_break(reading: Reading, at: Size) -> Bool {
 }
 
 pub fn is_separator(reading: Reading, at: Size) -> Bool {
-  not reading.places[at].is_aside and reading.key(at) is "," | ";" | ":" | "." | "-"
+  not reading.places[at].is_aside
+    and reading.key(at) is "," | ";" | ":" | "." | "-"
+    and not reading.words[at].is_limiting()  // A listed phrase may begin with a dash.
 }
 
 pub fn is_conjunction(reading: Reading, at: Size) -> Bool {
@@ -118,10 +120,19 @@ pub fn party_before(reading: Reading, end: Size) -> Size? {
 
 // Leaves out the punctuation and conjunctions at both ends.
 pub fn trimmed(reading: Reading, span: Span) -> Span {
+  claim span.start <= result.start and result.end <= span.end
+  claim every at in span.start..span.end {
+    if is_qualifier_at(reading, at) { result.has(at) and (at > span.start or result.start == at) }
+  }
+
   var start = span.start, end = span.end
   while start < end and is_loose(reading, start) and reading.key(start) != "nor" { start += 1 }
   while end > start and is_loose(reading, end - 1) and not reading.opens_list(end - 1) { end -= 1 }
   Span { start, end }
+}
+
+pub spec fn is_qualifier_at(reading: Reading, at: Int) -> Bool {
+  0 <= at < reading.words.size and reading.words[at].role is :qualifier(_)
 }
 
 fn is_loose(reading: Reading, at: Size) -> Bool {

@@ -1,6 +1,6 @@
 // Finds how far each condition and exception runs, so that an entry can list them.
 import ./grammar { relatives }
-import ./phrases { is_adverbial, is_break, is_conjunction, is_separator, trimmed }
+import ./phrases { is_adverbial, is_break, is_conjunction, is_qualifier_at, is_separator, trimmed }
 import ./reading { Reading }
 import ./scope { Scope }
 import ./subjects { find_verb, predicate }
@@ -13,12 +13,31 @@ pub data Qualification { kind: Qualifier, span: Span }
 type Zone = front | middle | back
 
 pub fn find_qualifications(reading: Reading, scope: Scope) -> List<Qualification> {
+  // Each phrase has the label of its first word.
+  claim every found in result { has_own_label(reading, found) }
+
+  // Every condition and exception in the demand is in a phrase.
+  claim every at in scope.demand.span.start..scope.demand.span.end {
+    is_labeled(reading, result, at)
+  }
+
+  // The "during" inside "save during frost" doesn't start a condition as well.
+  claim every later in 0..result.size {
+    every earlier in 0..later { result[earlier].span.end <= result[later].span.start }
+  }
+
   demand = scope.demand
   verb = find_verb(reading, predicate(reading, demand, scope.subject)) else demand.span.end
   subject_start = scope.subject?.start else demand.head
 
   var found = List<Qualification>()
   for at in demand.span.start..demand.span.end {
+    invariant every each in found { has_own_label(reading, each) and each.span.start < at }
+    invariant every done in demand.span.start..at { is_labeled(reading, found, done) }
+    invariant every later in 0..found.size {
+      every earlier in 0..later { found[earlier].span.end <= found[later].span.start }
+    }
+
     :qualifier(kind) = reading.words[at].role else continue
 
     // The "where" of "except where" is part of the exception, but "unless" starts a new one.
@@ -52,8 +71,26 @@ pub fn find_qualifications(reading: Reading, scope: Scope) -> List<Qualification
   found
 }
 
+pub spec fn has_own_label(reading: Reading, found: Qualification) -> Bool {
+  found.span.start < found.span.end
+    and found.span.start < reading.words.size
+    and reading.words[found.span.start].role == :qualifier(found.kind)
+}
+
+// An exception is only part of a condition if it's in an aside, as in "if wet (unless told)".
+pub spec fn is_labeled(reading: Reading, found: [Qualification], at: Int) -> Bool {
+  not is_qualifier_at(reading, at) or any each in found {
+    each.span.has(at)
+      and (each.kind is :exception
+        or reading.words[at].role is :qualifier(:condition)
+        or reading.places[at].is_aside)
+  }
+}
+
 // `rest` runs from the qualifier's first word to the furthest that it could reach.
 fn end_of(reading: Reading, rest: Span, zone: Zone) -> Size {
+  claim if rest.start < rest.end { rest.start < result }
+
   is_aside = reading.places[rest.start].is_aside
   for at in rest.start + 1..rest.end {
     if is_break(reading, at) or (is_aside and reading.key(at) == ")") { return at }

@@ -16,6 +16,8 @@ pub data Scope {
 }
 
 pub fn find_scopes(reading: Reading) -> List<Scope> {
+  claim result.map(scope => scope.demand) == find_demands(reading)
+
   var scopes = List<Scope>()
   for demand in find_demands(reading) {
     own_subject = find_subject(reading, demand)
