@@ -5,13 +5,14 @@ import ./flags { Flag, doubtful_qualifiers, further_demands, has_unmarked_list }
 import ./force { Force, force_of }
 import ./outline { points_forward }
 import ./parts { Passage, passages_for }
+import ./phrases { is_separator }
 import ./provisions { within }
-import ./qualifiers { Qualification, find_qualifications }
-import ./reading { Reading }
+import ./qualifiers { Qualification, find_qualifications, has_own_label, is_labeled }
+import ./reading { Reading, is_read }
 import ./scope { Scope, find_governing, find_scopes, is_complete, select }
 import ./tender { Tender }
 import ./vocabulary { Kind, Qualifier }
-import ./wording { as_sentence, find_runs, spell, write_statement }
+import ./wording { as_sentence, find_runs, says_run, spell, write_statement }
 import ./words { Word }
 
 pub data Entry {
@@ -38,16 +39,53 @@ data Context {
   qualifications: List<Qualification>,
 }
 
-pub fn findings_for(tender: Tender, leaf: Size) -> List<Finding> {
+fn Context.of(tender: Tender, leaf: Size) -> Context {
+  // It has every word of the leaf and of the lists above it, and nothing from outside the tender.
+  claim result.passages == passages_for(tender.parts, leaf)
+  claim every passage in result.passages { is_read(tender.words, passage, result.reading.words) }
+  claim every word in result.reading.words { tender.words.has(word) }
+
+  // If it makes a demand, each of its conditions and exceptions is in a labeled phrase.
+  claim result.scopes == find_scopes(result.reading)
+  claim result.governs == find_governing(result.reading, result.scopes)
+  claim every found in result.qualifications { has_own_label(result.reading, found) }
+  claim result.scopes.is_empty() or every at in 0..result.reading.size() {
+    is_labeled(result.reading, result.qualifications, at)
+  }
+
   passages = passages_for(tender.parts, leaf)
   reading = Reading.of(tender.words, passages)
   scopes = find_scopes(reading)
   governs = find_governing(reading, scopes)
   qualifications = scopes.flat_map(scope => find_qualifications(reading, scope))
-  context = Context { passages, reading, scopes, governs, qualifications }
+  Context { passages, reading, scopes, governs, qualifications }
+}
+
+pub fn findings_for(tender: Tender, leaf: Size) -> List<Finding> {
+  // Each demand that's complete in the leaf's reading has a finding, and nothing else has.
+  claim if Context.of(tender, leaf) returns whole {
+    result.size == whole.scopes.count(scope => is_complete(whole.reading, scope.demand))
+      and every scope in whole.scopes {
+        if is_complete(whole.reading, scope.demand) { result.has(whole.finding(tender, scope)) }
+      }
+  }
+
+  context = Context.of(tender, leaf)
   context.scopes
     .filter(scope => is_complete(context.reading, scope.demand))
     .map(scope => context.finding(tender, scope))
+}
+
+// The demand's own words, and each negative, condition and exception that governs a list above it.
+spec fn Context.must_keep(self, scope: Scope, at: Size) -> Bool {
+  at < @reading.size()
+    and at < @governs.size
+    and ((scope.demand.span.has(at) and not is_separator(@reading, at))
+      or (@governs[at] and @reading.depth(at) < scope.depth and @reading.words[at].is_limiting()))
+}
+
+spec fn labeled(entry: Entry, kind: Qualifier) -> [Text] {
+  if kind is :condition { entry.conditions } else { entry.exceptions }
 }
 
 fn Context.finding(self, tender: Tender, scope: Scope) -> Finding {
@@ -55,13 +93,41 @@ fn Context.finding(self, tender: Tender, scope: Scope) -> Finding {
   claim result.entry.parties.size > 0
     or result.entry.flags.any(flag => flag.concern is :unclear_subject)
 
+  claim result.entry.kind == force_of(@reading, scope.demand, scope.subject).kind
+
+  // The statement has each word that it must keep, with the run of chosen words around it.
+  claim every at in 0..@reading.size() {
+    if @must_keep(scope, at) {
+      any run in find_runs(@reading, select(@reading, @scopes, scope, @governs)) {
+        run.has(at) and says_run(result.entry.statement, tender.source, @reading, run)
+      }
+    }
+  }
+
+  // A phrase that begins with such a word is listed under its own label.
+  claim every found in @qualifications {
+    if @must_keep(scope, found.span.start) {
+      labeled(result.entry, found.kind)
+        .has(spell(tender.source, within(@reading.words, found.span)))
+    }
+  }
+
+  // So is a rider, which is in the statement too.
+  claim every rider in @riders(scope) {
+    result.entry.statement.contains(spell_passage(tender, rider))
+      and if rider.purpose is :rider(some(kind)) {
+        labeled(result.entry, kind).has(spell_passage(tender, rider))
+      } else {
+        true
+      }
+  }
+
   is_selected = select(@reading, @scopes, scope, @governs)
   runs = find_runs(@reading, is_selected)
   riders = @riders(scope)
   used = runs.flat_map(run => copy @reading.words[run.start..run.end])
     + riders.flat_map(rider => copy within(tender.words, rider.span))
-  sentences = [write_statement(tender.source, @reading, scope, runs)].list()
-    + riders.map(rider => as_sentence(spell_passage(tender, rider)))
+  statement = with_riders(write_statement(tender.source, @reading, scope, runs), tender, riders)
   force = force_of(@reading, scope.demand, scope.subject)
   actor = @actor(scope, force.kind, is_selected)
 
@@ -72,7 +138,7 @@ fn Context.finding(self, tender: Tender, scope: Scope) -> Finding {
       .filter(passage => passage.purpose is :title)
       .map(passage => spell_passage(tender, passage)),
     parties: if actor is :named(parties) { parties } else { [] },
-    statement: sentences.join(" "),
+    statement,
     conditions: @qualifiers(tender, :condition, is_selected, riders),
     exceptions: @qualifiers(tender, :exception, is_selected, riders),
     flags: @flags(tender, scope, force, actor, is_selected),
@@ -80,6 +146,15 @@ fn Context.finding(self, tender: Tender, scope: Scope) -> Finding {
   }
 
   Finding { entry, anchor: @reading.words[scope.anchor].index, used: used.map(word => word.index) }
+}
+
+fn with_riders(take sentence: Text, tender: Tender, riders: [Passage]) -> Text {
+  claim result.starts_with(sentence)
+  claim every rider in riders { result.contains(spell_passage(tender, rider)) }
+
+  var text = sentence
+  for rider in riders { text.add(" {as_sentence(spell_passage(tender, rider))}") }
+  text
 }
 
 fn spell_passage(tender: Tender, passage: Passage) -> Text {
@@ -110,6 +185,21 @@ fn Context.qualifiers(
   is_selected: [Bool],
   riders: [Passage],
 ) -> List<Text> {
+  // Each chosen phrase and rider of this kind is listed, and nothing else is.
+  claim every found in @qualifications {
+    if found.kind == kind and is_selected[found.span.start] {
+      result.has(spell(tender.source, within(@reading.words, found.span)))
+    }
+  }
+
+  claim every rider in riders {
+    if rider.purpose == :rider(kind) { result.has(spell_passage(tender, rider)) }
+  }
+
+  claim result.size
+    == @qualifications.count(found => found.kind == kind and is_selected[found.span.start])
+      + riders.count(rider => rider.purpose == :rider(kind))
+
   phrases = @qualifications
     .filter(found => found.kind == kind and is_selected[found.span.start])
     .map(found => spell(tender.source, within(@reading.words, found.span)))
@@ -120,9 +210,16 @@ fn Context.qualifiers(
 
 // A rider on an item isn't about a demand that was complete before the item's list began.
 fn Context.riders(self, scope: Scope) -> List<Passage> {
+  claim every rider in result { @passages.has(rider) and rider.purpose is :rider(_) }
+  claim every passage in @passages {
+    if passage.purpose is :rider(_) and passage.part <= scope.depth {
+      result.any(rider => rider.span == passage.span)
+    }
+  }
+
   var riders =
     @passages.filter(passage => passage.purpose is :rider(_) and passage.part <= scope.depth)
-  riders.dedup_by(rider => rider.span.start)
+  riders.dedup_by(rider => rider.span)
   riders
 }
 

@@ -13,6 +13,7 @@ pub data Reading { words: List<Word>, places: List<Place> } where words.size == 
 pub fn Reading.of(tender: [Word], passages: [Passage]) -> Reading {
   // No word of the sentence is left out.
   claim every passage in passages { is_read(tender, passage, result.words) }
+  claim every word in result.words { tender.has(word) }
 
   var words = List<Word>(), places = List<Place>()
   for passage in passages {
@@ -27,7 +28,7 @@ pub fn Reading.of(tender: [Word], passages: [Passage]) -> Reading {
   Reading { words, places }
 }
 
-spec fn is_read(tender: [Word], passage: Passage, words: [Word]) -> Bool {
+pub spec fn is_read(tender: [Word], passage: Passage, words: [Word]) -> Bool {
   passage.purpose is not :sentence | :kept_list
     or every at in passage.span.start..passage.span.end {
       at < tender.size and words.has(tender[at])
