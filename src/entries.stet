@@ -1,6 +1,6 @@
 // Makes the entries for one reading.
 import ./actors { Actor, actor_of }
-import ./citations { Quotation, quote }
+import ./citations { Quotation, is_exact, is_quoted_in, quote }
 import ./flags { Flag, doubtful_qualifiers, further_demands, has_unmarked_list }
 import ./force { Force, force_of }
 import ./outline { points_forward }
@@ -29,6 +29,18 @@ pub data Entry {
 
 // An entry, and where it came from. The numbers are positions in the whole tender.
 pub data Finding { entry: Entry, anchor: Size, used: List<Size> }
+
+// An entry names who must act or is flagged, and its quotations are the tender's own bytes.
+pub spec fn is_sound(source: Str, entry: Entry) -> Bool {
+  (entry.parties.size > 0 or entry.flags.any(flag => flag.concern is :unclear_subject))
+    and every quotation in entry.source { is_exact(source, quotation) }
+}
+
+pub spec fn quotes_all_used(tender: Tender, finding: Finding) -> Bool {
+  every at in finding.used {
+    at < tender.words.size and is_quoted_in(finding.entry.source, tender.words[at])
+  }
+}
 
 // What all the demands of one reading have in common.
 data Context {
@@ -62,6 +74,10 @@ fn Context.of(tender: Tender, leaf: Size) -> Context {
 }
 
 pub fn findings_for(tender: Tender, leaf: Size) -> List<Finding> {
+  claim every finding in result {
+    is_sound(tender.source, finding.entry) and quotes_all_used(tender, finding)
+  }
+
   // Each demand that's complete in the leaf's reading has a finding, and nothing else has.
   claim if Context.of(tender, leaf) returns whole {
     result.size == whole.scopes.count(scope => is_complete(whole.reading, scope.demand))
@@ -89,9 +105,14 @@ spec fn labeled(entry: Entry, kind: Qualifier) -> [Text] {
 }
 
 fn Context.finding(self, tender: Tender, scope: Scope) -> Finding {
-  // An entry names who must act, or is flagged.
-  claim result.entry.parties.size > 0
-    or result.entry.flags.any(flag => flag.concern is :unclear_subject)
+  claim is_sound(tender.source, result.entry)
+  claim if every word in @reading.words { tender.words.has(word) } {
+    quotes_all_used(tender, result)
+  }
+
+  claim every at in 0..@reading.size() {
+    if @must_keep(scope, at) { result.used.has(@reading.words[at].index) }
+  }
 
   claim result.entry.kind == force_of(@reading, scope.demand, scope.subject).kind
 

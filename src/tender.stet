@@ -8,15 +8,14 @@ import ./saving { unmark_saving_verbs }
 import ./structure { find_parts }
 import ./tokens { tokenize }
 import ./vocabulary { Vocabulary }
-import ./words { Word, are_in_order, classify }
+import ./words { Word, classify, is_whole_tender }
 
 pub type Tender {
   pub readonly source: Text,
   pub readonly words: List<Word>,
   pub readonly parts: List<Part>,
 }
-  claim every at, word in @words { word.index == at }
-  claim are_in_order(@words)
+  claim is_whole_tender(@words)
 
   // A word in quotation marks is never an obligation word.
   claim every word in @words { not (word.is_quoted and word.is_obligation()) }

@@ -59,6 +59,10 @@ pub spec fn are_in_order(words: [Word]) -> Bool {
   }
 }
 
+pub spec fn is_whole_tender(words: [Word]) -> Bool {
+  are_in_order(words) and every at, word in words { word.index == at }
+}
+
 pub fn classify(tokens: [Token], vocabulary: Vocabulary) -> List<Word> {
   claim result.size == tokens.size
   claim every at, word in result { word.index == at and word.token == tokens[at] }
