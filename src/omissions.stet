@@ -1,9 +1,9 @@
 // Lists what's passed over: the words that might have made or limited an entry, but are in none,
 // and those that name an item and may be in the wrong ones.
-import ./citations { Quotation, quote_line }
+import ./citations { Quotation, is_exact, quote_line }
 import ./parts { Passage }
 import ./provisions { within }
-import ./references { names_item, read_names }
+import ./references { is_lettered_item, names_item, read_names }
 import ./riders { find_not_required }
 import ./tender { Tender }
 import ./tokens { Span }
@@ -13,18 +13,59 @@ pub data Omission { reason: Text, context: Quotation }
 
 // `is_used` says which of the tender's words are in an entry. The result is in the tender's order.
 pub fn find_omissions(tender: Tender, is_used: [Bool]) -> List<Omission> {
+  claim every omission in result { is_exact(tender.source, omission.context) }
+  claim every at, word in tender.words {
+    if word.role is :obligation(_) | :mention(_) {
+      is_used.get(at) == true or any omission in result { omission.context.has(word) }
+    }
+  }
+
+  claim every part in tender.parts {
+    every passage in part.passages {
+      if is_stray(tender.words, passage, is_used) { is_listed(result, tender.words, passage) }
+    }
+  }
+
   // The "shall" of "Item (d) shall not apply" is listed with its sentence, and not again.
   limits = stray_limits(tender, is_used)
   var omissions = copy limits
-  for index in unused_obligations(tender.words, is_used) {
+  unused = unused_obligations(tender.words, is_used)
+  for at, index in unused {
+    invariant every limit in limits { omissions.has(limit) }
+    invariant every done in unused[..at] {
+      done < tender.words.size
+        and any omission in omissions { omission.context.has(tender.words[done]) }
+    }
+
     word = tender.words[index]
-    if not (word.is_obligation() and is_quoted_in(limits, word)) {
+    if not (word.is_obligation() and is_within_one(limits, word)) {
       omissions.push(omitted_word(tender, index))
     }
   }
 
   omissions.sort_by_int(omission => omission.context.start)
   omissions
+}
+
+// Whether a passage is a rider that's in no entry, or names an item that it wasn't added to by name
+// and isn't a demand's own words.
+pub spec fn is_stray(words: [Word], passage: Passage, is_used: [Bool]) -> Bool {
+  span = passage.span
+  span.start < span.end <= words.size
+    and ((passage.purpose is :rider(some(_)) and is_used.get(span.start) == false)
+      or (not passage.is_placed and any at in span.start..span.end {
+        is_lettered_item(words, at)
+          and (passage.purpose is :rider(_) or passage.closes_list or is_used.get(at) == false)
+      }))
+}
+
+// Whether some omission's quotation starts in a passage.
+pub spec fn is_listed(omissions: [Omission], words: [Word], passage: Passage) -> Bool {
+  any omission in omissions { starts_in(omission.context.start, words, passage.span) }
+}
+
+spec fn starts_in(offset: Int, words: [Word], span: Span) -> Bool {
+  any at in span.start..span.end { at < words.size and offset == words[at].token.start }
 }
 
 fn unused_obligations(words: [Word], is_used: [Bool]) -> List<Size> {
@@ -43,7 +84,11 @@ fn unused_obligations(words: [Word], is_used: [Bool]) -> List<Size> {
 }
 
 // The omissions are in the tender's order.
-fn is_quoted_in(omissions: [Omission], word: Word) -> Bool {
+fn is_within_one(omissions: [Omission], word: Word) -> Bool {
+  claim if result {
+    any omission in omissions { omission.context.has(word) }
+  }
+
   earlier = omissions.partition_point(omission => omission.context.start <= word.token.start)
   omissions.get(earlier - 1) is some(omission) and word.token.end <= omission.context.end
 }
@@ -52,6 +97,8 @@ fn is_quoted_in(omissions: [Omission], word: Word) -> Bool {
 const context_words = 8
 
 fn omitted_word(tender: Tender, index: Size) -> Omission {
+  claim is_exact(tender.source, result.context) and result.context.has(tender.words[index])
+
   word = tender.words[index]
   nearby = Span {
     start: max(index - context_words, 0),
@@ -71,20 +118,17 @@ fn omitted_word(tender: Tender, index: Size) -> Omission {
 }
 
 fn stray_limits(tender: Tender, is_used: [Bool]) -> List<Omission> {
+  claim every omission in result { is_exact(tender.source, omission.context) }
+  claim every part in tender.parts {
+    every passage in part.passages {
+      if is_stray(tender.words, passage, is_used) { is_listed(result, tender.words, passage) }
+    }
+  }
+
   var omissions = List<Omission>()
   for part in tender.parts {
     for passage in part.passages {
-      at = stray_limit(tender.words, passage, is_used)
-        else stray_name(tender.words, passage, is_used)
-        else continue
-      omissions.push(Omission {
-        reason: if is_used[at] {
-          "this names an item, and may be in the wrong entries"
-        } else {
-          "this may limit a demand, but it's unclear which"
-        },
-        context: quote_line(tender.source, tender.words, passage.span, at),
-      })
+      if omitted_limit(tender, passage, is_used) is some(omission) { omissions.push(omission) }
     }
   }
 
@@ -93,9 +137,29 @@ fn stray_limits(tender: Tender, is_used: [Bool]) -> List<Omission> {
   omissions
 }
 
+fn omitted_limit(tender: Tender, passage: Passage, is_used: [Bool]) -> Omission? {
+  claim if result is some(omission) { is_exact(tender.source, omission.context) }
+  claim if is_stray(tender.words, passage, is_used) {
+    result is some(omission) and starts_in(omission.context.start, tender.words, passage.span)
+  }
+
+  at = try (stray_limit(tender.words, passage, is_used)
+    else stray_name(tender.words, passage, is_used))
+  Omission {
+    reason: if is_used[at] {
+      "this names an item, and may be in the wrong entries"
+    } else {
+      "this may limit a demand, but it's unclear which"
+    },
+    context: quote_line(tender.source, tender.words, passage.span, at),
+  }
+}
+
 // Returns a word on the line to quote, if a passage is in no entry, and is a rider or says that
 // something is not required.
 fn stray_limit(words: [Word], passage: Passage, is_used: [Bool]) -> Size? {
+  claim if result is some(at) { passage.span.is_empty() or passage.span.has(at) }
+
   span = passage.span
   if passage.purpose is :rider(some(_)) {
     return if is_used[span.start] { none } else { span.start }
@@ -113,6 +177,15 @@ fn stray_limit(words: [Word], passage: Passage, is_used: [Bool]) -> Size? {
 // Returns where a passage names an item, if it may be an exception to that item and hasn't been
 // added to it by name. This needs no list of verbs, so "Item (b) lapses in June" is caught too.
 fn stray_name(words: [Word], passage: Passage, is_used: [Bool]) -> Size? {
+  claim if result is some(at) { passage.span.has(at) }
+  claim if result is none and not passage.is_placed {
+    every at in passage.span.start..passage.span.end {
+      if is_lettered_item(words, at) {
+        passage.purpose is not :rider(_) and not passage.closes_list and is_used.get(at) != false
+      }
+    }
+  }
+
   if passage.is_placed { return none }
 
   is_limit = passage.closes_list or passage.purpose is :rider(_) | :doubt

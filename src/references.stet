@@ -46,6 +46,8 @@ const ordinals = word_set("first second third fourth fifth sixth seventh eighth 
 // Whether "item (b)", "clause 3.1(b)", "item 2" or "second item" starts at `at`. A row of a table,
 // such as "Item 2 Excavation", names nothing.
 pub fn names_item(words: [Word], at: Size) -> Bool {
+  claim if is_lettered_item(words, at) { result }
+
   word = words[at]
   if word.is_in(ordinals) {
     return key_at(words, at + 1) == "item" and key_at(words, at + 2) != "of"
@@ -53,13 +55,28 @@ pub fn names_item(words: [Word], at: Size) -> Bool {
 
   if not word.is_in(divisions) { return false }
 
-  (_, end) = read_reference(words, at + 1) else return false
-  if words[end - 1].key() == ")" { return true }
+  has_number = words.get(at + 1) is some(number) and number.token.is_number()
+  end = if has_number { at + 2 } else { at + 1 }
+  if key_at(words, end) == "(" and key_at(words, end + 2) == ")" {
+    label = key_at(words, end + 1)
+    if label.size <= 2 or label.trim_chars(ascii_set("ivx")).is_empty() { return true }
+  }
 
   is_row = words.get(end) is some(next)
     and not next.token.starts_line()
     and (next.token.is_capitalized or next.key() is ":" | "-" | "|")
-  is_item_word(word) and not is_row
+  has_number and is_item_word(word) and not is_row
+}
+
+// As in "item (b)" and "clause 3.1(b)".
+pub spec fn is_lettered_item(words: [Word], at: Int) -> Bool {
+  if not (0 <= at and at + 3 < words.size) { return false }
+  bracket = if words[at + 1].token.is_number() { at + 2 } else { at + 1 }
+  words[at].token.key[..] is "item" | "items" | "clause" | "clauses" | "paragraph" | "paragraphs"
+    and bracket + 2 < words.size
+    and words[bracket].token.key == "("
+    and words[bracket + 1].token.key.size == 1
+    and words[bracket + 2].token.key == ")"
 }
 
 // Whether a word may stand between the references of one subject, or after them.

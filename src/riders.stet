@@ -204,6 +204,8 @@ fn has_exception(text: [Word]) -> Bool {
 
 // Returns the position of the last word of "is not required", if the words say that.
 pub fn find_not_required(text: [Word]) -> Size? {
+  claim if result is some(at) { at < text.size }
+
   for at, word in text {
     if word.key() != "required" or word.is_quoted { continue }
     helpers = text[(text[..at].find_last_where(other => not is_before_verb(other)) else -1) + 1..at]
