@@ -49,6 +49,13 @@ fn read_vocabulary(options: Options) -> Vocabulary {
 }
 
 fn run(options: Options) {
+  // What's printed is the whole of the checklist that `extract` made, and nothing else.
+  claim if succeeds {
+    any extract(_, _) returned checklist {
+      io.printed() == report.write(checklist, options.format).bytes
+    }
+  }
+
   vocabulary = read_vocabulary(options)
   checklist = extract(read_text(options.tender.path(), options.tender.text()), vocabulary)
   output = report.write(checklist, options.format)

@@ -11,6 +11,8 @@ import ./vocabulary { Kind }
 pub type Format = text | csv | json
 
 pub fn write(checklist: Checklist, chosen: Format) -> Text {
+  claim if chosen is :text { result == as_text(checklist) }
+
   match chosen {
     :text => as_text(checklist)
     :csv => as_csv(checklist)
@@ -28,46 +30,85 @@ fn section(checklist: Checklist, kind: Kind) -> List<Entry> {
 fn entry_id(kind: Kind, position: Size) -> Text { "{kind.letter}{position + 1}" }
 
 fn as_text(checklist: Checklist) -> Text {
-  var text = ""
-  for kind in Kind.all {
-    entries = section(checklist, kind)
-    text.add("{kind.plural.upper_ascii()} ({entries.size})\n\n")
-    for position, entry in entries { add_entry(edit text, entry_id(kind, position), entry) }
-  }
+  claim result.bytes.starts_with(
+    section_text(checklist, :duty).bytes
+      + section_text(checklist, :prohibition).bytes
+      + section_text(checklist, :permission).bytes
+  )
 
+  claim every omission in checklist.passed_over { result.contains(omission_text(omission)) }
+
+  var text = section_text(checklist, :duty)
+  text.add(section_text(checklist, :prohibition))
+  text.add(section_text(checklist, :permission))
   if not checklist.passed_over.is_empty() {
     text.add("PASSED OVER ({checklist.passed_over.size})\n\n")
   }
 
-  for omission in checklist.passed_over {
-    text.add("    {printable(omission.context.cited())}\n    Why: {printable(omission.reason)}\n\n")
-  }
+  for omission in checklist.passed_over { text.add(omission_text(omission)) }
 
   flagged = checklist.entries.count(entry => not entry.flags.is_empty())
   text.add("{checklist.entries.size.with_noun("entry", "entries")}, {flagged} to check.\n")
   text
 }
 
-fn add_entry(edit text: Text, id: Str, entry: Entry) {
-  heading = if entry.headings.is_empty() { "" } else { " ({entry.headings.join(" > ")})" }
-  text.add("[ ] {id}  {printable(entry.clause + heading)}\n    {printable(entry.statement)}\n")
-  add_field(
-    edit text,
-    "Who:",
-    if entry.parties.is_empty() { "UNCLEAR" } else { entry.parties.join(", ") },
-  )
-  for condition in entry.conditions { add_field(edit text, "Condition:", condition) }
-  for exception in entry.exceptions { add_field(edit text, "Exception:", exception) }
-  for flag in entry.flags { add_field(edit text, "CHECK:", flag.message()) }
-  for at, quotation in entry.source {
-    add_field(edit text, if at == 0 { "Source:" } else { "" }, quotation.cited())
+fn section_text(checklist: Checklist, kind: Kind) -> Text {
+  claim result.starts_with(kind.plural.upper_ascii())
+  claim every position, entry in section(checklist, kind) {
+    result.contains(entry_text(entry_id(kind, position), entry))
   }
 
-  text.add("\n")
+  entries = section(checklist, kind)
+  blocks = List.filled_by(entries.size, at => entry_text(entry_id(kind, at), entries[at]))
+  "{kind.plural.upper_ascii()} ({entries.size})\n\n{joined(blocks)}"
 }
 
-fn add_field(edit text: Text, label: Str, value: Str) {
-  text.add("    {label.pad_end(11)}{printable(value)}\n")
+fn joined(pieces: [Text]) -> Text {
+  claim every piece in pieces { result.contains(piece) }
+
+  var text = ""
+  for piece in pieces { text.add(piece) }
+  text
+}
+
+fn omission_text(omission: Omission) -> Text {
+  "    {printable(omission.context.cited())}\n    Why: {printable(omission.reason)}\n\n"
+}
+
+fn entry_text(id: Str, entry: Entry) -> Text {
+  claim every line in entry_lines(id, entry) { result.contains(line) }
+
+  joined(entry_lines(id, entry))
+}
+
+fn entry_lines(id: Str, entry: Entry) -> List<Text> {
+  // The statement comes below the clause, and each other thing has a line with its own label.
+  claim result.size > 1 and result[1] == field("", entry.statement, width: 0)
+  claim every condition in entry.conditions { result.has(field("Condition:", condition)) }
+  claim every exception in entry.exceptions { result.has(field("Exception:", exception)) }
+  claim every flag in entry.flags { result.has(field("CHECK:", flag.message())) }
+
+  heading = if entry.headings.is_empty() { "" } else { " ({entry.headings.join(" > ")})" }
+  var lines: List<Text> = [
+    "[ ] {id}  {printable(entry.clause + heading)}\n",
+    field("", entry.statement, width: 0),
+    field("Who:", if entry.parties.is_empty() { "UNCLEAR" } else { entry.parties.join(", ") }),
+  ]
+  for condition in entry.conditions { lines.push(field("Condition:", condition)) }
+  for exception in entry.exceptions { lines.push(field("Exception:", exception)) }
+  for flag in entry.flags { lines.push(field("CHECK:", flag.message())) }
+  for at, quotation in entry.source {
+    lines.push(field(if at == 0 { "Source:" } else { "" }, quotation.cited()))
+  }
+
+  lines.push("\n")
+  lines
+}
+
+fn field(label: Str, value: Str, width: Size = 11) -> Text {
+  claim result.contains(label) and result.contains(printable(value))
+
+  "    {label.pad_end(width)}{printable(value)}\n"
 }
 
 // A tender comes from outside, so it mustn't be able to send escape codes to the terminal.
@@ -151,6 +192,8 @@ fn as_json(checklist: Checklist) -> Text {
 }
 
 fn json_section(checklist: Checklist, kind: Kind) -> List<JsonEntry> {
+  claim result.map(each => each.entry.value) == section(checklist, kind)
+
   entries = section(checklist, kind)
   List.filled_by(entries.size, at => JsonEntry {
     id: entry_id(kind, at),
