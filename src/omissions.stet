@@ -189,22 +189,20 @@ fn stray_name(words: [Word], passage: Passage, is_used: [Bool]) -> Size? {
   if passage.is_placed { return none }
 
   is_limit = passage.closes_list or passage.purpose is :rider(_) | :doubt
-  var is_in_exception = false
+  var is_in_exception = false, read_up_to = 0
   for at in passage.span.start..passage.span.end {
     word = words[at]
     if word.role is :qualifier(:exception) { is_in_exception = true }
     if word.is_obligation() or word.key() is "," | ";" { is_in_exception = false }
-    if names_item(words, at)
-        and (is_limit or is_in_exception or not is_used[at] or is_made_optional(words, at)) {
-      return at
+    if not names_item(words, at) { continue }
+    if is_limit or is_in_exception or not is_used[at] { return at }
+
+    // As in "item (b) may be left out" and "item (b) need not be done".
+    if at >= read_up_to and read_names(words, at) is some(names) {
+      if role_at(words, names.end) is some(:obligation(:permission)) { return at }
+      read_up_to = names.end
     }
   }
 
   none
-}
-
-// As in "item (b) may be left out" and "item (b) need not be done".
-fn is_made_optional(words: [Word], at: Size) -> Bool {
-  read_names(words, at) is some(names)
-    and role_at(words, names.end) is some(:obligation(:permission))
 }

@@ -62,3 +62,6 @@ awk 'BEGIN {
   for (name = 0; name < 50000; name++) printf "clause 1, "
 }' > names
 expect_summary names '1 entry, 0 to check.'
+
+sed 's/clause 1,/clause 1(a),/g' names > items
+expect_summary items '1 entry, 0 to check.'
