@@ -1,6 +1,6 @@
 import ./checklist { extract }
 import ./demands { find_demands }
-import ./fixtures { last_reading }
+import ./fixtures { entries, last_reading }
 import ./subjects { find_subject }
 import ./vocabulary { Vocabulary }
 
@@ -136,4 +136,33 @@ test "a ban that's listed with its negative is a prohibition" {
 test "a release that's listed with its negative is a permission" {
   expect kind_when_listed("permission", each("is not required to", "does not need to", "need not"))
     == :permission
+}
+
+test "every entry under a ban is a prohibition, however it's worded and laid out" {
+  ban = each(
+    "the Contractor must not",
+    "the Contractor may never",
+    "the Contractor is not permitted to",
+    "the Contractor is required not to",
+    "the Contractor undertakes not to",
+    "the Contractor is forbidden to",
+    "the Contractor shall be forbidden to",
+    "no Contractor may",
+    "on no occasion may the Contractor",
+  )
+  action =
+    each("burn waste", "be responsible for two sites", "have liability for them", "burn no waste")
+  tender = each(
+    "# @.",
+    "If it is dry, # @, unless told.",
+    "#:\n(a) dig; or\n(b) @.",
+    "#, if it is dry:\n(a) at night:\n  (i) @.",
+    "The Engineer may watch, but # (a) dig; or (b) @.",
+  )
+    .replace("#", ban)
+    .replace("@", action)
+  Log.line("{tender}")
+  found = entries(tender).filter(entry => not entry.statement.contains("watch"))
+  expect found.any(entry => entry.statement.contains(action))
+  expect found.all(entry => entry.kind is :prohibition)
 }
