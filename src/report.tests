@@ -1,0 +1,59 @@
+// The text format has claims. The other two are read back, and compared with the checklist.
+import ./checklist { extract }
+import ./fixtures { example_vocabulary }
+
+const tender = """
+  4 Site
+  4.1 If asked, the Contractor shall, while it is dry:
+      (a) dig, unless told;
+      (b) not burn "green" waste; and
+      (c) fill, and the Engineer may watch,
+      except in winter.
+      Item (a) is waived on Sundays. Item (c) lapses in June.
+  4.2 Skips must be covered. Nobody may smoke.
+  4.3 "Skip" means what may hold waste.
+  """
+
+fn sample() -> Checklist { extract(tender, example_vocabulary()) }
+
+fn of_kind(checklist: Checklist, kind: Kind) -> List<Entry> {
+  checklist.entries.filter(entry => entry.kind == kind)
+}
+
+test "JSON has each entry whole, in the list for its kind" {
+  checklist = sample()
+  document = json.decode<JsonChecklist>(write(checklist, :json))
+  expect document.duties.map(each => each.entry.value) == of_kind(checklist, :duty)
+  expect document.prohibitions.map(each => each.entry.value) == of_kind(checklist, :prohibition)
+  expect document.permissions.map(each => each.entry.value) == of_kind(checklist, :permission)
+  expect document.passed_over == checklist.passed_over
+  expect Kind.all.all(kind => not of_kind(checklist, kind).is_empty())
+}
+
+test "CSV has each of an entry's conditions, exceptions and flags under its heading" {
+  checklist = sample()
+  rows = csv.rows(write(checklist, :csv), ',')
+  entries = checklist.entries.sorted_by(entry => Int(entry.kind))
+  expect rows.size == 1 + entries.size + checklist.passed_over.size
+  expect entries.any(entry => entry.conditions.size > 1 and entry.exceptions.size > 1)
+  for at, entry in entries {
+    row = Map.of_pairs(
+      List.filled_by(rows[0].size, column => (rows[0][column], rows[at + 1][column]))
+    )
+    expect row.get("Kind") == entry.kind.name
+    expect row.get("Who") == entry.parties.join("\n")
+    expect row.get("Statement") == entry.statement
+    expect row.get("Conditions") == entry.conditions.join("\n")
+    expect row.get("Exceptions") == entry.exceptions.join("\n")
+    expect row.get("Check") == entry.flags.map(flag => flag.message()).join("\n")
+  }
+
+  expect rows[1 + entries.size..].map(row => row[9])
+    == [`7:36 "Item (c) lapses in June"`, `9:1 "4.3 "Skip" means what may hold waste."`]
+}
+
+test "printing changes only control characters" (text: Text) {
+  shown = printable(text).char_list()
+  expect shown
+    == text.char_list().map(c => if c != '\t' and c.is_unsafe_to_print() { '\u{fffd}' } else { c })
+}
