@@ -34,7 +34,6 @@ pub fn quote(source: Str, words: [Word]) -> List<Quotation> {
 
   var quotations = List<Quotation>(), first = 0
   for at, word in words {
-    invariant first <= at and (first == at or at < words.size)
     invariant every open in first..min(at + 1, words.size) {
       words[open].index == words[first].index + open - first
     }

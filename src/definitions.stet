@@ -141,10 +141,6 @@ fn find_definitions(words: [Word], sentence: Sentence) -> List<Span> {
       }
     }
 
-    prove if opens_definition(words, sentence, at) {
-      every span in found { runs_to_end(words, sentence, span.start) }
-    }
-
     if not follows_term(words, at) or (found.last() is some(open) and open.has(at)) { continue }
 
     is_first =

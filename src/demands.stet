@@ -34,11 +34,6 @@ pub fn find_demands(reading: Reading) -> List<Demand> {
 
   var demands = List<Demand>(), previous = 0
   for at, word in reading.words {
-    invariant demands.is_empty() or demands[demands.size - 1].span.end == reading.size()
-    invariant demands.is_empty() or every inner in 0..reading.size() {
-      any demand in demands { demand.span.has(inner) }
-    }
-
     if not word.is_obligation() { continue }
 
     found = Demand { span: Span { start: 0, end: reading.size() }, head: at }

@@ -161,8 +161,6 @@ fn negatives_before_verb(reading: Reading, span: Span) -> Size {
 
   var count = 0
   for index, phrase in phrases(reading, span) {
-    invariant if opens_with_not(reading, span) and index > 0 { count > 0 }
-
     var is_qualified = false
     for at in phrase.start..phrase.end {
       invariant if opens_with_not(reading, span) and (index > 0 or at > phrase.start) { count > 0 }

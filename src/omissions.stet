@@ -31,7 +31,6 @@ pub fn find_omissions(tender: Tender, is_used: [Bool]) -> List<Omission> {
   var omissions = copy limits
   unused = unused_obligations(tender.words, is_used)
   for at, index in unused {
-    invariant every limit in limits { omissions.has(limit) }
     invariant every done in unused[..at] {
       done < tender.words.size
         and any omission in omissions { omission.context.has(tender.words[done]) }

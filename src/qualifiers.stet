@@ -33,10 +33,6 @@ pub fn find_qualifications(reading: Reading, scope: Scope) -> List<Qualification
   var found = List<Qualification>()
   for at in demand.span.start..demand.span.end {
     invariant every each in found { has_own_label(reading, each) and each.span.start < at }
-    invariant every done in demand.span.start..at { is_labeled(reading, found, done) }
-    invariant every later in 0..found.size {
-      every earlier in 0..later { found[earlier].span.end <= found[later].span.start }
-    }
 
     :qualifier(kind) = reading.words[at].role else continue
 

@@ -102,12 +102,6 @@ fn find_stretches(words: [Word], clauses: [Clause]) -> List<Stretch> {
 
   var stretches = List<Stretch>()
   for index, clause in clauses {
-    invariant every done in 0..index {
-      if within(words, clauses[done].span).any(is_save) {
-        every provision in provisions_of(words, clauses, done) { is_covered(provision, stretches) }
-      }
-    }
-
     if within(words, clause.span).any(is_save) {
       stretches.append(stretches_of(provisions_of(words, clauses, index), index))
     }

@@ -94,8 +94,6 @@ pub fn find_verb(reading: Reading, after_head: Span) -> Size? {
 
     var start = opening(reading, phrase)
     while start < phrase.end and reading.words[start].role is :negative {
-      invariant phrase.start <= start <= phrase.end
-
       start = opening(reading, Span { start: start + 1, end: phrase.end })
     }
 

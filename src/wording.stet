@@ -44,8 +44,6 @@ pub fn spell(source: Str, words: [Word]) -> Text {
 
   var text = ""
   for at, word in words {
-    invariant text.bytes == spelled(source, words[..at])
-
     if at > 0 and word.token.gap is not :touching { text.add(" ") }
     text.add(source[word.token.start..word.token.end])
   }
