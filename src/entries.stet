@@ -5,7 +5,7 @@ import ./flags { Flag, doubtful_qualifiers, further_demands, has_unmarked_list }
 import ./force { Force, force_of }
 import ./outline { points_forward }
 import ./parts { Passage, passages_for }
-import ./phrases { is_separator }
+import ./phrases { is_qualifier_at, is_separator }
 import ./provisions { within }
 import ./qualifiers { Qualification, find_qualifications, has_own_label, is_labeled }
 import ./reading { Reading, is_read }
@@ -100,6 +100,17 @@ spec fn Context.must_keep(self, scope: Scope, at: Size) -> Bool {
       or (@governs[at] and @reading.depth(at) < scope.depth and @reading.words[at].is_limiting()))
 }
 
+// Whether a condition or an exception has its first word at `at`, in a list above a demand.
+spec fn Context.is_above(self, scope: Scope, at: Size) -> Bool {
+  is_qualifier_at(@reading, at)
+    and @reading.depth(at) < scope.depth
+    and is_labeled(@reading, @qualifications, at)
+}
+
+spec fn has_doubt(flags: [Flag]) -> Bool {
+  any flag in flags { flag.concern is :may_also_apply }
+}
+
 spec fn labeled(entry: Entry, kind: Qualifier) -> [Text] {
   if kind is :condition { entry.conditions } else { entry.exceptions }
 }
@@ -112,6 +123,13 @@ fn Context.finding(self, tender: Tender, scope: Scope) -> Finding {
 
   claim every at in 0..@reading.size() {
     if @must_keep(scope, at) { result.used.has(@reading.words[at].index) }
+  }
+
+  // If a condition or an exception of a list above is left out, the entry is flagged.
+  claim every at in 0..@reading.size() {
+    if @is_above(scope, at) {
+      select(@reading, @scopes, scope, @governs)[at] or has_doubt(result.entry.flags)
+    }
   }
 
   claim result.entry.kind == force_of(@reading, scope.demand, scope.subject).kind
@@ -253,6 +271,9 @@ fn Context.flags(
   is_selected: [Bool],
 ) -> List<Flag> {
   claim if actor is :unclear(_) { result.size > 0 and result[0].concern is :unclear_subject }
+  claim every at in 0..@reading.size() {
+    if @is_above(scope, at) and is_selected.get(at) == false { has_doubt(result) }
+  }
 
   var flags = List<Flag>()
   if actor is :unclear(obscurity) {

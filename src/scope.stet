@@ -80,15 +80,35 @@ pub fn is_complete(reading: Reading, demand: Demand) -> Bool {
 // Marks the words that govern a list in this reading: the demand that ends its lead-in, and its
 // closing words as far as the next demand.
 pub fn find_governing(reading: Reading, scopes: [Scope]) -> List<Bool> {
+  claim result.size == reading.size()
+  claim every at in 0..reading.size() {
+    result[at] == (is_in_lead_in(reading, scopes, at) or is_in_closing(reading, scopes, at))
+  }
+
   var starts_demand = List.filled(reading.size() + 1, false)
   var ends_demand = List.filled(reading.size() + 1, false)
-  for scope in scopes {
+  for index, scope in scopes {
+    invariant every at in 0..=reading.size() {
+      starts_demand[at] == is_start(scopes[..index], at)
+        and ends_demand[at] == is_end(scopes[..index], at)
+    }
+
     starts_demand[scope.demand.span.start] = true
     ends_demand[scope.demand.span.end] = true
   }
 
   var governs = List.filled(reading.size(), false), is_inside = false
   for at in reverse 0..reading.size() {
+    invariant every done in at..reading.size() {
+      governs[done] == is_in_lead_in(reading, scopes, done)
+    }
+
+    invariant is_inside
+      == (at < reading.size()
+        and not is_break(reading, at)
+        and not is_start(scopes, at)
+        and is_in_lead_in(reading, scopes, at))
+
     if reading.opens_list(at)
         and at + 1 < reading.size()
         and reading.depth(at + 1) > reading.depth(at) {
@@ -99,13 +119,56 @@ pub fn find_governing(reading: Reading, scopes: [Scope]) -> List<Bool> {
     if starts_demand[at] or is_break(reading, at) { is_inside = false }
   }
 
+  is_inside = false
   for at in 0..reading.size() {
+    invariant is_inside == is_in_closing(reading, scopes, at - 1)
+    invariant every each in 0..reading.size() {
+      governs[each]
+        == (is_in_lead_in(reading, scopes, each)
+          or (each < at and is_in_closing(reading, scopes, each)))
+    }
+
     if is_break(reading, at) { is_inside = reading.places[at].passage.closes_list }
     if starts_demand[at] or ends_demand[at] { is_inside = false }
     if is_inside { governs[at] = true }
   }
 
   governs
+}
+
+// Whether the words from `at` run on to a list, with no new demand on the way.
+spec fn is_in_lead_in(reading: Reading, scopes: [Scope], at: Int) -> Bool {
+  decreases reading.words.size - at
+
+  next = at + 1
+  if at < 0 or next >= reading.words.size { return false }
+  (reading.opens_list(at) and reading.depth(next) > reading.depth(at))
+    or (not is_break(reading, next)
+      and not is_start(scopes, next)
+      and is_in_lead_in(reading, scopes, next))
+}
+
+// Whether the words up to `at` run on from a list, with no demand starting or ending on the way.
+spec fn is_in_closing(reading: Reading, scopes: [Scope], at: Int) -> Bool {
+  decreases at
+
+  if at <= 0 or at >= reading.words.size or is_start(scopes, at) or is_end(scopes, at) {
+    return false
+  }
+
+  if is_break(reading, at) {
+    reading.places[at].passage.closes_list
+  } else {
+    is_in_closing(reading, scopes, at - 1)
+  }
+}
+
+spec fn is_start(scopes: [Scope], at: Int) -> Bool {
+  any scope in scopes { scope.demand.span.start == at }
+}
+
+spec fn is_end(scopes: [Scope], at: Int) -> Bool {
+  any scope in scopes { scope.demand.span.end == at }
 }
 
 // Returns a flag for each word of the reading.
