@@ -5,7 +5,14 @@
   taken for the definition, but a party's own demand is kept. So after `(a) "Works" the works.`,
   "The Contractor shall insure them" is a duty, and "They shall be insured" is passed over.
 - **Does "…, except that item (b) is not required" belong to (b) alone, where it closes the list?**
-  Rules 1 and 7 clash there. Rule 1 is kept, so every item has those words.
+  Every item has those words, as rule 1 says, and they're listed as passed over, as rule 7 allows.
+- **Is a duty to prevent something a prohibition?** "Shall take care not to …" and "shall ensure
+  that staff do not …" are duties today. If they're prohibitions, rule 5 fails for them.
+- **How far can rules 7 and 8 go without a dictionary?** They stand in full, and these break them:
+  - Rule 7: a line that begins "(b) is waived" is read as an item, and "Clause 4.2 lapses" is lost
+    where 4.2 is an item. "The Engineer may waive item (b)" is a permission, and isn't in (b).
+  - Rule 8: "shall dig save work during frost" and "shall save in frost when told dig" show a
+    condition, since they look like "staff save work …" and "shall save on fuel when …".
 
 ## Readings that the owner has settled
 - **An exception in the last item,** as in "(c) remove waste, unless told otherwise", stays with (c)
@@ -33,11 +40,13 @@
 - "Shall dig and shall fill" makes two entries, and "shall dig and fill" makes one.
 - A sentence such as "This does not apply on Sundays" is added to the statements that it's about:
   those of the sentence before it, of "this clause" or "this section", or of the clauses that it
-  names. If those can't be found, it's listed as passed over. Other cross-references aren't followed.
+  names. If one can't be found, it's listed as passed over. Other cross-references aren't followed.
 - A bare marker is looked for at every depth of its numbered clause, in the same case, so (A) isn't
   (a). After "3.1(a) and" it's an item of 3.1. Outside any numbered clause it fits nothing.
 - If one marker of a sentence is in doubt, none of its items gets the sentence. An item of a list
   that stays whole has no entry of its own, so a sentence that names it is passed over.
+- A sentence that names an item and is in no entry is passed over, even if it limits nothing, as
+  "Item (b) is paid monthly" doesn't. A table's row, such as "Item 2 Excavation", names nothing.
 - "Item 2" is the item marked 2 in the sentence's clause, or else clause 2.
 - A numbered clause's or a heading's title of definitions covers all that's inside it. A lead-in, or
   a title with no number, covers only the list that comes next.
@@ -48,7 +57,9 @@
   and "…" shows where an item with its own obligation word doesn't complete its lead-in.
 - A passive sentence's party is the one after "by", or else the one whose duty leads into its list.
   A pronoun is never resolved.
-- Two negatives don't cancel. The entry is a flagged prohibition.
+- Two negatives don't cancel. The entry is a flagged prohibition, as "shall not refrain from" is.
+- A phrase that's listed with its negative, such as "is not permitted to", has the kind that the list
+  gives it, but is never a duty.
 - "May" makes no entry as a month, or in "which may" and "as the Engineer may direct".
 - Text outside any numbered clause is cited as "paragraph 3", and a bullet as "4.2 bullet 1.2".
 - Ruled lines and lines such as "Page 3 of 10" are skipped.

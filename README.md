@@ -59,28 +59,44 @@ that has no listed word, such as "Provide a crane", isn't found, and tables aren
 | List without bullets | the lines after a colon have no markers |
 
 `PASSED OVER`, at the end, lists each obligation word that's in no entry, with the reason. It also
-lists each sentence that may limit a demand, where it's unclear which.
+lists each sentence that may limit a demand, where it's unclear which, and each exception that names
+an item but couldn't be added to just that item.
+
+### Bans and releases
+A negative before the verb makes a prohibition, as do "shall burn no …", "shall be forbidden" and
+phrases such as "on no occasion". A release is a permission: "is not required to", "shall not be
+liable", "shall not have to" or "is not prohibited from". But "must not be liable" and "may not be
+responsible for" are bans. A negative after another verb, as in "shall take care not to …" or "shall
+ensure that staff do not …", leaves the entry a duty, with the negative in its statement.
 
 ### Exceptions that name items
 "Items (a) and (b) are not required if the site is empty" is added to those items, and to all that's
 beneath them. It has to be a sentence whose subject is the items, with a verb such as "does not
-apply", "applies only if" or "is not required".
+apply", "applies only if", "is not required" or "is waived".
 - The subject may say "item", "clause" or "paragraph", and has numbers such as `3.1(b)`, markers in
   brackets such as `(b)`, or ranges such as `(a) to (c)`. A marker means an item of the numbered
   clause that the sentence is in, unless it says "(b) of clause 3.2".
-- The sentence is passed over if a marker fits no item or more than one, or the subject has other
-  words, as "item (b) of Schedule 2" does. So is any other "is not required" that's in no entry.
-- Other verbs ("Item (b) is waived") and names ("the second item") aren't recognized. An item that's
-  named in a list's closing words ("except that item (b) …") or as an object ("This does not apply
-  to item (b)") isn't picked out, so those words go to the whole list.
+- The sentence is passed over if a name fits nothing, a marker fits more than one item, or the
+  subject has other words, as "item (b) of Schedule 2" does. So is any other "is not required"
+  that's in no entry.
+- With any other verb ("Item (b) lapses") or wording ("This does not apply to item (b)", "except
+  that item (b) …", "the second item"), it's listed under `PASSED OVER`. It also stays in the
+  entries that its place gives it to, so closing words still go to the whole list.
+- A demand that refers to an item, such as "The Engineer may waive item (b)", is only an entry of
+  its own. With an unknown verb, a name needs a word such as "item" or "clause" and a marker, or is
+  like "item 2" or "the second item", so "Clause 4.2 lapses" is missed. A line that begins "(b) is
+  waived" is taken for an item.
 
 ### "Save"
-Before a preposition, a word that begins a condition, "that" or a colon, "save" is read as "except"
-is. Before anything else ("save Sundays") it isn't recognized.
+Before a preposition, a word that begins a condition, "that", "those" or a colon, "save" is read as
+"except" is. Before anything else ("save Sundays") it isn't recognized.
 - It's a verb where a demand's verb is due and no other follows: "shall save on fuel", "shall reduce
   waste and save on fuel", or an item under "shall:". A comma or a second noun phrase shows another
-  verb, as in "shall save on Sundays lock the gate", but with neither, as in "shall save during
-  frost dig", "save" is misread as the verb.
+  verb, as in "shall save on Sundays lock the gate", but with neither, as in "shall save in frost
+  dig", "save" is misread as the verb.
+- Before a condition it's the verb only if the condition is one word, as in "shall save where
+  possible". So "shall save during frost dig" has an exception, and so, wrongly, has "shall save
+  during term time".
 - A later item under "shall:" with no "and" or "or" before it could be either. It's an exception if
   it has a condition, a day, a season, an emergency or a consent, or begins "save as" or "save for".
 - After a noun or a comma, as in "ensure that staff save on fuel", the verb is taken for an exception.
@@ -98,26 +114,54 @@ a line that begins with a quoted term is a definition too, with no need for a ve
   "Interpretation" aren't recognized.
 
 ## What's proved, and what's only tested
-Each of these is proved of one stage of the program, for every input to that stage:
-- An item is read with every word of the lead-ins and closing words above it, and with no passage
-  from elsewhere. Working out the nesting from the layout is only tested.
-- A word above an item that's recognized as starting a condition or an exception is chosen for the
-  statement, or picked out for a flag. One that governs the item's list is always chosen, and so is
-  a negative. Recognizing those words, "save" among them, what they govern and where their phrases
-  end is only tested.
-- A word found to be in quotation marks is never an obligation word, and only an obligation word
-  starts a demand. Pairing the marks and recognizing definitions are only tested.
-- A demand found to be negated is never a duty. Finding its negatives is only tested, and so is
-  telling a ban from a release such as "is not required to".
+The proofs hold for every tender and every pair of lists, whenever the program finishes. They start
+from how it has read the English. Splitting the text into words, giving each its role (obligation
+word, negative, condition and so on), pairing quotation marks, and working out the sentences and
+their nesting from the layout are only tested.
+
+Proved of the whole checklist:
+- Each obligation word that's recognized is in an entry's quotations, or in one under `PASSED OVER`.
+  So is the start of each sentence that's read as a condition or an exception of another.
+- Each demand that's found in an item has an entry that quotes the same words, and there are no
+  other entries. Where one demand ends and the next begins is only tested.
+- An entry names a party or is flagged as unclear. That it's the right party is only tested.
 - A quotation is exactly the tender's bytes at its offsets. Its line and column, and the clause's
   reference, are only tested.
-- An entry names a party or is flagged as unclear. That it's the right party is only tested.
-- An obligation word that no entry used is picked out for `PASSED OVER`, and each entry is in the
-  section for its kind and no other. Leaving it out there, when a sentence that's passed over
-  already quotes it, is only tested.
+- No stage that deals with "save" or definitions is skipped, and they change no other role.
+- The command prints the whole report of that checklist. As text, each entry is in the section for
+  its kind, with its statement and a labelled line for each condition, exception and flag. The CSV
+  and JSON, and that replacing control characters changes nothing else, are only tested.
 
-That an exception reaches just the items that it names, or else is passed over, is only tested.
+Proved of each entry:
+- It's read with every word of the lead-ins and closing words above it, and with no passage from
+  elsewhere. A negative, or the first word of a condition or an exception, is in its statement if
+  it's in the demand that leads into a list above, or in closing words before any new demand. If any
+  other condition or exception above is left out, the entry is flagged. Punctuation and capitals
+  where the pieces meet, and their order, are only tested.
+- A condition or an exception that it keeps in that way is listed under the label of the word that
+  begins its phrase, and a condition inside an exception's phrase isn't listed again. Where a phrase
+  ends is only tested.
+- A listed ban is a prohibition unless a negative is put inside it. A demand with "not" or "never"
+  straight after its obligation word, or whose subject begins with a negative, is never a duty, and
+  is a permission only if it has words such as "be required", "be liable" or "have to". Two
+  negatives that are found make a prohibition. Finding negatives in other places, and telling "shall
+  not be liable" from "must not be liable", are only tested.
 
-How the stages fit together, the wording and the three formats are only tested: by examples, against
-models of three-level lists and of lists of definitions in several layouts, on jumbled text, and on
-a tender of 2,000 pages.
+Proved of definitions, named items and "save":
+- Only an obligation word starts a demand, and none is left between paired quotation marks. Nor is
+  one left in the rest of a sentence after `"Works" means`, or in one that's found to be in a list
+  of definitions, if no bracket opens before it and it has no semicolon before any list of its own.
+  Other definitions, and finding those lists, are only tested.
+- A sentence that's read as ruling on named clauses is added to every clause that they're found to
+  mean and no other, or to none. If a number fits several clauses it may go to them as a flag.
+  Reading the names and looking them up are only tested.
+- Words such as "item (b)" or "clause 3.1(b)", outside a definition, are passed over unless they're
+  in such a sentence that was added, or in an entry as a demand's own words. Those in a list's
+  closing words don't count as its own. Other names, and an exception that names an item in the
+  middle of a demand, are only tested.
+- In a sentence that ends like "shall save on fuel.", "save" is the verb. Straight before a
+  condition that begins with two plain words, as in "save during frost dig", a "save" that was
+  taken for an exception stays one. Its other uses are only tested.
+
+The tests are examples, models of three-level lists and of lists of definitions in several layouts,
+every combination of some bans, exceptions and layouts, jumbled text, and a tender of 2,000 pages.
