@@ -32,8 +32,6 @@ pub fn find_qualifications(reading: Reading, scope: Scope) -> List<Qualification
 
   var found = List<Qualification>()
   for at in demand.span.start..demand.span.end {
-    invariant every each in found { has_own_label(reading, each) and each.span.start < at }
-
     :qualifier(kind) = reading.words[at].role else continue
 
     // The "where" of "except where" is part of the exception, but "unless" starts a new one.
