@@ -121,7 +121,7 @@ their nesting from the layout are only tested.
 
 Proved of the whole checklist:
 - Each obligation word that's recognized is in an entry's quotations, or in one under `PASSED OVER`.
-  So is the start of each sentence that's read as a condition or an exception of another.
+  So is part of each sentence that's read as a condition or an exception of another.
 - Each demand that's found in an item has an entry that quotes the same words, and there are no
   other entries. Where one demand ends and the next begins is only tested.
 - An entry names a party or is flagged as unclear. That it's the right party is only tested.
@@ -140,7 +140,7 @@ Proved of each entry:
   where the pieces meet, and their order, are only tested.
 - A condition or an exception that it keeps in that way is listed under the label of the word that
   begins its phrase, and a condition inside an exception's phrase isn't listed again. Where a phrase
-  ends is only tested.
+  ends is only tested. A sentence that's added to the entry is in its statement and under its label.
 - A listed ban is a prohibition unless a negative is put inside it. A demand with "not" or "never"
   straight after its obligation word, or whose subject begins with a negative, is never a duty, and
   is a permission only if it has words such as "be required", "be liable" or "have to". Two
