@@ -166,3 +166,8 @@ test "every entry under a ban is a prohibition, however it's worded and laid out
   expect found.any(entry => entry.statement.contains(action))
   expect found.all(entry => entry.kind is :prohibition)
 }
+
+test "no before a subject makes a ban, past a comma or with none" {
+  expect force(each("No person, firm or company may dig.", "On Sundays no work shall be done."))
+    == Force { kind: :prohibition, negatives: 1 }
+}
