@@ -171,3 +171,66 @@ test "no before a subject makes a ban, past a comma or with none" {
   expect force(each("No person, firm or company may dig.", "On Sundays no work shall be done."))
     == Force { kind: :prohibition, negatives: 1 }
 }
+
+test "no to a subject turns any demand into a ban, whatever the subject and the words before it" {
+  subject = each(
+    "worker",
+    "other Subcontractor",
+    "agent of the Contractor",
+    "worker who is under 18",
+    "person, firm or company",
+    "van, truck, or crane",
+    "worker, if tired,",
+    "worker, however senior,",
+  )
+  tender = each(
+    "# @ dig.",
+    "On Sundays # @ dig.",
+    "If it rains, # @ dig.",
+    "Unless the Engineer agrees # @ dig.",
+    "The Contractor accepts that # @ dig.",
+    "If it rains:\n(a) # @ dig.",
+    "During frost # @:\n(a) dig; or\n(b) fill.",
+  ).replace("@", each("shall", "may"))
+  Log.line("{tender} {subject}")
+  allowed = entries(tender.replace("#", "any {subject}"))
+  banned = entries(tender.replace("#", "no {subject}"))
+  expect allowed.all(entry => entry.kind is not :prohibition)
+  expect not banned.is_empty() and banned.all(entry => entry.kind is :prohibition)
+}
+
+test "so it does if the subjects are a series or a list" {
+  series = each("Neither the Contractor, the Engineer nor the Employer", "No vans, cars and trucks")
+  expect force("{series} may park.").kind == :prohibition
+
+  lead = each("No", "None of the following", "On Sundays, none of these")
+  found = entries("{lead}:\n(a) Contractor; or\n(b) Subcontractor,\n{each("shall", "may")} dig.")
+  expect found.map(entry => entry.kind) == [:prohibition, :prohibition]
+}
+
+test "no to anything else before the subject bans nothing" {
+  front = each(
+    "If no notice comes",
+    "If there is no notice",
+    "If the Engineer gives no notice",
+    "If the Engineer gives no notice that it objects",
+    "At no cost to the Employer",
+    "No notice having come,",
+    "Nothing is exempt from this:\n(a)",
+  )
+  expect force("{front} the Contractor shall dig.") == Force { kind: :duty, negatives: 0 }
+}
+
+test "nor does it where a comma sets it apart, whatever the subject" {
+  front = each(
+    "If the Engineer raises no objection",
+    "If it rains and no cover exists",
+    "No matter what the weather",
+    "No visit is planned",
+  )
+  subject = each("work", "plant and labour", "and Tenderers", "the Contractor or the Employer")
+  expect force("{front}, {subject} may start.").kind == :permission
+  expect force("The Contractor, if he raises no objection, if asked, may start.").kind
+    == :permission
+  expect force("A Tenderer who finds that no plan exists may ask.").kind == :permission
+}
