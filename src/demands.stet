@@ -178,7 +178,7 @@ fn begins_clause(reading: Reading, at: Size) -> Bool {
 }
 
 // False for "it rains the Contractor" and "are damaged", which have a verb of their own.
-fn is_one_noun_phrase(reading: Reading, span: Span) -> Bool {
+pub fn is_one_noun_phrase(reading: Reading, span: Span) -> Bool {
   for at in span.start..span.end {
     word = reading.words[at]
     before = reading.key(at - 1)

@@ -1,7 +1,9 @@
 // Finds the subject and the verb of a demand.
-import ./demands { Demand }
-import ./grammar { determiners, prepositions, pronouns }
-import ./phrases { is_adverbial, is_conjunction, is_separator, opening, party_before, phrases }
+import ./demands { Demand, is_one_noun_phrase }
+import ./grammar { auxiliaries, conjunctions, determiners, prepositions, pronouns, relatives }
+import ./phrases {
+  is_adverbial, is_conjunction, is_separator, opening, party_before, phrases, starts_subject,
+}
 import ./reading { Reading }
 import ./tokens { Span }
 import ./words { Word, role_at }
@@ -16,7 +18,13 @@ pub fn find_subject(reading: Reading, demand: Demand) -> Span? {
 
   for at, phrase in reverse candidates {
     is_last = reading.key(phrase.end) != ","
-    if is_last and trailing_subject(reading, phrase) is some(subject) { return subject }
+    trailing = if is_last { trailing_subject(reading, phrase) } else { none }
+    if late_denial(reading, phrase, has_rival: trailing is not none) is some(start)
+        and (is_last or not describes_setting(reading, demand, phrase)) {
+      return Span { start, end: phrase.end }
+    }
+
+    if trailing is some(subject) { return subject }
     if is_adverbial(reading, phrase) { continue }
 
     // "The Contractor, the Engineer and the Employer" has a comma inside it.
@@ -28,10 +36,79 @@ pub fn find_subject(reading: Reading, demand: Demand) -> Span? {
       start = earlier.start
     }
 
-    return Span { start, end: phrase.end }
+    denial = earlier_denial(reading, candidates[..at], Span { start, end: phrase.end }, demand)
+    return Span { start: denial else start, end: phrase.end }
   }
 
   none
+}
+
+fn is_denial(word: Word) -> Bool {
+  word.role is :negative and word.key() is not "not" | "never" | "nor"
+}
+
+// Whether a phrase with a comma after it only says when or where. "On Sundays no worker, if tired,
+// may" needs its subject, but "shall dig and, if he raises no objection, shall fill" has one.
+fn describes_setting(reading: Reading, demand: Demand, phrase: Span) -> Bool {
+  is_adverbial(reading, phrase)
+    and (demand.span.start > 0
+      or phrase.end + 1 == demand.head
+      or reading.key(phrase.start - 1) == ",")
+}
+
+// Returns where a negative subject starts, if `rest` is only its end: the last of a series, as in
+// "no person, firm or company", a remark on it, or an item of "none of these:".
+fn earlier_denial(reading: Reading, earlier: [Span], rest: Span, demand: Demand) -> Size? {
+  joined = reading.words[max(rest.start - 1, 0)..rest.end]
+  is_choice = joined.any(word => word.key() == "nor")
+    or (joined.any(word => word.key() is "or" | "and/or")
+      and not determiners.has(reading.key(rest.start)))
+  is_series = is_choice or joined[1..].any(word => word.key() == "and")
+  is_remark = rest.end + 1 == demand.head and not starts_subject(reading, rest.start)
+  is_item = reading.depth(rest.start) > reading.depth(demand.head)
+  if not (is_series or is_remark or is_item) { return none }
+
+  for phrase in reverse earlier {
+    if reading.depth(phrase.start) < reading.depth(demand.head) { break }
+    start = opening(reading, phrase)
+    if start < phrase.end and is_denial(reading.words[start]) {
+      is_subject = is_one_noun_phrase(reading, Span { start, end: phrase.end })
+        and reading.key(start + 1) != "matter"
+      return if is_subject { start } else { none }
+    }
+
+    // "If he raises no objection, plant and labour may" has no negative subject.
+    if (is_choice or not is_series) and late_denial(reading, phrase, has_rival: false) is some(at) {
+      return at
+    }
+  }
+
+  none
+}
+
+// Returns where "no work" starts in "on Sundays no work". It isn't the subject in "if no notice
+// comes", "at no cost" or "if there is no notice". `has_rival` says that a party ends the phrase.
+fn late_denial(reading: Reading, phrase: Span, has_rival: Bool) -> Size? {
+  at = phrase.start + try reading.words[phrase.start..phrase.end].find_last_where(is_denial)
+  if at == phrase.start or reading.places[at].is_aside { return none }
+
+  before = reading.words[at - 1]
+  is_placed = if is_adverbial(reading, phrase) {
+    not (before.is_in(prepositions) or before.is_in(auxiliaries) or before.is_qualifier())
+      and not before.is_in(conjunctions)
+      and before.key() != "that"
+  } else {
+    // As in "accepts that no work", but not "who finds that no plan exists" or "that no longer".
+    reading.words[phrase.start..at].find_where(word => word.is_in(relatives))
+        == at - 1 - phrase.start
+      and before.key() == "that"
+      and reading.key(at + 1) != "longer"
+  }
+
+  clause =
+    reading.words[at..phrase.end].find_where(word => word.is_in(relatives) or word.is_qualifier())
+  end = if clause is some(offset) and not has_rival { at + offset } else { phrase.end }
+  if is_placed and is_one_noun_phrase(reading, Span { start: at, end }) { at } else { none }
 }
 
 // As in "at no time shall the Contractor" and "nor may it".
