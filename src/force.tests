@@ -234,3 +234,13 @@ test "nor does it where a comma sets it apart, whatever the subject" {
     == :permission
   expect force("A Tenderer who finds that no plan exists may ask.").kind == :permission
 }
+
+test "a ban survives a remark or Markdown's marks before its not" {
+  expect force(
+    each(
+      "The Contractor shall, even in summer, not dig.",
+      "**The Contractor shall:**\n- not dig",
+      "The Contractor shall carry out no work on Sundays.",
+    )
+  ) == Force { kind: :prohibition, negatives: 1 }
+}
