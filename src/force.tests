@@ -244,3 +244,50 @@ test "a ban survives a remark or Markdown's marks before its not" {
     )
   ) == Force { kind: :prohibition, negatives: 1 }
 }
+
+test "words that say when or how never change a demand's kind" {
+  remark = each(
+    "moreover",
+    "even in summer",
+    "regardless of cost",
+    "despite clause 4",
+    "once told",
+    "below ground",
+    "at night",
+  )
+  tender = each(
+    "The Contractor shall, #, @.",
+    "The Contractor shall # @.",
+    "The Contractor shall, if asked, #, @.",
+    "The Contractor shall, #:\n(a) @.",
+    "The Contractor shall:\n(a) #, @.",
+    "**The Contractor shall:**\n- [ ] #, @",
+  ).replace("#", remark)
+  Log.line("{tender}")
+  ban = each("not dig", "<u>never</u> dig", "use no breaker", "dig on no account")
+  expect force(tender.replace("@", ban)) == Force { kind: :prohibition, negatives: 1 }
+  expect force(tender.replace("@", "dig at no cost")) == Force { kind: :duty, negatives: 0 }
+}
+
+test "nor do any words at all between a pair of commas" {
+  remark = each(
+    "come what will",
+    "rain or shine",
+    "all else being equal",
+    "every day",
+    "wet or not",
+    "whether or not it rains",
+  )
+  expect force("The Contractor shall, {remark}, not dig.").kind == :prohibition
+  expect force("The Contractor shall, {remark}, dig.").kind == :duty
+}
+
+test "words that describe an object ban nothing" {
+  expect force("The Contractor shall leave the site in no way damaged.").kind == :duty
+}
+
+test "a ban that's joined to a duty is flagged" {
+  ban = each("and not", "but never", "and at no time", "but under no circumstances")
+  expect entries("The Contractor shall dig {ban} fill.")[0].flags.map(flag => flag.concern)
+    == [:further_demand]
+}
