@@ -1,6 +1,7 @@
 // What a person should check against the tender, where the program can't be sure.
 import json { Json }
 import ./demands { Demand, subordinator }
+import ./force { is_emphatic }
 import ./phrases { is_break, is_separator }
 import ./reading { Reading }
 import ./scope { Scope }
@@ -63,9 +64,9 @@ pub fn further_demands(reading: Reading, demand: Demand) -> List<Size> {
   var found = List<Size>()
   for at in demand.span.start..demand.span.end {
     word = reading.words[at]
-    if at > demand.head and word.role is :negative and reading.key(at - 1) == "and" {
-      found.push(at)
-    }
+    is_joined = reading.key(at - 1) is "and" | "but"
+      or (is_emphatic(reading, at) and reading.key(at - 2) is "and" | "but")
+    if at > demand.head and word.role is :negative and is_joined { found.push(at) }
 
     if at == demand.head or not word.is_obligation() { continue }
     is_description = subordinator(reading, at) == at - 1

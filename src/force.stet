@@ -1,6 +1,8 @@
 // Decides whether a demand is a duty, a prohibition or a permission.
 import ./demands { Demand }
-import ./grammar { auxiliaries, conjunctions, is_adverb, prepositions, pronouns, word_set }
+import ./grammar {
+  auxiliaries, conjunctions, is_adverb, prepositions, pronouns, relatives, word_set,
+}
 import ./phrases { opens_with_not, phrases }
 import ./reading { Reading }
 import ./subjects { find_verb, predicate }
@@ -83,7 +85,11 @@ pub fn force_of(reading: Reading, demand: Demand, subject: Span?) -> Force {
 
   verb = find_verb(reading, after)
   is_subject_negative = subject is some(span) and reading.words[span.start].role is :negative
-  has_negative_verb = verb is some(at) and is_negative_verb(reading, at)
+  has_negative_verb = if verb is some(at) {
+    is_negative_verb(reading, Span { start: at, end: after.end })
+  } else {
+    hides_negative_verb(reading, after)
+  }
 
   // "Workers shall not be required to stay" forbids something, and releases no party.
   is_person = subject is some(span)
@@ -139,7 +145,7 @@ const occasions = word_set(
     + "condition conditions instance situation day hour moment place purpose longer"
 )
 
-fn is_emphatic(reading: Reading, at: Size) -> Bool {
+pub fn is_emphatic(reading: Reading, at: Size) -> Bool {
   reading.words[at].role is :negative
     and reading.key(at) == "no"
     and occasions.has(reading.key(at + 1))
@@ -184,17 +190,61 @@ fn negatives_before_verb(reading: Reading, span: Span) -> Size {
   count
 }
 
-// As in "burn no waste", "do none of the following", "refrain from" and "be forbidden". "Ensure no
-// waste is burned" is a duty.
-fn is_negative_verb(reading: Reading, verb: Size) -> Bool {
+// "Ensure no waste is burned" is a duty.
+const assurances = word_set("ensure confirm check certify warrant")
+const particles = word_set(": out up off down away back forward")
+
+// As in "burn no waste", "carry out none of these", "dig at no time", "refrain from" and "be
+// forbidden". `rest` starts at the verb.
+fn is_negative_verb(reading: Reading, rest: Span) -> Bool {
+  verb = rest.start
   if reading.key(verb) is "refrain" | "abstain" { return true }
   if reading.key(verb) == "be" and is_forbidden(reading, verb + 1) { return true }
 
-  object = if reading.key(verb + 1) == ":" { verb + 2 } else { verb + 1 }
-  reading.key(verb) is not "ensure" | "confirm" | "check" | "certify" | "warrant"
-    and reading.words.get(object) is some(word)
-    and word.role is :negative
-    and word.key() != "nor"
+  if assurances.has(reading.key(verb)) { return false }
+
+  var object = verb + 1
+  while particles.has(reading.key(object)) { object += 1 }
+  if reading.words.get(object) is some(word) and word.role is :negative and word.key() != "nor" {
+    return true
+  }
+
+  for at in verb + 1..rest.end {
+    if ends_own_words(reading.words[at]) { break }
+    if not is_emphatic(reading, at) or not prepositions.has(reading.key(at - 1)) { continue }
+
+    // "In no way damaged" describes something.
+    next = reading.words[..rest.end].get(at + 2) else return true
+    return ends_own_words(next) or next.is_in(prepositions) or next.key() == "whatsoever"
+  }
+
+  false
+}
+
+// Whether a negative after this word would belong to some other verb.
+fn ends_own_words(word: Word) -> Bool {
+  not word.token.is_word
+    or word.is_qualifier()
+    or word.is_in(relatives)
+    or word.is_in(conjunctions)
+    or word.is_in(assurances)
+}
+
+// Enough for "at all times use no".
+const max_words_to_object = 5
+
+// In "shall at night use no breaker", no comma shows where the verb is.
+fn hides_negative_verb(reading: Reading, after: Span) -> Bool {
+  phrase = phrases(reading, after).last() else return false
+  for at in phrase.start..min(phrase.start + max_words_to_object, phrase.end) {
+    word = reading.words[at]
+    if ends_own_words(word) or word.key().ends_with("ing") { break }
+    if word.role is :negative and word.key() == "no" {
+      return not is_emphatic(reading, at) and not prepositions.has(reading.key(at - 1))
+    }
+  }
+
+  false
 }
 
 // Windows can be "barred" too.

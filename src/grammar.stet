@@ -17,7 +17,8 @@ pub const auxiliaries = word_set("be is are was were been has have had do does")
 
 const adverbs = word_set(
   "also then further furthermore however thereafter therefore first always only either otherwise "
-    + "forthwith nevertheless hereby still itself themselves longer"
+    + "forthwith nevertheless hereby still itself themselves longer moreover likewise thus hence "
+    + "nonetheless meanwhile instead"
 )
 
 const verbs_in_ly =

@@ -77,11 +77,19 @@ pub fn opening(reading: Reading, phrase: Span) -> Size {
   var at = phrase.start
   while at < phrase.end
       and not reading.words[at].is_qualifier()
-      and (is_conjunction(reading, at) and reading.key(at) != "nor" or is_adverb(reading.key(at))) {
+      and (is_conjunction(reading, at) and reading.key(at) != "nor"
+        or is_adverb(reading.key(at))
+        or is_markup(reading, at)) {
     at += 1
   }
 
   at
+}
+
+// As in "**shall:**", "- [ ] dig" and "<u>not</u>".
+fn is_markup(reading: Reading, at: Size) -> Bool {
+  reading.key(at) is "*" | "_" | "[" | "]" | "<" | "/" | ">"
+    or (reading.key(at - 1) is "<" | "/" and reading.key(at + 1) == ">")
 }
 
 // Whether a phrase says when, where or how, and so isn't a subject or a verb.

@@ -1,6 +1,8 @@
 // Finds the subject and the verb of a demand.
 import ./demands { Demand, is_one_noun_phrase }
-import ./grammar { auxiliaries, conjunctions, determiners, prepositions, pronouns, relatives }
+import ./grammar {
+  auxiliaries, conjunctions, determiners, prepositions, pronouns, relatives, word_set,
+}
 import ./phrases {
   is_adverbial, is_conjunction, is_separator, opening, party_before, phrases, starts_subject,
 }
@@ -174,11 +176,21 @@ pub fn find_verb(reading: Reading, after_head: Span) -> Size? {
       start = opening(reading, Span { start: start + 1, end: phrase.end })
     }
 
+    // Whatever its words, a phrase that's set off straight after "shall" is only a remark.
+    is_remark = phrase.start == after_head.start + 1
+      and reading.key(after_head.start) == ","
+      and reading.key(phrase.end) is "," | ":"
+    if is_remark or remark_openers.has(reading.key(start)) { continue }
     if not is_adverbial(reading, Span { start, end: phrase.end }) { return start }
   }
 
   none
 }
+
+// These aren't verbs either, though a subject may begin with some of them.
+const remark_openers = word_set(
+  "even regardless irrespective despite whether once since above below beneath behind beside"
+)
 
 // "If rain" needs more words, but "if asked" and "if necessary" don't.
 fn is_unfinished_condition(phrase: [Word]) -> Bool {

@@ -198,12 +198,14 @@ fn next_words(words: [Word], at: Size) -> [Word] {
 const negatives = word_set("not never no neither nor none nobody nothing nowhere no-one")
 const comparatives = word_set("later earlier sooner less fewer more greater longer")
 
-// "Not later than" and "not only" set a limit or add something, and "No. 4" is a number.
+// "Not later than", "not only" and "whether or not" deny nothing, and "No. 4" is a number.
 fn is_negative(words: [Word], at: Size) -> Bool {
   next = key_at(words, at + 1)
   is_limit = comparatives.has(next) and key_at(words, at + 2) == "than"
   is_numbering = words[at].key() == "no" and (next == "." or is_number(words, at + 1))
-  words[at].is_in(negatives) and next != "only" and not is_limit and not is_numbering
+  is_either_way =
+    key_at(words, at - 1) == "or" and (key_at(words, at - 2) == "whether" or next == ",")
+  words[at].is_in(negatives) and next != "only" and not (is_limit or is_numbering or is_either_way)
 }
 
 fn is_number(words: [Word], at: Int) -> Bool {
