@@ -291,3 +291,12 @@ test "a ban that's joined to a duty is flagged" {
   expect entries("The Contractor shall dig {ban} fill.")[0].flags.map(flag => flag.concern)
     == [:further_demand]
 }
+
+test "a negative that only says when or where leaves a duty as it is" {
+  expect force(
+    each(
+      "If the road is no longer open, the Contractor shall dig.",
+      "The Contractor shall, in areas not fenced, post a guard.",
+    )
+  ) == Force { kind: :duty, negatives: 0 }
+}
