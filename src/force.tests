@@ -300,3 +300,44 @@ test "a negative that only says when or where leaves a duty as it is" {
     )
   ) == Force { kind: :duty, negatives: 0 }
 }
+
+test "a negative inside a condition or a description never changes a demand's kind" {
+  circumstance = each(
+    "if the road is no longer open",
+    "where there is no place to park",
+    "if there is no time",
+    "if the pipe is in no way damaged",
+    "if rain, snow or ice is not cleared",
+    "in areas not fenced",
+    "for work not yet done",
+    "for plant that is no longer needed",
+    "on roads that are not open",
+    "on roads that do not flood",
+  )
+  tender = each(
+    "#, the Contractor @ dig.",
+    "#:\n(a) the Contractor @ dig.",
+    "The Contractor, #, @ dig.",
+    "The Contractor @, #, dig.",
+    "The Contractor @ dig #.",
+  ).replace("#", circumstance)
+  Log.line("{tender}")
+  expect force(tender.replace("@", "shall")) == Force { kind: :duty, negatives: 0 }
+  expect force(tender.replace("@", "may")) == Force { kind: :permission, negatives: 0 }
+  expect force(tender.replace("@", "must not")) == Force { kind: :prohibition, negatives: 1 }
+}
+
+test "a ban in front counts once, with or without a condition before it" {
+  ban = each(
+    "at no time shall the Contractor dig",
+    "under no circumstances whatsoever shall the Contractor dig",
+    "at no time may waste be burned",
+    "in no case whatsoever may waste be burned",
+    "the Contractor shall at night be not allowed to dig",
+    "no time shall be lost",
+    "the Contractor no longer may dig",
+    "the Contractor never shall dig",
+  )
+  expect force(each("", "If it rains, ", "If it rains ") + ban)
+    == Force { kind: :prohibition, negatives: 1 }
+}
