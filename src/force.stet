@@ -104,7 +104,7 @@ pub fn force_of(reading: Reading, demand: Demand, subject: Span?) -> Force {
   // The "not" of "is required not to" belongs to the verb, and "is permitted not to" bans nothing.
   is_late = has_negative and reading.key(demand.head + 1) is not "not" | "never"
   is_negated_inside = has_negative and not is_late
-  before_head = negatives_in_front(reading, Span { start: demand.span.start, end: demand.head })
+  before_head = negatives_in_front(reading, demand, subject)
     + if is_subject_negative { 1 } else { 0 }
   after_head = negatives_before_verb(reading, Span { start: after.start, end: verb else after.end })
     + (if has_negative_verb { 1 } else { 0 })
@@ -151,11 +151,28 @@ pub fn is_emphatic(reading: Reading, at: Size) -> Bool {
     and occasions.has(reading.key(at + 1))
 }
 
-fn negatives_in_front(reading: Reading, front: Span) -> Size {
+// Counts those before the obligation word, apart from one that begins the subject. The "no" of "if
+// the road is no longer open" belongs to the condition.
+fn negatives_in_front(reading: Reading, demand: Demand, subject: Span?) -> Size {
   var count = 0
-  for at in front.start..front.end {
-    is_nor = at == front.start and reading.key(at) == "nor" and at + 1 == front.end
-    if is_nor or is_emphatic(reading, at) { count += 1 }
+  for phrase in phrases(reading, Span { start: demand.span.start, end: demand.head }) {
+    var is_in_clause = false
+    for at in phrase.start..phrase.end {
+      word = reading.words[at]
+      if word.is_qualifier() or word.is_in(relatives) { is_in_clause = true }
+      if word.role is not :negative or at == subject?.start { continue }
+
+      is_ban = if is_emphatic(reading, at) {
+        is_whole = at == phrase.start
+          or (prepositions.has(reading.key(at - 1)) and not auxiliaries.has(reading.key(at - 2)))
+        precedes_subject = subject is some(span) and at < span.start < demand.head
+        at + 2 == demand.head or (is_whole and not (is_in_clause and precedes_subject))
+      } else {
+        word.key() is "nor" | "never" and at + 1 == demand.head
+      }
+
+      if is_ban { count += 1 }
+    }
   }
 
   count
@@ -175,6 +192,7 @@ fn negatives_before_verb(reading: Reading, span: Span) -> Size {
       word = reading.words[at]
       if word.is_qualifier() { is_qualified = true }
       if word.role is not :negative or reading.places[at].is_aside { continue }
+      if at > phrase.start and begins_description(reading, at) { continue }
 
       // With no comma, as in "shall if it rains not paint", only the word before it can tell.
       runs_on = phrase.end == span.end
@@ -188,6 +206,17 @@ fn negatives_before_verb(reading: Reading, span: Span) -> Size {
   }
 
   count
+}
+
+// As the negative does in "areas not fenced", "work not yet done" and "ice is not cleared".
+fn begins_description(reading: Reading, at: Size) -> Bool {
+  next = reading.key(at + 1)
+  if reading.key(at - 1) == "be" { return false }
+  auxiliaries.has(reading.key(at - 1))
+    or next is "yet" | "being"
+    or (next.ends_with("ed")
+      and not next.ends_with("eed")
+      and next is not "shed" | "shred" | "embed")
 }
 
 // "Ensure no waste is burned" is a duty.
