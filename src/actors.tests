@@ -65,3 +65,8 @@ test "an unclear subject isn't guessed" {
     )
   ) == "unlisted"
 }
+
+test "a party that's only spoken of isn't the subject" {
+  expect actor("The Contractor, the Engineer having agreed, shall dig.") == "Contractor"
+  expect actor("On arrival anyone visiting the Engineer shall sign in.") == "unlisted"
+}
