@@ -1,5 +1,5 @@
 import ./demands { find_demands }
-import ./fixtures { last_reading }
+import ./fixtures { entries, last_reading }
 import ./subjects { find_subject }
 
 fn actor(text: Str) -> Text {
@@ -69,4 +69,25 @@ test "an unclear subject isn't guessed" {
 test "a party that's only spoken of isn't the subject" {
   expect actor("The Contractor, the Engineer having agreed, shall dig.") == "Contractor"
   expect actor("On arrival anyone visiting the Engineer shall sign in.") == "unlisted"
+}
+
+test "a remark about another party changes neither who must act nor the kind" {
+  remark = each(
+    "not the Employer",
+    "like the Employer",
+    "the Engineer having agreed",
+    "the Employer's agent",
+    "helped by the Engineer",
+    "who reports to the Engineer",
+  )
+  tender = each("#.", "If the Employer asks, #.", "#:\n(a) at night.")
+    .replace("#", "the Contractor, {remark}, shall dig")
+  expect entries(tender).map(entry => (entry.kind, entry.parties)) == [(:duty, ["Contractor"])]
+}
+
+test "whatever comes before a subject, a party inside it doesn't get the duty" {
+  front = each("", "On arrival ", "If it rains ", "If it rains, ")
+  person = each("anyone", "any person", "everyone", "all those")
+  tie = each("visiting", "employing", "who visits", "sent by")
+  expect entries("{front}{person} {tie} the Engineer shall sign in.")[0].parties.is_empty()
 }
