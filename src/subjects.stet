@@ -28,6 +28,7 @@ pub fn find_subject(reading: Reading, demand: Demand) -> Span? {
 
     if trailing is some(subject) { return subject }
     if is_adverbial(reading, phrase) { continue }
+    if not is_last and at > 0 and is_remark_on(reading, candidates[at - 1], phrase) { continue }
 
     // "The Contractor, the Engineer and the Employer" has a comma inside it.
     var start = opening(reading, phrase)
@@ -43,6 +44,13 @@ pub fn find_subject(reading: Reading, demand: Demand) -> Span? {
   }
 
   none
+}
+
+// As in "the Contractor, not the Employer," where the second phrase doesn't add to a series.
+fn is_remark_on(reading: Reading, party: Span, phrase: Span) -> Bool {
+  party_before(reading, party.end) == party.start
+    and party_before(reading, phrase.end) != phrase.start
+    and not reading.words[phrase.start..phrase.end].any(word => word.key() is "and" | "or" | "nor")
 }
 
 fn is_denial(word: Word) -> Bool {
@@ -141,8 +149,21 @@ fn trailing_subject(reading: Reading, phrase: Span) -> Span? {
   }
 
   if not is_adverbial(reading, phrase) and reading.key(start - 1) != "that" { return none }
-  Span { start, end: phrase.end }
+
+  // In "on arrival anyone visiting the Engineer", the party is only the end of the subject.
+  person = if reading.key(start - 2) == "who" {
+    start - 3
+  } else if reading.key(start - 1).ends_with("ing") {
+    start - 2
+  } else {
+    return Span { start, end: phrase.end }
+  }
+
+  is_person = person >= phrase.start and persons.has(reading.key(person))
+  Span { start: if is_person { person } else { start }, end: phrase.end }
 }
+
+const persons = word_set("anyone anybody everyone everybody someone person persons those")
 
 // Returns the main verb, past any negatives and any phrases such as ", at its own cost,". A lead-in
 // such as "shall, unless told otherwise:" has none.
