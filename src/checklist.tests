@@ -94,3 +94,9 @@ test "a pronoun may be listed as a party" {
   vocabulary.add_parties("Tenderer: you")
   expect extract("You must bid.", vocabulary).entries[0].parties == ["Tenderer"]
 }
+
+test "an abbreviation doesn't cut an exception off its demand" {
+  expect entries(
+    "Unless the Dept. of Transport agrees, the Contractor shall not dig."
+  )[0].exceptions == ["Unless the Dept. of Transport agrees"]
+}
