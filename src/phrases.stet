@@ -14,7 +14,13 @@ pub fn is_break(reading: Reading, at: Size) -> Bool {
 pub fn is_separator(reading: Reading, at: Size) -> Bool {
   not reading.places[at].is_aside
     and reading.key(at) is "," | ";" | ":" | "." | "-"
+    and not is_inner_stop(reading, at)
     and not reading.words[at].is_limiting()  // A listed phrase may begin with a dash.
+}
+
+// A full stop with more of its sentence after it is an abbreviation's.
+fn is_inner_stop(reading: Reading, at: Size) -> Bool {
+  reading.key(at) == "." and reading.words[at].index + 1 < reading.places[at].passage.span.end
 }
 
 pub fn is_conjunction(reading: Reading, at: Size) -> Bool {
