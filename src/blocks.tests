@@ -1,4 +1,4 @@
-import ./fixtures { keys, words_of }
+import ./fixtures { keys, statements, words_of }
 
 fn blocks(text: Str) -> List<Text> {
   words = words_of(text)
@@ -53,4 +53,9 @@ test "closing words are apart from the last item, and a wrapped line isn't" {
   expect blocks(
     "(a) take away from the site at the end of each day all of the timber,\nsteel and glass"
   ).size == 1
+}
+
+test "a wrapped quantity isn't the next clause" {
+  expect statements("1.1 The Contractor shall dig to a depth of\n1.2 m, unless told.")
+    == ["The Contractor shall dig to a depth of 1.2 m, unless told."]
 }
