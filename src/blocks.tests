@@ -59,3 +59,23 @@ test "a wrapped quantity isn't the next clause" {
   expect statements("1.1 The Contractor shall dig to a depth of\n1.2 m, unless told.")
     == ["The Contractor shall dig to a depth of 1.2 m, unless told."]
 }
+
+test "wherever a line is wrapped, a quantity stays in its sentence" {
+  action = each(
+    "dig to a depth of # m, unless told",
+    "dig at least # m down to rock",
+    "keep the water below # metres",
+    "pay more than # times the rate",
+  ).replace("#", each("1.1", "1.2", "1.3", "2.1", "2"))
+  layout = each("1.1 The Contractor shall @.", "1.1 The Contractor shall:\n(a) @.")
+  words = action.words().list()
+  at = each(1..words.size)
+  wrapped = "{words[..at].join(" ")}\n{words[at..].join(" ")}"
+  expect statements(layout.replace("@", wrapped)) == ["The Contractor shall {action}."]
+}
+
+test "numbered items need no punctuation" {
+  expect statements(each("1 It shall\n1.1 dig\n1.2 fill", "1. It shall:\n1.1 Dig\n1.2 fill"))
+    == ["It shall dig.", "It shall fill."]
+  expect statements("1 It shall:\n1.1 dig:\n(a) holes\n(b) pits\n1.2 fill").size == 3
+}
