@@ -73,6 +73,8 @@ fn marker_at(words: [Word], at: Size, current: read Block?, history: History) ->
     // A lone number may be a quantity, as in "5 Tenderers shall attend".
     :clause_number if not marker.label.has('.') => is_capitalized
       and (history.is_in_sequence(marker) or (is_set_apart and is_title_line(words[at..])))
+    :clause_number if not (is_set_apart or is_capitalized) and is_quantity(words, at, marker) =>
+      false
     :clause_number => at == 0
       or history.is_in_sequence(marker)
       or (is_set_apart
@@ -83,6 +85,23 @@ fn marker_at(words: [Word], at: Size, current: read Block?, history: History) ->
   }
 
   if is_likely { marker } else { none }
+}
+
+const units = word_set(
+  "mm cm m km m2 m3 metres meters millimetres kilometres miles kg t tonnes tons litres kn kw kv "
+    + "degrees hours days weeks months years times million percent per % °"
+)
+
+// As in "a depth of" and then "1.2 m", which may happen to be the next clause's number.
+fn is_quantity(words: [Word], at: Size, marker: Marker) -> Bool {
+  if not words[at].token.is_number() or marker.size > 1 or marker.label.count(".") > 1 {
+    return false
+  }
+
+  // A list's first item may follow "is required to", but no item ends like that.
+  previous = key_at(words, at - 1)
+  units.has(key_at(words, at + 1))
+    or ((prepositions.has(previous) or previous == "than") and not marker.label.ends_with(".1"))
 }
 
 // Reads a label such as (a), wherever it stands in its line.
