@@ -1,4 +1,4 @@
-import ./fixtures { keys, words_of }
+import ./fixtures { keys, statements, words_of }
 
 // Shows each clause as its reference and its body, as in `4.1{lead : 4.1(a){one}}`.
 fn shape(text: Str) -> Text {
@@ -77,4 +77,9 @@ test "with no indentation, closing words close every list that doesn't go on" {
 test "a new lead-in starts a new list" {
   expect shape("1.1 It shall:\n- x\n\nIt may:\n- y")
     == "1.1[it shall : 1.1 bullet 1[x] it may : 1.1 bullet 2[y]]"
+}
+
+test "a Markdown list may number every item 1" {
+  expect statements("The Contractor shall:\n1. dig;\n1. fill.")
+    == ["The Contractor shall dig.", "The Contractor shall fill."]
 }
