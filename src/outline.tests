@@ -83,3 +83,13 @@ test "a Markdown list may number every item 1" {
   expect statements("The Contractor shall:\n1. dig;\n1. fill.")
     == ["The Contractor shall dig.", "The Contractor shall fill."]
 }
+
+test "labels that repeat or skip never merge a list's items" {
+  names = each("(a) (b) (c) (d)", "1) 2) 3) 4)", "i. ii. iii. iv.").words().list()
+  second = each(0..3)
+  third = each(second..4)
+  gap = each(";\n", ".\n", "\n", "\n\n")
+  tender = "1.1 It shall not:\n{names[0]} dig{gap}{names[second]} fill{gap}{names[third]} smoke."
+  Log.line("{tender}")
+  expect statements(tender) == ["It shall not dig.", "It shall not fill.", "It shall not smoke."]
+}
