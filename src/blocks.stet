@@ -81,10 +81,28 @@ fn marker_at(words: [Word], at: Size, current: read Block?, history: History) ->
         and marker.label.cut_last('.').0 == history.clause_number.cut_last('.').0
         and key_at(words, at - 1) != ":")
       or (is_capitalized and (is_set_apart or not is_mid_phrase(words, at)))
-    :heading(_) | :item(_) => history.is_in_sequence(marker) or is_set_apart
+    :heading(_) | :item(_) => history.is_in_sequence(marker)
+      or is_set_apart
+      or (current is some(block)
+        and block.indent == words[at].token.indent
+        and is_near(block, marker))
   }
 
   if is_likely { marker } else { none }
+}
+
+// A larger jump is likelier to be a wrapped number, as in "by day" and then "28. Then stop".
+const max_label_step = 3
+
+// Whether a label repeats that of the item above, or skips just a few.
+fn is_near(above: Block, marker: Marker) -> Bool {
+  own = above.marker else return false
+  own.positions().any(
+    earlier => marker.positions().any(
+      later => later.series == earlier.series
+        and earlier.ordinal <= later.ordinal <= earlier.ordinal + max_label_step
+    )
+  )
 }
 
 const units = word_set(

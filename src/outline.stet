@@ -144,11 +144,13 @@ fn Outliner.place_item(
 
   @close_until(open => not open.is_item or open.position is none or open.indent <= block.indent)
 
-  // A list may skip a label.
+  // A list may skip a label, or repeat one, as Markdown's do with "1.".
   sibling = @open.find_last_where(
     open => open.position?.series == position.series and open.indent == block.indent
   )
-  if sibling is some(depth) and position.ordinal != 1 { @open.truncate(depth) }
+  is_repeat =
+    sibling == @open.size - 1 and @top().is_item and key_at(words, block.start - 1) is not ":" | "-"
+  if sibling is some(depth) and (position.ordinal != 1 or is_repeat) { @open.truncate(depth) }
   (position, true)
 }
 

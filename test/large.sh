@@ -65,3 +65,9 @@ expect_summary names '1 entry, 0 to check.'
 
 sed 's/clause 1,/clause 1(a),/g' names > items
 expect_summary items '1 entry, 0 to check.'
+
+awk 'BEGIN {
+  print "The Contractor shall:"
+  for (item = 0; item < 50000; item++) print "1. dig hole " item ";"
+}' > ones
+expect_summary ones '50,000 entries, 0 to check.'
