@@ -79,3 +79,8 @@ test "numbered items need no punctuation" {
     == ["It shall dig.", "It shall fill."]
   expect statements("1 It shall:\n1.1 dig:\n(a) holes\n(b) pits\n1.2 fill").size == 3
 }
+
+test "a page number doesn't end a list" {
+  expect statements("1.1 It shall not:\n(a) dig;\n\n12\n\n(b) fill.")
+    == ["It shall not dig.", "It shall not fill."]
+}
