@@ -1,4 +1,4 @@
-import ./fixtures { keys, statements, words_of }
+import ./fixtures { entries, keys, statements, words_of }
 
 fn blocks(text: Str) -> List<Text> {
   words = words_of(text)
@@ -83,4 +83,32 @@ test "numbered items need no punctuation" {
 test "a page number doesn't end a list" {
   expect statements("1.1 It shall not:\n(a) dig;\n\n12\n\n(b) fill.")
     == ["It shall not dig.", "It shall not fill."]
+}
+
+test "a page may break before any item" {
+  list = each(
+    "1.1 It shall not:#(a) dig;#(b) lift:#(i) beams; or#(ii) slabs.",
+    "1.1 It shall not:#(a) Dig.#(b) Fill.",
+    "1.1 It shall not:#- dig#- fill",
+    "1 It shall not:#1.1 dig; or#1.2 fill.",
+    "It shall not:#1. Dig#2. Fill",
+  )
+  page = each("1", "2", "12", "- 12 -", "Page 12")
+  Log.line("{list} {page}")
+  expect statements(list.replace("#", "\n\n{page}\n\n")) == statements(list.replace("#", "\n"))
+}
+
+test "a page's number isn't cited as a clause" {
+  tender = "4.1 It shall dig.\n\n{each("2", "4", "12")}\n\nThe Engineer may watch."
+  expect entries(tender).map(entry => entry.clause) == ["4.1", "4.1"]
+}
+
+test "a number that an item needs stays in it" {
+  lead = each("cranes:", "a total of")
+  expect statements("It shall hire:\n(a) {lead}\n\n4\n\n(b) vans.")[0].contains("4")
+}
+
+test "a clause's number may still have a line to itself" {
+  expect blocks("1 Site\n\n2\n\n(a) Pay") == ["[1] site", "[2] ", "[a] pay"]
+  expect blocks("1 Dig.\n\n3\n\nPay") == ["[1] dig .", "[3] pay"]
 }
