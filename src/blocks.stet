@@ -20,6 +20,11 @@ type History { clause_number: Text = "0", expected: Set<Position> = Set() }
 pub fn find_blocks(words: [Word]) -> List<Block> {
   var blocks = List<Block>(), history = History {}, at = 0
   while at < words.size {
+    if is_page_number(words, at, history) {
+      at += 1
+      continue
+    }
+
     current: read Block? = blocks.last()
     marker = marker_at(words, at, current, history)
     if marker is some(found) { history.record(found) }
@@ -37,6 +42,31 @@ pub fn find_blocks(words: [Word]) -> List<Block> {
   }
 
   blocks
+}
+
+// Whether a number has a paragraph to itself, in the middle of a list or out of step with the
+// clauses.
+fn is_page_number(words: [Word], at: Size, history: History) -> Bool {
+  number = words[at].key().parse_digits(10) else return false
+  next = words.get(at + 1) else return false
+  if words[at].token.gap is not :blank_line or not next.token.starts_line() { return false }
+
+  if read_marker(words[at + 1..]) is some(marker) {
+    // In "(a) the number of cranes:" and then "4", the number is the item's own.
+    positions = marker.positions()
+    if key_at(words, at - 1) == ":" {
+      return marker.label.ends_with(".1") or positions.any(position => position.ordinal == 1)
+    }
+
+    is_unfinished = key_at(words, at - 1) != "." and ends_item(words, at)
+    is_next = positions.any(position => history.expected.has(position))
+    if is_unfinished or (is_next and not is_mid_phrase(words, at)) { return true }
+  }
+
+  // A schedule starts again from 1.
+  section = history.clause_number.cut('.').0.parse_digits(10) else return false
+  is_in_step = section == 0 or number == 1 or section < number <= section + max_label_step
+  not is_in_step and next.token.gap is :blank_line and key_at(words, at - 1) is "." | ";"
 }
 
 fn History.record(edit self, marker: Marker) {
@@ -72,6 +102,7 @@ fn marker_at(words: [Word], at: Size, current: read Block?, history: History) ->
   is_likely = match marker.style {
     // A lone number may be a quantity, as in "5 Tenderers shall attend".
     :clause_number if not marker.label.has('.') => is_capitalized
+      and not (words[at + marker.size].token.starts_line() and is_mid_phrase(words, at))
       and (history.is_in_sequence(marker) or (is_set_apart and is_title_line(words[at..])))
     :clause_number if not (is_set_apart or is_capitalized) and is_quantity(words, at, marker) =>
       false

@@ -84,7 +84,7 @@ fn furniture_size(rest: Str) -> Size? {
   line = rest.cut_in(ascii_set("\r\n")).0
   is_rule = line.trim().size >= 3 and line.trim_chars(rule_marks).is_empty()
   is_page_number = match line.words_n(5) {
-    ["Page", number] => number.to_u64() is not none
+    ["Page", number] | ["-", number, "-"] => number.to_u64() is not none
     ["Page", number, "of", total] =>
       number.to_u64() is not none and total.trim().to_u64() is not none
     else => false
