@@ -1,4 +1,4 @@
-import ./fixtures { words_of }
+import ./fixtures { statements, words_of }
 import ./outline { outline }
 import ./parts { passages_for }
 import ./reading { Reading }
@@ -49,4 +49,9 @@ test "a sentence after a list stands alone" {
 test "a list belongs to the last sentence above it" {
   expect readings("1.1 It may go. It shall do the following.\n- x")
     == ["1.1: it may go", "1.1 bullet 1: it shall do the following . x"]
+}
+
+test "a sentence between a lead-in and its list doesn't take the list" {
+  expect statements("1.1 It shall not do the following. See the plan.\n(a) dig;\n(b) fill.")
+    == ["It shall not do the following: dig.", "It shall not do the following: fill."]
 }
