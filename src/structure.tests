@@ -55,3 +55,31 @@ test "a sentence between a lead-in and its list doesn't take the list" {
   expect statements("1.1 It shall not do the following. See the plan.\n(a) dig;\n(b) fill.")
     == ["It shall not do the following: dig.", "It shall not do the following: fill."]
 }
+
+test "whatever is said in between, items keep the lead-in that points to them" {
+  lead = each(
+    "If it rains, the Contractor shall do the following.",
+    "The Contractor shall not act as follows.",
+    "The following rules apply unless the Engineer objects.",
+  )
+  list = each(
+    "(a) it shall dig;\n(b) it shall fill.",
+    "- dig\n- fill",
+    "(a) dig; and\n(b) fill,\nexcept in June.",
+  )
+  between = each(
+    " See the plan.",
+    " The site is flat. It is not fenced.",
+    " The Employer shall pay for it.",
+    "\n\nSee the plan.",
+  )
+  Log.line("{lead} {between} {list}")
+  verb = each("dig", "fill")
+  expect statements("1.1 {lead}{between}\n{list}").filter(text => text.contains(verb))
+    == statements("1.1 {lead}\n{list}").filter(text => text.contains(verb))
+}
+
+test "the following day points to no list" {
+  expect statements("It shall dig the following day. It shall supply these.\n- sand")
+    == ["It shall dig the following day.", "It shall supply these: sand."]
+}
