@@ -287,7 +287,10 @@ pub fn points_forward(sentence: [Word]) -> Bool {
       return true
     }
 
-    if word.key() == "following" and key_at(sentence, at - 1) == "the" { return true }
+    is_time = key_at(sentence, at + 1) is "day" | "morning" | "week" | "month" | "year"
+    if word.key() == "following" and key_at(sentence, at - 1) == "the" and not is_time {
+      return true
+    }
   }
 
   false

@@ -15,18 +15,23 @@ pub data Sentence { reference: Text, span: Span, runs: List<Run>, is_definition:
 pub type Provision = title(Span) | sentence(Sentence) | clause(Size)
 
 pub fn provisions_of(words: [Word], clauses: [Clause], index: Size) -> List<Provision> {
-  var provisions = List<Provision>()
+  // `latest` is the provision that the text so far ends in.
+  var provisions = List<Provision>(), latest = -1
   for piece in clauses[index].body {
     match piece {
-      :title(span) => provisions.push(:title(span))
+      :title(span) => {
+        latest = provisions.size
+        provisions.push(:title(span))
+      }
       :text(paragraph) => for span in split_sentences(words, paragraph.span) {
-        if edit provisions.last() is some(:sentence(open))
+        if edit provisions.get(latest) is some(:sentence(open))
             and not paragraph.is_definition
             and open.is_closed_by(words, span) {
           open.runs.push(Run { text: span })
           open.span.end = span.end
         } else {
           runs: List<Run> = [Run { text: span }]
+          latest = provisions.size
           provisions.push(:sentence(Sentence {
             reference: paragraph.reference,
             span,
@@ -36,12 +41,17 @@ pub fn provisions_of(words: [Word], clauses: [Clause], index: Size) -> List<Prov
         }
       }
       :clause(inner) => {
-        if edit provisions.last() is some(:sentence(open))
+        if clauses[inner].is_item and latest + 1 == provisions.size {
+          latest = find_pointer(words, provisions) else latest
+        }
+
+        if edit provisions.get(latest) is some(:sentence(open))
             and clauses[inner].is_item
             and open.takes_item(words, clauses[inner]) {
           open.runs[open.runs.size - 1].items.push(inner)
           open.span.end = clauses[inner].span.end
         } else {
+          latest = provisions.size
           provisions.push(:clause(inner))
         }
       }
@@ -49,6 +59,28 @@ pub fn provisions_of(words: [Word], clauses: [Clause], index: Size) -> List<Prov
   }
 
   provisions
+}
+
+// Returns the first sentence of "It shall do the following. See the plan.", whose list comes next.
+fn find_pointer(words: [Word], provisions: [Provision]) -> Size? {
+  for at, provision in reverse provisions {
+    :sentence(sentence) = provision else break
+    text = within(words, sentence.span)
+
+    // A definition runs to the end of its list, so it would hide the sentences in between.
+    if not sentence.runs[0].items.is_empty()
+        or text[text.size - 1].key() != "."
+        or sentence.is_definition
+        or text[0].key() is "\"" | "'" | "*" {
+      break
+    }
+
+    if points_forward(text) and text.any(word => word.is_obligation() or word.is_limiting()) {
+      return at
+    }
+  }
+
+  none
 }
 
 fn Sentence.last_run(self) -> read Run { @runs[@runs.size - 1] }

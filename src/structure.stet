@@ -376,12 +376,16 @@ fn Builder.whole_run(self, words: [Word], run: Run, text: Passage, is_last: Bool
   last_item =
     run.items.last() else return [Passage { ..text, span: without_ending(words, run.text) }]
   whole = Span { start: run.text.start, end: @clauses[last_item].span.end }
-  list_start = if words[run.text.end - 1].token.is_word { run.text.end } else { run.text.end - 1 }
+  text_end = if words[run.text.end - 1].token.is_word { run.text.end } else { run.text.end - 1 }
+
+  // A sentence between the text and its list has entries of its own.
+  between = Span { start: run.text.end, end: @clauses[run.items[0]].span.start }
+  list_start = if has_obligation(words, between) { between.end } else { text_end }
   list_end = resumption(words, last_paragraph(@clauses, last_item), has_obligation(words, run.text))
     else without_ending(words, whole).end
   end = if is_last { without_ending(words, whole).end } else { whole.end }
   passages: List<Passage> = [
-    Passage { ..text, span: Span { start: whole.start, end: list_start } },
+    Passage { ..text, span: Span { start: whole.start, end: text_end } },
     Passage {
       span: Span { start: list_start, end: list_end },
       purpose: :kept_list,
