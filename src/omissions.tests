@@ -68,3 +68,34 @@ test "items under a second subheading don't vanish" {
   expect passed_over("1.1 It shall not:\n\nOn site\n- smoke\n\nOff site\n- park")
     == ["park: this item may belong to the demand above it"]
 }
+
+test "whatever interrupts a demand's list, each item is in an entry or is passed over" {
+  lead = each("It shall not:", "It shall do the following.", "It may", "## It shall:")
+  (first, second) = each(("(a)", "(b)"), ("-", "-"), ("1.", "2."), ("1.2", "1.3"))
+  (before, between) = each(
+    ("", ""),
+    ("", "Mill Lane Footbridge Tender"),
+    ("", "12\n\nMill Lane Footbridge Tender"),
+    ("On site", "Off site"),
+    ("On site:", "Off site:"),
+    ("**On site**", "**Off site**"),
+    ("### On site", "### Off site"),
+  )
+  tender = "1.1 Site\n\n{lead}\n\n{before}\n\n{first} smoke;\n\n{between}\n\n{second} park."
+  Log.line("{tender}")
+  checklist = extract(tender, example_vocabulary())
+  item = each("smoke", "park")
+  expect checklist.entries.count(entry => entry.statement.contains(item))
+      + checklist.passed_over.count(omission => omission.context.text.contains(item))
+    == 1
+}
+
+test "a list that has nothing to do with a demand isn't passed over" {
+  other = each(
+    "1.2 Access\n- a gate",
+    "## Access\n- a gate",
+    "The site has the features that are listed here:\n- a gate",
+    "These definitions shall apply:\n- \"Gate\" means:\n  - a door",
+  )
+  expect passed_over("{list}.\n\n{other}").all(line => not line.contains("this item"))
+}
