@@ -1,7 +1,7 @@
 // Extracts a tender's checklist.
 import ./citations { Quotation, is_exact, is_quoted_in }
 import ./entries { Entry, Finding, findings_for, is_sound, quotes_all_used }
-import ./omissions { Omission, find_omissions, is_listed }
+import ./omissions { Omission, find_omissions, is_listed, quotes_start }
 import ./parts { Passage }
 import ./references { is_lettered_item }
 import ./tender { Tender }
@@ -41,6 +41,13 @@ pub fn extract(source: Str, vocabulary: Vocabulary) -> Checklist {
       whole.parts[leaf].is_leaf
         and any finding in findings_for(whole, leaf) { finding.entry == entry }
     }
+  }
+
+  // Nor does an item that follows a demand's lead-in, even if the outline has cut it off.
+  claim every item in whole.listed_items {
+    (any at in item.start..item.end {
+      at < whole.words.size and is_cited(result.entries, whole.words[at])
+    }) or quotes_start(result.passed_over, whole.words, item)
   }
 
   // No rider vanishes, and nor does an item's name. If the rider or the closing words that have the

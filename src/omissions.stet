@@ -26,6 +26,10 @@ pub fn find_omissions(tender: Tender, is_used: [Bool]) -> List<Omission> {
     }
   }
 
+  claim every item in tender.listed_items {
+    is_in_use(is_used, item) or quotes_start(result, tender.words, item)
+  }
+
   // The "shall" of "Item (d) shall not apply" is listed with its sentence, and not again.
   limits = stray_limits(tender, is_used)
   var omissions = copy limits
@@ -42,8 +46,41 @@ pub fn find_omissions(tender: Tender, is_used: [Bool]) -> List<Omission> {
     }
   }
 
+  omissions.append(lost_items(tender, is_used, limits))
   omissions.sort_by_int(omission => omission.context.start)
   omissions
+}
+
+spec fn is_in_use(is_used: [Bool], span: Span) -> Bool {
+  any at in span.start..span.end { is_used.get(at) == true }
+}
+
+pub spec fn quotes_start(omissions: [Omission], words: [Word], span: Span) -> Bool {
+  span.start < words.size and any omission in omissions { omission.context.has(words[span.start]) }
+}
+
+// Returns the items that are in no entry, apart from those that `listed` has already.
+fn lost_items(tender: Tender, is_used: [Bool], listed: [Omission]) -> List<Omission> {
+  claim every omission in result { is_exact(tender.source, omission.context) }
+  claim every item in tender.listed_items {
+    is_in_use(is_used, item)
+      or quotes_start(listed, tender.words, item)
+      or quotes_start(result, tender.words, item)
+  }
+
+  var lost = List<Omission>()
+  for item in tender.listed_items {
+    if is_used[item.start..item.end].has(true) or is_within_one(listed, tender.words[item.start]) {
+      continue
+    }
+
+    lost.push(Omission {
+      reason: "this item may belong to the demand above it",
+      context: quote_line(tender.source, tender.words, item, item.start),
+    })
+  }
+
+  lost
 }
 
 // Whether a passage is a rider that's in no entry, or names an item that it wasn't added to by name

@@ -2,11 +2,12 @@
 import ./definitions { mark_definitions }
 import ./glossary { split_glossaries }
 import ./inline_lists { split_inline_lists }
+import ./listed_items { find_listed_items }
 import ./outline { Clause, outline }
 import ./parts { Part }
 import ./saving { unmark_saving_verbs }
 import ./structure { find_parts }
-import ./tokens { tokenize }
+import ./tokens { Span, tokenize }
 import ./vocabulary { Vocabulary }
 import ./words { Word, classify, is_whole_tender }
 
@@ -14,6 +15,7 @@ pub type Tender {
   pub readonly source: Text,
   pub readonly words: List<Word>,
   pub readonly parts: List<Part>,
+  pub readonly listed_items: List<Span>,  // Those that follow a demand's lead-in.
 }
   claim is_whole_tender(@words)
 
@@ -50,8 +52,9 @@ pub fn Tender.of(source: Str, vocabulary: Vocabulary) -> Tender {
 
   split_glossaries(words, edit clauses)
   mark_definitions(edit words, clauses)
+  listed_items = find_listed_items(words, clauses)
   parts = find_parts(words, clauses)
-  Tender { source, words, parts }
+  Tender { source, words, parts, listed_items }
 }
 
 pub spec fn is_kept(word: Word, kept: Word) -> Bool {
