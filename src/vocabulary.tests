@@ -1,4 +1,4 @@
-import ./fixtures { example_vocabulary }
+import ./fixtures { example_vocabulary, summaries }
 
 fn find(text: Str) -> (Size, Meaning, Bool)? {
   found = try example_vocabulary().longest_match(tokenize(text))
@@ -36,4 +36,9 @@ test "a mistake in a list is reported with its line" {
   expect vocabulary.add_parties("# Nobody\n") fails :no_parties
   expect vocabulary.add_parties(": Bidder") fails :no_words(1)
   expect vocabulary.add_parties("A: Firm\nB: Firm") fails :two_meanings(2, "Firm")
+}
+
+test "an adverb inside a listed phrase doesn't hide its demand" {
+  expect summaries("1.1 The Contractor is strictly prohibited from digging.")
+    == ["1.1 prohibition [Contractor] The Contractor is strictly prohibited from digging."]
 }
