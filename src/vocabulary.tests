@@ -1,4 +1,5 @@
-import ./fixtures { example_vocabulary, summaries }
+import ./checklist { extract }
+import ./fixtures { entries, example_vocabulary, summaries }
 
 fn find(text: Str) -> (Size, Meaning, Bool)? {
   found = try example_vocabulary().longest_match(tokenize(text))
@@ -41,4 +42,62 @@ test "a mistake in a list is reported with its line" {
 test "an adverb inside a listed phrase doesn't hide its demand" {
   expect summaries("1.1 The Contractor is strictly prohibited from digging.")
     == ["1.1 prohibition [Contractor] The Contractor is strictly prohibited from digging."]
+}
+
+const phrases: List<Text> = [
+  "is # required to",
+  "is # not required to",
+  "is not # required to",
+  "is # required not to",
+  "is # responsible for",
+  "is # prohibited from",
+  "is # not prohibited from",
+  "is # permitted to",
+  "is not # permitted to",
+  "is entitled # to",
+  "shall # be entitled to",
+  "shall # not be entitled to",
+]
+
+test "an adverb inside any listed phrase changes neither the entry's kind nor its party" {
+  tender = "The Contractor {each(phrases)} dig."
+  adverb = each("also", "expressly", "therefore normally", "jointly and severally")
+  Log.line("{tender} {adverb}")
+  expect entries(tender.replace("#", adverb)).map(entry => (entry.kind, entry.parties))
+    == entries(tender.replace("#", "")).map(entry => (entry.kind, entry.parties))
+}
+
+test "no longer is a negative there, and not only isn't" {
+  phrase = each("required to", "permitted to", "prohibited from")
+  (words, like) = each(("no longer", "not"), ("not only", ""))
+  expect entries("It is {words} {phrase} dig.").map(entry => entry.kind)
+    == entries("It is {like} {phrase} dig.").map(entry => entry.kind)
+}
+
+test "a listed phrase that anything else interrupts is passed over" {
+  tender = each(
+    "The Contractor is, if asked, # to dig.",
+    "The Contractor is not, without consent, # to dig.",
+    "The Contractor is (at its own cost) # to dig.",
+    "The Contractor is #, if asked, to dig.",
+    "The Contractor is # by law to dig.",
+    "The Contractor is:\n(a) # to dig.",
+    "The Contractor is #:\n- to dig.",
+    "At no time is the Contractor # to dig.",
+    "Nor is it # to dig.",
+  ).replace("#", each("required", "permitted", "forbidden"))
+  Log.line("{tender}")
+  checklist = extract(tender, example_vocabulary())
+  expect checklist.entries.size + checklist.passed_over.size == 1
+}
+
+test "words that only look like such a phrase are left alone" {
+  tender = each(
+    "It is likely to rain.",
+    "It is the key to the gate.",
+    "It is only to the north.",
+    "Consent is required for access to it.",
+  )
+  checklist = extract(tender, example_vocabulary())
+  expect checklist.entries.is_empty() and checklist.passed_over.is_empty()
 }
