@@ -99,10 +99,13 @@ pub fn force_of(reading: Reading, demand: Demand, subject: Span?) -> Force {
 
   // A list that has "prohibition: is not permitted to" has already counted that "not".
   has_negative = reading.words[demand.head].has_inserted_negative
-    or (listed is :duty and head.any(word => word.key() is "not" | "never"))
+    or (listed is :duty
+      and head.any(word => word.key() is "not" | "never")
+      and not head.any(word => word.key() == "only"))
 
   // The "not" of "is required not to" belongs to the verb, and "is permitted not to" bans nothing.
-  is_late = has_negative and reading.key(demand.head + 1) is not "not" | "never"
+  second = head[1..].first_where(word => not is_adverb(word.key()) and word.key() != "and")
+  is_late = has_negative and not (second is some(word) and word.key() is "not" | "never" | "no")
   is_negated_inside = has_negative and not is_late
   before_head = negatives_in_front(reading, demand, subject)
     + if is_subject_negative { 1 } else { 0 }

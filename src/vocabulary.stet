@@ -1,5 +1,6 @@
 // The user's lists of parties and obligation words, and finding their phrases among tokens.
 import json { Json }
+import ./grammar { determiners, is_adverb, pronouns }
 import ./tokens { Token, tokenize }
 
 pub table Kind | plural: Str    | letter: Str {
@@ -111,7 +112,7 @@ fn Vocabulary.add(edit self, phrase: Str, meaning: Meaning, line: Size) {
 pub data Match { size: Size, meaning: Meaning, has_inserted_negative: Bool }
 
 // Returns the longest listed phrase that `tokens` begins with. A party may be in the plural, and an
-// obligation may have a negative inside it, as "is not required to" and "is required not to" do.
+// obligation may have adverbs and a negative inside it, as "is also required not to" does.
 pub fn Vocabulary.longest_match(self, tokens: [Token]) -> Match? {
   first = try tokens.first()
   var best: Match? = none
@@ -136,19 +137,87 @@ fn Phrase.match_at(self, tokens: [Token]) -> Match? {
     return Match { size, meaning: @meaning, has_inserted_negative: false }
   }
 
-  is_negated = @meaning is :obligation(_)
-    and size > 1
-    and tokens.size > size
-    and (is_negated_at(tokens, @keys, 1)
-      or (@keys[size - 1] == "to" and is_negated_at(tokens, @keys, size - 1)))
-  if not is_negated { return none }
-  Match { size: size + 1, meaning: @meaning, has_inserted_negative: true }
+  if @meaning is not :obligation(_) or tokens[0].key != @keys[0] { return none }
+
+  var at = 1, has_inserted_negative = false
+  for position in 1..size {
+    key = @keys[position]
+    takes_negative = position == 1 or (position == size - 1 and key == "to")
+    while (try tokens.get(at)).key != key {
+      if takes_negative and is_negative(tokens[at..]) {
+        has_inserted_negative = true
+      } else if not is_filler(tokens, at, is_bare: size == 2 and key == "to") {
+        return none
+      }
+
+      at += 1
+    }
+
+    at += 1
+  }
+
+  Match { size: at, meaning: @meaning, has_inserted_negative }
 }
 
-fn is_negated_at(tokens: [Token], keys: [Text], at: Size) -> Bool {
-  tokens[at].key is "not" | "never"
-    and spells(tokens, keys[..at], allows_plural: false)
-    and spells(tokens[at + 1..], keys[at..], allows_plural: false)
+fn key_in(tokens: [Token], at: Int) -> Str { tokens.get(at)?.key[..] else "" }
+
+fn is_negative(tokens: [Token]) -> Bool {
+  match tokens[0].key[..] {
+    "not" => key_in(tokens, 1) != "only"
+    "no" => key_in(tokens, 1) == "longer"
+    else => tokens[0].key == "never"
+  }
+}
+
+// Whether a word inside a phrase leaves its meaning alone. A bare "is to" takes few adverbs, since
+// "is likely to" and "is only to the north" demand nothing.
+fn is_filler(tokens: [Token], at: Size, is_bare: Bool) -> Bool {
+  key = key_in(tokens, at)
+  next = key_in(tokens, at + 1)
+  if is_bare {
+    return key is "also" | "then" | "always" | "therefore" | "hereby"
+  }
+
+  is_adverb(key)
+    or (key == "not" and next == "only")
+    or (key == "and" and is_adverb(key_in(tokens, at - 1)) and is_adverb(next))
+}
+
+// Enough for ", if the Engineer so instructs in writing,".
+const max_interruption = 16
+
+// Whether `tokens` begins with an obligation's phrase that has other words in the middle.
+pub fn Vocabulary.is_interrupted(self, tokens: [Token]) -> Bool {
+  phrases = @by_first_key.get(tokens[0].key) else return false
+  for phrase in phrases {
+    if phrase.meaning is not :obligation(_) { continue }
+    for cut in 1..phrase.keys.size {
+      if not spells(tokens, phrase.keys[..cut], allows_plural: false) { break }
+      for end in cut + 1..min(cut + max_interruption, tokens.size) {
+        if tokens[end - 1].key is "." | ";" { break }
+        if spells(tokens[end..], phrase.keys[cut..], allows_plural: false)
+            and @is_interruption(tokens[cut..end], follows_verb: cut > 1) {
+          return true
+        }
+      }
+    }
+  }
+
+  false
+}
+
+// As a remark, a list's first marker and a subject are, and "by law" is after "is required".
+fn Vocabulary.is_interruption(self, tokens: [Token], follows_verb: Bool) -> Bool {
+  words = tokens.filter(token => token.key is not "not" | "never" and not is_adverb(token.key))
+  first = words.first() else return false
+  if first.key is "," | "(" | ":" { return not words[words.size - 1].is_word }
+  if follows_verb { return first.key is "by" | "under" | "at" }
+
+  name = words[if determiners.has(first.key) { 1 } else { 0 }..]
+  (words.size == 1 and pronouns.has(first.key))
+    or (@longest_match(name) is some(found)
+      and found.meaning is :party(_)
+      and found.size == name.size)
 }
 
 fn spells(tokens: [Token], keys: [Text], allows_plural: Bool) -> Bool {

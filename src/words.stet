@@ -10,6 +10,7 @@ pub table Mention | reason: Str {
   quoted          | "is inside quotation marks"
   defined         | "is inside a definition"
   descriptive     | "describes something, and demands nothing"
+  interrupted     | "begins a listed phrase that other words interrupt"
 }
 
 // A phrase's role is on its first word. The others are `inside` it.
@@ -125,6 +126,7 @@ fn unlisted_role(words: [Word], tokens: [Token], at: Size, vocabulary: Vocabular
     return :qualifier(:exception)
   }
 
+  if vocabulary.is_interrupted(tokens[at..]) { return :mention(:interrupted) }
   if is_negative(words, at) { :negative } else { :plain }
 }
 
