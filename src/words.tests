@@ -55,3 +55,8 @@ test "some words begin a qualifier only in the right company" {
   expect roles("plant provided by others, once a crane") == "once=condition"
   expect roles("without delay, with consent") == ""
 }
+
+test "may is told from the month by its capital" {
+  expect roles("The plant referred to may be removed") == "may=permission"
+  expect roles("Between April and May the gate") == ""
+}
