@@ -1,4 +1,4 @@
-import ./fixtures { words_of }
+import ./fixtures { entries, words_of }
 import ./tokens { tokenize }
 
 // Lists the phrases that have a role, each by its first word.
@@ -59,4 +59,28 @@ test "some words begin a qualifier only in the right company" {
 test "may is told from the month by its capital" {
   expect roles("The plant referred to may be removed") == "may=permission"
   expect roles("Between April and May the gate") == ""
+}
+
+test "may makes an entry wherever must does" {
+  tender = each(
+    "The plant referred to @ be removed.",
+    "The area that the Contractor works in @ close.",
+    "Any tip that it is taken from @ not be reused.",
+    "The Contractor @ 2 days later dig.",
+  )
+  expect entries(tender.replace("@", "may")).size == entries(tender.replace("@", "must")).size
+  expect entries("The plant referred to MAY be removed.").size == 1
+}
+
+test "May changes a checklist no more than June does" {
+  tender = each(
+    "Between April and @ the Contractor shall dig.",
+    "Before @ the Contractor shall dig.",
+    "The Contractor shall dig through @ and rest.",
+    "The Contractor shall dig on 3 @ at noon.",
+    "The Contractor shall dig by the end of @.",
+    "For April or @ deliveries, the Contractor must not park.",
+  )
+  expect entries(tender.replace("@", "May")).map(entry => (entry.kind, entry.parties, entry.flags))
+    == entries(tender.replace("@", "June")).map(entry => (entry.kind, entry.parties, entry.flags))
 }
