@@ -214,17 +214,27 @@ fn is_number(words: [Word], at: Int) -> Bool {
   words.get(at) is some(word) and word.token.is_number()
 }
 
+const other_months =
+  word_set("january february march april june july august september october november december")
+
+// The month has a capital, unless its year or a full stop follows.
 fn is_month(words: [Word], at: Size) -> Bool {
-  if words[at].key() != "may" { return false }
-  if is_number(words, at + 1) and not words[at + 1].token.starts_line() { return true }
-  if key_at(words, at - 1) is "in" | "of" | "from" | "until" | "to" | "by" | "during" {
-    return true
+  next = key_at(words, at + 1)
+  if words[at].key() != "may" or next is "be" | "not" | "have" { return false }
+
+  if not words[at].token.is_capitalized {
+    return next == "." or (next.size == 4 and next.starts_with("20"))
   }
 
   // A day comes before the month, but a list's number may come before the verb, as may "Lot 2".
   follows_day = is_number(words, at - 1) and not words[at - 1].token.starts_line()
-  words[at].token.is_capitalized
-    and (follows_day or key_at(words, at + 1) is "and" | "or" | "to" | "." | "-")
+  previous = key_at(words, at - 1)
+  (is_number(words, at + 1) and not words[at + 1].token.starts_line())
+    or follows_day
+    or prepositions.has(previous)
+    or previous is "until" | "during" | "before" | "after"
+    or (previous is "and" | "or" | "," | "-" and other_months.has(key_at(words, at - 2)))
+    or next is "and" | "or" | "to" | "." | "-"
 }
 
 // As in "damage that may occur", "as the Engineer may direct" and "as shall be agreed".
