@@ -53,3 +53,13 @@ test "an item that only begins with an exception is a demand" {
     )
   ).size == 2
 }
+
+test "a list keeps its closing exception, though a demand follows from it" {
+  closing = "unless told, in which case it shall give notice"
+  expect entries("It shall not:\n(a) dig; or\n(b) fill,\n{closing}.").map(entry => entry.exceptions)
+    == [["unless told"], ["unless told"]]
+}
+
+test "but only if is no less a condition of the list than if" {
+  expect flags("{start}; but only if dry.")[0] == `May also apply: "only if dry" (line 5)`
+}
