@@ -63,3 +63,31 @@ test "a list keeps its closing exception, though a demand follows from it" {
 test "but only if is no less a condition of the list than if" {
   expect flags("{start}; but only if dry.")[0] == `May also apply: "only if dry" (line 5)`
 }
+
+test "what follows a closing limit never takes it from the items" {
+  limit = each("unless told", "except in June", "if the Engineer objects")
+  sequel = each("in which case", "in which event", "whereupon")
+    + each(" it shall give notice", " the Engineer may attend", " notice must be given")
+  tender = each("It shall not dig #.", "It shall not:\n(a) dig; or\n(b) fill,\n#.")
+  Log.line("{tender} {limit} {sequel}")
+  found = entries(tender.replace("#", "{limit}, {sequel}"))
+  expect found.map(entry => (entry.kind, entry.conditions, entry.exceptions))
+    == entries(tender.replace("#", limit))
+      .map(entry => (entry.kind, entry.conditions, entry.exceptions))
+  expect found.all(entry => entry.flags.any(flag => flag.concern is :further_demand))
+}
+
+test "nor does it if they're a sentence of their own" {
+  found =
+    entries("It shall not:\n- dig\n- fill\n\nUnless told, in which case it shall give notice.")
+  expect found.all(entry => entry.statement.contains("Unless told"))
+}
+
+test "a limit that's set off from the last item reaches the others, or they're flagged" {
+  limit = each("only if dry", "subject to clause 4", "provided that it is dry", "except in June")
+  ending = each("; ", ", ") + each("", "but ", "however ", "but always ") + limit
+  Log.line("{ending}")
+  expect entries("{start}{ending}.").all(
+    entry => entry.statement.contains(limit) or entry.flags.any(flag => flag.detail.contains(limit))
+  )
+}
