@@ -8,6 +8,7 @@ import ./phrases {
 import ./reading { Reading }
 import ./subjects { find_verb }
 import ./tokens { Span }
+import ./words { Word, key_at }
 
 // `head` is the obligation word that makes the demand. The span may hold others.
 pub data Demand { span: Span, head: Size }
@@ -157,6 +158,10 @@ pub fn subordinator(reading: Reading, at: Size) -> Size? {
     word = reading.words[start]
     if reading.places[start].is_aside or word.role is :inside { continue }
     if word.is_obligation() { return none }
+    if begins_sequel(reading.words, start) or begins_sequel(reading.words, start - 1) {
+      return start
+    }
+
     if not word.is_in(relatives) and not begins_clause(reading, start) { continue }
 
     between = Span { start: min(start + word.size, at), end: at }
@@ -167,6 +172,14 @@ pub fn subordinator(reading: Reading, at: Size) -> Size? {
   }
 
   none
+}
+
+// As "in which case" does, which goes on from the condition or the exception before it.
+pub fn begins_sequel(words: [Word], at: Int) -> Bool {
+  key_at(words, at) == "whereupon"
+    or (key_at(words, at) == "in"
+      and key_at(words, at + 1) == "which"
+      and key_at(words, at + 2) is "case" | "event")
 }
 
 // "If" is followed by a clause, but "during" by a noun.

@@ -1,5 +1,5 @@
 // Finds an exception that ends a list but is laid out as part of an item, or as an item itself.
-import ./grammar { prepositions }
+import ./grammar { is_adverb, prepositions }
 import ./outline { Clause }
 import ./provisions { has_obligation, within, without_ending }
 import ./riders { is_named_rider, read_scope_rider }
@@ -65,7 +65,10 @@ fn ending_in(words: [Word], sentences: [Span], is_nested: Bool, is_only_sentence
     // "In each case in red" is about the nearest list.
     rest = Span { start: at, end: sentence.end }
     if is_nested and not within(words, rest).any(word => word.is_qualifier()) { continue }
-    before = words[at - 1].key()
+
+    // "; but only if" is set off as "; only if" is.
+    joint = words[..at].find_last_where(word => word.key() != "but" and not is_adverb(word.key()))
+    before = key_at(words, joint else -1)
     is_set_off = before is "," | ";" or words[at].token.starts_line()
     is_closing =
       (is_set_off and covers_every_item(words, at)) or (before == ";" and is_proviso(words, rest))

@@ -1,4 +1,5 @@
 // Finds how far each condition and exception runs, so that an entry can list them.
+import ./demands { begins_sequel }
 import ./grammar { relatives }
 import ./phrases { is_adverbial, is_break, is_conjunction, is_qualifier_at, is_separator, trimmed }
 import ./reading { Reading }
@@ -103,7 +104,10 @@ fn end_of(reading: Reading, rest: Span, zone: Zone) -> Size {
 fn continues_after_comma(reading: Reading, rest: Span, comma: Size, zone: Zone) -> Bool {
   if comma + 1 >= rest.end { return false }
   next = reading.words[comma + 1]
-  if next.is_qualifier() or next.is_in(relatives) { return false }
+  if next.is_qualifier() or next.is_in(relatives) or begins_sequel(reading.words, comma + 1) {
+    return false
+  }
+
   if zone is :front { return true }
   if zone is :middle {
     return not is_adverbial(reading, Span { start: comma + 1, end: rest.end })

@@ -1,6 +1,7 @@
 // A rider is a sentence that demands nothing itself, but limits or adds to a demand in another, as
 // "This does not apply on Sundays" does.
 import ./blocks { is_mid_phrase }
+import ./demands { begins_sequel }
 import ./grammar { conjunctions, is_adverb, prepositions, word_set }
 import ./provisions { Sentence, has_obligation, within }
 import ./references {
@@ -297,6 +298,10 @@ pub fn read_continuation(words: [Word], sentence: Sentence, is_in_item: Bool) ->
     return Rider { qualifier: :condition, target: :previous_sentence }
   }
 
+  if is_exception_with_sequel(text) {
+    return Rider { qualifier: :exception, target: :previous_sentence }
+  }
+
   if has_obligation(words, sentence.span) { return none }
 
   is_exception = text.any(word => word.role == :qualifier(:exception) or word.is_in(exemptions))
@@ -334,6 +339,14 @@ pub fn read_continuation(words: [Word], sentence: Sentence, is_in_item: Bool) ->
 fn is_proviso(text: [Word]) -> Bool {
   before_demand = text[..text.find_where(word => word.is_obligation()) else 0]
   text[0].is_qualifier() and text[0].key() == "provided" and not has_comma(before_demand)
+}
+
+// As in "Unless told, in which case it shall give notice", which has no main clause.
+fn is_exception_with_sequel(text: [Word]) -> Bool {
+  comma = text.find_where(word => word.key() == "," or word.is_obligation()) else return false
+  text[0].role == :qualifier(:exception)
+    and text[comma].key() == ","
+    and begins_sequel(text, comma + 1)
 }
 
 fn has_comma(text: [Word]) -> Bool { text.any(word => word.key() == ",") }

@@ -249,8 +249,9 @@ fn is_descriptive(words: [Word], at: Size, kind: Kind) -> Bool {
     before -= 1
   }
 
-  // After "agrees that the Engineer" or ", who" comes a real permission.
-  is_statement = key_at(words, before) == "that" and before < at - 1
+  // After "agrees that the Engineer", "in which case" or ", who" comes a real permission.
+  is_statement = (key_at(words, before) == "that" and before < at - 1)
+    or (key_at(words, before) == "which" and key_at(words, before + 1) == "case")
   relatives.has(key_at(words, before))
     and not is_statement
     and (key_at(words, before) == "as" or key_at(words, before - 1) is not "," | "failing")
