@@ -1,4 +1,4 @@
-import ./fixtures { keys, last_reading }
+import ./fixtures { entries, keys, last_reading }
 import ./scope { find_scopes }
 
 fn qualifications(text: Str) -> List<Text> {
@@ -38,4 +38,9 @@ test "conditions and exceptions are listed apart" {
     == ["condition: when asked", "exception: unless it rains"]
   expect qualifications("It shall dig, except where it floods.")
     == ["exception: except where it floods"]
+}
+
+test "a condition's label has all the items that run on in it" {
+  expect entries("If (a) it rains; or (b) it snows, it shall stop.")[0].conditions
+    == ["If (a) it rains; or (b) it snows"]
 }
