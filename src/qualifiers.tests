@@ -44,3 +44,10 @@ test "a condition's label has all the items that run on in it" {
   expect entries("If (a) it rains; or (b) it snows, it shall stop.")[0].conditions
     == ["If (a) it rains; or (b) it snows"]
 }
+
+test "everything before the subject is under the label of the limit that begins it" {
+  joint = each(", ", "; ") + each("", "and ", "or ")
+  limit = each("If", "Unless", "Where:") + " (a) it rains; (b) it hails{joint}(c) it snows"
+  entry = entries("{limit}, the Contractor shall stop.")[0]
+  expect entry.conditions + entry.exceptions == [limit]
+}
