@@ -93,11 +93,20 @@ fn end_of(reading: Reading, rest: Span, zone: Zone) -> Size {
       return at
     }
 
-    if not is_separator(reading, at) { continue }
+    if not is_separator(reading, at) or (zone is :front and precedes_label(reading, at)) {
+      continue
+    }
+
     if reading.key(at) != "," or not continues_after_comma(reading, rest, at, zone) { return at }
   }
 
   rest.end
+}
+
+// As the semicolon does in "if (a) it rains; or (b) it snows".
+fn precedes_label(reading: Reading, at: Size) -> Bool {
+  start = if reading.key(at + 1) is "and" | "or" | "and/or" { at + 2 } else { at + 1 }
+  reading.key(start) == "(" and reading.key(start + 2) == ")"
 }
 
 // A comma may end a qualifier, or divide a series in it, as in "except glass, steel and timber".
