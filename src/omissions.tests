@@ -99,3 +99,9 @@ test "a list that has nothing to do with a demand isn't passed over" {
   )
   expect passed_over("{list}.\n\n{other}").all(line => not line.contains("this item"))
 }
+
+test "an exception isn't lost for naming its item by a bare marker, a number or a permission" {
+  expect statements("{list}.\n(b) is waived.")[1] == "The Contractor shall guard. (b) is waived."
+  expect passed_over("{list}.\nThe Engineer may waive item (b).").size == 1
+  expect passed_over("4.1 It shall:\n4.1.1 dig;\n4.1.2 fill.\n4.2 Clause 4.1.2 lapses.").size == 1
+}
