@@ -105,3 +105,35 @@ test "an exception isn't lost for naming its item by a bare marker, a number or 
   expect passed_over("{list}.\nThe Engineer may waive item (b).").size == 1
   expect passed_over("4.1 It shall:\n4.1.1 dig;\n4.1.2 fill.\n4.2 Clause 4.1.2 lapses.").size == 1
 }
+
+test "however an item is marked, and whoever lifts it, it has the exception or that's passed over" {
+  (items, name) = each(
+    ("(a) fence;\n(b) guard;\n(c) light", "item (b)"),
+    ("1.1.1 fence;\n1.1.2 guard;\n1.1.3 light", "clause 1.1.2"),
+    ("1.1.1 fence;\n1.1.2 guard;\n1.1.3 light", "paragraph 1.1.2"),
+  )
+  exception = each(
+    "On Sundays # lapses",
+    "The Employer drops # on Sundays",
+    "The Engineer may waive # on Sundays",
+    "On Sundays the Contractor is entitled to skip #",
+    "The Contractor need not obey # on Sundays",
+  ).replace("#", name)
+  tender = "1.1 The Contractor shall:\n{items}.{each("\n", "\n\n", "\n1.2 ")}{exception}."
+  Log.line("{tender}")
+  expect passed_over(tender).count(line => line.contains(name)) == 1
+}
+
+test "a line that begins with an earlier item's marker, and rules on it, isn't an item" {
+  rider =
+    each("(a)", "(b)", "(c)") + each(" is waived", " does not apply in June", " is not required")
+  found = statements("{list}.{each("\n", "\n\n", "\n    ")}{rider}.")
+  expect found.size == 3
+  expect found.count(statement => statement.contains(rider)) == 1
+}
+
+test "but an item may begin with such words" {
+  expect statements(
+    "1.1 It shall:\n(a) dig.\n(b) fill.\nIt:\n(a) may rest.\n(b) is not required to go."
+  ).size == 4
+}
