@@ -2,7 +2,7 @@
 // The hard part is that a wrapped line can begin with something that only looks like a marker.
 import ./grammar { auxiliaries, conjunctions, determiners, prepositions, pronouns, word_set }
 import ./markers { Marker, Position, is_next_number, read_marker }
-import ./riders { is_in_ruling, starts_ruling }
+import ./riders { is_in_ruling, is_ruling, starts_ruling }
 import ./sentences { ends_sentence }
 import ./tokens { Span }
 import ./words { Word, key_at }
@@ -15,7 +15,11 @@ pub data Block {
 }
 
 // The markers so far, which show whether the next one is in sequence.
-type History { clause_number: Text = "0", expected: Set<Position> = Set() }
+type History {
+  clause_number: Text = "0",
+  expected: Set<Position> = Set(),
+  in_clause: Set<Position> = Set(),  // Those of the items since the latest clause began.
+}
 
 pub fn find_blocks(words: [Word]) -> List<Block> {
   var blocks = List<Block>(), history = History {}, at = 0
@@ -73,9 +77,13 @@ fn History.record(edit self, marker: Marker) {
   match marker.style {
     :item(positions) => for position in positions {
       @expected.add(position.next())
+      @in_clause.add(position)
       if position.is_clause_number() { @clause_number = marker.label }
     }
-    :heading(_) | :clause_number => if not marker.label.is_empty() { @clause_number = marker.label }
+    :heading(_) | :clause_number => {
+      @in_clause = Set()
+      if not marker.label.is_empty() { @clause_number = marker.label }
+    }
   }
 }
 
@@ -94,7 +102,11 @@ fn marker_at(words: [Word], at: Size, current: read Block?, history: History) ->
 
   marker = try read_marker(words[at..])
   if is_cross_reference(words, at, marker) { return none }
-  if current is some(block) and is_in_inline_list(words, at, marker, block) { return none }
+  if current is some(block)
+      and (is_in_inline_list(words, at, marker, block)
+        or rules_on_item(words, at, marker, block, history)) {
+    return none
+  }
 
   is_set_apart = words[at].token.gap is :blank_line or ends_item(words, at)
   is_capitalized = words.get(at + marker.size) is some(next)
@@ -120,6 +132,16 @@ fn marker_at(words: [Word], at: Size, current: read Block?, history: History) ->
   }
 
   if is_likely { marker } else { none }
+}
+
+// As "(b) is waived" does, after a list that has had its (b).
+fn rules_on_item(words: [Word], at: Size, marker: Marker, above: Block, history: History) -> Bool {
+  positions = marker.positions()
+  key_at(words, at - 1) == "."
+    and positions.any(position => history.in_clause.has(position))
+    and not (above.marker is some(own)
+      and own.positions().any(position => positions.has(position.next())))
+    and is_ruling(words, at)
 }
 
 // A larger jump is likelier to be a wrapped number, as in "by day" and then "28. Then stop".

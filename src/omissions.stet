@@ -3,11 +3,11 @@
 import ./citations { Quotation, is_exact, quote_line }
 import ./parts { Passage }
 import ./provisions { within }
-import ./references { is_lettered_item, names_item, read_names }
+import ./references { divisions, is_lettered_item, names_item, read_names }
 import ./riders { find_not_required }
 import ./tender { Tender }
 import ./tokens { Span }
-import ./words { Word, role_at }
+import ./words { Word, key_at, role_at }
 
 pub data Omission { reason: Text, context: Quotation }
 
@@ -180,7 +180,7 @@ fn omitted_limit(tender: Tender, passage: Passage, is_used: [Bool]) -> Omission?
   }
 
   at = try (stray_limit(tender.words, passage, is_used)
-    else stray_name(tender.words, passage, is_used))
+    else stray_name(tender.words, tender.item_numbers, passage, is_used))
   Omission {
     reason: if is_used[at] {
       "this names an item, and may be in the wrong entries"
@@ -212,7 +212,7 @@ fn stray_limit(words: [Word], passage: Passage, is_used: [Bool]) -> Size? {
 
 // Returns where a passage names an item, if it may be an exception to that item and hasn't been
 // added to it by name. This needs no list of verbs, so "Item (b) lapses in June" is caught too.
-fn stray_name(words: [Word], passage: Passage, is_used: [Bool]) -> Size? {
+fn stray_name(words: [Word], item_numbers: Set<Text>, passage: Passage, is_used: [Bool]) -> Size? {
   claim if result is some(at) { passage.span.has(at) }
   claim if result is none and not passage.is_placed {
     every at in passage.span.start..passage.span.end {
@@ -225,13 +225,18 @@ fn stray_name(words: [Word], passage: Passage, is_used: [Bool]) -> Size? {
   if passage.is_placed { return none }
 
   is_limit = passage.closes_list or passage.purpose is :rider(_) | :doubt
-  var is_in_exception = false, read_up_to = 0
+
+  // A permission may lift an item too, as in "the Engineer may waive item (b)".
+  var is_in_exception = false, is_permitted = false, read_up_to = 0
   for at in passage.span.start..passage.span.end {
     word = words[at]
     if word.role is :qualifier(:exception) { is_in_exception = true }
     if word.is_obligation() or word.key() is "," | ";" { is_in_exception = false }
-    if not names_item(words, at) { continue }
-    if is_limit or is_in_exception or not is_used[at] { return at }
+    if word.is_obligation() { is_permitted = word.role is :obligation(:permission) }
+
+    has_item_number = word.is_in(divisions) and item_numbers.has(key_at(words, at + 1))
+    if not names_item(words, at) and not has_item_number { continue }
+    if is_limit or is_in_exception or is_permitted or not is_used[at] { return at }
 
     // As in "item (b) may be left out" and "item (b) need not be done".
     if at >= read_up_to and read_names(words, at) is some(names) {

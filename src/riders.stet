@@ -53,13 +53,13 @@ fn ruling_on(words: [Word], take names: Names) -> Ruling? {
   limits = is_release
     or words[names.end..].first_items(helpers.size + 2).any(word => word.key() == "only")
     or (words.get(verb + 1) is some(next) and next.is_qualifier() and not has_demand(helpers))
-  is_ruling = if is_apply(words[verb]) {
+  is_verdict = if is_apply(words[verb]) {
     limits or names.has_item
   } else {
     is_exempt or (words[verb].key() is "required" | "needed" and limits)
   }
 
-  if is_ruling and not words[verb].is_quoted {
+  if is_verdict and not words[verb].is_quoted {
     Ruling { names, verb, is_release, limits }
   } else {
     none
@@ -88,6 +88,13 @@ fn subject_start(words: [Word], at: Size) -> Size {
 // Whether a rider's subject starts at `at`, which may be anywhere in a tender.
 pub fn starts_ruling(words: [Word], at: Size) -> Bool {
   words[at].is_in(divisions) and read_ruling(words, at) is not none
+}
+
+// Whether a marker at `at` is the subject of a verb that says if it applies, and of nothing more.
+pub fn is_ruling(words: [Word], at: Size) -> Bool {
+  words[at].key() == "("
+    and read_ruling(words, at) is some(ruling)
+    and key_at(words, ruling.verb + 1) != "to"
 }
 
 // Whether what looks like a marker at `at` is part of a rider's subject.

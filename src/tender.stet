@@ -16,6 +16,7 @@ pub type Tender {
   pub readonly words: List<Word>,
   pub readonly parts: List<Part>,
   pub readonly listed_items: List<Span>,  // Those that follow a demand's lead-in.
+  pub readonly item_numbers: Set<Text>,   // As 4.1.2 is, if it completes the lead-in of 4.1.
 }
   claim is_whole_tender(@words)
 
@@ -53,8 +54,14 @@ pub fn Tender.of(source: Str, vocabulary: Vocabulary) -> Tender {
   split_glossaries(words, edit clauses)
   mark_definitions(edit words, clauses)
   listed_items = find_listed_items(words, clauses)
+  item_numbers = Set.of(clauses.filter_map(clause => if clause.is_item and clause.has_number {
+    clause.reference.lower_ascii()
+  } else {
+    none
+  }))
+
   parts = find_parts(words, clauses)
-  Tender { source, words, parts, listed_items }
+  Tender { source, words, parts, listed_items, item_numbers }
 }
 
 pub spec fn is_kept(word: Word, kept: Word) -> Bool {
