@@ -137,3 +137,8 @@ test "but an item may begin with such words" {
     "1.1 It shall:\n(a) dig.\n(b) fill.\nIt:\n(a) may rest.\n(b) is not required to go."
   ).size == 4
 }
+
+test "a sentence that lifts a demand without naming it doesn't vanish" {
+  expect passed_over("1.1 It shall dig.\n1.2 The preceding clause does not apply on Sundays.").size
+    == 1
+}
