@@ -142,3 +142,21 @@ test "a sentence that lifts a demand without naming it doesn't vanish" {
   expect passed_over("1.1 It shall dig.\n1.2 The preceding clause does not apply on Sundays.").size
     == 1
 }
+
+test "whatever is said not to apply is in an entry, or else is passed over" {
+  sentence = each("It", "This", "The preceding clause", "The next clause", "The duty to fence")
+    + each(
+      " does not apply on Sundays",
+      " applies only on Sundays",
+      " only applies on Sundays",
+      " is not applicable on Sundays",
+      " is waived on Sundays",
+      " is excluded on Sundays",
+    )
+  tender =
+    each("{list}.\n#.", "{list}.\n\n#.", "{list}.\n1.2 #.", "#.\n\n{list}.").replace("#", sentence)
+  Log.line("{tender}")
+  is_stated = statements(tender).any(statement => statement.contains("Sundays"))
+  expect passed_over(tender).count(line => line.contains("Sundays"))
+    == if is_stated { 0 } else { 1 }
+}
