@@ -4,7 +4,7 @@ import ./citations { Quotation, is_exact, quote_line }
 import ./parts { Passage }
 import ./provisions { within }
 import ./references { divisions, is_lettered_item, names_item, read_names }
-import ./riders { find_not_required }
+import ./riders { find_release }
 import ./tender { Tender }
 import ./tokens { Span }
 import ./words { Word, key_at, role_at }
@@ -192,7 +192,7 @@ fn omitted_limit(tender: Tender, passage: Passage, is_used: [Bool]) -> Omission?
 }
 
 // Returns a word on the line to quote, if a passage is in no entry, and is a rider or says that
-// something is not required.
+// something is not required or doesn't apply.
 fn stray_limit(words: [Word], passage: Passage, is_used: [Bool]) -> Size? {
   claim if result is some(at) { passage.span.is_empty() or passage.span.has(at) }
 
@@ -203,7 +203,7 @@ fn stray_limit(words: [Word], passage: Passage, is_used: [Bool]) -> Size? {
 
   if passage.purpose is :doubt { return none }
 
-  at = span.start + try find_not_required(within(words, span))
+  at = span.start + try find_release(within(words, span))
   if is_used[at] { return none }
 
   // The first line of a list would say nothing of an item further down.

@@ -211,7 +211,7 @@ fn has_exception(text: [Word]) -> Bool {
 }
 
 // Returns the position of the last word of "is not required", if the words say that.
-pub fn find_not_required(text: [Word]) -> Size? {
+fn find_not_required(text: [Word]) -> Size? {
   claim if result is some(at) { at < text.size }
 
   for at, word in text {
@@ -221,6 +221,25 @@ pub fn find_not_required(text: [Word]) -> Size? {
   }
 
   none
+}
+
+// Returns the position of a verb that lifts something, as in "does not apply", "applies only" and
+// "is waived", whatever its subject.
+pub fn find_release(text: [Word]) -> Size? {
+  claim if result is some(at) { at < text.size }
+
+  for at, word in text {
+    is_waiver = (word.is_in(waivers) or word.is_in(exemptions)) and not word.is_quoted
+    if not is_waiver and not is_apply(word) { continue }
+
+    helpers = text[(text[..at].find_last_where(other => not is_before_verb(other)) else -1) + 1..at]
+    is_limited = helpers.any(helper => helper.key() is "not" | "never" | "no" | "only")
+      or key_at(text, at + 1) == "only"
+    is_passive = helpers.any(helper => helper.key() is "is" | "are" | "be")
+    if (is_waiver and is_passive) or (not is_waiver and is_limited) { return at }
+  }
+
+  find_not_required(text)
 }
 
 // Reads any other sentence that says when a sentence or a clause applies, or doesn't.
