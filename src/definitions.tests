@@ -38,3 +38,7 @@ test "a quoted term that isn't being defined hides nothing" {
   )
   expect statements(tender) == [tender]
 }
+
+test "a term may be deemed to include something" {
+  expect statements(`"Works" shall be deemed to include all that the Contractor shall build.`) == []
+}
