@@ -42,3 +42,32 @@ test "a quoted term that isn't being defined hides nothing" {
 test "a term may be deemed to include something" {
   expect statements(`"Works" shall be deemed to include all that the Contractor shall build.`) == []
 }
+
+test "no usual way to define a quoted term creates a duty" {
+  front = each("", "In this contract ", "For the purposes of this clause ", "References to ")
+  term = each(`"Works"`, "“Works”", `**"Works"**`)
+  verb = each(
+    "means",
+    "includes",
+    "denotes",
+    "signifies",
+    "is meant to be",
+    "is taken to mean",
+    "shall be deemed to include",
+    "shall be understood to mean",
+  )
+  tender = "1.1 {front}{term} {verb} all that the Contractor shall build.\n1.2 {duty}"
+  Log.line("{tender}")
+  expect statements(tender) == [duty]
+}
+
+test "the same verbs hide no demand that only uses a quoted term" {
+  tender = each(
+    `The price for "Lot 1" shall be deemed to include fencing.`,
+    `"Day" rates shall be deemed to include fuel.`,
+    `"Lot 1" covers the bridge, and the Contractor shall price it.`,
+    `For this work "Type 1" is the fill that the Contractor shall use.`,
+    `References to "Lot 1" shall be in writing.`,
+  )
+  expect statements(tender) == [tender]
+}
