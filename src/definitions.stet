@@ -1,4 +1,5 @@
 // A definition of a quoted term demands nothing, whatever obligation words it uses.
+import ./grammar { word_set }
 import ./outline { Clause }
 import ./provisions { Sentence, provisions_of, within }
 import ./tokens { Span }
@@ -165,14 +166,25 @@ fn follows_term(words: [Word], at: Size) -> Bool {
   mark > 0 and words[mark - 1].is_quoted and not words[mark].is_quoted
 }
 
+const documents =
+  word_set("tender contract agreement document specification conditions schedule section clause")
+
 // Whether these words, which end with a term, are like `In this tender, the term "A" or "B"`.
+// The comma may be left out.
 fn is_lead_of_definition(words: [Word]) -> Bool {
-  start = words.find_last_where(word => word.key() is "," | ":" and not word.is_quoted) else -1
+  comma = words.find_last_where(word => word.key() is "," | ":" and not word.is_quoted) else -1
+  this = words.find_last_where(word => word.key() is "this" | "these")
+  start = if this is some(at) and documents.has(key_at(words, at + 1)) {
+    max(comma, at + 1)
+  } else {
+    comma
+  }
+
   words[start + 1..].all(
     word => word.is_quoted
       or not word.token.is_word
       or word.key() is "the" | "a" | "an" | "term" | "terms" | "word" | "words" | "expression"
-        | "or" | "and"
+        | "or" | "and" | "reference" | "references" | "to"
   )
 }
 
@@ -195,7 +207,7 @@ fn says_means(rest: [Word], is_first: Bool) -> Bool {
       "has" | "have" | "bears" | "bear" =>
         rest[verb..].first_items(4).any(later => later.key() is "meaning" | "meanings")
       "refers" | "refer" => next == "to"
-      "is" | "are" | "be" => next is "defined" | "construed"
+      "is" | "are" | "be" => next is "defined" | "construed" | "meant"
       else => false
     }
 
@@ -208,8 +220,15 @@ fn says_means(rest: [Word], is_first: Bool) -> Bool {
 
 // These words define a term only if it begins the sentence.
 fn describes(words: [Word], at: Size) -> Bool {
-  if words[at].is_obligation() { return key_at(words, at + 1) == "include" }
-  words[at].key() is "includes" | "include" | "is" | "are" | ":" | "-" | "="
+  if words[at].is_obligation() {
+    is_deemed = key_at(words, at + 1) == "be"
+      and key_at(words, at + 2) is "deemed" | "taken" | "understood"
+      and key_at(words, at + 3) == "to"
+    return key_at(words, if is_deemed { at + 4 } else { at + 1 }) is "include" | "mean"
+  }
+
+  words[at].key() is "includes" | "include" | "is" | "are" | "denotes" | "signifies" | ":" | "-"
+    | "="
 }
 
 // A definition ends with its sentence, with the brackets around it, or where a party takes over
