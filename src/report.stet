@@ -88,9 +88,16 @@ fn entry_lines(id: Str, entry: Entry) -> List<Text> {
   claim every exception in entry.exceptions { result.has(field("Exception:", exception)) }
   claim every flag in entry.flags { result.has(field("CHECK:", flag.message())) }
 
+  // It cites its clause and every one of its quotations, and says who must act.
+  claim result[0].contains(printable(entry.clause))
+  claim entry.parties.is_empty() or result.has(field("Who:", entry.parties.join(", ")))
+  claim every at, quotation in entry.source {
+    result.has(field(if at == 0 { "Source:" } else { "" }, quotation.cited()))
+  }
+
   heading = if entry.headings.is_empty() { "" } else { " ({entry.headings.join(" > ")})" }
   var lines: List<Text> = [
-    "[ ] {id}  {printable(entry.clause + heading)}\n",
+    "[ ] {id}  {printable(entry.clause)}{printable(heading)}\n",
     field("", entry.statement, width: 0),
     field("Who:", if entry.parties.is_empty() { "UNCLEAR" } else { entry.parties.join(", ") }),
   ]
