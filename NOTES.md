@@ -6,13 +6,20 @@
   "The Contractor shall insure them" is a duty, and "They shall be insured" is passed over.
 - **Does "…, except that item (b) is not required" belong to (b) alone, where it closes the list?**
   Every item has those words, as rule 1 says, and they're listed as passed over, as rule 7 allows.
-- **Is a duty to prevent something a prohibition?** "Shall take care not to …" and "shall ensure
-  that staff do not …" are duties today. If they're prohibitions, rule 5 fails for them.
-- **How far can rules 7 and 8 go without a dictionary?** They stand in full, and these break them:
-  - Rule 7: a line that begins "(b) is waived" is read as an item, and "Clause 4.2 lapses" is lost
-    where 4.2 is an item. "The Engineer may waive item (b)" is a permission, and isn't in (b).
-  - Rule 8: "shall dig save work during frost" and "shall save in frost when told dig" show a
-    condition, since they look like "staff save work …" and "shall save on fuel when …".
+- **Is a duty to prevent something a prohibition?** "Shall take care not to …", "shall ensure that
+  staff do not …" and "shall avoid …" are duties today. If they're prohibitions, rule 5 fails for
+  them. They could be flagged in place of being moved.
+- **Should a subheading inside a demand's list carry the demand down?** After "shall not:", the items
+  under a second subheading such as "Off site" are passed over, since it may begin a new topic. One
+  with its own obligation word makes an entry without the lead-in, so rule 1 fails for it.
+- **Should a wrong label be risked to keep rule 8?** "Shall dig save work during frost" and "shall
+  save in frost when told dig" show a condition, which breaks it. The alternative is to show "staff
+  save work during …" and "shall save on fuel when …" as exceptions.
+- **How far can rules 5 and 7 go without a dictionary?** They stand in full, and these break them:
+  - Rule 5: "shall whether or not it rains use no breaker" is a duty, since no comma shows the verb.
+    The other way about, "if he raises no objection work may start" is a prohibition.
+  - Rule 7: a line that begins "(b) lapses" is read as an item. So is "(b) is waived", if no full
+    stop comes before it.
 
 ## Readings that the owner has settled
 - **An exception in the last item,** as in "(c) remove waste, unless told otherwise", stays with (c)
@@ -26,7 +33,8 @@
 1. An item keeps every negative, condition and exception from the lists above it.
 2. An obligation word inside a quoted definition creates no duty.
 3. Every entry cites its clause, and its quotations are the tender's exact words.
-4. No demand vanishes: an obligation word is in an entry, or is listed as passed over.
+4. No demand vanishes: an obligation word, or an item of a demand's list, is in an entry or is
+   listed as passed over.
 5. A prohibition is never shown as a duty or a permission.
 6. An entry names who must act, or is flagged as unclear.
 7. An exception that names an item is in that item's entries and no others, or else is listed as
@@ -60,8 +68,17 @@
 - Two negatives don't cancel. The entry is a flagged prohibition, as "shall not refrain from" is.
 - A phrase that's listed with its negative, such as "is not permitted to", has the kind that the list
   gives it, but is never a duty.
+- A listed phrase may have adverbs inside it, as in "is strictly prohibited from". If a remark, a
+  colon or the subject interrupts it ("is, if asked, required to"), it's passed over. If its first
+  word is listed too, as in "shall, if asked, be entitled to", that word decides the kind.
 - "May" makes no entry as a month, or in "which may" and "as the Engineer may direct".
 - Text outside any numbered clause is cited as "paragraph 3", and a bullet as "4.2 bullet 1.2".
-- Ruled lines and lines such as "Page 3 of 10" are skipped.
+- Ruled lines and lines such as "Page 3 of 10" and "- 3 -" are skipped. So is a number with a
+  paragraph to itself, between two items or out of step with the clauses.
+- A list belongs to a sentence such as "It shall do the following.", even if other sentences come
+  between, unless its items are numbered like 4.2.1. Labels may repeat or skip.
+- An unlisted abbreviation's full stop ends no sentence if the next word on its line is in lower
+  case, or if the sentence began with a condition that's still open.
+- A demand after "in which case" or "whereupon" stays in the entry before it, which is flagged.
 - A party is also found in the plural.
 - Text and CSV show control characters, apart from tabs, as U+FFFD. JSON keeps the exact text.

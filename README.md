@@ -54,20 +54,24 @@ that has no listed word, such as "Provide a crane", isn't found, and tables aren
 | Unclear subject | the subject is missing, a pronoun, not listed or one of two, or the verb is passive |
 | May also apply | a neighboring item's or demand's condition or exception might govern this one too |
 | Double negative | two negatives meet, as in "shall not: (a) never …" |
-| Holds another demand | the statement has a second obligation word, or "and not" |
+| Holds another demand | the statement has a second obligation word, or a ban such as "and not" |
 | May be an alternative | a duty's list is joined by "or" |
 | List without bullets | the lines after a colon have no markers |
 
 `PASSED OVER`, at the end, lists each obligation word that's in no entry, with the reason. It also
-lists each sentence that may limit a demand, where it's unclear which, and each exception that names
-an item but couldn't be added to just that item.
+lists sentences such as "It does not apply to Lot 2", where it's unclear which demand they limit,
+each exception that names an item but couldn't be added to just that item, and items that a
+subheading or a page's header has cut off from the demand above them.
 
 ### Bans and releases
-A negative before the verb makes a prohibition, as do "shall burn no …", "shall be forbidden" and
-phrases such as "on no occasion". A release is a permission: "is not required to", "shall not be
-liable", "shall not have to" or "is not prohibited from". But "must not be liable" and "may not be
-responsible for" are bans. A negative after another verb, as in "shall take care not to …" or "shall
-ensure that staff do not …", leaves the entry a duty, with the negative in its statement.
+A negative before the verb makes a prohibition, unless it's part of a condition or a description
+("in areas not fenced"). So do "shall carry out no …", "shall be forbidden" and phrases such as "on
+no occasion".
+
+A release is a permission: "is not required to", "shall not be liable", "shall not have to" or "is
+not prohibited from". But "must not be liable" and "may not be responsible for" are bans. A negative
+after another verb, as in "shall take care not to …" or "shall ensure that staff do not …", leaves
+the entry a duty, with the negative in its statement.
 
 ### Exceptions that name items
 "Items (a) and (b) are not required if the site is empty" is added to those items, and to all that's
@@ -82,10 +86,11 @@ apply", "applies only if", "is not required" or "is waived".
 - With any other verb ("Item (b) lapses") or wording ("This does not apply to item (b)", "except
   that item (b) …", "the second item"), it's listed under `PASSED OVER`. It also stays in the
   entries that its place gives it to, so closing words still go to the whole list.
-- A demand that refers to an item, such as "The Engineer may waive item (b)", is only an entry of
-  its own. With an unknown verb, a name needs a word such as "item" or "clause" and a marker, or is
-  like "item 2" or "the second item", so "Clause 4.2 lapses" is missed. A line that begins "(b) is
-  waived" is taken for an item.
+- A demand that refers to an item is an entry of its own. A permission that does, such as "The
+  Engineer may waive item (b)", is passed over too.
+- With an unknown verb, a name needs a word such as "item" or "clause" before a marker or an item's
+  number, or is like "the second item". So "Clause 4.2 lapses" is missed unless 4.2 is an item of a
+  list, and a line that begins "(b) lapses" is taken for an item.
 
 ### "Save"
 Before a preposition, a word that begins a condition, "that", "those" or a colon, "save" is read as
@@ -111,7 +116,7 @@ a line that begins with a quoted term is a definition too, with no need for a ve
   subject. Any other line there that begins with a quoted term is taken for a definition, even
   `"No smoking" signs shall …`.
 - A term with no quotation marks, a table drawn with `|`, and a title such as "Glossary" or
-  "Interpretation" aren't recognized.
+  "Interpretation" aren't recognized. Nor is a term with a space after its opening quotation mark.
 
 ## What's proved, and what's only tested
 The proofs hold for every tender and every pair of lists, whenever the program finishes. They start
@@ -121,7 +126,8 @@ their nesting from the layout are only tested.
 
 Proved of the whole checklist:
 - Each obligation word that's recognized is in an entry's quotations, or in one under `PASSED OVER`.
-  So is part of each sentence that's read as a condition or an exception of another.
+  So is part of each sentence that's read as a condition or an exception of another, and of each
+  item that's found to follow a demand's lead-in. Finding those items is only tested.
 - Each demand that's found in an item has an entry that quotes the same words, and there are no
   other entries. Where one demand ends and the next begins is only tested.
 - An entry names a party or is flagged as unclear. That it's the right party is only tested.
@@ -129,8 +135,9 @@ Proved of the whole checklist:
   reference, are only tested.
 - No stage that deals with "save" or definitions is skipped, and they change no other role.
 - The command prints the whole report of that checklist. As text, each entry is in the section for
-  its kind, with its statement and a labelled line for each condition, exception and flag. The CSV
-  and JSON, and that replacing control characters changes nothing else, are only tested.
+  its kind, with its clause, statement, parties and quotations, and a labelled line for each
+  condition, exception and flag. The CSV and JSON, and that replacing control characters changes
+  nothing else, are only tested.
 
 Proved of each entry:
 - It's read with every word of the lead-ins and closing words above it, and with no passage from
@@ -144,8 +151,9 @@ Proved of each entry:
 - A listed ban is a prohibition unless a negative is put inside it. A demand with "not" or "never"
   straight after its obligation word, or whose subject begins with a negative, is never a duty, and
   is a permission only if it has words such as "be required", "be liable" or "have to". Two
-  negatives that are found make a prohibition. Finding negatives in other places, and telling "shall
-  not be liable" from "must not be liable", are only tested.
+  negatives that are found make a prohibition. Finding where the subject begins, finding negatives
+  in other places, and telling "shall not be liable" from "must not be liable" are only tested. So
+  is that a duty or a permission isn't taken for a prohibition.
 
 Proved of definitions, named items and "save":
 - Only an obligation word starts a demand, and none is left between paired quotation marks. Nor is
