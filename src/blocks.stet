@@ -4,6 +4,7 @@ import ./grammar { auxiliaries, conjunctions, determiners, prepositions, pronoun
 import ./markers { Marker, Position, is_next_number, read_marker }
 import ./riders { is_in_ruling, is_ruling, starts_ruling }
 import ./sentences { ends_sentence }
+import ./subheadings { subheading_before }
 import ./tokens { Span }
 import ./words { Word, key_at }
 
@@ -126,6 +127,7 @@ fn marker_at(words: [Word], at: Size, current: read Block?, history: History) ->
       or (is_capitalized and (is_set_apart or not is_mid_phrase(words, at)))
     :heading(_) | :item(_) => history.is_in_sequence(marker)
       or is_set_apart
+      or follows_subheading(words, at, marker)
       or (current is some(block)
         and block.indent == words[at].token.indent
         and is_near(block, marker))
@@ -190,7 +192,10 @@ pub fn ends_inline_item(words: [Word], at: Size) -> Bool {
 
 // Whether a label starts its line only because a list that runs on in a sentence was wrapped there.
 fn is_in_inline_list(words: [Word], at: Size, marker: Marker, current: Block) -> Bool {
-  if words[at].key() != "(" or current.text.is_empty() { return false }
+  if words[at].key() != "(" or current.text.is_empty() or follows_subheading(words, at, marker) {
+    return false
+  }
+
   positions = marker.positions()
   if current.marker is some(own)
       and own.positions().any(position => positions.has(position.next())) {
@@ -231,15 +236,23 @@ fn is_cross_reference(words: [Word], at: Size, marker: Marker) -> Bool {
 
   if words[at].token.gap is :blank_line { return false }
   previous = key_at(words, at - 1)
-  reference_words.has(previous)
-    or is_in_ruling(words, at)
+  completes_previous = reference_words.has(previous)
     or (number_words.has(previous) and words[at].key() == "(" and words[at + 1].token.is_number())
+  (completes_previous and not follows_subheading(words, at, marker))
+    or is_in_ruling(words, at)
     or (not ends_item(words, at)
       and key_at(words, at + marker.size) is "above" | "below" | "of" | "and" | "or")
 }
 
+// As a label does on the line below "Commercial section". "28." may be the end of a sentence.
+fn follows_subheading(words: [Word], at: Size, marker: Marker) -> Bool {
+  words[at].token.starts_line()
+    and marker.positions().any(position => position.ordinal == 1 or not position.is_clause_number())
+    and subheading_before(words, at) is not none
+}
+
 // Whether the words before `end` finish as a sentence, a lead-in or a list item does.
-fn ends_item(words: [Word], end: Size) -> Bool {
+pub fn ends_item(words: [Word], end: Size) -> Bool {
   last = if conjunctions.has(key_at(words, end - 1)) { end - 2 } else { end - 1 }
   key_at(words, last) is "." | ";" | ":" | "-"
 }

@@ -17,7 +17,7 @@ pub fn find_ending(words: [Word], clauses: [Clause], last_item: Size) -> Ending?
   var pieces = copy clauses[last_item].body, is_nested = false, is_last_text = true
   while pieces.pop() is some(piece) {
     match piece {
-      :title(_) => return none
+      :title(_) | :subheading(_) => return none
       :clause(inner) => {
         pieces = copy clauses[inner].body
         is_nested = true

@@ -2,7 +2,7 @@
 import json { Json }
 import ./demands { Demand, subordinator }
 import ./force { is_emphatic }
-import ./phrases { is_break, is_separator }
+import ./phrases { is_break, is_separator, starts_subheading }
 import ./reading { Reading }
 import ./scope { Scope }
 
@@ -83,9 +83,8 @@ pub fn further_demands(reading: Reading, demand: Demand) -> List<Size> {
 pub fn has_unmarked_list(reading: Reading, demand: Demand) -> Bool {
   for at in demand.span.start + 1..demand.span.end {
     follows_colon = reading.key(at - 1) == ":" and not reading.places[at - 1].is_aside
-    if follows_colon and reading.words[at].token.starts_line() and not is_break(reading, at) {
-      return true
-    }
+    is_marked = is_break(reading, at) or starts_subheading(reading, at)
+    if follows_colon and reading.words[at].token.starts_line() and not is_marked { return true }
   }
 
   false

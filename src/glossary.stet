@@ -47,6 +47,13 @@ pub fn split_glossaries(words: [Word], edit clauses: List<Clause>) {
       title_cover: Cover = if at == 0 and index > 0 { :whole_clause } else { :loose_title }
       match piece {
         :title(span) => scanner.add_title(words, span, title_cover)
+        :subheading(subheading) => {
+          if within(words, subheading.span).any(speaks_of_meaning) {
+            scanner.set_cover(:whole_clause)
+          }
+
+          scanner.body.push(piece)
+        }
         :text(paragraph) => scanner.add_paragraph(words, paragraph, title_cover)
         :clause(inner) => {
           is_covered[inner] = scanner.covers(words, clauses[inner])

@@ -10,15 +10,15 @@ table Lead | text: Str                                         | kind: Kind   | 
   nobody   | "no Subcontractor may:"                           | :prohibition | false
   may      | "the Engineer may do the following."              | :permission  | false
   comply   | "the Contractor shall comply with the following:" | :duty        | true
-  these    | "these rules hold:"                               | :duty        | true
+  dry      | "if it is dry:"                                   | :duty        | true
 }
 
-table Name | text: Str                       | is_condition: Bool {
-  noun     | "Zone"                          | false
-  place    | "On the highway"                | false
-  longest  | "Works for the second stage at" | false
-  time     | "During term"                   | true
-  weather  | "If it snows in"                | true
+table Name | text: Str                   | is_condition: Bool {
+  noun     | "Zone"                      | false
+  place    | "On the highway"            | false
+  longest  | "Works of the second stage" | false
+  time     | "During term"               | true
+  weather  | "If it snows in"            | true
 }
 
 table Style | before: Str | after: Str {
@@ -78,7 +78,11 @@ test "an item is read with its lead-in, its own subheading and the closing words
       (marker, clause) = tender.labels.of(expected.size, at)
       item = "{if tender.lead.is_whole { "the Contractor shall " } else { "" }}paint wall{at}"
       lines.push("{margin}{marker} {item};")
-      conditions: List<Text> = [condition, if group.name.is_condition { name } else { "" }]
+      conditions: List<Text> = [
+        condition,
+        if tender.lead is :dry { "if it is dry" } else { "" },
+        if group.name.is_condition { name } else { "" },
+      ]
       expected.push((clause, "{lead} {name} {item} {exception}", conditions.filter(c => c != "")))
     }
   }

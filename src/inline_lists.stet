@@ -16,7 +16,7 @@ pub fn split_inline_lists(words: [Word], edit clauses: List<Clause>) {
     for piece in replace(edit clauses[index].body, []) {
       match piece {
         :text(paragraph) => body.append(split_paragraph(words, paragraph, edit clauses))
-        :title(_) | :clause(_) => body.push(piece)
+        :title(_) | :subheading(_) | :clause(_) => body.push(piece)
       }
     }
 

@@ -1,14 +1,15 @@
-// Finds the items that follow a demand's lead-in, by their order alone. A subheading or a page's
-// header can cut an item off in the outline, and this lets it be reported all the same.
+// Finds the items that follow a demand's lead-in, by their order alone. A page's header can cut
+// an item off in the outline, and this lets it be reported all the same.
 import ./blocks { is_mid_phrase }
 import ./endings { exception_item }
 import ./outline { Clause, points_forward }
 import ./provisions { within }
 import ./sentences { split_sentences }
+import ./subheadings { max_subheading_words }
 import ./tokens { Span }
 import ./words { Word }
 
-// A title or a paragraph. `is_first` says that it begins its clause.
+// A title, a subheading or a paragraph. `is_first` says that it begins its clause.
 data Stretch { span: Span, clause: Size, is_first: Bool }
 
 // How far a demand's list has got.
@@ -21,7 +22,9 @@ pub fn find_listed_items(words: [Word], clauses: [Clause]) -> List<Span> {
     clause = clauses[stretch.clause]
     text = within(words, stretch.span)
     is_numbered = stretch.is_first and clause.has_number
-    if clause.is_item or (is_numbered and not text[0].token.is_capitalized) {
+    if clause.is_group() {
+      has_subheadings = true
+    } else if clause.is_item or (is_numbered and not text[0].token.is_capitalized) {
       if not stretch.is_first or stage is :outside { continue }
 
       // A quoted term begins a list of definitions.
@@ -49,6 +52,7 @@ fn stretches_in_order(clauses: [Clause]) -> List<Stretch> {
     for at, piece in clause.body {
       span = match piece {
         :title(span) => span
+        :subheading(subheading) => subheading.span
         :text(paragraph) => paragraph.span
         :clause(_) => continue
       }
@@ -71,9 +75,8 @@ fn introduces_demands(words: [Word], paragraph: Span) -> Bool {
   })
 }
 
-const max_label_words = 6
-
 // As a subheading or a page's header is.
 fn is_label(text: [Word]) -> Bool {
-  text.count(word => word.token.is_word) <= max_label_words and text[text.size - 1].key() != "."
+  text.count(word => word.token.is_word) <= max_subheading_words
+    and text[text.size - 1].key() != "."
 }

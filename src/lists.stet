@@ -3,12 +3,14 @@
 // a list is kept whole.
 import ./grammar { auxiliaries, determiners, prepositions, pronouns, relatives }
 import ./outline { points_forward }
+import ./parts { Passage }
 import ./phrases { party_before, phrases, starts_subject }
 import ./qualifiers { find_qualifications }
 import ./reading { Reading }
 import ./scope { find_scopes }
 import ./subjects { find_verb, is_elliptical }
 import ./tokens { Span }
+import ./words { Word }
 
 // `lead` is everything that governs the list, up to its first item.
 pub fn holds_demands(lead: Reading, items_have_obligations: Bool) -> Bool {
@@ -27,6 +29,23 @@ pub fn holds_demands(lead: Reading, items_have_obligations: Bool) -> Bool {
   if verb is none { return is_whole or not is_dangling(lead, open) }
   not is_dangling(lead, open)
     and (is_whole or points_forward(lead.words[scope.demand.head..open.start]))
+}
+
+// Whether a list with subheadings does. They're a sign of demands, so it's only kept whole if it
+// plainly finishes a condition or an exception.
+pub fn groups_hold_demands(lead: Reading, items_have_obligations: Bool) -> Bool {
+  holds_demands(lead, items_have_obligations)
+    or not (last_qualifier(lead) is some(qualifier) and is_dangling(lead, qualifier))
+}
+
+// Whether a line is only the start of a condition or an exception, as "Except for:" is. "Before"
+// and "After" may head the stages of a job.
+pub fn awaits_its_list(words: [Word], line: Span) -> Bool {
+  first = words[line.start]
+  if not first.is_qualifier() or first.key() is "before" | "during" | "after" { return false }
+
+  lead = Reading.of(words, [Passage { span: line, part: 0 }])
+  is_dangling(lead, Span { start: 0, end: lead.size() })
 }
 
 fn last_qualifier(lead: Reading) -> Span? {

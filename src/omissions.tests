@@ -64,8 +64,8 @@ test "a demand may refer to an item, and a table may number its rows" {
   expect passed_over("{list}.\n\n{sentence}").is_empty()
 }
 
-test "items under a second subheading don't vanish" {
-  expect passed_over("1.1 It shall not:\n\nOn site\n- smoke\n\nOff site\n- park")
+test "items under a line that isn't a subheading don't vanish" {
+  expect passed_over("1.1 It shall not:\n\n- smoke\n\nOff site\n- park")
     == ["park: this item may belong to the demand above it"]
 }
 

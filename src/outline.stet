@@ -1,8 +1,11 @@
 // Nests blocks into a tree of clauses, and gives each clause the reference by which it's cited.
+part grouping
+
 import ./blocks { Block, find_blocks, is_mid_phrase, starts_afresh }
 import ./markers { Marker, Position, read_marker }
-import ./riders { is_named_rider }
+import ./riders { is_named_rider, read_scope_rider }
 import ./sentences { split_sentences }
+import ./subheadings { Line, Style, follows_colon, read_line }
 import ./tokens { Span }
 import ./words { Word, key_at, role_at }
 
@@ -12,7 +15,10 @@ pub data Paragraph {
   is_definition: Bool = false,  // It's one by its place in a list of them.
 }
 
-pub type Piece = title(Span) | text(Paragraph) | clause(Size)
+// `previous` is the one before it in the same list.
+pub data Subheading { span: Span, previous: Span? }
+
+pub type Piece = title(Span) | subheading(Subheading) | text(Paragraph) | clause(Size)
 
 pub data Clause {
   reference: Text,  // This is empty for the tender itself, and for a heading with no number.
@@ -21,6 +27,14 @@ pub data Clause {
   has_number: Bool = false,  // Such as 4.2, and not a marker such as (a) or a bullet.
   body: List<Piece> = [],
 }
+
+// A subheading and its items make a group. That's an item of the list, with a list of its own, and
+// shares the reference of the clause around it.
+pub fn Clause.subheading(self) -> Subheading? {
+  if @body.first() is some(:subheading(subheading)) { subheading } else { none }
+}
+
+pub fn Clause.is_group(self) -> Bool { @subheading() is not none }
 
 // A clause that's still open, so that the next block may belong to it.
 data Level {
@@ -32,6 +46,8 @@ data Level {
   position: Position? = none,
   bullets: Size = 0,       // How many bullets its current list has.
   leads_in: Bool = false,  // Whether its latest sentence introduces a list.
+  is_group: Bool = false,
+  list: GroupedList? = none,  // The one that its latest lead-in introduces.
 }
 
 type Outliner { clauses: List<Clause>, open: List<Level>, paragraphs: Size = 0 }
@@ -44,28 +60,44 @@ pub fn outline(words: [Word]) -> List<Clause> {
   }
 
   blocks = find_blocks(words)
+  lines = List.filled_by(blocks.size, at => read_line(words, blocks[at], try blocks.get(at + 1)))
   var next_marked = 0
   for at, block in blocks {
     while next_marked < blocks.size and (next_marked <= at or blocks[next_marked].marker is none) {
       next_marked += 1
     }
 
+    if lines[at] is some(line)
+        and line.start == block.start
+        and outliner.find_opening(words, line, outliner.latest_text()) is some(opening) {
+      outliner.open_group(line, opening)
+      continue
+    }
+
     if block.marker is some(marker) {
       outliner.open_clause(words, block, marker)
     } else {
-      outliner.close_lists(words, block, next_marked: blocks.get(next_marked))
+      next_line =
+        lines[if is_heading(blocks.get(next_marked)) { next_marked } else { next_marked - 1 }]
+      outliner.close_lists(words, block, next_marked: blocks.get(next_marked), next_line)
       if next_marked == at + 1 and blocks.get(next_marked) is some(next) {
         outliner.close_for_title(words, block, next)
       }
     }
 
-    outliner.add_text(words, block)
+    outliner.add_block(words, block, last_line: lines[at])
   }
 
   outliner.clauses
 }
 
+fn is_heading(block: read Block?) -> Bool { block?.marker?.style is some(:heading(_)) }
+
 fn Outliner.top(self) -> edit Level { @open[@open.size - 1] }
+
+fn is_inside(number: Str, reference: Str) -> Bool {
+  number.starts_with("{reference.trim_suffix(".0")}.")
+}
 
 fn Outliner.open_clause(edit self, words: [Word], block: Block, marker: Marker) {
   var level = Level {
@@ -77,7 +109,8 @@ fn Outliner.open_clause(edit self, words: [Word], block: Block, marker: Marker) 
 
   match marker.style {
     :heading(depth) => {
-      @close_until(open => open.heading_level is some(outer) and outer < depth)
+      if marker.label != "" { @end_grouped_lists(marker.label) }
+      @close_until(open => open.has_room_for_heading(depth))
       level.heading_level = depth
     }
     :clause_number => {
@@ -96,6 +129,8 @@ fn Outliner.open_clause(edit self, words: [Word], block: Block, marker: Marker) 
     else => marker.label
   }
 
+  if @top().is_group and edit @owner().list is some(list) { list.position = level.position }
+
   @clauses[@top().clause].body.push(:clause(level.clause))
   span = Span { start: block.start, end: block.text.end }
   has_number = marker.label != "" and reference == marker.label
@@ -113,9 +148,10 @@ fn Outliner.close_until(edit self, stays_open: fn(Level) -> Bool) {
 
 // Clause 4.2 goes inside clause 4, or else under the latest heading that has no other number.
 fn Outliner.close_for_number(edit self, number: Str) {
+  @end_grouped_lists(number)
   parent = @open.find_last_where(level => {
     reference = @clauses[level.clause].reference
-    number.starts_with("{reference.trim_suffix(".0")}.") or reference.is_empty()
+    is_inside(number, reference) or reference.is_empty()
   }) else panic("the whole tender stays open")
 
   @open.truncate(parent + 1)
@@ -129,13 +165,20 @@ fn Outliner.place_item(
   positions: [Position],
   label: Str,
 ) -> (Position, Bool) {
+  position = positions.min_by(each => each.ordinal) else panic("a label has a position")
+
+  // Below a subheading, the labels may go on or start again.
+  if @clauses[@top().clause].body.last() is some(:subheading(_)) {
+    next = @owner().list?.position.map(last => last.next())
+    return (positions.first_where(each => each == next) else position, true)
+  }
+
   if @previous_item(words, block, positions) is some(depth) {
     previous = copy @open[depth]
     @open.truncate(depth)
     return ((previous.position else panic("an item has a position")).next(), previous.is_item)
   }
 
-  position = positions.min_by(each => each.ordinal) else panic("a label has a position")
   starts_list = position.ordinal == 1 and (@top().leads_in or @top().is_item or @is_numbered())
   if position.is_clause_number() and not starts_list {
     @close_for_number(label)
@@ -184,9 +227,10 @@ fn Outliner.item_reference(edit self, position: Position, label: Str) -> Text {
   parent = @text_reference()
   if position.series.digits is not :bullet { return "{parent}({label})" }
 
-  @top().bullets += 1
-  is_in_bullet = @top().position?.series.digits is some(:bullet)
-  if is_in_bullet { "{parent}.{@top().bullets}" } else { "{parent} bullet {@top().bullets}".trim() }
+  edit owner = @owner()
+  owner.bullets += 1
+  is_in_bullet = owner.position?.series.digits is some(:bullet)
+  if is_in_bullet { "{parent}.{owner.bullets}" } else { "{parent} bullet {owner.bullets}".trim() }
 }
 
 // Text outside any numbered clause is cited by counting such paragraphs.
@@ -195,13 +239,34 @@ fn Outliner.text_reference(self) -> Text {
   "paragraph {@paragraphs}"
 }
 
-// Closes the lists that a block with no marker stands outside.
-fn Outliner.close_lists(edit self, words: [Word], block: Block, next_marked: read Block?) {
+// Closes the lists that a block with no marker stands outside. `next_line` may be the subheading
+// of the next item.
+fn Outliner.close_lists(
+  edit self,
+  words: [Word],
+  block: Block,
+  next_marked: read Block?,
+  next_line: Line?,
+) {
   if key_at(words, block.start - 1) == ":" or @clauses[@top().clause].body.is_empty() { return }
 
-  resumed = if next_marked is some(next) { @resumed_item(words, block, next) } else { none }
+  if next_line is some(line)
+      and line.start > block.start
+      and @find_opening(words, line, above: none) is some(:later(owner)) {
+    @close_between_groups(words, block, owner, end: min(block.text.end, line.start))
+    return
+  }
+
+  introduces_groups = next_line is some(line) and follows_colon(words, line.start)
+  resumed = if next_marked is some(next) and not introduces_groups {
+    @resumed_item(words, block, next)
+  } else {
+    none
+  }
+
   kept = (@open[resumed else 0]).clause
   @close_until(open => not open.is_item or open.indent < block.indent or open.clause == kept)
+  if @top().is_group { @open.truncate(@open.size - 1) }
 }
 
 // A title such as "Schedule 2" belongs with the numbered clause below it, and not the one above.
@@ -252,6 +317,7 @@ fn Outliner.add_text(edit self, words: [Word], block: Block) {
     if not @is_numbered() and (not closes_list or @paragraphs == 0) { @paragraphs += 1 }
     @clauses[clause].body.push(:text(Paragraph { span, reference: @text_reference() }))
     @top().leads_in = leads_in(words, span)
+    if closes_list or @top().leads_in or follows_colon(words, span.end) { @top().list = none }
   }
 }
 

@@ -10,6 +10,7 @@ fn body_shape(words: [Word], clauses: [Clause], index: Size) -> Text {
   clauses[index].body
     .map(piece => match piece {
       :title(span) => "<{keys(words, span)}>"
+      :subheading(subheading) => "#{keys(words, subheading.span)}"
       :text(paragraph) => keys(words, paragraph.span)
       :clause(inner) => "{clauses[inner].reference}[{body_shape(words, clauses, inner)}]"
     })

@@ -18,6 +18,7 @@ pub data Passage {
   offers_choice: Bool = false,  // That list's items are alternatives.
   closes_list: Bool = false,  // A list comes straight before it.
   starts_sentence: Bool = false,  // It doesn't complete the lead-in above it.
+  is_subheading: Bool = false,
   is_placed: Bool = false,  // It's a rider that has been added to the clauses that it names.
 }
 

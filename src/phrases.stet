@@ -1,4 +1,5 @@
 // The phrases of a reading, which are the stretches between its commas and other separators.
+import ./blocks { is_mid_phrase }
 import ./grammar { conjunctions, determiners, is_adverb, prepositions, pronouns, relatives }
 import ./reading { Reading }
 import ./tokens { Span }
@@ -9,6 +10,19 @@ pub fn is_break(reading: Reading, at: Size) -> Bool {
   at > 0
     and (reading.depth(at) != reading.depth(at - 1)
       or reading.words[at].index != reading.words[at - 1].index + 1)
+    and not extends_lead_in(reading, at)
+}
+
+pub fn starts_subheading(reading: Reading, at: Size) -> Bool {
+  passage = reading.places[at].passage
+  passage.is_subheading and reading.words[at].index == passage.span.start
+}
+
+// Each subheading reads on from an unfinished lead-in, as if it were the only one.
+fn extends_lead_in(reading: Reading, at: Size) -> Bool {
+  starts_subheading(reading, at)
+    and not reading.places[at].passage.starts_sentence
+    and (is_mid_phrase(reading.words, at) or reading.key(at - 1) == "*")
 }
 
 pub fn is_separator(reading: Reading, at: Size) -> Bool {

@@ -1,27 +1,36 @@
 // Gathers the text and lists of a clause into whole sentences. One sentence may run through
 // several lists, as in "shall: (a) …; (b) …, and shall not: (c) …, unless …".
 import ./grammar { conjunctions }
-import ./outline { Clause, points_forward }
+import ./outline { Clause, Subheading, points_forward }
 import ./riders { is_named_rider }
 import ./sentences { split_sentences }
 import ./tokens { Span }
 import ./words { Word, key_at }
 
 // Some text, and the clauses of the list that follows it, if any.
-pub data Run { text: Span, items: List<Size> = [] }
+pub data Run { text: Span, items: List<Size> = [], subheading: Subheading? = none }
 
 pub data Sentence { reference: Text, span: Span, runs: List<Run>, is_definition: Bool }
 
 pub type Provision = title(Span) | sentence(Sentence) | clause(Size)
 
 pub fn provisions_of(words: [Word], clauses: [Clause], index: Size) -> List<Provision> {
-  // `latest` is the provision that the text so far ends in.
-  var provisions = List<Provision>(), latest = -1
+  // `latest` is the provision that the text so far ends in, and `grouped` has the latest group.
+  var provisions = List<Provision>(), latest = -1, grouped = -1
   for piece in clauses[index].body {
     match piece {
       :title(span) => {
         latest = provisions.size
         provisions.push(:title(span))
+      }
+      :subheading(subheading) => {
+        latest = provisions.size
+        provisions.push(:sentence(Sentence {
+          reference: clauses[index].reference,
+          span: subheading.span,
+          runs: [Run { text: subheading.span, subheading }],
+          is_definition: false,
+        }))
       }
       :text(paragraph) => for span in split_sentences(words, paragraph.span) {
         if edit provisions.get(latest) is some(:sentence(open))
@@ -41,7 +50,10 @@ pub fn provisions_of(words: [Word], clauses: [Clause], index: Size) -> List<Prov
         }
       }
       :clause(inner) => {
-        if clauses[inner].is_item and latest + 1 == provisions.size {
+        // A page's header or another sentence may come between two groups.
+        if clauses[inner].subheading()?.previous is not none {
+          latest = grouped
+        } else if clauses[inner].is_item and latest + 1 == provisions.size {
           latest = find_pointer(words, provisions) else latest
         }
 
@@ -54,6 +66,8 @@ pub fn provisions_of(words: [Word], clauses: [Clause], index: Size) -> List<Prov
           latest = provisions.size
           provisions.push(:clause(inner))
         }
+
+        if clauses[inner].is_group() { grouped = latest }
       }
     }
   }
@@ -151,5 +165,13 @@ pub fn is_choice(words: [Word], clauses: [Clause], run: Run) -> Bool {
 }
 
 pub fn lists_definitions(clauses: [Clause], run: Run) -> Bool {
-  run.items.any(item => clauses[item].body.first() is some(:text(text)) and text.is_definition)
+  run.items.any(item => begins_with_definition(clauses, clauses[item]))
+}
+
+fn begins_with_definition(clauses: [Clause], item: Clause) -> Bool {
+  match item.body {
+    [:text(text), ..] => text.is_definition
+    [:subheading(_), :clause(first), ..] => begins_with_definition(clauses, clauses[first])
+    else => false
+  }
 }

@@ -188,7 +188,10 @@ pub fn Directory.of(clauses: [Clause]) -> Directory {
   var by_reference = Map<Text, List<Size>>()
   var numbered: List<Size?> = List.filled_by(clauses.size, _ => none)
   for index, clause in clauses {
-    by_reference.get_or_insert(clause.reference.lower_ascii(), []).push(index)
+    if not clause.is_group() {
+      by_reference.get_or_insert(clause.reference.lower_ascii(), []).push(index)
+    }
+
     if clause.has_number { numbered[index] = index }
     for piece in clause.body {
       if piece is :clause(inner) { numbered[inner] = numbered[index] }
@@ -259,6 +262,7 @@ fn Directory.find(
   items = scopes.flat_map(
     scope => @starting_in(clauses, clauses[scope].span).filter(
       item => item != scope
+        and not clauses[item].is_group()
         and clauses[item].reference.ends_with(reference.markers)
         and not sentence.has(clauses[item].span.start)
     )

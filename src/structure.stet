@@ -2,7 +2,7 @@
 import ./definitions { is_definition }
 import ./endings { exception_item, find_ending }
 import ./grammar { conjunctions, relatives }
-import ./lists { holds_demands }
+import ./lists { groups_hold_demands, holds_demands }
 import ./outline { Clause, cut_short, last_paragraph }
 import ./parts { Part, Passage, Purpose, passages_for }
 import ./provisions {
@@ -19,8 +19,9 @@ import ./words { Word, key_at }
 // Where a clause's own parts go.
 data Anchor {
   parent: Size,
-  is_item: Bool,   // Its first sentence completes its parent.
-  section: Size?,  // The part for the nearest clause around it that isn't an item.
+  is_item: Bool,       // Its first sentence completes its parent.
+  section: Size?,      // The part for the nearest clause around it that isn't an item.
+  list: Size? = none,  // If it's the last group of a list, the part that its closing words go to.
 }
 
 // A rider that names its clauses, which may come later in the tender. It's in clause `home`.
@@ -77,6 +78,8 @@ fn Builder.add_clause(edit self, words: [Word], index: Size, anchor: Anchor) {
         previous = none
       }
       :clause(inner) => @anchors[inner] = Anchor { parent, is_item: completes_parent, section }
+      :sentence(sentence) if sentence.runs[0].subheading is not none =>
+        previous = @add_sentence(words, sentence, Anchor { ..anchor, parent, section })
       :sentence(sentence) if is_definition(words, sentence) => previous = none
 
       // "In this clause these definitions apply:" is no rider.
@@ -271,6 +274,7 @@ fn Builder.add_sentence(edit self, words: [Word], sentence: Sentence, anchor: An
       part,
       closes_list,
       starts_sentence: at == 0 and not anchor.is_item,
+      is_subheading: run.subheading is not none,
     }
 
     closes_list = not run.items.is_empty()
@@ -317,7 +321,18 @@ fn Builder.add_provisos(edit self, words: [Word], run: Run, lead_in: Passage, an
 }
 
 fn Builder.add_items(edit self, words: [Word], items: [Size], anchor: Anchor, ends_sentence: Bool) {
-  part = anchor.parent
+  part = anchor.list else anchor.parent
+  last_item = items[items.size - 1]
+  if @clauses[last_item].is_group() {
+    for item in items {
+      @anchors[item] = Anchor {
+        ..anchor,
+        list: if item == last_item and ends_sentence { part } else { none },
+      }
+    }
+
+    return
+  }
 
   // After "; and", what looks like an exception is the next demand, with no comma in it.
   exceptions = items.map(item => exception_item(words, @clauses[item]))
@@ -331,8 +346,13 @@ fn Builder.add_items(edit self, words: [Word], items: [Size], anchor: Anchor, en
 
   for at, item in items {
     if exceptions[at] is some(span) and not is_joined {
-      purpose: Purpose = if at < demands { :doubt } else { :sentence }
-      @parts[part].passages.push(Passage { span, purpose, part, closes_list: true })
+      (purpose, owner): (Purpose, Size) = if at < demands {
+        (:doubt, anchor.parent)
+      } else {
+        (:sentence, part)
+      }
+
+      @attach(owner, Passage { span, purpose, part, closes_list: true })
     } else {
       @anchors[item] = anchor
     }
@@ -340,9 +360,9 @@ fn Builder.add_items(edit self, words: [Word], items: [Size], anchor: Anchor, en
 
   // With no demands in it, the list was only the end of its sentence.
   if demands == 0 {
-    for edit passage in @parts[part].passages { passage.leads_in = false }
+    for edit passage in @parts[anchor.parent].passages { passage.leads_in = false }
   } else if ends_sentence and demands == items.size {
-    @add_ending(words, items[items.size - 1], part)
+    @add_ending(words, last_item, part)
   }
 }
 
@@ -359,16 +379,19 @@ fn Builder.add_ending(edit self, words: [Word], last_item: Size, part: Size) {
 
 // Whether each of a run's items is read on its own. `lead_in` is the run's text.
 fn Builder.is_shared_out(self, words: [Word], run: Run, lead_in: Passage) -> Bool {
-  if lists_definitions(@clauses, run) { return true }
+  if run.subheading is not none or lists_definitions(@clauses, run) { return true }
 
   above = passages_for(@parts, lead_in.part).filter(passage => passage.span.end <= run.text.start)
 
   // The last item may end with the rest of the sentence, as in "(b) it snows, it shall stop".
   items = run.items[..max(run.items.size - 1, 1)]
-  holds_demands(
-    Reading.of(words, above + [lead_in]),
-    items_have_obligations: items.any(item => has_obligation(words, @clauses[item].span)),
-  )
+  items_have_obligations = items.any(item => has_obligation(words, @clauses[item].span))
+  lead = Reading.of(words, above + [lead_in])
+  if @clauses[items[0]].is_group() {
+    groups_hold_demands(lead, items_have_obligations)
+  } else {
+    holds_demands(lead, items_have_obligations)
+  }
 }
 
 // Returns the passages of a run whose list, if it has one, stays in the sentence.

@@ -15,6 +15,7 @@ pub data Token {
   gap: Gap,
   is_word: Bool,
   is_capitalized: Bool,
+  emphasis: Size,  // How many of Markdown's marks for bold or italic text it begins with.
 }
 
 // The tokens from `start` up to, but not including, `end`.
@@ -60,7 +61,19 @@ pub fn tokenize(text: Str) -> List<Token> {
       key = key_of(spelling, is_word, is_contracted: is_contraction(text[end..]))
       is_capitalized =
         char_at(spelling.trim_chars(emphasis), 0) is some(first) and unicode.is_upper(first)
-      tokens.push(Token { key, start: at, end, line, column, indent, gap, is_word, is_capitalized })
+      tokens.push(Token {
+        key,
+        start: at,
+        end,
+        line,
+        column,
+        indent,
+        gap,
+        is_word,
+        is_capitalized,
+        emphasis: spelling.skip(0, emphasis),
+      })
+
       column += spelling.char_count()
       indent += spelling.char_count()
       gap = :touching

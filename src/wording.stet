@@ -3,7 +3,7 @@
 import unicode
 import ./grammar { auxiliaries, conjunctions, determiners, prepositions, pronouns, relatives }
 import ./outline { points_forward }
-import ./phrases { is_adverbial, is_break, is_separator, opening, phrases }
+import ./phrases { is_adverbial, is_break, is_separator, opening, phrases, starts_subheading }
 import ./reading { Reading }
 import ./scope { Scope }
 import ./subjects { find_verb, predicate }
@@ -136,6 +136,8 @@ fn joint_between(reading: Reading, before: Span, after: Span, verb: Size?) -> St
     return if reading.words[after.start].is_obligation() { " " } else { ", " }
   }
 
+  if starts_subheading(reading, after.start) { return ": " }
+
   is_lead_in = reading.opens_list(before.end - 1)
     or (before.end < reading.size() and reading.opens_list(before.end))
   if is_lead_in
@@ -152,7 +154,8 @@ fn joint_between(reading: Reading, before: Span, after: Span, verb: Size?) -> St
   if starts_with_aside(reading, after, verb) { return ", " }
 
   is_before_verb = verb is some(at) and before.end <= at
-  if is_lead_in and not runs_on and not is_before_verb { ": " } else { " " }
+  is_label = starts_subheading(reading, before.start)
+  if is_lead_in and not runs_on and (is_label or not is_before_verb) { ": " } else { " " }
 }
 
 // As in "if it rains" and "shall, at its own cost", which need a comma after them.

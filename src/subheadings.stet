@@ -1,0 +1,57 @@
+// Reads a line that looks like a subheading. Whether it is one depends on the lists around it,
+// which the outline knows.
+import ./blocks { Block, ends_item }
+import ./lists { awaits_its_list }
+import ./markers { read_marker }
+import ./sentences { ends_sentence }
+import ./tokens { Span }
+import ./words { Word, key_at }
+
+// Plain text has no marks of emphasis, and bold has two.
+pub type Style = emphasis(marks: Size) | heading(level: Size)
+
+// `start` is before any # marks, and `item` is the block below.
+pub data Line { start: Size, text: Span, style: Style, item: Block }
+
+pub const max_subheading_words = 6
+
+// Returns the last line of a block, if it could be a subheading of the block after it.
+pub fn read_line(words: [Word], block: Block, next: Block) -> Line? {
+  if (try next.marker).style is :heading(_) { return none }
+
+  text = try subheading_before(words, block.text.end)
+  if block.marker?.style is some(:heading(level)) {
+    return Line { start: block.start, text, style: :heading(level), item: next }
+  }
+
+  is_after_marker = block.marker is not none and text.start <= block.text.start
+  if is_after_marker { return none }
+  Line { start: text.start, text, style: :emphasis(words[text.start].token.emphasis), item: next }
+}
+
+// Returns the words of the line that ends at `end`, less any # marks, if it has a subheading's
+// form.
+pub fn subheading_before(words: [Word], end: Size) -> Span? {
+  line_start = try words[..end].find_last_where(word => word.token.starts_line())
+  start = line_start + try words[line_start..end].find_where(word => word.key() != "#")
+  text = words[start..end]
+  last = try text.last_where(word => word.key() != "*")
+  fits = (words[line_start].token.gap is :blank_line or follows_closing_mark(words, line_start))
+    and text[0].token.is_capitalized
+    and text.count(word => word.token.is_word) <= max_subheading_words
+    and read_marker(text) is none
+    and not text.any(word => word.role is :obligation(_) | :mention(_))
+    and last.key() is not "." | "," | ";" | "!" | "?" | "-" | "…"
+    and not awaits_its_list(words, Span { start, end })
+  if fits { Span { start, end } } else { none }
+}
+
+fn follows_closing_mark(words: [Word], at: Size) -> Bool {
+  last = words[..at].find_last_where(word => word.key() != "*") else return false
+  ends_item(words, last + 1) or ends_sentence(words, last)
+}
+
+// As in "shall:", "shall:-" and "**shall:**".
+pub fn follows_colon(words: [Word], at: Size) -> Bool {
+  key_at(words, words[..at].find_last_where(word => word.key() is not "*" | "-") else -1) == ":"
+}

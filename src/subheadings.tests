@@ -1,0 +1,130 @@
+import ./checklist { extract }
+import ./fixtures { entries, example_vocabulary, flags, statements }
+
+// A | stands for a line break.
+fn lines(text: Str) -> Text { text.replace("|", "\n") }
+
+// Returns the statements after "It shall submit:", without those words.
+fn submitted(list: Str) -> List<Text> {
+  statements(lines("3.1 It shall submit:|{list}"))
+    .map(statement => statement.trim_prefix("It shall submit: "))
+}
+
+fn passed_over(tender: Str) -> List<Text> {
+  extract(lines(tender), example_vocabulary()).passed_over.map(omission => omission.context.text)
+}
+
+test "a subheading is a short line with a capital, after a blank line or closing punctuation" {
+  name = each(
+    "Price",
+    "Price section",
+    "Stage one",
+    "Lot No. 2 (north)",
+    "Price of the new steel bridge",
+  )
+  gap = each("||", ";|", "; and|", ".|", ".||")
+  label = each("(a)", "(b)", "(d)", "(1)", "-")
+  expect submitted("Quality|(a) a plan{gap}{name}{each("", ":")}|{label} a bill.")
+    == ["Quality: a plan.", "{name}: a bill."]
+}
+
+test "no other line is" {
+  line = each(
+    "Price of the new steel road bridge",
+    "price",
+    "Price.",
+    "Price;",
+    "Price,",
+    "Prices shall be firm",
+    "4 Price",
+    "**Price**",
+    "### Price",
+    "Price||See the table",
+  )
+  found = statements(lines("3.1 It shall submit:|Quality|- a plan||{line}|- a bill"))
+  expect found[0].contains("a plan")
+  expect not found.any(text => text.contains("submit: {line}") or text.ends_with("Price: a bill."))
+}
+
+test "a list has subheadings only if one comes straight after its lead-in" {
+  between = each("- a plan", "Mill Lane Tender", "See the plan.")
+  expect passed_over("3.1 It shall submit the following:||{between}||Price|- a bill") == ["a bill"]
+  expect entries(lines("3.1 It shall dig.||Price|- It may bill."))[1].headings == ["Price"]
+}
+
+test "a subheading that's a heading is at the same level as the first" {
+  tender = "3.1 It shall submit:||### Quality|- a plan||# Price|- a bill||### Time|- a chart"
+  expect passed_over(tender.replace("|# ", "|#### ")) == ["a bill"]
+  expect passed_over(tender.replace("|# ", "|## ")) == ["a bill", "a chart"]
+}
+
+test "a list goes on past a header, a note or another demand" {
+  between = each("Mill Lane Tender", "Mill Lane Tender||- a map", "See the plan.", "It may ask.")
+  found = submitted("**Quality**|- a plan||{between}||**Price**|- a bill,|unless told.")
+  expect found.filter(text => text != "It may ask.")
+    == ["**Quality**: a plan, unless told.", "**Price**: a bill, unless told."]
+}
+
+test "the next numbered clause ends the list, and so does a new lead-in" {
+  first = each("Quality", "### Quality")
+  next = each("3.2 Pay||#|-", "#|3.2", "#|4.", "3.1.1 Pay||#|(b)", "## 4 Pay||#|-")
+    .replace("#|", "{first.replace("Quality", "Price")}|")
+  expect submitted("|{first}|(a) a plan||{next} It may bill.")
+    == ["Quality: a plan.", "It may bill."]
+  expect submitted("Quality|(a) a plan,|and shall not send:||Price|(b) a bill.")
+    == ["Quality: a plan.", "It shall not send: Price: a bill."]
+}
+
+test "an item's own list may have subheadings too" {
+  expect submitted("Quality|(a) plans of:|Roads|(i) lanes;|Paths|(ii) steps;|Price|(b) a bill.")
+    == ["Quality: plans of: Roads: lanes.", "Quality: plans of: Paths: steps.", "Price: a bill."]
+}
+
+test "a list's closing words reach every group, wherever they're set" {
+  closing = each(",|unless told", "; unless told", ";|(c) unless told")
+  expect submitted("Quality|(a) a plan;|Price|(b) a bill{closing}.")
+    == ["Quality: a plan, unless told.", "Price: a bill, unless told."]
+  expect flags(lines("We shall send:|Quality|(a) a plan;|Price|(b) a bill, unless told."))[0]
+    .ends_with(`May also apply: "unless told" (line 5)`)
+}
+
+test "words that close one group don't reach the next" {
+  closing = each(",|unless told.", "; unless told;", ".||This does not apply unless told.")
+  found = submitted("Quality|(a) a plan;|(b) a map{closing}||Price|{each("(a)", "(c)")} a bill.")
+  expect found.map(text => text.contains("unless told")) == [true, true, false]
+}
+
+test "a list of exceptions stays whole, with subheadings or below them" {
+  expect entries(lines("It shall not dig unless:|Summer|- it is dry;|Winter|- it thaws."))
+      .map(entry => entry.exceptions)
+    == [["unless: Summer - it is dry; Winter - it thaws"]]
+  lead = each("Except:", "Except for the following:", "Exceptions:")
+  expect entries(lines("It shall hire:|Plant|- vans;|Labour|- drivers;|{lead}|- learners."))
+      .map(entry => entry.exceptions)
+    == [["{lead} - learners"], ["{lead} - learners"]]
+}
+
+test "an item under a subheading can be named" {
+  found = submitted(
+    "Quality|(a) a plan;|(b) a map;|Price|(c) a bill;|(d) a form.|Items (b) to (c) are waived."
+  )
+  expect found.map(text => text.contains("waived")) == [false, true, true, false]
+}
+
+test "a definition under a subheading makes no duty" {
+  (lead, name) =
+    each(("These definitions apply:", "Other"), ("It shall note these:", "Definitions"))
+  found = statements(
+    lines(
+      `3.1 # |General|- "Site" the land||@|- "Works" what it must build`
+        .replace("#", lead)
+        .replace("@", name)
+    )
+  )
+  expect found.all(text => not text.contains("must"))
+}
+
+test "lines with no bullets are still flagged under a subheading" {
+  expect flags(lines("The Contractor shall provide:|Plant|- these:|  A crane.|  A hoist."))
+    == ["List without bullets: check the lines after the colon for more demands"]
+}
