@@ -13,6 +13,7 @@ pub data Block {
   start: Size,  // Where the marker begins, or the text if there's no marker.
   text: Span,
   indent: Size,
+  follows_page_number: Bool,
 }
 
 // The markers so far, which show whether the next one is in sequence.
@@ -38,7 +39,9 @@ pub fn find_blocks(words: [Word]) -> List<Block> {
     next = at + (marker?.size else 1)
     if is_new {
       text = Span { start: if marker is none { at } else { next }, end: next }
-      blocks.push(Block { marker, start: at, text, indent: words[at].token.indent })
+      token = words[at].token
+      follows_page_number = token.follows_page_number or at > (blocks.last()?.text.end else 0)
+      blocks.push(Block { marker, start: at, text, indent: token.indent, follows_page_number })
     } else {
       blocks[blocks.size - 1].text.end = next
     }
@@ -71,8 +74,21 @@ fn is_page_number(words: [Word], at: Size, history: History) -> Bool {
   // A schedule starts again from 1.
   section = history.clause_number.cut('.').0.parse_digits(10) else return false
   is_in_step = section == 0 or number == 1 or section < number <= section + max_label_step
-  not is_in_step and next.token.gap is :blank_line and key_at(words, at - 1) is "." | ";"
+  not is_in_step
+    and next.token.gap is :blank_line
+    and (key_at(words, at - 1) is "." | ";" or is_beside_subheading(words, at))
 }
+
+// Whether a line that may be a subheading comes just before or after `at`, with an item next.
+fn is_beside_subheading(words: [Word], at: Size) -> Bool {
+  line_end = at + 2 + (words[at + 2..].find_where(word => word.token.starts_line()) else 0)
+  (subheading_before(words, at) is not none and starts_item(words[at + 1..]))
+    or (subheading_before(words, line_end) is some(line)
+      and line.start > at
+      and starts_item(words[line_end..]))
+}
+
+fn starts_item(words: [Word]) -> Bool { read_marker(words)?.style is some(:item(_)) }
 
 fn History.record(edit self, marker: Marker) {
   match marker.style {

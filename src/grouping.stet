@@ -127,7 +127,13 @@ fn Outliner.open_group(edit self, line: Line, opening: Opening) {
     reference: copy @clauses[@top().clause].reference,
     span: Span { start: line.start, end: line.text.end },
     is_item: true,
-    body: [:subheading(Subheading { span: line.text, previous: so_far?.subheading })],
+    body: [
+      :subheading(Subheading {
+        span: line.text,
+        previous: so_far?.subheading,
+        is_beside_page_number: line.is_beside_page_number,
+      }),
+    ],
   })
 
   @open.push(Level {

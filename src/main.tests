@@ -638,3 +638,44 @@ test "an item with its own shall keeps its lead-in under any subheading" with sc
     """
   expect_checklist(input, expected)
 }
+
+test "a subheading beside a page number may only be a header" with scenarios {
+  input = """
+    3.1 The Contractor shall not:
+
+    During term time
+    - burn waste
+
+    Page 3 of 10
+
+    On the highway
+    - park on the verge
+    """
+  expected = """
+    DUTIES (0)
+
+    PROHIBITIONS (2)
+
+    [ ] N1  3.1 bullet 1
+        The Contractor shall not: During term time, burn waste.
+        Who:       Contractor
+        Condition: During term time
+        Source:    1:5 "The Contractor shall not:"
+                   3:1 "During term time"
+                   4:3 "burn waste"
+
+    [ ] N2  3.1 bullet 2
+        The Contractor shall not: On the highway, park on the verge.
+        Who:       Contractor
+        CHECK:     May also apply: "During term time" (line 3)
+        Source:    1:5 "The Contractor shall not:"
+                   8:1 "On the highway"
+                   9:3 "park on the verge"
+
+    PERMISSIONS (0)
+
+    2 entries, 1 to check.
+
+    """
+  expect_checklist(input, expected)
+}

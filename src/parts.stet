@@ -7,7 +7,7 @@ pub type Purpose =
   | sentence           // Words of the sentence itself.
   | kept_list          // A list of conditions or exceptions, which stays whole in its sentence.
   | rider(Qualifier?)  // Another sentence, which limits or adds to this part.
-  | doubt              // A qualifier of a neighboring item, which may govern this part too.
+  | doubt              // A qualifier or a subheading from nearby, which may govern this part too.
   | title
 
 pub data Passage {

@@ -3,7 +3,7 @@ import ./definitions { is_definition }
 import ./endings { exception_item, find_ending }
 import ./grammar { conjunctions, relatives }
 import ./lists { groups_hold_demands, holds_demands }
-import ./outline { Clause, cut_short, last_paragraph }
+import ./outline { Clause, Subheading, cut_short, last_paragraph }
 import ./parts { Part, Passage, Purpose, passages_for }
 import ./provisions {
   Run, Sentence, has_obligation, is_choice, lists_definitions, provisions_of, within,
@@ -78,8 +78,10 @@ fn Builder.add_clause(edit self, words: [Word], index: Size, anchor: Anchor) {
         previous = none
       }
       :clause(inner) => @anchors[inner] = Anchor { parent, is_item: completes_parent, section }
-      :sentence(sentence) if sentence.runs[0].subheading is not none =>
+      :sentence(sentence) if sentence.runs[0].subheading is some(subheading) => {
+        @doubt_subheading(words, subheading, own)
         previous = @add_sentence(words, sentence, Anchor { ..anchor, parent, section })
+      }
       :sentence(sentence) if is_definition(words, sentence) => previous = none
 
       // "In this clause these definitions apply:" is no rider.
@@ -126,6 +128,15 @@ fn Builder.add_clause(edit self, words: [Word], index: Size, anchor: Anchor) {
       }
     }
   }
+}
+
+// A page's header can pass for a subheading, and then its items are still under the one before.
+fn Builder.doubt_subheading(edit self, words: [Word], subheading: Subheading, part: Size) {
+  if not subheading.is_beside_page_number { return }
+
+  previous = subheading.previous else return
+  end = if words[previous.end - 1].key() == ":" { previous.end - 1 } else { previous.end }
+  @attach(part, Passage { span: Span { ..previous, end }, purpose: :doubt, part })
 }
 
 // A title such as "If the site floods" is a condition of all that comes under it.

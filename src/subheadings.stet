@@ -11,7 +11,7 @@ import ./words { Word, key_at }
 pub type Style = emphasis(marks: Size) | heading(level: Size)
 
 // `start` is before any # marks, and `item` is the block below.
-pub data Line { start: Size, text: Span, style: Style, item: Block }
+pub data Line { start: Size, text: Span, style: Style, item: Block, is_beside_page_number: Bool }
 
 pub const max_subheading_words = 6
 
@@ -20,13 +20,15 @@ pub fn read_line(words: [Word], block: Block, next: Block) -> Line? {
   if (try next.marker).style is :heading(_) { return none }
 
   text = try subheading_before(words, block.text.end)
-  if block.marker?.style is some(:heading(level)) {
-    return Line { start: block.start, text, style: :heading(level), item: next }
+  (start, style): (Size, Style) = match block.marker?.style {
+    some(:heading(level)) => (block.start, :heading(level))
+    some(_) if text.start <= block.text.start => return none
+    else => (text.start, :emphasis(words[text.start].token.emphasis))
   }
 
-  is_after_marker = block.marker is not none and text.start <= block.text.start
-  if is_after_marker { return none }
-  Line { start: text.start, text, style: :emphasis(words[text.start].token.emphasis), item: next }
+  is_beside_page_number =
+    next.follows_page_number or (start == block.start and block.follows_page_number)
+  Line { start, text, style, item: next, is_beside_page_number }
 }
 
 // Returns the words of the line that ends at `end`, less any # marks, if it has a subheading's

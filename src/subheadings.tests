@@ -128,3 +128,29 @@ test "lines with no bullets are still flagged under a subheading" {
   expect flags(lines("The Contractor shall provide:|Plant|- these:|  A crane.|  A hoist."))
     == ["List without bullets: check the lines after the colon for more demands"]
 }
+
+// Returns what may also apply to each entry.
+fn doubts(tender: Str) -> List<Text> {
+  flags(lines(tender)).map(flag => flag.cut_text(" (line").0.replace("May also apply: ", ""))
+}
+
+test "a later subheading beside a page number is flagged with the one before it" {
+  page = each("Page 12", "Page 12 of 20", "- 12 -", "12")
+  (before, after) = each(("{page}||", ""), ("", "||{page}|"))
+  marks = each("", "### ")
+  (first, second, third) = each(("-", "-", "-"), ("(a)", "(b)", "(c)"), ("(a)", "(a)", "(b)"))
+  tender = "3.1 The Tenderer shall submit:||{marks}Quality:|{first} a plan{each("", ";")}||"
+    + "{before}{marks}Price{after}|{second} a bill;|{third} a form;||{marks}Time|- a chart."
+  Log.line("{tender}")
+  expect doubts(tender) == ["", `"Quality"`, `"Quality"`, ""]
+}
+
+test "a first subheading isn't flagged, and nor is one beside a ruled line or far from the number" {
+  list = each(
+    "Page 2||Quality|- a plan||Price|- a bill",
+    "Quality|- a plan||-----||Price|- a bill",
+    "Quality||Page 2||- a plan||Price|- a bill",
+    "Quality|- a plan||Page 2||Mill Lane Tender||Price|- a bill",
+  )
+  expect doubts("3.1 The Tenderer shall submit:||{list}") == ["", ""]
+}

@@ -16,6 +16,7 @@ pub data Token {
   is_word: Bool,
   is_capitalized: Bool,
   emphasis: Size,  // How many of Markdown's marks for bold or italic text it begins with.
+  follows_page_number: Bool,  // One such as "Page 3 of 10", which has been skipped.
 }
 
 // The tokens from `start` up to, but not including, `end`.
@@ -38,6 +39,7 @@ pub fn tokenize(text: Str) -> List<Token> {
   }
 
   var tokens = List<Token>(), at = 0, line = 1, column = 1, indent = 0, gap = Gap.blank_line
+  var follows_page_number = false
   while char_at(text, at) is some(char) {
     if char is '\n' | '\r' {
       at += if text[at..].starts_with("\r\n") { 2 } else { 1 }
@@ -53,6 +55,7 @@ pub fn tokenize(text: Str) -> List<Token> {
       indent = if char == '\t' { (indent + 1).round_up(tab_width) } else { indent + 1 }
       if gap is :touching { gap = :space }
     } else if gap is :line_break | :blank_line and furniture_size(text[at..]) is some(size) {
+      if text[at..at + size].bytes.any(byte => byte.is_digit()) { follows_page_number = true }
       at += size
     } else {
       is_word = starts_word(text, at)
@@ -72,6 +75,7 @@ pub fn tokenize(text: Str) -> List<Token> {
         is_word,
         is_capitalized,
         emphasis: spelling.skip(0, emphasis),
+        follows_page_number: replace(edit follows_page_number, false),
       })
 
       column += spelling.char_count()
