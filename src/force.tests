@@ -341,3 +341,12 @@ test "a ban in front counts once, with or without a condition before it" {
   expect force(each("", "If it rains, ", "If it rains ") + ban)
     == Force { kind: :prohibition, negatives: 1 }
 }
+
+test "a subheading doesn't hide a ban" {
+  expect force(
+    each(
+      "The Contractor shall:\n\nSite works\n- not burn waste",
+      "No Subcontractor:\n\nSite works\n- may burn waste",
+    )
+  ) == Force { kind: :prohibition, negatives: 1 }
+}
