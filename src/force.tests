@@ -350,3 +350,50 @@ test "a subheading doesn't hide a ban" {
     )
   ) == Force { kind: :prohibition, negatives: 1 }
 }
+
+test "an item has the same kind with a subheading as without one" {
+  (lead, item) = each(
+    (
+      "The Contractor {each("shall", "may", "must not", "shall not")}:",
+      each(
+        "dig",
+        "not dig",
+        "at no time dig",
+        "if asked, never dig",
+        "use no breaker",
+        "refrain from digging",
+        "be liable",
+        "not be liable",
+      ),
+    ),
+    (
+      each("The Contractor:", "No Subcontractor:", "If it rains, nobody:"),
+      each("may dig", "shall not dig"),
+    ),
+  )
+  name = each(
+    "General",
+    "Site works",
+    "Off site",
+    "On site:",
+    "During frost",
+    "Roads, paths and yards",
+    "### Roads",
+  )
+  tender = "{lead}\n\n{name}\n- {item}"
+  Log.line("{tender}")
+  expect force(tender) == force("{lead}\n- {item}")
+}
+
+test "a subheading may be the ban itself" {
+  (name, item) = each(
+    ("Not", "dig"),
+    ("Never:", "dig"),
+    ("Do not", "dig"),
+    ("Refrain from", "digging"),
+    ("Use", "no saw"),
+  )
+  expect force("The Contractor shall:\n\nOn site\n- fill\n\n{name}\n- {item}")
+    == Force { kind: :prohibition, negatives: 1 }
+  expect force("These rules hold:\n\nNo Subcontractor\n- may dig").kind == :prohibition
+}
