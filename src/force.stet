@@ -83,7 +83,7 @@ pub fn force_of(reading: Reading, demand: Demand, subject: Span?) -> Force {
   head = reading.words[demand.head..demand.after_head(reading).start]
   after = predicate(reading, demand, subject)
 
-  verb = find_verb(reading, after)
+  Action { verb, negatives_before } = find_action(reading, after)
   is_subject_negative = subject is some(span) and reading.words[span.start].role is :negative
   has_negative_verb = if verb is some(at) {
     is_negative_verb(reading, Span { start: at, end: after.end })
@@ -109,7 +109,7 @@ pub fn force_of(reading: Reading, demand: Demand, subject: Span?) -> Force {
   is_negated_inside = has_negative and not is_late
   before_head = negatives_in_front(reading, demand, subject)
     + if is_subject_negative { 1 } else { 0 }
-  after_head = negatives_before_verb(reading, Span { start: after.start, end: verb else after.end })
+  after_head = negatives_before
     + (if has_negative_verb { 1 } else { 0 })
     + if is_late and listed is not :permission { 1 } else { 0 }
 
@@ -123,6 +123,37 @@ pub fn force_of(reading: Reading, demand: Demand, subject: Span?) -> Force {
     is_passive: head.any(word => word.key() is "is" | "are" | "be"),
     names_burden,
   })
+}
+
+// What a demand tells its subject to do, and how many negatives come before that.
+data Action { verb: Size?, negatives_before: Size }
+
+fn find_action(reading: Reading, after: Span) -> Action {
+  claim if opens_with_not(reading, after) { result.negatives_before > 0 }
+
+  // A subheading such as "Site works" isn't the verb, though "Be liable for" and "Refrain from"
+  // are.
+  var action = first_action(reading, after)
+  while action.verb is some(verb) and reading.places[verb].passage.is_subheading {
+    end = verb + reading.places[verb].passage.span.end - reading.words[verb].index
+    item = first_action(reading, Span { start: min(end, after.end), end: after.end })
+    is_ban =
+      item.negatives_before == 0 and is_negative_verb(reading, Span { start: verb, end: after.end })
+    if is_ban or reading.key(verb) is "be" | "have" | "bear" { break }
+    action = Action { ..item, negatives_before: action.negatives_before + item.negatives_before }
+  }
+
+  action
+}
+
+fn first_action(reading: Reading, span: Span) -> Action {
+  claim if opens_with_not(reading, span) { result.negatives_before > 0 }
+
+  verb = find_verb(reading, span)
+  Action {
+    verb,
+    negatives_before: negatives_before_verb(reading, Span { ..span, end: verb else span.end }),
+  }
 }
 
 spec fn has_negative_subject(reading: Reading, subject: Span?) -> Bool {

@@ -28,6 +28,7 @@ pub fn find_subject(reading: Reading, demand: Demand) -> Span? {
 
     if trailing is some(subject) { return subject }
     if is_adverbial(reading, phrase) { continue }
+    if at > 0 and only_labels(reading, candidates[..at], phrase) { continue }
     if not is_last and at > 0 and is_remark_on(reading, candidates[at - 1], phrase) { continue }
 
     // "The Contractor, the Engineer and the Employer" has a comma inside it.
@@ -44,6 +45,19 @@ pub fn find_subject(reading: Reading, demand: Demand) -> Span? {
   }
 
   none
+}
+
+// Whether a phrase is a subheading such as "Site works", below a lead-in that has the subject.
+fn only_labels(reading: Reading, earlier: [Span], phrase: Span) -> Bool {
+  if not reading.places[phrase.start].passage.is_subheading
+      or is_denial(reading.words[phrase.start])
+      or party_before(reading, phrase.end) is not none {
+    return false
+  }
+
+  lead = earlier.last_where(other => not reading.places[other.start].passage.is_subheading)
+    else return false
+  is_denial(reading.words[lead.start]) or party_before(reading, lead.end) is not none
 }
 
 // As in "the Contractor, not the Employer," where the second phrase doesn't add to a series.
