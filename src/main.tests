@@ -679,3 +679,39 @@ test "a subheading beside a page number may only be a header" with scenarios {
     """
   expect_checklist(input, expected)
 }
+
+test "an item that a header cuts off is flagged with its lead-in's condition" with scenarios {
+  input = """
+    3.1 While the school is open, the Contractor shall comply with the following:
+
+    - The Contractor shall lock the gate.
+
+    Riverside School Tender
+
+    - The Contractor shall sweep the road.
+    """
+  expected = """
+    DUTIES (2)
+
+    [ ] D1  3.1 bullet 1
+        While the school is open, the Contractor shall comply with the following: The Contractor shall lock the gate.
+        Who:       Contractor
+        Condition: While the school is open
+        Source:    1:5 "While the school is open, the Contractor shall comply with the following"
+                   3:3 "The Contractor shall lock the gate"
+
+    [ ] D2  3.1 bullet 2 (Riverside School Tender)
+        The Contractor shall sweep the road.
+        Who:       Contractor
+        CHECK:     May also apply: "While the school is open" (line 1)
+        Source:    7:3 "The Contractor shall sweep the road"
+
+    PROHIBITIONS (0)
+
+    PERMISSIONS (0)
+
+    2 entries, 1 to check.
+
+    """
+  expect_checklist(input, expected)
+}
