@@ -83,3 +83,8 @@ test "the following day points to no list" {
   expect statements("It shall dig the following day. It shall supply these.\n- sand")
     == ["It shall dig the following day.", "It shall supply these: sand."]
 }
+
+test "a list under a title keeps its closing words" {
+  expect statements("1.1 Site\n- It shall dig;\n- It may fill,\nexcept on Sundays.")
+    == ["It shall dig, except on Sundays.", "It may fill, except on Sundays."]
+}
