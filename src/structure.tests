@@ -88,3 +88,14 @@ test "a list under a title keeps its closing words" {
   expect statements("1.1 Site\n- It shall dig;\n- It may fill,\nexcept on Sundays.")
     == ["It shall dig, except on Sundays.", "It may fill, except on Sundays."]
 }
+
+test "closing words reach every item of their list, whatever comes above it, and no others" {
+  above = each("", "1.1 Site\n", "## Site\n", "1.1 If it floods\n", "1.1 The site is flat.\n")
+  (first, second) = each(("-", "-"), ("(i)", "(ii)"))
+  closing = each("unless told", "provided that it is dry", "except:\n- in June")
+  tender =
+    "{above}{first} It shall dig;\n{second} It may fill,\n{closing}.\n\nRoad\n\n- It shall sweep."
+  Log.line("{tender}")
+  expect statements(tender).map(text => text.contains(closing.replace("\n", " ")))
+    == [true, true, false]
+}
