@@ -127,7 +127,8 @@ fn Sentence.is_closed_by(self, words: [Word], text: Span) -> Bool {
 
   // Some drafters begin every line with a capital.
   if has_obligation(words, text) {
-    words[@span.start].is_qualifier() and not has_obligation(words, @span)
+    is_finished = list_ending == "." and key_at(words, @span.start - 1) == ","
+    words[@span.start].is_qualifier() and not has_obligation(words, @span) and not is_finished
   } else {
     list_ending != "."
       and words[text.start..text.end].first_items(2).any(word => word.is_qualifier())

@@ -6,7 +6,7 @@ import ./lists { groups_hold_demands, holds_demands }
 import ./outline { Clause, Subheading, cut_short, last_paragraph }
 import ./parts { Part, Passage, Purpose, passages_for }
 import ./provisions {
-  Run, Sentence, has_obligation, is_choice, lists_definitions, provisions_of, within,
+  Provision, Run, Sentence, has_obligation, is_choice, lists_definitions, provisions_of, within,
   without_ending,
 }
 import ./reading { Reading }
@@ -82,6 +82,10 @@ fn Builder.add_clause(edit self, words: [Word], index: Size, anchor: Anchor) {
         @doubt_subheading(words, subheading, own)
         previous = @add_sentence(words, sentence, Anchor { ..anchor, parent, section })
       }
+      :sentence(sentence) if @closes_loose_list(words, provisions[..at], sentence) => {
+        @close_loose_list(words, provisions[..at], sentence, parent)
+        previous = none
+      }
       :sentence(sentence) if is_definition(words, sentence) => previous = none
 
       // "In this clause these definitions apply:" is no rider.
@@ -127,6 +131,43 @@ fn Builder.add_clause(edit self, words: [Word], index: Size, anchor: Anchor) {
         previous = if anchor.is_item or has_obligation(words, span) { part } else { none }
       }
     }
+  }
+}
+
+// Whether a sentence is only the closing words of a list that has no lead-in, as one below a title
+// may be. `earlier` are the provisions before it.
+fn Builder.closes_loose_list(
+  self,
+  words: [Word],
+  earlier: [Provision],
+  sentence: Sentence,
+) -> Bool {
+  first = words[sentence.span.start]
+  earlier.last() is some(:clause(item))
+    and @clauses[item].is_item
+    and first.is_qualifier()
+    and not first.token.is_capitalized
+    and not has_obligation(words, sentence.span)
+}
+
+fn Builder.close_loose_list(
+  edit self,
+  words: [Word],
+  earlier: [Provision],
+  sentence: Sentence,
+  parent: Size,
+) {
+  part = @add_part(parent, sentence.reference)
+  for at, run in sentence.runs {
+    text = Passage { span: run.text, part, closes_list: true }
+    passages = @whole_run(words, run, text, is_last: at + 1 == sentence.runs.size)
+    @parts[part].passages.extend(passages)
+  }
+
+  for provision in reverse earlier {
+    :clause(item) = provision else break
+    if not @clauses[item].is_item { break }
+    if edit @anchors[item] is some(anchor) { anchor.parent = part }
   }
 }
 

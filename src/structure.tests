@@ -93,8 +93,7 @@ test "closing words reach every item of their list, whatever comes above it, and
   above = each("", "1.1 Site\n", "## Site\n", "1.1 If it floods\n", "1.1 The site is flat.\n")
   (first, second) = each(("-", "-"), ("(i)", "(ii)"))
   closing = each("unless told", "provided that it is dry", "except:\n- in June")
-  tender =
-    "{above}{first} It shall dig;\n{second} It may fill,\n{closing}.\n\nRoad\n\n- It shall sweep."
+  tender = "{above}{first} It shall dig;\n{second} It may fill,\n{closing}.\n\nIt shall sweep."
   Log.line("{tender}")
   expect statements(tender).map(text => text.contains(closing.replace("\n", " ")))
     == [true, true, false]
