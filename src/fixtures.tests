@@ -29,7 +29,7 @@ pub fn keys(words: [Word], span: Span) -> Text {
 // Returns the reading of a tender's last sentence or item.
 pub fn last_reading(text: Str) -> Reading {
   words = words_of(text)
-  parts = find_parts(words, outline(words))
+  parts = find_parts(words, outline(words), [])
   Reading.of(words, passages_for(parts, parts.size - 1))
 }
 

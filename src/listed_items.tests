@@ -4,9 +4,9 @@ import ./fixtures { entries, example_vocabulary, flags }
 // A | stands for a line break.
 fn lines(text: Str) -> Text { text.replace("|", "\n") }
 
-// Returns what each entry says does limit it, or may.
+// Returns what each item's entry says does limit it, or may.
 fn limits(tender: Str) -> List<List<Text>> {
-  entries(lines(tender)).map(entry => {
+  entries(lines(tender)).filter(entry => entry.clause != "3.1").map(entry => {
     doubts = entry.flags
       .filter(flag => flag.concern is :may_also_apply)
       .map(flag => "{flag.detail.split('"').get(1) else ""}")

@@ -2,6 +2,7 @@
 import ./definitions { is_definition }
 import ./endings { exception_item, find_ending }
 import ./grammar { conjunctions, relatives }
+import ./listed_items { ListedItem }
 import ./lists { groups_hold_demands, holds_demands }
 import ./outline { Clause, Subheading, cut_short, last_paragraph }
 import ./parts { Part, Passage, Purpose, passages_for }
@@ -9,9 +10,11 @@ import ./provisions {
   Provision, Run, Sentence, has_obligation, is_choice, lists_definitions, provisions_of, within,
   without_ending,
 }
+import ./qualifiers { find_qualifications }
 import ./reading { Reading }
 import ./references { ClauseRange, Directory, Resolution, divisions }
 import ./riders { Rider, read_continuation, read_named_rider, read_scope_rider }
+import ./scope { find_scopes }
 import ./sentences { split_sentences }
 import ./tokens { Span }
 import ./words { Word, key_at }
@@ -35,7 +38,7 @@ type Builder {
   cross_references: List<CrossReference> = [],
 }
 
-pub fn find_parts(words: [Word], take clauses: List<Clause>) -> List<Part> {
+pub fn find_parts(words: [Word], take clauses: List<Clause>, items: [ListedItem]) -> List<Part> {
   var builder = Builder {
     anchors: List.filled_by(clauses.size, _ => none),
     clauses,
@@ -48,6 +51,8 @@ pub fn find_parts(words: [Word], take clauses: List<Clause>) -> List<Part> {
   for index in 0..builder.clauses.size {
     if builder.anchors[index] is some(anchor) { builder.add_clause(words, index, anchor) }
   }
+
+  for item in items { builder.doubt_lost_limits(words, item) }
 
   builder.resolve_cross_references()
   builder.parts
@@ -76,6 +81,14 @@ fn Builder.add_clause(edit self, words: [Word], index: Size, anchor: Anchor) {
       :title(span) => {
         parent = @add_title(words, span, own)
         previous = none
+
+        // A later title may be only a page's header, under the condition in the clause's own.
+        if index > 0
+            and at > 0
+            and provisions[0] is :title(first)
+            and words[first.start].is_qualifier() {
+          @attach(parent, Passage { span: first, purpose: :doubt, part: parent })
+        }
       }
       :clause(inner) => @anchors[inner] = Anchor { parent, is_item: completes_parent, section }
       :sentence(sentence) if sentence.runs[0].subheading is some(subheading) => {
@@ -178,6 +191,33 @@ fn Builder.doubt_subheading(edit self, words: [Word], subheading: Subheading, pa
   previous = subheading.previous else return
   end = if words[previous.end - 1].key() == ":" { previous.end - 1 } else { previous.end }
   @attach(part, Passage { span: Span { ..previous, end }, purpose: :doubt, part })
+}
+
+// Finds the conditions and exceptions that an item would have had if no header had cut it off. Its
+// entries are flagged with those that they lack.
+fn Builder.doubt_lost_limits(edit self, words: [Word], item: ListedItem) {
+  part = @clause_parts.get(item.clause) else return
+  if item.closing is some(span) { @attach(part, Passage { span, purpose: :doubt, part }) }
+  if item.lead_ins.is_empty() { return }
+
+  own = Span { start: item.text.start, end: @clauses[item.clause].span.end }
+  var passages = List.filled_by(item.lead_ins.size, depth => Passage {
+    span: item.lead_ins[depth],
+    part: depth,
+    leads_in: true,
+  })
+
+  passages.push(Passage { span: own, part: passages.size })
+
+  reading = Reading.of(words, passages)
+  for found in find_scopes(reading).flat_map(scope => find_qualifications(reading, scope)) {
+    span = Span {
+      start: reading.words[found.span.start].index,
+      end: reading.words[found.span.end - 1].index + 1,
+    }
+
+    if not own.has(span.start) { @attach(part, Passage { span, purpose: :doubt, part }) }
+  }
 }
 
 // A title such as "If the site floods" is a condition of all that comes under it.

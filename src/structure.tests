@@ -6,7 +6,7 @@ import ./reading { Reading }
 // Returns the reading of each leaf, after its reference.
 fn readings(text: Str) -> List<Text> {
   words = words_of(text)
-  parts = find_parts(words, outline(words))
+  parts = find_parts(words, outline(words), [])
   var found = List<Text>()
   for index, part in parts {
     if not part.is_leaf { continue }

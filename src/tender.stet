@@ -31,8 +31,11 @@ pub fn Tender.of(source: Str, vocabulary: Vocabulary) -> Tender {
   claim every at, word in classify(tokenize(source), vocabulary) { is_kept(word, result.words[at]) }
 
   // No stage is skipped, and the parts are made from what the last of them left.
-  claim any find_parts(words, _) returned parts { result.words == words and result.parts == parts }
-  claim before find_parts(words, clauses) {
+  claim any find_parts(words, _, _) returned parts {
+    result.words == words and result.parts == parts
+  }
+
+  claim before find_parts(words, clauses, _) {
     any mark_definitions(marked, used) returned _ { marked == words and used == clauses }
   }
 
@@ -53,14 +56,15 @@ pub fn Tender.of(source: Str, vocabulary: Vocabulary) -> Tender {
 
   split_glossaries(words, edit clauses)
   mark_definitions(edit words, clauses)
-  listed_items = find_listed_items(words, clauses)
+  items = find_listed_items(words, clauses)
+  listed_items = items.filter(item => item.is_demanded).map(item => item.text)
   item_numbers = Set.of(clauses.filter_map(clause => if clause.is_item and clause.has_number {
     clause.reference.lower_ascii()
   } else {
     none
   }))
 
-  parts = find_parts(words, clauses)
+  parts = find_parts(words, clauses, items)
   Tender { source, words, parts, listed_items, item_numbers }
 }
 

@@ -6,7 +6,7 @@ import ./structure { find_parts }
 
 fn statements(source: Str) -> List<Text> {
   words = words_of(source)
-  parts = find_parts(words, outline(words))
+  parts = find_parts(words, outline(words), [])
   var found = List<Text>()
   for index, part in parts {
     if not part.is_leaf { continue }
