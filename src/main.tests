@@ -715,3 +715,67 @@ test "an item that a header cuts off is flagged with its lead-in's condition" wi
     """
   expect_checklist(input, expected)
 }
+
+test "a release is a permission, however its negative is put" with scenarios {
+  input = """
+    5.1 The Employer shall be under no obligation to accept the lowest tender.
+    5.2 The Employer shall under no circumstances be liable for the costs of a tender.
+    5.3 The Employer shall in no way be responsible for delay.
+    5.4 The Employer shall not in any circumstances be liable for loss.
+    5.5 The Employer shall not be under any obligation to give reasons.
+    5.6 The Contractor shall under no circumstances burn waste.
+    5.7 The Contractor must at no time be responsible for testing.
+    5.8 The Contractor shall be under an obligation to insure the Works.
+    """
+  expected = """
+    DUTIES (1)
+
+    [ ] D1  5.8
+        The Contractor shall be under an obligation to insure the Works.
+        Who:       Contractor
+        Source:    8:5 "The Contractor shall be under an obligation to insure the Works"
+
+    PROHIBITIONS (2)
+
+    [ ] N1  5.6
+        The Contractor shall under no circumstances burn waste.
+        Who:       Contractor
+        Source:    6:5 "The Contractor shall under no circumstances burn waste"
+
+    [ ] N2  5.7
+        The Contractor must at no time be responsible for testing.
+        Who:       Contractor
+        Source:    7:5 "The Contractor must at no time be responsible for testing"
+
+    PERMISSIONS (5)
+
+    [ ] P1  5.1
+        The Employer shall be under no obligation to accept the lowest tender.
+        Who:       Employer
+        Source:    1:5 "The Employer shall be under no obligation to accept the lowest tender"
+
+    [ ] P2  5.2
+        The Employer shall under no circumstances be liable for the costs of a tender.
+        Who:       Employer
+        Source:    2:5 "The Employer shall under no circumstances be liable for the costs of a tender"
+
+    [ ] P3  5.3
+        The Employer shall in no way be responsible for delay.
+        Who:       Employer
+        Source:    3:5 "The Employer shall in no way be responsible for delay"
+
+    [ ] P4  5.4
+        The Employer shall not in any circumstances be liable for loss.
+        Who:       Employer
+        Source:    4:5 "The Employer shall not in any circumstances be liable for loss"
+
+    [ ] P5  5.5
+        The Employer shall not be under any obligation to give reasons.
+        Who:       Employer
+        Source:    5:5 "The Employer shall not be under any obligation to give reasons"
+
+    8 entries, 0 to check.
+
+    """
+  expect_checklist(input, expected)
+}
