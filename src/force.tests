@@ -397,3 +397,72 @@ test "a subheading may be the ban itself" {
     == Force { kind: :prohibition, negatives: 1 }
   expect force("These rules hold:\n\nNo Subcontractor\n- may dig").kind == :prohibition
 }
+
+fn kinds(tender: Str) -> List<Kind> { entries(tender).map(entry => entry.kind) }
+
+test "a phrase such as in no event gives the kind that not would, with or without commas" {
+  phrase = each("in no event", "at no time", "under no circumstances whatsoever", "by no means")
+  sentence = each(
+    "The Employer {each("shall", "must", "may")} # " + each(
+      "dig",
+      "be liable",
+      "be required to dig",
+      "be under any obligation",
+      "be on duty",
+      "be entitled to dig",
+      "have to dig",
+      "bear any liability",
+      "have liability insurance",
+      "later than Monday, pay",
+    ),
+    "The Employer shall be # {each("liable", "absent", "more than a mile away")}",
+    "The Employer is # {each("required to dig", "permitted to dig", "to dig", "to be held liable")}",
+    "The Employer is required # to dig",
+    "The Employer need # dig",
+    "Workers shall # be required to stay",
+    "The Employer shall:\n(a) # be liable;\n(b) # dig",
+    "The Employer shall # be liable and shall # dig",
+  )
+  Log.line("{sentence} {phrase}")
+  expected = kinds(sentence.replace("#", "not"))
+  expect not expected.is_empty()
+  expect kinds(sentence.replace("#", phrase)) == expected
+  expect kinds(sentence.replace(" #", ", {phrase},").replace("),", ")")) == expected
+  if not sentence.contains(" than ") {
+    expect kinds(sentence.replace("#", "not {phrase.replace(" no ", " any ")}")) == expected
+    expect kinds(sentence.replace("#", "not, {phrase.replace(" no ", " any ")},")) == expected
+  }
+}
+
+test "so it does after the verb" {
+  (sentence, kind) = each(
+    ("shall park#on the verge", Kind.prohibition),
+    ("shall park vans#on the verge", Kind.prohibition),
+    ("shall be liable#for loss", Kind.permission),
+  )
+  expect kinds("The Contractor {sentence.replace("#", each(" at no time ", ", at no time, "))}.")
+    == [kind]
+}
+
+test "being under no burden has the kind that having none has" {
+  lead = each("The Employer shall", "The Employer must", "It shall in any event", "Workers shall")
+  burden = each("obligation to pay", "liability", "further duty")
+  expected = kinds("{lead.trim_suffix(" in any event")} have no {burden}.")
+  wording = each("be under no", "not be under any", "be:\n- under no")
+  Log.line("{lead} {wording} {burden}")
+  expect kinds("{lead} {wording} {burden}.") == expected
+}
+
+test "what only resembles a release isn't a permission" {
+  (action, kind) = each(
+    ("be under an obligation to insure", Kind.duty),
+    ("be under no illusion", Kind.duty),
+    ("be under no duty officer", Kind.duty),
+    ("not be under the responsibility of a learner", Kind.prohibition),
+    ("not be on duty for more than a day", Kind.prohibition),
+    ("at no time be off duty", Kind.prohibition),
+    ("at any time it likes not dig", Kind.prohibition),
+    ("in no event dig or be liable", Kind.prohibition),
+  )
+  expect kinds("The Contractor shall {action}.") == [kind]
+}
