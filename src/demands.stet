@@ -6,7 +6,7 @@ import ./phrases {
   phrases, starts_subject, trimmed,
 }
 import ./reading { Reading }
-import ./subjects { find_verb }
+import ./subjects { find_verb_or_release }
 import ./tokens { Span }
 import ./words { Word, key_at }
 
@@ -76,7 +76,9 @@ fn start_of_next(reading: Reading, current: Demand, previous: Size, at: Size) ->
 
   // In "shall not, and shall ensure that its staff do not, smoke", the verb is shared.
   first = Span { start: from, end: max(joint, from) }
-  if next == at and division is none and find_verb(reading, first) is none { return none }
+  if next == at and division is none and find_verb_or_release(reading, first) is none {
+    return none
+  }
 
   // "(a) sand and gravel must be clean" has one subject, and not two demands.
   joins_clauses = next == at

@@ -3,9 +3,10 @@ import ./demands { Demand }
 import ./grammar {
   auxiliaries, conjunctions, is_adverb, prepositions, pronouns, relatives, word_set,
 }
+import ./occasions { occasions }
 import ./phrases { opens_with_not, phrases }
 import ./reading { Reading }
-import ./subjects { find_verb, predicate }
+import ./subjects { find_verb_or_release, is_release_verb, predicate }
 import ./tokens { Span }
 import ./vocabulary { Kind }
 import ./words { Word }
@@ -81,6 +82,7 @@ pub fn force_of(reading: Reading, demand: Demand, subject: Span?) -> Force {
 
   :obligation(listed) = reading.words[demand.head].role else panic("a head is an obligation word")
   head = reading.words[demand.head..demand.after_head(reading).start]
+  keys = head_keys(reading, demand)
   after = predicate(reading, demand, subject)
 
   Action { verb, negatives_before } = find_action(reading, after)
@@ -99,13 +101,11 @@ pub fn force_of(reading: Reading, demand: Demand, subject: Span?) -> Force {
 
   // A list that has "prohibition: is not permitted to" has already counted that "not".
   has_negative = reading.words[demand.head].has_inserted_negative
-    or (listed is :duty
-      and head.any(word => word.key() is "not" | "never")
-      and not head.any(word => word.key() == "only"))
+    or (listed is :duty and keys.any(key => key is "not" | "never") and not keys.has("only"))
 
   // The "not" of "is required not to" belongs to the verb, and "is permitted not to" bans nothing.
-  second = head[1..].first_where(word => not is_adverb(word.key()) and word.key() != "and")
-  is_late = has_negative and not (second is some(word) and word.key() is "not" | "never" | "no")
+  second = keys[1..].first_where(key => not is_adverb(key) and key != "and")
+  is_late = has_negative and second is not some("not" | "never" | "no")
   is_negated_inside = has_negative and not is_late
   before_head = negatives_in_front(reading, demand, subject)
     + if is_subject_negative { 1 } else { 0 }
@@ -115,7 +115,7 @@ pub fn force_of(reading: Reading, demand: Demand, subject: Span?) -> Force {
 
   // "Is not required to paint" is a release, but "is required to: not paint" is a ban.
   names_burden = (after_head == 0 and head.any(word => word.is_in(burdens)))
-    or (is_person and verb is some(at) and is_burden(reading, head, at))
+    or (is_person and verb is some(at) and is_burden(reading, keys, at))
   weigh(Evidence {
     listed,
     is_negated_inside,
@@ -123,6 +123,22 @@ pub fn force_of(reading: Reading, demand: Demand, subject: Span?) -> Force {
     is_passive: head.any(word => word.key() is "is" | "are" | "be"),
     names_burden,
   })
+}
+
+// Returns the words of a demand's listed phrase, with "not" in place of one such as "in no way".
+fn head_keys(reading: Reading, demand: Demand) -> List<Str> {
+  var keys: List<Str> = [reading.key(demand.head)], at = demand.head + 1
+  while at < demand.after_head(reading).start {
+    if reading.occasion(at) is some(occasion) {
+      if occasion.is_negative { keys.push("not") }
+      at = occasion.end
+    } else {
+      keys.push(reading.key(at))
+      at += 1
+    }
+  }
+
+  keys
 }
 
 // What a demand tells its subject to do, and how many negatives come before that.
@@ -139,7 +155,7 @@ fn find_action(reading: Reading, after: Span) -> Action {
     item = first_action(reading, Span { start: min(end, after.end), end: after.end })
     is_ban =
       item.negatives_before == 0 and is_negative_verb(reading, Span { start: verb, end: after.end })
-    if is_ban or reading.key(verb) is "be" | "have" | "bear" { break }
+    if is_ban or is_release_verb(reading.words[verb]) { break }
     action = Action { ..item, negatives_before: action.negatives_before + item.negatives_before }
   }
 
@@ -149,7 +165,7 @@ fn find_action(reading: Reading, after: Span) -> Action {
 fn first_action(reading: Reading, span: Span) -> Action {
   claim if opens_with_not(reading, span) { result.negatives_before > 0 }
 
-  verb = find_verb(reading, span)
+  verb = find_verb_or_release(reading, span)
   Action {
     verb,
     negatives_before: negatives_before_verb(reading, Span { ..span, end: verb else span.end }),
@@ -162,27 +178,28 @@ spec fn has_negative_subject(reading: Reading, subject: Span?) -> Bool {
     and reading.words[span.start].role is :negative
 }
 
-// As "is required to", "be liable", "have no duty" and "have to" do.
+// As "is required to", "be liable", "have no duty", "have to" and "be under any obligation" do.
 spec fn speaks_of_burden(reading: Reading, demand: Demand) -> Bool {
   (any at in demand.head..demand.after_head(reading).start { burdens.has(reading.key(at)) })
     or any at in demand.head..demand.span.end {
       reading.key(at) is "be" | "have" | "bear"
         and (reading.key(at + 1) == "to"
           or burdens.has(reading.key(at + 1))
-          or burdens.has(reading.key(at + 2)))
+          or burdens.has(reading.key(at + 2))
+          or ((reading.key(at + 1) is "," | ":" | "not" or prepositions.has(reading.key(at + 1)))
+            and any later in at + 3..at + 13 { burdens.has(reading.key(later)) }))
     }
 }
-
-// "At no time" forbids something, but "at no cost" doesn't.
-const occasions = word_set(
-  "time circumstances circumstance event account case way point stage means reason occasion manner "
-    + "condition conditions instance situation day hour moment place purpose longer"
-)
 
 pub fn is_emphatic(reading: Reading, at: Size) -> Bool {
   reading.words[at].role is :negative
     and reading.key(at) == "no"
     and occasions.has(reading.key(at + 1))
+}
+
+// As the "no" at `at` does in "in no event later than", which denies no more than "not later than".
+fn sets_limit(reading: Reading, at: Size) -> Bool {
+  at > 0 and reading.occasion(at - 1)?.is_limit == true
 }
 
 // Counts those before the obligation word, apart from one that begins the subject. The "no" of "if
@@ -200,7 +217,10 @@ fn negatives_in_front(reading: Reading, demand: Demand, subject: Span?) -> Size 
         is_whole = at == phrase.start
           or (prepositions.has(reading.key(at - 1)) and not auxiliaries.has(reading.key(at - 2)))
         precedes_subject = subject is some(span) and at < span.start < demand.head
-        at + 2 == demand.head or (is_whole and not (is_in_clause and precedes_subject))
+        is_remark =
+          sets_limit(reading, at) and reading.key(phrase.end) == "," and phrase.end > at + 2
+        at + 2 == demand.head
+          or (is_whole and not is_remark and not (is_in_clause and precedes_subject))
       } else {
         word.key() is "nor" | "never" and at + 1 == demand.head
       }
@@ -233,8 +253,8 @@ fn negatives_before_verb(reading: Reading, span: Span) -> Size {
         and reading.key(phrase.end) != ","
         and not auxiliaries.has(reading.key(at - 1))
         and not reading.words[at - 1].is_qualifier()
-      is_negating =
-        word.key() is "not" | "never" | "neither" | "nowhere" or is_emphatic(reading, at)
+      is_negating = word.key() is "not" | "never" | "neither" | "nowhere"
+        or (is_emphatic(reading, at) and not sets_limit(reading, at))
       if is_negating and (runs_on or not is_qualified) { count += 1 }
     }
   }
@@ -272,13 +292,31 @@ fn is_negative_verb(reading: Reading, rest: Span) -> Bool {
     return true
   }
 
-  for at in verb + 1..rest.end {
-    if ends_own_words(reading.words[at]) { break }
-    if not is_emphatic(reading, at) or not prepositions.has(reading.key(at - 1)) { continue }
+  // "Be under no obligation" says what "have no obligation" does.
+  if reading.key(verb) == "be"
+      and reading.key(object) == "under"
+      and reading.key(object + 1) == "no"
+      and find_burden(reading, verb) is not none {
+    return true
+  }
 
-    // "In no way damaged" describes something.
-    next = reading.words[..rest.end].get(at + 2) else return true
-    return ends_own_words(next) or next.is_in(prepositions) or next.key() == "whatsoever"
+  for at in verb + 1..rest.end {
+    if reading.occasion(at) is some(occasion) and occasion.is_negative {
+      if occasion.is_limit { return false }
+
+      // After an object, "in no way damaged" describes that.
+      next = reading.words[..rest.end].get(occasion.end) else return true
+      if reading.key(at) == "," {
+        return reading.key(occasion.end - 1) == "," or not next.token.is_word
+      }
+
+      return at <= object
+        or reading.key(occasion.end - 1) is "," | "whatsoever"
+        or ends_own_words(next)
+        or next.is_in(prepositions)
+    }
+
+    if ends_own_words(reading.words[at]) { break }
   }
 
   false
@@ -319,17 +357,28 @@ fn is_forbidden(reading: Reading, start: Size) -> Bool {
 
 // As in "be required to", "have to" and "have no duty". "Shall not be responsible for" says what
 // the contract does, but "must not be responsible for" tells a party what to avoid.
-fn is_burden(reading: Reading, head: [Word], verb: Size) -> Bool {
-  if reading.key(verb) is not "be" | "have" | "bear" { return false }
+fn is_burden(reading: Reading, head: [Str], verb: Size) -> Bool {
+  if not is_release_verb(reading.words[verb]) { return false }
 
-  declares = head.all(word => word.key() is "shall" | "will" | "is" | "are" | "not" | "to")
+  declares = head.all(key => key is "shall" | "will" | "is" | "are" | "not" | "to")
   if reading.key(verb + 1) == "to" { return declares }
 
-  at = verb
-    + 1
-    + (reading.words[verb + 1..].first_items(2).find_where(word => word.is_in(burdens))
-      else return false)
-  (declares or reading.words[at].is_in(compulsions)) and not begins_compound(reading, at)
+  at = find_burden(reading, verb) else return false
+  declares or reading.words[at].is_in(compulsions)
+}
+
+// Returns the last word of "be held liable", "be in any way liable" or "be under any obligation".
+fn find_burden(reading: Reading, verb: Size) -> Size? {
+  var start = reading.occasion(
+    if reading.key(verb + 1) == "not" { verb + 2 } else { verb + 1 }
+  )?.end else verb + 1
+  if reading.key(start) == ":" and reading.key(start + 1) == "under" { start += 1 }
+  if reading.key(start) == "under" and reading.key(start + 1) is "no" | "any" | "a" | "an" {
+    start += 2
+  }
+
+  at = start + try reading.words[start..].first_items(2).find_where(word => word.is_in(burdens))
+  if reading.key(at - 1) is "on" | "off" or begins_compound(reading, at) { none } else { at }
 }
 
 // As "liability" does in "shall not have liability insurance below £5m".

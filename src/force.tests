@@ -447,7 +447,7 @@ test "so it does after the verb" {
 test "being under no burden has the kind that having none has" {
   lead = each("The Employer shall", "The Employer must", "It shall in any event", "Workers shall")
   burden = each("obligation to pay", "liability", "further duty")
-  expected = kinds("{lead.trim_suffix(" in any event")} have no {burden}.")
+  expected = kinds("{lead.trim_suffix(" in any event")} have no liability.")
   wording = each("be under no", "not be under any", "be:\n- under no")
   Log.line("{lead} {wording} {burden}")
   expect kinds("{lead} {wording} {burden}.") == expected
@@ -457,6 +457,7 @@ test "what only resembles a release isn't a permission" {
   (action, kind) = each(
     ("be under an obligation to insure", Kind.duty),
     ("be under no illusion", Kind.duty),
+    ("wait for no longer than a day", Kind.duty),
     ("be under no duty officer", Kind.duty),
     ("not be under the responsibility of a learner", Kind.prohibition),
     ("not be on duty for more than a day", Kind.prohibition),

@@ -1,5 +1,6 @@
 // One path through a sentence: the words of an item, between the lead-ins and the closing words of
 // all the lists above it. From here on, a position is an index into a reading and not the tender.
+import ./occasions { Occasion, read_occasion }
 import ./parts { Passage }
 import ./words { Word, key_at }
 
@@ -51,6 +52,8 @@ fn find_asides(text: [Word]) -> List<Bool> {
 pub fn Reading.size(self) -> Size { @words.size }
 
 pub fn Reading.key(self, at: Int) -> Str { key_at(@words, at) }
+
+pub fn Reading.occasion(self, start: Size) -> Occasion? { read_occasion(start, at => @key(at)) }
 
 // The higher this is, the deeper in the lists the word is.
 pub fn Reading.depth(self, at: Size) -> Size { @places[at].passage.part }

@@ -206,10 +206,7 @@ pub fn find_verb(reading: Reading, after_head: Span) -> Size? {
     is_in_qualifier = words.any(word => word.is_qualifier())
     is_in_series = is_unfinished_condition(words)
 
-    var start = opening(reading, phrase)
-    while start < phrase.end and reading.words[start].role is :negative {
-      start = opening(reading, Span { start: start + 1, end: phrase.end })
-    }
+    start = past_negatives(reading, phrase)
 
     // Whatever its words, a phrase that's set off straight after "shall" is only a remark.
     is_remark = phrase.start == after_head.start + 1
@@ -220,6 +217,38 @@ pub fn find_verb(reading: Reading, after_head: Span) -> Size? {
   }
 
   none
+}
+
+fn past_negatives(reading: Reading, phrase: Span) -> Size {
+  var start = opening(reading, phrase)
+  while start < phrase.end and reading.words[start].role is :negative {
+    start = opening(reading, Span { start: start + 1, end: phrase.end })
+  }
+
+  start
+}
+
+// Also finds the verb of "shall in no event be liable", where no comma shows it. Only the verbs of
+// a release are looked for, since a word such as "it" in "at any time it likes" is no verb.
+pub fn find_verb_or_release(reading: Reading, after_head: Span) -> Size? {
+  claim if result is some(verb) {
+    after_head.has(verb)
+      and reading.words[verb].role is not :negative
+      and not is_separator(reading, verb)
+  }
+
+  verb = find_verb(reading, after_head)
+  for phrase in phrases(reading, Span { ..after_head, end: verb else after_head.end }) {
+    occasion = reading.occasion(past_negatives(reading, phrase)) else continue
+    at = past_negatives(reading, Span { ..phrase, start: min(occasion.end, phrase.end) })
+    if phrase.has(at) and is_release_verb(reading.words[at]) { return at }
+  }
+
+  verb
+}
+
+pub fn is_release_verb(word: Word) -> Bool {
+  word.role is not :negative and word.key() is "be" | "have" | "bear"
 }
 
 // These aren't verbs either, though a subject may begin with some of them.

@@ -1,6 +1,7 @@
 // The user's lists of parties and obligation words, and finding their phrases among tokens.
 import json { Json }
 import ./grammar { determiners, is_adverb, pronouns }
+import ./occasions { read_occasion }
 import ./tokens { Token, tokenize }
 
 pub table Kind | plural: Str    | letter: Str {
@@ -144,6 +145,24 @@ fn Phrase.match_at(self, tokens: [Token]) -> Match? {
     key = @keys[position]
     takes_negative = position == 1 or (position == size - 1 and key == "to")
     while (try tokens.get(at)).key != key {
+      // "At no time" stands for "not", and "at any time" may follow it.
+      if read_occasion(at, each => key_in(tokens, each)) is some(occasion)
+          and not occasion.is_limit {
+        if occasion.is_negative and key == "not" {
+          at = occasion.end - 1
+          break
+        }
+
+        if occasion.is_negative and takes_negative {
+          has_inserted_negative = true
+        } else if occasion.is_negative or tokens[at - 1].key is not "not" | "never" {
+          return none
+        }
+
+        at = occasion.end
+        continue
+      }
+
       if takes_negative and is_negative(tokens[at..]) {
         has_inserted_negative = true
       } else if not is_filler(tokens, at, is_bare: size == 2 and key == "to") {

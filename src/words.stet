@@ -1,6 +1,7 @@
 // Gives each token its role: an obligation word, a party, a negative, or the start of a condition
 // or an exception.
 import ./grammar { determiners, is_adverb, prepositions, pronouns, relatives, word_set }
+import ./occasions { comparatives }
 import ./quotes { find_quoted }
 import ./tokens { Token }
 import ./vocabulary { Kind, Match, Qualifier, Vocabulary }
@@ -198,7 +199,6 @@ fn next_words(words: [Word], at: Size) -> [Word] {
 }
 
 const negatives = word_set("not never no neither nor none nobody nothing nowhere no-one")
-const comparatives = word_set("later earlier sooner less fewer more greater longer")
 
 // "Not later than", "not only" and "whether or not" deny nothing, and "No. 4" is a number.
 fn is_negative(words: [Word], at: Size) -> Bool {
