@@ -779,3 +779,22 @@ test "a release is a permission, however its negative is put" with scenarios {
     """
   expect_checklist(input, expected)
 }
+
+test "CSV has a flag that an exception may also apply" with scenarios {
+  input = "3.1 The Contractor shall:\n(a) dig; and\n(b) fill, unless told otherwise.\n"
+  expected =
+    "\u{feff}Id,Kind,Clause,Heading,Who,Statement,Conditions,Exceptions,Check,Source,Response\r\n"
+      + `"D1","duty","clause 3.1(a)","","Contractor","The Contractor shall dig.","","",`
+      + `"May also apply: ""unless told otherwise"" (line 3)","1:5 ""The Contractor shall""`
+      + "\n"
+      + `2:5 ""dig""",""`
+      + "\r\n"
+      + `"D2","duty","clause 3.1(b)","","Contractor","The Contractor shall fill, unless told otherwise.",`
+      + `"","unless told otherwise","","1:5 ""The Contractor shall""`
+      + "\n"
+      + `3:5 ""fill, unless told otherwise""",""`
+      + "\r\n"
+  with_tool(() => {
+    expect run_command("- {lists} --format csv", input) == CommandResult { stdout: expected }
+  })
+}

@@ -1,6 +1,7 @@
 // The text format has claims. The other two are read back, and compared with the checklist.
 import ./checklist { extract }
 import ./fixtures { example_vocabulary }
+import ./flags { Concern, Flag }
 
 const tender = """
   4 Site
@@ -56,4 +57,42 @@ test "printing changes only control characters" (text: Text) {
   shown = printable(text).char_list()
   expect shown
     == text.char_list().map(c => if c != '\t' and c.is_unsafe_to_print() { '\u{fffd}' } else { c })
+}
+
+// Returns the flags that the text and the CSV show, in order.
+fn shown_flags(checklist: Checklist) -> (List<Text>, List<Text>) {
+  in_text =
+    write(checklist, :text).lines().filter_map(line => "{try line.strip_prefix("    CHECK:     ")}")
+  in_csv = csv.rows(write(checklist, :csv), ',')[1..]
+    .filter(row => row[0] != "")
+    .flat_map(row => row[8].lines().map(line => "{line}"))
+  (in_text, in_csv)
+}
+
+table flagged_tender(concern: Concern) -> Str {
+  :unclear_subject => "Skips must be covered."
+  :may_also_apply  => "The Contractor shall:\n(a) dig; and\n(b) fill, unless told otherwise."
+  :double_negative => "The Contractor shall not refrain from digging."
+  :further_demand  => "The Contractor may dig and not fill."
+  :alternative     => "The Contractor shall:\n(a) dig; or\n(b) fill."
+  :unmarked_list   => "The Contractor shall provide:\nA crane.\nA hoist."
+}
+
+test "the CSV shows each kind of flag that a tender raises, as the text does" {
+  concern = each(Concern.all)
+  (in_text, in_csv) = shown_flags(extract(flagged_tender(concern), example_vocabulary()))
+  expect in_csv.any(flag => flag.starts_with(concern.label))
+  expect in_csv == in_text
+}
+
+test "the CSV shows every flag of every entry, however many it has" (
+  flagged: List<(Kind, List<Flag>)>,
+) {
+  model = sample().entries[0]
+  entries = flagged.map(((kind, flags)) => Entry { ..model, kind, flags })
+  (in_text, in_csv) = shown_flags(Checklist { entries, passed_over: [] })
+  expect in_csv.size == flagged.sum(((_, flags)) => flags.size)
+
+  // The CSV puts an apostrophe before whatever a spreadsheet could take for a formula.
+  expect in_csv.map(flag => flag.replace("'", "")) == in_text.map(flag => flag.replace("'", ""))
 }
