@@ -146,13 +146,15 @@ data Action { verb: Size?, negatives_before: Size }
 
 fn find_action(reading: Reading, after: Span) -> Action {
   claim if opens_with_not(reading, after) { result.negatives_before > 0 }
+  claim if result.verb is some(verb) { after.has(verb) }
 
   // A subheading such as "Site works" isn't the verb, though "Be liable for" and "Refrain from"
   // are.
   var action = first_action(reading, after)
   while action.verb is some(verb) and reading.places[verb].passage.is_subheading {
-    end = verb + reading.places[verb].passage.span.end - reading.words[verb].index
-    item = first_action(reading, Span { start: min(end, after.end), end: after.end })
+    size = reading.places[verb..after.end].find_where(place => not place.passage.is_subheading)
+      else break
+    item = first_action(reading, Span { start: verb + size, end: after.end })
     is_ban =
       item.negatives_before == 0 and is_negative_verb(reading, Span { start: verb, end: after.end })
     if is_ban or is_release_verb(reading.words[verb]) { break }
@@ -164,6 +166,7 @@ fn find_action(reading: Reading, after: Span) -> Action {
 
 fn first_action(reading: Reading, span: Span) -> Action {
   claim if opens_with_not(reading, span) { result.negatives_before > 0 }
+  claim if result.verb is some(verb) { span.has(verb) }
 
   verb = find_verb_or_release(reading, span)
   Action {
@@ -181,14 +184,21 @@ spec fn has_negative_subject(reading: Reading, subject: Span?) -> Bool {
 // As "is required to", "be liable", "have no duty", "have to" and "be under any obligation" do.
 spec fn speaks_of_burden(reading: Reading, demand: Demand) -> Bool {
   (any at in demand.head..demand.after_head(reading).start { burdens.has(reading.key(at)) })
-    or any at in demand.head..demand.span.end {
-      reading.key(at) is "be" | "have" | "bear"
-        and (reading.key(at + 1) == "to"
-          or burdens.has(reading.key(at + 1))
-          or burdens.has(reading.key(at + 2))
-          or ((reading.key(at + 1) is "," | ":" | "not" or prepositions.has(reading.key(at + 1)))
-            and any later in at + 3..at + 13 { burdens.has(reading.key(later)) }))
-    }
+    or any at in demand.head..demand.span.end { bears_burden(reading, at) }
+}
+
+spec fn bears_burden(reading: Reading, verb: Int) -> Bool {
+  reading.key(verb) is "be" | "have" | "bear"
+    and (reading.key(verb + 1) == "to" or any at in verb + 1..verb + 13 {
+      is_within_reach(reading, verb, at) and burdens.has(reading.key(at))
+    })
+}
+
+// Only a phrase such as ", in any way whatsoever," or "under any" puts a burden further off.
+spec fn is_within_reach(reading: Reading, verb: Int, at: Int) -> Bool {
+  at <= verb + 2
+    or reading.key(verb + 1) is "," | ":" | "not" | "under"
+    or prepositions.has(reading.key(verb + 1))
 }
 
 pub fn is_emphatic(reading: Reading, at: Size) -> Bool {
@@ -358,6 +368,8 @@ fn is_forbidden(reading: Reading, start: Size) -> Bool {
 // As in "be required to", "have to" and "have no duty". "Shall not be responsible for" says what
 // the contract does, but "must not be responsible for" tells a party what to avoid.
 fn is_burden(reading: Reading, head: [Str], verb: Size) -> Bool {
+  claim if result { bears_burden(reading, verb) }
+
   if not is_release_verb(reading.words[verb]) { return false }
 
   declares = head.all(key => key is "shall" | "will" | "is" | "are" | "not" | "to")
@@ -369,6 +381,10 @@ fn is_burden(reading: Reading, head: [Str], verb: Size) -> Bool {
 
 // Returns the last word of "be held liable", "be in any way liable" or "be under any obligation".
 fn find_burden(reading: Reading, verb: Size) -> Size? {
+  claim if result is some(at) {
+    verb < at < verb + 13 and is_within_reach(reading, verb, at) and burdens.has(reading.key(at))
+  }
+
   var start = reading.occasion(
     if reading.key(verb + 1) == "not" { verb + 2 } else { verb + 1 }
   )?.end else verb + 1
