@@ -130,6 +130,7 @@ fn Outliner.open_group(edit self, line: Line, opening: Opening) {
     body: [
       :subheading(Subheading {
         span: line.text,
+        reference: @text_reference(),
         previous: so_far?.subheading,
         is_beside_page_number: line.is_beside_page_number,
       }),

@@ -16,7 +16,7 @@ pub data Paragraph {
 }
 
 // `previous` is the one before it in the same list.
-pub data Subheading { span: Span, previous: Span?, is_beside_page_number: Bool }
+pub data Subheading { span: Span, reference: Text, previous: Span?, is_beside_page_number: Bool }
 
 pub type Piece = title(Span) | subheading(Subheading) | text(Paragraph) | clause(Size)
 

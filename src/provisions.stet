@@ -26,7 +26,7 @@ pub fn provisions_of(words: [Word], clauses: [Clause], index: Size) -> List<Prov
       :subheading(subheading) => {
         latest = provisions.size
         provisions.push(:sentence(Sentence {
-          reference: clauses[index].reference,
+          reference: subheading.reference,
           span: subheading.span,
           runs: [Run { text: subheading.span, subheading }],
           is_definition: false,

@@ -104,6 +104,11 @@ test "a list of exceptions stays whole, with subheadings or below them" {
     == [["{lead} - learners"], ["{lead} - learners"]]
 }
 
+test "a group with nothing but an exception still cites its clause" {
+  expect entries(lines("It may dig:|Roads|- except in June")).map(entry => entry.clause)
+    == ["paragraph 1"]
+}
+
 test "an item under a subheading can be named" {
   found = submitted(
     "Quality|(a) a plan;|(b) a map;|Price|(c) a bill;|(d) a form.|Items (b) to (c) are waived."
