@@ -75,7 +75,17 @@ fn Follower.begin_item(edit self, words: [Word], clauses: [Clause], stretch: Str
 
   is_cut_off = @is_interrupted and clause.span.start >= @cut_item_end
   if is_cut_off {
-    @leads.truncate(earlier_group else @find_sibling(words, clauses, clause) else @leads.size)
+    // An item that's marked like no other can only be under those that lead in to a list.
+    if (earlier_group else @find_sibling(words, clauses, clause)) is some(at) {
+      @leads.truncate(at)
+    } else {
+      @leads.retain(
+        lead => lead.source is not :item(item)
+          or clauses[item].is_group()
+          or follows_colon(words, lead.span.end)
+      )
+    }
+
     @cut_item_end = clause.span.end
   } else {
     while @leads.last()?.source is some(:item(item))

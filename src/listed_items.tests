@@ -69,6 +69,12 @@ test "a list that has nothing to do with the lead-in isn't flagged" {
   expect found == ["", ""]
 }
 
+test "an item isn't flagged with the condition of the one before it" {
+  expect limits(
+    "3.1 If wet, it shall do these:|- It shall dig if told.||Mill Lane Tender||{each("-", "(a)")} It shall fill."
+  ) == [["If wet", "if told"], ["If wet"]]
+}
+
 test "one condition's list doesn't cast doubt on the next's" {
   next = each("If dry:", "If dry", "At night:")
   expect flags(lines("If wet:|- The Contractor shall pump.||{next}|- The Contractor shall dig."))
