@@ -363,6 +363,11 @@ const pieces: List<Text> = [
   "\n1. ",
   "\n2. ",
   "\n# ",
+  "\n\nOn site\n",
+  "\n\n### Off site\n",
+  "\n\nPage 3\n\n",
+  "in no event ",
+  "be under no obligation ",
   "(",
   ") ",
   "\"",

@@ -71,3 +71,17 @@ awk 'BEGIN {
   for (item = 0; item < 50000; item++) print "1. dig hole " item ";"
 }' > ones
 expect_summary ones '50,000 entries, 0 to check.'
+
+# One list with very many subheadings, and one with as many headers.
+awk 'BEGIN {
+  print "1.1 If asked, the Contractor shall not:"
+  for (group = 0; group < 25000; group++) print "\nZone " group "\n(a) dig; or\n(b) fill;"
+  print "unless told otherwise."
+}' > groups
+expect_summary groups '50,000 entries, 0 to check.'
+
+awk 'BEGIN {
+  print "1.1 If asked, the Contractor shall do the following:"
+  for (page = 0; page < 25000; page++) print "- The Contractor shall dig.\n\nMill Lane Tender\n"
+}' > headers
+expect_summary headers '25,000 entries, 24999 to check.'
