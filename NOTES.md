@@ -1,25 +1,11 @@
 # Notes
 
 ## Open questions about the spec
-- **Does a later sentence belong to a definition that has no "means"?** The whole item or line is
-  taken for the definition, but a party's own demand is kept. So after `(a) "Works" the works.`,
-  "The Contractor shall insure them" is a duty, and "They shall be insured" is passed over.
-- **Does "…, except that item (b) is not required" belong to (b) alone, where it closes the list?**
-  Every item has those words, as rule 1 says, and they're listed as passed over, as rule 7 allows.
-- **Is a duty to prevent something a prohibition?** "Shall take care not to …", "shall ensure that
-  staff do not …" and "shall avoid …" are duties today. If they're prohibitions, rule 5 fails for
-  them. They could be flagged in place of being moved.
-- **Should a subheading inside a demand's list carry the demand down?** After "shall not:", the items
-  under a second subheading such as "Off site" are passed over, since it may begin a new topic. One
-  with its own obligation word makes an entry without the lead-in, so rule 1 fails for it.
-- **Should a wrong label be risked to keep rule 8?** "Shall dig save work during frost" and "shall
-  save in frost when told dig" show a condition, which breaks it. The alternative is to show "staff
-  save work during …" and "shall save on fuel when …" as exceptions.
-- **How far can rules 5 and 7 go without a dictionary?** They stand in full, and these break them:
-  - Rule 5: "shall whether or not it rains use no breaker" is a duty, since no comma shows the verb.
-    The other way about, "if he raises no objection work may start" is a prohibition.
-  - Rule 7: a line that begins "(b) lapses" is read as an item. So is "(b) is waived", if no full
-    stop comes before it.
+- **Should a line that just misses being a subheading be flagged?** If it has seven words or another
+  style, and the letters go on below it, those items keep the subheading before, as they would after
+  a page's header.
+- **Should a colon always follow a subheading?** Every group is worded as the first used to be. So a
+  one-word subheading after a bare "shall not:" runs on, as in "shall not: General burn waste".
 
 ## Readings that the owner has settled
 - **An exception in the last item,** as in "(c) remove waste, unless told otherwise", stays with (c)
@@ -28,6 +14,15 @@
 - **A "quoted definition"** has both senses. An obligation word creates no entry
   between quotation marks, nor in the definition of a quoted term (`"Works" means …`).
 - **"Need not"** is a permission, as is any other release from a duty.
+- **A definition with no "means"** has the whole of its item or line, but a party's own demand is
+  kept. So after `(a) "Works" the works.`, "The Contractor shall insure them" is a duty, and "They
+  shall be insured" is passed over.
+- **"…, except that item (b) is not required",** where it closes a list, is in every item's entry,
+  and is listed as passed over too.
+- **"Shall take care not to …",** "shall ensure that … not …" and "shall avoid …" are duties, with
+  no flag.
+- **The wordings that need a dictionary** stay as they're read today, and those guesses aren't to be
+  sharpened. README.md names each of them.
 
 ## Rules that must always hold
 1. An item keeps every negative, condition and exception from the lists above it.
@@ -35,16 +30,27 @@
 3. Every entry cites its clause, and its quotations are the tender's exact words.
 4. No demand vanishes: an obligation word, or an item of a demand's list, is in an entry or is
    listed as passed over.
-5. A prohibition is never shown as a duty or a permission.
+5. A prohibition is never shown as a duty or a permission, within README.md's limits.
 6. An entry names who must act, or is flagged as unclear.
 7. An exception that names an item is in that item's entries and no others, or else is listed as
-   passed over.
-8. An exception is never shown as a condition because it begins with "save".
+   passed over, within README.md's limits.
+8. An exception is never shown as a condition because it begins with "save", within README.md's
+   limits.
+9. An item under a subheading keeps every negative, condition and exception of its lead-in, and
+   never has another group's subheading in its statement.
+10. The CSV shows every flag that the text does.
 
 ## Other rules that a user would notice
 - A list of conditions or exceptions ("unless: (a) …; and (b) …") stays whole in one entry. So does
   a list that might be one. An item of a "provided that:" list that has an obligation word gets an
   entry of its own too.
+- With subheadings, a list stays whole only if it plainly finishes a condition or an exception.
+- Closing words or a sentence such as "This does not apply …" between two groups govern only the
+  group above. At the end of the last group they govern the whole list.
+- Clauses such as 4.2.1 can be items under a subheading only if the lead-in is in 4.2. Italics are a
+  style of their own, and an underlined heading counts as plain.
+- Closing words below a list with no lead-in govern each of its items.
+- A clause's own title that's a condition is flagged on whatever comes under a later title in it.
 - "Shall dig and shall fill" makes two entries, and "shall dig and fill" makes one.
 - A sentence such as "This does not apply on Sundays" is added to the statements that it's about:
   those of the sentence before it, of "this clause" or "this section", or of the clauses that it
@@ -68,9 +74,10 @@
 - Two negatives don't cancel. The entry is a flagged prohibition, as "shall not refrain from" is.
 - A phrase that's listed with its negative, such as "is not permitted to", has the kind that the list
   gives it, but is never a duty.
-- A listed phrase may have adverbs inside it, as in "is strictly prohibited from". If a remark, a
-  colon or the subject interrupts it ("is, if asked, required to"), it's passed over. If its first
-  word is listed too, as in "shall, if asked, be entitled to", that word decides the kind.
+- A listed phrase may have adverbs inside it, as in "is strictly prohibited from", or a phrase such
+  as "at no time". If a remark, a colon or the subject interrupts it ("is, if asked, required to"),
+  it's passed over. If its first word is listed too, as in "shall, if asked, be entitled to", that
+  word decides the kind.
 - "May" makes no entry as a month, or in "which may" and "as the Engineer may direct".
 - Text outside any numbered clause is cited as "paragraph 3", and a bullet as "4.2 bullet 1.2".
 - Ruled lines and lines such as "Page 3 of 10" and "- 3 -" are skipped. So is a number with a
@@ -82,3 +89,4 @@
 - A demand after "in which case" or "whereupon" stays in the entry before it, which is flagged.
 - A party is also found in the plural.
 - Text and CSV show control characters, apart from tabs, as U+FFFD. JSON keeps the exact text.
+- The CSV puts an apostrophe before anything that a spreadsheet could take for a formula.

@@ -52,7 +52,7 @@ that has no listed word, such as "Provide a crane", isn't found, and tables aren
 | A `CHECK:` line says | when |
 |-|-|
 | Unclear subject | the subject is missing, a pronoun, not listed or one of two, or the verb is passive |
-| May also apply | a neighboring item's or demand's condition or exception might govern this one too |
+| May also apply | a condition, an exception or a subheading from nearby might govern this one too |
 | Double negative | two negatives meet, as in "shall not: (a) never …" |
 | Holds another demand | the statement has a second obligation word, or a ban such as "and not" |
 | May be an alternative | a duty's list is joined by "or" |
@@ -61,17 +61,65 @@ that has no listed word, such as "Provide a crane", isn't found, and tables aren
 `PASSED OVER`, at the end, lists each obligation word that's in no entry, with the reason. It also
 lists sentences such as "It does not apply to Lot 2", where it's unclear which demand they limit,
 each exception that names an item but couldn't be added to just that item, and items that a
-subheading or a page's header has cut off from the demand above them.
+page's header has cut off from the demand above them.
+
+### Subheadings
+A subheading carries the demand down. Each item is read with the lead-in, its own subheading and the
+list's closing words: "The Tenderer shall submit the following: Commercial envelope: the priced
+bill."
+- It's a line of six words at most, after a blank line or closing punctuation, with an item next. It
+  begins with a capital, and has no marker, clause number or obligation word. It may end with a
+  colon or a bracket, but no other punctuation. It may be plain, bold or a Markdown heading.
+- A list has subheadings only if one comes straight after its lead-in. Later ones are those in the
+  same style, and headings at the same level. The next numbered clause ends the list, and so does a
+  new lead-in or a Markdown heading, unless that's below the subheadings' level.
+- Any other line is taken for a page's header, or for more of the item above. So after a longer
+  line, "Section 2", or a line in another style, **items whose labels go on stay under the
+  subheading before, with no flag.** So do bullets, if the line has no blank line or punctuation
+  before it.
+- A page's header can pass for a subheading. If a later one is next to a skipped page number, its
+  items are flagged with the subheading before it, and no earlier one. With no page number, or
+  straight after the lead-in, it isn't flagged.
+- A line such as "Except:" or "Provided that:" begins a list of exceptions or conditions, and is no
+  subheading. But "Exceptions" with no colon is one. After a lead-in's own verb, "Prohibited work"
+  or "Not required" is in the statement, and doesn't change the kind.
+
+### Page headers
+Where a header cuts an item off from its list, the item is passed over. If it makes an entry by
+itself, that's flagged with each condition and exception of the lead-ins above it. The items before
+the header are flagged with the closing words below the list.
+- A header is a line of twelve words at most, with no obligation word or full stop at its end. A
+  Markdown heading begins a new section, with no flag, unless the list has subheadings.
+- The entry doesn't get the lead-in's negative or its party. Nor does an exception at the end of the
+  last item reach back past the header.
+- Between labels that go on, as (a) and (b) do, nothing is cut off, and the header's words are added
+  to the item above.
 
 ### Bans and releases
 A negative before the verb makes a prohibition, unless it's part of a condition or a description
 ("in areas not fenced"). So do "shall carry out no …", "shall be forbidden" and phrases such as "on
 no occasion".
 
-A release is a permission: "is not required to", "shall not be liable", "shall not have to" or "is
-not prohibited from". But "must not be liable" and "may not be responsible for" are bans. A negative
-after another verb, as in "shall take care not to …" or "shall ensure that staff do not …", leaves
-the entry a duty, with the negative in its statement.
+A release is a permission: "is not required to", "shall not be liable", "shall not have to", "shall
+be under no obligation", "shall not be under any liability" or "is not prohibited from". But "must
+not be liable", "must be under no obligation" and "may not be responsible for" are bans.
+
+A phrase such as "in no event", "at no time" or "not in any circumstances" gives the kind that a
+plain "not" would, with or without commas. So "shall in no way be responsible" is a permission, and
+"shall in no event later than Monday submit" is a duty, as is "shall in no event later than 7pm
+dig".
+
+These are the limits:
+- "Shall take care not to …", "shall ensure that staff do not …" and "shall avoid …" are duties with
+  no flag. So is any demand whose negative comes after another verb, though its statement has it.
+- Without a dictionary, only a comma shows where some phrases end. So "shall whether or not it rains
+  use no breaker" and "shall at night be under no obligation" are duties. "If he raises no objection
+  work may start" and "shall not at night be liable" are prohibitions.
+- A release needs a listed party or a pronoun as its subject, so "Workers shall be under no
+  obligation" is a prohibition. "Shall not be under any obligation to a rival" is a permission.
+- Other words before the burden can hide a release. "Shall have no further duty" is a prohibition,
+  and "shall be under no legal or other obligation" is a duty. "Is under no obligation" has no
+  listed word, so it isn't found.
 
 ### Exceptions that name items
 "Items (a) and (b) are not required if the site is empty" is added to those items, and to all that's
@@ -90,15 +138,17 @@ apply", "applies only if", "is not required" or "is waived".
   Engineer may waive item (b)", is passed over too.
 - With an unknown verb, a name needs a word such as "item" or "clause" before a marker or an item's
   number, or is like "the second item". So "Clause 4.2 lapses" is missed unless 4.2 is an item of a
-  list, and a line that begins "(b) lapses" is taken for an item.
+  list. A line that begins "(b) lapses" is taken for an item, and so is "(b) is waived" if no full
+  stop comes before it.
 
 ### "Save"
 Before a preposition, a word that begins a condition, "that", "those" or a colon, "save" is read as
-"except" is. Before anything else ("save Sundays") it isn't recognized.
+"except" is. Before anything else ("save Sundays") it isn't recognized, so "shall dig save work
+during frost" shows a condition.
 - It's a verb where a demand's verb is due and no other follows: "shall save on fuel", "shall reduce
   waste and save on fuel", or an item under "shall:". A comma or a second noun phrase shows another
   verb, as in "shall save on Sundays lock the gate", but with neither, as in "shall save in frost
-  dig", "save" is misread as the verb.
+  dig", "save" is misread as the verb. So "shall save in frost when told dig" shows a condition.
 - Before a condition it's the verb only if the condition is one word, as in "shall save where
   possible". So "shall save during frost dig" has an exception, and so, wrongly, has "shall save
   during term time".
@@ -122,7 +172,8 @@ a line that begins with a quoted term is a definition too, with no need for a ve
 The proofs hold for every tender and every pair of lists, whenever the program finishes. They start
 from how it has read the English. Splitting the text into words, giving each its role (obligation
 word, negative, condition and so on), pairing quotation marks, and working out the sentences and
-their nesting from the layout are only tested.
+their nesting from the layout are only tested. So are finding subheadings and page headers, which
+subheading an item is under, and the flags that they raise.
 
 Proved of the whole checklist:
 - Each obligation word that's recognized is in an entry's quotations, or in one under `PASSED OVER`.
@@ -171,5 +222,7 @@ Proved of definitions, named items and "save":
   condition that begins with two plain words, as in "save during frost dig", a "save" that was
   taken for an exception stays one. Its other uses are only tested.
 
-The tests are examples, models of three-level lists and of lists of definitions in several layouts,
-every combination of some bans, exceptions and layouts, jumbled text, and a tender of 2,000 pages.
+The tests are examples, models of three-level lists, lists with subheadings and lists of definitions
+in several layouts, every combination of some bans, releases, exceptions, headers and layouts,
+jumbled text, and a tender of 2,000 pages. The CSV's flags are compared with the text's, for every
+kind.

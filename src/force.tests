@@ -467,3 +467,9 @@ test "what only resembles a release isn't a permission" {
   )
   expect kinds("The Contractor shall {action}.") == [kind]
 }
+
+test "a duty to prevent something is a duty with no flag, as the owner has settled" {
+  action = each("take care not to dig", "ensure that staff do not dig", "avoid noise")
+  expect entries("The Contractor shall {action}.").map(entry => (entry.kind, entry.flags.size))
+    == [(Kind.duty, 0)]
+}
