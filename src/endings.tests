@@ -29,8 +29,7 @@ test "words that close only the last inner list aren't carried further" {
 }
 
 test "a qualifier that's plainly the last item's own raises no flag" {
-  expect flags(each("{start} if asked.", "{start} (except glass).", "{start}, if asked, in red."))
-    == ["", "", ""]
+  expect flags(each("{start} if asked.", "{start} (except glass).")) == ["", "", ""]
 }
 
 test "an item that's only an exception closes its own list" {
@@ -90,4 +89,133 @@ test "a limit that's set off from the last item reaches the others, or they're f
   expect entries("{start}{ending}.").all(
     entry => entry.statement.contains(limit) or entry.flags.any(flag => flag.detail.contains(limit))
   )
+}
+
+// Returns what may also apply to each entry, without its line.
+fn doubts(tender: Str) -> List<Text> {
+  Log.line("{tender}")
+  entries(tender).map(
+    entry => entry.flags
+      .filter(flag => flag.concern is :may_also_apply)
+      .map(flag => flag.detail.cut_text(" (line").0.trim_chars("\""))
+      .join(" | ")
+  )
+}
+
+// Each has a comma or an obligation word that doesn't end it.
+const long_limits: List<Text> = [
+  "except on Saturdays, Sundays and bank holidays",
+  "except in June, July, August or May",
+  "except glass, steel and oak",
+  "except on Sundays, when the Employer shall do so",
+  "unless the Employer, acting reasonably, consents",
+  "unless the Employer, acting reasonably, shall consent",
+  "unless the Employer shall object",
+  "unless told, in which case it shall give notice",
+  "without the consent of the Employer, which shall not be withheld",
+  "if the school, nursery or hall is open",
+  "if the school is open, the hall is let or the road is shut",
+  "if it rains, hails or snows",
+  "if asked, told or paid",
+  "if the Engineer, in his view, needs it",
+  "during frost, snow and rain",
+  "subject to the Engineer's consent, which must be in writing",
+]
+
+test "a limit that ends the last item is flagged whole on every other, whatever is in it" {
+  limit = each(long_limits)
+  item = each("dig", "post a guard", "at night post a guard", "if asked, post a guard")
+  list = each(
+    "The Contractor shall:\n(a) sweep;\n(b) fill; and\n(c) #.",
+    "The Contractor shall (a) sweep; (b) fill; and (c) #.",
+    "The Contractor must not:\n- sweep\n- in the yard:\n  - fill\n  - #",
+    "The Contractor may:\n\nNorth yard\n(a) sweep;\n\nSouth yard\n(b) fill; and\n(c) #.",
+    "If it is dry:\n(a) it shall sweep;\n(b) it may fill; and\n(c) the Contractor shall #.",
+  )
+  found = doubts(list.replace("#", "{item}, {limit}"))
+  expect found[..3] == [limit, limit, ""]
+}
+
+test "so is one that the item goes on after" {
+  // The limit begins at the #.
+  item = each(
+    "shall:|dig, #unless wet, a trench",
+    "shall:|dig, #except in June, a trench",
+    "shall:|dig a trench, #if asked, by hand",
+    "shall:|dig a trench #unless wet, by hand",
+    "shall:|submit, if asked, a plan, #unless told, by post",
+    "shall:|unless wet, dig a trench, #if asked, by hand",
+    "shall:|dig, #unless wet, and the Engineer shall watch",
+    "shall:|dig; #unless the Employer shall object",
+    "shall paint:|doors, #if asked, in red",
+    "shall paint:|in June, #unless wet, doors",
+    "shall paint:|doors:\n    (i) inside, #if asked, in red",
+  )
+  tender = "It {item.replace("|", "\n(a) one; and\n(b) ").replace("#", "")}."
+  expect doubts(tender)[0] == item.cut('#').1
+}
+
+test "so is one with a sentence to itself" {
+  limit = each(
+    "Except on Saturdays, Sundays and bank holidays",
+    "Unless the Employer shall object",
+    "Unless told, in which case it shall give notice",
+    "This does not apply on Sundays, when the Employer shall do so",
+  )
+  expect doubts("It shall:\n(a) sweep; and\n(b) dig. {limit}.")[0] == limit
+}
+
+test "a limit before its demand's verb is the item's own" {
+  limit = each(
+    "unless told otherwise",
+    "if asked",
+    "except for Sundays",
+    "except on Saturdays, Sundays and bank holidays",
+    "unless the Employer, acting reasonably, objects",
+  )
+  item = each(
+    "#, post a guard",
+    "at night, #, dig and fill",
+    "at the end of each day, #, post a guard and lock the gate",
+    "if the ground is wet, #, lay mats",
+    "not, #, dig or fill",
+    "the Contractor shall, #, dig",
+    "the Contractor, #, shall dig",
+    "dig, and the Engineer may, #, watch",
+    "dig; and #, the Engineer may watch",
+    "dig. #, the Engineer may watch",
+  )
+  above = each("", "\nNorth yard\n")
+  expect doubts("It shall:\n{above}(a) sweep; and\n(b) {item.replace("#", limit)}.")[0] == ""
+}
+
+test "so is a condition between commas, straight after the verb" {
+  condition = each(
+    "if asked",
+    "where necessary",
+    "if the Engineer asks",
+    "before starting",
+    "if the school, nursery or hall is open",
+  )
+  (lead, verb) = each(
+    ("shall:", "submit"),
+    ("shall:", "at night, promptly submit"),
+    ("shall:", "the Engineer may send"),
+    ("shall:", "on site:\n    (i) submit"),
+    ("shall:\n\nNorth yard", "submit"),
+    ("shall do the following:", "submit"),
+  )
+  object = each("a plan", "a plan, a budget and a chart")
+  expect doubts("It {lead}\n(a) sweep; and\n(b) {verb}, {condition}, {object}.")[0] == ""
+}
+
+test "a flagged limit doesn't take the closing words from the list, and is flagged once" {
+  tender = "{start}, unless wet, in red; except in June."
+  doubt = "unless wet, in red; except in June"
+  expect doubts(tender) == [doubt, doubt, ""]
+  expect statements(tender) == [
+    "The Contractor shall dig, except in June.",
+    "The Contractor shall paint walls, except in June.",
+    "The Contractor shall paint doors, unless wet, in red, except in June.",
+  ]
 }
