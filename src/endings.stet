@@ -1,8 +1,12 @@
 // Finds an exception that ends a list but is laid out as part of an item, or as an item itself.
 import ./grammar { is_adverb, prepositions }
 import ./outline { Clause }
+import ./own_limits { is_own_limit }
+import ./parts { Part, Passage, lead_ins_before }
 import ./provisions { has_obligation, within, without_ending }
-import ./riders { is_named_rider, read_scope_rider }
+import ./reading { Reading }
+import ./riders { find_release, is_named_rider, read_scope_rider }
+import ./scope { find_scopes }
 import ./sentences { split_sentences }
 import ./tokens { Span }
 import ./words { Word, key_at }
@@ -11,23 +15,93 @@ pub type Ending =
   | closing(Span)   // It governs the whole list.
   | doubtful(Span)  // It governs the last item, and perhaps the others.
 
+// What a list's last item ends with, which may be in a list inside that item.
+data Tail {
+  sentences: List<Span>,
+  lead_ins: List<Span>,  // Those of the inner lists that it's in.
+  is_nested: Bool,
+  starts_sentence: Bool,  // Other words of its clause come before it.
+  is_only_sentence: Bool,
+}
+
+// `lead` is the part that the list's items complete.
+pub fn find_endings(
+  words: [Word],
+  clauses: [Clause],
+  last_item: Size,
+  parts: [Part],
+  lead: Size,
+) -> List<Ending> {
+  tail = find_tail(words, clauses, last_item) else return []
+  last = without_ending(words, tail.sentences[tail.sentences.size - 1])
+  has_afterthought = tail.sentences.size > 1 and not last.is_empty()
+  if has_afterthought
+      and (is_proviso(words, last)
+        or read_scope_rider(within(words, last), last.end - last.start) is not none) {
+    return [:doubtful(last)]
+  }
+
+  sentence = without_ending(words, tail.sentences[0])
+  Limits { candidates, doubtful, closing } = find_limits(words, sentence, tail)
+  first = if candidates.is_empty() {
+    none
+  } else {
+    above = lead_ins_before(parts, lead, clauses[last_item].span.start)
+    first_doubtful(words, above + tail.passages(sentence, depth: parts.size), candidates)
+  }
+
+  var endings = List<Ending>()
+  if (first else doubtful) is some(start) { endings.push(:doubtful(Span { ..sentence, start })) }
+  if closing is some(start) { endings.push(:closing(Span { ..sentence, start })) }
+  if has_afterthought and limits_despite_obligation(words, last) { endings.push(:doubtful(last)) }
+  endings
+}
+
+// Returns one of its sentences after the lead-ins, as if they had parts from `depth` on.
+fn Tail.passages(self, sentence: Span, depth: Size) -> List<Passage> {
+  var passages = List.filled_by(@lead_ins.size, at => Passage {
+    span: @lead_ins[at],
+    part: depth + at,
+    leads_in: true,
+  })
+
+  passages.push(Passage {
+    span: sentence,
+    part: depth + passages.size,
+    starts_sentence: @starts_sentence,
+  })
+
+  passages
+}
+
 // A sentence that names its items leaves no doubt about the others, so the search goes on before
 // it.
-pub fn find_ending(words: [Word], clauses: [Clause], last_item: Size) -> Ending? {
+fn find_tail(words: [Word], clauses: [Clause], last_item: Size) -> Tail? {
   var pieces = copy clauses[last_item].body, is_nested = false, is_last_text = true
+  var lead_ins = List<Span>()
   while pieces.pop() is some(piece) {
     match piece {
       :title(_) | :subheading(_) => return none
       :clause(inner) => {
+        if pieces.last_where(earlier => earlier is :text(_)) is some(:text(paragraph))
+            and split_sentences(words, paragraph.span).last() is some(lead_in) {
+          lead_ins.push(lead_in)
+        }
+
         pieces = copy clauses[inner].body
         is_nested = true
       }
       :text(paragraph) => {
         every_sentence = split_sentences(words, paragraph.span)
         sentences = every_sentence.filter(span => not names_its_items(within(words, span)))
-        is_only_sentence = is_last_text and every_sentence.size == 1
         if not sentences.is_empty() {
-          return ending_in(words, sentences, is_nested, is_only_sentence)
+          return Tail {
+            sentences,
+            lead_ins,
+            is_nested,
+            starts_sentence: not pieces.is_empty(),
+            is_only_sentence: is_last_text and every_sentence.size == 1,
+          }
         }
 
         is_last_text = false
@@ -38,25 +112,20 @@ pub fn find_ending(words: [Word], clauses: [Clause], last_item: Size) -> Ending?
   none
 }
 
-// `sentences` are what a list's last item ends with. `is_nested` says that they're in a list inside
-// that item.
-fn ending_in(words: [Word], sentences: [Span], is_nested: Bool, is_only_sentence: Bool) -> Ending? {
-  last = without_ending(words, try sentences.last())
-  if sentences.size > 1
-      and not last.is_empty()
-      and (is_proviso(words, last)
-        or read_scope_rider(within(words, last), last.end - last.start) is not none) {
-    return :doubtful(last)
-  }
+// Where a sentence's conditions and exceptions start, if they may reach the other items.
+data Limits {
+  candidates: List<Size> = [],  // Any of these may still be the item's own.
+  doubtful: Size? = none,
+  closing: Size? = none,
+}
 
-  sentence = without_ending(words, sentences[0])
-
+fn find_limits(words: [Word], sentence: Span, tail: Tail) -> Limits {
   // These words close an inner list, by their layout, and the whole sentence ends with them.
   if words[sentence.start].token.starts_line() and words[sentence.start].is_qualifier() {
-    return :doubtful(sentence)
+    return Limits { doubtful: sentence.start }
   }
 
-  var depth = 0
+  var candidates = List<Size>(), may_close = tail.is_only_sentence, depth = 0
   for at in sentence.start + 1..sentence.end {
     if words[at - 1].key() == "(" { depth += 1 }
     if words[at - 1].key() == ")" { depth -= 1 }
@@ -64,7 +133,7 @@ fn ending_in(words: [Word], sentences: [Span], is_nested: Bool, is_only_sentence
 
     // "In each case in red" is about the nearest list.
     rest = Span { start: at, end: sentence.end }
-    if is_nested and not within(words, rest).any(word => word.is_qualifier()) { continue }
+    if tail.is_nested and not within(words, rest).any(word => word.is_qualifier()) { continue }
 
     // "; but only if" is set off as "; only if" is.
     joint = words[..at].find_last_where(word => word.key() != "but" and not is_adverb(word.key()))
@@ -72,19 +141,45 @@ fn ending_in(words: [Word], sentences: [Span], is_nested: Bool, is_only_sentence
     is_set_off = before is "," | ";" or words[at].token.starts_line()
     is_closing =
       (is_set_off and covers_every_item(words, at)) or (before == ";" and is_proviso(words, rest))
-    if is_closing and is_only_sentence { return :closing(rest) }
+    if is_closing and may_close { return Limits { candidates, closing: at } }
+    if is_closing { return Limits { candidates, doubtful: at } }
 
-    // In "(c) dig, unless wet, a trench" and "(c) if asked, dig", it's the item's alone.
-    is_trailing =
-      not has_obligation(words, rest) and (names_things(words, at) or not has_comma(words, rest))
-    if is_closing
-        or (is_trailing
-          and (is_exception(words[at]) or (is_set_off and words[at].is_qualifier()))) {
-      return :doubtful(rest)
+    if is_exception(words[at]) or (is_set_off and words[at].is_qualifier()) {
+      candidates.push(at)
+
+      // In "unless wet; except in June", what looks like closing words may be part of the limit.
+      if may_close and runs_to_end(words, rest) { may_close = false }
     }
   }
 
-  none
+  Limits { candidates }
+}
+
+fn runs_to_end(words: [Word], limit: Span) -> Bool {
+  (names_things(words, limit.start) or not has_comma(words, limit))
+    and not has_obligation(words, limit)
+}
+
+// Returns the first of some limits that isn't plainly its item's own. They're in the last passage.
+fn first_doubtful(words: [Word], passages: [Passage], limits: [Size]) -> Size? {
+  reading = Reading.of(words, passages)
+  scopes = find_scopes(reading)
+  shift = passages[passages.size - 1].span.end - reading.size()
+  limits.first_where(at => not is_own_limit(reading, scopes, at - shift))
+}
+
+// As the sentences "Unless the Employer shall object" and "This does not apply on Sundays, when the
+// Employer shall do so" do.
+fn limits_despite_obligation(words: [Word], sentence: Span) -> Bool {
+  text = within(words, sentence)
+  if is_exception(text[0]) {
+    passage = Passage { span: sentence, part: 0 }
+    return first_doubtful(words, [passage], [sentence.start]) is not none
+  }
+
+  verb = find_release(text) else return false
+  end = verb + (text[verb..].find_where(word => word.is_obligation()) else return false)
+  read_scope_rider(text[..end], end) is some(rider) and rider.target is not :clauses(_)
 }
 
 fn names_its_items(text: [Word]) -> Bool {
@@ -107,7 +202,7 @@ fn has_comma(words: [Word], span: Span) -> Bool {
 }
 
 // As "except glass, steel and timber" does, and "except in winter, dig" doesn't.
-fn names_things(words: [Word], at: Size) -> Bool {
+pub fn names_things(words: [Word], at: Size) -> Bool {
   next = words.get(at + words[at].size) else return false
   is_exception(words[at])
     and words[at].key() is not "unless" | "without"

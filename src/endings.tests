@@ -147,6 +147,9 @@ test "so is one that the item goes on after" {
     "shall:|unless wet, dig a trench, #if asked, by hand",
     "shall:|dig, #unless wet, and the Engineer shall watch",
     "shall:|dig; #unless the Employer shall object",
+    "shall:|at its own cost remove waste, #except glass, steel",
+    "is prohibited:|on Sundays, #except in June, July and August",
+    "is entitled to:|lighting, #except in June, July and August",
     "shall paint:|doors, #if asked, in red",
     "shall paint:|in June, #unless wet, doors",
     "shall paint:|doors:\n    (i) inside, #if asked, in red",

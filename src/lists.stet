@@ -56,7 +56,7 @@ fn last_qualifier(lead: Reading) -> Span? {
 
 // Whether the list plainly finishes this qualifier, as with "unless:", "if the Engineer:" and
 // "except for the following:".
-fn is_dangling(lead: Reading, qualifier: Span) -> Bool {
+pub fn is_dangling(lead: Reading, qualifier: Span) -> Bool {
   end = if lead.key(qualifier.end - 1) is ":" | "-" | "," | "." {
     qualifier.end - 1
   } else {

@@ -72,6 +72,13 @@ pub fn passages_for(parts: [Part], index: Size) -> List<Passage> {
   passages.sorted_by(passage => passage.span.start)
 }
 
+// Returns what leads in to the words at `start`, from a part and those above it. Subheadings are
+// left out, since one could be taken for the demand's verb.
+pub fn lead_ins_before(parts: [Part], index: Size, start: Size) -> List<Passage> {
+  passages_for(parts, index)
+    .filter(passage => passage.span.end <= start and not passage.is_subheading)
+}
+
 // Whether `inner` is `outer`, or is below it.
 spec fn is_within(parts: [Part], inner: Size, outer: Int) -> Bool {
   decreases inner

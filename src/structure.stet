@@ -1,6 +1,6 @@
 // Turns the outline into a tree of parts, by deciding which words govern which.
 import ./definitions { is_definition }
-import ./endings { exception_item, find_ending }
+import ./endings { exception_item, find_endings }
 import ./grammar { conjunctions, relatives }
 import ./listed_items { ListedItem }
 import ./lists { groups_hold_demands, holds_demands }
@@ -454,17 +454,26 @@ fn Builder.add_items(edit self, words: [Word], items: [Size], anchor: Anchor, en
   if demands == 0 {
     for edit passage in @parts[anchor.parent].passages { passage.leads_in = false }
   } else if ends_sentence and demands == items.size {
-    @add_ending(words, last_item, part)
+    @add_endings(words, last_item, anchor.parent, part)
   }
 }
 
-fn Builder.add_ending(edit self, words: [Word], last_item: Size, part: Size) {
-  ending = find_ending(words, @clauses, last_item) else return
-  match ending {
-    :doubtful(span) => @parts[part].passages.push(Passage { span, purpose: :doubt, part })
-    :closing(span) => {
-      @parts[part].passages.push(Passage { span, part, closes_list: true })
-      cut_short(edit @clauses, last_item, span.start)
+// `lead` is the part that the last item completes, and `part` governs the whole list.
+fn Builder.add_endings(edit self, words: [Word], last_item: Size, lead: Size, part: Size) {
+  for ending in find_endings(words, @clauses, last_item, @parts, lead) {
+    match ending {
+      :doubtful(span) => {
+        // An outer list may have it already, with closing words that have since been cut off.
+        is_flagged = passages_for(@parts, part)
+          .any(other => other.purpose is :doubt and other.span.start == span.start)
+        if not is_flagged {
+          @parts[part].passages.push(Passage { span, purpose: :doubt, part })
+        }
+      }
+      :closing(span) => {
+        @parts[part].passages.push(Passage { span, part, closes_list: true })
+        cut_short(edit @clauses, last_item, span.start)
+      }
     }
   }
 }
