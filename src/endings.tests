@@ -222,3 +222,13 @@ test "a flagged limit doesn't take the closing words from the list, and is flagg
     "The Contractor shall paint doors, unless wet, in red, except in June.",
   ]
 }
+
+test "a limit is flagged wherever its line is wrapped, even with no indent" {
+  limit = each(long_limits)
+  list = each("(a) sweep; and\n(b)", "(a) sweep; and\n(b) at night:\n(i) dig; and\n(ii)")
+  for at, byte in limit.bytes {
+    if byte != ' ' { continue }
+    tender = "It shall:\n{list} post a guard, {limit[..at]}\n{limit[at + 1..]}."
+    expect doubts(tender)[0] == limit
+  }
+}
