@@ -1,5 +1,5 @@
 // Finds an exception that ends a list but is laid out as part of an item, or as an item itself.
-import ./grammar { is_adverb, prepositions }
+import ./grammar { conjunctions, is_adverb, prepositions }
 import ./outline { Clause }
 import ./own_limits { is_own_limit }
 import ./parts { Part, Passage, lead_ins_before }
@@ -55,6 +55,33 @@ pub fn find_endings(
   if closing is some(start) { endings.push(:closing(Span { ..sentence, start })) }
   if has_afterthought and limits_despite_obligation(words, last) { endings.push(:doubtful(last)) }
   endings
+}
+
+// The words after a list may be only the rest of its last item, if a line with no indent was
+// wrapped at a comma. Returns a limit in that item that would then be flagged.
+pub fn find_wrapped_limit(
+  words: [Word],
+  clauses: [Clause],
+  last_item: Size,
+  parts: [Part],
+  lead: Size,
+  after: Span,
+) -> Span? {
+  first = words[after.start]
+  if key_at(words, after.start - 1) != ","
+      or first.role is not :plain
+      or first.is_in(prepositions)
+      or covers_every_item(words, after.start)
+      or (first.is_in(conjunctions) and has_obligation(words, after)) {
+    return none
+  }
+
+  tail = try find_tail(words, clauses, last_item)
+  sentence = without_ending(words, Span { ..after, start: tail.sentences[0].start })
+  candidates = find_limits(words, sentence, tail).candidates.filter(at => at < after.start)
+  above = lead_ins_before(parts, lead, clauses[last_item].span.start)
+  start = try first_doubtful(words, above + tail.passages(sentence, depth: parts.size), candidates)
+  Span { ..sentence, start }
 }
 
 // Returns one of its sentences after the lead-ins, as if they had parts from `depth` on.

@@ -228,7 +228,15 @@ test "a limit is flagged wherever its line is wrapped, even with no indent" {
   list = each("(a) sweep; and\n(b)", "(a) sweep; and\n(b) at night:\n(i) dig; and\n(ii)")
   for at, byte in limit.bytes {
     if byte != ' ' { continue }
+
+    // After a comma, a line that begins with one of these is the list's closing words.
+    if limit[at - 1] == ',' and limit[at + 1..].cut(' ').0 is "when" | "in" | "shall" { continue }
     tender = "It shall:\n{list} post a guard, {limit[..at]}\n{limit[at + 1..]}."
     expect doubts(tender)[0] == limit
   }
+}
+
+test "a last item's limit is its own if the list has closing words" {
+  closing = each("except in June", "at its own cost", "all unless told", "and shall keep a log")
+  expect doubts("It shall:\n(a) sweep; and\n(b) dig, unless wet,\n{closing}.")[0] == ""
 }

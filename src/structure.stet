@@ -1,6 +1,6 @@
 // Turns the outline into a tree of parts, by deciding which words govern which.
 import ./definitions { is_definition }
-import ./endings { exception_item, find_endings }
+import ./endings { exception_item, find_endings, find_wrapped_limit }
 import ./grammar { conjunctions, relatives }
 import ./listed_items { ListedItem }
 import ./lists { groups_hold_demands, holds_demands }
@@ -382,6 +382,7 @@ fn Builder.add_sentence(edit self, words: [Word], sentence: Sentence, anchor: An
         ends_sentence: at + 1 == sentence.runs.size,
       )
       if run.items.any(item => @anchors[item] is not none) { has_items = true }
+      if sentence.runs[at + 1..] is [after] { @doubt_wrapped_limit(words, run, after, part) }
     } else {
       passages = @whole_run(words, run, passage, is_last: at + 1 == sentence.runs.size)
       @parts[part].passages.extend(passages)
@@ -462,20 +463,28 @@ fn Builder.add_items(edit self, words: [Word], items: [Size], anchor: Anchor, en
 fn Builder.add_endings(edit self, words: [Word], last_item: Size, lead: Size, part: Size) {
   for ending in find_endings(words, @clauses, last_item, @parts, lead) {
     match ending {
-      :doubtful(span) => {
-        // An outer list may have it already, with closing words that have since been cut off.
-        is_flagged = passages_for(@parts, part)
-          .any(other => other.purpose is :doubt and other.span.start == span.start)
-        if not is_flagged {
-          @parts[part].passages.push(Passage { span, purpose: :doubt, part })
-        }
-      }
+      :doubtful(span) => @add_doubt(part, span)
       :closing(span) => {
         @parts[part].passages.push(Passage { span, part, closes_list: true })
         cut_short(edit @clauses, last_item, span.start)
       }
     }
   }
+}
+
+fn Builder.doubt_wrapped_limit(edit self, words: [Word], run: Run, after: Run, part: Size) {
+  if not after.items.is_empty() { return }
+
+  last_item = run.items[run.items.size - 1]
+  span = find_wrapped_limit(words, @clauses, last_item, @parts, part, after.text) else return
+  @add_doubt(part, span)
+}
+
+// An outer list may have the limit already, with closing words that have since been cut off.
+fn Builder.add_doubt(edit self, part: Size, span: Span) {
+  is_flagged = passages_for(@parts, part)
+    .any(other => other.purpose is :doubt and other.span.start == span.start)
+  if not is_flagged { @attach(part, Passage { span, purpose: :doubt, part }) }
 }
 
 // Whether each of a run's items is read on its own. `lead_in` is the run's text.
