@@ -1007,3 +1007,97 @@ test "a limit that is plainly the last item's own raises no flag" with scenarios
     """
   expect_checklist(input, expected)
 }
+
+test "an item's own list is shared out under a subheading" with scenarios {
+  input = """
+    1.1 The Contractor shall:
+
+    North yard
+    (a) paint the fence; and
+
+    South yard
+    (b) if the ground is wet:
+        (i) not use the crane; and
+        (ii) lay mats.
+    """
+  expected = """
+    DUTIES (2)
+
+    [ ] D1  1.1(a)
+        The Contractor shall: North yard: paint the fence.
+        Who:       Contractor
+        Source:    1:5 "The Contractor shall:"
+                   3:1 "North yard"
+                   4:5 "paint the fence"
+
+    [ ] D2  1.1(b)(ii)
+        The Contractor shall: South yard: if the ground is wet, lay mats.
+        Who:       Contractor
+        Condition: if the ground is wet
+        Source:    1:5 "The Contractor shall:"
+                   6:1 "South yard"
+                   7:5 "if the ground is wet"
+                   9:10 "lay mats"
+
+    PROHIBITIONS (1)
+
+    [ ] N1  1.1(b)(i)
+        The Contractor shall: South yard: if the ground is wet, not use the crane.
+        Who:       Contractor
+        Condition: if the ground is wet
+        Source:    1:5 "The Contractor shall:"
+                   6:1 "South yard"
+                   7:5 "if the ground is wet"
+                   8:9 "not use the crane"
+
+    PERMISSIONS (0)
+
+    3 entries, 0 to check.
+
+    """
+  expect_checklist(input, expected)
+}
+
+test "a condition ends at its comma under a subheading, and a list that finishes one stays whole"
+    with scenarios {
+  input = """
+    1.1 The Contractor shall:
+
+    North yard
+    (a) if the ground is wet, not use the crane; and
+
+    South yard
+    (b) stop work if:
+        (i) the wind is high; or
+        (ii) the river floods.
+    """
+  expected = """
+    DUTIES (1)
+
+    [ ] D1  1.1(b)
+        The Contractor shall: South yard: stop work if: (i) the wind is high; or (ii) the river floods.
+        Who:       Contractor
+        Condition: if: (i) the wind is high; or (ii) the river floods
+        Source:    1:5 "The Contractor shall:"
+                   6:1 "South yard"
+                   7:5 "stop work if:"
+                   8:5 "(i) the wind is high; or"
+                   9:5 "(ii) the river floods"
+
+    PROHIBITIONS (1)
+
+    [ ] N1  1.1(a)
+        The Contractor shall: North yard: if the ground is wet, not use the crane.
+        Who:       Contractor
+        Condition: if the ground is wet
+        Source:    1:5 "The Contractor shall:"
+                   3:1 "North yard"
+                   4:5 "if the ground is wet, not use the crane"
+
+    PERMISSIONS (0)
+
+    2 entries, 0 to check.
+
+    """
+  expect_checklist(input, expected)
+}
