@@ -106,3 +106,72 @@ test "an item is read with its lead-in, its own subheading and the closing words
     expect entry.kind == tender.lead.kind
   }
 }
+
+// What an entry says, apart from its wording. A subheading's own condition is left out.
+fn meanings(tender: Str, subheading: Str) -> List<Text> {
+  Log.line("{tender}")
+  extract(tender, example_vocabulary()).entries.map(entry => {
+    conditions = entry.conditions.filter(condition => condition != subheading)
+    "{entry.clause} {entry.kind.name} {entry.parties} {conditions} {entry.exceptions}"
+  })
+}
+
+// In `list`, each # is a place for the subheading.
+fn expect_same_entries(list: Str, subheading: Str) {
+  expect meanings(list.replace("#", "\n{subheading}\n"), subheading)
+    == meanings(list.replace("#", ""), subheading)
+}
+
+const leads: List<Text> = [
+  "The Contractor shall:",
+  "The Contractor shall not:",
+  "The Contractor may:",
+  "The Contractor shall, if asked,",
+  "The Contractor shall use:",
+  "The Contractor shall not be:",
+]
+
+const subheadings: List<Text> = ["South yard", "Roads, paths and yards", "During frost", "On site:"]
+
+test "an item with a list has the same entries under a subheading as without one" {
+  lead_in = each(
+    "if the ground is wet",
+    "unless the Engineer objects",
+    "unless wet",
+    "at night",
+    "not",
+    "provide, if asked",
+    "stop work if",
+    "stop work if the wind is high at",
+    "liable for",
+  )
+  (first, second) = each(
+    ("not use the crane", "lay mats"),
+    ("be paid by the Employer", "save on fuel"),
+    ("the Engineer shall watch", "the Employer may, if asked, pay"),
+  )
+  list = each(
+    "#(a) paint; and\n#(b) @:\n    (i) %; and\n    (ii) $.",
+    "#- paint; and\n#- dig;\n- @:\n  - %\n  - $",
+    "#(a) paint; and\n(b) @:\n(i) %; and\n(ii) $;\n#(c) dig,\nexcept in June.",
+  )
+  item = list.replace("@", lead_in).replace("%", first).replace("$", second)
+  expect_same_entries("1.1 {each(leads)}\n{item}", each(subheadings))
+}
+
+test "so has an item with none" {
+  item = each(
+    "if the ground is wet, not use the crane",
+    "unless told otherwise, lay mats",
+    "except for Sundays, lay mats",
+    "if rain, sleet or snow falls, stop",
+    "at night, if asked, be paid by the Employer",
+    "submit, if asked, a plan",
+    "dig, unless wet, a trench",
+    "save on fuel",
+    "no breaker",
+    "liable for loss",
+  )
+  list = each("#(a) paint; and\n#(b) @.", "#(a) paint; and\n(b) @;\n#(c) dig.")
+  expect_same_entries("1.1 {each(leads)}\n{list.replace("@", item)}", each(subheadings))
+}
