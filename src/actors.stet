@@ -1,9 +1,9 @@
 // Decides who must act, or why that's unclear.
 import ./demands { Demand }
 import ./grammar { determiners, is_adverb, prepositions, pronouns, relatives, word_set }
-import ./phrases { is_conjunction, is_separator }
+import ./phrases { is_conjunction, is_in_subheading, is_separator }
 import ./reading { Reading }
-import ./subjects { find_verb, predicate }
+import ./subjects { find_verb_past_subheadings, predicate }
 import ./tokens { Span }
 import ./words { Word }
 
@@ -104,12 +104,15 @@ const states = word_set(
 )
 
 fn passive_participle(reading: Reading, after_head: Span) -> Size? {
-  verb = try find_verb(reading, after_head)
+  verb = try find_verb_past_subheadings(reading, after_head)
   if reading.key(verb) != "be" { return none }
 
   for at in verb + 1..after_head.end {
     word = reading.words[at]
-    if is_separator(reading, at) or is_adverb(word.key()) { continue }
+    if is_separator(reading, at) or is_adverb(word.key()) or is_in_subheading(reading, at) {
+      continue
+    }
+
     has_agent = reading.key(at + 1) == "by" and word.key() != "represented"
     return if is_participle(word) and (has_agent or not word.is_in(states)) { at } else { none }
   }

@@ -4,7 +4,7 @@ import ./grammar {
   auxiliaries, conjunctions, is_adverb, prepositions, pronouns, relatives, word_set,
 }
 import ./occasions { occasions }
-import ./phrases { opens_with_not, phrases }
+import ./phrases { opens_with_not, past_subheadings, phrases, starts_subheading }
 import ./reading { Reading }
 import ./subjects { find_verb_or_release, is_release_verb, predicate }
 import ./tokens { Span }
@@ -189,9 +189,14 @@ spec fn speaks_of_burden(reading: Reading, demand: Demand) -> Bool {
 
 spec fn bears_burden(reading: Reading, verb: Int) -> Bool {
   reading.key(verb) is "be" | "have" | "bear"
-    and (reading.key(verb + 1) == "to" or any at in verb + 1..verb + 13 {
+    and (reading.key(verb + 1) == "to" or any at in verb + 1..reach_end(reading, verb) {
       is_within_reach(reading, verb, at) and burdens.has(reading.key(at))
     })
+}
+
+// A burden is within twelve words of its verb, not counting a subheading after "be:".
+spec fn reach_end(reading: Reading, verb: Int) -> Int {
+  if Size.of(verb + 2) is some(start) { past_subheadings(reading, start) + 11 } else { verb + 13 }
 }
 
 // Only a phrase such as ", in any way whatsoever," or "under any" puts a burden further off.
@@ -298,6 +303,12 @@ fn is_negative_verb(reading: Reading, rest: Span) -> Bool {
 
   var object = verb + 1
   while particles.has(reading.key(object)) { object += 1 }
+  if object < reading.size()
+      and starts_subheading(reading, object)
+      and reading.words[object].role is not :negative {
+    object = past_subheadings(reading, object)
+  }
+
   if reading.words.get(object) is some(word) and word.role is :negative and word.key() != "nor" {
     return true
   }
@@ -382,13 +393,20 @@ fn is_burden(reading: Reading, head: [Str], verb: Size) -> Bool {
 // Returns the last word of "be held liable", "be in any way liable" or "be under any obligation".
 fn find_burden(reading: Reading, verb: Size) -> Size? {
   claim if result is some(at) {
-    verb < at < verb + 13 and is_within_reach(reading, verb, at) and burdens.has(reading.key(at))
+    verb < at < reach_end(reading, verb)
+      and is_within_reach(reading, verb, at)
+      and burdens.has(reading.key(at))
   }
 
   var start = reading.occasion(
     if reading.key(verb + 1) == "not" { verb + 2 } else { verb + 1 }
   )?.end else verb + 1
   if reading.key(start) == ":" and reading.key(start + 1) == "under" { start += 1 }
+  if start == verb + 1 and reading.key(start) == ":" {
+    item = past_subheadings(reading, verb + 2)
+    if reading.key(item) == "under" or burdens.has(reading.key(item)) { start = item }
+  }
+
   if reading.key(start) == "under" and reading.key(start + 1) is "no" | "any" | "a" | "an" {
     start += 2
   }

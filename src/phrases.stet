@@ -18,6 +18,19 @@ pub fn starts_subheading(reading: Reading, at: Size) -> Bool {
   passage.is_subheading and reading.words[at].index == passage.span.start
 }
 
+pub fn is_in_subheading(reading: Reading, at: Size) -> Bool {
+  reading.places.get(at) is some(place) and place.passage.is_subheading
+}
+
+// Returns the first position from `start` on that's in no subheading.
+pub fn past_subheadings(reading: Reading, start: Size) -> Size {
+  claim start <= result
+
+  var at = start
+  while is_in_subheading(reading, at) { at += 1 }
+  at
+}
+
 // Each subheading reads on from an unfinished lead-in, as if it were the only one.
 fn extends_lead_in(reading: Reading, at: Size) -> Bool {
   starts_subheading(reading, at)

@@ -1,10 +1,12 @@
 // Finds how far each condition and exception runs, so that an entry can list them.
 import ./demands { begins_sequel }
 import ./grammar { relatives }
-import ./phrases { is_adverbial, is_break, is_conjunction, is_qualifier_at, is_separator, trimmed }
+import ./phrases {
+  is_adverbial, is_break, is_conjunction, is_qualifier_at, is_separator, starts_subheading, trimmed,
+}
 import ./reading { Reading }
 import ./scope { Scope }
-import ./subjects { find_verb, predicate }
+import ./subjects { find_verb_past_subheadings, predicate }
 import ./tokens { Span }
 import ./vocabulary { Qualifier }
 
@@ -28,7 +30,8 @@ pub fn find_qualifications(reading: Reading, scope: Scope) -> List<Qualification
   }
 
   demand = scope.demand
-  verb = find_verb(reading, predicate(reading, demand, scope.subject)) else demand.span.end
+  verb = find_verb_past_subheadings(reading, predicate(reading, demand, scope.subject))
+    else demand.span.end
   subject_start = scope.subject?.start else demand.head
 
   var found = List<Qualification>()
@@ -88,7 +91,12 @@ fn end_of(reading: Reading, rest: Span, zone: Zone) -> Size {
 
   is_aside = reading.places[rest.start].is_aside
   for at in rest.start + 1..rest.end {
-    if is_break(reading, at) or (is_aside and reading.key(at) == ")") { return at }
+    if is_break(reading, at)
+        or starts_subheading(reading, at)
+        or (is_aside and reading.key(at) == ")") {
+      return at
+    }
+
     if reading.key(at) == "then" and (at + 1 == rest.end or reading.key(at + 1) == ":") {
       return at
     }
@@ -111,7 +119,7 @@ fn precedes_label(reading: Reading, at: Size) -> Bool {
 
 // A comma may end a qualifier, or divide a series in it, as in "except glass, steel and timber".
 fn continues_after_comma(reading: Reading, rest: Span, comma: Size, zone: Zone) -> Bool {
-  if comma + 1 >= rest.end { return false }
+  if comma + 1 >= rest.end or starts_subheading(reading, comma + 1) { return false }
   next = reading.words[comma + 1]
   if next.is_qualifier() or next.is_in(relatives) or begins_sequel(reading.words, comma + 1) {
     return false

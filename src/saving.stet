@@ -50,15 +50,30 @@ pub fn unmark_saving_verbs(edit words: List<Word>, clauses: [Clause]) -> Bool {
       has_verb = true
     }
 
-    if not run.items.is_empty() and leaves_verb_to_items(within(words, run.text), slot) {
-      for item in run.items {
-        is_demand = key_at(words, clauses[item].span.start - 1) is ":" | "and" | "or"
-        slots[item] = if is_demand { :open } else { :doubtful }
-      }
-    }
+    if not run.items.is_empty() { open_slots(words, clauses, run, slot, edit slots) }
   }
 
   has_verb
+}
+
+// Sets the slots of a run's items. `slot` is that of its own first word.
+fn open_slots(words: [Word], clauses: [Clause], run: Run, slot: VerbSlot, edit slots: [VerbSlot]) {
+  is_subheading = run.subheading is not none
+  leaves_verb = if is_subheading {
+    slot is not :closed
+  } else {
+    leaves_verb_to_items(within(words, run.text), slot)
+  }
+
+  if not leaves_verb { return }
+
+  for item in run.items {
+    is_demand = key_at(words, clauses[item].span.start - 1) is ":" | "and" | "or"
+    slots[item] = if is_demand { :open } else { :doubtful }
+  }
+
+  // The first item of a group is joined to whatever comes before its subheading.
+  if is_subheading { slots[run.items[0]] = slot }
 }
 
 // Whether `text` ends as in "shall save on fuel."

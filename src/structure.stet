@@ -5,7 +5,7 @@ import ./grammar { conjunctions, relatives }
 import ./listed_items { ListedItem }
 import ./lists { groups_hold_demands, holds_demands }
 import ./outline { Clause, Subheading, cut_short, last_paragraph }
-import ./parts { Part, Passage, Purpose, passages_for }
+import ./parts { Part, Passage, Purpose, lead_ins_before, passages_for }
 import ./provisions {
   Provision, Run, Sentence, has_obligation, is_choice, lists_definitions, provisions_of, within,
   without_ending,
@@ -25,7 +25,11 @@ data Anchor {
   is_item: Bool,       // Its first sentence completes its parent.
   section: Size?,      // The part for the nearest clause around it that isn't an item.
   list: Size? = none,  // If it's the last group of a list, the part that its closing words go to.
+  joint: Joint = :absent,
 }
+
+// Where a group's list has an "and" or an "or" between two items.
+type Joint = absent | before_group | elsewhere
 
 // A rider that names its clauses, which may come later in the tender. It's in clause `home`.
 data CrossReference { passage: Passage, home: Size, ranges: List<ClauseRange> }
@@ -417,9 +421,16 @@ fn Builder.add_items(edit self, words: [Word], items: [Size], anchor: Anchor, en
   part = anchor.list else anchor.parent
   last_item = items[items.size - 1]
   if @clauses[last_item].is_group() {
-    for item in items {
+    is_joined = items.any(
+      group => @clauses[group].body.any(
+        piece => piece is :clause(item) and @ends_with_joint(words, item)
+      )
+    )
+    for at, item in items {
+      follows_joint = at > 0 and @ends_with_joint(words, items[at - 1])
       @anchors[item] = Anchor {
         ..anchor,
+        joint: if follows_joint { :before_group } else if is_joined { :elsewhere } else { :absent },
         list: if item == last_item and ends_sentence { part } else { none },
       }
     }
@@ -428,9 +439,15 @@ fn Builder.add_items(edit self, words: [Word], items: [Size], anchor: Anchor, en
   }
 
   // After "; and", what looks like an exception is the next demand, with no comma in it.
-  exceptions = items.map(item => exception_item(words, @clauses[item]))
-  is_joined = exceptions[0] is none
-    and items.any(item => key_at(words, @clauses[item].span.end - 1) is "and" | "or")
+  // A subheading doesn't change that, and for an item with a list any group's "and" will do.
+  exceptions = List.filled_by(items.size, at => {
+    item = @clauses[items[at]]
+    is_demand = (at == 0 and anchor.joint is :before_group)
+      or (item.body.size > 1 and anchor.joint is not :absent)
+    if is_demand { none } else { exception_item(words, item) }
+  })
+
+  is_joined = exceptions[0] is none and items.any(item => @ends_with_joint(words, item))
   demands = if is_joined {
     items.size
   } else {
@@ -447,7 +464,7 @@ fn Builder.add_items(edit self, words: [Word], items: [Size], anchor: Anchor, en
 
       @attach(owner, Passage { span, purpose, part, closes_list: true })
     } else {
-      @anchors[item] = anchor
+      @anchors[item] = Anchor { ..anchor, joint: :absent }
     }
   }
 
@@ -457,6 +474,10 @@ fn Builder.add_items(edit self, words: [Word], items: [Size], anchor: Anchor, en
   } else if ends_sentence and demands == items.size {
     @add_endings(words, last_item, anchor.parent, part)
   }
+}
+
+fn Builder.ends_with_joint(self, words: [Word], item: Size) -> Bool {
+  key_at(words, @clauses[item].span.end - 1) is "and" | "or"
 }
 
 // `lead` is the part that the last item completes, and `part` governs the whole list.
@@ -491,7 +512,7 @@ fn Builder.add_doubt(edit self, part: Size, span: Span) {
 fn Builder.is_shared_out(self, words: [Word], run: Run, lead_in: Passage) -> Bool {
   if run.subheading is not none or lists_definitions(@clauses, run) { return true }
 
-  above = passages_for(@parts, lead_in.part).filter(passage => passage.span.end <= run.text.start)
+  above = lead_ins_before(@parts, lead_in.part, run.text.start)
 
   // The last item may end with the rest of the sentence, as in "(b) it snows, it shall stop".
   items = run.items[..max(run.items.size - 1, 1)]

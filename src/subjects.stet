@@ -4,7 +4,8 @@ import ./grammar {
   auxiliaries, conjunctions, determiners, prepositions, pronouns, relatives, word_set,
 }
 import ./phrases {
-  is_adverbial, is_conjunction, is_separator, opening, party_before, phrases, starts_subject,
+  is_adverbial, is_conjunction, is_in_subheading, is_separator, opening, party_before,
+  past_subheadings, phrases, starts_subject,
 }
 import ./reading { Reading }
 import ./tokens { Span }
@@ -217,6 +218,18 @@ pub fn find_verb(reading: Reading, after_head: Span) -> Size? {
   }
 
   none
+}
+
+// A subheading such as "South yard" stands where the verb is due, but the verb is in its items.
+pub fn find_verb_past_subheadings(reading: Reading, after_head: Span) -> Size? {
+  claim if result is some(verb) { after_head.has(verb) and not is_in_subheading(reading, verb) }
+
+  var verb = try find_verb(reading, after_head)
+  while is_in_subheading(reading, verb) {
+    verb = try find_verb(reading, Span { ..after_head, start: past_subheadings(reading, verb) })
+  }
+
+  verb
 }
 
 fn past_negatives(reading: Reading, phrase: Span) -> Size {
