@@ -85,3 +85,20 @@ awk 'BEGIN {
   for (page = 0; page < 25000; page++) print "- The Contractor shall dig.\n\nMill Lane Tender\n"
 }' > headers
 expect_summary headers '25,000 entries, 24999 to check.'
+
+# Lists inside groups, whose last items end with a series, and one very long series.
+awk 'BEGIN {
+  for (section = 1; section <= 200; section++) for (clause = 1; clause <= 100; clause++) {
+    print section "." clause " The Contractor shall:\n\nNorth yard\n(a) sweep; and\n\nSouth yard"
+    print "(b) if the ground is wet:\n    (i) not dig; and"
+    print "    (ii) post a guard, except on Saturdays, Sundays and bank holidays."
+  }
+}' > commas
+expect_summary commas '60,000 entries, 40000 to check.'
+
+awk 'BEGIN {
+  printf "The Contractor shall:\n(a) sweep; and\n(b) dig, except on"
+  for (day = 0; day < 50000; day++) printf " Sundays,"
+  print " and bank holidays."
+}' > series
+expect_summary series '2 entries, 1 to check.'
