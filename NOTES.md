@@ -1,16 +1,22 @@
 # Notes
 
 ## Open questions about the spec
-- **Should a line that just misses being a subheading be flagged?** If it has seven words or another
-  style, and the letters go on below it, those items keep the subheading before, as they would after
-  a page's header.
-- **Should a colon always follow a subheading?** Every group is worded as the first used to be. So a
-  one-word subheading after a bare "shall not:" runs on, as in "shall not: General burn waste".
+- **Should a last item that's only an exception be flagged if it has a comma?** "(c) except on
+  Saturdays, Sundays and bank holidays" begins its item, so it's taken for that item's own, as
+  "(c) except in winter, dig and fill" is. It gets an entry of its own, and the others get no flag.
+- **Should a line with no indent, after a comma inside an exception, still close the list?** If the
+  last item is wrapped after "except on Saturdays,", the other items are flagged with the whole
+  exception, but their statements end with "Sundays and bank holidays".
 
 ## Readings that the owner has settled
 - **An exception in the last item,** as in "(c) remove waste, unless told otherwise", stays with (c)
   after a comma, and the other items are flagged with its words. After a semicolon or "in each
-  case", or set out below the list, it governs every item.
+  case", or set out below the list, it governs every item. A later comma or obligation word doesn't
+  stop the flag, and a needless flag is better than a missing one.
+- **A line that just misses being a subheading** raises no flag. If it has seven words or another
+  style, and the letters go on below it, those items keep the subheading before.
+- **The wording after a subheading** stays as it is. So a one-word subheading after a bare "shall
+  not:" runs on, as in "shall not: General burn waste".
 - **A "quoted definition"** has both senses. An obligation word creates no entry
   between quotation marks, nor in the definition of a quoted term (`"Works" means …`).
 - **"Need not"** is a permission, as is any other release from a duty.
@@ -39,6 +45,11 @@
 9. An item under a subheading keeps every negative, condition and exception of its lead-in, and
    never has another group's subheading in its statement.
 10. The CSV shows every flag that the text does.
+11. An exception that ends a list's last item is in the other items' entries or is flagged on them,
+    whatever commas it has, within README.md's limits.
+12. An item with a list of its own is split into the same entries under a subheading as without one.
+    Apart from what the subheading's own words add, each has the same kind, conditions and
+    exceptions.
 
 ## Other rules that a user would notice
 - A list of conditions or exceptions ("unless: (a) …; and (b) …") stays whole in one entry. So does
@@ -49,6 +60,8 @@
   group above. At the end of the last group they govern the whole list.
 - Clauses such as 4.2.1 can be items under a subheading only if the lead-in is in 4.2. Italics are a
   style of their own, and an underlined heading counts as plain.
+- If a last item has several limits, one flag runs from the first that isn't its own to the end of
+  the sentence, even over closing words that are in every statement.
 - Closing words below a list with no lead-in govern each of its items.
 - A clause's own title that's a condition is flagged on whatever comes under a later title in it.
 - "Shall dig and shall fill" makes two entries, and "shall dig and fill" makes one.

@@ -63,10 +63,47 @@ lists sentences such as "It does not apply to Lot 2", where it's unclear which d
 each exception that names an item but couldn't be added to just that item, and items that a
 page's header has cut off from the demand above them.
 
+A `Condition` or `Exception` line can stop short at a comma, as "unless the Employer" does in "shall
+dig, unless the Employer, acting reasonably, objects". The statement has all of it.
+
+### An exception in the last item
+In "(a) sweep; and (b) post a guard, except on Saturdays, Sundays and bank holidays", the exception
+stays with (b), and (a) is flagged "May also apply". The flag quotes it to the end of the sentence,
+whatever commas or obligation words follow, and reaches outer lists too. The same goes for a
+condition that's after a comma or a semicolon, or that begins a line.
+
+Such words are the item's alone, with no flag, in two cases:
+- They begin the item, or come before their demand's verb: "unless told otherwise, post a guard", or
+  "The Contractor shall, if asked, dig".
+- They're a condition straight after the verb, and a comma closes it: "submit, if asked, a
+  programme". But "dig, unless wet, a trench" and "dig a trench, if asked, by hand" are flagged.
+
+These are the limits:
+- Nothing is flagged for words in brackets, or for a condition that runs on, as in "dig if asked" or
+  "dig, and if asked, fill". Nor is it for a limit that introduces the item's own list, as in "paint
+  it all except:".
+- An item that's only an exception closes the list. But it's taken for a demand, **and the others
+  aren't flagged,** if the list is joined by "and" or "or", or if it has a comma, as "(c) except on
+  Saturdays, Sundays and bank holidays" has. A comma does no harm in a series of things, such as
+  "except glass, steel and oak".
+- Only the item's first sentence is searched, and a last one such as "Unless told otherwise" or
+  "This does not apply in June". The flag for that one may replace the first's.
+- The last item isn't searched if closing words or another list follow it. A line with no indent,
+  after a comma, is read as closing words. The limit above it is then still flagged, unless the line
+  begins with a preposition, a condition, an exception or an obligation word, or goes on to another
+  demand. So **check a last item that's wrapped at a comma.**
+- Without a dictionary, the verb is taken to be the first word that could be one, outside any
+  subheading. So "is responsible for: (b) guards, if asked, at the gate" raises no flag. Nor does
+  "(b) on Sundays, except in June, July and August" under a subheading that's the verb. "Carry out,
+  if asked, a survey" raises a needless one.
+- A comma may divide a series, so "stop, if it rains, hails or snows" is flagged, and so is "submit,
+  if the Engineer asks, the plans and the drawings". A series with no "and" or "or" isn't seen.
+
 ### Subheadings
 A subheading carries the demand down. Each item is read with the lead-in, its own subheading and the
 list's closing words: "The Tenderer shall submit the following: Commercial envelope: the priced
-bill."
+bill." An item is split into the same entries as it would be with no subheading, with the same
+kinds, conditions and exceptions, apart from what the subheading's own words add.
 - It's a line of six words at most, after a blank line or closing punctuation, with an item next. It
   begins with a capital, and has no marker, clause number or obligation word. It may end with a
   colon or a bracket, but no other punctuation. It may be plain, bold or a Markdown heading.
@@ -173,7 +210,8 @@ The proofs hold for every tender and every pair of lists, whenever the program f
 from how it has read the English. Splitting the text into words, giving each its role (obligation
 word, negative, condition and so on), pairing quotation marks, and working out the sentences and
 their nesting from the layout are only tested. So are finding subheadings and page headers, which
-subheading an item is under, and the flags that they raise.
+subheading an item is under, and the flags that they raise. That a subheading leaves an item's
+entries the same is only tested, and so is the flag for an exception in a list's last item.
 
 Proved of the whole checklist:
 - Each obligation word that's recognized is in an entry's quotations, or in one under `PASSED OVER`.
@@ -223,6 +261,6 @@ Proved of definitions, named items and "save":
   taken for an exception stays one. Its other uses are only tested.
 
 The tests are examples, models of three-level lists, lists with subheadings and lists of definitions
-in several layouts, every combination of some bans, releases, exceptions, headers and layouts,
-jumbled text, and a tender of 2,000 pages. The CSV's flags are compared with the text's, for every
-kind.
+in several layouts, every combination of some bans, releases, exceptions, headers and layouts, lists
+compared with and without subheadings, jumbled text, and a tender of 2,000 pages. The CSV's flags
+are compared with the text's, for every kind.
