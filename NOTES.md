@@ -1,18 +1,21 @@
 # Notes
 
 ## Open questions about the spec
-- **Should a last item that's only an exception be flagged if it has a comma?** "(c) except on
-  Saturdays, Sundays and bank holidays" begins its item, so it's taken for that item's own, as
-  "(c) except in winter, dig and fill" is. It gets an entry of its own, and the others get no flag.
-- **Should a line with no indent, after a comma inside an exception, still close the list?** If the
-  last item is wrapped after "except on Saturdays,", the other items are flagged with the whole
-  exception, but their statements end with "Sundays and bank holidays".
+- **Should a demand be `changed` when only its list's "or" becomes "and"?** One item was enough, and
+  now all are due. Only the "May be an alternative" flag shows it, and that isn't one of the things
+  that make a row `changed`, so the response is kept.
 
 ## Readings that the owner has settled
 - **An exception in the last item,** as in "(c) remove waste, unless told otherwise", stays with (c)
   after a comma, and the other items are flagged with its words. After a semicolon or "in each
   case", or set out below the list, it governs every item. A later comma or obligation word doesn't
   stop the flag, and a needless flag is better than a missing one.
+- **A last item that's only an exception and has a comma,** as "(c) except on Saturdays, Sundays and
+  bank holidays" has, is taken for that item's own, as "(c) except in winter, dig and fill" is. It
+  gets an entry of its own, and the others get no flag.
+- **A line with no indent, after a comma inside an exception,** still closes the list. If the last
+  item is wrapped after "except on Saturdays,", the other items are flagged with the whole
+  exception, but their statements end with "Sundays and bank holidays".
 - **A line that just misses being a subheading** raises no flag. If it has seven words or another
   style, and the letters go on below it, those items keep the subheading before.
 - **The wording after a subheading** stays as it is. So a one-word subheading after a bare "shall
@@ -50,6 +53,12 @@
 12. An item with a list of its own is split into the same entries under a subheading as without one.
     Apart from what the subheading's own words add, each has the same kind, conditions and
     exceptions.
+13. With `--previous`, no response is lost. Each is in the output exactly once, as a Response or an
+    Earlier response. An Earlier response goes only when its row has been answered again.
+14. A response never stands against a demand that has changed, even if only its lead-in or its
+    list's closing words did, within README.md's limits.
+15. Apart from Response, a checklist's eleven cells are the same with `--previous` as without it, in
+    every row of the new checklist.
 
 ## Other rules that a user would notice
 - A list of conditions or exceptions ("unless: (a) …; and (b) …") stays whole in one entry. So does
@@ -102,4 +111,15 @@
 - A demand after "in which case" or "whereupon" stays in the entry before it, which is flagged.
 - A party is also found in the plural.
 - Text and CSV show control characters, apart from tabs, as U+FFFD. JSON keeps the exact text.
-- The CSV puts an apostrophe before anything that a spreadsheet could take for a formula.
+  Cells from an earlier checklist keep their line breaks and direction marks too.
+- The CSV puts an apostrophe before anything that a spreadsheet could take for a formula. A cell from
+  an earlier checklist gets one only if it has none, and keeps one of its own, as in "'Lot 2' only".
+- Twins pair in the order of their tenders, which Source gives, so sorting the rows doesn't swap
+  their responses.
+- A row with an Earlier response and no Response stays `changed`, even if its Change was edited.
+- A cell that has only spaces counts as empty. The order of a row's flags, the spacing of a
+  passed-over quotation, and CR LF for LF in a cell aren't differences.
+- A column's name must match exactly. Added columns may share a name or have none. If Change or an
+  Earlier column is repeated, the first is the program's and the others count as added.
+- An earlier row may stop short of the last columns. One with text beyond them is refused, as not
+  being CSV.
