@@ -123,7 +123,7 @@ fn printable(text: Str) -> Text {
   text.split('\t').map(part => printf.replace_control_chars(part)).join("\t")
 }
 
-const columns: List<Text> = [
+pub const columns: List<Text> = [
   "Id", "Kind", "Clause", "Heading", "Who", "Statement", "Conditions", "Exceptions", "Check",
   "Source", "Response",
 ]
