@@ -29,6 +29,10 @@ pub data Row {
   added: List<Text> = [],  // A cell for each of the sheet's added columns.
 }
 
+pub fn Row.is_note(self) -> Bool { is_blank(@listing.source) }
+
+pub fn Row.is_withdrawn(self) -> Bool { @change == "withdrawn" }
+
 pub data Sheet { added_columns: List<Text>, rows: List<Row> }
 
 pub type Problem =
