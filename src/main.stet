@@ -2,8 +2,10 @@
 import cli
 import io
 import system
-import ./checklist { extract }
+import ./checklist { Checklist, extract }
 import ./report
+import ./revision { carry_over }
+import ./sheet { Sheet }
 import ./vocabulary { Vocabulary }
 
 // Lists a tender's duties, prohibitions and permissions, each as a statement that stands alone.
@@ -12,25 +14,27 @@ data Options {
   parties: cli.File,              // a line for each party, as in "Tenderer: Bidder"
   words: cli.File,                // the obligation words, in lines such as "duty: shall, must"
   format: report.Format = :text,  // text to read, csv for a spreadsheet, or json
-}
+  previous: cli.File?,            // an earlier CSV checklist, whose responses are carried over
+} where previous is none or format is :csv, "--previous needs --format csv"
 
 Options is cli.Cli {
   tender as "TENDER",
   parties as "-p --parties FILE",
   words as "-w --words FILE",
-  format as "-f --format"
+  format as "-f --format",
+  previous as "--previous FILE"
 }
 
 // Each holds the message for the user.
 type Failure = bad_input(Text) | write_failed(Text)
 
-fn read_text(path: Path?, name: Str) -> Text {
+fn read_text(path: Path?, name: Str, expected: Str = "plain text") -> Text {
   bytes = io.reader_or_stdin(path).read_all() catch e { fail Failure.bad_input("{e}") }
 
   // These can happen to be valid UTF-8, and would then seem to demand nothing.
   is_document = bytes.has(0) or bytes.starts_with("%PDF-") or bytes.starts_with(`{\rtf`)
   if not is_document and bytes.into_text() is some(text) { return text }
-  fail Failure.bad_input("{name}: this isn't plain text in UTF-8, so save it as that first")
+  fail Failure.bad_input("{name}: this isn't {expected} in UTF-8, so save it as that first")
 }
 
 fn read_vocabulary(options: Options) -> Vocabulary {
@@ -48,17 +52,39 @@ fn read_vocabulary(options: Options) -> Vocabulary {
   vocabulary
 }
 
+fn read_earlier(file: cli.File) -> Sheet {
+  text = read_text(file.path(), file.text(), expected: "CSV")
+  sheet.read(text) catch e { fail Failure.bad_input("{file.text()}: {e.message()}") }
+}
+
+// Today's rows are read from the plain CSV, so they're in the same form as the earlier ones.
+fn revised_csv(checklist: Checklist, earlier: Sheet) -> Text {
+  today = sheet.read(report.write(checklist, :csv)) catch e { panic("our own CSV: {e.message()}") }
+  sheet.write(carry_over(earlier, today.rows))
+}
+
 fn run(options: Options) {
   // What's printed is the whole of the checklist that `extract` made, and nothing else.
-  claim if succeeds {
+  claim if succeeds and options.previous is none {
     any extract(_, _) returned checklist {
       io.printed() == report.write(checklist, options.format).bytes
     }
   }
 
+  // With an earlier checklist, it's that one with the responses carried over.
+  claim if succeeds and options.previous is not none {
+    any extract(_, _) returned checklist {
+      any read_earlier(_) returned earlier { io.printed() == revised_csv(checklist, earlier).bytes }
+    }
+  }
+
   vocabulary = read_vocabulary(options)
   checklist = extract(read_text(options.tender.path(), options.tender.text()), vocabulary)
-  output = report.write(checklist, options.format)
+  output = match options.previous {
+    some(file) => revised_csv(checklist, read_earlier(file))
+    none => report.write(checklist, options.format)
+  }
+
   io.with_stdout(add => add(output)) catch e {
     fail Failure.write_failed("the output is incomplete: {e.text()}")
   }
