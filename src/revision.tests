@@ -102,3 +102,69 @@ test "a guard is no change, even if a spreadsheet has dropped it" {
   expect revised(earlier, tender) == revised(answered(tender), tender)
   expect endings(revised(earlier, tender)) == ["Yes|unchanged|||", "Yes|unchanged|||"]
 }
+
+// The rest follows a tender through several revisions, with responses and sorting in between.
+table LeadIn | words: Str {
+  plain      | "The Contractor shall:"
+  soon       | "The Contractor shall, within 7 days:"
+  ban        | "The Contractor shall not:"
+}
+
+table Ending  | words: Str {
+  plain       | "."
+  closing     | ",\nexcept on Sundays."
+  flagged     | ", except on Sundays."
+  other_flag  | ", except in August."
+  passed_over | ". Item (d) lapses in June."
+}
+
+type Task = dig | fill | sweep
+
+data Draft { number: Bool, lead_in: LeadIn, first: Task, last: Task, ending: Ending }
+type Drafts = List<Draft> where it.size <= 4
+
+data Round { drafts: Drafts, is_answered: [Bool; 3], is_sorted: Bool }
+type Rounds = List<Round> where it.size <= 6
+
+fn Draft.text(self) -> Text {
+  "1.{Int(@number) + 1} {@lead_in.words}\n(a) {@first.name}; and\n(b) {@last.name}{@ending.words}\n"
+}
+
+// What a response answers, whatever its clause and its lines.
+fn demand(listing: Listing) -> Text {
+  limits = ["Sundays", "August"].filter(word => listing.checks.contains(word))
+  "{listing.kind} {listing.statement} {limits}"
+}
+
+fn responses(rows: [Row]) -> List<Text> {
+  (rows.map(row => row.response) + rows.map(row => row.earlier.response))
+    .filter(response => response != "")
+    .sorted()
+}
+
+test "no response is lost, or stands against another demand" (rounds: Rounds) {
+  var current = Sheet { added_columns: ["Owner"], rows: [] }, asked = Map<Text, Text>()
+  for round in rounds {
+    tender = round.drafts.map(draft => draft.text()).join("")
+    today = plain(tender).rows
+    due = responses(current.rows)
+    replaced = current.rows.filter(row => row.response != "").map(row => row.earlier.response)
+    current = revised(current, tender)
+    kept = responses(current.rows)
+    expect kept == due.filter(response => kept.has(response) or not replaced.has(response))
+    expect current.rows[..today.size].map(row => row.listing) == today.map(row => row.listing)
+    expect current.rows[today.size..].all(row => row.change == "withdrawn")
+
+    for at, edit row in current.rows[..today.size] {
+      if row.response != "" {
+        expect asked.get(row.response) == demand(row.listing) and row.added == [row.response]
+      } else if round.is_answered[at % 3] {
+        row.response = "'- reply {asked.size}"
+        row.added = [row.response]
+        asked[row.response] = demand(row.listing)
+      }
+    }
+
+    if round.is_sorted { current.rows.sort_by(row => row.response) }
+  }
+}

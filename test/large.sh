@@ -102,3 +102,21 @@ awk 'BEGIN {
   print " and bank holidays."
 }' > series
 expect_summary series '2 entries, 1 to check.'
+
+# Answers every row of the first tender's checklist, and counts the changes in the second's.
+expect_changes() {
+  "$PROGRAM" "$1" -p parties -w words -f csv | sed -E 's/,("")?\r$/,Yes\r/' > earlier
+  "$PROGRAM" "$2" -p parties -w words -f csv --previous earlier | tr -d '"' > revised
+  count=$(grep -c "$3" revised)
+  test "$count" = "$4" || { echo "$2: expected $4 rows with '$3', but got $count"; exit 1; }
+}
+
+expect_changes long long ',Yes,unchanged,' 60000
+
+# Each demand gets as far as the fifth step of pairing.
+sed 's/road is open/road is shut/' long > reworded
+expect_changes long reworded ',,changed,clause .*open.*,Yes' 60000
+
+# All of these are twins.
+sed 's/hole [0-9]*/holes/' ones > twins
+expect_changes twins twins ',Yes,unchanged,' 50000
