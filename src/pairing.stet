@@ -61,8 +61,43 @@ fn position(citation: Str) -> (Int, Int)? {
 
 // For each row on one side, the position of its pair on the other.
 pub type Pairs { pub readonly of_earlier: List<Size?>, pub readonly of_today: List<Size?> }
+  // No row has two pairs.
+  claim points_back(@of_earlier, @of_today) and points_back(@of_today, @of_earlier)
+
+pub spec fn points_back(side: [Size?], other: [Size?]) -> Bool {
+  every at in 0..side.size {
+    if side[at] is some(to) {
+      to < other.size and other[to] is some(back) and back == at
+    } else {
+      true
+    }
+  }
+}
+
+fn Pairs.link(edit self, from: Size, to: Size) {
+  require @of_earlier[from] is none and @of_today[to] is none
+
+  @of_earlier[from] = to
+  @of_today[to] = from
+}
+
+pub spec fn may_pair(from: Row, to: Row) -> Bool {
+  not from.is_note()
+    and from.change != "withdrawn"
+    and (from.listing.kind == "passed over") == (to.listing.kind == "passed over")
+    and (from.listing.kind != "passed over"
+      or comparable(quoted_words(from.listing.source))
+        == comparable(quoted_words(to.listing.source)))
+}
 
 pub fn pair(earlier: [Row], today: [Row]) -> Pairs {
+  claim result.of_earlier.size == earlier.size and result.of_today.size == today.size
+
+  // A note or a withdrawn row never pairs, and a passed-over row pairs only with its like.
+  claim every to in 0..today.size {
+    if result.of_today[to] is some(from) { may_pair(earlier[from], today[to]) }
+  }
+
   var pairs = Pairs {
     of_earlier: List.filled(earlier.size, none),
     of_today: List.filled(today.size, none),
@@ -73,10 +108,7 @@ pub fn pair(earlier: [Row], today: [Row]) -> Pairs {
     for key, from in unpaired_groups(step, earlier, pairs.of_earlier) {
       to = today_groups.get(key) else continue
       if not step.pairs_twins and (from.size > 1 or to.size > 1) { continue }
-      for twin in 0..min(from.size, to.size) {
-        pairs.of_earlier[from[twin]] = to[twin]
-        pairs.of_today[to[twin]] = from[twin]
-      }
+      for twin in 0..min(from.size, to.size) { pairs.link(from[twin], to[twin]) }
     }
   }
 
@@ -85,6 +117,12 @@ pub fn pair(earlier: [Row], today: [Row]) -> Pairs {
 
 // Returns the positions of the rows that a step could pair, by their key and in the tender's order.
 fn unpaired_groups(step: Step, rows: [Row], paired_with: [Size?]) -> Map<List<Text>, List<Size>> {
+  claim every key, twins in result {
+    every at in twins {
+      at < rows.size and step.applies_to(rows[at]) and step.key(rows[at].listing) == key
+    }
+  }
+
   var unpaired = List<Size>()
   for at, row in rows {
     if paired_with[at] is none and step.applies_to(row) { unpaired.push(at) }
