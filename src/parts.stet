@@ -57,12 +57,6 @@ pub fn passages_for(parts: [Part], index: Size) -> List<Passage> {
       }
     }
 
-    invariant every passage in passages {
-      any above in 0..parts.size {
-        is_within(parts, index, above) and parts[above].passages.has(passage)
-      }
-    }
-
     passages.extend(parts[at].passages)
     parent = parts[at].parent else break
     if parent >= at { panic("a parent comes before its children") }

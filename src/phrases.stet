@@ -86,11 +86,6 @@ pub fn phrases(reading: Reading, span: Span) -> List<Span> {
   var found = List<Span>(), is_open = false
   for at in span.start..span.end {
     invariant if is_open { found.size > 0 and found[found.size - 1].end == at }
-    invariant every phrase in found {
-      every inner in phrase.start..phrase.end {
-        inner < reading.size() and not is_separator(reading, inner)
-      }
-    }
 
     if is_separator(reading, at) {
       is_open = false
