@@ -45,6 +45,48 @@ options or input, and with 3 if the output couldn't be written.
 
 In both lists, case doesn't matter and `#` begins a comment line.
 
+## When the tender is revised
+`--previous` carries your responses over from an earlier CSV checklist. It needs `--format csv`.
+
+    tmp/main tender-1.txt -p parties.txt -w words.txt --format csv > checklist-1.csv
+    # Fill in Response, and save it as CSV in UTF-8, with commas.
+    tmp/main tender-2.txt -p parties.txt -w words.txt --format csv --previous checklist-1.csv > checklist-2.csv
+    # Answer the rows that are new or changed. Next time, checklist-2.csv is the earlier file.
+
+**Never send the output over the earlier file.** The shell empties it before the command can read
+it, and your responses are gone. Give each revision a new name.
+
+You may sort the rows, reorder the columns and add your own, whose cells follow their row. A row
+with no Source is a note, and is kept at the end. Don't edit Change or the first ten columns, which
+are compared and then written afresh. If the file isn't CSV in UTF-8, or lacks or repeats one of the
+eleven columns, nothing is printed and the command exits with 2.
+
+| Change | means | Response | Earlier clause, statement and response |
+|-|-|-|-|
+| `new` | no earlier row pairs with it | empty | empty |
+| `changed` | its Kind, its Statement or the words of its "May also apply" flags differ | empty | all three, until it's answered again |
+| `moved` | its Clause or its Heading differs | kept | only the clause |
+| `unchanged` | none of those differs | kept | empty |
+| `withdrawn` | an earlier row has no pair. It comes last, with no Id, and never pairs again | kept | as they were |
+
+Rows are paired by each of these in turn, wherever just one unpaired row on each side has them:
+Statement, Heading and Clause (here alone, twins pair in order); Statement and Heading; Statement
+and Clause; Statement; Clause, Heading and Kind; and Clause. A passed-over row pairs only with one
+that quotes the same words.
+
+Only what's in a row is compared, so these are the limits:
+- **A change to a definition, or to a clause that's only referred to, doesn't mark the demands that
+  rely on it.** Nor does a change to what a pronoun stands for.
+- Other words count only if they reach the Statement or a "May also apply" flag. A separate sentence
+  such as "All of this is due within 7 days" doesn't, and nor does whatever the next section says is
+  missed with no flag. "(b) fill, within 7 days" marks (b) alone.
+- **A list's "or" that becomes "and" marks nothing,** since the other flags aren't compared.
+- A new title, such as "Day work" for "Night work", is only `moved`, so read those rows' headings.
+- A passed-over row quotes part of one line. A change beyond that isn't seen, and wrapping or
+  renumbering the line can make the row `withdrawn` and `new`.
+- A demand that's both reworded and renumbered is `withdrawn` and `new`, or else is paired with
+  another that had its number. So read the Earlier statement before you reuse a response.
+
 ## What to check by hand
 English is read by rules of thumb, so the checklist helps a reader and doesn't replace one. A demand
 that has no listed word, such as "Provide a crane", isn't found, and tables aren't understood.
@@ -260,7 +302,21 @@ Proved of definitions, named items and "save":
   condition that begins with two plain words, as in "save during frost dig", a "save" that was
   taken for an exception stays one. Its other uses are only tested.
 
+Proved of `--previous`, between reading the rows and writing them:
+- Today's rows come first and in order, and their first ten cells are left alone.
+- No response is lost or repeated. Each is there as many times as it was, as a Response or an
+  Earlier response, except that an Earlier response may go from a row that has a Response.
+- A Response in one of today's rows was the Response of an earlier row with the same Kind, Statement
+  and "May also apply" words. A row that's paired with such a row keeps its Response. Picking those
+  words out of Check, and setting aside guards and line endings to compare cells, are only tested.
+- A row that's read as a note or is marked `withdrawn` never pairs, and a passed-over row pairs only
+  with another. That no row is paired twice is checked on every call.
+
+Which rows pair, the Change column, the Earlier clause and statement, the added columns, and reading
+and writing the CSV are only tested.
+
 The tests are examples, models of three-level lists, lists with subheadings and lists of definitions
 in several layouts, every combination of some bans, releases, exceptions, headers and layouts, lists
 compared with and without subheadings, jumbled text, and a tender of 2,000 pages. The CSV's flags
-are compared with the text's, for every kind.
+are compared with the text's, for every kind. Pairing is compared with a slow model, and generated
+tenders are taken through several revisions, with responses and sorting in between.
