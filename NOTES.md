@@ -1,11 +1,15 @@
 # Notes
 
 ## Open questions about the spec
-- **Should a demand be `changed` when only its list's "or" becomes "and"?** One item was enough, and
-  now all are due. Only the "May be an alternative" flag shows it, and that isn't one of the things
-  that make a row `changed`, so the response is kept.
+- **With `--only` and `--previous`, should another party's row go even if it has a response?** The
+  ticket leaves such rows out, but rule 13 says that no response is lost. So a row with a Response or
+  an Earlier response stays, just as it is without `--only`. It goes once both cells are empty.
+- **Should a cell in a column of your own keep such a row too?** It isn't a response, so the row is
+  left out, as the ticket says, and that cell is then only in the earlier file.
 
 ## Readings that the owner has settled
+- **A list's "or" that becomes "and"** is a change, and so is the reverse. A row is `changed` if it
+  gains or loses the flag "May be an alternative".
 - **An exception in the last item,** as in "(c) remove waste, unless told otherwise", stays with (c)
   after a comma, and the other items are flagged with its words. After a semicolon or "in each
   case", or set out below the list, it governs every item. A later comma or obligation word doesn't
@@ -38,7 +42,8 @@
 2. An obligation word inside a quoted definition creates no duty.
 3. Every entry cites its clause, and its quotations are the tender's exact words.
 4. No demand vanishes: an obligation word, or an item of a demand's list, is in an entry or is
-   listed as passed over.
+   listed as passed over. Only `--only` may then leave an entry out, and it hides nothing that's
+   passed over.
 5. A prohibition is never shown as a duty or a permission, within README.md's limits.
 6. An entry names who must act, or is flagged as unclear.
 7. An exception that names an item is in that item's entries and no others, or else is listed as
@@ -54,11 +59,16 @@
     Apart from what the subheading's own words add, each has the same kind, conditions and
     exceptions.
 13. With `--previous`, no response is lost. Each is in the output exactly once, as a Response or an
-    Earlier response. An Earlier response goes only when its row has been answered again.
+    Earlier response, even with `--only`. An Earlier response goes only when its row has been
+    answered again.
 14. A response never stands against a demand that has changed, even if only its lead-in or its
-    list's closing words did, within README.md's limits.
+    list's closing words did, or it gained or lost "May be an alternative", within README.md's
+    limits.
 15. Apart from Response, a checklist's eleven cells are the same with `--previous` as without it, in
     every row of the new checklist.
+16. With `--only`, every entry whose Who names a chosen party, or whose subject is unclear, is shown.
+    So is every entry that's flagged "Holds another demand".
+17. An entry that's shown is the same with `--only` as without it, Id and all.
 
 ## Other rules that a user would notice
 - A list of conditions or exceptions ("unless: (a) …; and (b) …") stays whole in one entry. So does
@@ -109,7 +119,8 @@
 - An unlisted abbreviation's full stop ends no sentence if the next word on its line is in lower
   case, or if the sentence began with a condition that's still open.
 - A demand after "in which case" or "whereupon" stays in the entry before it, which is flagged.
-- A party is also found in the plural.
+- A party is also found in the plural, but `--only` needs a name as it's listed, apart from case,
+  spacing and the style of its punctuation. If several names aren't listed, the first is reported.
 - Text and CSV show control characters, apart from tabs, as U+FFFD. JSON keeps the exact text.
   Cells from an earlier checklist keep their line breaks and direction marks too.
 - The CSV puts an apostrophe before anything that a spreadsheet could take for a formula. A cell from
@@ -123,3 +134,4 @@
   Earlier column is repeated, the first is the program's and the others count as added.
 - An earlier row may stop short of the last columns. One with text beyond them is refused, as not
   being CSV.
+- `--only` leaves out only rows of today's entries. Notes and `withdrawn` rows stay, whoever they name.
