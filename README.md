@@ -64,7 +64,7 @@ eleven columns, nothing is printed and the command exits with 2.
 | Change | means | Response | Earlier clause, statement and response |
 |-|-|-|-|
 | `new` | no earlier row pairs with it | empty | empty |
-| `changed` | its Kind, its Statement or the words of its "May also apply" flags differ | empty | all three, until it's answered again |
+| `changed` | its Kind, its Statement or the words of its "May also apply" flags differ, or it gains or loses "May be an alternative" | empty | all three, until it's answered again |
 | `moved` | its Clause or its Heading differs | kept | only the clause |
 | `unchanged` | none of those differs | kept | empty |
 | `withdrawn` | an earlier row has no pair. It comes last, with no Id, and never pairs again | kept | as they were |
@@ -80,7 +80,9 @@ Only what's in a row is compared, so these are the limits:
 - Other words count only if they reach the Statement or a "May also apply" flag. A separate sentence
   such as "All of this is due within 7 days" doesn't, and nor does whatever the next section says is
   missed with no flag. "(b) fill, within 7 days" marks (b) alone.
-- **A list's "or" that becomes "and" marks nothing,** since the other flags aren't compared.
+- A list's "or" that becomes "and", or the reverse, is seen by the flag "May be an alternative",
+  which only a duty has. So it marks no item under "shall not" or "may", nor one that's still flagged
+  for the "or" of another list above or below.
 - A new title, such as "Day work" for "Night work", is only `moved`, so read those rows' headings.
 - A passed-over row quotes part of one line. A change beyond that isn't seen, and wrapping or
   renumbering the line can make the row `withdrawn` and `new`.

@@ -1229,6 +1229,40 @@ test "a change to a flag's words sets it aside too, but a change of line doesn't
   expect_revision(earlier, input, expected)
 }
 
+test "so does a list's or that becomes and, or the reverse" with scenarios {
+  earlier = """
+    Id,Kind,Clause,Heading,Who,Statement,Conditions,Exceptions,Check,Source,Response
+    "D1","duty","clause 6.1(a)","","Tenderer","The Tenderer shall submit a bond.","","","May be an alternative: its list offers a choice, so one item may be enough","1:5 ""The Tenderer shall submit""
+    2:9 ""a bond""","Enclosed"
+    "D2","duty","clause 6.1(b)","","Tenderer","The Tenderer shall submit a guarantee.","","","May be an alternative: its list offers a choice, so one item may be enough","1:5 ""The Tenderer shall submit""
+    3:9 ""a guarantee""","Not needed"
+    "D3","duty","clause 6.2(a)","","Tenderer","The Tenderer shall name a bank.","","","","4:5 ""The Tenderer shall name""
+    5:9 ""a bank""","Named"
+    "D4","duty","clause 6.2(b)","","Tenderer","The Tenderer shall name an auditor.","","","","4:5 ""The Tenderer shall name""
+    6:9 ""an auditor""","Also named"
+    """
+  input = """
+    6.1 The Tenderer shall submit:
+        (a) a bond; and
+        (b) a guarantee.
+    6.2 The Tenderer shall name:
+        (a) a bank; or
+        (b) an auditor.
+    """
+  expected = """
+    Id,Kind,Clause,Heading,Who,Statement,Conditions,Exceptions,Check,Source,Response,Change,Earlier clause,Earlier statement,Earlier response
+    "D1","duty","clause 6.1(a)","","Tenderer","The Tenderer shall submit a bond.","","","","1:5 ""The Tenderer shall submit""
+    2:9 ""a bond""","","changed","clause 6.1(a)","The Tenderer shall submit a bond.","Enclosed"
+    "D2","duty","clause 6.1(b)","","Tenderer","The Tenderer shall submit a guarantee.","","","","1:5 ""The Tenderer shall submit""
+    3:9 ""a guarantee""","","changed","clause 6.1(b)","The Tenderer shall submit a guarantee.","Not needed"
+    "D3","duty","clause 6.2(a)","","Tenderer","The Tenderer shall name a bank.","","","May be an alternative: its list offers a choice, so one item may be enough","4:5 ""The Tenderer shall name""
+    5:9 ""a bank""","","changed","clause 6.2(a)","The Tenderer shall name a bank.","Named"
+    "D4","duty","clause 6.2(b)","","Tenderer","The Tenderer shall name an auditor.","","","May be an alternative: its list offers a choice, so one item may be enough","4:5 ""The Tenderer shall name""
+    6:9 ""an auditor""","","changed","clause 6.2(b)","The Tenderer shall name an auditor.","Also named"
+    """
+  expect_revision(earlier, input, expected)
+}
+
 test "a heading tells twins apart, and twins that nothing tells apart are withdrawn"
     with scenarios {
   earlier = """

@@ -87,6 +87,7 @@ spec fn asks_the_same(a: Listing, b: Listing) -> Bool {
   comparable(a.kind) == comparable(b.kind)
     and comparable(a.statement) == comparable(b.statement)
     and may_also_apply(a.checks) == may_also_apply(b.checks)
+    and is_alternative(a.checks) == is_alternative(b.checks)
 }
 
 // Returns today's row for a listing that was paired with the row `from`.
@@ -116,6 +117,12 @@ fn is_same_demand(a: Listing, b: Listing) -> Bool {
   is_same(a.kind, b.kind)
     and is_same(a.statement, b.statement)
     and may_also_apply(a.checks) == may_also_apply(b.checks)
+    and is_alternative(a.checks) == is_alternative(b.checks)
+}
+
+// A list's "or" is in no statement, so only this flag shows that one item may be enough.
+fn is_alternative(checks: Str) -> Bool {
+  comparable(checks).lines().any(flag => flag.starts_with(Concern.alternative.label))
 }
 
 // Returns the quotation in each flag such as `May also apply: "if asked" (line 3)`.

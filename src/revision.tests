@@ -54,6 +54,24 @@ test "only the words of the flags that may also apply are compared" {
   expect not is_same_demand(listing, Listing { checks: other })
 }
 
+test "the flag for an alternative counts on any line of Check, but not in a quotation" {
+  flag = "May be an alternative: its list offers a choice, so one item may be enough"
+  flagged = Listing { checks: each(flag, "Double negative: a\r\n{flag}\nList without bullets: b") }
+  unflagged = Listing { checks: each("", "Holds another demand: \"{flag}\" (line 1)") }
+  expect is_same_demand(flagged, Listing { checks: flag })
+  expect is_same_demand(unflagged, Listing {})
+  expect not is_same_demand(flagged, unflagged) and not is_same_demand(unflagged, flagged)
+}
+
+test "or for and changes a duty however its list is set out, but not a ban or a permission" {
+  (verb, change) = each(("shall", "changed"), ("shall not", "unchanged"), ("may", "unchanged"))
+  list = each(":\n(a) dig; #\n(b) fill.", ":\n- dig, #\n- fill.", " (a) dig; # (b) fill.")
+  tender = "1.1 The Contractor {verb}{list}"
+  (before, after) = each(("or", "and"), ("and", "or"))
+  rows = revised(answered(tender.replace("#", before)), tender.replace("#", after)).rows
+  expect rows.map(row => row.change) == [change, change]
+}
+
 test "a changed row keeps its Earlier cells until it's answered again" {
   var earlier = revised(answered(dig), fill)
   earlier.rows[0].response = each("", " ")
@@ -120,19 +138,28 @@ table Ending  | words: Str {
 
 type Task = dig | fill | sweep
 
-data Draft { number: Bool, lead_in: LeadIn, first: Task, last: Task, ending: Ending }
+data Draft {
+  number: Bool,
+  lead_in: LeadIn,
+  first: Task,
+  is_choice: Bool,
+  last: Task,
+  ending: Ending,
+}
+
 type Drafts = List<Draft> where it.size <= 4
 
 data Round { drafts: Drafts, is_answered: [Bool; 3], is_sorted: Bool }
 type Rounds = List<Round> where it.size <= 6
 
 fn Draft.text(self) -> Text {
-  "1.{Int(@number) + 1} {@lead_in.words}\n(a) {@first.name}; and\n(b) {@last.name}{@ending.words}\n"
+  items = "(a) {@first.name}; {if @is_choice { "or" } else { "and" }}\n(b) {@last.name}"
+  "1.{Int(@number) + 1} {@lead_in.words}\n{items}{@ending.words}\n"
 }
 
 // What a response answers, whatever its clause and its lines.
 fn demand(listing: Listing) -> Text {
-  limits = ["Sundays", "August"].filter(word => listing.checks.contains(word))
+  limits = ["Sundays", "August", "alternative"].filter(word => listing.checks.contains(word))
   "{listing.kind} {listing.statement} {limits}"
 }
 
