@@ -110,6 +110,14 @@ fn Vocabulary.add(edit self, phrase: Str, meaning: Meaning, line: Size) {
   phrases.push(Phrase { keys, meaning })
 }
 
+// Returns the party that has the whole of `name` among its names. A plural doesn't count here.
+pub fn Vocabulary.party_named(self, name: Str) -> Text? {
+  keys = tokenize(name).map(token => token.key)
+  phrases = try @by_first_key.get(try keys.first())
+  phrase = try phrases.first_where(each => each.keys == keys)
+  if phrase.meaning is :party(party) { party } else { none }
+}
+
 pub data Match { size: Size, meaning: Meaning, has_inserted_negative: Bool }
 
 // Returns the longest listed phrase that `tokens` begins with. A party may be in the plural, and an
