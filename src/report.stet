@@ -6,21 +6,22 @@ import printf
 import ./checklist { Checklist }
 import ./entries { Entry }
 import ./omissions { Omission }
+import ./selection { Selection }
 import ./vocabulary { Kind }
 
 pub type Format = text | csv | json
 
-pub fn write(checklist: Checklist, chosen: Format) -> Text {
-  claim if chosen is :text { result == as_text(checklist) }
+pub fn write(checklist: Checklist, chosen: Format, selection: Selection = :everyone) -> Text {
+  claim if chosen is :text { result == as_text(checklist, selection) }
 
   match chosen {
-    :text => as_text(checklist)
-    :csv => as_csv(checklist)
-    :json => as_json(checklist)
+    :text => as_text(checklist, selection)
+    :csv => as_csv(checklist, selection)
+    :json => as_json(checklist, selection)
   }
 }
 
-// Returns the entries that are listed under one kind's heading.
+// Returns the entries that belong under one kind's heading.
 fn section(checklist: Checklist, kind: Kind) -> List<Entry> {
   claim every entry in checklist.entries { result.has(entry) == (entry.kind == kind) }
 
@@ -29,38 +30,58 @@ fn section(checklist: Checklist, kind: Kind) -> List<Entry> {
 
 fn entry_id(kind: Kind, position: Size) -> Text { "{kind.letter}{position + 1}" }
 
-fn as_text(checklist: Checklist) -> Text {
+data Numbered { id: Text, entry: Entry }
+
+// Entries are numbered before any is left out, so an Id doesn't depend on the selection.
+fn shown(checklist: Checklist, kind: Kind, selection: Selection) -> List<Numbered> {
+  entries = section(checklist, kind)
+  var numbered = List<Numbered>()
+  for position, entry in take entries {
+    if selection.shows(entry) {
+      numbered.push(Numbered { id: entry_id(kind, position), entry })
+    }
+  }
+
+  numbered
+}
+
+fn as_text(checklist: Checklist, selection: Selection) -> Text {
   claim result.bytes.starts_with(
-    section_text(checklist, :duty).bytes
-      + section_text(checklist, :prohibition).bytes
-      + section_text(checklist, :permission).bytes
+    section_text(checklist, :duty, selection).bytes
+      + section_text(checklist, :prohibition, selection).bytes
+      + section_text(checklist, :permission, selection).bytes
   )
 
   claim every omission in checklist.passed_over { result.contains(omission_text(omission)) }
 
-  var text = section_text(checklist, :duty)
-  text.add(section_text(checklist, :prohibition))
-  text.add(section_text(checklist, :permission))
+  var text = section_text(checklist, :duty, selection)
+  text.add(section_text(checklist, :prohibition, selection))
+  text.add(section_text(checklist, :permission, selection))
   if not checklist.passed_over.is_empty() {
     text.add("PASSED OVER ({checklist.passed_over.size})\n\n")
   }
 
   for omission in checklist.passed_over { text.add(omission_text(omission)) }
 
-  flagged = checklist.entries.count(entry => not entry.flags.is_empty())
-  text.add("{checklist.entries.size.with_noun("entry", "entries")}, {flagged} to check.\n")
+  text.add(last_line(checklist.entries, selection))
   text
 }
 
-fn section_text(checklist: Checklist, kind: Kind) -> Text {
+fn last_line(entries: [Entry], selection: Selection) -> Text {
+  count = entries.count(entry => selection.shows(entry))
+  flagged = entries.count(entry => selection.shows(entry) and not entry.flags.is_empty())
+  left_out = if selection is :everyone { "" } else { ", {entries.size - count} left out" }
+  "{count.with_noun("entry", "entries")}, {flagged} to check{left_out}.\n"
+}
+
+fn section_text(checklist: Checklist, kind: Kind, selection: Selection) -> Text {
   claim result.starts_with(kind.plural.upper_ascii())
   claim every position, entry in section(checklist, kind) {
-    result.contains(entry_text(entry_id(kind, position), entry))
+    if selection.shows(entry) { result.contains(entry_text(entry_id(kind, position), entry)) }
   }
 
-  entries = section(checklist, kind)
-  blocks = List.filled_by(entries.size, at => entry_text(entry_id(kind, at), entries[at]))
-  "{kind.plural.upper_ascii()} ({entries.size})\n\n{joined(blocks)}"
+  blocks = shown(checklist, kind, selection).map(each => entry_text(each.id, each.entry))
+  "{kind.plural.upper_ascii()} ({blocks.size})\n\n{joined(blocks)}"
 }
 
 fn joined(pieces: [Text]) -> Text {
@@ -129,13 +150,13 @@ pub const columns: List<Text> = [
 ]
 
 // Excel needs the byte-order mark. A cell with several values has a line for each.
-fn as_csv(checklist: Checklist) -> Text {
+fn as_csv(checklist: Checklist, selection: Selection) -> Text {
   var writer = csv.Writer.for_people(',')
   writer.write_row(columns)
   for kind in Kind.all {
-    for position, entry in section(checklist, kind) {
+    for Numbered { id, entry } in shown(checklist, kind, selection) {
       writer.write_row([
-        entry_id(kind, position),
+        id,
         kind.name,
         clause_cell(entry.clause),
         cell(entry.headings),
@@ -187,23 +208,21 @@ data JsonChecklist {
 
 JsonChecklist is Json
 
-fn as_json(checklist: Checklist) -> Text {
+fn as_json(checklist: Checklist, selection: Selection) -> Text {
   document = JsonChecklist {
-    duties: json_section(checklist, :duty),
-    prohibitions: json_section(checklist, :prohibition),
-    permissions: json_section(checklist, :permission),
+    duties: json_section(checklist, :duty, selection),
+    prohibitions: json_section(checklist, :prohibition, selection),
+    permissions: json_section(checklist, :permission, selection),
     passed_over: checklist.passed_over,
   }
 
   "{json.pretty(json.encode(document))}\n"
 }
 
-fn json_section(checklist: Checklist, kind: Kind) -> List<JsonEntry> {
-  claim result.map(each => each.entry.value) == section(checklist, kind)
+fn json_section(checklist: Checklist, kind: Kind, selection: Selection) -> List<JsonEntry> {
+  claim result.map(each => each.entry.value)
+    == section(checklist, kind).filter(entry => selection.shows(entry))
 
-  entries = section(checklist, kind)
-  List.filled_by(entries.size, at => JsonEntry {
-    id: entry_id(kind, at),
-    entry: format.Flat { value: entries[at] },
-  })
+  shown(checklist, kind, selection)
+    .map(each => JsonEntry { id: each.id, entry: format.Flat { value: each.entry } })
 }

@@ -96,3 +96,63 @@ test "the CSV shows every flag of every entry, however many it has" (
   // The CSV puts an apostrophe before whatever a spreadsheet could take for a formula.
   expect in_csv.map(flag => flag.replace("'", "")) == in_text.map(flag => flag.replace("'", ""))
 }
+
+// The rest compares each format with the whole checklist's, less the entries that aren't wanted.
+type Party = contractor | employer | engineer
+
+data Sketch { kind: Kind, parties: List<Party>, concerns: List<Concern> }
+
+fn sketched(sketches: [Sketch]) -> Checklist {
+  model = sample()
+  entries = List.filled_by(sketches.size, at => Entry {
+    ..model.entries[0],
+    kind: sketches[at].kind,
+    statement: "Demand {at}.",
+    parties: sketches[at].parties.first_items(2).map(party => "{party.name}"),
+    flags: sketches[at].concerns.first_items(2).map(concern => Flag { concern, detail: "why" }),
+  })
+
+  Checklist { entries, passed_over: model.passed_over }
+}
+
+// Decides from a row's Who and Check, as the user did by hand.
+fn is_skipped(row: [Text], chosen: [Text]) -> Bool {
+  row[4] != ""
+    and chosen.all(party => not row[4].contains(party))
+    and not row[8].contains("Holds another demand")
+    and not row[8].contains("Unclear subject")
+}
+
+test "a selection takes other parties' entries out of each format, and changes nothing else" (
+  sketches: List<Sketch>,
+  first: Party,
+  second: Party,
+) {
+  checklist = sketched(sketches)
+  chosen: List<Text> = [first.name, second.name]
+  all_rows = csv.rows(write(checklist, :csv), ',')[1..]
+  rows = all_rows.filter(row => not is_skipped(row, chosen))
+  expect csv.rows(write(checklist, :csv, :only(chosen)), ',')[1..] == rows
+
+  ids = rows.map(row => row[0]).filter(id => id != "")
+  var document = json.decode<JsonChecklist>(write(checklist, :json))
+  document.duties.retain(each => ids.has(each.id))
+  document.prohibitions.retain(each => ids.has(each.id))
+  document.permissions.retain(each => ids.has(each.id))
+  expect json.decode<JsonChecklist>(write(checklist, :json, :only(chosen))) == document
+
+  flagged = rows.count(row => row[0] != "" and row[8] != "")
+  counts = "{flagged} to check, {all_rows.size - rows.size} left out.\n"
+  var blocks = List<Text>()
+  for block in write(checklist, :text).split_text("\n\n") {
+    if Kind.all.first_where(kind => block.starts_with(kind.plural.upper_ascii())) is some(kind) {
+      blocks.push("{kind.plural.upper_ascii()} ({rows.count(row => row[1] == kind.name)})")
+    } else if block.ends_with(" to check.\n") {
+      blocks.push("{ids.size.with_noun("entry", "entries")}, {counts}")
+    } else if not block.starts_with("[ ]") or ids.any(id => block.starts_with("[ ] {id} ")) {
+      blocks.push(block)
+    }
+  }
+
+  expect write(checklist, :text, :only(chosen)) == blocks.join("\n\n")
+}
