@@ -45,6 +45,18 @@ fn shown(checklist: Checklist, kind: Kind, selection: Selection) -> List<Numbere
   numbered
 }
 
+pub fn left_out_ids(checklist: Checklist, selection: Selection) -> Set<Text> {
+  var ids = Set<Text>()
+  if selection is :everyone { return ids }
+  for kind in Kind.all {
+    for position, entry in section(checklist, kind) {
+      if not selection.shows(entry) { ids.add(entry_id(kind, position)) }
+    }
+  }
+
+  ids
+}
+
 fn as_text(checklist: Checklist, selection: Selection) -> Text {
   claim result.bytes.starts_with(
     section_text(checklist, :duty, selection).bytes

@@ -75,6 +75,18 @@ pub fn carry_over(earlier: Sheet, today: [Row]) -> Sheet {
   Sheet { added_columns: earlier.added_columns, rows }
 }
 
+// Takes out today's rows that have these Ids, unless that would lose a response. A note may have
+// been given any Id, and a withdrawn row has none.
+pub fn leave_out(take revised: Sheet, ids: Set<Text>) -> Sheet {
+  var rest = revised
+  rest.rows.retain(row => not ids.has(row.listing.id) or row.is_note() or has_response(row))
+  rest
+}
+
+fn has_response(row: Row) -> Bool {
+  not is_blank(row.response) or not is_blank(row.earlier.response)
+}
+
 spec fn copies(row: Row, response: Text) -> Int {
   Int(row.response == response) + Int(row.earlier.response == response)
 }

@@ -1,6 +1,7 @@
 import ./checklist { extract }
 import ./fixtures { example_vocabulary }
 import ./report
+import ./selection { Selection }
 import ./sheet
 
 fn plain(tender: Str) -> Sheet {
@@ -121,11 +122,40 @@ test "a guard is no change, even if a spreadsheet has dropped it" {
   expect endings(revised(earlier, tender)) == ["Yes|unchanged|||", "Yes|unchanged|||"]
 }
 
+// The same, for a user who only answers for the Contractor.
+fn revised_for_us(earlier: Sheet, tender: Str) -> Sheet {
+  ids = report.left_out_ids(extract(tender, example_vocabulary()), Selection.only(["Contractor"]))
+  leave_out(revised(earlier, tender), ids)
+}
+
+const pay = "1.1 The Employer shall pay."
+
+test "another party's row is left out, whether it's new, unchanged, moved or changed" {
+  var earlier = plain(each("", pay, "2.1 The Employer shall pay.", "1.1 The Employer may pay."))
+  for edit row in earlier.rows { row.response = each("", " ") }
+  expect revised_for_us(earlier, pay).rows.is_empty()
+}
+
+test "but it stays while it has a response, as when its clause was ours before" {
+  expect endings(revised_for_us(answered(pay), pay)) == ["Yes|unchanged|||"]
+  once = revised_for_us(answered(dig), pay)
+  expect endings(once) == [was_dig] and once == revised(answered(dig), pay)
+  expect revised_for_us(once, pay) == once
+}
+
+test "a withdrawn row stays, and so does a note, even with the Id of a row that's left out" {
+  note = Row { listing: Listing { ..plain(pay).rows[0].listing, source: "" }, change: "ask" }
+  earlier = Sheet { added_columns: [], rows: [plain(pay).rows[0], note] }
+  expect revised_for_us(earlier, "2.1 The Engineer shall watch.").rows.map(row => row.change)
+    == ["withdrawn", "ask"]
+}
+
 // The rest follows a tender through several revisions, with responses and sorting in between.
 table LeadIn | words: Str {
   plain      | "The Contractor shall:"
   soon       | "The Contractor shall, within 7 days:"
   ban        | "The Contractor shall not:"
+  theirs     | "The Employer shall:"
 }
 
 table Ending  | words: Str {
@@ -149,7 +179,7 @@ data Draft {
 
 type Drafts = List<Draft> where it.size <= 4
 
-data Round { drafts: Drafts, is_answered: [Bool; 3], is_sorted: Bool }
+data Round { drafts: Drafts, is_answered: [Bool; 3], is_sorted: Bool, is_only_ours: Bool }
 type Rounds = List<Round> where it.size <= 6
 
 fn Draft.text(self) -> Text {
@@ -176,13 +206,21 @@ test "no response is lost, or stands against another demand" (rounds: Rounds) {
     today = plain(tender).rows
     due = responses(current.rows)
     replaced = current.rows.filter(row => row.response != "").map(row => row.earlier.response)
-    current = revised(current, tender)
+    whole = revised(current, tender)
+    expect whole.rows[..today.size].map(row => row.listing) == today.map(row => row.listing)
+    expect whole.rows[today.size..].all(row => row.change == "withdrawn")
+
+    ours = revised_for_us(current, tender)
+    expect ours.rows == whole.rows.filter(
+      row => row.listing.who != "Employer" or row.is_withdrawn() or responses([row]).size > 0
+    )
+
+    current = if round.is_only_ours { ours } else { whole }
     kept = responses(current.rows)
     expect kept == due.filter(response => kept.has(response) or not replaced.has(response))
-    expect current.rows[..today.size].map(row => row.listing) == today.map(row => row.listing)
-    expect current.rows[today.size..].all(row => row.change == "withdrawn")
 
-    for at, edit row in current.rows[..today.size] {
+    for at, edit row in current.rows {
+      if row.is_withdrawn() { continue }
       if row.response != "" {
         expect asked.get(row.response) == demand(row.listing) and row.added == [row.response]
       } else if round.is_answered[at % 3] {
