@@ -4,7 +4,8 @@ import io
 import system
 import ./checklist { Checklist, extract }
 import ./report
-import ./revision { carry_over }
+import ./revision { carry_over, leave_out }
+import ./selection { Selection }
 import ./sheet { Sheet }
 import ./vocabulary { Vocabulary }
 
@@ -15,6 +16,7 @@ data Options {
   words: cli.File,                // the obligation words, in lines such as "duty: shall, must"
   format: report.Format = :text,  // text to read, csv for a spreadsheet, or json
   previous: cli.File?,            // an earlier CSV checklist, whose responses are carried over
+  only: List<Text>,               // a party whose demands are shown, leaving out the others'
 } where previous is none or format is :csv, "--previous needs --format csv"
 
 Options is cli.Cli {
@@ -22,7 +24,8 @@ Options is cli.Cli {
   parties as "-p --parties FILE",
   words as "-w --words FILE",
   format as "-f --format",
-  previous as "--previous FILE"
+  previous as "--previous FILE",
+  only as "--only NAME"
 }
 
 // Each holds the message for the user.
@@ -52,37 +55,49 @@ fn read_vocabulary(options: Options) -> Vocabulary {
   vocabulary
 }
 
+fn read_selection(options: Options, vocabulary: Vocabulary) -> Selection {
+  Selection.of(options.only, vocabulary) catch e {
+    fail Failure.bad_input("--only: \"{e.name}\" isn't listed in {options.parties.text()}")
+  }
+}
+
 fn read_earlier(file: cli.File) -> Sheet {
   text = read_text(file.path(), file.text(), expected: "CSV")
   sheet.read(text) catch e { fail Failure.bad_input("{file.text()}: {e.message()}") }
 }
 
-// Today's rows are read from the plain CSV, so they're in the same form as the earlier ones.
-fn revised_csv(checklist: Checklist, earlier: Sheet) -> Text {
+// Today's rows are read from the plain CSV, so they're in the same form as the earlier ones. All of
+// them are paired, or one that's left out would seem to have been withdrawn.
+fn revised_csv(checklist: Checklist, earlier: Sheet, selection: Selection) -> Text {
   today = sheet.read(report.write(checklist, :csv)) catch e { panic("our own CSV: {e.message()}") }
-  sheet.write(carry_over(earlier, today.rows))
+  sheet.write(leave_out(carry_over(earlier, today.rows), report.left_out_ids(checklist, selection)))
 }
 
 fn run(options: Options) {
-  // What's printed is the whole of the checklist that `extract` made, and nothing else.
+  // What's printed is the checklist that `extract` made, for the parties named, and nothing else.
   claim if succeeds and options.previous is none {
-    any extract(_, _) returned checklist {
-      io.printed() == report.write(checklist, options.format).bytes
+    any extract(_, vocabulary) returned checklist {
+      io.printed()
+        == report.write(checklist, options.format, Selection.of(options.only, vocabulary)).bytes
     }
   }
 
   // With an earlier checklist, it's that one with the responses carried over.
   claim if succeeds and options.previous is not none {
-    any extract(_, _) returned checklist {
-      any read_earlier(_) returned earlier { io.printed() == revised_csv(checklist, earlier).bytes }
+    any extract(_, vocabulary) returned checklist {
+      any read_earlier(_) returned earlier {
+        io.printed()
+          == revised_csv(checklist, earlier, Selection.of(options.only, vocabulary)).bytes
+      }
     }
   }
 
   vocabulary = read_vocabulary(options)
+  selection = read_selection(options, vocabulary)
   checklist = extract(read_text(options.tender.path(), options.tender.text()), vocabulary)
   output = match options.previous {
-    some(file) => revised_csv(checklist, read_earlier(file))
-    none => report.write(checklist, options.format)
+    some(file) => revised_csv(checklist, read_earlier(file), selection)
+    none => report.write(checklist, options.format, selection)
   }
 
   io.with_stdout(add => add(output)) catch e {
