@@ -30,10 +30,29 @@ fn section(checklist: Checklist, kind: Kind) -> List<Entry> {
 
 fn entry_id(kind: Kind, position: Size) -> Text { "{kind.letter}{position + 1}" }
 
+proof fn is_only_id(kind: Kind, position: Size) {
+  claim every other_kind: Kind {
+    every other: Size {
+      if entry_id(other_kind, other) == entry_id(kind, position) {
+        other_kind == kind and other == position
+      }
+    }
+  }
+}
+
 data Numbered { id: Text, entry: Entry }
 
 // Entries are numbered before any is left out, so an Id doesn't depend on the selection.
 fn shown(checklist: Checklist, kind: Kind, selection: Selection) -> List<Numbered> {
+  // Each entry that's selected is there whole, with the Id of its place among all of its kind.
+  claim every position, entry in section(checklist, kind) {
+    if selection.shows(entry) { result.has(Numbered { id: entry_id(kind, position), entry }) }
+  }
+
+  // And no other is there.
+  claim result.map(each => each.entry)
+    == section(checklist, kind).filter(entry => selection.shows(entry))
+
   entries = section(checklist, kind)
   var numbered = List<Numbered>()
   for position, entry in take entries {
@@ -46,15 +65,43 @@ fn shown(checklist: Checklist, kind: Kind, selection: Selection) -> List<Numbere
 }
 
 pub fn left_out_ids(checklist: Checklist, selection: Selection) -> Set<Text> {
+  // No two entries share an Id, so one that's selected doesn't lose its row.
+  claim every kind: Kind {
+    every position, entry in section(checklist, kind) {
+      result.has(entry_id(kind, position)) == not selection.shows(entry)
+    }
+  }
+
   var ids = Set<Text>()
   if selection is :everyone { return ids }
-  for kind in Kind.all {
+  for done, kind in Kind.all {
+    invariant are_left_out(ids, checklist, selection, done, 0)
+
     for position, entry in section(checklist, kind) {
+      invariant are_left_out(ids, checklist, selection, done, position)
+
+      proof is_only_id(kind, position)
       if not selection.shows(entry) { ids.add(entry_id(kind, position)) }
     }
   }
 
   ids
+}
+
+// Whether `ids` is right for the first `sections` sections, and the first `entries` of the next.
+spec fn are_left_out(
+  ids: Set<Text>,
+  checklist: Checklist,
+  selection: Selection,
+  sections: Int,
+  entries: Int,
+) -> Bool {
+  every kind: Kind {
+    every position, entry in section(checklist, kind) {
+      is_done = Int(kind) < sections or (Int(kind) == sections and position < entries)
+      ids.has(entry_id(kind, position)) == (is_done and not selection.shows(entry))
+    }
+  }
 }
 
 fn as_text(checklist: Checklist, selection: Selection) -> Text {
@@ -74,6 +121,7 @@ fn as_text(checklist: Checklist, selection: Selection) -> Text {
   }
 
   for omission in checklist.passed_over { text.add(omission_text(omission)) }
+  prove every omission in checklist.passed_over { text.contains(omission_text(omission)) }
 
   text.add(last_line(checklist.entries, selection))
   text

@@ -78,6 +78,17 @@ pub fn carry_over(earlier: Sheet, today: [Row]) -> Sheet {
 // Takes out today's rows that have these Ids, unless that would lose a response. A note may have
 // been given any Id, and a withdrawn row has none.
 pub fn leave_out(take revised: Sheet, ids: Set<Text>) -> Sheet {
+  // No response is lost or repeated.
+  claim every response: Text {
+    is_blank(response)
+      or result.rows.sum(row => copies(row, response))
+        == (old revised).rows.sum(row => copies(row, response))
+  }
+
+  // Only a row with one of the Ids goes, and the rest are left alone.
+  claim every row in (old revised).rows { ids.has(row.listing.id) or result.rows.has(row) }
+  claim every row in result.rows { (old revised).rows.has(row) }
+
   var rest = revised
   rest.rows.retain(row => not ids.has(row.listing.id) or row.is_note() or has_response(row))
   rest
