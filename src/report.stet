@@ -75,8 +75,6 @@ pub fn left_out_ids(checklist: Checklist, selection: Selection) -> Set<Text> {
   var ids = Set<Text>()
   if selection is :everyone { return ids }
   for done, kind in Kind.all {
-    invariant are_left_out(ids, checklist, selection, done, 0)
-
     for position, entry in section(checklist, kind) {
       invariant are_left_out(ids, checklist, selection, done, position)
 
