@@ -120,3 +120,17 @@ expect_changes long reworded ',,changed,clause .*open.*,Yes' 60000
 # All of these are twins.
 sed 's/hole [0-9]*/holes/' ones > twins
 expect_changes twins twins ',Yes,unchanged,' 50000
+
+# Every other clause is the Employer's.
+printf 'Contractor\nEmployer\n' > parties
+sed '/^[0-9.]*[02468] /s/Contractor/Employer/' long > mixed
+summary=$("$PROGRAM" mixed -p parties -w words --only contractor | tail -n 1)
+test "$summary" = '30,000 entries, 0 to check, 30000 left out.'
+
+# Each duty is answered, so the Employer's stay. Its 20,000 prohibitions aren't, so they go.
+"$PROGRAM" mixed -p parties -w words -f csv | sed -E '/^"?D/,/\r$/s/,("")?\r$/,Yes\r/' > earlier
+"$PROGRAM" mixed -p parties -w words -f csv --previous earlier --only contractor |
+  tr -d '"' > revised
+test "$(grep -c ',Yes,unchanged,' revised)" = 20000
+test "$(grep -c ',unchanged,' revised)" = 40000
+test "$(grep -c ',withdrawn,' revised)" = 0
