@@ -66,8 +66,8 @@
     limits.
 15. Apart from Response, a checklist's eleven cells are the same with `--previous` as without it, in
     every row of the new checklist.
-16. With `--only`, every entry whose Who names a chosen party, or whose subject is unclear, is shown.
-    So is every entry that's flagged "Holds another demand".
+16. With `--only`, every entry whose Who names a chosen party, or whose subject is unclear, is
+    shown. So is every entry that's flagged "Holds another demand".
 17. An entry that's shown is the same with `--only` as without it, Id and all.
 
 ## Other rules that a user would notice
@@ -134,4 +134,3 @@
   Earlier column is repeated, the first is the program's and the others count as added.
 - An earlier row may stop short of the last columns. One with text beyond them is refused, as not
   being CSV.
-- `--only` leaves out only rows of today's entries. Notes and `withdrawn` rows stay, whoever they name.

@@ -45,6 +45,21 @@ options or input, and with 3 if the output couldn't be written.
 
 In both lists, case doesn't matter and `#` begins a comment line.
 
+## Only the demands that fall on you
+`--only NAME` chooses a party by any of its names in the parties list, in any case. Give it once for
+each party. If a name isn't listed, nothing is printed and the command exits with 2.
+
+    tmp/main tender.txt -p parties.txt -w words.txt --only Tenderer --only Contractor
+
+In every format, an entry is left out if its Who names only other parties, unless it's flagged
+"Holds another demand". Entries with an unclear subject stay, and so does all that's passed over.
+Entries keep their Ids, so there may be gaps. The text's headings and last line count what's shown,
+as in "2 entries, 0 to check, 1 left out."
+
+**Only Who and that flag decide.** So "The Contractor shall ensure that: (a) the Subcontractor shall
+wear boots" needs the Subcontractor to be chosen too. And "The Employer may charge the Contractor
+for delay" is left out unless the Employer is chosen.
+
 ## When the tender is revised
 `--previous` carries your responses over from an earlier CSV checklist. It needs `--format csv`.
 
@@ -73,6 +88,14 @@ Rows are paired by each of these in turn, wherever just one unpaired row on each
 Statement, Heading and Clause (here alone, twins pair in order); Statement and Heading; Statement
 and Clause; Statement; Clause, Heading and Kind; and Clause. A passed-over row pairs only with one
 that quotes the same words.
+
+With `--only`, rows are paired against the whole checklist, and then the other parties' entries are
+left out, so they aren't marked `withdrawn`.
+- **A row that has a Response or an Earlier response stays,** whoever it names, so that none is lost.
+  That also happens when your clause's number passes to another party's demand. Empty both cells,
+  and the row goes next time.
+- Any other such row goes, **with whatever is in your own columns.** It's `new` if you later choose
+  its party. Notes and `withdrawn` rows always stay.
 
 Only what's in a row is compared, so these are the limits:
 - **A change to a definition, or to a clause that's only referred to, doesn't mark the demands that
@@ -257,7 +280,7 @@ their nesting from the layout are only tested. So are finding subheadings and pa
 subheading an item is under, and the flags that they raise. That a subheading leaves an item's
 entries the same is only tested, and so is the flag for an exception in a list's last item.
 
-Proved of the whole checklist:
+Proved of the whole checklist, before `--only` leaves anything out:
 - Each obligation word that's recognized is in an entry's quotations, or in one under `PASSED OVER`.
   So is part of each sentence that's read as a condition or an exception of another, and of each
   item that's found to follow a demand's lead-in. Finding those items is only tested.
@@ -267,10 +290,10 @@ Proved of the whole checklist:
 - A quotation is exactly the tender's bytes at its offsets. Its line and column, and the clause's
   reference, are only tested.
 - No stage that deals with "save" or definitions is skipped, and they change no other role.
-- The command prints the whole report of that checklist. As text, each entry is in the section for
-  its kind, with its clause, statement, parties and quotations, and a labelled line for each
-  condition, exception and flag. The CSV and JSON, and that replacing control characters changes
-  nothing else, are only tested.
+- Without `--only`, the command prints the whole report of that checklist. As text, each entry is in
+  the section for its kind, with its clause, statement, parties and quotations, and a labelled line
+  for each condition, exception and flag. The CSV and JSON, and that replacing control characters
+  changes nothing else, are only tested.
 
 Proved of each entry:
 - It's read with every word of the lead-ins and closing words above it, and with no passage from
@@ -304,21 +327,32 @@ Proved of definitions, named items and "save":
   condition that begins with two plain words, as in "save during frost dig", a "save" that was
   taken for an exception stays one. Its other uses are only tested.
 
-Proved of `--previous`, between reading the rows and writing them:
+Proved of `--previous`, between reading the rows and writing them or applying `--only`:
 - Today's rows come first and in order, and their first ten cells are left alone.
 - No response is lost or repeated. Each is there as many times as it was, as a Response or an
   Earlier response, except that an Earlier response may go from a row that has a Response.
 - A Response in one of today's rows was the Response of an earlier row with the same Kind, Statement
-  and "May also apply" words. A row that's paired with such a row keeps its Response. Picking those
-  words out of Check, and setting aside guards and line endings to compare cells, are only tested.
+  and "May also apply" words, and both or neither have "May be an alternative". A row that's paired
+  with such a row keeps its Response. Picking those flags out of Check, and setting aside guards and
+  line endings to compare cells, are only tested.
 - A row that's read as a note or is marked `withdrawn` never pairs, and a passed-over row pairs only
   with another. That no row is paired twice is checked on every call.
 
 Which rows pair, the Change column, the Earlier clause and statement, the added columns, and reading
 and writing the CSV are only tested.
 
+Proved of `--only`:
+- An entry is selected if its Who has a chosen party or is unclear, or it's flagged "Holds another
+  demand", and otherwise it isn't. Looking a name up in the parties list is only tested.
+- The text has each selected entry in the same words as without the option, Id and all, and all
+  that's passed over. That it has no other entry, its counts, and the CSV and JSON are only tested.
+- With `--previous`, leaving rows out loses no response and changes no row. A row goes only if it has
+  one of the Ids to be left out, and a selected entry's Id is never among those. That each row has
+  its entry's Id, and that the other rows do go, are only tested.
+
 The tests are examples, models of three-level lists, lists with subheadings and lists of definitions
 in several layouts, every combination of some bans, releases, exceptions, headers and layouts, lists
 compared with and without subheadings, jumbled text, and a tender of 2,000 pages. The CSV's flags
 are compared with the text's, for every kind. Pairing is compared with a slow model, and generated
-tenders are taken through several revisions, with responses and sorting in between.
+tenders are taken through several revisions, with responses and sorting in between. Each format with
+`--only` is compared with the same one without it, on generated checklists.
