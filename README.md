@@ -273,56 +273,67 @@ a line that begins with a quoted term is a definition too, with no need for a ve
   "Interpretation" aren't recognized. Nor is a term with a space after its opening quotation mark.
 
 ## What's proved, and what's only tested
-The proofs hold for every tender and every pair of lists, whenever the program finishes. They start
-from how it has read the English. Splitting the text into words, giving each its role (obligation
-word, negative, condition and so on), pairing quotation marks, and working out the sentences and
-their nesting from the layout are only tested. So are finding subheadings and page headers, which
-subheading an item is under, and the flags that they raise. That a subheading leaves an item's
-entries the same is only tested, and so is the flag for an exception in a list's last item.
+The proofs hold for every tender and every pair of lists, whenever the program finishes. But they
+start from how it has read the English, and **that reading is only tested:**
+- Splitting the text into words, pairing quotation marks, and giving each word its role, such as
+  obligation word, negative or condition. "May" that's taken for the month is no obligation word,
+  and the "not" of "not later than" is no negative.
+- Finding the lists, and where each sentence and each demand ends. If a sentence is ended too soon,
+  the rest can be missing from the checklist, with no flag.
+- Deciding who must act. An entry can name the wrong party, or leave one out, with no flag.
+- When to flag "Holds another demand", "May be an alternative", "List without bullets" or an
+  exception in a list's last item.
+- Finding subheadings and page headers, the items under them and the flags that they raise, and that
+  a subheading leaves an item's entries the same.
 
 Proved of the whole checklist, before `--only` leaves anything out:
-- Each obligation word that's recognized is in an entry's quotations, or in one under `PASSED OVER`.
-  So is part of each sentence that's read as a condition or an exception of another, and of each
-  item that's found to follow a demand's lead-in. Finding those items is only tested.
-- Each demand that's found in an item has an entry that quotes the same words, and there are no
-  other entries. Where one demand ends and the next begins is only tested.
-- An entry names a party or is flagged as unclear. That it's the right party is only tested.
+- Each obligation word that's recognized is quoted in an entry or under `PASSED OVER`. So is at
+  least a word of each item that's found under a demand, and of each sentence that's read as a
+  condition or an exception of another.
+- Each demand that's found has an entry that quotes its words, and there are no other entries.
+- An entry names a party or is flagged as unclear.
 - A quotation is exactly the tender's bytes at its offsets. Its line and column, and the clause's
   reference, are only tested.
-- No stage that deals with "save" or definitions is skipped, and they change no other role.
-- Without `--only`, the command prints the whole report of that checklist. As text, each entry is in
-  the section for its kind, with its clause, statement, parties and quotations, and a labelled line
-  for each condition, exception and flag. The CSV and JSON, and that replacing control characters
-  changes nothing else, are only tested.
+- The rules for "save" and definitions are always applied, and set aside no word but a "save" or an
+  obligation word.
+- Without `--only`, the text has every entry, in the section for its kind, with its clause,
+  statement, parties and quotations, and a labelled line for each condition, exception and flag. The
+  CSV and JSON, and that replacing control characters changes nothing else, are only tested.
 
 Proved of each entry:
-- It's read with every word of the lead-ins and closing words above it, and with no passage from
-  elsewhere. A negative, or the first word of a condition or an exception, is in its statement if
-  it's in the demand that leads into a list above, or in closing words before any new demand. If any
-  other condition or exception above is left out, the entry is flagged. Punctuation and capitals
-  where the pieces meet, and their order, are only tested.
-- A condition or an exception that it keeps in that way is listed under the label of the word that
-  begins its phrase, and a condition inside an exception's phrase isn't listed again. Where a phrase
-  ends is only tested. A sentence that's added to the entry is in its statement and under its label.
-- A listed ban is a prohibition unless a negative is put inside it. A demand with "not" or "never"
-  straight after its obligation word, or whose subject begins with a negative, is never a duty, and
-  is a permission only if it has words such as "be required", "be liable" or "have to". Two
-  negatives that are found make a prohibition. Finding where the subject begins, finding negatives
-  in other places, and telling "shall not be liable" from "must not be liable" are only tested. So
-  is that a duty or a permission isn't taken for a prohibition.
+- Its statement keeps each negative, and the first word of each condition and exception, from the
+  demands that lead into the lists above it, and from their closing words up to any new demand. That
+  it keeps the rest of those words, and their order and punctuation, are only tested.
+- If any other condition or exception above it is left out, the entry is flagged.
+- It's read from its own item and all that's found to govern that item, and from nothing else.
+- Each condition or exception that its statement has to keep is on a `Condition` or `Exception` line,
+  as its first word decides. A condition inside an exception isn't listed again. Where each one ends
+  is only tested.
+- A sentence that's added to it, such as "This does not apply on Sundays", is in its statement, and
+  on a `Condition` or `Exception` line if it's one of those.
+
+Proved of an entry's kind, which goes by its main obligation word and not by any second one:
+- A listed ban is a prohibition, unless a negative is put inside it.
+- A demand is never a duty if "not" or "never" comes straight after that word, or its subject begins
+  with a negative. It's then a permission only if it has words such as "be required", "be liable" or
+  "have to".
+- Two negatives that are found make a prohibition.
+
+Finding the subject, finding negatives in other places, and telling "shall not be liable" from "must
+not be liable" are only tested. So is that a duty or a permission isn't taken for a prohibition.
 
 Proved of definitions, named items and "save":
-- Only an obligation word starts a demand, and none is left between paired quotation marks. Nor is
-  one left in the rest of a sentence after `"Works" means`, or in one that's found to be in a list
-  of definitions, if no bracket opens before it and it has no semicolon before any list of its own.
-  Other definitions, and finding those lists, are only tested.
-- A sentence that's read as ruling on named clauses is added to every clause that they're found to
-  mean and no other, or to none. If a number fits several clauses it may go to them as a flag.
-  Reading the names and looking them up are only tested.
-- Words such as "item (b)" or "clause 3.1(b)", outside a definition, are passed over unless they're
-  in such a sentence that was added, or in an entry as a demand's own words. Those in a list's
-  closing words don't count as its own. Other names, and an exception that names an item in the
-  middle of a demand, are only tested.
+- Only an obligation word makes a demand, and never one between paired quotation marks.
+- Nor does one in the rest of a sentence after `"Works" means`, or in a line that's found to be in a
+  list of definitions. The proof leaves out a definition that has a bracket before it, or a semicolon
+  before any list of its own. Those, and other ways of defining a term, are only tested.
+- A sentence such as "Items (a) and (b) are not required" is added to all the clauses that it's found
+  to name and no others, or else to none. If a number fits several clauses, they may get it as a
+  flag. Reading the names and looking them up are only tested.
+- Outside a definition, a name such as "item (b)" or "clause 3.1(b)" is passed over, unless its
+  sentence was added in that way or it's among a demand's own words. A list's closing words aren't a
+  demand's own. Other names, such as "item (ii)", and an exception that names an item in the middle
+  of a demand, are only tested.
 - In a sentence that ends like "shall save on fuel.", "save" is the verb. Straight before a
   condition that begins with two plain words, as in "save during frost dig", a "save" that was
   taken for an exception stays one. Its other uses are only tested.
@@ -333,22 +344,24 @@ Proved of `--previous`, between reading the rows and writing them or applying `-
   Earlier response, except that an Earlier response may go from a row that has a Response.
 - A Response in one of today's rows was the Response of an earlier row with the same Kind, Statement
   and "May also apply" words, and both or neither have "May be an alternative". A row that's paired
-  with such a row keeps its Response. Picking those flags out of Check, and setting aside guards and
-  line endings to compare cells, are only tested.
+  with such a row keeps its Response. Picking those flags out of Check, and ignoring leading
+  apostrophes and line endings when cells are compared, are only tested.
 - A row that's read as a note or is marked `withdrawn` never pairs, and a passed-over row pairs only
   with another. That no row is paired twice is checked on every call.
 
 Which rows pair, the Change column, the Earlier clause and statement, the added columns, and reading
-and writing the CSV are only tested.
+and writing the CSV are only tested. So is that a change to a demand shows in its row. If it doesn't,
+the old Response stays.
 
 Proved of `--only`:
 - An entry is selected if its Who has a chosen party or is unclear, or it's flagged "Holds another
-  demand", and otherwise it isn't. Looking a name up in the parties list is only tested.
+  demand", and otherwise it isn't. But the party or that flag can be missed, so **it isn't proved
+  that every demand on you is shown.** Looking a name up in the parties list is only tested.
 - The text has each selected entry in the same words as without the option, Id and all, and all
   that's passed over. That it has no other entry, its counts, and the CSV and JSON are only tested.
-- With `--previous`, leaving rows out loses no response and changes no row. A row goes only if it has
-  one of the Ids to be left out, and a selected entry's Id is never among those. That each row has
-  its entry's Id, and that the other rows do go, are only tested.
+- With `--previous`, leaving rows out loses no response and changes no row, and a row with a selected
+  entry's Id stays. That each row has its entry's Id, and that the other parties' rows do go, are
+  only tested.
 
 The tests are examples, models of three-level lists, lists with subheadings and lists of definitions
 in several layouts, every combination of some bans, releases, exceptions, headers and layouts, lists
