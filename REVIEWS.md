@@ -135,3 +135,179 @@ README.md or NOTES.md names each of these gaps. I tried them, and each could hur
 - **Bold labels aren't markers.** Under "shall submit:", "`**1.** A priced bill.`" is in the entry,
   which is flagged "List without bullets". But "`**2.** A bond of 5%.`" is nowhere, and changing it
   leaves the row `unchanged`. Items after Markdown's escaped `1\.` are lost too.
+
+## 2027-01-09, a second review of the same code
+I looked where the first review didn't: a second lead-in inside a list, other styles of label, wrapped
+lines, sentences that limit another clause, and other lists of words and parties. I ran the built
+program on about 400 short tenders, with the lists in examples/ unless I say otherwise. The bugs are
+numbered on from the first review's. Unless one says otherwise, the program exits with 0, raises no
+flag and passes nothing over.
+
+These showed nothing wrong:
+- No-break spaces, a form feed at the start of a line, contractions, bold or curly-quoted terms in
+  definitions, right-aligned numerals, tabs among spaces, and Markdown lists that repeat "1.".
+- With `--previous`: a change that's later undone, an emptied tender, and "or" on a line of its own.
+- Large input, each in under a second: 20,000 demands on one line, a bill of 20,000 rows, tables of
+  2,000 rows, a 4 MB embedded image, 2,000 parties, and 2,000 exceptions that name a range of clauses.
+
+### Bugs, worst first
+12. **A ban becomes its opposite, where a second lead-in follows an item.**
+
+        1.1 The Contractor shall:
+        (a) sweep; and
+        (b) lock up
+        but shall not:
+        (c) burn waste.
+
+    Item (c) is a prohibition (rules 1 and 5). It's the duty **"The Contractor shall burn waste."**, and
+    the only prohibition is "The Contractor shall not." It's the same with bullets, with the items
+    indented, and with "(b) lock up, but shall not:" on one line. It's right if a comma ends (b)'s line.
+
+    A condition or a party is lost in the same way. After "(b) lock up. If it rains, the Contractor
+    shall:", "(c) pump" has no condition. And this gives "The Employer shall pay for it", which
+    `--only Contractor` hides:
+
+        1.1 The Employer shall:
+        - supply water
+        and the Contractor shall:
+        - pay for it
+
+13. **A ban becomes its opposite in two more kinds of list.**
+
+        1.1 The Contractor shall:
+            (a) sweep the road; and
+            (b) not:
+        - burn waste.
+
+        1.1 The Contractor shall:
+        (a) neither burn waste; nor
+        (b) bury it.
+
+    Both last items are prohibitions (rule 5). They're the duties "The Contractor shall burn waste."
+    and "The Contractor shall bury it." The first also goes wrong if all the items are bullets at one
+    margin, as in pasted text: "- not do any of the following:" and then "- burn waste".
+
+14. **Every item of a list vanishes, if they're numbered ".1" or with a bare "1".**
+
+        1.1 The Tenderer shall submit:
+            .1 a priced bill; and
+            .2 a bond of 5%.
+
+        1.1 The Tenderer shall submit:
+            1 A priced bill
+            2 A bond of 5%
+
+    Each item should be in an entry or passed over (rule 4), or else the entry should be flagged "List
+    without bullets". All that either gives is "The Tenderer shall submit." If 5% becomes 20%, the row
+    is `unchanged` and keeps its Response (rule 14).
+
+    An inserted label such as "(ba)" can vanish too. Under "shall not:", "(a) dig.", "(b) fill." and
+    "(ba) blast." on three lines give nothing about blasting. Under "shall:", "(b1) not burn waste; and"
+    becomes part of the duty "(b) lock up;" above it.
+
+15. **A lead-in is dropped if its items are numbered clauses.**
+
+        4.1 In an emergency:
+            4.1.1 the Contractor may close the road.
+
+    The permission is only for an emergency (rule 1), as it is with "(a)" in place of "4.1.1". It's
+    "The Contractor may close the road.", and the emergency is nowhere, not even as a heading. So it
+    goes with "On Sundays:", "For Lot 2 only:" and "On completion of the works:". If "On Sundays:"
+    becomes "On Saturdays and Sundays:", the row is `unchanged` and keeps its Response (rule 14).
+
+16. **Where a line is wrapped changes the demand, or loses it.** In this table, ⏎ is a line break.
+
+    | Tender | Statement |
+    |-|-|
+    | `4.1 The Tenderer shall fill in and sign Annex⏎A. The Employer may keep it.` | The Tenderer shall fill in and sign Annex: The Employer may keep it. |
+    | `4.1 The Contractor shall comply with Specification⏎7.3 Earthworks, except in the north yard.` | The Contractor shall comply with Specification. |
+    | `4.1 The Contractor shall not use a crane if the wind is⏎>= 20 m/s.` | The Contractor shall not use a crane if the wind is = 20 m/s. |
+    | `4.1 The Contractor shall not use pipes of⏎> DN300.` | The Contractor shall not use pipes of DN300. |
+    | `4.1 The Contractor shall keep the store above⏎- 5 °C.` | The Contractor shall keep the store above: 5 °C. |
+
+    Each should read as it does on one line. The first is one entry, the Employer's permission, so the
+    Tenderer has no duty, and `--only Tenderer` prints "0 entries, 0 to check, 1 left out." In the
+    second, taking the exception out leaves the row `unchanged`, and a demand on the next line is
+    cited as 7.3.
+
+17. **A negative just before a listed phrase is missed, so a ban is a permission.** With the words
+    `duty: shall` and `permission: may, permitted to`:
+
+        1.1 The Contractor is not permitted to dig.
+
+    It's a prohibition (rule 5), and README.md says that negatives are seen without being listed. It's
+    a permission, flagged only "Unclear subject". So is "does not have the right to assign the
+    contract" with `permission: have the right to`. With `duty: have to`, "does not have to dig" is a
+    duty.
+
+18. **A list's exception is dropped, if it's a paragraph in brackets or a note.**
+
+        1.1 The Contractor shall not:
+        (a) dig; or
+        (b) fill.
+
+        (Unless the Engineer agrees.)
+
+    Both items should have it (rule 1), or it should be passed over. It's nowhere. Nor is "Note: except
+    in an emergency.", nor "Neither applies in an emergency." straight below (b), nor the Markdown
+    footnote in "shall not dig.[^1]" and "[^1]: Except in an emergency." A paragraph that's just
+    "Except in an emergency." is kept.
+
+19. **A demand is given an exception that it doesn't have.**
+    - "4.1 Clause 4.2 of the Highways Code does not apply." is about another document, so it should be
+      passed over. It becomes the Exception of this tender's "4.2 The Contractor shall fence the site."
+    - "1.1 The Contractor shall employ painters. These must not apply paint in rain." has a ban, with
+      an unclear subject, as it does with "They". There's no prohibition, and that sentence is the
+      Exception of the duty to employ painters.
+
+20. **Lines with no full stop and no "The" trade their words.**
+
+        Contractor shall keep the haul road free of mud during the day and at night
+        Contractor may use a breaker
+
+    These are two demands, as they are with "The Contractor". The duty loses "and at night", and the
+    permission is "At night Contractor may use a breaker." Such words pile up from line to line: 2,000
+    lines of "Contractor shall dig trench number 1 to the depth shown on the drawings and in the bill"
+    took 40 s and printed 99 MB.
+
+21. **"; or," isn't seen as a choice.** Under "1.1 The Contractor shall provide:", "(a) a crane; or,"
+    and "(b) a hoist." should both be flagged "May be an alternative". Neither is, and if "or," becomes
+    "and,", both rows are `unchanged` and keep their Responses (rule 14). "; or alternatively" and
+    "(b) or a hoist" raise no flag either.
+
+22. **`--only Contractor` hides three more of the Contractor's duties** (see bugs 1 to 3). Who should
+    have the Contractor or be unclear (rule 6), or the entry should be flagged "Holds another demand".
+    Who is "Employer", "Employer" and "Engineer":
+
+        1.1 The Employer shall sign the deed, as shall the Contractor.
+        1.1 The Employer shall provide water, and the Contractor electricity.
+        1.1 The Project Manager of the Contractor shall attend each meeting.
+
+23. **"Not exceeding" turns a duty into a prohibition.** "1.1 The Contractor shall, at intervals not
+    exceeding 7 days, inspect the scaffold." is a duty, since README.md says that a negative in a
+    description bans nothing. It's listed as a prohibition. So are "shall, within a period not
+    exceeding 7 days, repair the road" and "shall, not more frequently than monthly, submit an invoice".
+
+24. **A definition's second sentence makes a duty.** `4.1 "Completion" means the day when the works are
+    whole. It includes anything that the Contractor shall hand over.` demands nothing (rule 2). It gives
+    a duty on the Contractor, even under the title "Definitions".
+
+### For the owner to decide
+README.md or NOTES.md names or allows each of these. I tried them, and each could hurt a user.
+- **A slip in the list of words silently loses demands.** `duty: shall, must # the usual ones` finds no
+  "must". `duty: shall; must` and `duty: "shall", "must"` find nothing at all. Each exits with 0.
+- **Listing `prohibition: shall not` turns releases into bans.** "Shall not be required to paint" and
+  "shall not be liable for delay" are then prohibitions, with no flag.
+- **A subheading doesn't change the kind.** Under "shall do the following:", "(b) burn waste" below
+  "Prohibited work" is a duty, with no flag.
+- **A table's figures aren't compared.** Below "shall pay the damages below.", a table's 5% can become
+  15%, and the row is `unchanged`.
+- **Unmarked lines with no colon above them are lost.** "Shall provide the following." and then the
+  paragraphs "A crane." and "A hoist." give an entry with neither, and no flag.
+- **A demand that looks like a definition gets no entry.** `The "Plan" shall include a risk assessment.`
+  is only passed over, as "inside a definition".
+- **A page's header joins the item above it.** If "Tender, page 4 of 9" becomes "page 5 of 9" between
+  (a) and (b), (a) is `changed` and has to be answered again.
+- **A response can land on its twin.** Sections "1 Bridge" and "2 Tunnel" both say "shall name a
+  foreman". If the first goes and the second becomes "1 Tunnel works", the bridge's Response stands
+  against the tunnel's demand, as `moved`.
