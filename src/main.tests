@@ -1585,3 +1585,110 @@ test "--only loses no response when our clause's number passes to another party"
     """
   expect_revision(earlier, input, expected, " --only Contractor")
 }
+
+test "a lead-in that ends an item carries its ban down to the items that follow" with scenarios {
+  input = """
+    1.1 If the road is open, the Contractor shall:
+        (a) sweep; and
+        (b) lock up, but shall not:
+        (c) burn waste; or
+        (d) bury it.
+    """
+  expected = """
+    DUTIES (2)
+
+    [ ] D1  1.1(a)
+        If the road is open, the Contractor shall sweep.
+        Who:       Contractor
+        Condition: If the road is open
+        Source:    1:5 "If the road is open, the Contractor shall"
+                   2:9 "sweep"
+
+    [ ] D2  1.1(b)
+        If the road is open, the Contractor shall lock up.
+        Who:       Contractor
+        Condition: If the road is open
+        Source:    1:5 "If the road is open, the Contractor shall"
+                   3:9 "lock up"
+
+    PROHIBITIONS (2)
+
+    [ ] N1  1.1(c)
+        If the road is open, the Contractor shall not burn waste.
+        Who:       Contractor
+        Condition: If the road is open
+        Source:    1:5 "If the road is open, the Contractor"
+                   3:22 "shall not"
+                   4:9 "burn waste"
+
+    [ ] N2  1.1(d)
+        If the road is open, the Contractor shall not bury it.
+        Who:       Contractor
+        Condition: If the road is open
+        Source:    1:5 "If the road is open, the Contractor"
+                   3:22 "shall not"
+                   5:9 "bury it"
+
+    PERMISSIONS (0)
+
+    4 entries, 0 to check.
+
+    """
+  expect_checklist(input, expected)
+}
+
+test "it carries its party and its condition down too" with scenarios {
+  input = """
+    1.2 The Employer shall:
+    - supply water
+    and the Contractor shall:
+    - pay for it
+
+    1.3 The Contractor shall:
+    (a) sweep; and
+    (b) lock up. If it rains, the Contractor shall:
+    (c) pump.
+    """
+  expected = """
+    DUTIES (5)
+
+    [ ] D1  1.2 bullet 1
+        The Employer shall supply water.
+        Who:       Employer
+        Source:    1:5 "The Employer shall"
+                   2:3 "supply water"
+
+    [ ] D2  1.2 bullet 2
+        The Contractor shall pay for it.
+        Who:       Contractor
+        Source:    3:5 "the Contractor shall"
+                   4:3 "pay for it"
+
+    [ ] D3  1.3(a)
+        The Contractor shall sweep.
+        Who:       Contractor
+        Source:    6:5 "The Contractor shall"
+                   7:5 "sweep"
+
+    [ ] D4  1.3(b)
+        The Contractor shall lock up.
+        Who:       Contractor
+        Source:    6:5 "The Contractor shall"
+                   8:5 "lock up"
+
+    [ ] D5  1.3(c)
+        If it rains, the Contractor shall pump.
+        Who:       Contractor
+        Condition: If it rains
+        Source:    8:14 "If it rains, the Contractor shall"
+                   9:5 "pump"
+
+    PROHIBITIONS (0)
+
+    PERMISSIONS (0)
+
+    5 entries, 0 to check.
+
+    """
+  expect_checklist(input, expected)
+}
