@@ -38,7 +38,8 @@
   sharpened. README.md names each of them.
 
 ## Rules that must always hold
-1. An item keeps every negative, condition and exception from the lists above it.
+1. An item keeps every negative, condition and exception from the lists above it. Within README.md's
+   limits, it keeps those and the party of any other words that lead into it.
 2. An obligation word inside a quoted definition creates no duty.
 3. Every entry cites its clause, and its quotations are the tender's exact words.
 4. No demand vanishes: an obligation word, or an item of a demand's list, is in an entry or is
@@ -74,6 +75,7 @@
 - A list of conditions or exceptions ("unless: (a) …; and (b) …") stays whole in one entry. So does
   a list that might be one. An item of a "provided that:" list that has an obligation word gets an
   entry of its own too.
+- After "(h) …, but shall not:", an (i) is a letter and not a numeral if (j) lines up below it.
 - With subheadings, a list stays whole only if it plainly finishes a condition or an exception.
 - Closing words or a sentence such as "This does not apply …" between two groups govern only the
   group above. At the end of the last group they govern the whole list.

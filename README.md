@@ -166,6 +166,20 @@ These are the limits:
 - A comma may divide a series, so "stop, if it rains, hails or snows" is flagged, and so is "submit,
   if the Engineer asks, the plans and the drawings". A series with no "and" or "or" isn't seen.
 
+### A second lead-in
+A demand that ends an item with a colon, and has no list beneath it, leads into the items that
+follow. After "(b) lock up, but shall not:", "(c) burn waste" is a prohibition, cited as (c). It
+reads as it would on its own line after a comma. After a full stop it's a new sentence, which has
+neither the first lead-in's conditions nor its negative.
+- It governs the rest of the list, up to the next lead-in. So an item that only wants an answer, as
+  "(a) The Tenderer shall state its price:" does, runs on into the next and has no entry of its own.
+- If the item has an obligation word of its own before that demand, the items that follow are read as
+  if they were beneath it, and an exception that names it reaches them too.
+- So they are if it has no obligation word, but begins or ends with "not" or "never", ends with
+  "except" or the like, or is only a condition with no comma ("if it rains:").
+- **Nothing else leads on,** and there's no flag. That leaves out a lead-in with no colon, "at
+  night:", "provide the following:" and "a plan, which shall show:".
+
 ### Subheadings
 A subheading carries the demand down. Each item is read with the lead-in, its own subheading and the
 list's closing words: "The Tenderer shall submit the following: Commercial envelope: the priced

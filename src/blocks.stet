@@ -49,7 +49,25 @@ pub fn find_blocks(words: [Word]) -> List<Block> {
     at = next
   }
 
+  for index in 2..blocks.size {
+    if is_letter_i(words, blocks[index - 2..=index])
+        and edit blocks[index - 1].marker is some(own) {
+      own.style = :item(own.positions().filter(position => position.ordinal != 1))
+    }
+  }
+
   blocks
+}
+
+// After "(h) lock up, but shall not:", an (i) is no numeral if (j) comes next and lines up with it.
+fn is_letter_i(words: [Word], three: [Block]) -> Bool {
+  [above, own, below] = three else return false
+  own.marker?.label is some("i" | "I")
+    and below.marker?.label is some("j" | "J")
+    and own.indent == below.indent
+    and words[above.text.start..above.text.end].any(
+      word => word.is_obligation() or word.is_limiting()
+    )
 }
 
 // Whether a number has a paragraph to itself, in the middle of a list or out of step with the

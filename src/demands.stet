@@ -92,7 +92,7 @@ fn start_of_next(reading: Reading, current: Demand, previous: Size, at: Size) ->
 }
 
 // Searches `from..=to` backward.
-fn last_where(from: Size, to: Size, is_wanted: fn(Size) -> Bool) -> Size? {
+pub fn last_where(from: Size, to: Size, is_wanted: fn(Size) -> Bool) -> Size? {
   for at in reverse from..to + 1 {
     if is_wanted(at) { return at }
   }

@@ -1,2 +1,224 @@
 // Finds a lead-in that ends an item with no list beneath it, as in "(b) lock up, but shall not:",
 // and puts the items that follow under it. They're still cited by their own labels.
+import ./blocks { is_mid_phrase }
+import ./demands { find_demands, is_subordinate, last_where }
+import ./grammar { conjunctions }
+import ./outline { Clause, Paragraph, Piece, cut_short, last_paragraph }
+import ./parts { Passage }
+import ./phrases { is_conjunction, party_before }
+import ./provisions { has_obligation, within }
+import ./reading { Reading }
+import ./sentences { split_sentences }
+import ./subheadings { follows_colon, subheading_before }
+import ./subjects { find_verb }
+import ./tokens { Span }
+import ./words { Word, key_at }
+
+// What an item passes down. It governs the items that follow, up to one that's at least as strong.
+type Strength = limit | negative | demand
+
+type LeadIn =
+  | second(Paragraph)  // A new demand, which takes over from the one above the list.
+  | whole(Strength)    // The item itself, which reads as if the others were beneath it.
+
+// Rewrites the body of one clause.
+type Placer {
+  demand: Span?,  // The nearest text above that has an obligation word.
+  body: List<Piece> = [],
+  host: Host? = none,
+}
+
+// An item that's a lead-in, and the items that have followed it so far.
+data Host { clause: Size, strength: Strength, items: List<Size> = [] }
+
+pub fn place_lead_ins(words: [Word], edit clauses: List<Clause>) {
+  var demands: List<Span?> = List.filled_by(clauses.size, _ => none)
+  for index in 0..clauses.size {
+    pieces = replace(edit clauses[index].body, [])
+    var placer = Placer { demand: demands[index] }
+    for at, piece in pieces {
+      if item_at(clauses, pieces, at) is some(item) {
+        demands[item] = placer.demand
+        placer.add_item(
+          words,
+          edit clauses,
+          item,
+          previous: item_at(clauses, pieces, at - 1),
+          is_last: item_at(clauses, pieces, at + 1) is none,
+        )
+      } else {
+        placer.add_other(words, edit clauses, piece)
+      }
+    }
+
+    placer.close_host(edit clauses)
+    clauses[index].body = take placer.body
+  }
+}
+
+fn item_at(clauses: [Clause], pieces: [Piece], at: Int) -> Size? {
+  :clause(item) = (try pieces.get(at)) else return none
+  if clauses[item].is_item and not clauses[item].is_group() { item } else { none }
+}
+
+fn Placer.add_other(edit self, words: [Word], edit clauses: List<Clause>, piece: Piece) {
+  @close_host(edit clauses)
+  if piece is :text(paragraph) and has_obligation(words, paragraph.span) {
+    @demand = paragraph.span
+  }
+
+  @body.push(piece)
+}
+
+fn Placer.add_item(
+  edit self,
+  words: [Word],
+  edit clauses: List<Clause>,
+  item: Size,
+  previous: Size?,
+  is_last: Bool,
+) {
+  // A second lead-in below an item's own demand is placed when that item's body is rewritten.
+  host_demand = if @host is some(host) and host.strength is :demand {
+    last_paragraph(clauses, host.clause)
+  } else {
+    none
+  }
+
+  lead_in = if is_last {
+    none
+  } else {
+    find_lead_in(words, clauses, item, previous, host_demand else @demand)
+  }
+
+  if lead_in is some(:whole(strength))
+      and not (@host is some(host) and Int(host.strength) > Int(strength)) {
+    @close_host(edit clauses)
+    @body.push(:clause(item))
+    @host = Host { clause: item, strength }
+    return
+  }
+
+  if edit @host is some(host) { host.items.push(item) } else { @body.push(:clause(item)) }
+  if lead_in is some(:second(paragraph)) and host_demand is none {
+    cut_short(edit clauses, item, paragraph.span.start)
+    @add_other(words, edit clauses, :text(paragraph))
+  }
+}
+
+fn Placer.close_host(edit self, edit clauses: List<Clause>) {
+  host = @host.take() else return
+  end = clauses[host.items.last() else return].span.end
+  var last = host.clause
+  loop {
+    clauses[last].span.end = end
+    some(:clause(inner)) = clauses[last].body.last() else break
+    last = inner
+  }
+
+  for item in host.items { clauses[last].body.push(:clause(item)) }
+}
+
+// `demand` is the text that leads in to the item's own list.
+fn find_lead_in(
+  words: [Word],
+  clauses: [Clause],
+  item: Size,
+  previous: Size?,
+  demand: Span?,
+) -> LeadIn? {
+  paragraph = try last_paragraph(clauses, item)
+  if not ends_with_colon(words, paragraph) { return none }
+
+  sentence = try split_sentences(words, paragraph).last()
+  if not has_own_demand(words, sentence) {
+    return :whole(try limit_strength(within(words, sentence)))
+  }
+
+  above = demand else return :whole(:demand)
+  is_new_sentence =
+    key_at(words, sentence.start - 1) == "." and not starts_item(clauses, item, sentence.start)
+  start = if is_new_sentence {
+    sentence.start
+  } else {
+    last_demand_start(words, above, sentence) else return :whole(:demand)
+  }
+
+  // The demand above the list only gives way once some words have completed it.
+  before = if starts_item(clauses, item, start) {
+    clauses[previous else return :whole(:demand)].span
+  } else {
+    Span { start: clauses[item].span.start, end: start }
+  }
+
+  if has_own_demand(words, before) { return :whole(:demand) }
+  :second(Paragraph {
+    span: Span { ..sentence, start },
+    reference: clauses[item].reference,
+    continues_sentence: not is_new_sentence,
+  })
+}
+
+// A page's header or a subheading may come between the colon and the next item.
+fn ends_with_colon(words: [Word], text: Span) -> Bool {
+  follows_colon(words, text.end)
+    or (subheading_before(words, text.end) is some(line)
+      and line.start > text.start
+      and follows_colon(words, line.start))
+}
+
+fn starts_item(clauses: [Clause], item: Size, at: Size) -> Bool {
+  clauses[item].body.first() is some(:text(paragraph)) and paragraph.span.start == at
+}
+
+// "Send a plan, which shall be signed" has none.
+fn has_own_demand(words: [Word], span: Span) -> Bool {
+  reading = Reading.of(words, [Passage { span, part: 0 }])
+  find_demands(reading).any(demand => not is_subordinate(reading, demand.head))
+}
+
+// As in "not do the following:", "lock up, but not:" and "if it rains:". A form's "Company No:" and
+// "if a company, its number:" lead into nothing.
+fn limit_strength(text: [Word]) -> Strength? {
+  last = try text.last_where(word => word.token.is_word)
+  if text[0].key() is "not" | "never" or last.key() is "not" | "never" { return :negative }
+
+  is_only_limit = text[0].is_qualifier() and not text.any(word => word.key() == ",")
+  if is_only_limit or last.role is :qualifier(:exception) { :limit } else { none }
+}
+
+// Returns where an item's last demand starts, with any "but" before it. It's none if the words
+// before that may only say when or where, as "at night" does.
+fn last_demand_start(words: [Word], lead_in: Span, sentence: Span) -> Size? {
+  reading = Reading.of(words, [
+    Passage { span: lead_in, part: 0, leads_in: true },
+    Passage { span: sentence, part: 1 },
+  ])
+  first = lead_in.end - lead_in.start
+  demand = try find_demands(reading).last()
+  var start = demand.span.start
+  if start == first {
+    start = last_where(first + 1, demand.head, at => is_plain_joint(reading, at, demand.head))
+      else return sentence.start
+  }
+
+  while start > first and conjunctions.has(reading.key(start - 1)) { start -= 1 }
+  is_apart = start == first
+    or (start > first
+      and reading.key(start - 1) != ":"
+      and find_verb(reading, Span { start: first, end: start }) is not none)
+  if is_apart { reading.words[start].index } else { none }
+}
+
+// As in "fill, but on Sundays shall not", "fill, and waste shall be", or a new line that begins
+// "the Employer shall". Elsewhere these aren't taken to divide two demands.
+fn is_plain_joint(reading: Reading, at: Size, head: Size) -> Bool {
+  if is_conjunction(reading, at) {
+    reading.key(at) == "but"
+      or (reading.key(at - 1) == "," and party_before(reading, at - 1) is none)
+  } else {
+    reading.words[at].token.starts_line()
+      and party_before(reading, head) == at
+      and not is_mid_phrase(reading.words, at)
+  }
+}

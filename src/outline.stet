@@ -12,7 +12,8 @@ import ./words { Word, key_at, role_at }
 pub data Paragraph {
   span: Span,
   reference: Text,
-  is_definition: Bool = false,  // It's one by its place in a list of them.
+  is_definition: Bool = false,       // It's one by its place in a list of them.
+  continues_sentence: Bool = false,  // It's a second lead-in, whatever its first letter.
 }
 
 // `previous` is the one before it in the same list.
@@ -370,7 +371,7 @@ pub fn last_paragraph(clauses: [Clause], index: Size) -> Span? {
   paragraph.span
 }
 
-// Ends a clause at `end`, which is inside its last paragraph.
+// Ends a clause at `end`, which is inside its last paragraph or at its start.
 pub fn cut_short(edit clauses: List<Clause>, index: Size, end: Size) {
   var last = index
   loop {
@@ -380,4 +381,5 @@ pub fn cut_short(edit clauses: List<Clause>, index: Size, end: Size) {
   }
 
   if edit clauses[last].body.last() is some(:text(paragraph)) { paragraph.span.end = end }
+  clauses[last].body.retain(piece => not (piece is :text(paragraph) and paragraph.span.is_empty()))
 }

@@ -35,7 +35,7 @@ pub fn provisions_of(words: [Word], clauses: [Clause], index: Size) -> List<Prov
       :text(paragraph) => for span in split_sentences(words, paragraph.span) {
         if edit provisions.get(latest) is some(:sentence(open))
             and not paragraph.is_definition
-            and open.is_closed_by(words, span) {
+            and (paragraph.continues_sentence or open.is_closed_by(words, span)) {
           open.runs.push(Run { text: span })
           open.span.end = span.end
         } else {

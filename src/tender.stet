@@ -2,6 +2,7 @@
 import ./definitions { mark_definitions }
 import ./glossary { split_glossaries }
 import ./inline_lists { split_inline_lists }
+import ./lead_ins { place_lead_ins }
 import ./listed_items { find_listed_items }
 import ./outline { Clause, outline }
 import ./parts { Part }
@@ -77,6 +78,7 @@ pub spec fn is_kept(word: Word, kept: Word) -> Bool {
 
 fn find_clauses(words: [Word]) -> List<Clause> {
   var clauses = outline(words)
+  place_lead_ins(words, edit clauses)
   split_inline_lists(words, edit clauses)
   clauses
 }
