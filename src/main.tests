@@ -1692,3 +1692,59 @@ test "it carries its party and its condition down too" with scenarios {
     """
   expect_checklist(input, expected)
 }
+
+test "items may be numbered .1, or with a bare 1" with scenarios {
+  input = """
+    1.1 The Tenderer shall submit:
+        .1 a priced bill; and
+        .2 a bond of 5%.
+
+    1.2 The Contractor shall not use:
+        1 A crane
+        2 A hoist
+
+    2 Waste
+
+    2.1 The Contractor shall sweep.
+    """
+  expected = """
+    DUTIES (3)
+
+    [ ] D1  1.1(1)
+        The Tenderer shall submit a priced bill.
+        Who:       Tenderer
+        Source:    1:5 "The Tenderer shall submit"
+                   2:8 "a priced bill"
+
+    [ ] D2  1.1(2)
+        The Tenderer shall submit a bond of 5%.
+        Who:       Tenderer
+        Source:    1:5 "The Tenderer shall submit"
+                   3:8 "a bond of 5%"
+
+    [ ] D3  2.1 (Waste)
+        The Contractor shall sweep.
+        Who:       Contractor
+        Source:    11:5 "The Contractor shall sweep"
+
+    PROHIBITIONS (2)
+
+    [ ] N1  1.2(1)
+        The Contractor shall not use a crane.
+        Who:       Contractor
+        Source:    5:5 "The Contractor shall not use"
+                   6:7 "A crane"
+
+    [ ] N2  1.2(2)
+        The Contractor shall not use a hoist.
+        Who:       Contractor
+        Source:    5:5 "The Contractor shall not use"
+                   7:7 "A hoist"
+
+    PERMISSIONS (0)
+
+    5 entries, 0 to check.
+
+    """
+  expect_checklist(input, expected)
+}
