@@ -44,7 +44,7 @@
 3. Every entry cites its clause, and its quotations are the tender's exact words.
 4. No demand vanishes: an obligation word, or an item of a demand's list, is in an entry or is
    listed as passed over. Only `--only` may then leave an entry out, and it hides nothing that's
-   passed over.
+   passed over. README.md gives the limits on finding items.
 5. A prohibition is never shown as a duty or a permission, within README.md's limits.
 6. An entry names who must act, or is flagged as unclear.
 7. An exception that names an item is in that item's entries and no others, or else is listed as

@@ -37,7 +37,7 @@ options or input, and with 3 if the output couldn't be written.
 
 ## Input
 - **The tender** is English plain text or Markdown in UTF-8, or `-` for standard input. Clauses may
-  be numbered like `4.2`, and items marked `(a)`, `i.`, `1)` or by bullets, to any depth.
+  be numbered like `4.2`, and items marked `(a)`, `i.`, `1)`, `.1` or by bullets, to any depth.
 - **The parties** are one to a line, with any other names after a colon: `Tenderer: Bidder`.
 - **The words** are in lines such as `duty: shall, must`, `prohibition: is prohibited from` and
   `permission: may`. Negatives are seen without being listed. `condition:` and `exception:` lines
@@ -165,6 +165,16 @@ These are the limits:
   if asked, a survey" raises a needless one.
 - A comma may divide a series, so "stop, if it rains, hails or snows" is flagged, and so is "submit,
   if the Engineer asks, the plans and the drawings". A series with no "and" or "or" isn't seen.
+
+### Labels
+Items numbered ".1" and ".2" are read and cited as "(1)" and "(2)" are. So are indented lines after
+a colon that count up from a bare "1".
+- A bare "1" needs a "2" that lines up below it. Otherwise it's taken for a quantity, and the entry
+  is flagged "List without bullets". Quantities or dates that do count up, as "1 crane" and "2 vans"
+  do, are taken for labels, so **their numbers are only in the citation.**
+- Bare numbers have to be further in than their lead-in, or than the clause above. **At the margin
+  they're taken for clauses, and a line such as "1 A priced bill" is lost with no flag.** So is one
+  with no "2" below it, if it comes before the tender's first clause or heading.
 
 ### A second lead-in
 A demand that ends an item with a colon, and has no list beneath it, leads into the items that

@@ -1,10 +1,12 @@
 // Cuts a tender into blocks: runs of text that begin with a marker, or that layout sets apart.
 // The hard part is that a wrapped line can begin with something that only looks like a marker.
+part bare_numbers
+
 import ./grammar { auxiliaries, conjunctions, determiners, prepositions, pronouns, word_set }
-import ./markers { Marker, Position, is_next_number, read_marker }
+import ./markers { Marker, Position, is_next_number, numbered_item, read_marker }
 import ./riders { is_in_ruling, is_ruling, starts_ruling }
 import ./sentences { ends_sentence }
-import ./subheadings { subheading_before }
+import ./subheadings { follows_colon, subheading_before }
 import ./tokens { Span }
 import ./words { Word, key_at }
 
@@ -21,6 +23,8 @@ type History {
   clause_number: Text = "0",
   expected: Set<Position> = Set(),
   in_clause: Set<Position> = Set(),  // Those of the items since the latest clause began.
+  clause_indent: Size? = none,
+  bare_numbers: Map<Size, Int> = Map(),  // The latest of each open list of them, by its indent.
 }
 
 pub fn find_blocks(words: [Word]) -> List<Block> {
@@ -33,7 +37,7 @@ pub fn find_blocks(words: [Word]) -> List<Block> {
 
     current: read Block? = blocks.last()
     marker = marker_at(words, at, current, history)
-    if marker is some(found) { history.record(found) }
+    if marker is some(found) { history.record(found, words[at].token.indent) }
 
     is_new = marker is not none or not (current is some(block) and continues(block, words, at))
     next = at + (marker?.size else 1)
@@ -81,7 +85,9 @@ fn is_page_number(words: [Word], at: Size, history: History) -> Bool {
     // In "(a) the number of cranes:" and then "4", the number is the item's own.
     positions = marker.positions()
     if key_at(words, at - 1) == ":" {
-      return marker.label.ends_with(".1") or positions.any(position => position.ordinal == 1)
+      return marker.label.ends_with(".1")
+        or marker.label == "1"
+        or positions.any(position => position.ordinal == 1)
     }
 
     is_unfinished = key_at(words, at - 1) != "." and ends_item(words, at)
@@ -108,15 +114,18 @@ fn is_beside_subheading(words: [Word], at: Size) -> Bool {
 
 fn starts_item(words: [Word]) -> Bool { read_marker(words)?.style is some(:item(_)) }
 
-fn History.record(edit self, marker: Marker) {
+fn History.record(edit self, marker: Marker, indent: Size) {
+  @bare_numbers.retain((list_indent, _) => marker.style is :item(_) and list_indent <= indent)
   match marker.style {
     :item(positions) => for position in positions {
       @expected.add(position.next())
       @in_clause.add(position)
       if position.is_clause_number() { @clause_number = marker.label }
+      if position.series.frame == "" { @bare_numbers[indent] = position.ordinal }
     }
     :heading(_) | :clause_number => {
       @in_clause = Set()
+      @clause_indent = indent
       if not marker.label.is_empty() { @clause_number = marker.label }
     }
   }
@@ -132,7 +141,8 @@ fn History.is_in_sequence(self, marker: Marker) -> Bool {
 
 fn marker_at(words: [Word], at: Size, current: read Block?, history: History) -> Marker? {
   // One line may have two, as in "4.1 (a) The Contractor".
-  follows_marker = current is some(block) and block.text.is_empty() and key_at(words, at) == "("
+  follows_marker =
+    current is some(block) and block.text.is_empty() and key_at(words, at) is "(" | ".1"
   if not words[at].token.starts_line() and not follows_marker { return none }
 
   marker = try read_marker(words[at..])
@@ -141,6 +151,12 @@ fn marker_at(words: [Word], at: Size, current: read Block?, history: History) ->
       and (is_in_inline_list(words, at, marker, block)
         or rules_on_item(words, at, marker, block, history)) {
     return none
+  }
+
+  if current is some(block)
+      and marker.size == 1
+      and read_bare_number(words, at, block, history) is some(bare) {
+    return if bare is :label { numbered_item(marker.label, frame: "") } else { none }
   }
 
   is_set_apart = words[at].token.gap is :blank_line or ends_item(words, at)
@@ -159,6 +175,8 @@ fn marker_at(words: [Word], at: Size, current: read Block?, history: History) ->
         and marker.label.cut_last('.').0 == history.clause_number.cut_last('.').0
         and key_at(words, at - 1) != ":")
       or (is_capitalized and (is_set_apart or not is_mid_phrase(words, at)))
+    :item(_) if is_fraction(words, at) and not (is_set_apart and history.is_in_sequence(marker)) =>
+      false
     :heading(_) | :item(_) => history.is_in_sequence(marker)
       or is_set_apart
       or follows_subheading(words, at, marker)
@@ -209,6 +227,12 @@ fn is_quantity(words: [Word], at: Size, marker: Marker) -> Bool {
   previous = key_at(words, at - 1)
   units.has(key_at(words, at + 1))
     or ((prepositions.has(previous) or previous == "than") and not marker.label.ends_with(".1"))
+}
+
+// As in "a gap of" and then ".1 mm".
+fn is_fraction(words: [Word], at: Size) -> Bool {
+  words[at].key().starts_with(".")
+    and (units.has(key_at(words, at + 1)) or key_at(words, at - 1) is "of" | "than")
 }
 
 // Reads a label such as (a), wherever it stands in its line.

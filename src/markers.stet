@@ -4,6 +4,7 @@ import ./words { Word, key_at }
 pub type Digits = arabic | letters | capitals | roman | capital_roman | bullet
 
 // Items belong to one list only if they're written alike. `frame` is "()", ")", "." or the bullet.
+// It's ".1" for a number with a point before it, and empty for a bare one.
 pub data Series { digits: Digits, frame: Text }
 
 // Every bullet has the ordinal 1.
@@ -77,6 +78,8 @@ fn read_item(words: [Word]) -> Marker? {
     return Marker { style: :item([position]), label: "", size: 1 }
   }
 
+  if first.key().strip_prefix(".") is some(digits) { return numbered_item(digits, frame: ".1") }
+
   is_enclosed = first.key() == "("
   at = if is_enclosed { 1 } else { 0 }
   closing = try words.get(at + 1)
@@ -88,6 +91,16 @@ fn read_item(words: [Word]) -> Marker? {
   if positions.is_empty() { return none }
   spelling = if label.token.is_capitalized { label.key().upper_ascii() } else { "{label.key()}" }
   Marker { style: :item(positions), label: spelling, size: at + 2 }
+}
+
+// Reads a label that's one word.
+pub fn numbered_item(digits: Str, frame: Str) -> Marker? {
+  position = Position {
+    series: Series { digits: :arabic, frame },
+    ordinal: try small_number(digits),
+  }
+
+  Marker { style: :item([position]), label: digits, size: 1 }
 }
 
 // Text that's copied from a word processor has "o", and glyphs from the private use area.

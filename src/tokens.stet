@@ -58,7 +58,7 @@ pub fn tokenize(text: Str) -> List<Token> {
       if text[at..at + size].bytes.any(byte => byte.is_digit()) { follows_page_number = true }
       at += size
     } else {
-      is_word = starts_word(text, at)
+      is_word = starts_word(text, at) or (gap is not :touching and starts_fraction(text[at..]))
       end = if is_word { word_end(text, at) } else { at + char.utf8_size() }
       spelling = text[at..end]
       key = key_of(spelling, is_word, is_contracted: is_contraction(text[end..]))
@@ -125,6 +125,9 @@ fn starts_word(text: Str, at: Size) -> Bool {
   char_at(text[at..].first_bytes(8).trim_start_chars(emphasis), 0) is some(first)
     and is_alphanumeric(first)
 }
+
+// As ".5" does, whether it's a quantity or an item's number.
+fn starts_fraction(text: Str) -> Bool { text.starts_with(".") and text.get(1) is some('0'..='9') }
 
 // "Sub-contractor", "Contractor's", "and/or", "4.2" and "1,000" are each one word. "Mustn't" and
 // "cannot" are two, so that their negative is seen.
