@@ -1748,3 +1748,53 @@ test "items may be numbered .1, or with a bare 1" with scenarios {
     """
   expect_checklist(input, expected)
 }
+
+test "--only keeps a passive duty that another party only approves or guides" with scenarios {
+  input = """
+    3.1 Method statements shall be submitted for approval by the Engineer.
+    3.2 The Contractor shall be guided by the Engineer.
+    3.3 Samples shall be sent to the Engineer by the Contractor.
+    3.4 Records shall be kept open to inspection by the Engineer.
+    3.5 Tests shall be paid for by the Contractor.
+    3.6 Water shall be supplied by the Employer.
+    """
+  expected = """
+    DUTIES (5)
+
+    [ ] D1  3.1
+        Method statements shall be submitted for approval by the Engineer.
+        Who:       UNCLEAR
+        CHECK:     Unclear subject: the sentence is passive, and doesn't say by whom
+        Source:    1:5 "Method statements shall be submitted for approval by the Engineer"
+
+    [ ] D2  3.2
+        The Contractor shall be guided by the Engineer.
+        Who:       UNCLEAR
+        CHECK:     Unclear subject: the duty falls on one party or another
+        Source:    2:5 "The Contractor shall be guided by the Engineer"
+
+    [ ] D3  3.3
+        Samples shall be sent to the Engineer by the Contractor.
+        Who:       Contractor
+        Source:    3:5 "Samples shall be sent to the Engineer by the Contractor"
+
+    [ ] D4  3.4
+        Records shall be kept open to inspection by the Engineer.
+        Who:       UNCLEAR
+        CHECK:     Unclear subject: the sentence is passive, and doesn't say by whom
+        Source:    4:5 "Records shall be kept open to inspection by the Engineer"
+
+    [ ] D5  3.5
+        Tests shall be paid for by the Contractor.
+        Who:       Contractor
+        Source:    5:5 "Tests shall be paid for by the Contractor"
+
+    PROHIBITIONS (0)
+
+    PERMISSIONS (0)
+
+    5 entries, 3 to check, 1 left out.
+
+    """
+  expect_output("--only Contractor", input, expected)
+}
