@@ -1,5 +1,6 @@
 import ./demands { find_demands }
-import ./fixtures { entries, last_reading }
+import ./fixtures { entries, flags, last_reading }
+import ./selection { Selection }
 import ./subjects { find_subject }
 
 fn actor(text: Str) -> Text {
@@ -90,4 +91,50 @@ test "whatever comes before a subject, a party inside it doesn't get the duty" {
   person = each("anyone", "any person", "everyone", "all those")
   tie = each("visiting", "employing", "who visits", "sent by")
   expect entries("{front}{person} {tie} the Engineer shall sign in.")[0].parties.is_empty()
+}
+
+fn is_shown_to_us(tender: Str) -> Bool {
+  Log.line("{tender}")
+  entries(tender).all(entry => Selection.only(["Contractor"]).shows(entry))
+}
+
+test "a party that only approves or receives something doesn't get the duty to provide it" {
+  verb = each("be submitted", "be made available", "not be covered", "be signed and sent")
+  purpose = each(
+    "for approval",
+    "for the prior written approval of the works",
+    "open to inspection",
+    "to the site for testing",
+    "to the Employer for review",
+    "ahead of any visit",
+    "for:\n(a) approval",
+  )
+  above = each("", "The Contractor shall do the following:\n- ")
+  tender = "{above}Samples shall {verb} {purpose}"
+  expect is_shown_to_us("{tender} by the Engineer.")
+  expect entries("{tender} by the Engineer.").map(entry => (entry.parties, entry.flags))
+    == entries("{tender}.").map(entry => (entry.parties, entry.flags))
+}
+
+test "a passive demand with us as its subject is never hidden, whoever follows by" {
+  subject =
+    each("The Contractor", "The Contractor and the Engineer", "If asked, the Main Contractor")
+  verb = each("shall", "shall not", "may", "shall:\n(a)", "shall dig and shall")
+  rest = each("be guided", "be insured", "be promptly paid in full", "be reported to the Employer")
+  tender = "{subject} {verb} {rest} by {each("the Engineer", "the Engineer and the Employer")}."
+  expect is_shown_to_us(tender)
+  expect flags(tender).last() == "Unclear subject: the duty falls on one party or another"
+}
+
+test "the party after by still acts, if at most a party's name comes after for, to or of" {
+  rest = each(
+    "paid for",
+    "disposed of",
+    "sent to the Engineer",
+    "sent to the Project Manager,",
+    "kept in a store",
+    "paid for:\n(a)",
+  )
+  expect actor("Samples shall be {rest} by the Contractor for approval by the Engineer.")
+    == "Contractor"
 }
