@@ -103,8 +103,8 @@
 - A title is shown beside an entry's clause. One that begins with a condition is in the statement.
 - A statement has only the tender's words. Punctuation and capitals may change where pieces meet,
   and "…" shows where an item with its own obligation word doesn't complete its lead-in.
-- A passive sentence's party is the one after "by", or else the one whose duty leads into its list.
-  A pronoun is never resolved.
+- A passive with two parties is flagged even if it's a ban or a permission. A pronoun is never
+  resolved.
 - Two negatives don't cancel. The entry is a flagged prohibition, as "shall not refrain from" is.
 - A phrase that's listed with its negative, such as "is not permitted to", has the kind that the list
   gives it, but is never a duty.

@@ -223,6 +223,18 @@ the header are flagged with the closing words below the list.
 - Between labels that go on, as (a) and (b) do, nothing is cut off, and the header's words are added
   to the item above.
 
+### Passives
+A passive sentence's party is the one after "by", or else the one whose duty leads into its list.
+- If "for", "to" or "of" and further words come between the verb and "by", it's read as if it had no
+  "by", unless those words are just a party's name. So "submitted for approval by the Engineer" is
+  unclear, and so is "removed to a tip by the Contractor". "Paid for by" and "sent to the Engineer
+  by" name the party that follows.
+- If its subject is one party and another follows "by", as in "The Contractor shall be guided by the
+  Engineer", it's flagged as falling on one party or another.
+- **Otherwise the party after "by" gets it, and `--only` may hide it.** That includes "submitted and
+  approved by the Engineer" and "built under supervision by the Engineer". It also includes a
+  subject that isn't just listed parties, such as "It" or "The Contractor and its staff".
+
 ### Bans and releases
 A negative before the verb makes a prohibition, unless it's part of a condition or a description
 ("in areas not fenced"). So do "shall carry out no …", "shall be forbidden" and phrases such as "on

@@ -1,7 +1,7 @@
 // Decides who must act, or why that's unclear.
 import ./demands { Demand }
 import ./grammar { determiners, is_adverb, prepositions, pronouns, relatives, word_set }
-import ./phrases { is_conjunction, is_in_subheading, is_separator }
+import ./phrases { is_conjunction, is_in_subheading, is_separator, party_before }
 import ./reading { Reading }
 import ./subjects { find_verb_past_subheadings, predicate }
 import ./tokens { Span }
@@ -24,12 +24,20 @@ pub fn actor_of(reading: Reading, demand: Demand, subject: Span?, is_duty: Bool)
   if passive_participle(reading, after) is some(participle) {
     agent = find_agent(reading, Span { start: participle + 1, end: after.end })
       else return :unclear(:passive)
-    return named_in(reading, agent, is_duty) else :unclear(:passive)
+    actor = named_in(reading, agent, is_duty) else return :unclear(:passive)
+    return if has_other_party(reading, subject, actor) { :unclear(:either) } else { actor }
   }
 
   span = subject else return :unclear(:missing)
   is_pronoun = span.end == span.start + 1 and reading.words[span.start].is_in(pronouns)
   named_in(reading, span, is_duty) else :unclear(if is_pronoun { :pronoun } else { :unlisted })
+}
+
+// Either party may have to act in "the Contractor shall be guided by the Engineer".
+fn has_other_party(reading: Reading, subject: Span?, agent: Actor) -> Bool {
+  some(:named(parties)) =
+    named_in(reading, subject else return false, is_duty: false) else return false
+  agent != :named(parties)
 }
 
 // These leave a party the same party. "The Roofing Contractor" may be another.
@@ -128,9 +136,20 @@ fn find_agent(reading: Reading, span: Span) -> Span? {
     if is_second_verb or word.is_qualifier() or word.is_in(relatives) { return none }
     if word.key() == "by"
         and reading.words[at + 1..span.end].first_items(2).any(next => next.role is :party(_)) {
-      return Span { start: at + 1, end: span.end }
+      is_anothers = has_own_object(reading, Span { ..span, end: at })
+      return if is_anothers { none } else { Span { start: at + 1, end: span.end } }
     }
   }
 
   none
+}
+
+// Whether the words between a verb and "by" are like "for approval", which that "by" may be about.
+// "Paid for" and "sent to the Engineer" aren't.
+fn has_own_object(reading: Reading, between: Span) -> Bool {
+  text = reading.words[between.start..between.end]
+  link = text.find_where(word => word.key() is "for" | "to" | "of" and word.role is not :inside)
+    else return false
+  last = text.find_last_where(word => word.token.is_word) else return false
+  last > link and party_before(reading, between.start + last + 1) != between.start + link + 1
 }

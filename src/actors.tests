@@ -30,7 +30,6 @@ test "the subject is found past conditions, asides and other parties" {
       "At no time shall the Contractor dig.",
       "The Contractor shall be insured.",
       "Waste shall be promptly sorted and removed from the site by the Contractor at its own cost.",
-      "The Engineer shall be told by the Contractor.",
     )
   ) == "Contractor"
   expect actor("The successful Bidder shall sign.") == "Tenderer"
@@ -47,6 +46,7 @@ test "an unclear subject isn't guessed" {
   expect actor("Must be clean.") == "missing"
   expect actor(each("It shall dig.", "If the Contractor is late it shall pay.")) == "pronoun"
   expect actor("The Contractor or the Engineer shall dig.") == "either"
+  expect actor("The Engineer shall be told by the Contractor.") == "either"
   expect actor(
     each(
       "Waste shall be removed.",
