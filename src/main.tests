@@ -1798,3 +1798,54 @@ test "--only keeps a passive duty that another party only approves or guides" wi
     """
   expect_output("--only Contractor", input, expected)
 }
+
+test "an abbreviation before a number doesn't cut a demand off" with scenarios {
+  input = """
+    4.1 The Contractor shall, unless Drg. 101 shows otherwise, not fell trees.
+    4.2 The Contractor shall lay pipes of dia. 300 mm, except in the yard.
+    4.3 The Contractor shall follow Dwg. A-7 at all times.
+    4.4 The Tenderer shall submit by 1 Oct. 2027:
+    (a) a bill; and
+    (b) a bond.
+    """
+  expected = """
+    DUTIES (4)
+
+    [ ] D1  4.2
+        The Contractor shall lay pipes of dia. 300 mm, except in the yard.
+        Who:       Contractor
+        Exception: except in the yard
+        Source:    2:5 "The Contractor shall lay pipes of dia. 300 mm, except in the yard"
+
+    [ ] D2  4.3
+        The Contractor shall follow Dwg. A-7 at all times.
+        Who:       Contractor
+        Source:    3:5 "The Contractor shall follow Dwg. A-7 at all times"
+
+    [ ] D3  4.4(a)
+        The Tenderer shall submit by 1 Oct. 2027: a bill.
+        Who:       Tenderer
+        Source:    4:5 "The Tenderer shall submit by 1 Oct. 2027"
+                   5:5 "a bill"
+
+    [ ] D4  4.4(b)
+        The Tenderer shall submit by 1 Oct. 2027: a bond.
+        Who:       Tenderer
+        Source:    4:5 "The Tenderer shall submit by 1 Oct. 2027"
+                   6:5 "a bond"
+
+    PROHIBITIONS (1)
+
+    [ ] N1  4.1
+        The Contractor shall, unless Drg. 101 shows otherwise, not fell trees.
+        Who:       Contractor
+        Exception: unless Drg. 101 shows otherwise
+        Source:    1:5 "The Contractor shall, unless Drg. 101 shows otherwise, not fell trees"
+
+    PERMISSIONS (0)
+
+    5 entries, 0 to check.
+
+    """
+  expect_checklist(input, expected)
+}
