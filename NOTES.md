@@ -70,6 +70,7 @@
 16. With `--only`, every entry whose Who names a chosen party, or whose subject is unclear, is
     shown. So is every entry that's flagged "Holds another demand".
 17. An entry that's shown is the same with `--only` as without it, Id and all.
+18. No demand loses its end to an abbreviation, within README.md's limits.
 
 ## Other rules that a user would notice
 - A list of conditions or exceptions ("unless: (a) …; and (b) …") stays whole in one entry. So does

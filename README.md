@@ -223,6 +223,21 @@ the header are flagged with the closing words below the list.
 - Between labels that go on, as (a) and (b) do, nothing is cut off, and the header's words are added
   to the item above.
 
+### Abbreviations
+After a word of five letters or fewer, a full stop ends no sentence if the next word on its line has
+a digit, as in "Drg. 101", "Dwg. A-7" and "est. £40".
+- **A demand can still be cut short, with no flag,** after a longer word ("Specif. 7"), before a name
+  ("shall follow Drg. North"), or where the line is wrapped after the full stop.
+- Two real sentences may be joined, as in "shall dig. 2 plans shall be sent". They make one entry,
+  of the first's kind, which is flagged "Holds another demand". So do "shall dig and pipes of dia.
+  300 shall be laid". If "and" comes after the number, the entries are divided there instead.
+- If the first sentence demands nothing, its words may begin the second's entry. That happens to
+  "Unless told. 2 plans shall be sent", whose exception then misses the demand before it. It happens
+  to an item too, under "the following:" or "that:".
+- The full stop does end a definition, a sentence such as "This does not apply in June" or a simple
+  one such as "No fee is due", if a new demand plainly follows. After a definition, one that isn't
+  plain ("2 or 3 cranes shall …") is passed over.
+
 ### Passives
 A passive sentence's party is the one after "by", or else the one whose duty leads into its list.
 - If "for", "to" or "of" and further words come between the verb and "by", it's read as if it had no

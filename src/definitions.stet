@@ -194,6 +194,15 @@ pub fn has_defining_verb(rest: [Word]) -> Bool {
     and (says_means(rest.first_items(reach), is_first: true) or describes(rest, 0))
 }
 
+// Whether a sentence has a term with such words after it.
+pub fn defines_term(text: [Word]) -> Bool {
+  for at in 1..text.size {
+    if follows_term(text, at) { return has_defining_verb(text[at..]) }
+  }
+
+  false
+}
+
 // At the start of a sentence, words may come between, as in `"Site", for Lot 2, means`.
 fn says_means(rest: [Word], is_first: Bool) -> Bool {
   claim if key_at(rest, 0) == "means" and key_at(rest, 1) != "of" { result }

@@ -1,12 +1,14 @@
 // Divides a reading into its demands. "The Contractor shall fence the site and shall not burn
 // waste" makes two. "The Contractor shall submit a plan, which must be signed" makes one.
 import ./grammar { auxiliaries, conjunctions, determiners, prepositions, pronouns, relatives }
+import ./outline { points_forward }
 import ./phrases {
   is_adverbial, is_break, is_conjunction, is_qualifier_at, is_separator, opening, party_before,
   phrases, starts_subject, trimmed,
 }
 import ./reading { Reading }
-import ./subjects { find_verb_or_release }
+import ./sentences { precedes_number }
+import ./subjects { find_verb, find_verb_or_release }
 import ./tokens { Span }
 import ./words { Word, key_at }
 
@@ -39,7 +41,8 @@ pub fn find_demands(reading: Reading) -> List<Demand> {
 
     found = Demand { span: Span { start: 0, end: reading.size() }, head: at }
     if edit demands.last() is some(current) {
-      if start_of_next(reading, current, previous, at) is some(start) {
+      if start_of_next(reading, current, previous, at) is some(start)
+          and not may_start_at_number(reading, previous, start, at) {
         current.span.end = start
         demands.push(Demand { ..found, span: Span { start, end: reading.size() } })
       } else if is_subordinate(reading, current.head) and not is_subordinate(reading, at) {
@@ -89,6 +92,25 @@ fn start_of_next(reading: Reading, current: Demand, previous: Size, at: Size) ->
   // In "shall not lose or alter the plans it must keep", what follows "or" isn't a subject.
   is_new_subject = division is none and is_one_noun_phrase(reading, Span { start: next, end: at })
   if joins_clauses or is_new_subject { joint } else { division }
+}
+
+// Whether the demand whose obligation word is at `at` may really start after a full stop that was
+// taken for an abbreviation's, and not at `start`. As in "shall cut and fill. 2 plans shall be
+// sent", one demand would then lose words to the other, so they stay in one entry, which is
+// flagged.
+fn may_start_at_number(reading: Reading, previous: Size, start: Size, at: Size) -> Bool {
+  stop = last_where(previous, at, each => precedes_number(reading.words, each)) else return false
+  if stop < start {
+    return not is_conjunction(reading, start) and not is_division(reading, start)
+  }
+
+  if reading.places[start].passage.closes_list and is_break(reading, start) { return true }
+
+  // After "ensure that:" or "the following:", an item may well be a whole sentence.
+  is_whole_item = is_break(reading, start)
+    and (reading.key(start - 2) == "that" or points_forward(reading.words[previous..start]))
+  not (is_whole_item or starts_sentence(reading, start) or reading.key(start - 1) == ";")
+    and find_verb(reading, Span { start, end: stop }) is not none
 }
 
 // Searches `from..=to` backward.

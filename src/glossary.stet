@@ -5,7 +5,7 @@ import ./definitions { has_defining_verb, starts_demand }
 import ./grammar { conjunctions }
 import ./outline { Clause, Paragraph, Piece }
 import ./provisions { within }
-import ./sentences { ends_sentence }
+import ./sentences { ends_sentence, ends_statement }
 import ./tokens { Span }
 import ./words { Word, key_at, role_at }
 
@@ -122,7 +122,8 @@ fn Scanner.add_paragraph(edit self, words: [Word], paragraph: Paragraph, title_c
   var prose = Prose { start: span.start }
   for at in span.start..span.end {
     word = words[at]
-    is_new = at == span.start or ends_sentence(words, at - 1)
+    is_new =
+      at == span.start or ends_sentence(words, at - 1) or ends_statement(words, prose.start, at - 1)
     if is_new {
       prose = Prose { start: at }
       if @line is some(line) and not line.goes_on(words, at, @is_item) { @line = none }

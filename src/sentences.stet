@@ -1,5 +1,8 @@
 // Finds where sentences end.
-import ./grammar { determiners, pronouns, word_set }
+import unicode
+import ./definitions { defines_term }
+import ./grammar { auxiliaries, conjunctions, determiners, pronouns, relatives, word_set }
+import ./riders { find_release }
 import ./tokens { Span }
 import ./words { Word, key_at }
 
@@ -21,6 +24,8 @@ pub fn ends_sentence(words: [Word], at: Size) -> Bool {
   if next.token.gap is :touching and not next.token.is_word { return false }
   if is_closing_mark and next.token.is_word { return next.token.is_capitalized }
 
+  if precedes_number(words, at) { return false }
+
   before = key_at(words, stop - 1)
   if before is "e.g" | "i.e" | "viz" | "cf" { return false }
   is_initial =
@@ -31,10 +36,69 @@ pub fn ends_sentence(words: [Word], at: Size) -> Bool {
   next.token.is_capitalized and key_at(words, at + 2) != "." and may_begin_sentence(next)
 }
 
+const max_letters_before_number = 5
+
+// As the full stop at `at` does in "Drg. 101", "Dwg. A-7" and "est. £40".
+pub fn precedes_number(words: [Word], at: Size) -> Bool {
+  if key_at(words, at) != "." or words.get(at + 1)?.token.gap is not some(:space) { return false }
+
+  before = key_at(words, at - 1)
+  if has_digit(before)
+      or not (1 <= before.char_list().count(unicode.is_letter) <= max_letters_before_number) {
+    return false
+  }
+
+  size = 1
+    + (words[at + 2..].find_where(word => word.token.gap is not :touching) else words.size - at - 2)
+  words[at + 1..].first_items(size).any(word => has_digit(word.key()))
+}
+
+fn has_digit(key: Str) -> Bool { key.bytes.any(byte => byte.is_digit()) }
+
+// How many words are searched on each side of such a full stop.
+const reach = 60
+
+// Whether such a full stop comes between a statement, which began at `start`, and a new demand. The
+// statement has no entry to flag, and would swallow the demand or change its kind.
+pub fn ends_statement(words: [Word], start: Size, at: Size) -> Bool {
+  if start >= at or not precedes_number(words, at) { return false }
+
+  rest = words[at + 1..].first_items(reach)
+  head = rest.find_where(word => word.is_obligation() or word.key() == ".") else return false
+  if not rest[head].is_obligation() { return false }
+
+  text = words[start..at].first_items(reach)
+  front = rest[..head]
+  if defines_term(text) or find_release(text) is not none { return begins_demand(front) }
+
+  // As "No fee is due" does, and "No work that is shown on Drg" doesn't.
+  text.any(word => word.key() is "is" | "are")
+    and not text.any(word => word.is_obligation() or is_link(word))
+    and not front.any(is_link)
+}
+
+// Whether the words from a number to an obligation word may begin a sentence. "101, and", "300 mm
+// and" and "101 that the Contractor" go on with the one before.
+fn begins_demand(front: [Word]) -> Bool {
+  last_link = front.last_where(word => is_link(word) or word.is_in(auxiliaries)) else return true
+  not (key_at(front, 1) == "," or conjunctions.has(key_at(front, 1)))
+    and not front[front.size - 1].is_in(conjunctions)
+    and not (last_link.is_qualifier() or last_link.is_in(relatives))
+}
+
+fn is_link(word: Word) -> Bool {
+  word.key() is "," | ";" | ":"
+    or word.is_qualifier()
+    or word.is_in(relatives)
+    or word.is_in(conjunctions)
+}
+
 pub fn split_sentences(words: [Word], span: Span) -> List<Span> {
   var sentences = List<Span>(), start = span.start
   for at in span.start..span.end {
-    if at + 1 == span.end or (ends_sentence(words, at) and not is_abbreviated(words, start, at)) {
+    if at + 1 == span.end
+        or (ends_sentence(words, at) and not is_abbreviated(words, start, at))
+        or ends_statement(words, start, at) {
       sentences.push(Span { start, end: at + 1 })
       start = at + 1
     }
