@@ -1849,3 +1849,41 @@ test "an abbreviation before a number doesn't cut a demand off" with scenarios {
     """
   expect_checklist(input, expected)
 }
+
+test "a clause's opening words are in its subclauses' statements, or are its title" with scenarios {
+  input = """
+    4.1 In an emergency:
+        4.1.1 the Contractor may close the road; and
+        4.1.2 the Contractor shall not dig.
+    4.2 Site security:
+        4.2.1 The Contractor shall lock up.
+    """
+  expected = """
+    DUTIES (1)
+
+    [ ] D1  4.2.1 (Site security)
+        The Contractor shall lock up.
+        Who:       Contractor
+        Source:    5:11 "The Contractor shall lock up"
+
+    PROHIBITIONS (1)
+
+    [ ] N1  4.1.2
+        In an emergency, the Contractor shall not dig.
+        Who:       Contractor
+        Source:    1:5 "In an emergency"
+                   3:11 "the Contractor shall not dig"
+
+    PERMISSIONS (1)
+
+    [ ] P1  4.1.1
+        In an emergency, the Contractor may close the road.
+        Who:       Contractor
+        Source:    1:5 "In an emergency"
+                   2:11 "the Contractor may close the road"
+
+    3 entries, 0 to check.
+
+    """
+  expect_checklist(input, expected)
+}
