@@ -1,4 +1,4 @@
-import ./fixtures { statements, words_of }
+import ./fixtures { entries, statements, words_of }
 import ./outline { outline }
 import ./parts { passages_for }
 import ./reading { Reading }
@@ -97,4 +97,92 @@ test "closing words reach every item of their list, whatever comes above it, and
   Log.line("{tender}")
   expect statements(tender).map(text => text.contains(closing.replace("\n", " ")))
     == [true, true, false]
+}
+
+// Shows what each entry says, but not its clause. `labels` replace #1 and #2, and | ends a line.
+fn said(tender: Str, labels: (Str, Str)) -> List<Text> {
+  text = tender.replace("#1", labels.0).replace("#2", labels.1).replace("|", "\n")
+  Log.line("{text}")
+  entries(text).map(
+    entry => "{entry.kind.name} {entry.headings} {entry.statement} {entry.flags.map(flag => flag.message())}"
+  )
+}
+
+test "opening words that begin with a preposition read the same above 4.1.1 as above (a)" {
+  opening = each(
+    "In an emergency:",
+    "On Sundays,",
+    "For Lot 2 only:-",
+    "Below ground:",
+    "The site is flat. At night:",
+    "Roads|In an emergency:",
+    "Roads||Following completion:",
+  )
+  list = each(
+    "#1 the Contractor may close the road; and|#2 the Contractor shall not dig.",
+    "    #1 The Contractor shall dig.|    #2 The Engineer may watch, unless told.",
+    "#1 the Contractor shall dig; or|#2 the Contractor shall fill,|unless told.",
+    "#1 the Contractor shall:|    - dig;|    - fill,|unless told; and|#2 it may rest.",
+    "#1 the Contractor shall dig, but shall not:|#2 burn waste",
+    "#1 the Contractor shall dig.|On Mondays:|#2 the Contractor may rest.",
+  )
+  tender = "4.1 {opening}|{list}|4.2 The Employer shall pay."
+  expect said(tender, ("4.1.1", "4.1.2")) == said(tender, ("(a)", "(b)"))
+}
+
+test "they reach every statement inside, and a subclause keeps its own title and paragraphs" {
+  tender = """
+    4.1 In an emergency:
+    4.1.1 Roads
+    The Contractor may close the road.
+
+    The Engineer shall be told.
+
+    Mill Lane Tender
+
+    4.1.2 Pits:
+    4.1.2.1 The Contractor shall not dig.
+    """
+  expect entries(tender).map(entry => "{entry.clause} {entry.headings} {entry.statement}") == [
+    `4.1.1 ["Roads"] In an emergency, the Contractor may close the road.`,
+    `4.1.1 ["Roads"] In an emergency, the Engineer shall be told.`,
+    `4.1.2.1 ["Mill Lane Tender", "Pits"] In an emergency, the Contractor shall not dig.`,
+  ]
+}
+
+test "a subclause is still a clause of its own" {
+  tender =
+    "4.1 At night:\n4.1.1 It shall dig.\n4.1.2 It shall fill. This clause does not apply in June."
+  expect entries(tender).map(entry => entry.exceptions.size) == [0, 1]
+}
+
+test "no words that lead into a subclause are dropped" {
+  opening = each(
+    "Site security",
+    "Night work only",
+    "The rules for the north yard, its two gates and the road that runs past them are these",
+    "If it rains",
+    "The Contractor",
+    "Within the site",
+  )
+  above = each("4.1 ", "4 Site\n4.1 ", "4.1 Gates\n\n", "4 In June:\n4.1 ", "4.1 It is flat. ")
+  tender = "{above}{opening}{each(":", ",", ":-")}\n4.1.1 It shall dig.\n4.1.2 It may fill."
+  Log.line("{tender}")
+  found = entries(tender)
+  expect found.map(entry => entry.clause) == ["4.1.1", "4.1.2"]
+  for entry in found {
+    is_in_statement = entry.statement.lower_ascii().contains(opening.lower_ascii())
+    expect is_in_statement != entry.headings.has(opening)
+  }
+}
+
+test "new opening words take over from those before" {
+  first = each("On Sundays", "Day work")
+  found = entries("4.1 {first}:\n4.1.1 It shall dig.\nNight work:\n4.1.2 It shall rest.")[1]
+  expect found.headings == ["Night work"] and found.statement == "It shall rest."
+}
+
+test "words above the tender's first clause are no clause's" {
+  expect said("For the record:|1 Site|1.1 It shall dig.", ("", ""))
+    == said("1 Site|1.1 It shall dig.", ("", ""))
 }
