@@ -102,6 +102,7 @@
 - A lead-in such as "These words shall have the following meanings:" makes no entry above lines of
   definitions, unless it names a party.
 - A title is shown beside an entry's clause. One that begins with a condition is in the statement.
+- Opening words such as "Site security:" come after any title that their clause already has.
 - A statement has only the tender's words. Punctuation and capitals may change where pieces meet,
   and "…" shows where an item with its own obligation word doesn't complete its lead-in.
 - A passive with two parties is flagged even if it's a ban or a permission. A pronoun is never

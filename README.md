@@ -223,6 +223,15 @@ the header are flagged with the closing words below the list.
 - Between labels that go on, as (a) and (b) do, nothing is cut off, and the header's words are added
   to the item above.
 
+### A clause's opening words
+Above subclauses, a clause's opening words that end in a colon or a comma are in each statement if
+they begin with a preposition ("4.1 In an emergency:"), or have a party, a negative, a condition or
+an obligation word. Any others are the clause's title, as in "4.2.1 (Site security)".
+- So "Emergencies only:" is just a title. A change to it makes a row `moved`, and not `changed`.
+- Only the last sentence counts. A preposition's words are on no `Condition` line.
+- A Markdown heading, or a short line in bold, is a title even if it begins with a preposition.
+- **Words that are in no numbered clause are still dropped** above a clause such as "1." or "4.1".
+
 ### Abbreviations
 After a word of five letters or fewer, a full stop ends no sentence if the next word on its line has
 a digit, as in "Drg. 101", "Dwg. A-7" and "est. £40".

@@ -47,7 +47,8 @@ fn Outliner.find_opening(self, words: [Word], line: Line, above: Span?) -> Openi
     depth = try @open.find_last_where(
       open => not open.is_group and is_directly_in(marker.label, @clauses[open.clause].reference)
     )
-    if follows_lead_in and depth + 1 == @open.size { return :first }
+    follows_scene = above is some(text) and ends_by_setting_scene(words, text)
+    if (follows_lead_in or follows_scene) and depth + 1 == @open.size { return :first }
     return if @open[depth].list?.has_numbers == true { @later_in(depth, line) } else { none }
   }
 

@@ -3,7 +3,9 @@
 import ./blocks { is_mid_phrase }
 import ./demands { find_demands, is_subordinate, last_where }
 import ./grammar { conjunctions }
-import ./outline { Clause, Paragraph, Piece, cut_short, last_paragraph }
+import ./outline {
+  Clause, Paragraph, Piece, cut_short, ends_by_setting_scene, is_subclause, last_paragraph,
+}
 import ./parts { Passage }
 import ./phrases { is_conjunction, party_before }
 import ./provisions { has_obligation, within }
@@ -35,17 +37,14 @@ pub fn place_lead_ins(words: [Word], edit clauses: List<Clause>) {
   var demands: List<Span?> = List.filled_by(clauses.size, _ => none)
   for index in 0..clauses.size {
     pieces = replace(edit clauses[index].body, [])
+    items = find_items(words, clauses, index, pieces)
     var placer = Placer { demand: demands[index] }
     for at, piece in pieces {
-      if item_at(clauses, pieces, at) is some(item) {
+      if items[at] is some(item) {
         demands[item] = placer.demand
-        placer.add_item(
-          words,
-          edit clauses,
-          item,
-          previous: item_at(clauses, pieces, at - 1),
-          is_last: item_at(clauses, pieces, at + 1) is none,
-        )
+        previous = if at > 0 { items[at - 1] } else { none }
+        is_last = at + 1 == items.size or items[at + 1] is none
+        placer.add_item(words, edit clauses, item, previous, is_last)
       } else {
         placer.add_other(words, edit clauses, piece)
       }
@@ -56,9 +55,22 @@ pub fn place_lead_ins(words: [Word], edit clauses: List<Clause>) {
   }
 }
 
-fn item_at(clauses: [Clause], pieces: [Piece], at: Int) -> Size? {
-  :clause(item) = (try pieces.get(at)) else return none
-  if clauses[item].is_item and not clauses[item].is_group() { item } else { none }
+// Returns the item that each piece of a clause is, if any. A subclause below "In an emergency:"
+// counts as one.
+fn find_items(words: [Word], clauses: [Clause], index: Size, pieces: [Piece]) -> List<Size?> {
+  var items = List<Size?>(), is_in_scene = false
+  for piece in pieces {
+    if piece is :text(paragraph) { is_in_scene = ends_by_setting_scene(words, paragraph.span) }
+    if piece is :clause(inner)
+        and not clauses[inner].is_group()
+        and (clauses[inner].is_item or (is_in_scene and is_subclause(clauses, index, inner))) {
+      items.push(inner)
+    } else {
+      items.push(none)
+    }
+  }
+
+  items
 }
 
 fn Placer.add_other(edit self, words: [Word], edit clauses: List<Clause>, piece: Piece) {
@@ -116,7 +128,10 @@ fn Placer.close_host(edit self, edit clauses: List<Clause>) {
     last = inner
   }
 
-  for item in host.items { clauses[last].body.push(:clause(item)) }
+  for item in host.items {
+    clauses[item].is_item = true
+    clauses[last].body.push(:clause(item))
+  }
 }
 
 // `demand` is the text that leads in to the item's own list.

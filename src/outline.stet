@@ -2,6 +2,7 @@
 part grouping
 
 import ./blocks { Block, find_blocks, is_mid_phrase, starts_afresh }
+import ./grammar { prepositions, word_set }
 import ./markers { Marker, Position, read_marker }
 import ./riders { is_named_rider, read_scope_rider }
 import ./sentences { split_sentences }
@@ -47,6 +48,7 @@ data Level {
   position: Position? = none,
   bullets: Size = 0,       // How many bullets its current list has.
   leads_in: Bool = false,  // Whether its latest sentence introduces a list.
+  opening: Span? = none,   // That sentence, if it ends with a colon or a comma.
   is_group: Bool = false,
   list: GroupedList? = none,  // The one that its latest lead-in introduces.
 }
@@ -268,6 +270,33 @@ fn Outliner.close_lists(
   kept = (@open[resumed else 0]).clause
   @close_until(open => not open.is_item or open.indent < block.indent or open.clause == kept)
   if @top().is_group { @open.truncate(@open.size - 1) }
+  if resumed is none { @close_subclause(words, block, next_marked?.marker) }
+}
+
+// A subclause below words such as "In an emergency:" keeps its own paragraphs. But like an item,
+// it's closed by new words that lead into the next subclause, or by its list's closing words.
+fn Outliner.close_subclause(edit self, words: [Word], block: Block, next: Marker?) {
+  outer = @open.get(@open.size - 2) else return
+  opening = outer.opening else return
+  if not is_subclause(@clauses, outer.clause, @top().clause) or @top().indent < block.indent {
+    return
+  }
+
+  number = @clauses[outer.clause].reference
+  is_closed = if next is some(marker) and is_inside(marker.label, number) {
+    is_directly_in(marker.label, number) and follows_colon(words, block.text.end)
+  } else {
+    sets_scene(words, opening)
+      and not starts_afresh(words, block.start)
+      and not is_open_ended(words, block.text)
+  }
+
+  if is_closed { @open.truncate(@open.size - 1) }
+}
+
+// As 4.1.1 is of 4.1. `inner` is in the body of `outer`.
+pub fn is_subclause(clauses: [Clause], outer: Size, inner: Size) -> Bool {
+  clauses[outer].has_number and clauses[inner].has_number
 }
 
 // A title such as "Schedule 2" belongs with the numbered clause below it, and not the one above.
@@ -308,8 +337,8 @@ fn Outliner.add_text(edit self, words: [Word], block: Block) {
   if edit @clauses[clause].body.last() is some(:text(paragraph))
       and not starts_afresh(words, span.start) {
     paragraph.span.end = span.end
-    @top().leads_in = leads_in(words, paragraph.span)
-  } else if not @top().is_item and is_title(words, block) {
+    @note_lead_in(words, copy paragraph.span)
+  } else if not @top().is_item and is_title(words, block) and not @continues_scene(words, block) {
     @clauses[clause].body.push(:title(span))
     @top().leads_in = false
   } else {
@@ -317,9 +346,21 @@ fn Outliner.add_text(edit self, words: [Word], block: Block) {
       @clauses[clause].body.last() is some(:clause(_)) and not starts_afresh(words, span.start)
     if not @is_numbered() and (not closes_list or @paragraphs == 0) { @paragraphs += 1 }
     @clauses[clause].body.push(:text(Paragraph { span, reference: @text_reference() }))
-    @top().leads_in = leads_in(words, span)
+    @note_lead_in(words, span)
     if closes_list or @top().leads_in or follows_colon(words, span.end) { @top().list = none }
   }
+}
+
+// As "4.1.1 close the road" does, below "4.1 In an emergency:".
+fn Outliner.continues_scene(self, words: [Word], block: Block) -> Bool {
+  not starts_with_capital(words, block)
+    and @open.get(@open.size - 2)?.opening is some(opening)
+    and sets_scene(words, opening)
+}
+
+fn Outliner.note_lead_in(edit self, words: [Word], paragraph: Span) {
+  @top().leads_in = leads_in(words, paragraph)
+  @top().opening = open_sentence(words, paragraph)
 }
 
 const max_title_words = 12
@@ -346,6 +387,37 @@ fn leads_in(words: [Word], paragraph: Span) -> Bool {
   sentence = words[span.start..span.end]
   is_open = sentence[sentence.size - 1].key() != "." or points_forward(sentence)
   is_open and sentence.any(word => word.role is not :plain | :inside | :mention(_))
+}
+
+// Whether some words end with a colon or a comma.
+pub fn is_open_ended(words: [Word], text: Span) -> Bool {
+  follows_colon(words, text.end) or key_at(words, text.end - 1) == ","
+}
+
+// Elsewhere these are as likely to be other parts of speech, or are read as conditions.
+const rarer_prepositions = word_set(
+  "above below beneath underneath behind beside besides opposite off past since till toward towards "
+    + "amid despite following pending regarding concerning according pursuant"
+)
+
+// Whether a sentence is like "In an emergency:", which governs the subclauses below it. It may have
+// a title on the line above.
+pub fn sets_scene(words: [Word], sentence: Span) -> Bool {
+  is_open_ended(words, sentence)
+    and words[sentence.start..sentence.end].any(
+      word => (word.is_in(prepositions) or word.is_in(rarer_prepositions))
+        and (word.index == sentence.start
+          or (word.token.starts_line() and word.token.is_capitalized))
+    )
+}
+
+// Returns a paragraph's last sentence, if that ends with a colon or a comma.
+fn open_sentence(words: [Word], paragraph: Span) -> Span? {
+  if is_open_ended(words, paragraph) { split_sentences(words, paragraph).last() } else { none }
+}
+
+pub fn ends_by_setting_scene(words: [Word], paragraph: Span) -> Bool {
+  open_sentence(words, paragraph) is some(sentence) and sets_scene(words, sentence)
 }
 
 pub fn points_forward(sentence: [Word]) -> Bool {

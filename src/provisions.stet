@@ -1,7 +1,7 @@
 // Gathers the text and lists of a clause into whole sentences. One sentence may run through
 // several lists, as in "shall: (a) …; (b) …, and shall not: (c) …, unless …".
 import ./grammar { conjunctions }
-import ./outline { Clause, Subheading, points_forward }
+import ./outline { Clause, Subheading, is_subclause, points_forward, sets_scene }
 import ./riders { is_named_rider }
 import ./sentences { split_sentences }
 import ./tokens { Span }
@@ -58,7 +58,8 @@ pub fn provisions_of(words: [Word], clauses: [Clause], index: Size) -> List<Prov
         }
 
         if edit provisions.get(latest) is some(:sentence(open))
-            and clauses[inner].is_item
+            and (clauses[inner].is_item
+              or (is_subclause(clauses, index, inner) and sets_scene(words, open.last_run().text)))
             and open.takes_item(words, clauses[inner]) {
           open.runs[open.runs.size - 1].items.push(inner)
           open.span.end = clauses[inner].span.end

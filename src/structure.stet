@@ -4,7 +4,9 @@ import ./endings { exception_item, find_endings, find_wrapped_limit }
 import ./grammar { conjunctions, relatives }
 import ./listed_items { ListedItem }
 import ./lists { groups_hold_demands, holds_demands }
-import ./outline { Clause, Subheading, cut_short, last_paragraph }
+import ./outline {
+  Clause, Subheading, cut_short, is_open_ended, is_subclause, last_paragraph, sets_scene,
+}
 import ./parts { Part, Passage, Purpose, lead_ins_before, passages_for }
 import ./provisions {
   Provision, Run, Sentence, has_obligation, is_choice, lists_definitions, provisions_of, within,
@@ -77,13 +79,21 @@ fn Builder.add_clause(edit self, words: [Word], index: Size, anchor: Anchor) {
   @clause_parts[index] = own
 
   provisions = provisions_of(words, @clauses, index)
-  section = if anchor.is_item or index == 0 { anchor.section } else { own }
-  var parent = own, previous: Size? = none
+  section = if (anchor.is_item and @clauses[index].is_item) or index == 0 {
+    anchor.section
+  } else {
+    own
+  }
+
+  // `titled` is the part for the latest title that has a line to itself.
+  var parent = own, titled = own, previous: Size? = none, latest_text: Span? = none
   for at, provision in provisions {
+    if provision is :sentence(sentence) { latest_text = sentence.runs[0].text }
     completes_parent = anchor.is_item and at == 0
     match provision {
       :title(span) => {
         parent = @add_title(words, span, own)
+        titled = parent
         previous = none
 
         // A later title may be only a page's header, under the condition in the clause's own.
@@ -93,6 +103,16 @@ fn Builder.add_clause(edit self, words: [Word], index: Size, anchor: Anchor) {
             and words[first.start].is_qualifier() {
           @attach(parent, Passage { span: first, purpose: :doubt, part: parent })
         }
+      }
+
+      // A title or a page's header has cut this subclause off from "In an emergency:".
+      :clause(inner)
+          if is_subclause(@clauses, index, inner)
+            and latest_text is some(span)
+            and sets_scene(words, span) => {
+        part = @add_part(parent, reference)
+        @attach(part, Passage { span, part, leads_in: true })
+        @anchors[inner] = Anchor { parent: part, is_item: true, section }
       }
       :clause(inner) => @anchors[inner] = Anchor { parent, is_item: completes_parent, section }
       :sentence(sentence) if sentence.runs[0].subheading is some(subheading) => {
@@ -142,6 +162,14 @@ fn Builder.add_clause(edit self, words: [Word], index: Size, anchor: Anchor) {
           target = if rider.target is :previous_sentence { part } else { none }
           @add_rider(rider, span, target, parent, home: index)
           if not has_obligation(words, span) { continue }
+        }
+
+        if provisions.get(at + 1) is some(:clause(inner))
+            and is_subclause(@clauses, index, inner)
+            and @read_title(words, sentence, parent, completes_parent) is some(title) {
+          parent = @add_title(words, title, titled)
+          previous = none
+          continue
         }
 
         part = @add_sentence(words, sentence, Anchor { parent, is_item: completes_parent, section })
@@ -222,6 +250,28 @@ fn Builder.doubt_lost_limits(edit self, words: [Word], item: ListedItem) {
 
     if not own.has(span.start) { @attach(part, Passage { span, purpose: :doubt, part }) }
   }
+}
+
+// Returns the words of a sentence such as "Site security:", which is in no demand.
+fn Builder.read_title(
+  self,
+  words: [Word],
+  sentence: Sentence,
+  parent: Size,
+  completes_parent: Bool,
+) -> Span? {
+  span = sentence.span
+  if span != sentence.runs[0].text
+      or not is_open_ended(words, span)
+      or has_obligation(words, span) {
+    return none
+  }
+
+  above = if completes_parent { lead_ins_before(@parts, parent, span.start) } else { [] }
+  if above.any(passage => passage.leads_in and has_obligation(words, passage.span)) { return none }
+
+  last = try within(words, span).find_last_where(word => word.key() is not ":" | "," | "-" | "*")
+  Span { ..span, end: span.start + last + 1 }
 }
 
 // A title such as "If the site floods" is a condition of all that comes under it.
