@@ -1887,3 +1887,60 @@ test "a clause's opening words are in its subclauses' statements, or are its tit
     """
   expect_checklist(input, expected)
 }
+
+test "an inserted label begins its own clause or item" with scenarios {
+  input = """
+    2.5 The Tenderer shall sign.
+    2.5A No Tenderer shall contact the Engineer.
+    2.6 The Contractor shall:
+    (a) sweep;
+    (b) lock up;
+    (ba) not burn waste; and
+    (c) pump.
+    """
+  expected = """
+    DUTIES (4)
+
+    [ ] D1  2.5
+        The Tenderer shall sign.
+        Who:       Tenderer
+        Source:    1:5 "The Tenderer shall sign"
+
+    [ ] D2  2.6(a)
+        The Contractor shall sweep.
+        Who:       Contractor
+        Source:    3:5 "The Contractor shall"
+                   4:5 "sweep"
+
+    [ ] D3  2.6(b)
+        The Contractor shall lock up.
+        Who:       Contractor
+        Source:    3:5 "The Contractor shall"
+                   5:5 "lock up"
+
+    [ ] D4  2.6(c)
+        The Contractor shall pump.
+        Who:       Contractor
+        Source:    3:5 "The Contractor shall"
+                   7:5 "pump"
+
+    PROHIBITIONS (2)
+
+    [ ] N1  2.5A
+        No Tenderer shall contact the Engineer.
+        Who:       Tenderer
+        Source:    2:6 "No Tenderer shall contact the Engineer"
+
+    [ ] N2  2.6(ba)
+        The Contractor shall not burn waste.
+        Who:       Contractor
+        Source:    3:5 "The Contractor shall"
+                   6:6 "not burn waste"
+
+    PERMISSIONS (0)
+
+    6 entries, 0 to check.
+
+    """
+  expect_checklist(input, expected)
+}
