@@ -107,3 +107,86 @@ test "a clause's number is no item's, though it's indented after a colon" {
   found = entries("{above}\n  1 General\n  1.1 It shall dig.\n  2 Pay\n  2.1 It shall pay.")
   expect found.map(entry => "{entry.clause} {entry.headings[0]}") == ["1.1 General", "2.1 Pay"]
 }
+
+test "an inserted item reads as any other would, and is cited as it's written" {
+  labels = each(
+    "(b) (ba) (bb) (c)",
+    "(a) (aa) (ab) (b)",
+    "(a) (a1) (a2) (b)",
+    "b) bA) bB) c)",
+    "(B) (BA) (BB) (C)",
+    "(ii) (iia) (iib) (iii)",
+    "1. 1A. 1B. 2.",
+    ".1 .1A .1B .2",
+    "1 1A 1B 2",
+    "1.1.1 1.1.1a 1.1.1b 1.1.2",
+  )
+    .words()
+    .list()
+  gap = each(";\n", ".\n", "\n", "\n\n", ":\n    - a pit;\n")
+  tasks = ["dig{gap}", "not burn{gap}", "fill{gap}", "not sing."]
+  items = List.filled_by(4, at => "  {labels[at]} {tasks[at]}").join("")
+  Log.line("{items}")
+  found = entries("1.1 The Contractor shall:\n{items}")
+  expect found.map(entry => entry.kind) == [:duty, :prohibition, :duty, :prohibition]
+  for at, entry in found {
+    name = labels[at].trim_chars(ascii_set("()."))
+    expect entry.clause.trim_suffix(" bullet 1")
+      == if name.has('.') { "{name}" } else { "1.1({name})" }
+    expect entry.flags.is_empty()
+  }
+}
+
+test "so does one in a list that runs on in its sentence, wherever that's wrapped" {
+  gap = each(" ", "\n")
+  found = entries("1.1 It shall: (a) dig; (b) fill;{gap}(ba) not burn; and (c) sweep.")
+  expect found.map(entry => "{entry.clause} {entry.kind.name}")
+    == ["1.1(a) duty", "1.1(b) duty", "1.1(ba) prohibition", "1.1(c) duty"]
+}
+
+test "so does an inserted clause, with the clauses inside it and after it" {
+  labels = each(
+    "2.5 2.5A 2.5B 2.6",
+    "2.5 2.5a 2.5a.1 2.6",
+    "2.3A 2.4 2.5A 2.6",
+    "2.5.3 2.5A 2.5A.1 2.5B",
+    "1 1A 1A.1 2",
+    "1. 1A. 1B. 2.",
+  )
+    .words()
+    .list()
+  form = each(
+    "# The Contractor shall dig.\n",
+    "# Site\nThe Contractor shall dig.\n",
+    "## # Site\nIt shall dig.\n",
+  )
+  tender =
+    labels.map(label => form.replace("# T", "{label} T").replace("# S", "{label} S")).join("")
+  Log.line("{tender}")
+  expect entries(tender).map(entry => entry.clause)
+    == labels.map(label => "{label.trim_suffix(".")}")
+}
+
+test "it needs no full stop before it" {
+  expect entries("2.5 It shall dig\n2.5A It shall fill\n2.6 It shall go").map(entry => entry.clause)
+    == ["2.5", "2.5A", "2.6"]
+}
+
+test "an exception may name an inserted label" {
+  list = "1.1 It shall:\n(a) dig;\n(ab) fill.\n1.1A It shall sweep.\n1.2 "
+  expect entries("{list}Item 1.1(ab) does not apply.").map(entry => entry.exceptions.size)
+    == [0, 1, 0]
+  expect entries("{list}Clause 1.1A does not apply.").map(entry => entry.exceptions.size)
+    == [0, 0, 1]
+}
+
+test "a word or a quantity that only looks like one stays in its sentence" {
+  sentence = each(
+    "It shall dig\n2.5m down.",
+    "It shall use a fuse of\n2.5A at most.",
+    "It shall obey clause\n2.5A of the code.",
+    "It shall send\n2D Drawings.",
+    "It shall say what it will\nbe.",
+  )
+  expect statements("2.5 It may:\n(b) rest.\n\n{sentence}")[1] == sentence.replace("\n", " ")
+}
