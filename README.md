@@ -176,6 +176,11 @@ a colon that count up from a bare "1".
   they're taken for clauses, and a line such as "1 A priced bill" is lost with no flag.** So is one
   with no "2" below it, if it comes before the tender's first clause or heading.
 
+An inserted label, such as 2.5A after 2.5 or (ba) or (b1) after (b), begins its own clause or item,
+and is cited as it's written. It has to add one letter or digit to the number of an open clause or
+the next one, or to the label of an earlier item in its clause. What's added has to be a, b, c, 1, 2
+or 3, or come next after another insertion. Any other is read as more of the text above it.
+
 ### A second lead-in
 A demand that ends an item with a colon, and has no list beneath it, leads into the items that
 follow. After "(b) lock up, but shall not:", "(c) burn waste" is a prohibition, cited as (c). It

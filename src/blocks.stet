@@ -3,7 +3,9 @@
 part bare_numbers
 
 import ./grammar { auxiliaries, conjunctions, determiners, prepositions, pronouns, word_set }
-import ./markers { Marker, Position, is_next_number, numbered_item, read_marker }
+import ./markers {
+  Marker, Position, is_next_number, numbered_item, read_inserted_marker, read_marker,
+}
 import ./riders { is_in_ruling, is_ruling, starts_ruling }
 import ./sentences { ends_sentence }
 import ./subheadings { follows_colon, subheading_before }
@@ -23,6 +25,7 @@ type History {
   clause_number: Text = "0",
   expected: Set<Position> = Set(),
   in_clause: Set<Position> = Set(),  // Those of the items since the latest clause began.
+  insertions: Set<Text> = Set(),     // Labels such as 2.5A, in lower case.
   clause_indent: Size? = none,
   bare_numbers: Map<Size, Int> = Map(),  // The latest of each open list of them, by its indent.
 }
@@ -115,6 +118,7 @@ fn is_beside_subheading(words: [Word], at: Size) -> Bool {
 fn starts_item(words: [Word]) -> Bool { read_marker(words)?.style is some(:item(_)) }
 
 fn History.record(edit self, marker: Marker, indent: Size) {
+  if marker.is_inserted { @insertions.add(marker.label.lower_ascii()) }
   @bare_numbers.retain((list_indent, _) => marker.style is :item(_) and list_indent <= indent)
   match marker.style {
     :item(positions) => for position in positions {
@@ -131,7 +135,24 @@ fn History.record(edit self, marker: Marker, indent: Size) {
   }
 }
 
+// Whether an inserted label adds to one that fits here, and is among the first few to do so or
+// comes next after another.
+fn History.expects_insertion(self, marker: Marker) -> Bool {
+  label = marker.label.lower_ascii()
+  (stem, added) = (label[..label.size - 1], label[label.size - 1])
+  fits = if marker.style is :item(positions) {
+    positions.any(position => @in_clause.has(position))
+  } else {
+    ("{@clause_number}.".lower_ascii().strip_prefix(stem) is some(rest) and not rest[0].is_digit())
+      or (stem.has('.') and (@clause_number == "0" or is_next_number(@clause_number, stem)))
+  }
+
+  fits and (added is 'a'..='c' | '1'..='3' or @insertions.has("{stem}{Char(added - 1)}"))
+}
+
 fn History.is_in_sequence(self, marker: Marker) -> Bool {
+  if marker.is_inserted { return @expects_insertion(marker) }
+
   match marker.style {
     :heading(_) => true
     :clause_number => is_next_number(@clause_number, marker.label)
@@ -145,7 +166,28 @@ fn marker_at(words: [Word], at: Size, current: read Block?, history: History) ->
     current is some(block) and block.text.is_empty() and key_at(words, at) is "(" | ".1"
   if not words[at].token.starts_line() and not follows_marker { return none }
 
-  marker = try read_marker(words[at..])
+  // "(bb)" may be either kind, and "## 2.5A Waste" would pass for a heading with no number.
+  plain = if read_marker(words[at..]) is some(marker) {
+    accept(words, at, marker, current, history)
+  } else {
+    none
+  }
+
+  if plain is some(marker) and not marker.label.is_empty() { return marker }
+  found = read_inserted_marker(words[at..]) else return plain
+  inserted = history.as_bare_item(found, words[at].token.indent) else found
+  if not history.expects_insertion(inserted) { return plain }
+  accept(words, at, inserted, current, history) else plain
+}
+
+// Returns the marker that the words at `at` are, if they don't only look like one.
+fn accept(
+  words: [Word],
+  at: Size,
+  marker: Marker,
+  current: read Block?,
+  history: History,
+) -> Marker? {
   if is_cross_reference(words, at, marker) { return none }
   if current is some(block)
       and (is_in_inline_list(words, at, marker, block)
@@ -194,7 +236,7 @@ fn rules_on_item(words: [Word], at: Size, marker: Marker, above: Block, history:
   key_at(words, at - 1) == "."
     and positions.any(position => history.in_clause.has(position))
     and not (above.marker is some(own)
-      and own.positions().any(position => positions.has(position.next())))
+      and own.positions().any(position => marker.follows(position)))
     and is_ruling(words, at)
 }
 
@@ -255,14 +297,13 @@ fn is_in_inline_list(words: [Word], at: Size, marker: Marker, current: Block) ->
   }
 
   positions = marker.positions()
-  if current.marker is some(own)
-      and own.positions().any(position => positions.has(position.next())) {
+  if current.marker is some(own) and own.positions().any(position => marker.follows(position)) {
     return false
   }
 
   for earlier in current.text.start..at {
     label = inline_label(words, earlier) else continue
-    if label.positions().any(position => positions.has(position.next())) { return true }
+    if label.positions().any(position => marker.follows(position)) { return true }
   }
 
   first = positions.first_where(position => position.ordinal == 1) else return false

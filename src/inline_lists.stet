@@ -1,7 +1,7 @@
 // Finds lists that run on in a sentence, as in "shall (a) dig; and (b) fill", and gives their items
 // clauses of their own, so that later stages treat them like any other list.
 import ./blocks { ends_inline_item, inline_label }
-import ./markers { Position }
+import ./markers { Marker, Position, read_inserted_marker }
 import ./outline { Clause, Paragraph, Piece }
 import ./provisions { has_obligation }
 import ./sentences { split_sentences }
@@ -32,7 +32,7 @@ fn split_paragraph(words: [Word], paragraph: Paragraph, edit clauses: List<Claus
     first = items.first() else continue
     pieces.push(:text(Paragraph { ..paragraph, span: Span { start, end: first.start } }))
     for span in items {
-      label = inline_label(words, span.start) else panic("an item starts with its label")
+      label = read_label(words, span.start) else panic("an item starts with its label")
       reference = "{paragraph.reference}({label.label})"
       text = Paragraph { span: Span { start: span.start + label.size, end: span.end }, reference }
       pieces.push(:clause(clauses.size))
@@ -51,12 +51,14 @@ fn split_paragraph(words: [Word], paragraph: Paragraph, edit clauses: List<Claus
 
 // Returns the items of a sentence's list, each with its label, or nothing if it has no clear list.
 fn find_items(words: [Word], sentence: Span) -> List<Span> {
-  var items = List<Span>(), expected: Position? = none
+  var items = List<Span>(), latest: Position? = none
   for at in sentence.start + 1..sentence.end {
-    label = inline_label(words, at) else continue
+    label = read_label(words, at) else continue
     if at + label.size >= sentence.end { break }
-    if expected is some(position) {
-      if not label.positions().has(position) { continue }
+    if latest is some(position) {
+      if not label.follows(position) or (label.is_inserted and not ends_inline_item(words, at)) {
+        continue
+      }
 
       // In "(a) supply and (b) fit the doors", the first item isn't whole.
       is_introduced = key_at(words, items[0].start - 1) == ":" or items.size > 1
@@ -66,10 +68,10 @@ fn find_items(words: [Word], sentence: Span) -> List<Span> {
       }
 
       items[items.size - 1].end = at
-      expected = position.next()
+      if not label.is_inserted { latest = position.next() }
     } else {
-      expected =
-        (label.positions().first_where(position => position.ordinal == 1) else continue).next()
+      if label.is_inserted { continue }
+      latest = label.positions().first_where(position => position.ordinal == 1) else continue
     }
 
     items.push(Span { start: at, end: sentence.end })
@@ -80,4 +82,9 @@ fn find_items(words: [Word], sentence: Span) -> List<Span> {
   is_subject = not has_obligation(words, Span { start: sentence.start, end: items[0].end })
     and has_obligation(words, items[items.size - 1])
   if is_subject { [] } else { items }
+}
+
+fn read_label(words: [Word], at: Size) -> Marker? {
+  if words[at].key() != "(" or words[at].is_quoted { return none }
+  inline_label(words, at) else read_inserted_marker(words[at..])
 }

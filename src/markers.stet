@@ -1,4 +1,5 @@
 // Reads the numbers, letters and bullets that begin clauses and list items.
+import ./tokens { Token }
 import ./words { Word, key_at }
 
 pub type Digits = arabic | letters | capitals | roman | capital_roman | bullet
@@ -25,7 +26,17 @@ pub type Style =
   | item(List<Position>)  // (i) has two positions, since it's a numeral and a letter.
 
 // `size` counts words. `label` is the number or the letter alone, and is empty if there's none.
-pub data Marker { style: Style, label: Text, size: Size }
+pub data Marker {
+  style: Style,
+  label: Text,
+  size: Size,
+  is_inserted: Bool = false,  // As (ba) is, which has the positions of (b).
+}
+
+// Whether this item comes straight after one at `position`.
+pub fn Marker.follows(self, position: Position) -> Bool {
+  @positions().has(if @is_inserted { position } else { position.next() })
+}
 
 pub fn Marker.positions(self) -> List<Position> {
   if @style is :item(positions) { positions } else { [] }
@@ -36,6 +47,30 @@ pub fn read_marker(words: [Word]) -> Marker? {
   marker = try (read_heading(words) else read_item(words) else read_clause_number(words))
   if words.get(marker.size) is some(next) and next.token.gap is :touching { return none }
   marker
+}
+
+// Reads a label with a letter or a digit added, such as 2.5A, (ba) or (b1). Many words look like
+// one.
+pub fn read_inserted_marker(words: [Word]) -> Marker? {
+  at = try words.find_where(word => word.key() is not "#" | "(" | "clause" | "section" | "article")
+  token = words[at].token
+  if token.key.size < 2 or not token.key.is_ascii() { return none }
+
+  (stem, added) = (token.key[..token.key.size - 1], token.key[token.key.size - 1..])
+  may_be_label = not stem[stem.size - 1].is_letter()
+    or letter_value(stem) is not none
+    or roman_value(stem) is not none
+  if not may_be_label or not (added[0].is_letter() or stem[stem.size - 1].is_letter()) {
+    return none
+  }
+
+  var plain = copy words.first_items(at + 3)
+  plain[at].token.key = stem
+  plain[at].token.ends_in_capital = token.ends_in_capital and stem.has('.')
+  marker = try read_marker(plain)
+  if marker.label.is_empty() { return none }
+  label = marker.label + if token.ends_in_capital { added.upper_ascii() } else { "{added}" }
+  Marker { ..marker, label, is_inserted: true }
 }
 
 fn read_heading(words: [Word]) -> Marker? {
@@ -59,11 +94,26 @@ fn read_clause_number(words: [Word]) -> Marker? {
     number
   }
 
-  if not digits.split('.').all(part => small_number(part) is not none) { return none }
+  // The clauses inside an inserted one are numbered like 2.5A.1.
+  parts = digits.split('.').list()
+  if small_number(parts[parts.size - 1]) is none or parts.any(part => number_in(part) is none) {
+    return none
+  }
 
   has_stop = key_at(words, start + 1) is "." | ":" and words[start + 1].token.gap is :touching
   size = start + if has_stop { 2 } else { 1 }
-  Marker { style: :clause_number, label: number.upper_ascii(), size }
+  is_upper = number[0].is_letter() or words[start].token.ends_in_capital
+  Marker {
+    style: :clause_number,
+    label: if is_upper { number.upper_ascii() } else { "{number}" },
+    size,
+  }
+}
+
+// Reads the 5 of "5" or "5A".
+fn number_in(part: Str) -> Int? {
+  has_letter = part.bytes.last() is some(last) and last.is_letter()
+  small_number(if has_letter { part[..part.size - 1] } else { part })
 }
 
 // A longer number is a year or a quantity.
@@ -89,8 +139,14 @@ fn read_item(words: [Word]) -> Marker? {
   label = words[at]
   positions = positions_of(label, frame)
   if positions.is_empty() { return none }
-  spelling = if label.token.is_capitalized { label.key().upper_ascii() } else { "{label.key()}" }
-  Marker { style: :item(positions), label: spelling, size: at + 2 }
+  Marker { style: :item(positions), label: as_written(label.token), size: at + 2 }
+}
+
+fn as_written(label: Token) -> Text {
+  if label.is_capitalized { return label.key.upper_ascii() }
+  last = label.key[label.key.size - 1..]
+  label.key[..label.key.size - 1]
+    + if label.ends_in_capital { last.upper_ascii() } else { "{last}" }
 }
 
 // Reads a label that's one word.
@@ -151,7 +207,7 @@ pub fn is_next_number(previous: Str, next: Str) -> Bool {
   shared = before.common_prefix(after).size
   changed = after.get(shared) else return false
   expected = if before.get(shared) is some(part) {
-    (small_number(part) else return false) + 1
+    (number_in(part) else return false) + 1
   } else {
     1
   }

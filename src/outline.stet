@@ -96,6 +96,8 @@ pub fn outline(words: [Word]) -> List<Clause> {
 
 fn is_heading(block: read Block?) -> Bool { block?.marker?.style is some(:heading(_)) }
 
+fn is_inserted(block: Block) -> Bool { block.marker?.is_inserted == true }
+
 fn Outliner.top(self) -> edit Level { @open[@open.size - 1] }
 
 fn is_inside(number: Str, reference: Str) -> Bool {
@@ -179,7 +181,8 @@ fn Outliner.place_item(
   if @previous_item(words, block, positions) is some(depth) {
     previous = copy @open[depth]
     @open.truncate(depth)
-    return ((previous.position else panic("an item has a position")).next(), previous.is_item)
+    last = previous.position else panic("an item has a position")
+    return (if is_inserted(block) { last } else { last.next() }, previous.is_item)
   }
 
   starts_list = position.ordinal == 1 and (@top().leads_in or @top().is_item or @is_numbered())
@@ -208,11 +211,13 @@ fn Outliner.previous_item(self, words: [Word], block: Block, positions: [Positio
   var best: (Int, Size)? = none
   for depth, level in @open {
     position = level.position else continue
-    if not positions.has(position.next()) { continue }
+    if not positions.has(if is_inserted(block) { position } else { position.next() }) { continue }
 
     // After (h), an (i) that's indented or introduced is a numeral and not a letter.
     if position.series.digits is :bullet {
       if level.indent != block.indent { continue }
+    } else if is_inserted(block) {
+      if block.indent > level.indent and follows_colon(words, block.start) { continue }
     } else if positions.any(each => each.ordinal == 1) {
       if block.indent > level.indent or key_at(words, block.start - 1) == ":" { continue }
     }

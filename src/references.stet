@@ -1,7 +1,7 @@
 // Reads the names that a sentence gives to clauses and items, as in "items (a) to (c) of clause
 // 4.2", and finds what they name.
 import ./grammar { conjunctions, word_set }
-import ./markers { read_marker }
+import ./markers { Marker, read_inserted_marker, read_marker }
 import ./outline { Clause }
 import ./tokens { Span }
 import ./words { Word, key_at }
@@ -29,7 +29,7 @@ pub fn is_item_word(word: Word) -> Bool { word.key() is "item" | "items" }
 pub fn read_reference(words: [Word], start: Size) -> (Reference, Size)? {
   has_number = (try words.get(start)).token.is_number()
   var markers = "", at = if has_number { start + 1 } else { start }
-  while key_at(words, at) == "(" and read_marker(words[at..].first_items(3)) is some(marker) {
+  while key_at(words, at) == "(" and read_label(words[at..].first_items(3)) is some(marker) {
     markers.add("({marker.label})")
     at += marker.size
   }
@@ -39,6 +39,12 @@ pub fn read_reference(words: [Word], start: Size) -> (Reference, Size)? {
   }
 
   if markers == "" { none } else { (Reference { markers }, at) }
+}
+
+// In "clause 4.2 (IT)", the brackets hold a title.
+fn read_label(words: [Word]) -> Marker? {
+  marker = try (read_marker(words) else read_inserted_marker(words))
+  if marker.is_inserted and words[1].token.is_capitalized { none } else { marker }
 }
 
 const ordinals = word_set("first second third fourth fifth sixth seventh eighth ninth tenth last")

@@ -15,6 +15,7 @@ pub data Token {
   gap: Gap,
   is_word: Bool,
   is_capitalized: Bool,
+  ends_in_capital: Bool,  // Its last letter is one, as in "2.5A".
   emphasis: Size,  // How many of Markdown's marks for bold or italic text it begins with.
   follows_page_number: Bool,  // One such as "Page 3 of 10", which has been skipped.
 }
@@ -74,6 +75,7 @@ pub fn tokenize(text: Str) -> List<Token> {
         gap,
         is_word,
         is_capitalized,
+        ends_in_capital: spelling.bytes.last_where(byte => byte.is_letter()) is some('A'..='Z'),
         emphasis: spelling.skip(0, emphasis),
         follows_page_number: replace(edit follows_page_number, false),
       })
