@@ -100,3 +100,12 @@ test "an abbreviation doesn't cut an exception off its demand" {
     "Unless the Dept. of Transport agrees, the Contractor shall not dig."
   )[0].exceptions == ["Unless the Dept. of Transport agrees"]
 }
+
+test "an item that's not used is passed over" {
+  tender = "1.1 The Contractor shall:\n(a) sweep;\n(b) not used;\n(c) lock up."
+  expect summaries(tender) == [
+    "1.1(a) duty [Contractor] The Contractor shall sweep.",
+    "1.1(c) duty [Contractor] The Contractor shall lock up.",
+  ]
+  expect passed_over(tender) == [`3:5 "not used" this item is only a placeholder`]
+}
