@@ -109,3 +109,32 @@ test "an item that's not used is passed over" {
   ]
   expect passed_over(tender) == [`3:5 "not used" this item is only a placeholder`]
 }
+
+test "wherever a placeholder stands, it's passed over and changes no entry" {
+  placeholder = each("not used", "Not Used", "[NOT USED]", "deleted", "[Deleted.]", "*Deleted*")
+  (before, item, after) = each(
+    ("1.1 It shall:\n", "(a) #.\n", "(b) dig."),
+    ("1.1 It shall not:\n(a) dig;\n", "(b) #; and\n", "(c) fill."),
+    ("1.1 It may:\n- dig,\n", "- #,\n", "unless told."),
+    ("1.1 It shall:\n1.1.1 dig;\n", "1.1.2 #\n", "1.1.3 fill."),
+    ("1.1 Site\n(a) It shall:\n  (i) dig;\n", "  (ii) #;\n", "(b) It may rest."),
+    ("1.1 It shall:\nNorth yard\n(a) dig.\n", "\nSouth yard\n(b) #.\n", ""),
+    ("1.1 It shall: (a) dig; (b) fill", "; (c) #", "."),
+  )
+  tender = before + item.replace("#", placeholder) + after
+  Log.line("{tender}")
+  expect entries(tender).map(entry => (entry.kind, entry.statement, entry.flags))
+    == entries(before + after).map(entry => (entry.kind, entry.statement, entry.flags))
+  expect passed_over(tender) is [line]
+    and line.ends_with("{placeholder}\" this item is only a placeholder")
+}
+
+test "a list of nothing else hides no demand before it" {
+  expect summaries("1.1 The Engineer may watch and the Contractor shall:\n(a) deleted.")
+    == ["1.1 permission [Engineer] The Engineer may watch."]
+}
+
+test "an item that says more is no placeholder" {
+  item = each("not used again", "deleted from the plan", "not used:\n(i) in June")
+  expect entries("1.1 Timber shall be:\n(a) {item}.").size == 1
+}
