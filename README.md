@@ -128,7 +128,9 @@ that has no listed word, such as "Provide a crane", isn't found, and tables aren
 `PASSED OVER`, at the end, lists each obligation word that's in no entry, with the reason. It also
 lists sentences such as "It does not apply to Lot 2", where it's unclear which demand they limit,
 each exception that names an item but couldn't be added to just that item, and items that a
-page's header has cut off from the demand above them.
+page's header has cut off from the demand above them. So it does an item of a demand's list that's
+only "not used" or "deleted", in any case, with or without square brackets. Other placeholders, such
+as "reserved", are taken for demands.
 
 A `Condition` or `Exception` line can stop short at a comma, as "unless the Employer" does in "shall
 dig, unless the Employer, acting reasonably, objects". The statement has all of it.

@@ -182,7 +182,9 @@ fn omitted_limit(tender: Tender, passage: Passage, is_used: [Bool]) -> Omission?
   at = try (stray_limit(tender.words, passage, is_used)
     else stray_name(tender.words, tender.item_numbers, passage, is_used))
   Omission {
-    reason: if is_used[at] {
+    reason: if passage.purpose is :placeholder {
+      "this item is only a placeholder"
+    } else if is_used[at] {
       "this names an item, and may be in the wrong entries"
     } else {
       "this may limit a demand, but it's unclear which"
@@ -191,13 +193,13 @@ fn omitted_limit(tender: Tender, passage: Passage, is_used: [Bool]) -> Omission?
   }
 }
 
-// Returns a word on the line to quote, if a passage is in no entry, and is a rider or says that
-// something is not required or doesn't apply.
+// Returns a word on the line to quote, if a passage is in no entry, and is a rider or a
+// placeholder, or says that something is not required or doesn't apply.
 fn stray_limit(words: [Word], passage: Passage, is_used: [Bool]) -> Size? {
   claim if result is some(at) { passage.span.is_empty() or passage.span.has(at) }
 
   span = passage.span
-  if passage.purpose is :rider(some(_)) {
+  if passage.purpose is :rider(some(_)) | :placeholder {
     return if is_used[span.start] { none } else { span.start }
   }
 

@@ -8,6 +8,7 @@ pub type Purpose =
   | kept_list          // A list of conditions or exceptions, which stays whole in its sentence.
   | rider(Qualifier?)  // Another sentence, which limits or adds to this part.
   | doubt              // A qualifier or a subheading from nearby, which may govern this part too.
+  | placeholder        // An item such as "not used", which is passed over.
   | title
 
 pub data Passage {

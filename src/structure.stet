@@ -124,6 +124,9 @@ fn Builder.add_clause(edit self, words: [Word], index: Size, anchor: Anchor) {
         previous = none
       }
       :sentence(sentence) if is_definition(words, sentence) => previous = none
+      :sentence(sentence) if completes_parent and is_placeholder(words, sentence.span) => {
+        @pass_over_placeholder(words, sentence.span, parent)
+      }
 
       // "In this clause these definitions apply:" is no rider.
       :sentence(sentence) if lists_definitions(@clauses, sentence.runs[0]) => {
@@ -250,6 +253,27 @@ fn Builder.doubt_lost_limits(edit self, words: [Word], item: ListedItem) {
 
     if not own.has(span.start) { @attach(part, Passage { span, purpose: :doubt, part }) }
   }
+}
+
+// Whether an item's words are only "not used" or "deleted".
+fn is_placeholder(words: [Word], item: Span) -> Bool {
+  text = within(words, without_ending(words, item))
+  if text.is_empty() or text[0].key() is not "not" | "deleted" | "[" { return false }
+
+  keys = text.filter(word => word.key() is not "[" | "]" | "." | "*").map(word => word.token.key)
+  keys.join(" ") is "not used" | "deleted"
+}
+
+fn is_unused(words: [Word], item: Clause) -> Bool {
+  item.body is [:text(paragraph)] and is_placeholder(words, paragraph.span)
+}
+
+// Outside a demand's list, it would be no entry anyway.
+fn Builder.pass_over_placeholder(edit self, words: [Word], item: Span, parent: Size) {
+  if not passages_for(@parts, parent).any(passage => has_obligation(words, passage.span)) { return }
+
+  part = @add_part(parent, "")
+  @attach(part, Passage { span: without_ending(words, item), purpose: :placeholder, part })
 }
 
 // Returns the words of a sentence such as "Site security:", which is in no demand.
@@ -435,7 +459,12 @@ fn Builder.add_sentence(edit self, words: [Word], sentence: Sentence, anchor: An
         Anchor { ..anchor, parent: part, is_item: true },
         ends_sentence: at + 1 == sentence.runs.size,
       )
-      if run.items.any(item => @anchors[item] is not none) { has_items = true }
+      if run.items.any(
+        item => @anchors[item] is not none and not is_unused(words, @clauses[item])
+      ) {
+        has_items = true
+      }
+
       if sentence.runs[at + 1..] is [after] { @doubt_wrapped_limit(words, run, after, part) }
     } else {
       passages = @whole_run(words, run, passage, is_last: at + 1 == sentence.runs.size)
