@@ -1,6 +1,6 @@
 // The text format has claims. The other two are read back, and compared with the checklist.
 import ./checklist { extract }
-import ./fixtures { example_vocabulary }
+import ./fixtures { entries, example_vocabulary }
 import ./flags { Concern, Flag }
 
 const tender = """
@@ -155,4 +155,13 @@ test "a selection takes other parties' entries out of each format, and changes n
   }
 
   expect write(checklist, :text, :only(chosen)) == blocks.join("\n\n")
+}
+
+test "each number in the last line has its digits grouped" {
+  unclear = entries("It shall dig.")[0]
+  theirs = entries("The Employer shall pay.")[0]
+  many = List.filled_by(3000, at => if at < 1000 { unclear } else { theirs })
+  expect last_line(many, :everyone) == "3,000 entries, 1,000 to check.\n"
+  expect last_line(many, :only(["Contractor"]))
+    == "1,000 entries, 1,000 to check, 2,000 left out.\n"
 }
