@@ -128,8 +128,13 @@ fn as_text(checklist: Checklist, selection: Selection) -> Text {
 fn last_line(entries: [Entry], selection: Selection) -> Text {
   count = entries.count(entry => selection.shows(entry))
   flagged = entries.count(entry => selection.shows(entry) and not entry.flags.is_empty())
-  left_out = if selection is :everyone { "" } else { ", {entries.size - count} left out" }
-  "{count.with_noun("entry", "entries")}, {flagged} to check{left_out}.\n"
+  left_out = if selection is :everyone {
+    ""
+  } else {
+    ", {(entries.size - count).with_commas()} left out"
+  }
+
+  "{count.with_noun("entry", "entries")}, {flagged.with_commas()} to check{left_out}.\n"
 }
 
 fn section_text(checklist: Checklist, kind: Kind, selection: Selection) -> Text {

@@ -84,7 +84,7 @@ awk 'BEGIN {
   print "1.1 If asked, the Contractor shall do the following:"
   for (page = 0; page < 25000; page++) print "- The Contractor shall dig.\n\nMill Lane Tender\n"
 }' > headers
-expect_summary headers '25,000 entries, 24999 to check.'
+expect_summary headers '25,000 entries, 24,999 to check.'
 
 # Lists inside groups, whose last items end with a series, and one very long series.
 awk 'BEGIN {
@@ -94,7 +94,7 @@ awk 'BEGIN {
     print "    (ii) post a guard, except on Saturdays, Sundays and bank holidays."
   }
 }' > commas
-expect_summary commas '60,000 entries, 40000 to check.'
+expect_summary commas '60,000 entries, 40,000 to check.'
 
 awk 'BEGIN {
   printf "The Contractor shall:\n(a) sweep; and\n(b) dig, except on"
@@ -125,7 +125,7 @@ expect_changes twins twins ',Yes,unchanged,' 50000
 printf 'Contractor\nEmployer\n' > parties
 sed '/^[0-9.]*[02468] /s/Contractor/Employer/' long > mixed
 summary=$("$PROGRAM" mixed -p parties -w words --only contractor | tail -n 1)
-test "$summary" = '30,000 entries, 0 to check, 30000 left out.'
+test "$summary" = '30,000 entries, 0 to check, 30,000 left out.'
 
 # Each duty is answered, so the Employer's stay. Its 20,000 prohibitions aren't, so they go.
 "$PROGRAM" mixed -p parties -w words -f csv | sed -E '/^"?D/,/\r$/s/,("")?\r$/,Yes\r/' > earlier
