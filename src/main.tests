@@ -1944,3 +1944,23 @@ test "an inserted label begins its own clause or item" with scenarios {
     """
   expect_checklist(input, expected)
 }
+
+test "--only keeps another party's row if it has anything in a column of our own" with scenarios {
+  earlier = """
+    Id,Kind,Clause,Heading,Who,Statement,Conditions,Exceptions,Check,Source,Response,Owner
+    D1,duty,clause 1.1,,Employer,The Employer shall give access.,,,,"1:5 ""The Employer shall give access""",,Chase in June
+    D2,duty,clause 1.3,,Contractor,The Contractor shall dig.,,,,"3:5 ""The Contractor shall dig""",,
+    P1,permission,clause 1.2,,Engineer,The Engineer may inspect.,,,,"2:5 ""The Engineer may inspect""",,
+    """
+  input = """
+    1.1 The Employer shall give access.
+    1.2 The Engineer may inspect.
+    1.3 The Contractor shall dig.
+    """
+  expected = """
+    Id,Kind,Clause,Heading,Who,Statement,Conditions,Exceptions,Check,Source,Response,Change,Earlier clause,Earlier statement,Earlier response,Owner
+    D1,duty,clause 1.1,,Employer,The Employer shall give access.,,,,"1:5 ""The Employer shall give access""",,unchanged,,,,Chase in June
+    D2,duty,clause 1.3,,Contractor,The Contractor shall dig.,,,,"3:5 ""The Contractor shall dig""",,unchanged,,,,
+    """
+  expect_revision(earlier, input, expected, " --only Contractor")
+}
