@@ -85,6 +85,11 @@ pub fn leave_out(take revised: Sheet, ids: Set<Text>) -> Sheet {
         == (old revised).rows.sum(row => copies(row, response))
   }
 
+  // Nor is anything in a column of the user's own.
+  claim every row in (old revised).rows {
+    every cell in row.added { is_blank(cell) or result.rows.has(row) }
+  }
+
   // Only a row with one of the Ids goes, and the rest are left alone.
   claim every row in (old revised).rows { ids.has(row.listing.id) or result.rows.has(row) }
   claim every row in result.rows { (old revised).rows.has(row) }

@@ -143,6 +143,14 @@ test "but it stays while it has a response, as when its clause was ours before" 
   expect revised_for_us(once, pay) == once
 }
 
+test "so it does while it has more than spaces in any column of our own" {
+  var earlier = plain(each(pay, "2.1 The Employer shall pay.", dig))
+  (first, second, kept) = each(("Ann", "", 1), ("", "0", 1), (" ", "", 0))
+  earlier.added_columns = ["Owner", "Cost"]
+  earlier.rows[0].added = [first, second]
+  expect revised_for_us(earlier, pay).rows == revised(earlier, pay).rows[..kept]
+}
+
 test "a withdrawn row stays, and so does a note, even with the Id of a row that's left out" {
   note = Row { listing: Listing { ..plain(pay).rows[0].listing, source: "" }, change: "ask" }
   earlier = Sheet { added_columns: [], rows: [plain(pay).rows[0], note] }
