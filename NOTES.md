@@ -1,13 +1,15 @@
 # Notes
 
 ## Open questions about the spec
-- **With `--only` and `--previous`, should another party's row go even if it has a response?** The
-  ticket leaves such rows out, but rule 13 says that no response is lost. So a row with a Response or
-  an Earlier response stays, just as it is without `--only`. It goes once both cells are empty.
-- **Should a cell in a column of your own keep such a row too?** It isn't a response, so the row is
-  left out, as the ticket says, and that cell is then only in the earlier file.
+- **Should an item with no obligation word lead into the items that follow?** The ticket speaks of
+  "a demand that ends an item with a colon". "(b) not:" and "(b) if it rains:" do too, or a ban would
+  still become its opposite. "(b) at night:" and "(b) provide the following:" don't.
+- **Should unindented lines that count up from a bare "1" be items?** The ticket only names indented
+  ones, so these are still taken for clauses, and can vanish.
 
 ## Readings that the owner has settled
+- **With `--only` and `--previous`, another party's row stays** if it has a Response, an Earlier
+  response or anything in a column of your own. It goes once all of those are empty.
 - **A list's "or" that becomes "and"** is a change, and so is the reverse. A row is `changed` if it
   gains or loses the flag "May be an alternative".
 - **An exception in the last item,** as in "(c) remove waste, unless told otherwise", stays with (c)
@@ -61,7 +63,7 @@
     exceptions.
 13. With `--previous`, no response is lost. Each is in the output exactly once, as a Response or an
     Earlier response, even with `--only`. An Earlier response goes only when its row has been
-    answered again.
+    answered again. Nor does `--only` lose anything in a column of your own.
 14. A response never stands against a demand that has changed, even if only its lead-in or its
     list's closing words did, or it gained or lost "May be an alternative", within README.md's
     limits.

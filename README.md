@@ -91,11 +91,11 @@ that quotes the same words.
 
 With `--only`, rows are paired against the whole checklist, and then the other parties' entries are
 left out, so they aren't marked `withdrawn`.
-- **A row that has a Response or an Earlier response stays,** whoever it names, so that none is lost.
-  That also happens when your clause's number passes to another party's demand. Empty both cells,
-  and the row goes next time.
-- Any other such row goes, **with whatever is in your own columns.** It's `new` if you later choose
-  its party. Notes and `withdrawn` rows always stay.
+- **A row stays if it has a Response, an Earlier response or anything in a column of your own,**
+  whoever it names, so that none of that is lost. That also happens when your clause's number passes
+  to another party's demand. Empty those cells, and the row goes next time.
+- Any other such row goes. It's `new` if you later choose its party. Notes and `withdrawn` rows
+  always stay.
 
 Only what's in a row is compared, so these are the limits:
 - **A change to a definition, or to a clause that's only referred to, doesn't mark the demands that
@@ -426,9 +426,9 @@ Proved of `--only`:
   that every demand on you is shown.** Looking a name up in the parties list is only tested.
 - The text has each selected entry in the same words as without the option, Id and all, and all
   that's passed over. That it has no other entry, its counts, and the CSV and JSON are only tested.
-- With `--previous`, leaving rows out loses no response and changes no row, and a row with a selected
-  entry's Id stays. That each row has its entry's Id, and that the other parties' rows do go, are
-  only tested.
+- With `--previous`, leaving rows out loses no response, drops no row that has anything in a column
+  of your own, and changes no row. A row with a selected entry's Id stays. That each row has its
+  entry's Id and its own columns' cells, and that the other parties' rows do go, are only tested.
 
 The tests are examples, models of three-level lists, lists with subheadings and lists of definitions
 in several layouts, every combination of some bans, releases, exceptions, headers and layouts, lists

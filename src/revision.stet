@@ -75,8 +75,8 @@ pub fn carry_over(earlier: Sheet, today: [Row]) -> Sheet {
   Sheet { added_columns: earlier.added_columns, rows }
 }
 
-// Takes out today's rows that have these Ids, unless that would lose a response. A note may have
-// been given any Id, and a withdrawn row has none.
+// Takes out today's rows that have these Ids, unless that would lose what the user typed. A note
+// may have been given any Id, and a withdrawn row has none.
 pub fn leave_out(take revised: Sheet, ids: Set<Text>) -> Sheet {
   // No response is lost or repeated.
   claim every response: Text {
@@ -95,12 +95,14 @@ pub fn leave_out(take revised: Sheet, ids: Set<Text>) -> Sheet {
   claim every row in result.rows { (old revised).rows.has(row) }
 
   var rest = revised
-  rest.rows.retain(row => not ids.has(row.listing.id) or row.is_note() or has_response(row))
+  rest.rows.retain(row => not ids.has(row.listing.id) or row.is_note() or has_typing(row))
   rest
 }
 
-fn has_response(row: Row) -> Bool {
-  not is_blank(row.response) or not is_blank(row.earlier.response)
+fn has_typing(row: Row) -> Bool {
+  not is_blank(row.response)
+    or not is_blank(row.earlier.response)
+    or row.added.any(cell => not is_blank(cell))
 }
 
 spec fn copies(row: Row, response: Text) -> Int {
