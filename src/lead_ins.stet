@@ -97,10 +97,18 @@ fn Placer.add_item(
     none
   }
 
+  // An item that's a new sentence takes over from such a demand, and doesn't go on from it.
+  is_afresh = host_demand is not none and starts_with_capital(words, clauses[item])
   lead_in = if is_last {
     none
   } else {
-    find_lead_in(words, clauses, item, previous, host_demand else @demand)
+    find_lead_in(
+      words,
+      clauses,
+      item,
+      if is_afresh { none } else { previous },
+      host_demand else @demand,
+    )
   }
 
   if lead_in is some(:whole(strength))
@@ -180,6 +188,10 @@ fn ends_with_colon(words: [Word], text: Span) -> Bool {
     or (subheading_before(words, text.end) is some(line)
       and line.start > text.start
       and follows_colon(words, line.start))
+}
+
+fn starts_with_capital(words: [Word], item: Clause) -> Bool {
+  item.body.first() is some(:text(paragraph)) and words[paragraph.span.start].token.is_capitalized
 }
 
 fn starts_item(clauses: [Clause], item: Size, at: Size) -> Bool {

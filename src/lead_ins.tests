@@ -80,7 +80,15 @@ test "an item that's only a lead-in, or has its own subject, governs the items t
   expect found == ["prohibition Employer If wet", "permission Engineer If wet"]
 }
 
-test "so does one that begins or ends with a negative or a condition" {
+test "one such item's condition doesn't reach the next's list" {
+  tender = "1.1 Site|- If wet, the Contractor shall:|- pump|- The Employer shall:|- pay"
+  expect checklist_of(tender) == [
+    "1.1 bullet 2 duty [Contractor] If wet, the Contractor shall pump.",
+    "1.1 bullet 4 duty [Employer] The Employer shall pay.",
+  ]
+}
+
+test "an item that begins or ends with a negative or a condition governs those that follow" {
   (lead_in, last) = each(
     ("not", "prohibition [Contractor] The Contractor shall not burn it."),
     ("not do these", "prohibition [Contractor] The Contractor shall not do these burn it."),
