@@ -374,6 +374,15 @@ const pieces: List<Text> = [
   "\" ",
   "\"Works\" ",
   "*",
+  "\n.1 ",
+  ":\n  1 ",
+  "\n  2 ",
+  "\n(ba) ",
+  "\n1.1A ",
+  ", but shall not:\n",
+  "In June:",
+  "Drg. 101 ",
+  "not used",
 ]
 
 fn check_any_tender(tender: Str) {
@@ -409,7 +418,9 @@ fn check_any_tender(tender: Str) {
 test "a jumble of a tender's pieces is cited exactly, and loses no obligation word" (
   choices: List<u8>,
 ) {
-  check_any_tender(choices.map(choice => pieces[Int(choice) % pieces.size]).join(""))
+  jumble = choices.map(choice => pieces[Int(choice) % pieces.size]).join("")
+  check_any_tender(jumble)
+  check_any_tender("1.1 It shall {jumble}")
 }
 
 test "so are many longer jumbles" {

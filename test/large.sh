@@ -103,6 +103,27 @@ awk 'BEGIN {
 }' > series
 expect_summary series '2 entries, 1 to check.'
 
+# Inserted labels, second lead-ins, placeholders and abbreviations, below opening words.
+awk 'BEGIN {
+  for (section = 1; section <= 200; section++) for (clause = 1; clause <= 100; clause++) {
+    number = section "." clause
+    print number " In an emergency:\n" number ".1 the Contractor shall:\n  .1 follow Drg. 101;"
+    print "  .2 not used;\n  .2A lock up, but shall not:\n  .3 burn waste."
+    print number "A The Contractor shall submit:\n  1 A bill\n  2 A bond"
+  }
+}' > amended
+expect_summary amended '100,000 entries, 0 to check.'
+
+# Pasted bullets, whose lead-ins are at the same margin as their items.
+awk 'BEGIN { for (list = 0; list < 25000; list++) print "- The Contractor shall:\n- dig" }' > flat
+expect_summary flat '25,000 entries, 0 to check.'
+
+awk 'BEGIN {
+  printf "The Contractor shall follow "
+  for (name = 0; name < 50000; name++) printf "Drg. 101, "
+}' > drawings
+expect_summary drawings '1 entry, 0 to check.'
+
 # Answers every row of the first tender's checklist, and counts the changes in the second's.
 expect_changes() {
   "$PROGRAM" "$1" -p parties -w words -f csv | sed -E 's/,("")?\r$/,Yes\r/' > earlier
