@@ -189,9 +189,11 @@ follow. After "(b) lock up, but shall not:", "(c) burn waste" is a prohibition, 
 reads as it would on its own line after a comma. After a full stop it's a new sentence, which has
 neither the first lead-in's conditions nor its negative.
 - It governs the rest of the list, up to the next lead-in. So an item that only wants an answer, as
-  "(a) The Tenderer shall state its price:" does, runs on into the next and has no entry of its own.
-- If the item has an obligation word of its own before that demand, the items that follow are read as
-  if they were beneath it, and an exception that names it reaches them too.
+  "(a) The Tenderer shall state its price:" does, runs on into the next, unless that begins with a
+  party's own demand.
+- If the item has an obligation word of its own before that demand, or no demand leads into its
+  list, the items that follow are read as if they were beneath it. An exception that names it then
+  reaches them too.
 - So they are if it has no obligation word, but begins or ends with "not" or "never", ends with
   "except" or the like, or is only a condition with no comma ("if it rains:").
 - **Nothing else leads on,** and there's no flag. That leaves out a lead-in with no colon, "at

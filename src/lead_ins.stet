@@ -1,10 +1,12 @@
 // Finds a lead-in that ends an item with no list beneath it, as in "(b) lock up, but shall not:",
 // and puts the items that follow under it. They're still cited by their own labels.
 import ./blocks { is_mid_phrase }
+import ./definitions { starts_demand }
 import ./demands { find_demands, is_subordinate, last_where }
 import ./grammar { conjunctions }
 import ./outline {
   Clause, Paragraph, Piece, cut_short, ends_by_setting_scene, is_subclause, last_paragraph,
+  points_forward,
 }
 import ./parts { Passage }
 import ./phrases { is_conjunction, party_before }
@@ -43,8 +45,8 @@ pub fn place_lead_ins(words: [Word], edit clauses: List<Clause>) {
       if items[at] is some(item) {
         demands[item] = placer.demand
         previous = if at > 0 { items[at - 1] } else { none }
-        is_last = at + 1 == items.size or items[at + 1] is none
-        placer.add_item(words, edit clauses, item, previous, is_last)
+        next = if at + 1 < items.size { items[at + 1] } else { none }
+        placer.add_item(words, edit clauses, item, previous, next)
       } else {
         placer.add_other(words, edit clauses, piece)
       }
@@ -88,7 +90,7 @@ fn Placer.add_item(
   edit clauses: List<Clause>,
   item: Size,
   previous: Size?,
-  is_last: Bool,
+  next: Size?,
 ) {
   // A second lead-in below an item's own demand is placed when that item's body is rewritten.
   host_demand = if @host is some(host) and host.strength is :demand {
@@ -99,16 +101,11 @@ fn Placer.add_item(
 
   // An item that's a new sentence takes over from such a demand, and doesn't go on from it.
   is_afresh = host_demand is not none and starts_with_capital(words, clauses[item])
-  lead_in = if is_last {
-    none
+  before = if is_afresh { none } else { previous }
+  lead_in = if next is some(following) and may_lead_into(words, clauses, item, following) {
+    find_lead_in(words, clauses, item, before, host_demand else @demand)
   } else {
-    find_lead_in(
-      words,
-      clauses,
-      item,
-      if is_afresh { none } else { previous },
-      host_demand else @demand,
-    )
+    none
   }
 
   if lead_in is some(:whole(strength))
@@ -142,6 +139,20 @@ fn Placer.close_host(edit self, edit clauses: List<Clause>) {
   }
 }
 
+// "(a) The Tenderer shall state its price:" only wants an answer, if a party's own demand comes
+// next.
+fn may_lead_into(words: [Word], clauses: [Clause], item: Size, next: Size) -> Bool {
+  text = last_paragraph(clauses, item) else return false
+  if not ends_with_colon(words, text) { return false }
+
+  some(:text(below)) = clauses[next].body.first() else return true
+  last = within(words, text).last_where(word => word.token.is_word) else return false
+  not starts_demand(words, below.span.start)
+    or not has_obligation(words, text)
+    or is_mid_phrase(words, last.index + 1)
+    or points_forward(within(words, text))
+}
+
 // `demand` is the text that leads in to the item's own list.
 fn find_lead_in(
   words: [Word],
@@ -151,8 +162,6 @@ fn find_lead_in(
   demand: Span?,
 ) -> LeadIn? {
   paragraph = try last_paragraph(clauses, item)
-  if not ends_with_colon(words, paragraph) { return none }
-
   sentence = try split_sentences(words, paragraph).last()
   if not has_own_demand(words, sentence) {
     return :whole(try limit_strength(within(words, sentence)))

@@ -130,3 +130,11 @@ test "a colon leads no further if its item has a list, or no demand ends with it
   expect checklist_of("1.1 The Contractor shall:|(a) {item}|(b) sweep.").last()
     == "1.1(b) duty [Contractor] The Contractor shall sweep."
 }
+
+test "a demand that only wants an answer keeps its entry, above another party's" {
+  item =
+    each("The Tenderer shall state its price", "The Tenderer shall sign and shall give the date")
+  found = entries("1.1 Bids\n(a) {item}:\n(b) The Employer shall pay.").last_items(2)
+  expect found.map(entry => "{entry.clause} {entry.parties.join("")}")
+    == ["1.1(a) Tenderer", "1.1(b) Employer"]
+}
