@@ -2,8 +2,8 @@
 
 ## Open questions about the spec
 - **Should an item with no obligation word lead into the items that follow?** The ticket speaks of
-  "a demand that ends an item with a colon". "(b) not:" and "(b) if it rains:" do too, or a ban would
-  still become its opposite. "(b) at night:" and "(b) provide the following:" don't.
+  "a demand that ends an item with a colon". "(b) not:" and "(b) if it rains:" do too, or a ban
+  would still become its opposite. "(b) at night:" and "(b) provide the following:" don't.
 - **Should unindented lines that count up from a bare "1" be items?** The ticket only names indented
   ones, so these are still taken for clauses, and can vanish.
 

@@ -128,9 +128,9 @@ that has no listed word, such as "Provide a crane", isn't found, and tables aren
 `PASSED OVER`, at the end, lists each obligation word that's in no entry, with the reason. It also
 lists sentences such as "It does not apply to Lot 2", where it's unclear which demand they limit,
 each exception that names an item but couldn't be added to just that item, and items that a
-page's header has cut off from the demand above them. So it does an item of a demand's list that's
-only "not used" or "deleted", in any case, with or without square brackets. Other placeholders, such
-as "reserved", are taken for demands.
+page's header has cut off from the demand above them. An item of a demand's list is listed there
+too if it's only "not used" or "deleted", in any case, with or without square brackets. Other
+placeholders, such as "reserved", are taken for demands.
 
 A `Condition` or `Exception` line can stop short at a comma, as "unless the Employer" does in "shall
 dig, unless the Employer, acting reasonably, objects". The statement has all of it.
@@ -244,8 +244,8 @@ an obligation word. Any others are the clause's title, as in "4.2.1 (Site securi
 ### Abbreviations
 After a word of five letters or fewer, a full stop ends no sentence if the next word on its line has
 a digit, as in "Drg. 101", "Dwg. A-7" and "est. £40".
-- **A demand can still be cut short, with no flag,** after a longer word ("Specif. 7"), before a name
-  ("shall follow Drg. North"), or where the line is wrapped after the full stop.
+- **A demand can still be cut short, with no flag,** after a longer word ("Specif. 7"), before a
+  name ("shall follow Drg. North"), or where the line is wrapped after the full stop.
 - Two real sentences may be joined, as in "shall dig. 2 plans shall be sent". They make one entry,
   of the first's kind, which is flagged "Holds another demand". So do "shall dig and pipes of dia.
   300 shall be laid". If "and" comes after the number, the entries are divided there instead.
@@ -347,8 +347,10 @@ start from how it has read the English, and **that reading is only tested:**
 - Splitting the text into words, pairing quotation marks, and giving each word its role, such as
   obligation word, negative or condition. "May" that's taken for the month is no obligation word,
   and the "not" of "not later than" is no negative.
-- Finding the lists, and where each sentence and each demand ends. If a sentence is ended too soon,
-  the rest can be missing from the checklist, with no flag.
+- Finding the lists, their labels, placeholders and lead-ins, and where each sentence and each
+  demand ends. If a sentence is ended too soon, or a label isn't seen, the rest can be missing from
+  the checklist, with no flag. That a clause's opening words reach its subclauses is only tested
+  too.
 - Deciding who must act. An entry can name the wrong party, or leave one out, with no flag.
 - When to flag "Holds another demand", "May be an alternative", "List without bullets" or an
   exception in a list's last item.
@@ -434,7 +436,9 @@ Proved of `--only`:
 
 The tests are examples, models of three-level lists, lists with subheadings and lists of definitions
 in several layouts, every combination of some bans, releases, exceptions, headers and layouts, lists
-compared with and without subheadings, jumbled text, and a tender of 2,000 pages. The CSV's flags
-are compared with the text's, for every kind. Pairing is compared with a slow model, and generated
-tenders are taken through several revisions, with responses and sorting in between. Each format with
-`--only` is compared with the same one without it, on generated checklists.
+compared with and without subheadings, jumbled text, and a tender of 2,000 pages. Tenders are also
+compared with other labels, with and without an abbreviation's full stop or a placeholder, and with
+a second lead-in on its own line. The CSV's flags are compared with the text's, for every kind.
+Pairing is compared with a slow model, and generated tenders are taken through several revisions,
+with responses and sorting in between. Each format with `--only` is compared with the same one
+without it, on generated checklists.

@@ -1,4 +1,7 @@
 # Reviews
+Since these were written, bugs 3, 4, 12, 14 and 15 have been fixed, within README.md's limits. So
+have the inserted label in bug 10, the "not:" in bug 13, and the loss of your own columns with
+`--only`. The rest are open.
 
 ## 2027-01-09, at "Describe --only, with its limits and what's proved"
 I ran the built program with the lists in examples/, on about 250 short tenders: joint and passive
