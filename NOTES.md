@@ -1,13 +1,10 @@
 # Notes
 
-## Open questions about the spec
-- **Should an item with no obligation word lead into the items that follow?** The ticket speaks of
-  "a demand that ends an item with a colon". "(b) not:" and "(b) if it rains:" do too, or a ban
-  would still become its opposite. "(b) at night:" and "(b) provide the following:" don't.
-- **Should unindented lines that count up from a bare "1" be items?** The ticket only names indented
-  ones, so these are still taken for clauses, and can vanish.
-
 ## Readings that the owner has settled
+- **"(b) not:" and "(b) if it rains:" lead into the items that follow,** though they have no
+  obligation word.
+- **Unindented lines that count up from a bare "1"** are clauses and not items, which README.md gives
+  as a limit.
 - **With `--only` and `--previous`, another party's row stays** if it has a Response, an Earlier
   response or anything in a column of your own. It goes once all of those are empty.
 - **A list's "or" that becomes "and"** is a change, and so is the reverse. A row is `changed` if it
