@@ -1964,3 +1964,339 @@ test "--only keeps another party's row if it has anything in a column of our own
     """
   expect_revision(earlier, input, expected, " --only Contractor")
 }
+
+test "an item that's only a placeholder is listed as passed over" with scenarios {
+  input = """
+    1.1 The Contractor shall:
+    (a) sweep;
+    (b) not used;
+    (c) [Deleted]; and
+    (d) lock up.
+    """
+  expected = """
+    DUTIES (2)
+
+    [ ] D1  1.1(a)
+        The Contractor shall sweep.
+        Who:       Contractor
+        Source:    1:5 "The Contractor shall"
+                   2:5 "sweep"
+
+    [ ] D2  1.1(d)
+        The Contractor shall lock up.
+        Who:       Contractor
+        Source:    1:5 "The Contractor shall"
+                   5:5 "lock up"
+
+    PROHIBITIONS (0)
+
+    PERMISSIONS (0)
+
+    PASSED OVER (2)
+
+        3:5 "not used"
+        Why: this item is only a placeholder
+
+        4:5 "[Deleted]"
+        Why: this item is only a placeholder
+
+    2 entries, 0 to check.
+
+    """
+  expect_checklist(input, expected)
+}
+
+test "an item that's only a negative or a condition leads on, and one that wants an answer doesn't"
+    with scenarios {
+  input = """
+    2.1 The Contractor shall:
+    (a) sweep; and
+    (b) not:
+    (c) burn waste.
+    2.2 The Contractor shall:
+    (a) dig; and
+    (b) if it rains:
+    (c) pump.
+    2.3 Bids
+    (a) The Tenderer shall state its price:
+    (b) The Employer shall pay.
+    """
+  expected = """
+    DUTIES (5)
+
+    [ ] D1  2.1(a)
+        The Contractor shall sweep.
+        Who:       Contractor
+        Source:    1:5 "The Contractor shall"
+                   2:5 "sweep"
+
+    [ ] D2  2.2(a)
+        The Contractor shall dig.
+        Who:       Contractor
+        Source:    5:5 "The Contractor shall"
+                   6:5 "dig"
+
+    [ ] D3  2.2(c)
+        The Contractor shall, if it rains, pump.
+        Who:       Contractor
+        Condition: if it rains
+        Source:    5:5 "The Contractor shall"
+                   7:5 "if it rains"
+                   8:5 "pump"
+
+    [ ] D4  2.3(a) (Bids)
+        The Tenderer shall state its price.
+        Who:       Tenderer
+        Source:    10:5 "The Tenderer shall state its price"
+
+    [ ] D5  2.3(b) (Bids)
+        The Employer shall pay.
+        Who:       Employer
+        Source:    11:5 "The Employer shall pay"
+
+    PROHIBITIONS (1)
+
+    [ ] N1  2.1(c)
+        The Contractor shall not burn waste.
+        Who:       Contractor
+        Source:    1:5 "The Contractor shall"
+                   3:5 "not"
+                   4:5 "burn waste"
+
+    PERMISSIONS (0)
+
+    6 entries, 0 to check.
+
+    """
+  expect_checklist(input, expected)
+}
+
+test "a full stop before a number joins two demands in a flagged entry, but ends a definition"
+    with scenarios {
+  input = """
+    3.1 The Employer shall pay. 14 days later, the Contractor shall start.
+    3.2 "Site" means the land. 2 cranes shall be provided by the Contractor.
+    """
+  expected = """
+    DUTIES (2)
+
+    [ ] D1  3.1
+        The Employer shall pay. 14 days later, the Contractor shall start.
+        Who:       Employer
+        CHECK:     Holds another demand: "shall" (line 1)
+        Source:    1:5 "The Employer shall pay. 14 days later, the Contractor shall start"
+
+    [ ] D2  3.2
+        2 cranes shall be provided by the Contractor.
+        Who:       Contractor
+        Source:    2:28 "2 cranes shall be provided by the Contractor"
+
+    PROHIBITIONS (0)
+
+    PERMISSIONS (0)
+
+    2 entries, 1 to check.
+
+    """
+  expect_checklist(input, expected)
+}
+
+test "a pronoun, a double negative and a list without bullets are each flagged" with scenarios {
+  input = """
+    It shall be dry.
+
+    4.1 No Tenderer shall:
+    (a) not sign the form.
+    4.2 The Contractor shall provide:
+    A crane.
+    A hoist.
+    """
+  expected = """
+    DUTIES (2)
+
+    [ ] D1  paragraph 1
+        It shall be dry.
+        Who:       UNCLEAR
+        CHECK:     Unclear subject: the subject is a pronoun
+        Source:    1:1 "It shall be dry"
+
+    [ ] D2  4.2
+        The Contractor shall provide: A crane.
+        Who:       Contractor
+        CHECK:     List without bullets: check the lines after the colon for more demands
+        Source:    5:5 "The Contractor shall provide:"
+                   6:1 "A crane"
+
+    PROHIBITIONS (1)
+
+    [ ] N1  4.1(a)
+        No Tenderer shall not sign the form.
+        Who:       Tenderer
+        CHECK:     Double negative: it's listed as a prohibition, but may not be one
+        Source:    3:5 "No Tenderer shall"
+                   4:5 "not sign the form"
+
+    PERMISSIONS (0)
+
+    3 entries, 3 to check.
+
+    """
+  expect_checklist(input, expected)
+}
+
+test "a run-on list is shared out, a list of exceptions stays whole, and a mention is passed over"
+    with scenarios {
+  input = """
+    5.1 The Contractor shall (a) dig; and (b) fill. This does not apply on Sundays.
+    5.2 The Contractor shall not enter the river unless:
+    (a) it holds a permit; and
+    (b) the water is low.
+    5.3 Signs read "Cyclists must dismount".
+    5.4 Rain that may fall is a risk.
+    """
+  expected = """
+    DUTIES (2)
+
+    [ ] D1  5.1(a)
+        The Contractor shall dig. This does not apply on Sundays.
+        Who:       Contractor
+        Exception: This does not apply on Sundays
+        Source:    1:5 "The Contractor shall"
+                   1:30 "dig"
+                   1:49 "This does not apply on Sundays"
+
+    [ ] D2  5.1(b)
+        The Contractor shall fill. This does not apply on Sundays.
+        Who:       Contractor
+        Exception: This does not apply on Sundays
+        Source:    1:5 "The Contractor shall"
+                   1:43 "fill"
+                   1:49 "This does not apply on Sundays"
+
+    PROHIBITIONS (1)
+
+    [ ] N1  5.2
+        The Contractor shall not enter the river unless: (a) it holds a permit; and (b) the water is low.
+        Who:       Contractor
+        Exception: unless: (a) it holds a permit; and (b) the water is low
+        Source:    2:5 "The Contractor shall not enter the river unless:"
+                   3:1 "(a) it holds a permit; and"
+                   4:1 "(b) the water is low"
+
+    PERMISSIONS (0)
+
+    PASSED OVER (2)
+
+        5:1 "5.3 Signs read "Cyclists must dismount"."
+        Why: "must" is inside quotation marks
+
+        6:1 "5.4 Rain that may fall is a risk."
+        Why: "may" describes something, and demands nothing
+
+    3 entries, 0 to check.
+
+    """
+  expect_checklist(input, expected)
+}
+
+test "JSON has every field, and counts columns in characters and offsets in bytes" with scenarios {
+  input = """
+    6 Café
+    6.1 If asked, the Contractor shall not:
+    (a) charge £5,
+    except in June.
+    6.2 "Day" means when it must open.
+    """
+  expected = """
+    \{
+      "duties": [],
+      "prohibitions": [
+        \{
+          "id": "N1",
+          "kind": "prohibition",
+          "clause": "6.1(a)",
+          "headings": [
+            "Café"
+          ],
+          "parties": [
+            "Contractor"
+          ],
+          "statement": "If asked, the Contractor shall not charge £5, except in June.",
+          "conditions": [
+            "If asked"
+          ],
+          "exceptions": [
+            "except in June"
+          ],
+          "flags": [],
+          "source": [
+            \{
+              "line": 2,
+              "column": 5,
+              "start": 12,
+              "end": 46,
+              "text": "If asked, the Contractor shall not"
+            },
+            \{
+              "line": 3,
+              "column": 5,
+              "start": 52,
+              "end": 62,
+              "text": "charge £5"
+            },
+            \{
+              "line": 4,
+              "column": 1,
+              "start": 64,
+              "end": 78,
+              "text": "except in June"
+            }
+          ]
+        }
+      ],
+      "permissions": [],
+      "passed_over": [
+        \{
+          "reason": "\\"must\\" is inside a definition",
+          "context": \{
+            "line": 5,
+            "column": 1,
+            "start": 80,
+            "end": 114,
+            "text": "6.2 \\"Day\\" means when it must open."
+          }
+        }
+      ]
+    }
+
+    """
+  expect_output("--format json", input, expected)
+}
+
+test "--only groups the digits of the number that's left out" with scenarios {
+  input = "7.1 The Contractor shall dig.\n7.2 The Employer shall:" + "\n- pay".repeat(1000)
+  expected = """
+    DUTIES (1)
+
+    [ ] D1  7.1
+        The Contractor shall dig.
+        Who:       Contractor
+        Source:    1:5 "The Contractor shall dig"
+
+    PROHIBITIONS (0)
+
+    PERMISSIONS (0)
+
+    1 entry, 0 to check, 1,000 left out.
+
+    """
+  expect_output("--only Contractor", input, expected)
+}
+
+test "a word that's listed with two meanings is refused" with scenarios {
+  with_tool(() => {
+    write_file("words", "duty: shall\npermission: may, Shall\n")
+    expect run_command("- {lists}", "8.1 The Contractor shall dig.\n")
+      == refusal(`words: line 2: "Shall" already has another meaning`)
+  })
+}
