@@ -1,0 +1,54 @@
+// Attaches words from nearby that may govern a part too. Its entries are then flagged "May also
+// apply".
+part of structure
+
+// A page's header can pass for a subheading, and then its items are still under the one before.
+fn Builder.doubt_subheading(edit self, words: [Word], subheading: Subheading, part: Size) {
+  if not subheading.is_beside_page_number { return }
+
+  previous = subheading.previous else return
+  end = if words[previous.end - 1].key() == ":" { previous.end - 1 } else { previous.end }
+  @attach(part, Passage { span: Span { ..previous, end }, purpose: :doubt, part })
+}
+
+// Finds the conditions and exceptions that an item would have had if no header had cut it off. Its
+// entries are flagged with those that they lack.
+fn Builder.doubt_lost_limits(edit self, words: [Word], item: ListedItem) {
+  part = @clause_parts.get(item.clause) else return
+  if item.closing is some(span) { @attach(part, Passage { span, purpose: :doubt, part }) }
+  if item.lead_ins.is_empty() { return }
+
+  own = Span { start: item.text.start, end: @clauses[item.clause].span.end }
+  var passages = List.filled_by(item.lead_ins.size, depth => Passage {
+    span: item.lead_ins[depth],
+    part: depth,
+    leads_in: true,
+  })
+
+  passages.push(Passage { span: own, part: passages.size })
+
+  reading = Reading.of(words, passages)
+  for found in find_scopes(reading).flat_map(scope => find_qualifications(reading, scope)) {
+    span = Span {
+      start: reading.words[found.span.start].index,
+      end: reading.words[found.span.end - 1].index + 1,
+    }
+
+    if not own.has(span.start) { @attach(part, Passage { span, purpose: :doubt, part }) }
+  }
+}
+
+fn Builder.doubt_wrapped_limit(edit self, words: [Word], run: Run, after: Run, part: Size) {
+  if not after.items.is_empty() { return }
+
+  last_item = run.items[run.items.size - 1]
+  span = find_wrapped_limit(words, @clauses, last_item, @parts, part, after.text) else return
+  @add_doubt(part, span)
+}
+
+// An outer list may have the limit already, with closing words that have since been cut off.
+fn Builder.add_doubt(edit self, part: Size, span: Span) {
+  is_flagged = passages_for(@parts, part)
+    .any(other => other.purpose is :doubt and other.span.start == span.start)
+  if not is_flagged { @attach(part, Passage { span, purpose: :doubt, part }) }
+}
