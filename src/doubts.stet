@@ -2,6 +2,13 @@
 // apply".
 part of structure
 
+// A later title may be only a page's header, under the condition in the clause's own.
+fn Builder.doubt_first_title(edit self, words: [Word], first: Provision, part: Size) {
+  if first is :title(span) and words[span.start].is_qualifier() {
+    @attach(part, Passage { span, purpose: :doubt, part })
+  }
+}
+
 // A page's header can pass for a subheading, and then its items are still under the one before.
 fn Builder.doubt_subheading(edit self, words: [Word], subheading: Subheading, part: Size) {
   if not subheading.is_beside_page_number { return }

@@ -1,5 +1,5 @@
 // Turns the outline into a tree of parts, by deciding which words govern which.
-part cross_references, doubts, sentence_parts
+part cross_references, doubts, rider_parts, sentence_parts
 
 import ./definitions { is_definition }
 import ./endings { exception_item, find_endings, find_wrapped_limit }
@@ -72,113 +72,150 @@ fn Builder.attach(edit self, part: Size, passage: Passage) {
   @parts[part].passages.push(Passage { ..passage, part })
 }
 
+// How far the reading of one clause's provisions has got.
+data Walk {
+  clause: Size,
+  anchor: Anchor,
+  own: Size,               // The clause's own part.
+  section: Size?,          // The part that "this clause" means in it.
+  parent: Size,            // The part that the next provision goes under.
+  titled: Size,            // The part for the latest title that has a line to itself.
+  at: Size = 0,            // The provision that's being read.
+  previous: Size? = none,  // The part for the sentence before, if a rider may be about that.
+  latest_text: Span? = none,
+}
+
+// An item's first words complete the lead-in above it.
+fn Walk.completes_parent(self) -> Bool { @anchor.is_item and @at == 0 }
+
+// Where the provision that's being read goes.
+fn Walk.here(self) -> Anchor {
+  Anchor { parent: @parent, is_item: @completes_parent(), section: @section }
+}
+
 fn Builder.add_clause(edit self, words: [Word], index: Size, anchor: Anchor) {
-  reference = copy @clauses[index].reference
-  own = @add_part(anchor.parent, reference)
+  own = @add_part(anchor.parent, copy @clauses[index].reference)
   @clause_parts[index] = own
 
-  provisions = provisions_of(words, @clauses, index)
-  section = if (anchor.is_item and @clauses[index].is_item) or index == 0 {
-    anchor.section
-  } else {
-    own
-  }
+  is_section = index > 0 and not (anchor.is_item and @clauses[index].is_item)
+  section = if is_section { own } else { anchor.section }
+  var walk = Walk { clause: index, anchor, own, section, parent: own, titled: own }
 
-  // `titled` is the part for the latest title that has a line to itself.
-  var parent = own, titled = own, previous: Size? = none, latest_text: Span? = none
+  provisions = provisions_of(words, @clauses, index)
   for at, provision in provisions {
-    if provision is :sentence(sentence) { latest_text = sentence.runs[0].text }
-    completes_parent = anchor.is_item and at == 0
+    walk.at = at
     match provision {
       :title(span) => {
-        parent = @add_title(words, span, own)
-        titled = parent
-        previous = none
-
-        // A later title may be only a page's header, under the condition in the clause's own.
-        if index > 0
-            and at > 0
-            and provisions[0] is :title(first)
-            and words[first.start].is_qualifier() {
-          @attach(parent, Passage { span: first, purpose: :doubt, part: parent })
-        }
+        @open_title(words, span, own, edit walk)
+        walk.titled = walk.parent
+        if index > 0 and at > 0 { @doubt_first_title(words, provisions[0], walk.titled) }
       }
-
-      // A title or a page's header has cut this subclause off from "In an emergency:".
-      :clause(inner)
-          if is_subclause(@clauses, index, inner)
-            and latest_text is some(span)
-            and sets_scene(words, span) => {
-        part = @add_part(parent, reference)
-        @attach(part, Passage { span, part, leads_in: true })
-        @anchors[inner] = Anchor { parent: part, is_item: true, section }
-      }
-      :clause(inner) => @anchors[inner] = Anchor { parent, is_item: completes_parent, section }
-      :sentence(sentence) if sentence.runs[0].subheading is some(subheading) => {
-        @doubt_subheading(words, subheading, own)
-        previous = @add_sentence(words, sentence, Anchor { ..anchor, parent, section })
-      }
-      :sentence(sentence) if @closes_loose_list(words, provisions[..at], sentence) => {
-        @close_loose_list(words, provisions[..at], sentence, parent)
-        previous = none
-      }
-      :sentence(sentence) if is_definition(words, sentence) => previous = none
-      :sentence(sentence) if completes_parent and is_placeholder(words, sentence.span) => {
-        @pass_over_placeholder(words, sentence.span, parent)
-      }
-
-      // "In this clause these definitions apply:" is no rider.
-      :sentence(sentence) if lists_definitions(@clauses, sentence.runs[0]) => {
-        part = @add_sentence(words, sentence, Anchor { parent, is_item: completes_parent, section })
-        previous = if has_obligation(words, sentence.span) { part } else { none }
-      }
+      :clause(inner) => @anchor_inner(words, inner, walk)
       :sentence(sentence) => {
-        span = without_ending(words, sentence.span)
-        text = within(words, sentence.span)
-        lead = sentence.runs[0].text.end - span.start
-
-        // An item such as "(c) say why item (a) is not required" is still a demand.
-        may_be_demand = completes_parent and not text[0].is_in(divisions)
-        if read_named_rider(text, lead) is some(rider) {
-          @add_rider(rider, span, none, parent, home: index)
-          if not rider.says_more and not may_be_demand { continue }
-        }
-
-        if read_scope_rider(text, lead) is some(rider) {
-          // A clause that holds only a rider means the clause around it.
-          around = if provisions.size == 1 { anchor.section } else { section }
-          target = match rider.target {
-            :previous_sentence => previous else if completes_parent { anchor.parent } else { none }
-            :this_clause => around else previous
-            :this_section => anchor.section else around else previous
-            :clauses(_) => none
-          }
-
-          @add_rider(rider, span, target, parent, home: index)
-          if not (may_be_demand and rider.target == :clauses([])) { continue }
-        }
-
-        if previous is some(part)
-            and not span.is_empty()
-            and read_continuation(words, sentence, anchor.is_item) is some(rider) {
-          target = if rider.target is :previous_sentence { part } else { none }
-          @add_rider(rider, span, target, parent, home: index)
-          if not has_obligation(words, span) { continue }
-        }
-
-        if provisions.get(at + 1) is some(:clause(inner))
-            and is_subclause(@clauses, index, inner)
-            and @read_title(words, sentence, parent, completes_parent) is some(title) {
-          parent = @add_title(words, title, titled)
-          previous = none
-          continue
-        }
-
-        part = @add_sentence(words, sentence, Anchor { parent, is_item: completes_parent, section })
-        previous = if anchor.is_item or has_obligation(words, span) { part } else { none }
+        walk.latest_text = sentence.runs[0].text
+        @add_by_role(words, provisions, sentence, edit walk)
       }
     }
   }
+}
+
+fn Builder.anchor_inner(edit self, words: [Word], inner: Size, walk: Walk) {
+  // A title or a page's header has cut this subclause off from "In an emergency:".
+  if is_subclause(@clauses, walk.clause, inner)
+      and walk.latest_text is some(span)
+      and sets_scene(words, span) {
+    part = @add_part(walk.parent, copy @clauses[walk.clause].reference)
+    @attach(part, Passage { span, part, leads_in: true })
+    @anchors[inner] = Anchor { parent: part, is_item: true, section: walk.section }
+  } else {
+    @anchors[inner] = walk.here()
+  }
+}
+
+// What a sentence does in its clause.
+type SentenceRole =
+  | subheading(Subheading)
+  | loose_closing  // It closes a list that has no lead-in.
+  | definition
+  | placeholder          // It's an item such as "not used".
+  | definitions_lead_in  // "In this clause these definitions apply:"
+  | prose                // It's a rider, a clause's opening words or an ordinary sentence.
+
+// The first role that fits wins, and each comes before those that would misread it.
+fn Builder.role_of(
+  self,
+  words: [Word],
+  earlier: [Provision],
+  sentence: Sentence,
+  walk: Walk,
+) -> SentenceRole {
+  // Even one that says "Not used" has items to carry the demand down to.
+  if sentence.runs[0].subheading is some(subheading) { return :subheading(subheading) }
+
+  // As prose, "unless told" would be a rider on the sentence above the list, and miss the items.
+  if @closes_loose_list(words, earlier, sentence) { return :loose_closing }
+
+  // A definition may have a list of its own, or an "except" that limits no demand.
+  if is_definition(words, sentence) { return :definition }
+
+  // As prose, "not used" would complete the lead-in and make a ban.
+  if walk.completes_parent() and is_placeholder(words, sentence.span) { return :placeholder }
+
+  // As prose, its "apply" would make it a rider.
+  if lists_definitions(@clauses, sentence.runs[0]) { return :definitions_lead_in }
+
+  :prose
+}
+
+fn Builder.add_by_role(
+  edit self,
+  words: [Word],
+  provisions: [Provision],
+  sentence: Sentence,
+  edit walk: Walk,
+) {
+  earlier = provisions[..walk.at]
+  match @role_of(words, earlier, sentence, walk) {
+    :subheading(subheading) => {
+      @doubt_subheading(words, subheading, walk.own)
+      anchor = Anchor { ..walk.anchor, parent: walk.parent, section: walk.section }
+      walk.previous = @add_sentence(words, sentence, anchor)
+    }
+    :loose_closing => {
+      @close_loose_list(words, earlier, sentence, walk.parent)
+      walk.previous = none
+    }
+    :definition => walk.previous = none
+    :placeholder => @pass_over_placeholder(words, sentence.span, walk.parent)
+    :definitions_lead_in => {
+      part = @add_sentence(words, sentence, walk.here())
+      walk.previous = if has_obligation(words, sentence.span) { part } else { none }
+    }
+    :prose => @add_prose(words, provisions, sentence, edit walk)
+  }
+}
+
+// Riders come first, since a sentence may be one and make a demand as well.
+fn Builder.add_prose(
+  edit self,
+  words: [Word],
+  provisions: [Provision],
+  sentence: Sentence,
+  edit walk: Walk,
+) {
+  is_only_rider = @add_riders(words, sentence, walk, is_alone: provisions.size == 1)
+  if is_only_rider { return }
+
+  if provisions.get(walk.at + 1) is some(:clause(inner))
+      and is_subclause(@clauses, walk.clause, inner)
+      and @read_opening_title(words, sentence, walk) is some(title) {
+    @open_title(words, title, copy walk.titled, edit walk)
+    return
+  }
+
+  part = @add_sentence(words, sentence, walk.here())
+  may_be_demand = walk.anchor.is_item or has_obligation(words, without_ending(words, sentence.span))
+  walk.previous = if may_be_demand { part } else { none }
 }
 
 // Whether a sentence is only the closing words of a list that has no lead-in, as one below a title
@@ -239,14 +276,8 @@ fn Builder.pass_over_placeholder(edit self, words: [Word], item: Span, parent: S
   @attach(part, Passage { span: without_ending(words, item), purpose: :placeholder, part })
 }
 
-// Returns the words of a sentence such as "Site security:", which is in no demand.
-fn Builder.read_title(
-  self,
-  words: [Word],
-  sentence: Sentence,
-  parent: Size,
-  completes_parent: Bool,
-) -> Span? {
+// Returns a clause's opening words as a title, if they're like "Site security:" and in no demand.
+fn Builder.read_opening_title(self, words: [Word], sentence: Sentence, walk: Walk) -> Span? {
   span = sentence.span
   if span != sentence.runs[0].text
       or not is_open_ended(words, span)
@@ -254,15 +285,20 @@ fn Builder.read_title(
     return none
   }
 
-  above = if completes_parent { lead_ins_before(@parts, parent, span.start) } else { [] }
+  above = if walk.completes_parent() {
+    lead_ins_before(@parts, walk.parent, span.start)
+  } else {
+    []
+  }
+
   if above.any(passage => passage.leads_in and has_obligation(words, passage.span)) { return none }
 
   last = try within(words, span).find_last_where(word => word.key() is not ":" | "," | "-" | "*")
   Span { ..span, end: span.start + last + 1 }
 }
 
-// A title such as "If the site floods" is a condition of all that comes under it.
-fn Builder.add_title(edit self, words: [Word], span: Span, parent: Size) -> Size {
+// Puts what follows under a title. One such as "If the site floods" is a condition of all of it.
+fn Builder.open_title(edit self, words: [Word], span: Span, parent: Size, edit walk: Walk) {
   part = @add_part(parent, copy @parts[parent].reference)
   is_condition = words[span.start].is_qualifier()
   @attach(part, Passage {
@@ -272,15 +308,6 @@ fn Builder.add_title(edit self, words: [Word], span: Span, parent: Size) -> Size
     leads_in: is_condition,
   })
 
-  part
-}
-
-// A rider with no target gets a part of its own, so that it's reported as passed over.
-fn Builder.add_rider(edit self, rider: Rider, span: Span, target: Size?, parent: Size, home: Size) {
-  part = target else @add_part(parent, "")
-  passage = Passage { span, purpose: :rider(rider.qualifier), part }
-  @attach(part, passage)
-  if rider.target is :clauses(ranges) {
-    @cross_references.push(CrossReference { passage, home, ranges })
-  }
+  walk.parent = part
+  walk.previous = none
 }
