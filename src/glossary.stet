@@ -40,7 +40,7 @@ pub fn split_glossaries(words: [Word], edit clauses: List<Clause>) {
 
     var scanner = Scanner {
       cover: if is_covered[index] { :whole_clause } else { :outside },
-      is_item: clauses[index].is_item and not clauses[index].has_number,
+      is_item: clauses[index].is_item() and not clauses[index].has_number,
     }
 
     for at, piece in clauses[index].body {
@@ -85,7 +85,7 @@ fn Scanner.add_title(edit self, words: [Word], span: Span, cover: Cover) {
 
 // A loose cover reaches numbered clauses only if they're its list.
 fn Scanner.covers(edit self, words: [Word], inner: Clause) -> Bool {
-  if inner.is_item and not inner.has_number {
+  if inner.is_item() and not inner.has_number {
     @has_entries = true
   } else {
     is_listed = match inner.body.first() {

@@ -47,7 +47,7 @@ fn Outliner.find_opening(self, words: [Word], line: Line, above: Span?) -> Openi
     depth = try @open.find_last_where(
       open => not open.is_group and is_directly_in(marker.label, @clauses[open.clause].reference)
     )
-    follows_scene = above is some(text) and ends_by_setting_scene(words, text)
+    follows_scene = above is some(text) and Lead.of(words, text).sets_scene
     if (follows_lead_in or follows_scene) and depth + 1 == @open.size { return :first }
     return if @open[depth].list?.has_numbers == true { @later_in(depth, line) } else { none }
   }
@@ -97,7 +97,7 @@ fn Outliner.latest_text(self) -> Span? {
 fn ends_with_lead_in(words: [Word], text: Span) -> Bool {
   last_line = words[..text.end].find_last_where(word => word.token.starts_line()) else return false
   is_apart = last_line > text.start and follows_colon(words, last_line)
-  leads_in(words, if is_apart { Span { ..text, start: last_line } } else { text })
+  Lead.of(words, if is_apart { Span { ..text, start: last_line } } else { text }).has_items
 }
 
 fn Outliner.later_in(self, depth: Size, line: Line) -> Opening? {
@@ -120,14 +120,14 @@ fn Outliner.open_group(edit self, line: Line, opening: Opening) {
     position: so_far?.position,
   }
 
-  @top().leads_in = false
+  @top().lead.has_items = false
 
   group = @clauses.size
   @clauses[@top().clause].body.push(:clause(group))
   @clauses.push(Clause {
     reference: copy @clauses[@top().clause].reference,
     span: Span { start: line.start, end: line.text.end },
-    is_item: true,
+    tie: :item,
     body: [
       :subheading(Subheading {
         span: line.text,
@@ -142,7 +142,7 @@ fn Outliner.open_group(edit self, line: Line, opening: Opening) {
     clause: group,
     indent: line.item.indent,
     is_item: true,
-    leads_in: has_numbers,
+    lead: Lead { has_items: has_numbers },
     is_group: true,
   })
 }

@@ -36,7 +36,7 @@ fn split_paragraph(words: [Word], paragraph: Paragraph, edit clauses: List<Claus
       reference = "{paragraph.reference}({label.label})"
       text = Paragraph { span: Span { start: span.start + label.size, end: span.end }, reference }
       pieces.push(:clause(clauses.size))
-      clauses.push(Clause { reference, span, is_item: true, body: [:text(text)] })
+      clauses.push(Clause { reference, span, tie: :item, body: [:text(text)] })
     }
 
     start = sentence.end

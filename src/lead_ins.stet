@@ -4,10 +4,7 @@ import ./blocks { is_mid_phrase }
 import ./definitions { starts_demand }
 import ./demands { find_demands, is_subordinate, last_where }
 import ./grammar { conjunctions }
-import ./outline {
-  Clause, Paragraph, Piece, cut_short, ends_by_setting_scene, is_subclause, last_paragraph,
-  points_forward,
-}
+import ./outline { Clause, Paragraph, Piece, cut_short, last_paragraph, points_forward }
 import ./parts { Passage }
 import ./phrases { is_conjunction, party_before }
 import ./provisions { has_obligation, within }
@@ -39,7 +36,7 @@ pub fn place_lead_ins(words: [Word], edit clauses: List<Clause>) {
   var demands: List<Span?> = List.filled_by(clauses.size, _ => none)
   for index in 0..clauses.size {
     pieces = replace(edit clauses[index].body, [])
-    items = find_items(words, clauses, index, pieces)
+    items = pieces.map(piece => tied_clause(clauses, piece))
     var placer = Placer { demand: demands[index] }
     for at, piece in pieces {
       if items[at] is some(item) {
@@ -57,22 +54,10 @@ pub fn place_lead_ins(words: [Word], edit clauses: List<Clause>) {
   }
 }
 
-// Returns the item that each piece of a clause is, if any. A subclause below "In an emergency:"
-// counts as one.
-fn find_items(words: [Word], clauses: [Clause], index: Size, pieces: [Piece]) -> List<Size?> {
-  var items = List<Size?>(), is_in_scene = false
-  for piece in pieces {
-    if piece is :text(paragraph) { is_in_scene = ends_by_setting_scene(words, paragraph.span) }
-    if piece is :clause(inner)
-        and not clauses[inner].is_group()
-        and (clauses[inner].is_item or (is_in_scene and is_subclause(clauses, index, inner))) {
-      items.push(inner)
-    } else {
-      items.push(none)
-    }
-  }
-
-  items
+// Returns the item that a piece is, if any. A subclause below "In an emergency:" counts as one.
+fn tied_clause(clauses: [Clause], piece: Piece) -> Size? {
+  :clause(inner) = piece else return none
+  if clauses[inner].tie is :apart or clauses[inner].is_group() { none } else { inner }
 }
 
 fn Placer.add_other(edit self, words: [Word], edit clauses: List<Clause>, piece: Piece) {
@@ -134,7 +119,7 @@ fn Placer.close_host(edit self, edit clauses: List<Clause>) {
   }
 
   for item in host.items {
-    clauses[item].is_item = true
+    clauses[item].tie = :item
     clauses[last].body.push(:clause(item))
   }
 }

@@ -52,7 +52,7 @@ pub fn find_listed_items(words: [Word], clauses: [Clause]) -> List<ListedItem> {
       and (not words[stretch.span.start].token.is_capitalized
         or (follower.stage is :listing
           and follower.find_sibling(words, clauses, clause) is not none))
-    if not clause.is_item and not is_numbered_item {
+    if not clause.is_item() and not is_numbered_item {
       follower.read_outside_items(words, clauses, stretch)
     } else if stretch.is_first {
       follower.begin_item(words, clauses, stretch)

@@ -2,10 +2,9 @@
 part grouping
 
 import ./blocks { Block, find_blocks, is_mid_phrase, starts_afresh }
-import ./grammar { prepositions, word_set }
+import ./leads { Lead, Tie, is_open_ended }
 import ./markers { Marker, Position, read_marker }
 import ./riders { is_named_rider, read_scope_rider }
-import ./sentences { split_sentences }
 import ./subheadings { Line, Style, follows_colon, read_line }
 import ./tokens { Span }
 import ./words { Word, key_at, role_at }
@@ -24,11 +23,13 @@ pub type Piece = title(Span) | subheading(Subheading) | text(Paragraph) | clause
 
 pub data Clause {
   reference: Text,  // This is empty for the tender itself, and for a heading with no number.
-  span: Span,  // From the marker to the end of the last clause inside.
-  is_item: Bool,  // Whether it's in a list, and may complete the sentence above it.
+  span: Span,       // From the marker to the end of the last clause inside.
+  tie: Tie,
   has_number: Bool = false,  // Such as 4.2, and not a marker such as (a) or a bullet.
   body: List<Piece> = [],
 }
+
+pub fn Clause.is_item(self) -> Bool { @tie is :item }
 
 // A subheading and its items make a group. That's an item of the list, with a list of its own, and
 // shares the reference of the clause around it.
@@ -46,9 +47,8 @@ data Level {
   is_capitalized: Bool = true,
   heading_level: Size? = none,
   position: Position? = none,
-  bullets: Size = 0,       // How many bullets its current list has.
-  leads_in: Bool = false,  // Whether its latest sentence introduces a list.
-  opening: Span? = none,   // That sentence, if it ends with a colon or a comma.
+  bullets: Size = 0,     // How many bullets its current list has.
+  lead: Lead = Lead {},  // That of its latest paragraph.
   is_group: Bool = false,
   list: GroupedList? = none,  // The one that its latest lead-in introduces.
 }
@@ -58,7 +58,7 @@ type Outliner { clauses: List<Clause>, open: List<Level>, paragraphs: Size = 0 }
 // The first clause is the whole tender, and each clause comes before those inside it.
 pub fn outline(words: [Word]) -> List<Clause> {
   var outliner = Outliner {
-    clauses: [Clause { reference: "", span: Span { start: 0, end: 0 }, is_item: false }],
+    clauses: [Clause { reference: "", span: Span { start: 0, end: 0 }, tie: :apart }],
     open: [Level { clause: 0, indent: 0, is_item: false, heading_level: 0 }],
   }
 
@@ -120,7 +120,7 @@ fn Outliner.open_clause(edit self, words: [Word], block: Block, marker: Marker) 
     }
     :clause_number => {
       @close_for_number(marker.label)
-      level.is_item = @top().leads_in
+      level.is_item = @top().lead.has_items
     }
     :item(positions) => {
       (position, is_item) = @place_item(words, block, positions, marker.label)
@@ -139,7 +139,9 @@ fn Outliner.open_clause(edit self, words: [Word], block: Block, marker: Marker) 
   @clauses[@top().clause].body.push(:clause(level.clause))
   span = Span { start: block.start, end: block.text.end }
   has_number = marker.label != "" and reference == marker.label
-  @clauses.push(Clause { reference, span, is_item: level.is_item, has_number })
+  tie = @top().lead
+    .tie(level.is_item, is_subclause: has_number and @clauses[@top().clause].has_number)
+  @clauses.push(Clause { reference, span, tie, has_number })
   @open.push(level)
 }
 
@@ -185,7 +187,8 @@ fn Outliner.place_item(
     return (if is_inserted(block) { last } else { last.next() }, previous.is_item)
   }
 
-  starts_list = position.ordinal == 1 and (@top().leads_in or @top().is_item or @is_numbered())
+  starts_list =
+    position.ordinal == 1 and (@top().lead.has_items or @top().is_item or @is_numbered())
   if position.is_clause_number() and not starts_list {
     @close_for_number(label)
     return (position, false)
@@ -282,8 +285,9 @@ fn Outliner.close_lists(
 // it's closed by new words that lead into the next subclause, or by its list's closing words.
 fn Outliner.close_subclause(edit self, words: [Word], block: Block, next: Marker?) {
   outer = @open.get(@open.size - 2) else return
-  opening = outer.opening else return
-  if not is_subclause(@clauses, outer.clause, @top().clause) or @top().indent < block.indent {
+  if not outer.lead.is_open
+      or not is_subclause(@clauses, outer.clause, @top().clause)
+      or @top().indent < block.indent {
     return
   }
 
@@ -291,7 +295,7 @@ fn Outliner.close_subclause(edit self, words: [Word], block: Block, next: Marker
   is_closed = if next is some(marker) and is_inside(marker.label, number) {
     is_directly_in(marker.label, number) and follows_colon(words, block.text.end)
   } else {
-    sets_scene(words, opening)
+    outer.lead.sets_scene
       and not starts_afresh(words, block.start)
       and not is_open_ended(words, block.text)
   }
@@ -342,30 +346,23 @@ fn Outliner.add_text(edit self, words: [Word], block: Block) {
   if edit @clauses[clause].body.last() is some(:text(paragraph))
       and not starts_afresh(words, span.start) {
     paragraph.span.end = span.end
-    @note_lead_in(words, copy paragraph.span)
+    @top().lead = Lead.of(words, paragraph.span)
   } else if not @top().is_item and is_title(words, block) and not @continues_scene(words, block) {
     @clauses[clause].body.push(:title(span))
-    @top().leads_in = false
+    @top().lead.has_items = false  // A title ends a list, but not a scene.
   } else {
     closes_list =
       @clauses[clause].body.last() is some(:clause(_)) and not starts_afresh(words, span.start)
     if not @is_numbered() and (not closes_list or @paragraphs == 0) { @paragraphs += 1 }
     @clauses[clause].body.push(:text(Paragraph { span, reference: @text_reference() }))
-    @note_lead_in(words, span)
-    if closes_list or @top().leads_in or follows_colon(words, span.end) { @top().list = none }
+    @top().lead = Lead.of(words, span)
+    if closes_list or @top().lead.has_items or follows_colon(words, span.end) { @top().list = none }
   }
 }
 
 // As "4.1.1 close the road" does, below "4.1 In an emergency:".
 fn Outliner.continues_scene(self, words: [Word], block: Block) -> Bool {
-  not starts_with_capital(words, block)
-    and @open.get(@open.size - 2)?.opening is some(opening)
-    and sets_scene(words, opening)
-}
-
-fn Outliner.note_lead_in(edit self, words: [Word], paragraph: Span) {
-  @top().leads_in = leads_in(words, paragraph)
-  @top().opening = open_sentence(words, paragraph)
+  not starts_with_capital(words, block) and @open.get(@open.size - 2)?.lead.sets_scene == true
 }
 
 const max_title_words = 12
@@ -384,45 +381,6 @@ fn is_title(words: [Word], block: Block) -> Bool {
     and not is_mid_phrase(words, block.text.end)
     and not next_is_obligation
     and not is_named_rider(text)
-}
-
-// Numbered clauses complete the sentence above them only if it has something to pass down.
-fn leads_in(words: [Word], paragraph: Span) -> Bool {
-  span = split_sentences(words, paragraph).last() else return false
-  sentence = words[span.start..span.end]
-  is_open = sentence[sentence.size - 1].key() != "." or points_forward(sentence)
-  is_open and sentence.any(word => word.role is not :plain | :inside | :mention(_))
-}
-
-// Whether some words end with a colon or a comma.
-pub fn is_open_ended(words: [Word], text: Span) -> Bool {
-  follows_colon(words, text.end) or key_at(words, text.end - 1) == ","
-}
-
-// Elsewhere these are as likely to be other parts of speech, or are read as conditions.
-const rarer_prepositions = word_set(
-  "above below beneath underneath behind beside besides opposite off past since till toward towards "
-    + "amid despite following pending regarding concerning according pursuant"
-)
-
-// Whether a sentence is like "In an emergency:", which governs the subclauses below it. It may have
-// a title on the line above.
-pub fn sets_scene(words: [Word], sentence: Span) -> Bool {
-  is_open_ended(words, sentence)
-    and words[sentence.start..sentence.end].any(
-      word => (word.is_in(prepositions) or word.is_in(rarer_prepositions))
-        and (word.index == sentence.start
-          or (word.token.starts_line() and word.token.is_capitalized))
-    )
-}
-
-// Returns a paragraph's last sentence, if that ends with a colon or a comma.
-fn open_sentence(words: [Word], paragraph: Span) -> Span? {
-  if is_open_ended(words, paragraph) { split_sentences(words, paragraph).last() } else { none }
-}
-
-pub fn ends_by_setting_scene(words: [Word], paragraph: Span) -> Bool {
-  open_sentence(words, paragraph) is some(sentence) and sets_scene(words, sentence)
 }
 
 pub fn points_forward(sentence: [Word]) -> Bool {

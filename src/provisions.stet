@@ -1,22 +1,35 @@
 // Gathers the text and lists of a clause into whole sentences. One sentence may run through
 // several lists, as in "shall: (a) …; (b) …, and shall not: (c) …, unless …".
 import ./grammar { conjunctions }
-import ./outline { Clause, Subheading, is_subclause, points_forward, sets_scene }
+import ./leads { sets_scene }
+import ./outline { Clause, Subheading, is_subclause, points_forward }
 import ./riders { is_named_rider }
 import ./sentences { split_sentences }
 import ./tokens { Span }
 import ./words { Word, key_at }
 
 // Some text, and the clauses of the list that follows it, if any.
-pub data Run { text: Span, items: List<Size> = [], subheading: Subheading? = none }
+pub data Run {
+  text: Span,
+  items: List<Size> = [],
+  subheading: Subheading? = none,
+  sets_scene: Bool = false,
+}
+
+// Since the outline tied its clauses, paragraphs have been cut at run-on lists and second lead-ins.
+// So it's the run above a subclause that has the last word on its scene, and not the clause's tie.
+fn Run.of(words: [Word], text: Span) -> Run { Run { text, sets_scene: sets_scene(words, text) } }
 
 pub data Sentence { reference: Text, span: Span, runs: List<Run>, is_definition: Bool }
 
-pub type Provision = title(Span) | sentence(Sentence) | clause(Size)
+// A clause here is in no sentence's list. It has a `scene` if a title or a page's header has cut it
+// off from words such as "In an emergency:".
+pub type Provision = title(Span) | sentence(Sentence) | clause(index: Size, scene: Span?)
 
 pub fn provisions_of(words: [Word], clauses: [Clause], index: Size) -> List<Provision> {
   // `latest` is the provision that the text so far ends in, and `grouped` has the latest group.
   var provisions = List<Provision>(), latest = -1, grouped = -1
+  var scene: Span? = none  // The start of the last sentence, if that sets one.
   for piece in clauses[index].body {
     match piece {
       :title(span) => {
@@ -36,10 +49,11 @@ pub fn provisions_of(words: [Word], clauses: [Clause], index: Size) -> List<Prov
         if edit provisions.get(latest) is some(:sentence(open))
             and not paragraph.is_definition
             and (paragraph.continues_sentence or open.is_closed_by(words, span)) {
-          open.runs.push(Run { text: span })
+          open.runs.push(Run.of(words, span))
           open.span.end = span.end
         } else {
-          runs: List<Run> = [Run { text: span }]
+          runs: List<Run> = [Run.of(words, span)]
+          scene = if runs[0].sets_scene { span } else { none }
           latest = provisions.size
           provisions.push(:sentence(Sentence {
             reference: paragraph.reference,
@@ -53,19 +67,19 @@ pub fn provisions_of(words: [Word], clauses: [Clause], index: Size) -> List<Prov
         // A page's header or another sentence may come between two groups.
         if clauses[inner].subheading()?.previous is not none {
           latest = grouped
-        } else if clauses[inner].is_item and latest + 1 == provisions.size {
+        } else if clauses[inner].is_item() and latest + 1 == provisions.size {
           latest = find_pointer(words, provisions) else latest
         }
 
+        may_have_scene = is_subclause(clauses, index, inner)
         if edit provisions.get(latest) is some(:sentence(open))
-            and (clauses[inner].is_item
-              or (is_subclause(clauses, index, inner) and sets_scene(words, open.last_run().text)))
+            and (clauses[inner].is_item() or (may_have_scene and open.last_run().sets_scene))
             and open.takes_item(words, clauses[inner]) {
           open.runs[open.runs.size - 1].items.push(inner)
           open.span.end = clauses[inner].span.end
         } else {
           latest = provisions.size
-          provisions.push(:clause(inner))
+          provisions.push(:clause(inner, if may_have_scene { scene } else { none }))
         }
 
         if clauses[inner].is_group() { grouped = latest }

@@ -133,7 +133,7 @@ fn stretches_of(provisions: [Provision], clause: Size) -> List<Stretch> {
     match provision {
       :sentence(sentence) => stretches.append(sentence.runs.map(run => Stretch { clause, run }))
       :title(text) => stretches.push(Stretch { clause, run: Run { text }, is_title: true })
-      :clause(_) => {}
+      :clause(_, _) => {}
     }
   }
 

@@ -4,11 +4,10 @@ part cross_references, doubts, rider_parts, sentence_parts
 import ./definitions { is_definition }
 import ./endings { exception_item, find_endings, find_wrapped_limit }
 import ./grammar { conjunctions, relatives }
+import ./leads { is_open_ended }
 import ./listed_items { ListedItem }
 import ./lists { groups_hold_demands, holds_demands }
-import ./outline {
-  Clause, Subheading, cut_short, is_open_ended, is_subclause, last_paragraph, sets_scene,
-}
+import ./outline { Clause, Subheading, cut_short, is_subclause, last_paragraph }
 import ./parts { Part, Passage, Purpose, lead_ins_before, passages_for }
 import ./provisions {
   Provision, Run, Sentence, has_obligation, is_choice, lists_definitions, provisions_of, within,
@@ -82,7 +81,6 @@ data Walk {
   titled: Size,            // The part for the latest title that has a line to itself.
   at: Size = 0,            // The provision that's being read.
   previous: Size? = none,  // The part for the sentence before, if a rider may be about that.
-  latest_text: Span? = none,
 }
 
 // An item's first words complete the lead-in above it.
@@ -97,7 +95,7 @@ fn Builder.add_clause(edit self, words: [Word], index: Size, anchor: Anchor) {
   own = @add_part(anchor.parent, copy @clauses[index].reference)
   @clause_parts[index] = own
 
-  is_section = index > 0 and not (anchor.is_item and @clauses[index].is_item)
+  is_section = index > 0 and not (anchor.is_item and @clauses[index].is_item())
   section = if is_section { own } else { anchor.section }
   var walk = Walk { clause: index, anchor, own, section, parent: own, titled: own }
 
@@ -110,26 +108,18 @@ fn Builder.add_clause(edit self, words: [Word], index: Size, anchor: Anchor) {
         walk.titled = walk.parent
         if index > 0 and at > 0 { @doubt_first_title(words, provisions[0], walk.titled) }
       }
-      :clause(inner) => @anchor_inner(words, inner, walk)
-      :sentence(sentence) => {
-        walk.latest_text = sentence.runs[0].text
-        @add_by_role(words, provisions, sentence, edit walk)
-      }
+      :clause(inner, none) => @anchors[inner] = walk.here()
+      :clause(inner, some(scene)) => @anchors[inner] = @repeat_scene(scene, walk)
+      :sentence(sentence) => @add_by_role(words, provisions, sentence, edit walk)
     }
   }
 }
 
-fn Builder.anchor_inner(edit self, words: [Word], inner: Size, walk: Walk) {
-  // A title or a page's header has cut this subclause off from "In an emergency:".
-  if is_subclause(@clauses, walk.clause, inner)
-      and walk.latest_text is some(span)
-      and sets_scene(words, span) {
-    part = @add_part(walk.parent, copy @clauses[walk.clause].reference)
-    @attach(part, Passage { span, part, leads_in: true })
-    @anchors[inner] = Anchor { parent: part, is_item: true, section: walk.section }
-  } else {
-    @anchors[inner] = walk.here()
-  }
+// Gives a subclause the words that it was cut off from, and returns its anchor below them.
+fn Builder.repeat_scene(edit self, scene: Span, walk: Walk) -> Anchor {
+  part = @add_part(walk.parent, copy @clauses[walk.clause].reference)
+  @attach(part, Passage { span: scene, part, leads_in: true })
+  Anchor { parent: part, is_item: true, section: walk.section }
 }
 
 // What a sentence does in its clause.
@@ -206,7 +196,7 @@ fn Builder.add_prose(
   is_only_rider = @add_riders(words, sentence, walk, is_alone: provisions.size == 1)
   if is_only_rider { return }
 
-  if provisions.get(walk.at + 1) is some(:clause(inner))
+  if provisions.get(walk.at + 1) is some(:clause(inner, _))
       and is_subclause(@clauses, walk.clause, inner)
       and @read_opening_title(words, sentence, walk) is some(title) {
     @open_title(words, title, copy walk.titled, edit walk)
@@ -227,8 +217,8 @@ fn Builder.closes_loose_list(
   sentence: Sentence,
 ) -> Bool {
   first = words[sentence.span.start]
-  earlier.last() is some(:clause(item))
-    and @clauses[item].is_item
+  earlier.last() is some(:clause(item, _))
+    and @clauses[item].is_item()
     and first.is_qualifier()
     and not first.token.is_capitalized
     and not has_obligation(words, sentence.span)
@@ -249,8 +239,8 @@ fn Builder.close_loose_list(
   }
 
   for provision in reverse earlier {
-    :clause(item) = provision else break
-    if not @clauses[item].is_item { break }
+    :clause(item, _) = provision else break
+    if not @clauses[item].is_item() { break }
     if edit @anchors[item] is some(anchor) { anchor.parent = part }
   }
 }

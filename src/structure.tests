@@ -186,3 +186,8 @@ test "words above the tender's first clause are no clause's" {
   expect said("For the record:|1 Site|1.1 It shall dig.", ("", ""))
     == said("1 Site|1.1 It shall dig.", ("", ""))
 }
+
+test "a subclause takes its scene from the words that lead into a run-on list above it" {
+  tender = "4.1 In June: (a) it shall dig; and (b) it may fill.\n4.1.1 it shall sweep."
+  expect statements(tender).last() == "In June, it shall sweep."
+}

@@ -59,7 +59,7 @@ pub fn Tender.of(source: Str, vocabulary: Vocabulary) -> Tender {
   mark_definitions(edit words, clauses)
   items = find_listed_items(words, clauses)
   listed_items = items.filter(item => item.is_demanded).map(item => item.text)
-  item_numbers = Set.of(clauses.filter_map(clause => if clause.is_item and clause.has_number {
+  item_numbers = Set.of(clauses.filter_map(clause => if clause.is_item() and clause.has_number {
     clause.reference.lower_ascii()
   } else {
     none
