@@ -26,15 +26,7 @@ fn Builder.doubt_lost_limits(edit self, words: [Word], item: ListedItem) {
   if item.lead_ins.is_empty() { return }
 
   own = Span { start: item.text.start, end: @clauses[item.clause].span.end }
-  var passages = List.filled_by(item.lead_ins.size, depth => Passage {
-    span: item.lead_ins[depth],
-    part: depth,
-    leads_in: true,
-  })
-
-  passages.push(Passage { span: own, part: passages.size })
-
-  reading = Reading.of(words, passages)
+  reading = Reading.of(words, below_lead_ins(item.lead_ins, own))
   for found in find_scopes(reading).flat_map(scope => find_qualifications(reading, scope)) {
     span = Span {
       start: reading.words[found.span.start].index,

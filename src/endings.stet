@@ -2,7 +2,7 @@
 import ./grammar { conjunctions, is_adverb, prepositions }
 import ./outline { Clause }
 import ./own_limits { is_own_limit }
-import ./parts { Part, Passage, lead_ins_before }
+import ./parts { Part, Passage, below_lead_ins, lead_ins_before }
 import ./provisions { has_obligation, within, without_ending }
 import ./reading { Reading }
 import ./riders { find_release, is_named_rider, read_scope_rider }
@@ -86,19 +86,7 @@ pub fn find_wrapped_limit(
 
 // Returns one of its sentences after the lead-ins, as if they had parts from `depth` on.
 fn Tail.passages(self, sentence: Span, depth: Size) -> List<Passage> {
-  var passages = List.filled_by(@lead_ins.size, at => Passage {
-    span: @lead_ins[at],
-    part: depth + at,
-    leads_in: true,
-  })
-
-  passages.push(Passage {
-    span: sentence,
-    part: depth + passages.size,
-    starts_sentence: @starts_sentence,
-  })
-
-  passages
+  below_lead_ins(@lead_ins, sentence, depth, @starts_sentence)
 }
 
 // A sentence that names its items leaves no doubt about the others, so the search goes on before

@@ -4,8 +4,8 @@ import ./blocks { is_mid_phrase }
 import ./definitions { starts_demand }
 import ./demands { find_demands, is_subordinate, last_where }
 import ./grammar { conjunctions }
-import ./outline { Clause, Paragraph, Piece, cut_short, last_paragraph, points_forward }
-import ./parts { Passage }
+import ./outline { Clause, Paragraph, Piece, cut_short, last_paragraph, move_end, points_forward }
+import ./parts { Passage, below_lead_ins }
 import ./phrases { is_conjunction, party_before }
 import ./provisions { has_obligation, within }
 import ./reading { Reading }
@@ -111,13 +111,7 @@ fn Placer.add_item(
 fn Placer.close_host(edit self, edit clauses: List<Clause>) {
   host = @host.take() else return
   end = clauses[host.items.last() else return].span.end
-  var last = host.clause
-  loop {
-    clauses[last].span.end = end
-    some(:clause(inner)) = clauses[last].body.last() else break
-    last = inner
-  }
-
+  last = move_end(edit clauses, host.clause, end)
   for item in host.items {
     clauses[item].tie = :item
     clauses[last].body.push(:clause(item))
@@ -211,10 +205,7 @@ fn limit_strength(text: [Word]) -> Strength? {
 // Returns where an item's last demand starts, with any "but" before it. It's none if the words
 // before that may only say when or where, as "at night" does.
 fn last_demand_start(words: [Word], lead_in: Span, sentence: Span) -> Size? {
-  reading = Reading.of(words, [
-    Passage { span: lead_in, part: 0, leads_in: true },
-    Passage { span: sentence, part: 1 },
-  ])
+  reading = Reading.of(words, below_lead_ins([lead_in], sentence))
   first = lead_in.end - lead_in.start
   demand = try find_demands(reading).last()
   var start = demand.span.start

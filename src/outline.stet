@@ -406,15 +406,19 @@ pub fn last_paragraph(clauses: [Clause], index: Size) -> Span? {
   paragraph.span
 }
 
-// Ends a clause at `end`, which is inside its last paragraph or at its start.
-pub fn cut_short(edit clauses: List<Clause>, index: Size, end: Size) {
+// Moves the end of a clause, and of those that it ends with. Returns the innermost of them.
+pub fn move_end(edit clauses: List<Clause>, index: Size, end: Size) -> Size {
   var last = index
   loop {
     clauses[last].span.end = end
-    some(:clause(inner)) = clauses[last].body.last() else break
+    some(:clause(inner)) = clauses[last].body.last() else return last
     last = inner
   }
+}
 
+// Ends a clause at `end`, which is inside its last paragraph or at its start.
+pub fn cut_short(edit clauses: List<Clause>, index: Size, end: Size) {
+  last = move_end(edit clauses, index, end)
   if edit clauses[last].body.last() is some(:text(paragraph)) { paragraph.span.end = end }
   clauses[last].body.retain(piece => not (piece is :text(paragraph) and paragraph.span.is_empty()))
 }

@@ -74,6 +74,24 @@ pub fn lead_ins_before(parts: [Part], index: Size, start: Size) -> List<Passage>
     .filter(passage => passage.span.end <= start and not passage.is_subheading)
 }
 
+// Returns passages for some lead-ins and the words below them, none of which has a part yet. Each
+// is one deeper than the last, from `depth` on.
+pub fn below_lead_ins(
+  lead_ins: [Span],
+  span: Span,
+  depth: Size = 0,
+  starts_sentence: Bool = false,
+) -> List<Passage> {
+  var passages = List.filled_by(lead_ins.size, at => Passage {
+    span: lead_ins[at],
+    part: depth + at,
+    leads_in: true,
+  })
+
+  passages.push(Passage { span, part: depth + lead_ins.size, starts_sentence })
+  passages
+}
+
 // Whether `inner` is `outer`, or is below it.
 spec fn is_within(parts: [Part], inner: Size, outer: Int) -> Bool {
   decreases inner

@@ -8,7 +8,7 @@ import ./leads { is_open_ended }
 import ./listed_items { ListedItem }
 import ./lists { groups_hold_demands, holds_demands }
 import ./outline { Clause, Subheading, cut_short, is_subclause, last_paragraph }
-import ./parts { Part, Passage, Purpose, lead_ins_before, passages_for }
+import ./parts { Part, Passage, Purpose, below_lead_ins, lead_ins_before, passages_for }
 import ./provisions {
   Provision, Run, Sentence, has_obligation, is_choice, lists_definitions, provisions_of, within,
   without_ending,
