@@ -2,13 +2,14 @@
 // The hard part is that a wrapped line can begin with something that only looks like a marker.
 part bare_numbers
 
-import ./grammar { auxiliaries, conjunctions, determiners, prepositions, pronouns, word_set }
+import ./cues { ends_inline_item, ends_item, follows_colon, is_mid_phrase }
+import ./grammar { conjunctions, determiners, prepositions, pronouns, word_set }
 import ./markers {
   Marker, Position, is_next_number, numbered_item, read_inserted_marker, read_marker,
 }
 import ./riders { is_in_ruling, is_ruling, starts_ruling }
 import ./sentences { ends_sentence }
-import ./subheadings { follows_colon, subheading_before }
+import ./subheadings { subheading_before }
 import ./tokens { Span }
 import ./words { Word, key_at }
 
@@ -285,11 +286,6 @@ pub fn inline_label(words: [Word], at: Size) -> Marker? {
   if is_cross_reference(words, at, marker) { none } else { marker }
 }
 
-// Whether a comma or a semicolon comes before `at`, with at most an "and" after it.
-pub fn ends_inline_item(words: [Word], at: Size) -> Bool {
-  key_at(words, if conjunctions.has(key_at(words, at - 1)) { at - 2 } else { at - 1 }) is "," | ";"
-}
-
 // Whether a label starts its line only because a list that runs on in a sentence was wrapped there.
 fn is_in_inline_list(words: [Word], at: Size, marker: Marker, current: Block) -> Bool {
   if words[at].key() != "(" or current.text.is_empty() or follows_subheading(words, at, marker) {
@@ -350,26 +346,9 @@ fn follows_subheading(words: [Word], at: Size, marker: Marker) -> Bool {
     and subheading_before(words, at) is not none
 }
 
-// Whether the words before `end` finish as a sentence, a lead-in or a list item does.
-pub fn ends_item(words: [Word], end: Size) -> Bool {
-  last = if conjunctions.has(key_at(words, end - 1)) { end - 2 } else { end - 1 }
-  key_at(words, last) is "." | ";" | ":" | "-"
-}
-
 fn is_title_line(words: [Word]) -> Bool {
   end = words[1..].find_where(word => word.token.starts_line()) else words.size - 1
   not words[..end + 1].any(word => word.is_obligation())
-}
-
-// Whether the word before `at` needs another after it.
-pub fn is_mid_phrase(words: [Word], at: Size) -> Bool {
-  last = words.get(at - 1) else return false
-  last.role is :obligation(_) | :negative | :qualifier(_)
-    or last.key() is "," | ":" | ";" | "-" | "(" | "that" | "than"
-    or (last.is_in(determiners) and not last.token.is_capitalized)
-    or last.is_in(prepositions)
-    or last.is_in(conjunctions)
-    or last.is_in(auxiliaries)
 }
 
 // Whether a sentence starts on this line, though no full stop need come before it. That happens

@@ -1,9 +1,10 @@
 // A definition of a quoted term demands nothing, whatever obligation words it uses.
+import ./cues { starts_demand, within }
 import ./grammar { word_set }
 import ./outline { Clause }
-import ./provisions { Sentence, provisions_of, within }
+import ./provisions { Sentence, provisions_of }
 import ./tokens { Span }
-import ./words { Word, key_at, role_at }
+import ./words { Word, key_at }
 
 // Turns each obligation word in a definition into a mention.
 pub fn mark_definitions(edit words: List<Word>, clauses: [Clause]) {
@@ -257,11 +258,4 @@ fn end_of_definition(words: [Word], sentence: Sentence, start: Size) -> Size {
   }
 
   sentence.span.end
-}
-
-pub fn starts_demand(words: [Word], start: Size) -> Bool {
-  var at = start
-  while key_at(words, at) is "and" | "but" | "the" { at += 1 }
-  role_at(words, at) is some(:party(_))
-    and role_at(words, at + words[at].size) is some(:obligation(_))
 }

@@ -1,7 +1,7 @@
 // Divides a reading into its demands. "The Contractor shall fence the site and shall not burn
 // waste" makes two. "The Contractor shall submit a plan, which must be signed" makes one.
+import ./cues { begins_sequel, points_forward }
 import ./grammar { auxiliaries, conjunctions, determiners, prepositions, pronouns, relatives }
-import ./outline { points_forward }
 import ./phrases {
   is_adverbial, is_break, is_conjunction, is_qualifier_at, is_separator, opening, party_before,
   phrases, starts_subject, trimmed,
@@ -10,7 +10,6 @@ import ./reading { Reading }
 import ./sentences { precedes_number }
 import ./subjects { find_verb, find_verb_or_release }
 import ./tokens { Span }
-import ./words { Word, key_at }
 
 // `head` is the obligation word that makes the demand. The span may hold others.
 pub data Demand { span: Span, head: Size }
@@ -196,14 +195,6 @@ pub fn subordinator(reading: Reading, at: Size) -> Size? {
   }
 
   none
-}
-
-// As "in which case" does, which goes on from the condition or the exception before it.
-pub fn begins_sequel(words: [Word], at: Int) -> Bool {
-  key_at(words, at) == "whereupon"
-    or (key_at(words, at) == "in"
-      and key_at(words, at + 1) == "which"
-      and key_at(words, at + 2) is "case" | "event")
 }
 
 // "If" is followed by a clause, but "during" by a noun.

@@ -1,9 +1,9 @@
 // Finds an exception that ends a list but is laid out as part of an item, or as an item itself.
+import ./cues { has_obligation, names_things, within, without_ending }
 import ./grammar { conjunctions, is_adverb, prepositions }
 import ./outline { Clause }
 import ./own_limits { is_own_limit }
 import ./parts { Part, Passage, below_lead_ins, lead_ins_before }
-import ./provisions { has_obligation, within, without_ending }
 import ./reading { Reading }
 import ./riders { find_release, is_named_rider, read_scope_rider }
 import ./scope { find_scopes }
@@ -159,7 +159,7 @@ fn find_limits(words: [Word], sentence: Span, tail: Tail) -> Limits {
     if is_closing and may_close { return Limits { candidates, closing: at } }
     if is_closing { return Limits { candidates, doubtful: at } }
 
-    if is_exception(words[at]) or (is_set_off and words[at].is_qualifier()) {
+    if words[at].is_exception() or (is_set_off and words[at].is_qualifier()) {
       candidates.push(at)
 
       // In "unless wet; except in June", what looks like closing words may be part of the limit.
@@ -187,7 +187,7 @@ fn first_doubtful(words: [Word], passages: [Passage], limits: [Size]) -> Size? {
 // Employer shall do so" do.
 fn limits_despite_obligation(words: [Word], sentence: Span) -> Bool {
   text = within(words, sentence)
-  if is_exception(text[0]) {
+  if text[0].is_exception() {
     passage = Passage { span: sentence, part: 0 }
     return first_doubtful(words, [passage], [sentence.start]) is not none
   }
@@ -210,26 +210,15 @@ fn covers_every_item(words: [Word], at: Size) -> Bool {
     or (key_at(words, at) == "all" and words.get(at + 1) is some(next) and next.is_qualifier())
 }
 
-fn is_exception(word: Word) -> Bool { word.role == :qualifier(:exception) }
-
 fn has_comma(words: [Word], span: Span) -> Bool {
   within(words, span).any(word => word.key() == ",")
-}
-
-// As "except glass, steel and timber" does, and "except in winter, dig" doesn't.
-pub fn names_things(words: [Word], at: Size) -> Bool {
-  next = words.get(at + words[at].size) else return false
-  is_exception(words[at])
-    and words[at].key() is not "unless" | "without"
-    and not next.is_qualifier()
-    and (next.key() == "for" or not next.is_in(prepositions))
 }
 
 // Whether some words are an exception or a proviso, with no demand of their own after it.
 fn is_proviso(words: [Word], span: Span) -> Bool {
   first = words[span.start]
   if first.is_qualifier() and first.key() is "provided" | "providing" { return true }
-  is_exception(first) and not has_obligation(words, span)
+  first.is_exception() and not has_obligation(words, span)
 }
 
 // Returns the words of an item that's only an exception, such as "- except glass".

@@ -1,12 +1,11 @@
 // Makes the entries for one reading.
 import ./actors { Actor, actor_of }
 import ./citations { Quotation, is_exact, is_quoted_in, quote }
+import ./cues { points_forward, within }
 import ./flags { Flag, doubtful_qualifiers, further_demands, has_unmarked_list }
 import ./force { Force, force_of }
-import ./outline { points_forward }
 import ./parts { Passage, passages_for }
 import ./phrases { is_qualifier_at, is_separator }
-import ./provisions { within }
 import ./qualifiers { Qualification, find_qualifications, has_own_label, is_labeled }
 import ./reading { Reading, is_read }
 import ./scope { Scope, find_governing, find_scopes, is_complete, select }

@@ -1,10 +1,10 @@
 // Under a title or a lead-in that speaks of definitions, an item or a line that begins with a
 // quoted term defines it, with or without a verb such as "means".
-import ./blocks { ends_inline_item, inline_label, is_mid_phrase }
-import ./definitions { has_defining_verb, starts_demand }
+import ./blocks { inline_label }
+import ./cues { ends_inline_item, is_mid_phrase, starts_demand, within }
+import ./definitions { has_defining_verb }
 import ./grammar { conjunctions }
 import ./outline { Clause, Paragraph, Piece }
-import ./provisions { within }
 import ./sentences { ends_sentence, ends_statement }
 import ./tokens { Span }
 import ./words { Word, key_at, role_at }

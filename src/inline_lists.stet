@@ -1,9 +1,9 @@
 // Finds lists that run on in a sentence, as in "shall (a) dig; and (b) fill", and gives their items
 // clauses of their own, so that later stages treat them like any other list.
-import ./blocks { ends_inline_item, inline_label }
+import ./blocks { inline_label }
+import ./cues { ends_inline_item, has_obligation }
 import ./markers { Marker, Position, read_inserted_marker }
 import ./outline { Clause, Paragraph, Piece }
-import ./provisions { has_obligation }
 import ./sentences { split_sentences }
 import ./tokens { Span }
 import ./words { Word, key_at }

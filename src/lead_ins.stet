@@ -1,16 +1,16 @@
 // Finds a lead-in that ends an item with no list beneath it, as in "(b) lock up, but shall not:",
 // and puts the items that follow under it. They're still cited by their own labels.
-import ./blocks { is_mid_phrase }
-import ./definitions { starts_demand }
+import ./cues {
+  follows_colon, has_obligation, is_mid_phrase, points_forward, starts_demand, within,
+}
 import ./demands { find_demands, is_subordinate, last_where }
 import ./grammar { conjunctions }
-import ./outline { Clause, Paragraph, Piece, cut_short, last_paragraph, move_end, points_forward }
+import ./outline { Clause, Paragraph, Piece, cut_short, last_paragraph, move_end }
 import ./parts { Passage, below_lead_ins }
 import ./phrases { is_conjunction, party_before }
-import ./provisions { has_obligation, within }
 import ./reading { Reading }
 import ./sentences { split_sentences }
-import ./subheadings { follows_colon, subheading_before }
+import ./subheadings { subheading_before }
 import ./subjects { find_verb }
 import ./tokens { Span }
 import ./words { Word, key_at }

@@ -1,11 +1,10 @@
 // Decides whether some words lead into the clauses below them. The outline keeps the answer for
 // each open clause, and ties every new clause to the words above it.
+import ./cues { is_open_ended, points_forward }
 import ./grammar { prepositions, word_set }
-import ./outline { points_forward }
 import ./sentences { split_sentences }
-import ./subheadings { follows_colon }
 import ./tokens { Span }
-import ./words { Word, key_at }
+import ./words { Word }
 
 // How a clause is tied to the words above it.
 pub type Tie =
@@ -35,11 +34,6 @@ pub fn Lead.of(words: [Word], paragraph: Span) -> Lead {
 // Returns the tie of a clause that comes next. A subclause is like 4.1.1 in 4.1.
 pub fn Lead.tie(self, is_item: Bool, is_subclause: Bool) -> Tie {
   if is_item { :item } else if is_subclause and @sets_scene { :scene } else { :apart }
-}
-
-// Whether some words end with a colon or a comma.
-pub fn is_open_ended(words: [Word], text: Span) -> Bool {
-  follows_colon(words, text.end) or key_at(words, text.end - 1) == ","
 }
 
 // Elsewhere these are as likely to be other parts of speech, or are read as conditions.

@@ -1,12 +1,13 @@
 // Finds the items that follow a lead-in, by their order alone. A page's header can cut an item off
 // in the outline, and this lets it be passed over or flagged all the same.
-import ./blocks { is_mid_phrase }
+import ./cues {
+  follows_colon, has_obligation, is_mid_phrase, points_forward, within, without_ending,
+}
 import ./endings { exception_item }
 import ./markers { read_marker }
-import ./outline { Clause, points_forward }
-import ./provisions { has_obligation, within, without_ending }
+import ./outline { Clause }
 import ./sentences { split_sentences }
-import ./subheadings { follows_colon, max_subheading_words }
+import ./subheadings { max_subheading_words }
 import ./tokens { Span }
 import ./words { Word }
 

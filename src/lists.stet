@@ -1,8 +1,8 @@
 // Decides whether a list holds separate demands. In "shall not dig unless: (a) …; and (b) …", it
 // holds conditions, and sharing them out would leave each entry with only one of them. So in doubt,
 // a list is kept whole.
+import ./cues { points_forward }
 import ./grammar { auxiliaries, determiners, prepositions, pronouns, relatives }
-import ./outline { points_forward }
 import ./parts { Passage }
 import ./phrases { party_before, phrases, starts_subject }
 import ./qualifiers { find_qualifications }

@@ -1,8 +1,8 @@
 // Lists what's passed over: the words that might have made or limited an entry, but are in none,
 // and those that name an item and may be in the wrong ones.
 import ./citations { Quotation, is_exact, quote_line }
+import ./cues { within }
 import ./parts { Passage }
-import ./provisions { within }
 import ./references { divisions, is_lettered_item, names_item, read_names }
 import ./riders { find_release }
 import ./tender { Tender }

@@ -1,11 +1,12 @@
 // Nests blocks into a tree of clauses, and gives each clause the reference by which it's cited.
 part grouping
 
-import ./blocks { Block, find_blocks, is_mid_phrase, starts_afresh }
-import ./leads { Lead, Tie, is_open_ended }
+import ./blocks { Block, find_blocks, starts_afresh }
+import ./cues { follows_colon, is_mid_phrase, is_open_ended }
+import ./leads { Lead, Tie }
 import ./markers { Marker, Position, read_marker }
 import ./riders { is_named_rider, read_scope_rider }
-import ./subheadings { Line, Style, follows_colon, read_line }
+import ./subheadings { Line, Style, read_line }
 import ./tokens { Span }
 import ./words { Word, key_at, role_at }
 
@@ -381,21 +382,6 @@ fn is_title(words: [Word], block: Block) -> Bool {
     and not is_mid_phrase(words, block.text.end)
     and not next_is_obligation
     and not is_named_rider(text)
-}
-
-pub fn points_forward(sentence: [Word]) -> Bool {
-  for at, word in sentence {
-    if word.key() is "follows" | "below" and key_at(sentence, at + 1) is "" | "." | ":" | "," {
-      return true
-    }
-
-    is_time = key_at(sentence, at + 1) is "day" | "morning" | "week" | "month" | "year"
-    if word.key() == "following" and key_at(sentence, at - 1) == "the" and not is_time {
-      return true
-    }
-  }
-
-  false
 }
 
 // Returns the text that a clause ends with, which may be in a clause inside it.

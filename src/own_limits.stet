@@ -1,7 +1,7 @@
 // Decides whether a condition or an exception is plainly its own item's, so that the other items of
 // the list need no flag. In doubt, it isn't.
-import ./demands { begins_sequel, is_subordinate }
-import ./endings { names_things }
+import ./cues { begins_sequel, names_things }
+import ./demands { is_subordinate }
 import ./grammar { determiners, is_adverb, prepositions, word_set }
 import ./lists { is_dangling }
 import ./phrases { is_adverbial, is_break, opening, party_before, phrases, starts_subject }

@@ -1,5 +1,5 @@
 // The phrases of a reading, which are the stretches between its commas and other separators.
-import ./blocks { is_mid_phrase }
+import ./cues { is_mid_phrase }
 import ./grammar { conjunctions, determiners, is_adverb, prepositions, pronouns, relatives }
 import ./reading { Reading }
 import ./tokens { Span }

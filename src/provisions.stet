@@ -1,8 +1,8 @@
 // Gathers the text and lists of a clause into whole sentences. One sentence may run through
 // several lists, as in "shall: (a) …; (b) …, and shall not: (c) …, unless …".
-import ./grammar { conjunctions }
+import ./cues { has_obligation, points_forward, within }
 import ./leads { sets_scene }
-import ./outline { Clause, Subheading, is_subclause, points_forward }
+import ./outline { Clause, Subheading, is_subclause }
 import ./riders { is_named_rider }
 import ./sentences { split_sentences }
 import ./tokens { Span }
@@ -148,23 +148,6 @@ fn Sentence.is_closed_by(self, words: [Word], text: Span) -> Bool {
     list_ending != "."
       and words[text.start..text.end].first_items(2).any(word => word.is_qualifier())
   }
-}
-
-pub fn within(words: [Word], span: Span) -> [Word] { words[span.start..span.end] }
-
-pub fn has_obligation(words: [Word], span: Span) -> Bool {
-  within(words, span).any(word => word.is_obligation())
-}
-
-pub fn is_joiner(word: Word) -> Bool {
-  not word.is_quoted and (word.key() is "," | ";" | "." or word.is_in(conjunctions))
-}
-
-// Leaves out the "; and" or the full stop that joins a span to what follows.
-pub fn without_ending(words: [Word], span: Span) -> Span {
-  var end = span.end
-  while end > span.start and is_joiner(words[end - 1]) { end -= 1 }
-  Span { start: span.start, end }
 }
 
 // Whether a run's items are joined by "or", or introduced by "either" or "one of".

@@ -1,5 +1,5 @@
 // Finds how far each condition and exception runs, so that an entry can list them.
-import ./demands { begins_sequel }
+import ./cues { begins_sequel }
 import ./grammar { relatives }
 import ./phrases {
   is_adverbial, is_break, is_conjunction, is_qualifier_at, is_separator, starts_subheading, trimmed,

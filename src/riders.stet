@@ -1,9 +1,8 @@
 // A rider is a sentence that demands nothing itself, but limits or adds to a demand in another, as
 // "This does not apply on Sundays" does.
-import ./blocks { is_mid_phrase }
-import ./demands { begins_sequel }
+import ./cues { begins_sequel, has_obligation, is_mid_phrase, within }
 import ./grammar { conjunctions, is_adverb, prepositions, word_set }
-import ./provisions { Sentence, has_obligation, within }
+import ./provisions { Sentence }
 import ./references {
   ClauseRange, Names, divisions, is_item_word, is_link, read_names, read_reference,
 }

@@ -1,10 +1,11 @@
 // "Save" begins an exception in "shall dig save on Sundays", and is a verb in "shall save on fuel".
 // Telling them apart needs the outline, since an item's verb may be missing from its lead-in.
+import ./cues { points_forward, within }
 import ./grammar {
   auxiliaries, conjunctions, determiners, is_adverb, prepositions, relatives, word_set,
 }
-import ./outline { Clause, points_forward }
-import ./provisions { Provision, Run, provisions_of, within }
+import ./outline { Clause }
+import ./provisions { Provision, Run, provisions_of }
 import ./tokens { Span }
 import ./words { Word, approvals, key_at }
 

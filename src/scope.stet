@@ -1,7 +1,7 @@
 // Chooses the words of a reading that make up one demand's statement: its own, those that it shares
 // with an earlier demand, and those of the lists above it.
 import ./demands { Demand, find_demands }
-import ./phrases { is_break, is_separator, party_before, phrases }
+import ./phrases { is_break, party_before, phrases }
 import ./reading { Reading }
 import ./subjects { find_subject, find_verb }
 import ./tokens { Span }

@@ -1,18 +1,15 @@
 // Turns the outline into a tree of parts, by deciding which words govern which.
 part cross_references, doubts, rider_parts, sentence_parts
 
+import ./cues { has_obligation, is_open_ended, within, without_ending }
 import ./definitions { is_definition }
 import ./endings { exception_item, find_endings, find_wrapped_limit }
 import ./grammar { conjunctions, relatives }
-import ./leads { is_open_ended }
 import ./listed_items { ListedItem }
 import ./lists { groups_hold_demands, holds_demands }
 import ./outline { Clause, Subheading, cut_short, is_subclause, last_paragraph }
 import ./parts { Part, Passage, Purpose, below_lead_ins, lead_ins_before, passages_for }
-import ./provisions {
-  Provision, Run, Sentence, has_obligation, is_choice, lists_definitions, provisions_of, within,
-  without_ending,
-}
+import ./provisions { Provision, Run, Sentence, is_choice, lists_definitions, provisions_of }
 import ./qualifiers { find_qualifications }
 import ./reading { Reading }
 import ./references { ClauseRange, Directory, Resolution, divisions }

@@ -1,11 +1,12 @@
 // Reads a line that looks like a subheading. Whether it is one depends on the lists around it,
 // which the outline knows.
-import ./blocks { Block, ends_item }
+import ./blocks { Block }
+import ./cues { ends_item }
 import ./lists { awaits_its_list }
 import ./markers { read_marker }
 import ./sentences { ends_sentence }
 import ./tokens { Span }
-import ./words { Word, key_at }
+import ./words { Word }
 
 // Plain text has no marks of emphasis, and bold has two.
 pub type Style = emphasis(marks: Size) | heading(level: Size)
@@ -51,9 +52,4 @@ pub fn subheading_before(words: [Word], end: Size) -> Span? {
 fn follows_closing_mark(words: [Word], at: Size) -> Bool {
   last = words[..at].find_last_where(word => word.key() != "*") else return false
   ends_item(words, last + 1) or ends_sentence(words, last)
-}
-
-// As in "shall:", "shall:-" and "**shall:**".
-pub fn follows_colon(words: [Word], at: Size) -> Bool {
-  key_at(words, words[..at].find_last_where(word => word.key() is not "*" | "-") else -1) == ":"
 }

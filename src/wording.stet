@@ -1,9 +1,9 @@
 // Writes a statement from the words that were selected. It adds no words of its own: only the
 // punctuation between runs of them changes, and the case of a run's first letter.
 import unicode
-import ./grammar { auxiliaries, conjunctions, determiners, prepositions, pronouns, relatives }
-import ./outline { points_forward }
-import ./phrases { is_adverbial, is_break, is_separator, opening, phrases, starts_subheading }
+import ./cues { points_forward }
+import ./grammar { auxiliaries, conjunctions, determiners, prepositions, relatives }
+import ./phrases { is_adverbial, is_break, is_separator, phrases, starts_subheading }
 import ./reading { Reading }
 import ./scope { Scope }
 import ./subjects { find_verb, predicate }

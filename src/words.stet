@@ -41,6 +41,8 @@ pub fn Word.is_obligation(self) -> Bool { @role is :obligation(_) }
 
 pub fn Word.is_qualifier(self) -> Bool { @role is :qualifier(_) }
 
+pub fn Word.is_exception(self) -> Bool { @role is :qualifier(:exception) }
+
 // Whether a demand would say more than the tender does without this word.
 pub fn Word.is_limiting(self) -> Bool { @role is :negative | :qualifier(_) }
 
