@@ -2,7 +2,7 @@
 // The hard part is that a wrapped line can begin with something that only looks like a marker.
 part bare_numbers
 
-import ./cues { ends_inline_item, ends_item, follows_colon, is_mid_phrase }
+import ./cues { ends_inline_item, ends_item, follows_colon, has_obligation, is_mid_phrase }
 import ./grammar { conjunctions, determiners, prepositions, pronouns, word_set }
 import ./markers {
   Marker, Position, is_next_number, numbered_item, read_inserted_marker, read_marker,
@@ -348,7 +348,7 @@ fn follows_subheading(words: [Word], at: Size, marker: Marker) -> Bool {
 
 fn is_title_line(words: [Word]) -> Bool {
   end = words[1..].find_where(word => word.token.starts_line()) else words.size - 1
-  not words[..end + 1].any(word => word.is_obligation())
+  not has_obligation(words[..end + 1])
 }
 
 // Whether a sentence starts on this line, though no full stop need come before it. That happens

@@ -6,9 +6,11 @@ import ./words { Word, key_at, role_at }
 
 pub fn within(words: [Word], span: Span) -> [Word] { words[span.start..span.end] }
 
-pub fn has_obligation(words: [Word], span: Span) -> Bool {
-  within(words, span).any(word => word.is_obligation())
-}
+pub fn has_obligation(text: [Word]) -> Bool { text.any(word => word.is_obligation()) }
+
+pub fn has_comma(text: [Word]) -> Bool { text.any(word => word.key() == ",") }
+
+pub fn starts_with_capital(text: [Word]) -> Bool { text.first()?.token.is_capitalized == true }
 
 fn is_joiner(word: Word) -> Bool {
   not word.is_quoted and (word.key() is "," | ";" | "." or word.is_in(conjunctions))

@@ -1,5 +1,5 @@
 // A definition of a quoted term demands nothing, whatever obligation words it uses.
-import ./cues { starts_demand, within }
+import ./cues { has_obligation, starts_demand, within }
 import ./grammar { word_set }
 import ./outline { Clause }
 import ./provisions { Sentence, provisions_of }
@@ -107,7 +107,7 @@ spec fn covers_definitions(words: [Word], sentence: Sentence, spans: [Span]) -> 
 
 // Whether a sentence is a definition and nothing else. Its words have to be marked already.
 pub fn is_definition(words: [Word], sentence: Sentence) -> Bool {
-  not within(words, sentence.span).any(word => word.is_obligation())
+  not has_obligation(within(words, sentence.span))
     and find_definitions(words, sentence).first() is some(span)
     and span.end == sentence.span.end
     and is_lead_of_definition(words[sentence.span.start..span.start])

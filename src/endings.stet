@@ -1,5 +1,5 @@
 // Finds an exception that ends a list but is laid out as part of an item, or as an item itself.
-import ./cues { has_obligation, names_things, within, without_ending }
+import ./cues { has_comma, has_obligation, names_things, within, without_ending }
 import ./grammar { conjunctions, is_adverb, prepositions }
 import ./outline { Clause }
 import ./own_limits { is_own_limit }
@@ -72,7 +72,7 @@ pub fn find_wrapped_limit(
       or first.role is not :plain
       or first.is_in(prepositions)
       or covers_every_item(words, after.start)
-      or (first.is_in(conjunctions) and has_obligation(words, after)) {
+      or (first.is_in(conjunctions) and has_obligation(within(words, after))) {
     return none
   }
 
@@ -171,8 +171,8 @@ fn find_limits(words: [Word], sentence: Span, tail: Tail) -> Limits {
 }
 
 fn runs_to_end(words: [Word], limit: Span) -> Bool {
-  (names_things(words, limit.start) or not has_comma(words, limit))
-    and not has_obligation(words, limit)
+  (names_things(words, limit.start) or not has_comma(within(words, limit)))
+    and not has_obligation(within(words, limit))
 }
 
 // Returns the first of some limits that isn't plainly its item's own. They're in the last passage.
@@ -210,22 +210,18 @@ fn covers_every_item(words: [Word], at: Size) -> Bool {
     or (key_at(words, at) == "all" and words.get(at + 1) is some(next) and next.is_qualifier())
 }
 
-fn has_comma(words: [Word], span: Span) -> Bool {
-  within(words, span).any(word => word.key() == ",")
-}
-
 // Whether some words are an exception or a proviso, with no demand of their own after it.
 fn is_proviso(words: [Word], span: Span) -> Bool {
   first = words[span.start]
   if first.is_qualifier() and first.key() is "provided" | "providing" { return true }
-  first.is_exception() and not has_obligation(words, span)
+  first.is_exception() and not has_obligation(within(words, span))
 }
 
 // Returns the words of an item that's only an exception, such as "- except glass".
 pub fn exception_item(words: [Word], item: Clause) -> Span? {
   :text(paragraph) = (try item.body.first()) else return none
   text = without_ending(words, paragraph.span)
-  if text.is_empty() or not is_proviso(words, text) or has_obligation(words, item.span) {
+  if text.is_empty() or not is_proviso(words, text) or has_obligation(within(words, item.span)) {
     return none
   }
 
@@ -235,7 +231,7 @@ pub fn exception_item(words: [Word], item: Clause) -> Span? {
   is_whole = if item.body.size > 1 {
     is_bare
   } else {
-    names_things(words, text.start) or not has_comma(words, text)
+    names_things(words, text.start) or not has_comma(within(words, text))
   }
 
   if is_whole {

@@ -163,7 +163,7 @@ fn Outliner.close_between_groups(edit self, words: [Word], block: Block, owner: 
   text = words[block.start..end]
   is_limit = not starts_afresh(words, block.start)
     or read_scope_rider(text, text.size) is not none
-    or (text.any(word => word.is_limiting()) and not text.any(word => word.is_obligation()))
+    or (text.any(word => word.is_limiting()) and not has_obligation(text))
 
   kept = @open[owner].clause
   @close_until(open => open.clause == kept or open.is_group or open.indent < block.indent)

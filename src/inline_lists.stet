@@ -1,7 +1,7 @@
 // Finds lists that run on in a sentence, as in "shall (a) dig; and (b) fill", and gives their items
 // clauses of their own, so that later stages treat them like any other list.
 import ./blocks { inline_label }
-import ./cues { ends_inline_item, has_obligation }
+import ./cues { ends_inline_item, has_obligation, within }
 import ./markers { Marker, Position, read_inserted_marker }
 import ./outline { Clause, Paragraph, Piece }
 import ./sentences { split_sentences }
@@ -79,8 +79,8 @@ fn find_items(words: [Word], sentence: Span) -> List<Span> {
 
   // The sentence may go on after its last item, to its verb or to a list below.
   if items.size < 2 or key_at(words, sentence.end - 1) == ":" { return [] }
-  is_subject = not has_obligation(words, Span { start: sentence.start, end: items[0].end })
-    and has_obligation(words, items[items.size - 1])
+  is_subject = not has_obligation(words[sentence.start..items[0].end])
+    and has_obligation(within(words, items[items.size - 1]))
   if is_subject { [] } else { items }
 }
 

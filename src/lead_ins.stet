@@ -1,7 +1,8 @@
 // Finds a lead-in that ends an item with no list beneath it, as in "(b) lock up, but shall not:",
 // and puts the items that follow under it. They're still cited by their own labels.
 import ./cues {
-  follows_colon, has_obligation, is_mid_phrase, points_forward, starts_demand, within,
+  follows_colon, has_comma, has_obligation, is_mid_phrase, points_forward, starts_demand,
+  starts_with_capital, within,
 }
 import ./demands { find_demands, is_subordinate, last_where }
 import ./grammar { conjunctions }
@@ -62,7 +63,7 @@ fn tied_clause(clauses: [Clause], piece: Piece) -> Size? {
 
 fn Placer.add_other(edit self, words: [Word], edit clauses: List<Clause>, piece: Piece) {
   @close_host(edit clauses)
-  if piece is :text(paragraph) and has_obligation(words, paragraph.span) {
+  if piece is :text(paragraph) and has_obligation(within(words, paragraph.span)) {
     @demand = paragraph.span
   }
 
@@ -85,7 +86,9 @@ fn Placer.add_item(
   }
 
   // An item that's a new sentence takes over from such a demand, and doesn't go on from it.
-  is_afresh = host_demand is not none and starts_with_capital(words, clauses[item])
+  is_afresh = host_demand is not none
+    and clauses[item].body.first() is some(:text(first))
+    and starts_with_capital(within(words, first.span))
   before = if is_afresh { none } else { previous }
   lead_in = if next is some(following) and may_lead_into(words, clauses, item, following) {
     find_lead_in(words, clauses, item, before, host_demand else @demand)
@@ -127,7 +130,7 @@ fn may_lead_into(words: [Word], clauses: [Clause], item: Size, next: Size) -> Bo
   some(:text(below)) = clauses[next].body.first() else return true
   last = within(words, text).last_where(word => word.token.is_word) else return false
   not starts_demand(words, below.span.start)
-    or not has_obligation(words, text)
+    or not has_obligation(within(words, text))
     or is_mid_phrase(words, last.index + 1)
     or points_forward(within(words, text))
 }
@@ -178,10 +181,6 @@ fn ends_with_colon(words: [Word], text: Span) -> Bool {
       and follows_colon(words, line.start))
 }
 
-fn starts_with_capital(words: [Word], item: Clause) -> Bool {
-  item.body.first() is some(:text(paragraph)) and words[paragraph.span.start].token.is_capitalized
-}
-
 fn starts_item(clauses: [Clause], item: Size, at: Size) -> Bool {
   clauses[item].body.first() is some(:text(paragraph)) and paragraph.span.start == at
 }
@@ -198,7 +197,7 @@ fn limit_strength(text: [Word]) -> Strength? {
   last = try text.last_where(word => word.token.is_word)
   if text[0].key() is "not" | "never" or last.key() is "not" | "never" { return :negative }
 
-  is_only_limit = text[0].is_qualifier() and not text.any(word => word.key() == ",")
+  is_only_limit = text[0].is_qualifier() and not has_comma(text)
   if is_only_limit or last.role is :qualifier(:exception) { :limit } else { none }
 }
 

@@ -193,7 +193,7 @@ fn Follower.read_outside_items(edit self, words: [Word], clauses: [Clause], stre
 fn Follower.outlasts(self, words: [Word], clause: Clause, stretch: Stretch) -> Bool {
   is_numbered = stretch.is_first and clause.has_number
   if @stage is :outside
-      or has_obligation(words, stretch.span)
+      or has_obligation(within(words, stretch.span))
       or (is_numbered and not is_mid_phrase(words, clause.span.start)) {
     return false
   }
@@ -239,7 +239,7 @@ fn closes_list(text: [Word]) -> Bool {
   (not text[0].token.is_capitalized
       or (text[0].is_qualifier() and text[text.size - 1].key() == "."))
     and text.any(word => word.is_qualifier())
-    and not text.any(word => word.is_obligation())
+    and not has_obligation(text)
 }
 
 fn stretches_in_order(clauses: [Clause]) -> List<Stretch> {

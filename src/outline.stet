@@ -2,7 +2,9 @@
 part grouping
 
 import ./blocks { Block, find_blocks, starts_afresh }
-import ./cues { follows_colon, is_mid_phrase, is_open_ended }
+import ./cues {
+  follows_colon, has_obligation, is_mid_phrase, is_open_ended, starts_with_capital, within,
+}
 import ./leads { Lead, Tie }
 import ./markers { Marker, Position, read_marker }
 import ./riders { is_named_rider, read_scope_rider }
@@ -110,7 +112,7 @@ fn Outliner.open_clause(edit self, words: [Word], block: Block, marker: Marker) 
     clause: @clauses.size,
     indent: block.indent,
     is_item: false,
-    is_capitalized: starts_with_capital(words, block),
+    is_capitalized: starts_with_capital(within(words, block.text)),
   }
 
   match marker.style {
@@ -144,10 +146,6 @@ fn Outliner.open_clause(edit self, words: [Word], block: Block, marker: Marker) 
     .tie(level.is_item, is_subclause: has_number and @clauses[@top().clause].has_number)
   @clauses.push(Clause { reference, span, tie, has_number })
   @open.push(level)
-}
-
-fn starts_with_capital(words: [Word], block: Block) -> Bool {
-  not block.text.is_empty() and words[block.text.start].token.is_capitalized
 }
 
 fn Outliner.close_until(edit self, stays_open: fn(Level) -> Bool) {
@@ -211,7 +209,7 @@ fn Outliner.is_numbered(self) -> Bool { not @clauses[@top().clause].reference.is
 
 // Returns the depth of the open item that this one comes next after.
 fn Outliner.previous_item(self, words: [Word], block: Block, positions: [Position]) -> Size? {
-  is_capitalized = starts_with_capital(words, block)
+  is_capitalized = starts_with_capital(within(words, block.text))
   var best: (Int, Size)? = none
   for depth, level in @open {
     position = level.position else continue
@@ -334,7 +332,7 @@ fn Outliner.resumed_item(self, words: [Word], block: Block, next: Block) -> Size
   // Bullets don't show by their labels where a new list starts.
   between = words[block.start..next.start]
   is_new_subject = between[0].token.is_capitalized
-    and (key_at(words, next.start - 1) != "." or between.any(word => word.is_obligation()))
+    and (key_at(words, next.start - 1) != "." or has_obligation(between))
   if positions[0].series.digits is :bullet and is_new_subject { none } else { depth }
 }
 
@@ -363,7 +361,8 @@ fn Outliner.add_text(edit self, words: [Word], block: Block) {
 
 // As "4.1.1 close the road" does, below "4.1 In an emergency:".
 fn Outliner.continues_scene(self, words: [Word], block: Block) -> Bool {
-  not starts_with_capital(words, block) and @open.get(@open.size - 2)?.lead.sets_scene == true
+  not starts_with_capital(within(words, block.text))
+    and @open.get(@open.size - 2)?.lead.sets_scene == true
 }
 
 const max_title_words = 12

@@ -124,7 +124,7 @@ fn Sentence.takes_item(self, words: [Word], item: Clause) -> Bool {
   if @is_definition { return ending != "." and not item.has_number }
   if ending != "." { return true }
   text.any(word => word.role is :obligation(_) | :qualifier(_) | :negative)
-    and not (is_named_rider(text) and has_obligation(words, item.span))
+    and not (is_named_rider(text) and has_obligation(within(words, item.span)))
 }
 
 // Whether text that follows this sentence's list is the rest of the sentence.
@@ -141,9 +141,11 @@ fn Sentence.is_closed_by(self, words: [Word], text: Span) -> Bool {
   }
 
   // Some drafters begin every line with a capital.
-  if has_obligation(words, text) {
+  if has_obligation(within(words, text)) {
     is_finished = list_ending == "." and key_at(words, @span.start - 1) == ","
-    words[@span.start].is_qualifier() and not has_obligation(words, @span) and not is_finished
+    words[@span.start].is_qualifier()
+      and not has_obligation(within(words, @span))
+      and not is_finished
   } else {
     list_ending != "."
       and words[text.start..text.end].first_items(2).any(word => word.is_qualifier())

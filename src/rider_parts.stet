@@ -31,7 +31,7 @@ fn Builder.add_riders(
       and not span.is_empty()
       and read_continuation(words, sentence, walk.anchor.is_item) is some(rider) {
     @add_rider(rider, span, if rider.target is :previous_sentence { part } else { none }, walk)
-    return not has_obligation(words, span)
+    return not has_obligation(within(words, span))
   }
 
   false

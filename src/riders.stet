@@ -1,6 +1,6 @@
 // A rider is a sentence that demands nothing itself, but limits or adds to a demand in another, as
 // "This does not apply on Sundays" does.
-import ./cues { begins_sequel, has_obligation, is_mid_phrase, within }
+import ./cues { begins_sequel, has_comma, has_obligation, is_mid_phrase, within }
 import ./grammar { conjunctions, is_adverb, prepositions, word_set }
 import ./provisions { Sentence }
 import ./references {
@@ -51,7 +51,7 @@ fn ruling_on(words: [Word], take names: Names) -> Ruling? {
   is_release = is_exempt or is_negated
   limits = is_release
     or words[names.end..].first_items(helpers.size + 2).any(word => word.key() == "only")
-    or (words.get(verb + 1) is some(next) and next.is_qualifier() and not has_demand(helpers))
+    or (words.get(verb + 1) is some(next) and next.is_qualifier() and not has_obligation(helpers))
   is_verdict = if is_apply(words[verb]) {
     limits or names.has_item
   } else {
@@ -74,8 +74,6 @@ fn is_before_verb(word: Word) -> Bool {
 fn is_apply(word: Word) -> Bool {
   word.key() is "apply" | "applies" | "applicable" and not word.is_quoted
 }
-
-fn has_demand(text: [Word]) -> Bool { text.any(word => word.is_obligation()) }
 
 // Returns where a subject starts, if its names start at `at`, as in "the provisions of clause 4".
 fn subject_start(words: [Word], at: Size) -> Size {
@@ -134,7 +132,7 @@ pub fn read_named_rider(sentence: [Word], lead: Size) -> Rider? {
       continue
     }
 
-    if text[at].key() == "(" and has_demand(sentence) { continue }
+    if text[at].key() == "(" and has_obligation(sentence) { continue }
 
     front = text[..subject_start(text, at)]
     if not begins_statement(front, text[front.size..], ruling) {
@@ -146,7 +144,7 @@ pub fn read_named_rider(sentence: [Word], lead: Size) -> Rider? {
       continue
     }
 
-    if has_demand(text[done..at]) or (rulings.is_empty() and not is_introduction(front)) {
+    if has_obligation(text[done..at]) or (rulings.is_empty() and not is_introduction(front)) {
       says_more = true
     }
 
@@ -154,7 +152,7 @@ pub fn read_named_rider(sentence: [Word], lead: Size) -> Rider? {
     rulings.push(ruling)
   }
 
-  if has_demand(sentence[done..]) { says_more = true }
+  if has_obligation(sentence[done..]) { says_more = true }
   if not rulings.any(ruling => ruling.limits or not says_more) { return none }
 
   is_exception = rulings.any(ruling => ruling.is_release) or has_exception(sentence)
@@ -244,7 +242,7 @@ pub fn find_release(text: [Word]) -> Size? {
 // Reads any other sentence that says when a sentence or a clause applies, or doesn't.
 pub fn read_scope_rider(text: [Word], lead: Size) -> Rider? {
   verb = try (text.find_where(is_apply) else find_not_required(text[..lead]))
-  if has_demand(text) and not is_apply(text[verb]) { return none }
+  if has_obligation(text) and not is_apply(text[verb]) { return none }
 
   subject_end = text[..verb].find_where(
     word => word.is_obligation() or word.key() is "not" | "is" | "are" | "does" | "do"
@@ -259,10 +257,10 @@ pub fn read_scope_rider(text: [Word], lead: Size) -> Rider? {
 
   // "The Contractor shall not apply paint" is a demand, and so is "This coat shall be applied".
   is_main_verb = verb - subject_end <= 3 and not text[verb - min(verb, 1)].is_qualifier()
-  if not is_main_verb or text[verb..].any(word => word.is_obligation()) { return none }
+  if not is_main_verb or has_obligation(text[verb..]) { return none }
   if subject.any(word => word.role is :party(_)) { return none }
 
-  target: Target = if loosely_named(subject, says_more: verb >= lead or has_demand(text))
+  target: Target = if loosely_named(subject, says_more: verb >= lead or has_obligation(text))
       is some(ranges) {
     :clauses(ranges)
   } else if is_apply(text[verb]) {
@@ -327,7 +325,7 @@ pub fn read_continuation(words: [Word], sentence: Sentence, is_in_item: Bool) ->
     return Rider { qualifier: :exception, target: :previous_sentence }
   }
 
-  if has_obligation(words, sentence.span) { return none }
+  if has_obligation(within(words, sentence.span)) { return none }
 
   is_exception = text.any(word => word.role == :qualifier(:exception) or word.is_in(exemptions))
 
@@ -373,5 +371,3 @@ fn is_exception_with_sequel(text: [Word]) -> Bool {
     and text[comma].key() == ","
     and begins_sequel(text, comma + 1)
 }
-
-fn has_comma(text: [Word]) -> Bool { text.any(word => word.key() == ",") }

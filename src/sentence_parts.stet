@@ -16,7 +16,7 @@ fn Builder.add_sentence(edit self, words: [Word], sentence: Sentence, anchor: An
     }
 
     closes_list = not run.items.is_empty()
-      and (not has_items or has_obligation(words, run.text))
+      and (not has_items or has_obligation(within(words, run.text)))
       and @is_shared_out(words, run, passage)
     if closes_list {
       offers_choice = is_choice(words, @clauses, run)
@@ -53,7 +53,7 @@ fn Builder.add_provisos(edit self, words: [Word], run: Run, lead_in: Passage, an
   text = within(words, run.text)
   qualifier = text.last_where(word => word.is_qualifier()) else return
   if qualifier.key() is not "provided" | "providing" | "subject" | "on" | "under"
-      or not has_obligation(words, run.text) {
+      or not has_obligation(within(words, run.text)) {
     return
   }
 
@@ -148,7 +148,7 @@ fn Builder.is_shared_out(self, words: [Word], run: Run, lead_in: Passage) -> Boo
 
   // The last item may end with the rest of the sentence, as in "(b) it snows, it shall stop".
   items = run.items[..max(run.items.size - 1, 1)]
-  items_have_obligations = items.any(item => has_obligation(words, @clauses[item].span))
+  items_have_obligations = items.any(item => has_obligation(within(words, @clauses[item].span)))
   lead = Reading.of(words, above + [lead_in])
   if @clauses[items[0]].is_group() {
     groups_hold_demands(lead, items_have_obligations)
@@ -166,8 +166,9 @@ fn Builder.whole_run(self, words: [Word], run: Run, text: Passage, is_last: Bool
 
   // A sentence between the text and its list has entries of its own.
   between = Span { start: run.text.end, end: @clauses[run.items[0]].span.start }
-  list_start = if has_obligation(words, between) { between.end } else { text_end }
-  list_end = resumption(words, last_paragraph(@clauses, last_item), has_obligation(words, run.text))
+  list_start = if has_obligation(within(words, between)) { between.end } else { text_end }
+  follows_demand = has_obligation(within(words, run.text))
+  list_end = resumption(words, last_paragraph(@clauses, last_item), follows_demand)
     else without_ending(words, whole).end
   end = if is_last { without_ending(words, whole).end } else { whole.end }
   passages: List<Passage> = [

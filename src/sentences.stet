@@ -1,5 +1,6 @@
 // Finds where sentences end.
 import unicode
+import ./cues { has_obligation }
 import ./definitions { defines_term }
 import ./grammar { auxiliaries, conjunctions, determiners, pronouns, relatives, word_set }
 import ./riders { find_release }
@@ -128,7 +129,7 @@ fn is_abbreviated(words: [Word], start: Size, at: Size) -> Bool {
   if is_lower and first.token.is_capitalized and not next.token.starts_line() {
     return not (words.get(at + 2) is some(verb)
       and verb.is_obligation()
-      and words[start..at].any(word => word.is_obligation()))
+      and has_obligation(words[start..at]))
   }
 
   // "Unless the U.K." still needs the end of its condition.

@@ -176,7 +176,7 @@ fn Builder.add_by_role(
     :placeholder => @pass_over_placeholder(words, sentence.span, walk.parent)
     :definitions_lead_in => {
       part = @add_sentence(words, sentence, walk.here())
-      walk.previous = if has_obligation(words, sentence.span) { part } else { none }
+      walk.previous = if has_obligation(within(words, sentence.span)) { part } else { none }
     }
     :prose => @add_prose(words, provisions, sentence, edit walk)
   }
@@ -201,7 +201,8 @@ fn Builder.add_prose(
   }
 
   part = @add_sentence(words, sentence, walk.here())
-  may_be_demand = walk.anchor.is_item or has_obligation(words, without_ending(words, sentence.span))
+  text = within(words, without_ending(words, sentence.span))
+  may_be_demand = walk.anchor.is_item or has_obligation(text)
   walk.previous = if may_be_demand { part } else { none }
 }
 
@@ -218,7 +219,7 @@ fn Builder.closes_loose_list(
     and @clauses[item].is_item()
     and first.is_qualifier()
     and not first.token.is_capitalized
-    and not has_obligation(words, sentence.span)
+    and not has_obligation(within(words, sentence.span))
 }
 
 fn Builder.close_loose_list(
@@ -257,7 +258,8 @@ fn is_unused(words: [Word], item: Clause) -> Bool {
 
 // Outside a demand's list, it would be no entry anyway.
 fn Builder.pass_over_placeholder(edit self, words: [Word], item: Span, parent: Size) {
-  if not passages_for(@parts, parent).any(passage => has_obligation(words, passage.span)) { return }
+  above = passages_for(@parts, parent)
+  if not above.any(passage => has_obligation(within(words, passage.span))) { return }
 
   part = @add_part(parent, "")
   @attach(part, Passage { span: without_ending(words, item), purpose: :placeholder, part })
@@ -268,7 +270,7 @@ fn Builder.read_opening_title(self, words: [Word], sentence: Sentence, walk: Wal
   span = sentence.span
   if span != sentence.runs[0].text
       or not is_open_ended(words, span)
-      or has_obligation(words, span) {
+      or has_obligation(within(words, span)) {
     return none
   }
 
@@ -278,7 +280,9 @@ fn Builder.read_opening_title(self, words: [Word], sentence: Sentence, walk: Wal
     []
   }
 
-  if above.any(passage => passage.leads_in and has_obligation(words, passage.span)) { return none }
+  if above.any(passage => passage.leads_in and has_obligation(within(words, passage.span))) {
+    return none
+  }
 
   last = try within(words, span).find_last_where(word => word.key() is not ":" | "," | "-" | "*")
   Span { ..span, end: span.start + last + 1 }

@@ -1,7 +1,7 @@
 // Writes a statement from the words that were selected. It adds no words of its own: only the
 // punctuation between runs of them changes, and the case of a run's first letter.
 import unicode
-import ./cues { points_forward }
+import ./cues { has_obligation, points_forward, within }
 import ./grammar { auxiliaries, conjunctions, determiners, prepositions, relatives }
 import ./phrases { is_adverbial, is_break, is_separator, phrases, starts_subheading }
 import ./reading { Reading }
@@ -102,7 +102,7 @@ pub fn write_statement(source: Str, reading: Reading, scope: Scope, runs: [Span]
       text.add(if is_lowered { with_first_letter(spelling, to_upper: false) } else { spelling })
     }
 
-    if reading.words[run.start..run.end].any(word => word.is_obligation()) { has_lead = true }
+    if has_obligation(within(reading.words, run)) { has_lead = true }
   }
 
   as_sentence(text)
@@ -161,11 +161,10 @@ fn joint_between(reading: Reading, before: Span, after: Span, verb: Size?) -> St
 // As in "if it rains" and "shall, at its own cost", which need a comma after them.
 fn ends_in_aside(reading: Reading, run: Span, verb: Size?) -> Bool {
   phrase = phrases(reading, run).last() else return false
-  has_obligation = reading.words[phrase.start..phrase.end].any(word => word.is_obligation())
   is_set_off = phrase.start > run.start
     or (verb is some(at) and phrase.end <= at)
     or reading.words[phrase.start].is_qualifier()
-  is_set_off and is_adverbial(reading, phrase) and not has_obligation
+  is_set_off and is_adverbial(reading, phrase) and not has_obligation(within(reading.words, phrase))
 }
 
 // As in "if asked, dig", which needs a comma before it.
@@ -174,7 +173,7 @@ fn starts_with_aside(reading: Reading, run: Span, verb: Size?) -> Bool {
   is_before_verb = verb is some(at) and phrase.end <= at
   is_before_verb
     and is_adverbial(reading, phrase)
-    and not reading.words[phrase.start..phrase.end].any(word => word.is_obligation())
+    and not has_obligation(within(reading.words, phrase))
 }
 
 fn is_function_word(word: Word) -> Bool {
