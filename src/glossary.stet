@@ -2,10 +2,10 @@
 // quoted term defines it, with or without a verb such as "means".
 import ./blocks { inline_label }
 import ./cues { ends_inline_item, is_mid_phrase, starts_demand, within }
-import ./definitions { has_defining_verb }
 import ./grammar { conjunctions }
 import ./outline { Clause, Paragraph, Piece }
 import ./sentences { ends_sentence, ends_statement }
+import ./terms { has_defining_verb }
 import ./tokens { Span }
 import ./words { Word, key_at, role_at }
 

@@ -27,9 +27,10 @@ fn Builder.add_riders(
     if not (may_be_demand and rider.target == :clauses([])) { return true }
   }
 
+  has_list = not sentence.runs[0].items.is_empty()
   if walk.previous is some(part)
       and not span.is_empty()
-      and read_continuation(words, sentence, walk.anchor.is_item) is some(rider) {
+      and read_continuation(text, has_list, is_in_item: walk.anchor.is_item) is some(rider) {
     @add_rider(rider, span, if rider.target is :previous_sentence { part } else { none }, walk)
     return not has_obligation(within(words, span))
   }

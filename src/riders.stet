@@ -1,8 +1,7 @@
 // A rider is a sentence that demands nothing itself, but limits or adds to a demand in another, as
 // "This does not apply on Sundays" does.
-import ./cues { begins_sequel, has_comma, has_obligation, is_mid_phrase, within }
+import ./cues { begins_sequel, has_comma, has_obligation, is_mid_phrase }
 import ./grammar { conjunctions, is_adverb, prepositions, word_set }
-import ./provisions { Sentence }
 import ./references {
   ClauseRange, Names, divisions, is_item_word, is_link, read_names, read_reference,
 }
@@ -315,8 +314,7 @@ fn loosely_named(subject: [Word], says_more: Bool) -> List<ClauseRange>? {
 
 // Reads a sentence that goes on from the demand before it, as "This includes: …" does.
 // `is_in_item` says that it's in a list item, all of whose words belong to the item's entry.
-pub fn read_continuation(words: [Word], sentence: Sentence, is_in_item: Bool) -> Rider? {
-  text = within(words, sentence.span)
+pub fn read_continuation(text: [Word], has_list: Bool, is_in_item: Bool) -> Rider? {
   if is_proviso(text) {
     return Rider { qualifier: :condition, target: :previous_sentence }
   }
@@ -325,7 +323,7 @@ pub fn read_continuation(words: [Word], sentence: Sentence, is_in_item: Bool) ->
     return Rider { qualifier: :exception, target: :previous_sentence }
   }
 
-  if has_obligation(within(words, sentence.span)) { return none }
+  if has_obligation(text) { return none }
 
   is_exception = text.any(word => word.role == :qualifier(:exception) or word.is_in(exemptions))
 
@@ -334,7 +332,6 @@ pub fn read_continuation(words: [Word], sentence: Sentence, is_in_item: Bool) ->
     return Rider { qualifier: :exception, target: :clauses([]) }
   }
 
-  has_list = not sentence.runs[0].items.is_empty()
   refers_back = text.first_items(2).any(word => word.is_in(backward_words))
   is_fragment = text[0].is_qualifier() and (is_exception or not has_comma(text))
   is_linked = if text[0].token.gap is :blank_line {

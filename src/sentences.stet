@@ -1,9 +1,9 @@
 // Finds where sentences end.
 import unicode
 import ./cues { has_obligation }
-import ./definitions { defines_term }
 import ./grammar { auxiliaries, conjunctions, determiners, pronouns, relatives, word_set }
 import ./riders { find_release }
+import ./terms { defines_term }
 import ./tokens { Span }
 import ./words { Word, key_at }
 

@@ -3,6 +3,7 @@ part cross_references, doubts, rider_parts, sentence_parts
 
 import ./cues { has_obligation, is_open_ended, within, without_ending }
 import ./definitions { is_definition }
+import ./directory { Directory, Resolution }
 import ./endings { exception_item, find_endings, find_wrapped_limit }
 import ./grammar { conjunctions, relatives }
 import ./listed_items { ListedItem }
@@ -12,7 +13,7 @@ import ./parts { Part, Passage, Purpose, below_lead_ins, lead_ins_before, passag
 import ./provisions { Provision, Run, Sentence, is_choice, lists_definitions, provisions_of }
 import ./qualifiers { find_qualifications }
 import ./reading { Reading }
-import ./references { ClauseRange, Directory, Resolution, divisions }
+import ./references { ClauseRange, divisions }
 import ./riders { Rider, read_continuation, read_named_rider, read_scope_rider }
 import ./scope { find_scopes }
 import ./sentences { split_sentences }
