@@ -3,8 +3,9 @@ import ./demands { Demand }
 import ./grammar { determiners, is_adverb, prepositions, pronouns, relatives, word_set }
 import ./phrases { is_conjunction, is_in_subheading, is_separator, party_before }
 import ./reading { Reading }
-import ./subjects { find_verb_past_subheadings, predicate }
+import ./subjects { predicate }
 import ./tokens { Span }
+import ./verbs { find_verb_past_subheadings }
 import ./words { Word }
 
 pub type Parties = List<Text> where it.size > 0

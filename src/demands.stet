@@ -1,15 +1,15 @@
 // Divides a reading into its demands. "The Contractor shall fence the site and shall not burn
 // waste" makes two. "The Contractor shall submit a plan, which must be signed" makes one.
 import ./cues { begins_sequel, points_forward }
-import ./grammar { auxiliaries, conjunctions, determiners, prepositions, pronouns, relatives }
+import ./grammar { relatives }
 import ./phrases {
-  is_adverbial, is_break, is_conjunction, is_qualifier_at, is_separator, opening, party_before,
-  phrases, starts_subject, trimmed,
+  is_adverbial, is_break, is_conjunction, is_one_noun_phrase, is_qualifier_at, is_separator,
+  opening, party_before, phrases, starts_subject, trimmed,
 }
 import ./reading { Reading }
 import ./sentences { precedes_number }
-import ./subjects { find_verb, find_verb_or_release }
 import ./tokens { Span }
+import ./verbs { find_verb, find_verb_or_release }
 
 // `head` is the obligation word that makes the demand. The span may hold others.
 pub data Demand { span: Span, head: Size }
@@ -203,21 +203,4 @@ fn begins_clause(reading: Reading, at: Size) -> Bool {
   word.is_qualifier()
     and reading.key(at + word.size - 1) is not "during" | "upon" | "to" | "than" | "of" | "for"
       | "from" | "excluding" | "without" | "with"
-}
-
-// False for "it rains the Contractor" and "are damaged", which have a verb of their own.
-pub fn is_one_noun_phrase(reading: Reading, span: Span) -> Bool {
-  for at in span.start..span.end {
-    word = reading.words[at]
-    before = reading.key(at - 1)
-    is_linked = at == span.start
-      or prepositions.has(before)
-      or conjunctions.has(before)
-      or determiners.has(before)
-    is_second_subject = not is_linked and (word.is_in(determiners) or word.is_in(pronouns))
-    if word.is_in(auxiliaries) or is_second_subject { return false }
-    if at == span.end - 1 and is_conjunction(reading, at) { return false }
-  }
-
-  true
 }

@@ -6,8 +6,9 @@ import ./grammar {
 import ./occasions { occasions }
 import ./phrases { opens_with_not, past_subheadings, phrases, starts_subheading }
 import ./reading { Reading }
-import ./subjects { find_verb_or_release, is_release_verb, predicate }
+import ./subjects { predicate }
 import ./tokens { Span }
+import ./verbs { find_verb_or_release, is_release_verb }
 import ./vocabulary { Kind }
 import ./words { Word }
 

@@ -1,6 +1,28 @@
 // Decides which lines are subheadings, and puts each into a group with the items below it.
 part of outline
 
+// Plain text has no marks of emphasis, and bold has two.
+type Style = emphasis(marks: Size) | heading(level: Size)
+
+// `start` is before any # marks, and `item` is the block below.
+data Line { start: Size, text: Span, style: Style, item: Block, is_beside_page_number: Bool }
+
+// Returns the last line of a block, if it could be a subheading of the block after it.
+fn read_line(words: [Word], block: Block, next: Block) -> Line? {
+  if (try next.marker).style is :heading(_) { return none }
+
+  text = try subheading_before(words, block.text.end)
+  (start, style): (Size, Style) = match block.marker?.style {
+    some(:heading(level)) => (block.start, :heading(level))
+    some(_) if text.start <= block.text.start => return none
+    else => (text.start, :emphasis(words[text.start].token.emphasis))
+  }
+
+  is_beside_page_number =
+    next.follows_page_number or (start == block.start and block.follows_page_number)
+  Line { start, text, style, item: next, is_beside_page_number }
+}
+
 // A list with subheadings, which another group may still join.
 data GroupedList {
   style: Style,

@@ -12,8 +12,8 @@ import ./phrases { is_conjunction, party_before }
 import ./reading { Reading }
 import ./sentences { split_sentences }
 import ./subheadings { subheading_before }
-import ./subjects { find_verb }
 import ./tokens { Span }
+import ./verbs { find_verb }
 import ./words { Word, key_at }
 
 // What an item passes down. It governs the items that follow, up to one that's at least as strong.

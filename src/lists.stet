@@ -8,8 +8,8 @@ import ./phrases { party_before, phrases, starts_subject }
 import ./qualifiers { find_qualifications }
 import ./reading { Reading }
 import ./scope { find_scopes }
-import ./subjects { find_verb, is_elliptical }
 import ./tokens { Span }
+import ./verbs { find_verb, is_elliptical }
 import ./words { Word }
 
 // `lead` is everything that governs the list, up to its first item.

@@ -8,7 +8,7 @@ import ./cues {
 import ./leads { Lead, Tie }
 import ./markers { Marker, Position, read_marker }
 import ./riders { is_named_rider, read_scope_rider }
-import ./subheadings { Line, Style, read_line }
+import ./subheadings { subheading_before }
 import ./tokens { Span }
 import ./words { Word, key_at, role_at }
 

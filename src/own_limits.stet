@@ -7,8 +7,9 @@ import ./lists { is_dangling }
 import ./phrases { is_adverbial, is_break, opening, party_before, phrases, starts_subject }
 import ./reading { Reading }
 import ./scope { Scope }
-import ./subjects { find_verb, is_elliptical, predicate }
+import ./subjects { predicate }
 import ./tokens { Span }
+import ./verbs { find_verb, is_elliptical }
 
 // `at` is the limit's first word.
 pub fn is_own_limit(reading: Reading, scopes: [Scope], at: Size) -> Bool {

@@ -1,6 +1,8 @@
 // The phrases of a reading, which are the stretches between its commas and other separators.
 import ./cues { is_mid_phrase }
-import ./grammar { conjunctions, determiners, is_adverb, prepositions, pronouns, relatives }
+import ./grammar {
+  auxiliaries, conjunctions, determiners, is_adverb, prepositions, pronouns, relatives,
+}
 import ./reading { Reading }
 import ./tokens { Span }
 import ./words { role_at }
@@ -173,4 +175,21 @@ pub spec fn is_qualifier_at(reading: Reading, at: Int) -> Bool {
 
 fn is_loose(reading: Reading, at: Size) -> Bool {
   is_separator(reading, at) or is_conjunction(reading, at)
+}
+
+// False for "it rains the Contractor" and "are damaged", which have a verb of their own.
+pub fn is_one_noun_phrase(reading: Reading, span: Span) -> Bool {
+  for at in span.start..span.end {
+    word = reading.words[at]
+    before = reading.key(at - 1)
+    is_linked = at == span.start
+      or prepositions.has(before)
+      or conjunctions.has(before)
+      or determiners.has(before)
+    is_second_subject = not is_linked and (word.is_in(determiners) or word.is_in(pronouns))
+    if word.is_in(auxiliaries) or is_second_subject { return false }
+    if at == span.end - 1 and is_conjunction(reading, at) { return false }
+  }
+
+  true
 }

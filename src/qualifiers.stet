@@ -6,8 +6,9 @@ import ./phrases {
 }
 import ./reading { Reading }
 import ./scope { Scope }
-import ./subjects { find_verb_past_subheadings, predicate }
+import ./subjects { predicate }
 import ./tokens { Span }
+import ./verbs { find_verb_past_subheadings }
 import ./vocabulary { Qualifier }
 
 pub data Qualification { kind: Qualifier, span: Span }

@@ -3,8 +3,9 @@
 import ./demands { Demand, find_demands }
 import ./phrases { is_break, party_before, phrases }
 import ./reading { Reading }
-import ./subjects { find_subject, find_verb }
+import ./subjects { find_subject }
 import ./tokens { Span }
+import ./verbs { find_verb }
 
 // A demand, with what it takes from the demands before it.
 pub data Scope {

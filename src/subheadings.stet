@@ -1,6 +1,5 @@
 // Reads a line that looks like a subheading. Whether it is one depends on the lists around it,
 // which the outline knows.
-import ./blocks { Block }
 import ./cues { ends_item }
 import ./lists { awaits_its_list }
 import ./markers { read_marker }
@@ -8,29 +7,7 @@ import ./sentences { ends_sentence }
 import ./tokens { Span }
 import ./words { Word }
 
-// Plain text has no marks of emphasis, and bold has two.
-pub type Style = emphasis(marks: Size) | heading(level: Size)
-
-// `start` is before any # marks, and `item` is the block below.
-pub data Line { start: Size, text: Span, style: Style, item: Block, is_beside_page_number: Bool }
-
 pub const max_subheading_words = 6
-
-// Returns the last line of a block, if it could be a subheading of the block after it.
-pub fn read_line(words: [Word], block: Block, next: Block) -> Line? {
-  if (try next.marker).style is :heading(_) { return none }
-
-  text = try subheading_before(words, block.text.end)
-  (start, style): (Size, Style) = match block.marker?.style {
-    some(:heading(level)) => (block.start, :heading(level))
-    some(_) if text.start <= block.text.start => return none
-    else => (text.start, :emphasis(words[text.start].token.emphasis))
-  }
-
-  is_beside_page_number =
-    next.follows_page_number or (start == block.start and block.follows_page_number)
-  Line { start, text, style, item: next, is_beside_page_number }
-}
 
 // Returns the words of the line that ends at `end`, less any # marks, if it has a subheading's
 // form.

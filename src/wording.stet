@@ -6,8 +6,9 @@ import ./grammar { auxiliaries, conjunctions, determiners, prepositions, relativ
 import ./phrases { is_adverbial, is_break, is_separator, phrases, starts_subheading }
 import ./reading { Reading }
 import ./scope { Scope }
-import ./subjects { find_verb, predicate }
+import ./subjects { predicate }
 import ./tokens { Span }
+import ./verbs { find_verb }
 import ./words { Word }
 
 // Returns the unbroken runs of selected words, without the punctuation at their ends.
