@@ -94,7 +94,7 @@ fn describes_party(word: Word) -> Bool {
     or word.is_in(relatives)
     or word.is_in(prepositions)
     or is_adverb(word.key())
-    or (not word.token.is_capitalized and (is_participle(word) or word.key().ends_with("ing")))
+    or (not word.token.is_capitalized and (is_past_participle(word) or word.key().ends_with("ing")))
 }
 
 const irregular_participles = word_set(
@@ -102,7 +102,7 @@ const irregular_participles = word_set(
     + "cut left told brought chosen driven hung lit sold spent thrown withdrawn undertaken burnt dug read"
 )
 
-fn is_participle(word: Word) -> Bool {
+fn is_past_participle(word: Word) -> Bool {
   word.key().ends_with("ed") or word.is_in(irregular_participles)
 }
 
@@ -123,7 +123,11 @@ fn passive_participle(reading: Reading, after_head: Span) -> Size? {
     }
 
     has_agent = reading.key(at + 1) == "by" and word.key() != "represented"
-    return if is_participle(word) and (has_agent or not word.is_in(states)) { at } else { none }
+    return if is_past_participle(word) and (has_agent or not word.is_in(states)) {
+      at
+    } else {
+      none
+    }
   }
 
   none
@@ -133,7 +137,7 @@ fn passive_participle(reading: Reading, after_head: Span) -> Size? {
 fn find_agent(reading: Reading, span: Span) -> Span? {
   for at in span.start..span.end {
     word = reading.words[at]
-    is_second_verb = is_participle(word) and reading.key(at - 1) is not "and" | "or" | ","
+    is_second_verb = is_past_participle(word) and reading.key(at - 1) is not "and" | "or" | ","
     if is_second_verb or word.is_qualifier() or word.is_in(relatives) { return none }
     if word.key() == "by"
         and reading.words[at + 1..span.end].first_items(2).any(next => next.role is :party(_)) {

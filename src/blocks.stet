@@ -110,13 +110,13 @@ fn is_page_number(words: [Word], at: Size, history: History) -> Bool {
 // Whether a line that may be a subheading comes just before or after `at`, with an item next.
 fn is_beside_subheading(words: [Word], at: Size) -> Bool {
   line_end = at + 2 + (words[at + 2..].find_where(word => word.token.starts_line()) else 0)
-  (subheading_before(words, at) is not none and starts_item(words[at + 1..]))
+  (subheading_before(words, at) is not none and starts_with_item_marker(words[at + 1..]))
     or (subheading_before(words, line_end) is some(line)
       and line.start > at
-      and starts_item(words[line_end..]))
+      and starts_with_item_marker(words[line_end..]))
 }
 
-fn starts_item(words: [Word]) -> Bool { read_marker(words)?.style is some(:item(_)) }
+fn starts_with_item_marker(words: [Word]) -> Bool { read_marker(words)?.style is some(:item(_)) }
 
 fn History.record(edit self, marker: Marker, indent: Size) {
   if marker.is_inserted { @insertions.add(marker.label.lower_ascii()) }

@@ -36,7 +36,7 @@ pub fn find_endings(
   last = without_ending(words, tail.sentences[tail.sentences.size - 1])
   has_afterthought = tail.sentences.size > 1 and not last.is_empty()
   if has_afterthought
-      and (is_proviso(words, last)
+      and (is_only_limit(words, last)
         or read_scope_rider(within(words, last), last.end - last.start) is not none) {
     return [:doubtful(last)]
   }
@@ -154,8 +154,8 @@ fn find_limits(words: [Word], sentence: Span, tail: Tail) -> Limits {
     joint = words[..at].find_last_where(word => word.key() != "but" and not is_adverb(word.key()))
     before = key_at(words, joint else -1)
     is_set_off = before is "," | ";" or words[at].token.starts_line()
-    is_closing =
-      (is_set_off and covers_every_item(words, at)) or (before == ";" and is_proviso(words, rest))
+    is_closing = (is_set_off and covers_every_item(words, at))
+      or (before == ";" and is_only_limit(words, rest))
     if is_closing and may_close { return Limits { candidates, closing: at } }
     if is_closing { return Limits { candidates, doubtful: at } }
 
@@ -211,7 +211,7 @@ fn covers_every_item(words: [Word], at: Size) -> Bool {
 }
 
 // Whether some words are an exception or a proviso, with no demand of their own after it.
-fn is_proviso(words: [Word], span: Span) -> Bool {
+fn is_only_limit(words: [Word], span: Span) -> Bool {
   first = words[span.start]
   if first.is_qualifier() and first.key() is "provided" | "providing" { return true }
   first.is_exception() and not has_obligation(within(words, span))
@@ -221,7 +221,7 @@ fn is_proviso(words: [Word], span: Span) -> Bool {
 pub fn exception_item(words: [Word], item: Clause) -> Span? {
   :text(paragraph) = (try item.body.first()) else return none
   text = without_ending(words, paragraph.span)
-  if text.is_empty() or not is_proviso(words, text) or has_obligation(within(words, item.span)) {
+  if text.is_empty() or not is_only_limit(words, text) or has_obligation(within(words, item.span)) {
     return none
   }
 

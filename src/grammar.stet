@@ -27,3 +27,6 @@ const verbs_in_ly =
 pub fn is_adverb(key: Str) -> Bool {
   adverbs.has(key) or (key.ends_with("ly") and not verbs_in_ly.has(key) and key != "assembly")
 }
+
+// As "acting" is, and "bring" isn't.
+pub fn is_present_participle(key: Str) -> Bool { key.ends_with("ing") and key.size > 5 }

@@ -151,7 +151,7 @@ fn find_lead_in(
 
   above = demand else return :whole(:demand)
   is_new_sentence =
-    key_at(words, sentence.start - 1) == "." and not starts_item(clauses, item, sentence.start)
+    key_at(words, sentence.start - 1) == "." and not is_first_word_of(clauses, item, sentence.start)
   start = if is_new_sentence {
     sentence.start
   } else {
@@ -159,7 +159,7 @@ fn find_lead_in(
   }
 
   // The demand above the list only gives way once some words have completed it.
-  before = if starts_item(clauses, item, start) {
+  before = if is_first_word_of(clauses, item, start) {
     clauses[previous else return :whole(:demand)].span
   } else {
     Span { start: clauses[item].span.start, end: start }
@@ -181,7 +181,7 @@ fn ends_with_colon(words: [Word], text: Span) -> Bool {
       and follows_colon(words, line.start))
 }
 
-fn starts_item(clauses: [Clause], item: Size, at: Size) -> Bool {
+fn is_first_word_of(clauses: [Clause], item: Size, at: Size) -> Bool {
   clauses[item].body.first() is some(:text(paragraph)) and paragraph.span.start == at
 }
 
@@ -197,8 +197,8 @@ fn limit_strength(text: [Word]) -> Strength? {
   last = try text.last_where(word => word.token.is_word)
   if text[0].key() is "not" | "never" or last.key() is "not" | "never" { return :negative }
 
-  is_only_limit = text[0].is_qualifier() and not has_comma(text)
-  if is_only_limit or last.role is :qualifier(:exception) { :limit } else { none }
+  is_bare_limit = text[0].is_qualifier() and not has_comma(text)
+  if is_bare_limit or last.role is :qualifier(:exception) { :limit } else { none }
 }
 
 // Returns where an item's last demand starts, with any "but" before it. It's none if the words

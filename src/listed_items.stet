@@ -20,7 +20,7 @@ pub data ListedItem {
 }
 
 // A title, a subheading or a paragraph. `is_first` says that it begins its clause.
-data Stretch { span: Span, clause: Size, is_first: Bool, is_title: Bool }
+data Segment { span: Span, clause: Size, is_first: Bool, is_title: Bool }
 
 // How far a list has got.
 type Stage = outside | introduced | listing
@@ -46,32 +46,32 @@ type Follower {
 // The result is in the tender's order.
 pub fn find_listed_items(words: [Word], clauses: [Clause]) -> List<ListedItem> {
   var follower = Follower {}
-  for stretch in stretches_in_order(clauses) {
-    clause = clauses[stretch.clause]
-    is_numbered_item = stretch.is_first
+  for segment in segments_in_order(clauses) {
+    clause = clauses[segment.clause]
+    is_numbered_item = segment.is_first
       and clause.has_number
-      and (not words[stretch.span.start].token.is_capitalized
+      and (not words[segment.span.start].token.is_capitalized
         or (follower.stage is :listing
           and follower.find_sibling(words, clauses, clause) is not none))
     if not clause.is_item() and not is_numbered_item {
-      follower.read_outside_items(words, clauses, stretch)
-    } else if stretch.is_first {
-      follower.begin_item(words, clauses, stretch)
+      follower.read_outside_items(words, clauses, segment)
+    } else if segment.is_first {
+      follower.begin_item(words, clauses, segment)
     } else {
-      follower.read_inside_item(words, stretch)
+      follower.read_inside_item(words, segment)
     }
   }
 
   follower.items
 }
 
-fn Follower.begin_item(edit self, words: [Word], clauses: [Clause], stretch: Stretch) {
-  clause = clauses[stretch.clause]
+fn Follower.begin_item(edit self, words: [Word], clauses: [Clause], segment: Segment) {
+  clause = clauses[segment.clause]
   earlier_group = @leads.find_last_where(lead => lead.span == clause.subheading()?.previous)
   if @stage is :outside and earlier_group is none { return }
 
   // A quoted term begins a list of definitions.
-  @stage = if words[stretch.span.start].key() is "\"" | "'" | "*" { :outside } else { :listing }
+  @stage = if words[segment.span.start].key() is "\"" | "'" | "*" { :outside } else { :listing }
   if @stage is :outside { return }
 
   is_cut_off = @is_interrupted and clause.span.start >= @cut_item_end
@@ -90,23 +90,23 @@ fn Follower.begin_item(edit self, words: [Word], clauses: [Clause], stretch: Str
     @cut_item_end = clause.span.end
   } else {
     while @leads.last()?.source is some(:item(item))
-        and not clauses[item].span.has(stretch.span.start) {
+        and not clauses[item].span.has(segment.span.start) {
       @leads.truncate(@leads.size - 1)
     }
   }
 
   if exception_item(words, clause) is none {
     @items.push(ListedItem {
-      clause: stretch.clause,
-      text: stretch.span,
+      clause: segment.clause,
+      text: segment.span,
       is_demanded: @is_demanded and not clause.is_group(),
       lead_ins: if is_cut_off { @leads.map(lead => lead.span) } else { [] },
     })
   }
 
   if clause.is_group() { @has_subheadings = true }
-  span = if clause.is_group() { stretch.span } else { last_sentence(words, stretch.span) }
-  @leads.push(Lead { span, source: :item(stretch.clause) })
+  span = if clause.is_group() { segment.span } else { last_sentence(words, segment.span) }
+  @leads.push(Lead { span, source: :item(segment.clause) })
 }
 
 // Returns the position in `leads` of an item that's marked as this one is.
@@ -138,22 +138,22 @@ fn are_marked_alike(words: [Word], one: Clause, other: Clause) -> Bool {
 }
 
 // Reads an item's later text, which may lead in to its own list, or be an indented header.
-fn Follower.read_inside_item(edit self, words: [Word], stretch: Stretch) {
-  text = within(words, stretch.span)
-  if follows_colon(words, stretch.span.end) {
-    at = @leads.find_last_where(lead => lead.source == :item(stretch.clause)) else return
+fn Follower.read_inside_item(edit self, words: [Word], segment: Segment) {
+  text = within(words, segment.span)
+  if follows_colon(words, segment.span.end) {
+    at = @leads.find_last_where(lead => lead.source == :item(segment.clause)) else return
     @leads.truncate(at + 1)
-    @leads[at].span = last_sentence(words, stretch.span)
+    @leads[at].span = last_sentence(words, segment.span)
   } else if text[0].token.is_capitalized and is_label(text) {
     @interrupt()
   }
 }
 
-fn Follower.read_outside_items(edit self, words: [Word], clauses: [Clause], stretch: Stretch) {
-  clause = clauses[stretch.clause]
-  text = within(words, stretch.span)
-  is_numbered = stretch.is_first and clause.has_number
-  if find_lead_in(words, stretch.span, word => word.is_obligation()) is some(lead_in) {
+fn Follower.read_outside_items(edit self, words: [Word], clauses: [Clause], segment: Segment) {
+  clause = clauses[segment.clause]
+  text = within(words, segment.span)
+  is_numbered = segment.is_first and clause.has_number
+  if find_lead_in(words, segment.span, word => word.is_obligation()) is some(lead_in) {
     // A lead-in may be the rest of a sentence, or come under a condition.
     goes_on = not text[0].token.is_capitalized or (@stage is :introduced and not @is_demanded)
     @begin_list(lead_in, is_demanded: true, keeps_leads: goes_on and not is_numbered)
@@ -161,18 +161,18 @@ fn Follower.read_outside_items(edit self, words: [Word], clauses: [Clause], stre
   }
 
   if @stage is :listing and @is_interrupted and closes_list(text) {
-    @close(clauses, without_ending(words, stretch.span))
+    @close(clauses, without_ending(words, segment.span))
   }
 
   // A title is only a condition if it begins like one.
-  condition = if stretch.is_title and not text[0].is_qualifier() {
+  condition = if segment.is_title and not text[0].is_qualifier() {
     none
   } else {
-    find_lead_in(words, stretch.span, word => word.is_qualifier())
+    find_lead_in(words, segment.span, word => word.is_qualifier())
   }
 
-  is_new_lead_in = condition is not none or follows_colon(words, stretch.span.end)
-  if not @outlasts(words, clause, stretch) or (is_new_lead_in and not @is_demanded) {
+  is_new_lead_in = condition is not none or follows_colon(words, segment.span.end)
+  if not @outlasts(words, clause, segment) or (is_new_lead_in and not @is_demanded) {
     @stage = :outside
     if condition is some(lead_in) { @begin_list(lead_in, is_demanded: false, keeps_leads: false) }
     return
@@ -185,21 +185,21 @@ fn Follower.read_outside_items(edit self, words: [Word], clauses: [Clause], stre
   if is_numbered and not text[0].token.starts_line() { @leads.clear() }
   if is_new_lead_in {
     @leads.retain(lead => lead.source is :lead_in)
-    @leads.push(Lead { span: stretch.span, source: :label })
+    @leads.push(Lead { span: segment.span, source: :label })
   }
 }
 
 // Whether the list may go on after some text that's in none of its items.
-fn Follower.outlasts(self, words: [Word], clause: Clause, stretch: Stretch) -> Bool {
-  is_numbered = stretch.is_first and clause.has_number
+fn Follower.outlasts(self, words: [Word], clause: Clause, segment: Segment) -> Bool {
+  is_numbered = segment.is_first and clause.has_number
   if @stage is :outside
-      or has_obligation(within(words, stretch.span))
+      or has_obligation(within(words, segment.span))
       or (is_numbered and not is_mid_phrase(words, clause.span.start)) {
     return false
   }
 
-  is_heading = stretch.is_first and not is_numbered
-  is_header = is_label(within(words, stretch.span)) or (stretch.is_title and not stretch.is_first)
+  is_heading = segment.is_first and not is_numbered
+  is_header = is_label(within(words, segment.span)) or (segment.is_title and not segment.is_first)
   (@stage is :introduced and @is_demanded) or (is_header and (@has_subheadings or not is_heading))
 }
 
@@ -242,8 +242,8 @@ fn closes_list(text: [Word]) -> Bool {
     and not has_obligation(text)
 }
 
-fn stretches_in_order(clauses: [Clause]) -> List<Stretch> {
-  var stretches = List<Stretch>()
+fn segments_in_order(clauses: [Clause]) -> List<Segment> {
+  var segments = List<Segment>()
   for index, clause in clauses {
     for at, piece in clause.body {
       span = match piece {
@@ -254,7 +254,7 @@ fn stretches_in_order(clauses: [Clause]) -> List<Stretch> {
       }
 
       if not span.is_empty() {
-        stretches.push(Stretch {
+        segments.push(Segment {
           span,
           clause: index,
           is_first: at == 0,
@@ -264,8 +264,8 @@ fn stretches_in_order(clauses: [Clause]) -> List<Stretch> {
     }
   }
 
-  stretches.sort_by_int(stretch => stretch.span.start)
-  stretches
+  segments.sort_by_int(segment => segment.span.start)
+  segments
 }
 
 // Returns a sentence that introduces a list, and has a word to pass down to it.
@@ -278,7 +278,7 @@ fn find_lead_in(words: [Word], paragraph: Span, is_passed_down: fn(Word) -> Bool
 }
 
 fn last_sentence(words: [Word], paragraph: Span) -> Span {
-  split_sentences(words, paragraph).last() else panic("a stretch has words")
+  split_sentences(words, paragraph).last() else panic("a segment has words")
 }
 
 // As a subheading or a page's header is.

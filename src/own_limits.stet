@@ -2,7 +2,7 @@
 // the list need no flag. In doubt, it isn't.
 import ./cues { begins_sequel, names_things }
 import ./demands { is_subordinate }
-import ./grammar { determiners, is_adverb, prepositions, word_set }
+import ./grammar { determiners, is_adverb, is_present_participle, prepositions, word_set }
 import ./lists { is_dangling }
 import ./phrases { is_adverbial, is_break, opening, party_before, phrases, starts_subject }
 import ./reading { Reading }
@@ -69,7 +69,7 @@ fn may_hide_verb(reading: Reading, phrase: Span) -> Bool {
     follows_full_word = is_full_word
   }
 
-  is_participle(reading, opening(reading, phrase))
+  is_present_participle(reading.key(opening(reading, phrase)))
 }
 
 fn is_closed_before_verb(reading: Reading, rest: Span) -> Bool {
@@ -79,7 +79,7 @@ fn is_closed_before_verb(reading: Reading, rest: Span) -> Bool {
     at => reading.words[at].role is :negative or determiners.has(reading.key(at + 1)),
   ) else return false
   verb = find_verb(reading, Span { ..rest, start }) else return false
-  not starts_subject(reading, verb) and not is_participle(reading, verb)
+  not starts_subject(reading, verb) and not is_present_participle(reading.key(verb))
 }
 
 // As the condition does in "submit, if asked, a programme".
@@ -129,7 +129,7 @@ fn find_resumption(reading: Reading, rest: Span, is_due: fn(Size) -> Bool) -> Si
 
     // As in "unless the site manager, acting reasonably, consents".
     if is_adverbial(reading, phrase)
-        and (needs_more or (is_participle(reading, at) and not is_whole)) {
+        and (needs_more or (is_present_participle(reading.key(at)) and not is_whole)) {
       needs_more = true
     } else if needs_more {
       needs_more = false
@@ -143,9 +143,4 @@ fn find_resumption(reading: Reading, rest: Span, is_due: fn(Size) -> Bool) -> Si
 
 fn is_joined(reading: Reading, phrase: Span) -> Bool {
   reading.words[phrase.start..phrase.end].any(word => word.key() is "and" | "or" | "and/or")
-}
-
-// As "acting" is, and "bring" isn't.
-fn is_participle(reading: Reading, at: Size) -> Bool {
-  reading.key(at).ends_with("ing") and reading.key(at).size > 5
 }

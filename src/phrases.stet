@@ -1,7 +1,8 @@
 // The phrases of a reading, which are the stretches between its commas and other separators.
 import ./cues { is_mid_phrase }
 import ./grammar {
-  auxiliaries, conjunctions, determiners, is_adverb, prepositions, pronouns, relatives,
+  auxiliaries, conjunctions, determiners, is_adverb, is_present_participle, prepositions, pronouns,
+  relatives,
 }
 import ./reading { Reading }
 import ./tokens { Span }
@@ -128,16 +129,14 @@ pub fn is_adverbial(reading: Reading, phrase: Span) -> Bool {
   if at == phrase.end { return true }
 
   word = reading.words[at]
-  is_participle = word.key().ends_with("ing")
-    and word.key().size > 5
-    and reading.key(phrase.end) == ","
-    and word.role is :plain
+  is_remark =
+    is_present_participle(word.key()) and reading.key(phrase.end) == "," and word.role is :plain
   is_limit = word.key() is "no" | "not" and word.role is :plain and reading.key(at + 2) == "than"
   word.is_qualifier()
     or word.is_in(prepositions)
     or word.is_in(relatives)
     or word.key() == "("
-    or is_participle
+    or is_remark
     or is_limit
 }
 

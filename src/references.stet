@@ -84,7 +84,7 @@ pub spec fn is_lettered_item(words: [Word], at: Int) -> Bool {
 }
 
 // Whether a word may stand between the references of one subject, or after them.
-pub fn is_link(words: [Word], at: Size) -> Bool {
+pub fn joins_names(words: [Word], at: Size) -> Bool {
   word = words[at]
   word.key() is "," | "-" | "to" | "through" | "of" | "in" | "this" | "above" | "below"
       | "inclusive"
@@ -112,7 +112,7 @@ pub fn read_names(words: [Word], start: Size) -> Names? {
       if reader.is_item or words[end - 1].key() == ")" { has_item = true }
       at = end
       last_end = end
-    } else if is_link(words, at) {
+    } else if joins_names(words, at) {
       at += 1
     } else {
       at += title_size(words[at..]) else break

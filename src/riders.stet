@@ -3,7 +3,7 @@
 import ./cues { begins_sequel, has_comma, has_obligation, is_mid_phrase }
 import ./grammar { conjunctions, is_adverb, prepositions, word_set }
 import ./references {
-  ClauseRange, Names, divisions, is_item_word, is_link, read_names, read_reference,
+  ClauseRange, Names, divisions, is_item_word, joins_names, read_names, read_reference,
 }
 import ./vocabulary { Qualifier }
 import ./words { Word, key_at }
@@ -103,7 +103,9 @@ pub fn is_in_ruling(words: [Word], at: Size) -> Bool {
   while not words[start].is_in(divisions) {
     gap = words[start].token.gap
     if start == 0 or gap is :blank_line { return false }
-    if gap is not :touching and not is_link(words, start) and not is_link(words, start - 1) {
+    if gap is not :touching
+        and not joins_names(words, start)
+        and not joins_names(words, start - 1) {
       return false
     }
 
@@ -175,11 +177,11 @@ fn begins_statement(front: [Word], rest: [Word], ruling: Ruling) -> Bool {
   }
 
   // As in "on Sundays item (b) does not apply" and "except that item (b) does not apply".
-  is_proviso = front.size <= 3 and front[front.size - 1].key() == "that" and ruling.names.has_item
+  follows_that = front.size <= 3 and front[front.size - 1].key() == "that" and ruling.names.has_item
   is_introduction(front)
     and rest[0].is_in(divisions)
     and not has_comma(rest[ruling.verb - front.size..])
-    and (is_proviso or not (is_mid_phrase(front, front.size) or is_in_qualifier(front)))
+    and (follows_that or not (is_mid_phrase(front, front.size) or is_in_qualifier(front)))
 }
 
 fn is_connective(word: Word) -> Bool {
@@ -315,7 +317,7 @@ fn loosely_named(subject: [Word], says_more: Bool) -> List<ClauseRange>? {
 // Reads a sentence that goes on from the demand before it, as "This includes: …" does.
 // `is_in_item` says that it's in a list item, all of whose words belong to the item's entry.
 pub fn read_continuation(text: [Word], has_list: Bool, is_in_item: Bool) -> Rider? {
-  if is_proviso(text) {
+  if is_trailing_proviso(text) {
     return Rider { qualifier: :condition, target: :previous_sentence }
   }
 
@@ -356,7 +358,7 @@ pub fn read_continuation(text: [Word], has_list: Bool, is_in_item: Bool) -> Ride
 
 // "Provided that it shall give notice" is a demand, and a condition of the one before it too.
 // "Provided that it's dry, it may paint" stands alone.
-fn is_proviso(text: [Word]) -> Bool {
+fn is_trailing_proviso(text: [Word]) -> Bool {
   before_demand = text[..text.find_where(word => word.is_obligation()) else 0]
   text[0].is_qualifier() and text[0].key() == "provided" and not has_comma(before_demand)
 }

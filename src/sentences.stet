@@ -74,20 +74,21 @@ pub fn ends_statement(words: [Word], start: Size, at: Size) -> Bool {
 
   // As "No fee is due" does, and "No work that is shown on Drg" doesn't.
   text.any(word => word.key() is "is" | "are")
-    and not text.any(word => word.is_obligation() or is_link(word))
-    and not front.any(is_link)
+    and not text.any(word => word.is_obligation() or joins_phrases(word))
+    and not front.any(joins_phrases)
 }
 
 // Whether the words from a number to an obligation word may begin a sentence. "101, and", "300 mm
 // and" and "101 that the Contractor" go on with the one before.
 fn begins_demand(front: [Word]) -> Bool {
-  last_link = front.last_where(word => is_link(word) or word.is_in(auxiliaries)) else return true
+  last_link =
+    front.last_where(word => joins_phrases(word) or word.is_in(auxiliaries)) else return true
   not (key_at(front, 1) == "," or conjunctions.has(key_at(front, 1)))
     and not front[front.size - 1].is_in(conjunctions)
     and not (last_link.is_qualifier() or last_link.is_in(relatives))
 }
 
-fn is_link(word: Word) -> Bool {
+fn joins_phrases(word: Word) -> Bool {
   word.key() is "," | ";" | ":"
     or word.is_qualifier()
     or word.is_in(relatives)
