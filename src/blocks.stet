@@ -3,7 +3,7 @@
 part bare_numbers
 
 import ./cues { ends_inline_item, ends_item, follows_colon, has_obligation, is_mid_phrase }
-import ./grammar { conjunctions, determiners, prepositions, pronouns, word_set }
+import ./grammar { clause_words, conjunctions, determiners, prepositions, pronouns, word_set }
 import ./markers {
   Marker, Position, is_next_number, numbered_item, read_inserted_marker, read_marker,
 }
@@ -314,10 +314,8 @@ fn is_in_inline_list(words: [Word], at: Size, marker: Marker, current: Block) ->
   false
 }
 
-const reference_words = word_set(
-  "clause clauses sub-clause sub-clauses subclause paragraph paragraphs sub-paragraph "
-    + "subparagraph section sections subsection article table figure"
-)
+// A number after one of these refers to something, and isn't a marker.
+const reference_words = clause_words.union(word_set("subparagraph subsection article table figure"))
 
 const number_words = word_set("one two three four five six seven eight nine ten eleven twelve")
 

@@ -10,10 +10,24 @@ pub const prepositions = word_set(
     + "against among across about as upon per via near along around beyond outside inside"
 )
 
+// These are left out of `prepositions`, since they're often other parts of speech. A rule that can
+// be sure of them adds them to its own words. None of this first set is ever a verb.
+pub const rare_prepositions = word_set("above below beneath behind beside since")
+
+pub const all_rare_prepositions = rare_prepositions.union(
+  word_set("underneath opposite off past till toward towards according pursuant")
+)
+
 pub const pronouns = word_set("it they he she we you")
 pub const relatives = word_set("which that who whom whose as whatever whichever")
 pub const conjunctions = word_set("and or and/or but nor")
 pub const auxiliaries = word_set("be is are was were been has have had do does")
+
+// What a tender calls its own clauses.
+pub const clause_words = word_set(
+  "clause clauses sub-clause sub-clauses subclause paragraph paragraphs sub-paragraph section "
+    + "sections"
+)
 
 const adverbs = word_set(
   "also then further furthermore however thereafter therefore first always only either otherwise "

@@ -1,7 +1,7 @@
 // Decides whether some words lead into the clauses below them. The outline keeps the answer for
 // each open clause, and ties every new clause to the words above it.
 import ./cues { is_open_ended, points_forward }
-import ./grammar { prepositions, word_set }
+import ./grammar { all_rare_prepositions, prepositions, word_set }
 import ./sentences { split_sentences }
 import ./tokens { Span }
 import ./words { Word }
@@ -36,10 +36,9 @@ pub fn Lead.tie(self, is_item: Bool, is_subclause: Bool) -> Tie {
   if is_item { :item } else if is_subclause and @sets_scene { :scene } else { :apart }
 }
 
-// Elsewhere these are as likely to be other parts of speech, or are read as conditions.
-const rarer_prepositions = word_set(
-  "above below beneath underneath behind beside besides opposite off past since till toward towards "
-    + "amid despite following pending regarding concerning according pursuant"
+// Besides the commonest prepositions, and the words that are read as conditions.
+const scene_openers = all_rare_prepositions.union(
+  word_set("besides amid despite following pending regarding concerning")
 )
 
 // Whether a sentence is open-ended and begins with a preposition. It may have a title on the line
@@ -49,6 +48,6 @@ pub fn sets_scene(words: [Word], sentence: Span) -> Bool {
     and words[sentence.start..sentence.end].any(
       word => (word.index == sentence.start
           or (word.token.starts_line() and word.token.is_capitalized))
-        and (word.is_in(prepositions) or word.is_in(rarer_prepositions))
+        and (word.is_in(prepositions) or word.is_in(scene_openers))
     )
 }

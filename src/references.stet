@@ -1,6 +1,6 @@
 // Reads the names that a sentence gives to clauses and items, as in "items (a) to (c) of clause
 // 4.2".
-import ./grammar { conjunctions, word_set }
+import ./grammar { clause_words, conjunctions, word_set }
 import ./markers { Marker, read_inserted_marker, read_marker }
 import ./words { Word, key_at }
 
@@ -16,10 +16,8 @@ pub data ClauseRange { first: Reference, last: Reference }
 
 pub fn ClauseRange.has_markers(self) -> Bool { @first.markers != "" or @last.markers != "" }
 
-pub const divisions = word_set(
-  "clause clauses sub-clause sub-clauses subclause paragraph paragraphs sub-paragraph "
-    + "sub-paragraphs section sections item items"
-)
+// A rider names what it's about with one of these.
+pub const divisions = clause_words.union(word_set("sub-paragraphs item items"))
 
 pub fn is_item_word(word: Word) -> Bool { word.key() is "item" | "items" }
 

@@ -1,5 +1,5 @@
 // Finds the verb that comes after an obligation word.
-import ./grammar { word_set }
+import ./grammar { rare_prepositions, word_set }
 import ./phrases {
   is_adverbial, is_in_subheading, is_separator, opening, past_subheadings, phrases,
 }
@@ -92,9 +92,8 @@ pub fn is_release_verb(word: Word) -> Bool {
 }
 
 // These aren't verbs either, though a subject may begin with some of them.
-const remark_openers = word_set(
-  "even regardless irrespective despite whether once since above below beneath behind beside"
-)
+const remark_openers =
+  rare_prepositions.union(word_set("even regardless irrespective despite whether once"))
 
 // "If rain" needs more words, but "if asked" and "if necessary" don't.
 fn is_unfinished_condition(phrase: [Word]) -> Bool {

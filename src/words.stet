@@ -1,6 +1,8 @@
 // Gives each token its role: an obligation word, a party, a negative, or the start of a condition
 // or an exception.
-import ./grammar { determiners, is_adverb, prepositions, pronouns, relatives, word_set }
+import ./grammar {
+  all_rare_prepositions, determiners, is_adverb, prepositions, pronouns, relatives, word_set,
+}
 import ./occasions { comparatives }
 import ./quotes { find_quoted }
 import ./tokens { Token }
@@ -134,10 +136,8 @@ fn unlisted_role(words: [Word], tokens: [Token], at: Size, vocabulary: Vocabular
 }
 
 // Besides the commonest prepositions, and the phrases that are listed as conditions.
-const exception_openers = word_set(
-  ": should provided once insofar above below beneath underneath behind beside off past since "
-    + "till toward towards opposite pursuant according those"
-)
+const exception_openers =
+  all_rare_prepositions.union(word_set(": should provided once insofar those"))
 
 // Whether "save" would mean "except" before these words. It may still turn out to be a verb.
 fn may_follow_except(tokens: [Token], vocabulary: Vocabulary) -> Bool {
