@@ -1,10 +1,9 @@
 // The lists that the tests share, which are the ones in the README's example.
 import ./checklist { extract }
 import ./entries { Entry }
-import ./outline { outline }
 import ./parts { passages_for }
 import ./reading { Reading }
-import ./structure { find_parts }
+import ./tender { Tender }
 import ./tokens { Span, tokenize }
 import ./vocabulary { Vocabulary }
 import ./words { Word, classify }
@@ -26,11 +25,12 @@ pub fn keys(words: [Word], span: Span) -> Text {
   words[span.start..span.end].map(word => word.token.key).join(" ")
 }
 
+pub fn tender_of(text: Str) -> Tender { Tender.of(text, example_vocabulary()) }
+
 // Returns the reading of a tender's last sentence or item.
 pub fn last_reading(text: Str) -> Reading {
-  words = words_of(text)
-  parts = find_parts(words, outline(words), [])
-  Reading.of(words, passages_for(parts, parts.size - 1))
+  tender = tender_of(text)
+  Reading.of(tender.words, passages_for(tender.parts, tender.parts.size - 1))
 }
 
 pub fn entries(tender: Str) -> List<Entry> { extract(tender, example_vocabulary()).entries }

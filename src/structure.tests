@@ -1,16 +1,14 @@
-import ./fixtures { entries, statements, words_of }
-import ./outline { outline }
+import ./fixtures { entries, statements, tender_of }
 import ./parts { passages_for }
 import ./reading { Reading }
 
 // Returns the reading of each leaf, after its reference.
 fn readings(text: Str) -> List<Text> {
-  words = words_of(text)
-  parts = find_parts(words, outline(words), [])
+  tender = tender_of(text)
   var found = List<Text>()
-  for index, part in parts {
+  for index, part in tender.parts {
     if not part.is_leaf { continue }
-    reading = Reading.of(words, passages_for(parts, index))
+    reading = Reading.of(tender.words, passages_for(tender.parts, index))
     found.push("{part.reference}: {reading.words.map(word => word.token.key).join(" ")}")
   }
 

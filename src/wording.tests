@@ -1,26 +1,4 @@
-import ./fixtures { words_of }
-import ./outline { outline }
-import ./parts { passages_for }
-import ./scope { find_governing, find_scopes, is_complete, select }
-import ./structure { find_parts }
-
-fn statements(source: Str) -> List<Text> {
-  words = words_of(source)
-  parts = find_parts(words, outline(words), [])
-  var found = List<Text>()
-  for index, part in parts {
-    if not part.is_leaf { continue }
-    reading = Reading.of(words, passages_for(parts, index))
-    scopes = find_scopes(reading)
-    for scope in scopes {
-      if not is_complete(reading, scope.demand) { continue }
-      runs = find_runs(reading, select(reading, scopes, scope, find_governing(reading, scopes)))
-      found.push_unique(write_statement(source, reading, scope, runs))
-    }
-  }
-
-  found
-}
+import ./fixtures { statements }
 
 test "an item and its lead-ins read as one sentence" {
   expect statements("The Contractor shall not:\n- Burn waste")
