@@ -1,4 +1,4 @@
-import ./fixtures { entries, example_vocabulary, summaries }
+import ./fixtures { entries, example_vocabulary, passed_over, summaries }
 
 const three_levels = """
   4 Site
@@ -58,9 +58,10 @@ test "a double negative is flagged" {
     == ["1.1(a) prohibition [Tenderer] No Tenderer shall not bid. !double_negative"]
 }
 
-fn passed_over(tender: Str) -> List<Text> {
+// Returns the line and the column of each thing that's passed over.
+fn places(tender: Str) -> List<Text> {
   extract(tender, example_vocabulary()).passed_over
-    .map(omission => "{omission.context.cited()} {omission.reason}")
+    .map(omission => "{omission.context.line}:{omission.context.column}")
 }
 
 test "an obligation word that's in no entry is listed, with the reason" {
@@ -72,17 +73,20 @@ test "an obligation word that's in no entry is listed, with the reason" {
     1.5 It shall put up "you must stop" signs.
     """
   expect passed_over(tender) == [
-    `1:1 "1.1 "Works" means what it shall build." "shall" is inside a definition`,
-    `2:1 "1.2 Signs read "you must stop"." "must" is inside quotation marks`,
-    `3:1 "1.3 Rain that may fall is its risk." "may" describes something, and demands nothing`,
-    `4:5 "Clause 9.9 does not apply" this may limit a demand, but it's unclear which`,
+    `1.1 "Works" means what it shall build.: "shall" is inside a definition`,
+    `1.2 Signs read "you must stop".: "must" is inside quotation marks`,
+    `1.3 Rain that may fall is its risk.: "may" describes something, and demands nothing`,
+    `Clause 9.9 does not apply: this may limit a demand, but it's unclear which`,
   ]
+  expect places(tender) == ["1:1", "2:1", "3:1", "4:5"]
   expect passed_over(three_levels).is_empty()
 }
 
 test "a sentence that's passed over is listed once" {
-  expect passed_over("1.1 Item (d) shall not be required.")
-    == [`1:5 "Item (d) shall not be required" this may limit a demand, but it's unclear which`]
+  tender = "1.1 Item (d) shall not be required."
+  expect passed_over(tender)
+    == ["Item (d) shall not be required: this may limit a demand, but it's unclear which"]
+  expect places(tender) == ["1:5"]
 }
 
 test "text that follows a list with no lead-in still has a clause to cite" {
@@ -107,7 +111,8 @@ test "an item that's not used is passed over" {
     "1.1(a) duty [Contractor] The Contractor shall sweep.",
     "1.1(c) duty [Contractor] The Contractor shall lock up.",
   ]
-  expect passed_over(tender) == [`3:5 "not used" this item is only a placeholder`]
+  expect passed_over(tender) == ["not used: this item is only a placeholder"]
+  expect places(tender) == ["3:5"]
 }
 
 test "wherever a placeholder stands, it's passed over and changes no entry" {
@@ -126,7 +131,7 @@ test "wherever a placeholder stands, it's passed over and changes no entry" {
   expect entries(tender).map(entry => (entry.kind, entry.statement, entry.flags))
     == entries(before + after).map(entry => (entry.kind, entry.statement, entry.flags))
   expect passed_over(tender) is [line]
-    and line.ends_with("{placeholder}\" this item is only a placeholder")
+    and line.ends_with("{placeholder}: this item is only a placeholder")
 }
 
 test "a list of nothing else hides no demand before it" {

@@ -1,4 +1,4 @@
-import ./fixtures { entries, flags, statements }
+import ./fixtures { doubts, entries, flags, statements }
 
 const start = "The Contractor shall:\n- dig;\n- paint:\n  - walls;\n  - doors"
 
@@ -88,17 +88,6 @@ test "a limit that's set off from the last item reaches the others, or they're f
   Log.line("{ending}")
   expect entries("{start}{ending}.").all(
     entry => entry.statement.contains(limit) or entry.flags.any(flag => flag.detail.contains(limit))
-  )
-}
-
-// Returns what may also apply to each entry, without its line.
-fn doubts(tender: Str) -> List<Text> {
-  Log.line("{tender}")
-  entries(tender).map(
-    entry => entry.flags
-      .filter(flag => flag.concern is :may_also_apply)
-      .map(flag => flag.detail.cut_text(" (line").0.trim_chars("\""))
-      .join(" | ")
   )
 }
 

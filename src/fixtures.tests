@@ -18,6 +18,9 @@ pub fn example_vocabulary() -> Vocabulary {
   vocabulary
 }
 
+// Turns each | into a line break, so that a tender fits on one line of a test.
+pub fn lines(text: Str) -> Text { text.replace("|", "\n") }
+
 pub fn words_of(text: Str) -> List<Word> { classify(tokenize(text), example_vocabulary()) }
 
 // Returns a span's words, with one space between them.
@@ -49,3 +52,22 @@ pub fn flags(tender: Str) -> List<Text> {
 }
 
 pub fn statements(tender: Str) -> List<Text> { entries(tender).map(entry => entry.statement) }
+
+// Returns the words that an entry's flags say may also apply to it.
+pub fn doubts_of(entry: Entry) -> List<Text> {
+  entry.flags
+    .filter(flag => flag.concern is :may_also_apply)
+    .map(flag => "{flag.detail.cut_text(" (line").0.trim_chars("\"")}")
+}
+
+// The same for each entry, with " | " between them.
+pub fn doubts(tender: Str) -> List<Text> {
+  Log.line("{tender}")
+  entries(tender).map(entry => doubts_of(entry).join(" | "))
+}
+
+// Shows each thing that's passed over as its words and the reason.
+pub fn passed_over(tender: Str) -> List<Text> {
+  extract(tender, example_vocabulary()).passed_over
+    .map(omission => "{omission.context.text}: {omission.reason}")
+}

@@ -1,9 +1,9 @@
 // In these tenders, a | stands for a line break.
-import ./fixtures { entries, summaries }
+import ./fixtures { entries, lines, summaries }
 
 fn checklist_of(tender: Str) -> List<Text> {
   Log.line("{tender}")
-  summaries(tender.replace("|", "\n"))
+  summaries(lines(tender))
 }
 
 // Puts a label in place of each #.
@@ -43,7 +43,7 @@ test "an item has the kind, the party and the limits of the lead-in before it" {
   )
   tender = labeled("1.1 {first}:|#sweep;|#dig;|#lock up{second}:|#burn it;|#bury it.", any_labels())
   Log.line("{tender}")
-  found = entries(tender.replace("|", "\n"))
+  found = entries(lines(tender))
   expect found.size == 5
   for at, item in ["sweep", "dig", "lock up"] { expect found[at].statement == "{first} {item}." }
   for entry in found[3..] {
@@ -74,7 +74,7 @@ test "an item that's only a lead-in, or has its own subject, governs the items t
   list = "1.1 {above}|#The Contractor shall dig.|#{lead_in}:|#burn it;|#The Engineer may:|#watch."
   tender = labeled(list, any_labels())
   Log.line("{tender}")
-  found = entries(tender.replace("|", "\n"))
+  found = entries(lines(tender))
     .last_items(2)
     .map(entry => "{entry.kind.name} {entry.parties.join("")} {entry.conditions.join("")}")
   expect found == ["prohibition Employer If wet", "permission Engineer If wet"]
@@ -115,7 +115,7 @@ test "a subheading or a page's header doesn't cut a ban off from its items" {
     "1.1 It shall:|North yard|(a) sweep, but shall not:|(b) burn it.",
     "1.1 It shall:|(a) sweep, but shall not:||Mill Lane Tender||(b) burn it.",
   )
-  expect entries(tender.replace("|", "\n")).map(entry => entry.kind) == [:duty, :prohibition]
+  expect entries(lines(tender)).map(entry => entry.kind) == [:duty, :prohibition]
 }
 
 test "a colon leads no further if its item has a list, or no demand ends with it" {

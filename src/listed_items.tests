@@ -1,17 +1,10 @@
-import ./checklist { extract }
-import ./fixtures { entries, example_vocabulary, flags }
-
-// A | stands for a line break.
-fn lines(text: Str) -> Text { text.replace("|", "\n") }
+import ./fixtures { doubts_of, entries, flags, lines, passed_over }
 
 // Returns what each item's entry says does limit it, or may.
 fn limits(tender: Str) -> List<List<Text>> {
-  entries(lines(tender)).filter(entry => entry.clause != "3.1").map(entry => {
-    doubts = entry.flags
-      .filter(flag => flag.concern is :may_also_apply)
-      .map(flag => "{flag.detail.split('"').get(1) else ""}")
-    (entry.conditions + entry.exceptions + doubts).sorted()
-  })
+  entries(lines(tender))
+    .filter(entry => entry.clause != "3.1")
+    .map(entry => (entry.conditions + entry.exceptions + doubts_of(entry)).sorted())
 }
 
 test "wherever a header falls in a list, each item keeps its limits or is flagged with just those" {
@@ -85,6 +78,5 @@ test "an item that makes no entry is passed over, whatever its marker or the hea
   (first, second) = each(("-", "-"), ("3.1.1", "3.1.2"))
   header = each("Mill Lane Tender", "Mill Lane Footbridge Tender, Volume 2 of 3")
   tender = lines("3.1 It shall:|{first} Dig.||{header}||{second} Fill.")
-  expect extract(tender, example_vocabulary()).passed_over.map(omission => omission.context.text)
-    == ["Fill."]
+  expect passed_over(tender) == ["Fill.: this item may belong to the demand above it"]
 }

@@ -134,9 +134,12 @@ test "bad input is refused, with the file's name" with scenarios {
   })
 }
 
-fn expect_checklist(input: Str, expected: Str) {
+// The answer is the same whether or not the tender's last line ends.
+fn expect_output(input: Str, expected: Str, options: Str = "") {
+  ending = each("", "\n")
   with_tool(() => {
-    expect run_command("- {lists}", input) == CommandResult { stdout: expected }
+    expect run_command("- {lists} {options}", "{input}{ending}")
+      == CommandResult { stdout: expected }
   })
 }
 
@@ -180,7 +183,7 @@ test "an exception is added to the items that it names" with scenarios {
     3 entries, 0 to check.
 
     """
-  expect_checklist(input, expected)
+  expect_output(input, expected)
 }
 
 test "an exception reaches everything beneath the item that it names" with scenarios {
@@ -241,7 +244,7 @@ test "an exception reaches everything beneath the item that it names" with scena
     5 entries, 0 to check.
 
     """
-  expect_checklist(input, expected)
+  expect_output(input, expected)
 }
 
 test "an exception that names a missing item is passed over" with scenarios {
@@ -278,7 +281,7 @@ test "an exception that names a missing item is passed over" with scenarios {
     2 entries, 0 to check.
 
     """
-  expect_checklist(input, expected)
+  expect_output(input, expected)
 }
 
 test "an exception that begins with save closes a list" with scenarios {
@@ -313,7 +316,7 @@ test "an exception that begins with save closes a list" with scenarios {
     2 entries, 0 to check.
 
     """
-  expect_checklist(input, expected)
+  expect_output(input, expected)
 }
 
 test "save begins an exception, unless it is the verb" with scenarios {
@@ -349,7 +352,7 @@ test "save begins an exception, unless it is the verb" with scenarios {
     3 entries, 0 to check.
 
     """
-  expect_checklist(input, expected)
+  expect_output(input, expected)
 }
 
 test "an item that begins with a term is a definition, under a lead-in that says so"
@@ -383,7 +386,7 @@ test "an item that begins with a term is a definition, under a lead-in that says
     1 entry, 0 to check.
 
     """
-  expect_checklist(input, expected)
+  expect_output(input, expected)
 }
 
 test "so is a line of two columns, under a title that says so" with scenarios {
@@ -420,7 +423,7 @@ test "so is a line of two columns, under a title that says so" with scenarios {
     1 entry, 0 to check.
 
     """
-  expect_checklist(input, expected)
+  expect_output(input, expected)
 }
 
 test "each item has its own subheading" with scenarios {
@@ -473,7 +476,7 @@ test "each item has its own subheading" with scenarios {
     4 entries, 0 to check.
 
     """
-  expect_checklist(input, expected)
+  expect_output(input, expected)
 }
 
 test "a subheading carries a ban down to its bullets" with scenarios {
@@ -528,7 +531,7 @@ test "a subheading carries a ban down to its bullets" with scenarios {
     4 entries, 0 to check.
 
     """
-  expect_checklist(input, expected)
+  expect_output(input, expected)
 }
 
 test "letters may start again under a subheading, and closing words reach every group"
@@ -595,7 +598,7 @@ test "letters may start again under a subheading, and closing words reach every 
     4 entries, 0 to check.
 
     """
-  expect_checklist(input, expected)
+  expect_output(input, expected)
 }
 
 test "an item with its own shall keeps its lead-in under any subheading" with scenarios {
@@ -636,7 +639,7 @@ test "an item with its own shall keeps its lead-in under any subheading" with sc
     2 entries, 0 to check.
 
     """
-  expect_checklist(input, expected)
+  expect_output(input, expected)
 }
 
 test "a subheading beside a page number may only be a header" with scenarios {
@@ -677,7 +680,7 @@ test "a subheading beside a page number may only be a header" with scenarios {
     2 entries, 1 to check.
 
     """
-  expect_checklist(input, expected)
+  expect_output(input, expected)
 }
 
 test "an item that a header cuts off is flagged with its lead-in's condition" with scenarios {
@@ -713,7 +716,7 @@ test "an item that a header cuts off is flagged with its lead-in's condition" wi
     2 entries, 1 to check.
 
     """
-  expect_checklist(input, expected)
+  expect_output(input, expected)
 }
 
 test "a release is a permission, however its negative is put" with scenarios {
@@ -777,7 +780,7 @@ test "a release is a permission, however its negative is put" with scenarios {
     8 entries, 0 to check.
 
     """
-  expect_checklist(input, expected)
+  expect_output(input, expected)
 }
 
 test "CSV has a flag that an exception may also apply" with scenarios {
@@ -829,7 +832,7 @@ test "a closing exception is flagged though it has a comma" with scenarios {
     2 entries, 1 to check.
 
     """
-  expect_checklist(input, expected)
+  expect_output(input, expected)
 }
 
 test "so is one that goes on to an obligation word" with scenarios {
@@ -863,7 +866,7 @@ test "so is one that goes on to an obligation word" with scenarios {
     2 entries, 2 to check.
 
     """
-  expect_checklist(input, expected)
+  expect_output(input, expected)
 }
 
 test "its flag reaches the lists around its own" with scenarios {
@@ -907,7 +910,7 @@ test "its flag reaches the lists around its own" with scenarios {
     3 entries, 2 to check.
 
     """
-  expect_checklist(input, expected)
+  expect_output(input, expected)
 }
 
 test "a closing condition is flagged though it has a comma" with scenarios {
@@ -940,7 +943,7 @@ test "a closing condition is flagged though it has a comma" with scenarios {
     2 entries, 1 to check.
 
     """
-  expect_checklist(input, expected)
+  expect_output(input, expected)
 }
 
 test "a limit that is plainly the last item's own raises no flag" with scenarios {
@@ -1005,7 +1008,7 @@ test "a limit that is plainly the last item's own raises no flag" with scenarios
     6 entries, 1 to check.
 
     """
-  expect_checklist(input, expected)
+  expect_output(input, expected)
 }
 
 test "an item's own list is shared out under a subheading" with scenarios {
@@ -1055,7 +1058,7 @@ test "an item's own list is shared out under a subheading" with scenarios {
     3 entries, 0 to check.
 
     """
-  expect_checklist(input, expected)
+  expect_output(input, expected)
 }
 
 test "a condition ends at its comma under a subheading, and a list that finishes one stays whole"
@@ -1099,7 +1102,7 @@ test "a condition ends at its comma under a subheading, and a list that finishes
     2 entries, 0 to check.
 
     """
-  expect_checklist(input, expected)
+  expect_output(input, expected)
 }
 
 // Ends each row with CR LF, but not the lines inside a quoted cell.
@@ -1115,7 +1118,7 @@ fn expect_revision(earlier: Str, input: Str, expected: Str, options: Str = "") {
   mark = each("", "\u{feff}")
   with_tool(() => {
     write_file("earlier.csv", "{mark}{csv_file(earlier)}")
-    expect run_command("{revise}{options}", "{input}\n")
+    expect run_command("{revise} {options}", "{input}\n")
       == CommandResult { stdout: "\u{feff}{csv_file(expected)}" }
   })
 }
@@ -1386,12 +1389,6 @@ test "--previous needs --format csv" with scenarios {
   })
 }
 
-fn expect_output(options: Str, input: Str, expected: Str) {
-  with_tool(() => {
-    expect run_command("- {lists} {options}", "{input}\n") == CommandResult { stdout: expected }
-  })
-}
-
 test "--only leaves out other parties' entries, and keeps the Ids" with scenarios {
   input = """
     1.1 The Employer shall give access.
@@ -1426,7 +1423,7 @@ test "--only leaves out other parties' entries, and keeps the Ids" with scenario
     2 entries, 0 to check, 2 left out.
 
     """
-  expect_output("--only Contractor", input, expected)
+  expect_output(input, expected, "--only Contractor")
 }
 
 test "--only may be repeated, with any name in any case" with scenarios {
@@ -1461,7 +1458,7 @@ test "--only may be repeated, with any name in any case" with scenarios {
     3 entries, 0 to check, 1 left out.
 
     """
-  expect_output("--only bidder --only CONTRACTOR", input, expected)
+  expect_output(input, expected, "--only bidder --only CONTRACTOR")
 }
 
 test "--only keeps unclear subjects, further demands and all that's passed over" with scenarios {
@@ -1498,7 +1495,7 @@ test "--only keeps unclear subjects, further demands and all that's passed over"
     2 entries, 2 to check, 1 left out.
 
     """
-  expect_output("--only Contractor", input, expected)
+  expect_output(input, expected, "--only Contractor")
 }
 
 test "--only counts what's left out, even if nothing is" with scenarios {
@@ -1520,7 +1517,7 @@ test "--only counts what's left out, even if nothing is" with scenarios {
     1 entry, 0 to check, 0 left out.
 
     """
-  expect_output(`--only "Main Contractor"`, input, expected)
+  expect_output(input, expected, `--only "Main Contractor"`)
 }
 
 test "--only refuses a name that isn't listed, and prints nothing" with scenarios {
@@ -1544,7 +1541,7 @@ test "--only adds no column to the CSV" with scenarios {
     D2,duty,clause 5.2,,Contractor,The Contractor shall fence the site.,,,,"2:5 ""The Contractor shall fence the site""",
     P2,permission,clause 5.4,,Contractor,The Contractor may use the yard.,,,,"4:5 ""The Contractor may use the yard""",
     """
-  expect_output("--format csv --only Contractor", input, "\u{feff}{csv_file(expected)}")
+  expect_output(input, "\u{feff}{csv_file(expected)}", "--format csv --only Contractor")
 }
 
 test "rows that --only leaves out aren't marked withdrawn" with scenarios {
@@ -1567,7 +1564,7 @@ test "rows that --only leaves out aren't marked withdrawn" with scenarios {
     D3,duty,clause 5.3,,Contractor,The Contractor shall fence the site.,,,,"3:5 ""The Contractor shall fence the site""",Heras panels,moved,clause 5.2,,
     P2,permission,clause 5.5,,Contractor,The Contractor may use the yard.,,,,"5:5 ""The Contractor may use the yard""",Noted,moved,clause 5.4,,
     """
-  expect_revision(earlier, input, expected, " --only Contractor")
+  expect_revision(earlier, input, expected, "--only Contractor")
 }
 
 test "--only loses no response when our clause's number passes to another party" with scenarios {
@@ -1583,7 +1580,7 @@ test "--only loses no response when our clause's number passes to another party"
     Id,Kind,Clause,Heading,Who,Statement,Conditions,Exceptions,Check,Source,Response,Change,Earlier clause,Earlier statement,Earlier response
     D2,duty,clause 5.2,,Employer,The Employer shall fence the site.,,,,"2:5 ""The Employer shall fence the site""",,changed,clause 5.2,The Contractor shall fence the site.,Heras panels
     """
-  expect_revision(earlier, input, expected, " --only Contractor")
+  expect_revision(earlier, input, expected, "--only Contractor")
 }
 
 test "a lead-in that ends an item carries its ban down to the items that follow" with scenarios {
@@ -1634,7 +1631,7 @@ test "a lead-in that ends an item carries its ban down to the items that follow"
     4 entries, 0 to check.
 
     """
-  expect_checklist(input, expected)
+  expect_output(input, expected)
 }
 
 test "it carries its party and its condition down too" with scenarios {
@@ -1690,7 +1687,7 @@ test "it carries its party and its condition down too" with scenarios {
     5 entries, 0 to check.
 
     """
-  expect_checklist(input, expected)
+  expect_output(input, expected)
 }
 
 test "items may be numbered .1, or with a bare 1" with scenarios {
@@ -1746,7 +1743,7 @@ test "items may be numbered .1, or with a bare 1" with scenarios {
     5 entries, 0 to check.
 
     """
-  expect_checklist(input, expected)
+  expect_output(input, expected)
 }
 
 test "--only keeps a passive duty that another party only approves or guides" with scenarios {
@@ -1796,7 +1793,7 @@ test "--only keeps a passive duty that another party only approves or guides" wi
     5 entries, 3 to check, 1 left out.
 
     """
-  expect_output("--only Contractor", input, expected)
+  expect_output(input, expected, "--only Contractor")
 }
 
 test "an abbreviation before a number doesn't cut a demand off" with scenarios {
@@ -1847,7 +1844,7 @@ test "an abbreviation before a number doesn't cut a demand off" with scenarios {
     5 entries, 0 to check.
 
     """
-  expect_checklist(input, expected)
+  expect_output(input, expected)
 }
 
 test "a clause's opening words are in its subclauses' statements, or are its title" with scenarios {
@@ -1885,7 +1882,7 @@ test "a clause's opening words are in its subclauses' statements, or are its tit
     3 entries, 0 to check.
 
     """
-  expect_checklist(input, expected)
+  expect_output(input, expected)
 }
 
 test "an inserted label begins its own clause or item" with scenarios {
@@ -1942,7 +1939,7 @@ test "an inserted label begins its own clause or item" with scenarios {
     6 entries, 0 to check.
 
     """
-  expect_checklist(input, expected)
+  expect_output(input, expected)
 }
 
 test "--only keeps another party's row if it has anything in a column of our own" with scenarios {
@@ -1962,7 +1959,7 @@ test "--only keeps another party's row if it has anything in a column of our own
     D1,duty,clause 1.1,,Employer,The Employer shall give access.,,,,"1:5 ""The Employer shall give access""",,unchanged,,,,Chase in June
     D2,duty,clause 1.3,,Contractor,The Contractor shall dig.,,,,"3:5 ""The Contractor shall dig""",,unchanged,,,,
     """
-  expect_revision(earlier, input, expected, " --only Contractor")
+  expect_revision(earlier, input, expected, "--only Contractor")
 }
 
 test "an item that's only a placeholder is listed as passed over" with scenarios {
@@ -2003,7 +2000,7 @@ test "an item that's only a placeholder is listed as passed over" with scenarios
     2 entries, 0 to check.
 
     """
-  expect_checklist(input, expected)
+  expect_output(input, expected)
 }
 
 test "an item that's only a negative or a condition leads on, and one that wants an answer doesn't"
@@ -2068,7 +2065,7 @@ test "an item that's only a negative or a condition leads on, and one that wants
     6 entries, 0 to check.
 
     """
-  expect_checklist(input, expected)
+  expect_output(input, expected)
 }
 
 test "a full stop before a number joins two demands in a flagged entry, but ends a definition"
@@ -2098,7 +2095,7 @@ test "a full stop before a number joins two demands in a flagged entry, but ends
     2 entries, 1 to check.
 
     """
-  expect_checklist(input, expected)
+  expect_output(input, expected)
 }
 
 test "a pronoun, a double negative and a list without bullets are each flagged" with scenarios {
@@ -2141,7 +2138,7 @@ test "a pronoun, a double negative and a list without bullets are each flagged" 
     3 entries, 3 to check.
 
     """
-  expect_checklist(input, expected)
+  expect_output(input, expected)
 }
 
 test "a run-on list is shared out, a list of exceptions stays whole, and a mention is passed over"
@@ -2196,7 +2193,7 @@ test "a run-on list is shared out, a list of exceptions stays whole, and a menti
     3 entries, 0 to check.
 
     """
-  expect_checklist(input, expected)
+  expect_output(input, expected)
 }
 
 test "JSON has every field, and counts columns in characters and offsets in bytes" with scenarios {
@@ -2270,7 +2267,7 @@ test "JSON has every field, and counts columns in characters and offsets in byte
     }
 
     """
-  expect_output("--format json", input, expected)
+  expect_output(input, expected, "--format json")
 }
 
 test "--only groups the digits of the number that's left out" with scenarios {
@@ -2290,7 +2287,7 @@ test "--only groups the digits of the number that's left out" with scenarios {
     1 entry, 0 to check, 1,000 left out.
 
     """
-  expect_output("--only Contractor", input, expected)
+  expect_output(input, expected, "--only Contractor")
 }
 
 test "a word that's listed with two meanings is refused" with scenarios {

@@ -1,4 +1,4 @@
-import ./fixtures { entries, statements, summaries, words_of }
+import ./fixtures { entries, lines, statements, summaries, words_of }
 
 fn label(text: Str) -> Text? { (try read_marker(words_of(text))).label }
 
@@ -37,7 +37,7 @@ test "a clause number follows another by one step" {
 
 // Lays a list out, with `#1` and `#2` standing for its labels and | for a line break.
 fn numbered(list: Str, style: Str) -> Text {
-  var text = list.replace("|", "\n")
+  var text = lines(list)
   for number in 1..=4 {
     text = text.replace("#{number}", style.replace("#", "{number}"))
   }

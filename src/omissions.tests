@@ -1,10 +1,5 @@
 import ./checklist { extract }
-import ./fixtures { example_vocabulary, statements }
-
-fn passed_over(tender: Str) -> List<Text> {
-  extract(tender, example_vocabulary()).passed_over
-    .map(omission => "{omission.context.text}: {omission.reason}")
-}
+import ./fixtures { example_vocabulary, passed_over, statements }
 
 const list = "1.1 The Contractor shall:\n    (a) fence;\n    (b) guard; and\n    (c) light"
 

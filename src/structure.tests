@@ -1,4 +1,4 @@
-import ./fixtures { entries, statements, tender_of }
+import ./fixtures { entries, lines, statements, tender_of }
 import ./parts { passages_for }
 import ./reading { Reading }
 
@@ -99,7 +99,7 @@ test "closing words reach every item of their list, whatever comes above it, and
 
 // Shows what each entry says, but not its clause. `labels` replace #1 and #2, and | ends a line.
 fn said(tender: Str, labels: (Str, Str)) -> List<Text> {
-  text = tender.replace("#1", labels.0).replace("#2", labels.1).replace("|", "\n")
+  text = lines(tender.replace("#1", labels.0).replace("#2", labels.1))
   Log.line("{text}")
   entries(text).map(
     entry => "{entry.kind.name} {entry.headings} {entry.statement} {entry.flags.map(flag => flag.message())}"

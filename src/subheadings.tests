@@ -1,8 +1,4 @@
-import ./checklist { extract }
-import ./fixtures { entries, example_vocabulary, flags, statements }
-
-// A | stands for a line break.
-fn lines(text: Str) -> Text { text.replace("|", "\n") }
+import ./fixtures { doubts, entries, flags, lines, passed_over, statements }
 
 // Returns the statements after "It shall submit:", without those words.
 fn submitted(list: Str) -> List<Text> {
@@ -10,9 +6,7 @@ fn submitted(list: Str) -> List<Text> {
     .map(statement => statement.trim_prefix("It shall submit: "))
 }
 
-fn passed_over(tender: Str) -> List<Text> {
-  extract(lines(tender), example_vocabulary()).passed_over.map(omission => omission.context.text)
-}
+const cut_off = "this item may belong to the demand above it"
 
 test "a subheading is a short line with a capital, after a blank line or closing punctuation" {
   name = each(
@@ -48,14 +42,16 @@ test "no other line is" {
 
 test "a list has subheadings only if one comes straight after its lead-in" {
   between = each("- a plan", "Mill Lane Tender", "See the plan.")
-  expect passed_over("3.1 It shall submit the following:||{between}||Price|- a bill") == ["a bill"]
+  expect passed_over(lines("3.1 It shall submit the following:||{between}||Price|- a bill"))
+    == ["a bill: {cut_off}"]
   expect entries(lines("3.1 It shall dig.||Price|- It may bill."))[1].headings == ["Price"]
 }
 
 test "a subheading that's a heading is at the same level as the first" {
   tender = "3.1 It shall submit:||### Quality|- a plan||# Price|- a bill||### Time|- a chart"
-  expect passed_over(tender.replace("|# ", "|#### ")) == ["a bill"]
-  expect passed_over(tender.replace("|# ", "|## ")) == ["a bill", "a chart"]
+  expect passed_over(lines(tender.replace("|# ", "|#### "))) == ["a bill: {cut_off}"]
+  expect passed_over(lines(tender.replace("|# ", "|## ")))
+    == ["a bill: {cut_off}", "a chart: {cut_off}"]
 }
 
 test "a list goes on past a header, a note or another demand" {
@@ -134,11 +130,6 @@ test "lines with no bullets are still flagged under a subheading" {
     == ["List without bullets: check the lines after the colon for more demands"]
 }
 
-// Returns what may also apply to each entry.
-fn doubts(tender: Str) -> List<Text> {
-  flags(lines(tender)).map(flag => flag.cut_text(" (line").0.replace("May also apply: ", ""))
-}
-
 test "a later subheading beside a page number is flagged with the one before it" {
   page = each("Page 12", "Page 12 of 20", "- 12 -", "12")
   (before, after) = each(("{page}||", ""), ("", "||{page}|"))
@@ -146,8 +137,8 @@ test "a later subheading beside a page number is flagged with the one before it"
   (first, second, third) = each(("-", "-", "-"), ("(a)", "(b)", "(c)"), ("(a)", "(a)", "(b)"))
   tender = "3.1 The Tenderer shall submit:||{marks}Quality:|{first} a plan{each("", ";")}||"
     + "{before}{marks}Price{after}|{second} a bill;|{third} a form;||{marks}Time|- a chart."
-  Log.line("{tender}")
-  expect doubts(tender) == ["", `"Quality"`, `"Quality"`, ""]
+  expect doubts(lines(tender)) == ["", "Quality", "Quality", ""]
+  expect entries(lines(tender)).map(entry => entry.flags.size) == [0, 1, 1, 0]
 }
 
 test "a first subheading isn't flagged, and nor is one beside a ruled line or far from the number" {
@@ -157,5 +148,5 @@ test "a first subheading isn't flagged, and nor is one beside a ruled line or fa
     "Quality||Page 2||- a plan||Price|- a bill",
     "Quality|- a plan||Page 2||Mill Lane Tender||Price|- a bill",
   )
-  expect doubts("3.1 The Tenderer shall submit:||{list}") == ["", ""]
+  expect flags(lines("3.1 The Tenderer shall submit:||{list}")) == ["", ""]
 }
