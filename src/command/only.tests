@@ -1,6 +1,7 @@
 // The whole command, with --only.
 import server/scenarios { run_command }
-import ../main { csv_file, expect_output, expect_revision, lists, refusal, with_tool }
+import ../main { expect_output, lists, refusal, with_tool }
+import ./previous { csv_file, expect_revision }
 
 test "--only leaves out other parties' entries, and keeps the Ids" with scenarios {
   input = """
