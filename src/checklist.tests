@@ -134,12 +134,12 @@ test "wherever a placeholder stands, it's passed over and changes no entry" {
     and line.ends_with("{placeholder}: this item is only a placeholder")
 }
 
-test "a list of nothing else hides no demand before it" {
+test "a list of nothing but placeholders hides no demand before it" {
   expect summaries("1.1 The Engineer may watch and the Contractor shall:\n(a) deleted.")
     == ["1.1 permission [Engineer] The Engineer may watch."]
 }
 
-test "an item that says more is no placeholder" {
+test "an item that says more than not used is no placeholder" {
   item = each("not used again", "deleted from the plan", "not used:\n(i) in June")
   expect entries("1.1 Timber shall be:\n(a) {item}.").size == 1
 }

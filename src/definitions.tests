@@ -61,7 +61,7 @@ test "no usual way to define a quoted term creates a duty" {
   expect statements(tender) == [duty]
 }
 
-test "the same verbs hide no demand that only uses a quoted term" {
+test "a verb that can define a term hides no demand that only uses a quoted term" {
   tender = each(
     `The price for "Lot 1" shall be deemed to include fencing.`,
     `"Day" rates shall be deemed to include fuel.`,

@@ -15,7 +15,7 @@ test "an exception that's set off from the last item governs them all" {
     == "The Contractor shall dig, in each case if asked."
 }
 
-test "after a comma it stays with the last item, and the others are flagged" {
+test "an exception after a comma stays with the last item, and the others are flagged" {
   tender = each("{start}, unless told.", "{start} unless told.")
   doubt = `May also apply: "unless told" (line 5)`
   expect flags(tender) == [doubt, doubt, ""]
@@ -59,11 +59,11 @@ test "a list keeps its closing exception, though a demand follows from it" {
     == [["unless told"], ["unless told"]]
 }
 
-test "but only if is no less a condition of the list than if" {
+test "a closing condition that begins with but only if is flagged on the other items" {
   expect flags("{start}; but only if dry.")[0] == `May also apply: "only if dry" (line 5)`
 }
 
-test "what follows a closing limit never takes it from the items" {
+test "a demand that follows from a closing limit never takes that limit from the items" {
   limit = each("unless told", "except in June", "if the Engineer objects")
   sequel = each("in which case", "in which event", "whereupon")
     + each(" it shall give notice", " the Engineer may attend", " notice must be given")
@@ -76,7 +76,7 @@ test "what follows a closing limit never takes it from the items" {
   expect found.all(entry => entry.flags.any(flag => flag.concern is :further_demand))
 }
 
-test "nor does it if they're a sentence of their own" {
+test "a list keeps an exception that shares a sentence with the demand that follows from it" {
   found =
     entries("It shall not:\n- dig\n- fill\n\nUnless told, in which case it shall give notice.")
   expect found.all(entry => entry.statement.contains("Unless told"))
@@ -125,7 +125,7 @@ test "a limit that ends the last item is flagged whole on every other, whatever 
   expect found[..3] == [limit, limit, ""]
 }
 
-test "so is one that the item goes on after" {
+test "a limit that the last item goes on after is flagged on the others" {
   // The limit begins at the #.
   item = each(
     "shall:|dig, #unless wet, a trench",
@@ -147,7 +147,7 @@ test "so is one that the item goes on after" {
   expect doubts(tender)[0] == item.cut('#').1
 }
 
-test "so is one with a sentence to itself" {
+test "a limit with a sentence to itself in the last item is flagged on the others" {
   limit = each(
     "Except on Saturdays, Sundays and bank holidays",
     "Unless the Employer shall object",
@@ -181,7 +181,7 @@ test "a limit before its demand's verb is the item's own" {
   expect doubts("It shall:\n{above}(a) sweep; and\n(b) {item.replace("#", limit)}.")[0] == ""
 }
 
-test "so is a condition between commas, straight after the verb" {
+test "a condition between commas, straight after the verb, is the item's own" {
   condition = each(
     "if asked",
     "where necessary",

@@ -199,7 +199,7 @@ test "no to a subject turns any demand into a ban, whatever the subject and the 
   expect not banned.is_empty() and banned.all(entry => entry.kind is :prohibition)
 }
 
-test "so it does if the subjects are a series or a list" {
+test "no to a series or a list of subjects makes a ban" {
   series = each("Neither the Contractor, the Engineer nor the Employer", "No vans, cars and trucks")
   expect force("{series} may park.").kind == :prohibition
 
@@ -221,7 +221,7 @@ test "no to anything else before the subject bans nothing" {
   expect force("{front} the Contractor shall dig.") == Force { kind: :duty, negatives: 0 }
 }
 
-test "nor does it where a comma sets it apart, whatever the subject" {
+test "a no that a comma sets apart from the subject bans nothing" {
   front = each(
     "If the Engineer raises no objection",
     "If it rains and no cover exists",
@@ -269,7 +269,7 @@ test "words that say when or how never change a demand's kind" {
   expect force(tender.replace("@", "dig at no cost")) == Force { kind: :duty, negatives: 0 }
 }
 
-test "nor do any words at all between a pair of commas" {
+test "a remark between a pair of commas never changes a demand's kind" {
   remark = each(
     "come what will",
     "rain or shine",
@@ -434,7 +434,7 @@ test "a phrase such as in no event gives the kind that not would, with or withou
   }
 }
 
-test "so it does after the verb" {
+test "at no time gives the kind that not would, even after the verb" {
   (sentence, kind) = each(
     ("shall park#on the verge", Kind.prohibition),
     ("shall park vans#on the verge", Kind.prohibition),

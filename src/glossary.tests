@@ -103,7 +103,7 @@ test "a list of definitions makes no entry, and hides none" (glossary: Glossary)
 const works = `"Works" the works which the Contractor shall build`
 const signs = `"No smoking" signs shall be put up`
 
-test "other layouts of definitions make no entry" {
+test "definitions in the less usual layouts make no entry" {
   tender = each(
     "Definitions\n\n{works}",
     "Definitions\n\n1.1 {works}",
@@ -123,7 +123,7 @@ test "other layouts of definitions make no entry" {
   expect statements(tender) == []
 }
 
-test "a quoted term anywhere else is read as usual" {
+test "a quoted term outside a list of definitions is read as usual" {
   tender = each(
     "1 Safety\n\n{signs}.",
     "1.1 Words have their ordinary meaning.\n{signs}.",

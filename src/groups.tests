@@ -159,7 +159,7 @@ test "an item with a list has the same entries under a subheading as without one
   expect_same_entries("1.1 {each(leads)}\n{item}", each(subheadings))
 }
 
-test "so has an item with none" {
+test "an item with no list has the same entry under a subheading as without one" {
   item = each(
     "if the ground is wet, not use the crane",
     "unless told otherwise, lay mats",

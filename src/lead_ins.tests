@@ -80,7 +80,7 @@ test "an item that's only a lead-in, or has its own subject, governs the items t
   expect found == ["prohibition Employer If wet", "permission Engineer If wet"]
 }
 
-test "one such item's condition doesn't reach the next's list" {
+test "the condition of an item that's a lead-in doesn't reach the next lead-in's list" {
   tender = "1.1 Site|- If wet, the Contractor shall:|- pump|- The Employer shall:|- pay"
   expect checklist_of(tender) == [
     "1.1 bullet 2 duty [Contractor] If wet, the Contractor shall pump.",

@@ -67,7 +67,7 @@ test "a condition that's a demand gets an entry of its own too" {
     ]
 }
 
-test "a rider reaches that entry too" {
+test "a rider reaches the entry of a condition that's a demand" {
   found = entries("It may dig, provided that:\n(a) it shall fill.\nThis does not apply in June.")
   expect found.map(entry => entry.exceptions.size) == [1, 1]
 }

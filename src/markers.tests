@@ -137,14 +137,14 @@ test "an inserted item reads as any other would, and is cited as it's written" {
   }
 }
 
-test "so does one in a list that runs on in its sentence, wherever that's wrapped" {
+test "an inserted item is found in a list that runs on in its sentence, wherever that's wrapped" {
   gap = each(" ", "\n")
   found = entries("1.1 It shall: (a) dig; (b) fill;{gap}(ba) not burn; and (c) sweep.")
   expect found.map(entry => "{entry.clause} {entry.kind.name}")
     == ["1.1(a) duty", "1.1(b) duty", "1.1(ba) prohibition", "1.1(c) duty"]
 }
 
-test "so does an inserted clause, with the clauses inside it and after it" {
+test "an inserted clause is cited as it's written, and so are those inside it and after it" {
   labels = each(
     "2.5 2.5A 2.5B 2.6",
     "2.5 2.5a 2.5a.1 2.6",
@@ -167,7 +167,7 @@ test "so does an inserted clause, with the clauses inside it and after it" {
     == labels.map(label => "{label.trim_suffix(".")}")
 }
 
-test "it needs no full stop before it" {
+test "an inserted clause needs no full stop before it" {
   expect entries("2.5 It shall dig\n2.5A It shall fill\n2.6 It shall go").map(entry => entry.clause)
     == ["2.5", "2.5A", "2.6"]
 }
@@ -180,7 +180,7 @@ test "an exception may name an inserted label" {
     == [0, 0, 1]
 }
 
-test "a word or a quantity that only looks like one stays in its sentence" {
+test "a word or a quantity that only looks like an inserted label stays in its sentence" {
   sentence = each(
     "It shall dig\n2.5m down.",
     "It shall use a fuse of\n2.5A at most.",

@@ -423,7 +423,7 @@ test "a jumble of a tender's pieces is cited exactly, and loses no obligation wo
   check_any_tender("1.1 It shall {jumble}")
 }
 
-test "so are many longer jumbles" {
+test "many longer jumbles are cited exactly, and lose no obligation word" {
   var generator = random.new(1)
   for _ in 0..3000 {
     size = generator.below(40)
@@ -431,4 +431,6 @@ test "so are many longer jumbles" {
   }
 }
 
-test "so is any text" (text: Text) { check_any_tender(text) }
+test "any text is cited exactly, and loses no obligation word" (text: Text) {
+  check_any_tender(text)
+}

@@ -127,7 +127,7 @@ test "a line that begins with an earlier item's marker, and rules on it, isn't a
   expect found.count(statement => statement.contains(rider)) == 1
 }
 
-test "but an item may begin with such words" {
+test "an item of a new list may begin with words that would rule on an earlier item" {
   expect statements(
     "1.1 It shall:\n(a) dig.\n(b) fill.\nIt:\n(a) may rest.\n(b) is not required to go."
   ).size == 4

@@ -64,7 +64,7 @@ test "the flag for an alternative counts on any line of Check, but not in a quot
   expect not is_same_demand(flagged, unflagged) and not is_same_demand(unflagged, flagged)
 }
 
-test "or for and changes a duty however its list is set out, but not a ban or a permission" {
+test "a list's or that becomes and changes a duty in any layout, but not a ban or a permission" {
   (verb, change) = each(("shall", "changed"), ("shall not", "unchanged"), ("may", "unchanged"))
   list = each(":\n(a) dig; #\n(b) fill.", ":\n- dig, #\n- fill.", " (a) dig; # (b) fill.")
   tender = "1.1 The Contractor {verb}{list}"
@@ -136,14 +136,14 @@ test "another party's row is left out, whether it's new, unchanged, moved or cha
   expect revised_for_us(earlier, pay).rows.is_empty()
 }
 
-test "but it stays while it has a response, as when its clause was ours before" {
+test "another party's row stays while it has a response, as when its clause was ours before" {
   expect endings(revised_for_us(answered(pay), pay)) == ["Yes|unchanged|||"]
   once = revised_for_us(answered(dig), pay)
   expect endings(once) == [was_dig] and once == revised(answered(dig), pay)
   expect revised_for_us(once, pay) == once
 }
 
-test "so it does while it has more than spaces in any column of our own" {
+test "another party's row stays while it has more than spaces in any column of our own" {
   var earlier = plain(each(pay, "2.1 The Employer shall pay.", dig))
   (first, second, kept) = each(("Ann", "", 1), ("", "0", 1), (" ", "", 0))
   earlier.added_columns = ["Owner", "Cost"]

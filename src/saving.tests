@@ -63,7 +63,7 @@ test "save begins an exception wherever except does" {
   expect checklist_with("save", tender) == checklist_with("except", tender)
 }
 
-test "so it does where a verb could have stood" {
+test "save begins an exception even where a verb could have stood" {
   tender = each(
     "It shall:\n- dig\n- fill\n- @ #",
     "It shall @ # lock the gate.",
@@ -74,7 +74,7 @@ test "so it does where a verb could have stood" {
   expect checklist_with("save", tender) == checklist_with("except", tender)
 }
 
-test "so it does before a verb that has no object" {
+test "save begins an exception before a verb that has no object" {
   tender = each("It shall @ on Sundays dig.", "It shall @ during school holidays work late.")
   expect checklist_with("save", tender) == checklist_with("except", tender)
 }
@@ -115,7 +115,7 @@ test "as a demand's verb, save is like any other" {
   expect checklist_with("save", tender) == checklist_with("skimp", tender)
 }
 
-test "so it is in an item that's not joined to the others, and before an object" {
+test "save is a verb in an item that's not joined to the others, and before an object" {
   tender = each(
     "It shall:\n- dig\n- @ on fuel",
     "It shall:\n(a) dig;\n(b) @ at least 10%;\n(c) fill.",
@@ -130,7 +130,7 @@ test "so it is in an item that's not joined to the others, and before an object"
   expect checklist_with("save", tender) == checklist_with("skimp", tender)
 }
 
-test "save that keeps its whole clause" {
+test "an exception that begins with save that keeps its whole clause" {
   expect entries("Save that the Engineer may enter, it shall lock up.")[0].exceptions
     == ["Save that the Engineer may enter"]
 }

@@ -42,7 +42,7 @@ test "an entry stays if it's ours, is shared, is unclear or holds another demand
   expect shown_to_contractor(tender) == [true]
 }
 
-test "no other flag keeps another party's entry, and nor does our name in its statement" {
+test "another party's entry isn't kept for a flag about its wording, or for our name in it" {
   expect shown_to_contractor("The Employer shall:\n(a) dig; or\n(b) fill, unless told otherwise.")
     == [false, false]
   tender = each(

@@ -19,7 +19,7 @@ test "a full stop ends a sentence" {
   ) == 2
 }
 
-test "an abbreviation or a quotation doesn't" {
+test "a full stop in an abbreviation or a quotation ends no sentence" {
   expect count(
     each(
       "Use Gate No. 4 at 7 a.m. daily.",
@@ -61,7 +61,7 @@ test "an abbreviation reads the same with its full stop as without" {
     == checklist_of(tender.replace("#", name.replace(".", "")))
 }
 
-test "nor does it cut a negative off its demand" {
+test "an abbreviation doesn't cut a negative off its demand" {
   name = each("dept. head", "U.K. firm", "temp. works designer")
   expect entries("No {name} may dig.").map(entry => entry.kind) == [:prohibition]
 }

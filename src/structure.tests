@@ -128,7 +128,7 @@ test "opening words that begin with a preposition read the same above 4.1.1 as a
   expect said(tender, ("4.1.1", "4.1.2")) == said(tender, ("(a)", "(b)"))
 }
 
-test "they reach every statement inside, and a subclause keeps its own title and paragraphs" {
+test "opening words reach every statement inside, and a subclause keeps its title and paragraphs" {
   tender = """
     4.1 In an emergency:
     4.1.1 Roads

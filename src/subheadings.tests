@@ -22,7 +22,7 @@ test "a subheading is a short line with a capital, after a blank line or closing
     == ["Quality: a plan.", "{name}: a bill."]
 }
 
-test "no other line is" {
+test "a line isn't a subheading if its length, case, ending or style is wrong" {
   line = each(
     "Price of the new steel road bridge",
     "price",

@@ -67,7 +67,7 @@ test "an adverb inside any listed phrase changes neither the entry's kind nor it
     == entries(tender.replace("#", "")).map(entry => (entry.kind, entry.parties))
 }
 
-test "no longer is a negative there, and not only isn't" {
+test "inside a listed phrase, no longer is a negative and not only isn't" {
   phrase = each("required to", "permitted to", "prohibited from")
   (words, like) = each(("no longer", "not"), ("not only", ""))
   expect entries("It is {words} {phrase} dig.").map(entry => entry.kind)
@@ -91,7 +91,7 @@ test "a listed phrase that anything else interrupts is passed over" {
   expect checklist.entries.size + checklist.passed_over.size == 1
 }
 
-test "words that only look like such a phrase are left alone" {
+test "words that only look like an interrupted phrase are left alone" {
   tender = each(
     "It is likely to rain.",
     "It is the key to the gate.",

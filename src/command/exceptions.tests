@@ -247,7 +247,7 @@ test "a closing exception is flagged though it has a comma" with scenarios {
   expect_output(input, expected)
 }
 
-test "so is one that goes on to an obligation word" with scenarios {
+test "a closing exception is flagged though it goes on to an obligation word" with scenarios {
   input = """
     2.1 The Contractor shall not:
     (a) assign the Contract; or
@@ -281,7 +281,7 @@ test "so is one that goes on to an obligation word" with scenarios {
   expect_output(input, expected)
 }
 
-test "its flag reaches the lists around its own" with scenarios {
+test "a closing exception's flag reaches the lists around its own" with scenarios {
   input = """
     3.1 The Contractor shall:
     (a) sweep the road; and

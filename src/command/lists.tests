@@ -53,7 +53,7 @@ test "a lead-in that ends an item carries its ban down to the items that follow"
   expect_output(input, expected)
 }
 
-test "it carries its party and its condition down too" with scenarios {
+test "a lead-in that ends an item carries its party and its condition down" with scenarios {
   input = """
     1.2 The Employer shall:
     - supply water

@@ -88,7 +88,8 @@ test "a change to a lead-in, to closing words or to the kind sets the response a
   expect_revision(earlier, input, expected)
 }
 
-test "a change to a flag's words sets it aside too, but a change of line doesn't" with scenarios {
+test "a change to a flag's words sets the response aside, but a change of line doesn't"
+    with scenarios {
   earlier = """
     Id,Kind,Clause,Heading,Who,Statement,Conditions,Exceptions,Check,Source,Response
     "D1","duty","clause 1.1(a)","","Contractor","The Contractor shall sweep the road.","","","May also apply: ""except on Sundays"" (line 3)","1:5 ""The Contractor shall""
@@ -129,7 +130,8 @@ test "a change to a flag's words sets it aside too, but a change of line doesn't
   expect_revision(earlier, input, expected)
 }
 
-test "so does a list's or that becomes and, or the reverse" with scenarios {
+test "a list's or that becomes and sets the response aside, and so does the reverse"
+    with scenarios {
   earlier = """
     Id,Kind,Clause,Heading,Who,Statement,Conditions,Exceptions,Check,Source,Response
     "D1","duty","clause 6.1(a)","","Tenderer","The Tenderer shall submit a bond.","","","May be an alternative: its list offers a choice, so one item may be enough","1:5 ""The Tenderer shall submit""

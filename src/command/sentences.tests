@@ -36,7 +36,7 @@ test "an item that begins with a term is a definition, under a lead-in that says
   expect_output(input, expected)
 }
 
-test "so is a line of two columns, under a title that says so" with scenarios {
+test "a line of two columns is a definition, under a title that says so" with scenarios {
   input = """
     1 Definitions
 

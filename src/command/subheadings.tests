@@ -2,7 +2,7 @@
 import server/scenarios
 import ../main { expect_output }
 
-test "each item has its own subheading" with scenarios {
+test "each item is read with its own subheading" with scenarios {
   input = """
     3.1 The Tenderer shall submit the following:
 
