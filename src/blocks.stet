@@ -126,7 +126,7 @@ fn History.record(edit self, marker: Marker, indent: Size) {
       @expected.add(position.next())
       @in_clause.add(position)
       if position.is_clause_number() { @clause_number = marker.label }
-      if position.series.frame == "" { @bare_numbers[indent] = position.ordinal }
+      if position.series is :labels(_, :bare) { @bare_numbers[indent] = position.ordinal }
     }
     :heading(_) | :clause_number => {
       @in_clause = Set()
@@ -199,7 +199,7 @@ fn accept(
   if current is some(block)
       and marker.size == 1
       and read_bare_number(words, at, block, history) is some(bare) {
-    return if bare is :label { numbered_item(marker.label, frame: "") } else { none }
+    return if bare is :label { numbered_item(marker.label, :bare) } else { none }
   }
 
   is_set_apart = words[at].token.gap is :blank_line or ends_item(words, at)

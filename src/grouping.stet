@@ -75,7 +75,7 @@ fn Outliner.find_opening(self, words: [Word], line: Line, above: Span?) -> Openi
   }
 
   positions = marker.positions()
-  may_restart = positions.any(each => each.ordinal == 1 and each.series.digits is not :bullet)
+  may_restart = positions.any(each => each.ordinal == 1 and not each.is_bullet())
   may_be_clause = not may_restart and positions.any(each => each.is_clause_number())
   previous = @previous_item(words, line.item, positions)
   if follows_colon(words, line.start) {

@@ -2,23 +2,29 @@
 import ./tokens { Token }
 import ./words { Word, key_at }
 
-pub type Digits = arabic | letters | capitals | roman | capital_roman | bullet
+pub type Digits = arabic | letters | capitals | roman | capital_roman
 
-// Items belong to one list only if they're written alike. `frame` is "()", ")", "." or the bullet.
-// It's ".1" for a number with a point before it, and empty for a bare one.
-pub data Series { digits: Digits, frame: Text }
+pub type Frame =
+  | brackets         // (1)
+  | closing_bracket  // 1)
+  | full_stop        // 1.
+  | point_before     // .1
+  | bare             // 1
+
+// Items belong to one list only if they're written alike.
+pub type Series = bullets(glyph: Text) | labels(Digits, Frame)
 
 // Every bullet has the ordinal 1.
 pub data Position { series: Series, ordinal: Int }
 
+pub fn Position.is_bullet(self) -> Bool { @series is :bullets(_) }
+
 pub fn Position.next(self) -> Position {
-  if @series.digits is :bullet { self } else { Position { ..self, ordinal: @ordinal + 1 } }
+  if @is_bullet() { self } else { Position { ..self, ordinal: @ordinal + 1 } }
 }
 
 // "4." may number a clause, as well as an item.
-pub fn Position.is_clause_number(self) -> Bool {
-  @series.digits is :arabic and @series.frame == "."
-}
+pub fn Position.is_clause_number(self) -> Bool { @series is :labels(:arabic, :full_stop) }
 
 pub type Style =
   | heading(level: Size)  // Markdown's #, with or without a number.
@@ -124,22 +130,29 @@ fn small_number(digits: Str) -> Int? {
 fn read_item(words: [Word]) -> Marker? {
   first = try words.first()
   if is_bullet(first) and key_at(words, 1) is not ")" | "." {
-    position = Position { series: Series { digits: :bullet, frame: first.key() }, ordinal: 1 }
+    position = Position { series: :bullets(first.key()), ordinal: 1 }
     return Marker { style: :item([position]), label: "", size: 1 }
   }
 
-  if first.key().strip_prefix(".") is some(digits) { return numbered_item(digits, frame: ".1") }
+  if first.key().strip_prefix(".") is some(digits) { return numbered_item(digits, :point_before) }
 
   is_enclosed = first.key() == "("
   at = if is_enclosed { 1 } else { 0 }
   closing = try words.get(at + 1)
-  frame = if is_enclosed { "({closing.key()}" } else { "{closing.key()}" }
-  if frame[..] is not "()" | ")" | "." or closing.token.gap is not :touching { return none }
+  frame = try frame_of(is_enclosed, closing.key())
+  if closing.token.gap is not :touching { return none }
 
   label = words[at]
   positions = positions_of(label, frame)
   if positions.is_empty() { return none }
   Marker { style: :item(positions), label: as_written(label.token), size: at + 2 }
+}
+
+table frame_of(is_enclosed: Bool, closing: Str) -> Frame? {
+  true  | ")" => :brackets
+  false | ")" => :closing_bracket
+  false | "." => :full_stop
+  _     | _   => none
 }
 
 fn as_written(label: Token) -> Text {
@@ -150,11 +163,8 @@ fn as_written(label: Token) -> Text {
 }
 
 // Reads a label that's one word.
-pub fn numbered_item(digits: Str, frame: Str) -> Marker? {
-  position = Position {
-    series: Series { digits: :arabic, frame },
-    ordinal: try small_number(digits),
-  }
+pub fn numbered_item(digits: Str, frame: Frame) -> Marker? {
+  position = Position { series: :labels(:arabic, frame), ordinal: try small_number(digits) }
 
   Marker { style: :item([position]), label: digits, size: 1 }
 }
@@ -166,7 +176,7 @@ fn is_bullet(word: Word) -> Bool {
     or (word.key() == "o" and not word.token.is_capitalized)
 }
 
-fn positions_of(label: Word, frame: Str) -> List<Position> {
+fn positions_of(label: Word, frame: Frame) -> List<Position> {
   text = label.key()
   is_capital = label.token.is_capitalized
   readings: List<(Digits, Int?)> = [
@@ -175,7 +185,7 @@ fn positions_of(label: Word, frame: Str) -> List<Position> {
     (if is_capital { :capital_roman } else { :roman }, roman_value(text)),
   ]
   readings.filter_map(((digits, ordinal)) => Position {
-    series: Series { digits, frame },
+    series: :labels(digits, frame),
     ordinal: try ordinal,
   })
 }

@@ -2,9 +2,13 @@ import ./fixtures { entries, lines, statements, summaries, words_of }
 
 fn label(text: Str) -> Text? { (try read_marker(words_of(text))).label }
 
-fn positions(text: Str) -> List<(Digits, Int)> {
+// A bullet has no digits.
+fn positions(text: Str) -> List<(Digits?, Int)> {
   some(Marker { style: :item(found), .. }) = read_marker(words_of(text)) else return []
-  found.map(position => (position.series.digits, position.ordinal))
+  found.map(position => match position.series {
+    :labels(digits, _) => (some(digits), position.ordinal)
+    :bullets(_) => (none, position.ordinal)
+  })
 }
 
 test "clause numbers and headings are read" {
@@ -21,7 +25,18 @@ test "an item has every position that its label can mean" {
   expect positions("(aa) x") == [(:letters, 27)]
   expect positions("o) x") == [(:letters, 15)]
   expect positions("12. x") == [(:arabic, 12)]
-  expect positions(each("- x", "• x", "o x")) == [(:bullet, 1)]
+  expect positions(each("- x", "• x", "o x")) == [(none, 1)]
+}
+
+test "a number is in another series for each way of setting it off" {
+  (text, frame) = each(
+    ("(2) x", Frame.brackets),
+    ("2) x", Frame.closing_bracket),
+    ("2. x", Frame.full_stop),
+    (".2 x", Frame.point_before),
+  )
+  expect read_marker(words_of(text))?.positions()
+    == [Position { series: :labels(:arabic, frame), ordinal: 2 }]
 }
 
 test "ordinary words and numbers aren't markers" {

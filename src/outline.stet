@@ -216,7 +216,7 @@ fn Outliner.previous_item(self, words: [Word], block: Block, positions: [Positio
     if not positions.has(if is_inserted(block) { position } else { position.next() }) { continue }
 
     // After (h), an (i) that's indented or introduced is a numeral and not a letter.
-    if position.series.digits is :bullet {
+    if position.is_bullet() {
       if level.indent != block.indent { continue }
     } else if is_inserted(block) {
       if block.indent > level.indent and follows_colon(words, block.start) { continue }
@@ -235,11 +235,11 @@ fn Outliner.previous_item(self, words: [Word], block: Block, positions: [Positio
 
 fn Outliner.item_reference(edit self, position: Position, label: Str) -> Text {
   parent = @text_reference()
-  if position.series.digits is not :bullet { return "{parent}({label})" }
+  if not position.is_bullet() { return "{parent}({label})" }
 
   edit owner = @owner()
   owner.bullets += 1
-  is_in_bullet = owner.position?.series.digits is some(:bullet)
+  is_in_bullet = owner.position?.is_bullet() == true
   if is_in_bullet { "{parent}.{owner.bullets}" } else { "{parent} bullet {owner.bullets}".trim() }
 }
 
@@ -333,7 +333,7 @@ fn Outliner.resumed_item(self, words: [Word], block: Block, next: Block) -> Size
   between = words[block.start..next.start]
   is_new_subject = between[0].token.is_capitalized
     and (key_at(words, next.start - 1) != "." or has_obligation(between))
-  if positions[0].series.digits is :bullet and is_new_subject { none } else { depth }
+  if positions[0].is_bullet() and is_new_subject { none } else { depth }
 }
 
 fn Outliner.add_text(edit self, words: [Word], block: Block) {
