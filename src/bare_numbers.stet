@@ -72,10 +72,3 @@ fn needs_quantity(words: [Word], at: Size) -> Bool {
   units.has(key_at(words, at + 1))
     or (is_mid_phrase(words, at) and not conjunctions.has(key_at(words, at - 1)))
 }
-
-// Below the item "2", an inserted "2A" is an item too, and not a clause.
-fn History.as_bare_item(self, inserted: Marker, indent: Size) -> Marker? {
-  item = try numbered_item(inserted.label[..inserted.label.size - 1], :bare)
-  if inserted.size > 1 or not @bare_numbers.has(indent) { return none }
-  Marker { ..inserted, style: item.style }
-}

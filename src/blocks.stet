@@ -4,9 +4,7 @@ part bare_numbers
 
 import ./cues { ends_inline_item, ends_item, follows_colon, has_obligation, is_mid_phrase }
 import ./grammar { clause_words, conjunctions, determiners, prepositions, pronouns, word_set }
-import ./markers {
-  Marker, Position, is_next_number, numbered_item, read_inserted_marker, read_marker,
-}
+import ./markers { Insertion, Marker, Position, is_next_number, read_inserted_marker, read_marker }
 import ./riders { is_in_ruling, is_ruling, starts_ruling }
 import ./sentences { ends_sentence }
 import ./subheadings { subheading_before }
@@ -26,7 +24,7 @@ type History {
   clause_number: Text = "0",
   expected: Set<Position> = Set(),
   in_clause: Set<Position> = Set(),  // Those of the items since the latest clause began.
-  insertions: Set<Text> = Set(),     // Labels such as 2.5A, in lower case.
+  insertions: Set<Insertion> = Set(),
   clause_indent: Size? = none,
   bare_numbers: Map<Size, Int> = Map(),  // The latest of each open list of them, by its indent.
 }
@@ -119,7 +117,7 @@ fn is_beside_subheading(words: [Word], at: Size) -> Bool {
 fn starts_with_item_marker(words: [Word]) -> Bool { read_marker(words)?.style is some(:item(_)) }
 
 fn History.record(edit self, marker: Marker, indent: Size) {
-  if marker.is_inserted { @insertions.add(marker.label.lower_ascii()) }
+  if marker.insertion is some(insertion) { @insertions.add(insertion) }
   @bare_numbers.retain((list_indent, _) => marker.style is :item(_) and list_indent <= indent)
   match marker.style {
     :item(positions) => for position in positions {
@@ -139,8 +137,7 @@ fn History.record(edit self, marker: Marker, indent: Size) {
 // Whether an inserted label adds to one that fits here, and is among the first few to do so or
 // comes next after another.
 fn History.expects_insertion(self, marker: Marker) -> Bool {
-  label = marker.label.lower_ascii()
-  (stem, added) = (label[..label.size - 1], label[label.size - 1])
+  some(Insertion { stem, added }) = marker.insertion else return false
   fits = if marker.style is :item(positions) {
     positions.any(position => @in_clause.has(position))
   } else {
@@ -148,11 +145,11 @@ fn History.expects_insertion(self, marker: Marker) -> Bool {
       or (stem.has('.') and (@clause_number == "0" or is_next_number(@clause_number, stem)))
   }
 
-  fits and (added is 'a'..='c' | '1'..='3' or @insertions.has("{stem}{Char(added - 1)}"))
+  fits and (added is 'a'..='c' | '1'..='3' or @insertions.has(Insertion { stem, added: added - 1 }))
 }
 
 fn History.is_in_sequence(self, marker: Marker) -> Bool {
-  if marker.is_inserted { return @expects_insertion(marker) }
+  if marker.is_inserted() { return @expects_insertion(marker) }
 
   match marker.style {
     :heading(_) => true
@@ -176,7 +173,10 @@ fn marker_at(words: [Word], at: Size, current: read Block?, history: History) ->
 
   if plain is some(marker) and not marker.label.is_empty() { return marker }
   found = read_inserted_marker(words[at..]) else return plain
-  inserted = history.as_bare_item(found, words[at].token.indent) else found
+
+  // Below the item "2", an inserted "2A" is an item too, and not a clause.
+  is_in_bare_list = history.bare_numbers.has(words[at].token.indent)
+  inserted = if is_in_bare_list { found.as_bare_item() else found } else { found }
   if not history.expects_insertion(inserted) { return plain }
   accept(words, at, inserted, current, history) else plain
 }
@@ -199,7 +199,7 @@ fn accept(
   if current is some(block)
       and marker.size == 1
       and read_bare_number(words, at, block, history) is some(bare) {
-    return if bare is :label { numbered_item(marker.label, :bare) } else { none }
+    return if bare is :label { marker.as_bare_item() } else { none }
   }
 
   is_set_apart = words[at].token.gap is :blank_line or ends_item(words, at)

@@ -56,7 +56,7 @@ fn find_items(words: [Word], sentence: Span) -> List<Span> {
     label = read_label(words, at) else continue
     if at + label.size >= sentence.end { break }
     if latest is some(position) {
-      if not label.follows(position) or (label.is_inserted and not ends_inline_item(words, at)) {
+      if not label.follows(position) or (label.is_inserted() and not ends_inline_item(words, at)) {
         continue
       }
 
@@ -68,9 +68,9 @@ fn find_items(words: [Word], sentence: Span) -> List<Span> {
       }
 
       items[items.size - 1].end = at
-      if not label.is_inserted { latest = position.next() }
+      if not label.is_inserted() { latest = position.next() }
     } else {
-      if label.is_inserted { continue }
+      if label.is_inserted() { continue }
       latest = label.positions().first_where(position => position.ordinal == 1) else continue
     }
 

@@ -1,5 +1,4 @@
 // Reads the numbers, letters and bullets that begin clauses and list items.
-import ./tokens { Token }
 import ./words { Word, key_at }
 
 pub type Digits = arabic | letters | capitals | roman | capital_roman
@@ -31,69 +30,99 @@ pub type Style =
   | clause_number         // 4, 4.2, A1.3 or Clause 4
   | item(List<Position>)  // (i) has two positions, since it's a numeral and a letter.
 
-// `size` counts words. `label` is the number or the letter alone, and is empty if there's none.
-pub data Marker {
-  style: Style,
-  label: Text,
-  size: Size,
-  is_inserted: Bool = false,  // As (ba) is, which has the positions of (b).
-}
+// What an inserted label is made of, in lower case. (ba) adds an "a" to the stem "b".
+pub data Insertion { stem: Text, added: u8 }
+
+// `size` counts words. `label` is the number or the letter alone, and is empty if there's none. An
+// inserted item has the positions of its stem.
+pub data Marker { style: Style, label: Text, size: Size, insertion: Insertion? = none }
+
+pub fn Marker.is_inserted(self) -> Bool { @insertion is not none }
 
 // Whether this item comes straight after one at `position`.
 pub fn Marker.follows(self, position: Position) -> Bool {
-  @positions().has(if @is_inserted { position } else { position.next() })
+  @positions().has(if @is_inserted() { position } else { position.next() })
 }
 
 pub fn Marker.positions(self) -> List<Position> {
   if @style is :item(positions) { positions } else { [] }
 }
 
-// Says only what the words look like. Whether they are a marker depends on what's around them.
-pub fn read_marker(words: [Word]) -> Marker? {
-  marker = try (read_heading(words) else read_item(words) else read_clause_number(words))
-  if words.get(marker.size) is some(next) and next.token.gap is :touching { return none }
-  marker
+// Reads a one-word marker, such as 2 or 2A, as an item in a list of bare numbers.
+pub fn Marker.as_bare_item(self) -> Marker? {
+  if @size > 1 { return none }
+  Marker { ..self, style: try numbered_item(@insertion?.stem else @label, :bare) }
 }
+
+// Says only what the words look like. Whether they are a marker depends on what's around them.
+pub fn read_marker(words: [Word]) -> Marker? { read_as(words, :ordinary) }
 
 // Reads a label with a letter or a digit added, such as 2.5A, (ba) or (b1). Many words look like
 // one.
 pub fn read_inserted_marker(words: [Word]) -> Marker? {
-  at = try words.find_where(word => word.key() is not "#" | "(" | "clause" | "section" | "article")
-  token = words[at].token
-  if token.key.size < 2 or not token.key.is_ascii() { return none }
-
-  (stem, added) = (token.key[..token.key.size - 1], token.key[token.key.size - 1..])
-  may_be_label = not stem[stem.size - 1].is_letter()
-    or letter_value(stem) is not none
-    or roman_value(stem) is not none
-  if not may_be_label or not (added[0].is_letter() or stem[stem.size - 1].is_letter()) {
-    return none
-  }
-
-  var plain = copy words.first_items(at + 3)
-  plain[at].token.key = stem
-  plain[at].token.ends_in_capital = token.ends_in_capital and stem.has('.')
-  marker = try read_marker(plain)
-  if marker.label.is_empty() { return none }
-  label = marker.label + if token.ends_in_capital { added.upper_ascii() } else { "{added}" }
-  Marker { ..marker, label, is_inserted: true }
+  marker = try read_as(words, :inserted)
+  if marker.is_inserted() { marker } else { none }
 }
 
-fn read_heading(words: [Word]) -> Marker? {
+// The ways to read a label. (bb) can be read in both.
+type Form = ordinary | inserted
+
+fn read_as(words: [Word], form: Form) -> Marker? {
+  marker =
+    try (read_heading(words, form) else read_item(words, form) else read_clause_number(words, form))
+  if words.get(marker.size) is some(next) and next.token.gap is :touching { return none }
+  marker
+}
+
+// A word that may be a label, in lower case. An ordinary one is all stem.
+data Label { stem: Str, added: u8?, is_capitalized: Bool, ends_in_capital: Bool }
+
+fn Label.of(word: Word, form: Form) -> Label? {
+  key = word.key()
+  whole = Label {
+    stem: key,
+    added: none,
+    is_capitalized: word.token.is_capitalized,
+    ends_in_capital: word.token.ends_in_capital,
+  }
+
+  if form is :ordinary { return whole }
+  if key.size < 2 or not key.is_ascii() { return none }
+
+  // A digit that's added to a number would only make another number.
+  (stem, added) = (key[..key.size - 1], key[key.size - 1])
+  may_be_inserted = if stem[stem.size - 1].is_letter() {
+    letter_value(stem) is not none or roman_value(stem) is not none
+  } else {
+    added.is_letter()
+  }
+
+  if may_be_inserted { Label { ..whole, stem, added } } else { none }
+}
+
+// `stem` is as the marker is cited, with any capitals.
+fn Label.marker(self, take style: Style, take stem: Text, size: Size) -> Marker {
+  added = @added else return Marker { style, label: stem, size }
+  label = "{stem}{Char(if @ends_in_capital { added.upper_ascii() } else { added })}"
+  Marker { style, label, size, insertion: Insertion { stem: stem.lower_ascii(), added } }
+}
+
+fn read_heading(words: [Word], form: Form) -> Marker? {
   level = words.find_where(word => word.key() != "#") else words.size
   if level == 0 { return none }
   if words.get(level) is some(next)
       and next.token.gap is :space
-      and read_clause_number(words[level..]) is some(number) {
-    return Marker { style: :heading(level), label: number.label, size: level + number.size }
+      and read_clause_number(words[level..], form) is some(number) {
+    return Marker { ..number, style: :heading(level), size: level + number.size }
   }
 
   Marker { style: :heading(level), label: "", size: level }
 }
 
-fn read_clause_number(words: [Word]) -> Marker? {
+fn read_clause_number(words: [Word], form: Form) -> Marker? {
   start = if key_at(words, 0) is "clause" | "section" | "article" { 1 } else { 0 }
-  number = key_at(words, start)
+  label = try Label.of(try words.get(start), form)
+  number = label.stem
   digits = if number.has('.') and number[0].is_letter() {
     number[1..].trim_prefix(".")
   } else {
@@ -108,12 +137,8 @@ fn read_clause_number(words: [Word]) -> Marker? {
 
   has_stop = key_at(words, start + 1) is "." | ":" and words[start + 1].token.gap is :touching
   size = start + if has_stop { 2 } else { 1 }
-  is_upper = number[0].is_letter() or words[start].token.ends_in_capital
-  Marker {
-    style: :clause_number,
-    label: if is_upper { number.upper_ascii() } else { "{number}" },
-    size,
-  }
+  is_upper = number[0].is_letter() or label.ends_in_capital
+  label.marker(:clause_number, if is_upper { number.upper_ascii() } else { "{number}" }, size)
 }
 
 // Reads the 5 of "5" or "5A".
@@ -127,14 +152,18 @@ fn small_number(digits: Str) -> Int? {
   if digits.size > 3 { none } else { digits.parse_digits(10) }
 }
 
-fn read_item(words: [Word]) -> Marker? {
+fn read_item(words: [Word], form: Form) -> Marker? {
   first = try words.first()
   if is_bullet(first) and key_at(words, 1) is not ")" | "." {
     position = Position { series: :bullets(first.key()), ordinal: 1 }
     return Marker { style: :item([position]), label: "", size: 1 }
   }
 
-  if first.key().strip_prefix(".") is some(digits) { return numbered_item(digits, :point_before) }
+  if first.key().starts_with(".") {
+    label = try Label.of(first, form)
+    digits = label.stem[1..]
+    return label.marker(try numbered_item(digits, :point_before), digits, size: 1)
+  }
 
   is_enclosed = first.key() == "("
   at = if is_enclosed { 1 } else { 0 }
@@ -142,10 +171,10 @@ fn read_item(words: [Word]) -> Marker? {
   frame = try frame_of(is_enclosed, closing.key())
   if closing.token.gap is not :touching { return none }
 
-  label = words[at]
+  label = try Label.of(words[at], form)
   positions = positions_of(label, frame)
   if positions.is_empty() { return none }
-  Marker { style: :item(positions), label: as_written(label.token), size: at + 2 }
+  label.marker(:item(positions), label.item_stem(), size: at + 2)
 }
 
 table frame_of(is_enclosed: Bool, closing: Str) -> Frame? {
@@ -155,18 +184,15 @@ table frame_of(is_enclosed: Bool, closing: Str) -> Frame? {
   _     | _   => none
 }
 
-fn as_written(label: Token) -> Text {
-  if label.is_capitalized { return label.key.upper_ascii() }
-  last = label.key[label.key.size - 1..]
-  label.key[..label.key.size - 1]
-    + if label.ends_in_capital { last.upper_ascii() } else { "{last}" }
+// A capital at the end belongs to what's added, if anything is.
+fn Label.item_stem(self) -> Text {
+  if @is_capitalized { return @stem.upper_ascii() }
+  if not @ends_in_capital or @added is not none { return @stem }
+  @stem[..@stem.size - 1] + @stem[@stem.size - 1..].upper_ascii()
 }
 
-// Reads a label that's one word.
-pub fn numbered_item(digits: Str, frame: Frame) -> Marker? {
-  position = Position { series: :labels(:arabic, frame), ordinal: try small_number(digits) }
-
-  Marker { style: :item([position]), label: digits, size: 1 }
+fn numbered_item(digits: Str, frame: Frame) -> Style? {
+  :item([Position { series: :labels(:arabic, frame), ordinal: try small_number(digits) }])
 }
 
 // Text that's copied from a word processor has "o", and glyphs from the private use area.
@@ -176,9 +202,9 @@ fn is_bullet(word: Word) -> Bool {
     or (word.key() == "o" and not word.token.is_capitalized)
 }
 
-fn positions_of(label: Word, frame: Frame) -> List<Position> {
-  text = label.key()
-  is_capital = label.token.is_capitalized
+fn positions_of(label: Label, frame: Frame) -> List<Position> {
+  text = label.stem
+  is_capital = label.is_capitalized
   readings: List<(Digits, Int?)> = [
     (:arabic, small_number(text)),
     (if is_capital { :capitals } else { :letters }, letter_value(text)),

@@ -50,6 +50,19 @@ test "a clause number follows another by one step" {
   expect not is_next_number("4.2", each("4.2", "4", "2.5", "4.4", "5.2", "4.2.2"))
 }
 
+test "an inserted label is read as its stem and what's added to that" {
+  (text, written, stem, added) = each(
+    ("(ba) x", "ba", "b", "a"),
+    ("(Ba) x", "Ba", "b", "a"),
+    ("ii1) x", "ii1", "ii", "1"),
+    (".1A x", "1A", "1", "a"),
+    ("## 2.5A Site", "2.5A", "2.5", "a"),
+  )
+  marker = read_inserted_marker(words_of(text)) else panic("the test has a label")
+  expect marker.label == written and marker.insertion == Insertion { stem, added: added[0] }
+  expect read_inserted_marker(words_of(each("(b) x", "12. x", "- x", "# Site", "of x"))) is none
+}
+
 // Lays a list out, with `#1` and `#2` standing for its labels and | for a line break.
 fn numbered(list: Str, style: Str) -> Text {
   var text = lines(list)

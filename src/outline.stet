@@ -99,7 +99,7 @@ pub fn outline(words: [Word]) -> List<Clause> {
 
 fn is_heading(block: read Block?) -> Bool { block?.marker?.style is some(:heading(_)) }
 
-fn is_inserted(block: Block) -> Bool { block.marker?.is_inserted == true }
+fn is_inserted(block: Block) -> Bool { block.marker?.is_inserted() == true }
 
 fn Outliner.top(self) -> edit Level { @open[@open.size - 1] }
 

@@ -40,7 +40,7 @@ pub fn read_reference(words: [Word], start: Size) -> (Reference, Size)? {
 // In "clause 4.2 (IT)", the brackets hold a title.
 fn read_label(words: [Word]) -> Marker? {
   marker = try (read_marker(words) else read_inserted_marker(words))
-  if marker.is_inserted and words[1].token.is_capitalized { none } else { marker }
+  if marker.is_inserted() and words[1].token.is_capitalized { none } else { marker }
 }
 
 const ordinals = word_set("first second third fourth fifth sixth seventh eighth ninth tenth last")
