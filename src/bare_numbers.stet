@@ -5,7 +5,15 @@ part of blocks
 // clause's number, the line would be lost as a title.
 type BareNumber = label | quantity
 
-fn read_bare_number(words: [Word], at: Size, above: Block, history: History) -> BareNumber? {
+fn read_bare_number(
+  words: [Word],
+  at: Size,
+  marker: Marker,
+  current: read Block?,
+  history: History,
+) -> BareNumber? {
+  if marker.size > 1 { return none }
+  above = try current
   number = try words[at].key().parse_digits(10)
   if (try words.get(at + 1)).token.gap is not :space { return none }
 

@@ -158,77 +158,121 @@ fn History.is_in_sequence(self, marker: Marker) -> Bool {
   }
 }
 
+// Returns the marker that the words at `at` are, if they don't only look like one.
 fn marker_at(words: [Word], at: Size, current: read Block?, history: History) -> Marker? {
   // One line may have two, as in "4.1 (a) The Contractor".
   follows_marker =
     current is some(block) and block.text.is_empty() and key_at(words, at) is "(" | ".1"
   if not words[at].token.starts_line() and not follows_marker { return none }
 
-  // "(bb)" may be either kind, and "## 2.5A Waste" would pass for a heading with no number.
-  plain = if read_marker(words[at..]) is some(marker) {
-    accept(words, at, marker, current, history)
-  } else {
-    none
-  }
+  // The ordinary reading wins for "(bb)", but not if it takes "## 2.5A Waste" for a heading with no
+  // number.
+  ordinary = ordinary_marker_at(words, at, current, history)
+  if ordinary is some(marker) and not marker.label.is_empty() { return marker }
+  inserted_marker_at(words, at, current, history) else ordinary
+}
 
-  if plain is some(marker) and not marker.label.is_empty() { return marker }
-  found = read_inserted_marker(words[at..]) else return plain
+fn ordinary_marker_at(words: [Word], at: Size, current: read Block?, history: History) -> Marker? {
+  marker = try read_marker(words[at..])
+  if is_in_sentence(words, at, marker, current, history) { return none }
+
+  match read_bare_number(words, at, marker, current, history) {
+    some(:label) => marker.as_bare_item()
+    some(:quantity) => none
+    none => if is_likely(words, at, marker, current, history) { marker } else { none }
+  }
+}
+
+fn inserted_marker_at(words: [Word], at: Size, current: read Block?, history: History) -> Marker? {
+  found = try read_inserted_marker(words[at..])
 
   // Below the item "2", an inserted "2A" is an item too, and not a clause.
   is_in_bare_list = history.bare_numbers.has(words[at].token.indent)
-  inserted = if is_in_bare_list { found.as_bare_item() else found } else { found }
-  if not history.expects_insertion(inserted) { return plain }
-  accept(words, at, inserted, current, history) else plain
+  marker = if is_in_bare_list { found.as_bare_item() else found } else { found }
+  is_marker = history.expects_insertion(marker)
+    and not is_in_sentence(words, at, marker, current, history)
+    and is_likely(words, at, marker, current, history)
+  if is_marker { marker } else { none }
 }
 
-// Returns the marker that the words at `at` are, if they don't only look like one.
-fn accept(
+// Whether the words around a label show that it's part of a sentence, whatever the layout says.
+fn is_in_sentence(
   words: [Word],
   at: Size,
   marker: Marker,
   current: read Block?,
   history: History,
-) -> Marker? {
-  if is_cross_reference(words, at, marker) { return none }
-  if current is some(block)
+) -> Bool {
+  is_cross_reference(words, at, marker)
+    or (current is some(block)
       and (is_in_inline_list(words, at, marker, block)
-        or rules_on_item(words, at, marker, block, history)) {
-    return none
+        or rules_on_item(words, at, marker, block, history)))
+}
+
+// Whether the layout and the markers so far make this one likely.
+fn is_likely(
+  words: [Word],
+  at: Size,
+  marker: Marker,
+  current: read Block?,
+  history: History,
+) -> Bool {
+  match marker.style {
+    :heading(_) => true
+    :clause_number if marker.label.has('.') => is_likely_clause(words, at, marker, history)
+    :clause_number => is_likely_section(words, at, marker, history)
+    :item(_) => is_likely_item(words, at, marker, current, history)
+  }
+}
+
+// A lone number may be a quantity, as in "5 Tenderers shall attend".
+fn is_likely_section(words: [Word], at: Size, marker: Marker, history: History) -> Bool {
+  text = at + marker.size
+  may_begin_text(words, text)
+    and not (words[text].token.starts_line() and is_mid_phrase(words, at))
+    and (history.is_in_sequence(marker) or (is_set_apart(words, at) and is_title_line(words[at..])))
+}
+
+// The number is like 4.2.
+fn is_likely_clause(words: [Word], at: Size, marker: Marker, history: History) -> Bool {
+  is_apart = is_set_apart(words, at)
+  has_own_text = may_begin_text(words, at + marker.size)
+  if not is_apart and not has_own_text and is_quantity(words, at, marker) { return false }
+
+  at == 0
+    or history.is_in_sequence(marker)
+    or (is_apart
+      and marker.label.cut_last('.').0 == history.clause_number.cut_last('.').0
+      and key_at(words, at - 1) != ":")
+    or (has_own_text and (is_apart or not is_mid_phrase(words, at)))
+}
+
+fn is_likely_item(
+  words: [Word],
+  at: Size,
+  marker: Marker,
+  current: read Block?,
+  history: History,
+) -> Bool {
+  if is_fraction(words, at) {
+    return is_set_apart(words, at) and history.is_in_sequence(marker)
   }
 
-  if current is some(block)
-      and marker.size == 1
-      and read_bare_number(words, at, block, history) is some(bare) {
-    return if bare is :label { marker.as_bare_item() } else { none }
-  }
+  history.is_in_sequence(marker)
+    or is_set_apart(words, at)
+    or follows_subheading(words, at, marker)
+    or (current is some(block)
+      and block.indent == words[at].token.indent
+      and is_near(block, marker))
+}
 
-  is_set_apart = words[at].token.gap is :blank_line or ends_item(words, at)
-  is_capitalized = words.get(at + marker.size) is some(next)
-    and (next.token.is_capitalized or next.key() is "\"" | "'" | "(")
-  is_likely = match marker.style {
-    // A lone number may be a quantity, as in "5 Tenderers shall attend".
-    :clause_number if not marker.label.has('.') => is_capitalized
-      and not (words[at + marker.size].token.starts_line() and is_mid_phrase(words, at))
-      and (history.is_in_sequence(marker) or (is_set_apart and is_title_line(words[at..])))
-    :clause_number if not (is_set_apart or is_capitalized) and is_quantity(words, at, marker) =>
-      false
-    :clause_number => at == 0
-      or history.is_in_sequence(marker)
-      or (is_set_apart
-        and marker.label.cut_last('.').0 == history.clause_number.cut_last('.').0
-        and key_at(words, at - 1) != ":")
-      or (is_capitalized and (is_set_apart or not is_mid_phrase(words, at)))
-    :item(_) if is_fraction(words, at) and not (is_set_apart and history.is_in_sequence(marker)) =>
-      false
-    :heading(_) | :item(_) => history.is_in_sequence(marker)
-      or is_set_apart
-      or follows_subheading(words, at, marker)
-      or (current is some(block)
-        and block.indent == words[at].token.indent
-        and is_near(block, marker))
-  }
+fn is_set_apart(words: [Word], at: Size) -> Bool {
+  words[at].token.gap is :blank_line or ends_item(words, at)
+}
 
-  if is_likely { marker } else { none }
+// Whether the word at `at` could be the first of a clause's title or sentence.
+fn may_begin_text(words: [Word], at: Size) -> Bool {
+  words.get(at) is some(word) and (word.token.is_capitalized or word.key() is "\"" | "'" | "(")
 }
 
 // As "(b) is waived" does, after a list that has had its (b).
