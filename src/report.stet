@@ -4,6 +4,7 @@ import format
 import json { Json }
 import printf
 import ./checklist { Checklist }
+import ./columns { Column, plain_columns, titles }
 import ./entries { Entry }
 import ./omissions { Omission }
 import ./selection { Selection }
@@ -207,50 +208,46 @@ fn printable(text: Str) -> Text {
   text.split('\t').map(part => printf.replace_control_chars(part)).join("\t")
 }
 
-pub const columns: List<Text> = [
-  "Id", "Kind", "Clause", "Heading", "Who", "Statement", "Conditions", "Exceptions", "Check",
-  "Source", "Response",
-]
-
-// Excel needs the byte-order mark. A cell with several values has a line for each.
+// Excel needs the byte-order mark.
 fn as_csv(checklist: Checklist, selection: Selection) -> Text {
   var writer = csv.Writer.for_people(',')
-  writer.write_row(columns)
+  writer.write_row(titles(plain_columns))
   for kind in Kind.all {
     for Numbered { id, entry } in shown(checklist, kind, selection) {
-      writer.write_row([
-        id,
-        kind.name,
-        clause_cell(entry.clause),
-        cell(entry.headings),
-        cell(entry.parties),
-        printable(entry.statement),
-        cell(entry.conditions),
-        cell(entry.exceptions),
-        cell(entry.flags.map(flag => flag.message())),
-        cell(entry.source.map(quotation => quotation.cited())),
-        "",
-      ])
+      writer.write_row(plain_columns.map(column => entry_cell(id, entry, column)))
     }
   }
 
   for omission in checklist.passed_over {
-    writer.write_row([
-      "",
-      "passed over",
-      "",
-      "",
-      "",
-      "",
-      "",
-      "",
-      printable(omission.reason),
-      printable(omission.context.cited()),
-      "",
-    ])
+    writer.write_row(plain_columns.map(column => omission_cell(omission, column)))
   }
 
   "\u{feff}{writer.take_text()}"
+}
+
+fn entry_cell(id: Str, entry: Entry, column: Column) -> Text {
+  match column {
+    :id => id
+    :kind => entry.kind.name
+    :clause => clause_cell(entry.clause)
+    :heading => cell(entry.headings)
+    :who => cell(entry.parties)
+    :statement => printable(entry.statement)
+    :conditions => cell(entry.conditions)
+    :exceptions => cell(entry.exceptions)
+    :check => cell(entry.flags.map(flag => flag.message()))
+    :source => cell(entry.source.map(quotation => quotation.cited()))
+    :response | :change | :earlier_clause | :earlier_statement | :earlier_response => ""
+  }
+}
+
+fn omission_cell(omission: Omission, column: Column) -> Text {
+  match column {
+    :kind => "passed over"
+    :check => printable(omission.reason)
+    :source => printable(omission.context.cited())
+    else => ""
+  }
 }
 
 // A spreadsheet would show a bare 4.10 as 4.1.
@@ -258,6 +255,7 @@ fn clause_cell(reference: Str) -> Text {
   if reference.get(0) is some('0'..='9') { "clause {reference}" } else { reference }
 }
 
+// A cell with several values has a line for each.
 fn cell(values: [Text]) -> Text { values.map(value => printable(value)).join("\n") }
 
 data JsonEntry { id: Text, entry: format.Flat<Entry> }

@@ -2,7 +2,7 @@
 // Cells are held as the file has them, with any apostrophe that guards against a formula.
 import csv
 import unicode
-import ./report { columns }
+import ./columns { Column, plain_columns, titles }
 
 // The ten cells that are made from the tender.
 pub data Listing {
@@ -52,10 +52,6 @@ pub fn Problem.message(self) -> Text {
   }
 }
 
-const change_columns: List<Text> = [
-  "Change", "Earlier clause", "Earlier statement", "Earlier response",
-]
-
 pub fn is_blank(cell: Str) -> Bool { unicode.trim(cell).is_empty() }
 
 pub fn read(text: Str) -> Sheet {
@@ -85,17 +81,18 @@ fn next_row(edit reader: csv.Reader) -> Bool {
   }
 }
 
-// Where a file has each column. `known` is in the order that they're written.
+// Where a file has each column. `known` has an item for each Column.
 type Layout { known: List<Size?>, added: List<Size> }
 
 fn Layout.of(names: [Text]) -> Layout {
-  missing = columns.filter(name => not names.has(name))
+  needed = titles(plain_columns)
+  missing = needed.filter(name => not names.has(name))
   if not missing.is_empty() { fail Problem.missing_columns(missing) }
-  for name in columns {
+  for name in needed {
     if names.count(each => each == name) > 1 { fail Problem.repeated_column(name) }
   }
 
-  known: List<Size?> = (columns + change_columns).map(name => names.find(name))
+  known: List<Size?> = titles(Column.all).map(name => names.find(name))
   var added = List<Size>()
   for at in 0..names.size {
     if not known.has(at) { added.push(at) }
@@ -105,47 +102,31 @@ fn Layout.of(names: [Text]) -> Layout {
 }
 
 fn Layout.row(self, cells: [Text]) -> Row {
-  [
-    id,
-    kind,
-    clause,
-    heading,
-    who,
-    statement,
-    conditions,
-    exceptions,
-    checks,
-    source,
-    response,
-    change,
-    earlier_clause,
-    earlier_statement,
-    earlier_response,
-  ] = @known.map(at => cell_at(cells, at)) else panic("a layout has every known column")
-
   Row {
     listing: Listing {
-      id,
-      kind,
-      clause,
-      heading,
-      who,
-      statement,
-      conditions,
-      exceptions,
-      checks,
-      source,
+      id: @cell(cells, :id),
+      kind: @cell(cells, :kind),
+      clause: @cell(cells, :clause),
+      heading: @cell(cells, :heading),
+      who: @cell(cells, :who),
+      statement: @cell(cells, :statement),
+      conditions: @cell(cells, :conditions),
+      exceptions: @cell(cells, :exceptions),
+      checks: @cell(cells, :check),
+      source: @cell(cells, :source),
     },
-    response,
-    change,
+    response: @cell(cells, :response),
+    change: @cell(cells, :change),
     earlier: Earlier {
-      clause: earlier_clause,
-      statement: earlier_statement,
-      response: earlier_response,
+      clause: @cell(cells, :earlier_clause),
+      statement: @cell(cells, :earlier_statement),
+      response: @cell(cells, :earlier_response),
     },
     added: @added.map(at => cell_at(cells, at)),
   }
 }
+
+fn Layout.cell(self, cells: [Text], column: Column) -> Text { cell_at(cells, @known[Int(column)]) }
 
 // A first checklist has no columns for changes, and Excel may leave off a row's last empty cells.
 fn cell_at(cells: [Text], column: Size?) -> Text {
@@ -153,32 +134,31 @@ fn cell_at(cells: [Text], column: Size?) -> Text {
 }
 
 pub fn write(sheet: Sheet) -> Text {
-  var text = "\u{feff}{row_text(columns + change_columns + sheet.added_columns)}"
+  var text = "\u{feff}{row_text(titles(Column.all) + sheet.added_columns)}"
   for row in sheet.rows { text.add(row_text(row.cells())) }
   text
 }
 
-fn Row.cells(self) -> List<Text> {
-  Listing { id, kind, clause, heading, who, statement, conditions, exceptions, checks, source } =
-    @listing
-  known: List<Text> = [
-    id,
-    kind,
-    clause,
-    heading,
-    who,
-    statement,
-    conditions,
-    exceptions,
-    checks,
-    source,
-    @response,
-    @change,
-    @earlier.clause,
-    @earlier.statement,
-    @earlier.response,
-  ]
-  known + @added
+fn Row.cells(self) -> List<Text> { Column.all.map(column => @cell(column)) + @added }
+
+fn Row.cell(self, column: Column) -> Text {
+  match column {
+    :id => @listing.id
+    :kind => @listing.kind
+    :clause => @listing.clause
+    :heading => @listing.heading
+    :who => @listing.who
+    :statement => @listing.statement
+    :conditions => @listing.conditions
+    :exceptions => @listing.exceptions
+    :check => @listing.checks
+    :source => @listing.source
+    :response => @response
+    :change => @change
+    :earlier_clause => @earlier.clause
+    :earlier_statement => @earlier.statement
+    :earlier_response => @earlier.response
+  }
 }
 
 // Each guard is taken off for the writer to put back, so that they never pile up. That also takes

@@ -22,10 +22,9 @@ test "empty rows are skipped, and a row may stop short or end with empty cells" 
 }
 
 test "each of the eleven columns is needed, just once" {
-  name = columns[each(0..11)]
-  expect read(columns.filter(other => other != name).join(",")) fails Problem.missing_columns([
-    name,
-  ])
+  names = header.split(',').map(name => "{name}")
+  name = names[each(0..11)]
+  expect read(names.filter(other => other != name).join(",")) fails Problem.missing_columns([name])
   expect read("{header},{name}") fails Problem.repeated_column(name)
 }
 
