@@ -1,4 +1,4 @@
-// The columns of a CSV checklist, in the order that they're written.
+// The columns of a CSV checklist, in the order that they're written, and the fixed words in them.
 
 // Every checklist has the plain ones, and --previous adds the rest.
 pub table Column    | title: Str          | is_plain: Bool {
@@ -22,3 +22,10 @@ pub table Column    | title: Str          | is_plain: Bool {
 pub const plain_columns: List<Column> = Column.all.filter(column => column.is_plain)
 
 pub fn titles(chosen: [Column]) -> List<Text> { chosen.map(column => "{column.title}") }
+
+// The Kind of a row that's no entry.
+pub const passed_over_kind = "passed over"
+
+// What the program writes under Change. The user may write anything else there, so a row keeps the
+// text.
+pub type Change = new | changed | moved | unchanged | withdrawn

@@ -22,9 +22,7 @@ table Step                 | pairs_twins: Bool {
 
 // Passed-over rows have a step to themselves.
 fn Step.applies_to(self, row: Row) -> Bool {
-  not row.is_note()
-    and not row.is_withdrawn()
-    and (row.listing.kind == "passed over") == (self is :quoted_words)
+  not row.is_note() and not row.is_withdrawn() and row.is_passed_over() == (self is :quoted_words)
 }
 
 fn Step.key(self, listing: Listing) -> List<Text> {
@@ -81,6 +79,7 @@ fn Pairs.link(edit self, from: Size, to: Size) {
   @of_today[to] = from
 }
 
+// This spells the cells out, so that a slip in the code's names for them can't change it too.
 pub spec fn may_pair(from: Row, to: Row) -> Bool {
   not from.is_note()
     and from.change != "withdrawn"

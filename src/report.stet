@@ -4,7 +4,7 @@ import format
 import json { Json }
 import printf
 import ./checklist { Checklist }
-import ./columns { Column, plain_columns, titles }
+import ./columns { Column, passed_over_kind, plain_columns, titles }
 import ./entries { Entry }
 import ./omissions { Omission }
 import ./selection { Selection }
@@ -243,7 +243,7 @@ fn entry_cell(id: Str, entry: Entry, column: Column) -> Text {
 
 fn omission_cell(omission: Omission, column: Column) -> Text {
   match column {
-    :kind => "passed over"
+    :kind => passed_over_kind
     :check => printable(omission.reason)
     :source => printable(omission.context.cited())
     else => ""

@@ -1,4 +1,5 @@
 // Carries the responses in an earlier checklist over to the checklist of a revised tender.
+import ./columns { Change }
 import ./flags { Concern }
 import ./pairing { comparable, pair, points_back }
 import ./sheet { Earlier, Listing, Row, Sheet, is_blank }
@@ -40,7 +41,7 @@ pub fn carry_over(earlier: Sheet, today: [Row]) -> Sheet {
       some(from) => carried(earlier.rows[from], row.listing)
       none => Row {
         listing: row.listing,
-        change: "new",
+        change: Change.new.name,
         added: earlier.added_columns.map(_ => Text.new()),
       }
     })
@@ -125,20 +126,25 @@ fn carried(from: Row, listing: Listing) -> Row {
   row = Row { listing, added: from.added }
   was = from.listing
   if awaits_new_response(from) {
-    Row { ..row, change: "changed", earlier: from.earlier }
+    Row { ..row, change: Change.changed.name, earlier: from.earlier }
   } else if not is_same_demand(was, listing) {
     earlier = Earlier { clause: was.clause, statement: was.statement, response: from.response }
-    Row { ..row, change: "changed", earlier }
+    Row { ..row, change: Change.changed.name, earlier }
   } else if not is_same(was.clause, listing.clause) or not is_same(was.heading, listing.heading) {
-    Row { ..row, response: from.response, change: "moved", earlier: Earlier { clause: was.clause } }
+    Row {
+      ..row,
+      response: from.response,
+      change: Change.moved.name,
+      earlier: Earlier { clause: was.clause },
+    }
   } else {
-    Row { ..row, response: from.response, change: "unchanged" }
+    Row { ..row, response: from.response, change: Change.unchanged.name }
   }
 }
 
 // An Earlier response mustn't be lost just because the row's Change was edited.
 fn awaits_new_response(row: Row) -> Bool {
-  is_blank(row.response) and (row.change == "changed" or not is_blank(row.earlier.response))
+  is_blank(row.response) and (row.is_marked(:changed) or not is_blank(row.earlier.response))
 }
 
 fn is_same(a: Str, b: Str) -> Bool { comparable(a) == comparable(b) }
@@ -169,7 +175,7 @@ fn may_also_apply(checks: Str) -> List<Text> {
 
 fn left_over(row: Row) -> Row {
   if row.is_note() { return row }
-  Row { ..row, listing: Listing { ..row.listing, id: "" }, change: "withdrawn" }
+  Row { ..row, listing: Listing { ..row.listing, id: "" }, change: Change.withdrawn.name }
 }
 
 // The rest is the proof that no response is lost or repeated.

@@ -2,7 +2,7 @@
 // Cells are held as the file has them, with any apostrophe that guards against a formula.
 import csv
 import unicode
-import ./columns { Column, plain_columns, titles }
+import ./columns { Change, Column, passed_over_kind, plain_columns, titles }
 
 // The ten cells that are made from the tender.
 pub data Listing {
@@ -31,7 +31,11 @@ pub data Row {
 
 pub fn Row.is_note(self) -> Bool { is_blank(@listing.source) }
 
-pub fn Row.is_withdrawn(self) -> Bool { @change == "withdrawn" }
+pub fn Row.is_passed_over(self) -> Bool { @listing.kind == passed_over_kind }
+
+pub fn Row.is_marked(self, change: Change) -> Bool { @change == change.name }
+
+pub fn Row.is_withdrawn(self) -> Bool { @is_marked(:withdrawn) }
 
 pub data Sheet { added_columns: List<Text>, rows: List<Row> }
 
