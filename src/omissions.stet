@@ -31,8 +31,8 @@ pub fn find_omissions(tender: Tender, is_used: [Bool]) -> List<Omission> {
   }
 
   // The "shall" of "Item (d) shall not apply" is listed with its sentence, and not again.
-  limits = stray_limits(tender, is_used)
-  var omissions = copy limits
+  passages = omitted_passages(tender, is_used)
+  var omissions = copy passages
   unused = unused_obligations(tender.words, is_used)
   for at, index in unused {
     invariant every done in unused[..at] {
@@ -41,12 +41,12 @@ pub fn find_omissions(tender: Tender, is_used: [Bool]) -> List<Omission> {
     }
 
     word = tender.words[index]
-    if not (word.is_obligation() and is_within_one(limits, word)) {
+    if not (word.is_obligation() and is_within_one(passages, word)) {
       omissions.push(omitted_word(tender, index))
     }
   }
 
-  omissions.append(lost_items(tender, is_used, limits))
+  omissions.append(lost_items(tender, is_used, passages))
   omissions.sort_by_int(omission => omission.context.start)
   omissions
 }
@@ -153,7 +153,8 @@ fn omitted_word(tender: Tender, index: Size) -> Omission {
   }
 }
 
-fn stray_limits(tender: Tender, is_used: [Bool]) -> List<Omission> {
+// Returns the riders, the placeholders and the names of items that are passed over.
+fn omitted_passages(tender: Tender, is_used: [Bool]) -> List<Omission> {
   claim every omission in result { is_exact(tender.source, omission.context) }
   claim every part in tender.parts {
     every passage in part.passages {
@@ -164,7 +165,7 @@ fn stray_limits(tender: Tender, is_used: [Bool]) -> List<Omission> {
   var omissions = List<Omission>()
   for part in tender.parts {
     for passage in part.passages {
-      if omitted_limit(tender, passage, is_used) is some(omission) { omissions.push(omission) }
+      if omitted_passage(tender, passage, is_used) is some(omission) { omissions.push(omission) }
     }
   }
 
@@ -173,13 +174,13 @@ fn stray_limits(tender: Tender, is_used: [Bool]) -> List<Omission> {
   omissions
 }
 
-fn omitted_limit(tender: Tender, passage: Passage, is_used: [Bool]) -> Omission? {
+fn omitted_passage(tender: Tender, passage: Passage, is_used: [Bool]) -> Omission? {
   claim if result is some(omission) { is_exact(tender.source, omission.context) }
   claim if is_stray(tender.words, passage, is_used) {
     result is some(omission) and starts_in(omission.context.start, tender.words, passage.span)
   }
 
-  at = try (stray_limit(tender.words, passage, is_used)
+  at = try (unused_passage(tender.words, passage, is_used)
     else stray_name(tender.words, tender.item_numbers, passage, is_used))
   Omission {
     reason: if passage.purpose is :placeholder {
@@ -195,7 +196,7 @@ fn omitted_limit(tender: Tender, passage: Passage, is_used: [Bool]) -> Omission?
 
 // Returns a word on the line to quote, if a passage is in no entry, and is a rider or a
 // placeholder, or says that something is not required or doesn't apply.
-fn stray_limit(words: [Word], passage: Passage, is_used: [Bool]) -> Size? {
+fn unused_passage(words: [Word], passage: Passage, is_used: [Bool]) -> Size? {
   claim if result is some(at) { passage.span.is_empty() or passage.span.has(at) }
 
   span = passage.span
