@@ -123,6 +123,8 @@ fn read_clause_number(words: [Word], form: Form) -> Marker? {
   start = if key_at(words, 0) is "clause" | "section" | "article" { 1 } else { 0 }
   label = try Label.of(try words.get(start), form)
   number = label.stem
+  if number.bytes.last() is not some('0'..='9') { return none }
+
   digits = if number.has('.') and number[0].is_letter() {
     number[1..].trim_prefix(".")
   } else {

@@ -202,8 +202,8 @@ fn Builder.add_prose(
   }
 
   part = @add_sentence(words, sentence, walk.here())
-  text = within(words, without_ending(words, sentence.span))
-  may_be_demand = walk.anchor.is_item or has_obligation(text)
+  may_be_demand =
+    walk.anchor.is_item or has_obligation(within(words, without_ending(words, sentence.span)))
   walk.previous = if may_be_demand { part } else { none }
 }
 
