@@ -1,8 +1,15 @@
 # obligations
 
-Turns a tender into a checklist of duties, prohibitions and permissions. Each entry is a statement
-that stands alone: it carries down who must act, and the negatives, conditions and exceptions of the
-lists above it. It cites its clause, and quotes the words that it was made from by line and column.
+This command is for a firm that has to answer every demand in a tender. It turns the tender into a
+checklist of duties, prohibitions and permissions. Each entry is a statement that stands alone,
+because it carries down who must act, and the negatives, conditions and exceptions of the lists above
+it. It cites its clause, and quotes the words that it was made from by line and column.
+
+It reads English by rules of thumb, so the checklist helps a reader and doesn't replace one.
+
+## Running it
+Run these commands from the top of the project. The program takes a tender, a list of parties and a
+list of obligation words, and examples/ has a sample of each.
 
     stet build
     tmp/main examples/tender.txt --parties examples/parties.txt --words examples/words.txt
@@ -31,9 +38,134 @@ It gives four duties, none of them for cyclists, and this prohibition:
                    22:14 "not use a breaker"
                    24:5 "except where the Engineer agrees otherwise in writing"
 
-Add `--format csv` for a spreadsheet with an empty Response column, or `--format json` for other
-programs. It exits with 0 once the checklist is printed, even if entries are flagged, with 2 for bad
-options or input, and with 3 if the output couldn't be written.
+To see only the demands that fall on you, give `--only` once for each of your parties:
+
+    tmp/main examples/tender.txt -p examples/parties.txt -w examples/words.txt --only Tenderer --only Contractor
+
+To answer in a spreadsheet, give `--format csv`, which has an empty Response column. For other
+programs there is `--format json`.
+
+    tmp/main examples/tender.txt -p examples/parties.txt -w examples/words.txt --format csv > tmp/checklist-1.csv
+
+Fill in Response, and save the file as CSV in UTF-8, with commas. When the tender is revised,
+`--previous` carries your responses over and marks what has changed:
+
+    tmp/main examples/revised-tender.txt -p examples/parties.txt -w examples/words.txt --format csv --previous tmp/checklist-1.csv > tmp/checklist-2.csv
+
+Answer the rows that are `new` or `changed`. Next time, checklist-2.csv is the earlier file. **Never
+send the output over the earlier file.** The shell empties it before the command can read it, and
+your responses are gone.
+
+The command exits with 0 once the checklist is printed, even if entries are flagged. It prints no
+checklist and exits with 2 if an option or a file is bad, and it exits with 3 if the output couldn't
+be written.
+
+## What's proved, and what's only tested
+The proofs hold for every tender and every pair of lists, whenever the program finishes. But they
+start from how it has read the English, and **that reading is only tested.** It has these steps:
+- The program splits the text into words, pairs quotation marks, and gives each word its role, such
+  as obligation word, negative or condition.
+- It finds the lists, with their labels, placeholders and lead-ins, and where each sentence and each
+  demand ends. It takes a clause's opening words down to its subclauses.
+- It finds subheadings and page headers, the items under them and the flags that they raise.
+- It decides who must act.
+- It decides when to flag "Holds another demand", "May be an alternative", "List without bullets" or
+  an exception in a list's last item.
+
+A slip in any of them can lose a demand or change its meaning, with no flag. [Where it can mislead
+you](#where-it-can-mislead-you) gives the worst that are known.
+
+These things are proved of the whole checklist, before `--only` leaves anything out:
+- Each obligation word that's recognized is quoted in an entry or under `PASSED OVER`. So is at
+  least a word of each item that's found under a demand, and of each sentence that's read as a
+  condition or an exception of another.
+- Each demand that's found has an entry that quotes its words, and there are no other entries.
+- An entry names a party or is flagged as unclear.
+- A quotation is exactly the tender's bytes at its offsets. Its line and column, and the clause's
+  reference, are only tested.
+- The rules for "save" and definitions are always applied, and set aside no word but a "save" or an
+  obligation word.
+- Without `--only`, the text has every entry, in the section for its kind, with its clause,
+  statement, parties and quotations, and a labelled line for each condition, exception and flag. The
+  CSV and JSON, and that replacing control characters changes nothing else, are only tested.
+
+These things are proved of each entry:
+- Its statement keeps each negative, and the first word of each condition and exception, from the
+  demands that lead into the lists above it, and from their closing words up to any new demand. That
+  it keeps the rest of those words, and their order and punctuation, are only tested.
+- If any other condition or exception above it is left out, the entry is flagged.
+- It's read from its own item and all that's found to govern that item, and from nothing else.
+- Each condition or exception that its statement has to keep is on a `Condition` or `Exception` line,
+  as its first word decides. A condition inside an exception isn't listed again. Where each one ends
+  is only tested.
+- A sentence that's added to it, such as "This does not apply on Sundays", is in its statement, and
+  on a `Condition` or `Exception` line if it's one of those.
+
+An entry's kind goes by its main obligation word, and not by any second one. This is proved of it:
+- A listed ban is a prohibition, unless a negative is put inside it.
+- A demand is never a duty if "not" or "never" comes straight after that word, or its subject begins
+  with a negative. It's then a permission only if it has words such as "be required", "be liable" or
+  "have to".
+- Two negatives that are found make a prohibition.
+
+Finding the subject, finding negatives in other places, and telling "shall not be liable" from "must
+not be liable" are only tested. So is that a duty or a permission isn't taken for a prohibition.
+
+These things are proved of definitions, named items and "save":
+- Only an obligation word makes a demand, and never one between paired quotation marks.
+- Nor does one in the rest of a sentence after `"Works" means`, or in a line that's found to be in a
+  list of definitions. The proof leaves out a definition that has a bracket before it, or a semicolon
+  before any list of its own. Those, and other ways of defining a term, are only tested.
+- A sentence such as "Items (a) and (b) are not required" is added to all the clauses that it's found
+  to name and no others, or else to none. If a number fits several clauses, they may get it as a
+  flag. Reading the names and looking them up are only tested.
+- Outside a definition, a name such as "item (b)" or "clause 3.1(b)" is passed over, unless its
+  sentence was added in that way or it's among a demand's own words. A list's closing words aren't a
+  demand's own. Other names, such as "item (ii)", and an exception that names an item in the middle
+  of a demand, are only tested.
+- In a sentence that ends like "shall save on fuel.", "save" is the verb. Straight before a
+  condition that begins with two plain words, as in "save during frost dig", a "save" that was
+  taken for an exception stays one. Its other uses are only tested.
+
+These things are proved of `--previous`, between reading the rows and writing them or applying
+`--only`:
+- Today's rows come first and in order, and their first ten cells are left alone.
+- No response is lost or repeated. Each is there as many times as it was, as a Response or an
+  Earlier response, except that an Earlier response may go from a row that has a Response.
+- A Response in one of today's rows was the Response of an earlier row with the same Kind, Statement
+  and "May also apply" words, and both or neither have "May be an alternative". A row that's paired
+  with such a row keeps its Response. Picking those flags out of Check, and ignoring leading
+  apostrophes and line endings when cells are compared, are only tested.
+- A row that's read as a note or is marked `withdrawn` never pairs, and a passed-over row pairs only
+  with another. That no row is paired twice is checked on every call.
+
+Which rows pair, the Change column, the Earlier clause and statement, the added columns, and reading
+and writing the CSV are only tested. So is that a change to a demand shows in its row. If it doesn't,
+the old Response stays.
+
+These things are proved of `--only`:
+- An entry is selected if its Who has a chosen party or is unclear, or it's flagged "Holds another
+  demand", and otherwise it isn't. But the party or that flag can be missed, so **it isn't proved
+  that every demand on you is shown.** Looking a name up in the parties list is only tested.
+- The text has each selected entry in the same words as without the option, Id and all, and all
+  that's passed over. That it has no other entry, its counts, and the CSV and JSON are only tested.
+- With `--previous`, leaving rows out loses no response, drops no row that has anything in a column
+  of your own, and changes no row. A row with a selected entry's Id stays. That each row has its
+  entry's Id and its own columns' cells, and that the other parties' rows do go, are only tested.
+
+The tests are examples, models of three-level lists, lists with subheadings and lists of definitions
+in several layouts, every combination of some bans, releases, exceptions, headers and layouts, lists
+compared with and without subheadings, jumbled text, and a tender of 2,000 pages. Tenders are also
+compared with other labels, with and without an abbreviation's full stop or a placeholder, and with
+a second lead-in on its own line. The CSV's flags are compared with the text's, for every kind.
+Pairing is compared with a slow model, and generated tenders are taken through several revisions,
+with responses and sorting in between. Each format with `--only` is compared with the same one
+without it, on generated checklists. `stet prove` checks the proofs, and `stet test --scripts` runs
+the tests.
+
+## Where it can mislead you
+A demand that has no listed word, such as "Provide a crane", isn't found, and tables aren't
+understood.
 
 ## Input
 - **The tender** is English plain text or Markdown in UTF-8, or `-` for standard input. Clauses may
@@ -46,10 +178,8 @@ options or input, and with 3 if the output couldn't be written.
 In both lists, case doesn't matter and `#` begins a comment line.
 
 ## Only the demands that fall on you
-`--only NAME` chooses a party by any of its names in the parties list, in any case. Give it once for
-each party. If a name isn't listed, nothing is printed and the command exits with 2.
-
-    tmp/main tender.txt -p parties.txt -w words.txt --only Tenderer --only Contractor
+`--only NAME` chooses a party by any of its names in the parties list, in any case. A name that isn't
+listed is refused.
 
 In every format, an entry is left out if its Who names only other parties, unless it's flagged
 "Holds another demand". Entries with an unclear subject stay, and so does all that's passed over.
@@ -61,20 +191,12 @@ wear boots" needs the Subcontractor to be chosen too. And "The Employer may char
 for delay" is left out unless the Employer is chosen.
 
 ## When the tender is revised
-`--previous` carries your responses over from an earlier CSV checklist. It needs `--format csv`.
-
-    tmp/main tender-1.txt -p parties.txt -w words.txt --format csv > checklist-1.csv
-    # Fill in Response, and save it as CSV in UTF-8, with commas.
-    tmp/main tender-2.txt -p parties.txt -w words.txt --format csv --previous checklist-1.csv > checklist-2.csv
-    # Answer the rows that are new or changed. Next time, checklist-2.csv is the earlier file.
-
-**Never send the output over the earlier file.** The shell empties it before the command can read
-it, and your responses are gone. Give each revision a new name.
+`--previous` takes an earlier CSV checklist, and needs `--format csv`.
 
 You may sort the rows, reorder the columns and add your own, whose cells follow their row. A row
 with no Source is a note, and is kept at the end. Don't edit Change or the first ten columns, which
-are compared and then written afresh. If the file isn't CSV in UTF-8, or lacks or repeats one of the
-eleven columns, nothing is printed and the command exits with 2.
+are compared and then written afresh. The file is refused if it isn't CSV in UTF-8, or lacks or repeats
+one of the eleven columns.
 
 | Change | means | Response | Earlier clause, statement and response |
 |-|-|-|-|
@@ -113,8 +235,7 @@ Only what's in a row is compared, so these are the limits:
   another that had its number. So read the Earlier statement before you reuse a response.
 
 ## What to check by hand
-English is read by rules of thumb, so the checklist helps a reader and doesn't replace one. A demand
-that has no listed word, such as "Provide a crane", isn't found, and tables aren't understood.
+An entry is flagged where the program is unsure of it.
 
 | A `CHECK:` line says | when |
 |-|-|
@@ -134,6 +255,8 @@ placeholders, such as "reserved", are taken for demands.
 
 A `Condition` or `Exception` line can stop short at a comma, as "unless the Employer" does in "shall
 dig, unless the Employer, acting reasonably, objects". The statement has all of it.
+
+## How a tender is read
 
 ### An exception in the last item
 In "(a) sweep; and (b) post a guard, except on Saturdays, Sundays and bank holidays", the exception
@@ -341,104 +464,18 @@ a line that begins with a quoted term is a definition too, with no need for a ve
 - A term with no quotation marks, a table drawn with `|`, and a title such as "Glossary" or
   "Interpretation" aren't recognized. Nor is a term with a space after its opening quotation mark.
 
-## What's proved, and what's only tested
-The proofs hold for every tender and every pair of lists, whenever the program finishes. But they
-start from how it has read the English, and **that reading is only tested:**
-- Splitting the text into words, pairing quotation marks, and giving each word its role, such as
-  obligation word, negative or condition. "May" that's taken for the month is no obligation word,
-  and the "not" of "not later than" is no negative.
-- Finding the lists, their labels, placeholders and lead-ins, and where each sentence and each
-  demand ends. If a sentence is ended too soon, or a label isn't seen, the rest can be missing from
-  the checklist, with no flag. That a clause's opening words reach its subclauses is only tested
-  too.
-- Deciding who must act. An entry can name the wrong party, or leave one out, with no flag.
-- When to flag "Holds another demand", "May be an alternative", "List without bullets" or an
-  exception in a list's last item.
-- Finding subheadings and page headers, the items under them and the flags that they raise, and that
-  a subheading leaves an item's entries the same.
+## Finding your way in the code
+The modules in src/ come in these stages, and none imports a later stage. tender.stet runs the first
+four over a whole tender, so it's the place to start.
 
-Proved of the whole checklist, before `--only` leaves anything out:
-- Each obligation word that's recognized is quoted in an entry or under `PASSED OVER`. So is at
-  least a word of each item that's found under a demand, and of each sentence that's read as a
-  condition or an exception of another.
-- Each demand that's found has an entry that quotes its words, and there are no other entries.
-- An entry names a party or is flagged as unclear.
-- A quotation is exactly the tender's bytes at its offsets. Its line and column, and the clause's
-  reference, are only tested.
-- The rules for "save" and definitions are always applied, and set aside no word but a "save" or an
-  obligation word.
-- Without `--only`, the text has every entry, in the section for its kind, with its clause,
-  statement, parties and quotations, and a labelled line for each condition, exception and flag. The
-  CSV and JSON, and that replacing control characters changes nothing else, are only tested.
+| Stage | Its main modules |
+|-|-|
+| 1. The text is split into words, and each gets a role. | tokens, vocabulary, words, cues |
+| 2. The rules for a label or a sentence are given, for later stages to use. | markers, riders, sentences, leads, reading, demands, subjects, scope, force, actors, wording |
+| 3. The layout becomes a tree of clauses. | blocks, outline, lead_ins, inline_lists, saving, glossary, definitions |
+| 4. The clauses become a tree of parts, which says what governs what. | endings, listed_items, structure, tender |
+| 5. Each path through that tree becomes entries. | entries, omissions, checklist, selection |
+| 6. The checklist is written, or compared with an earlier one. | columns, report, sheet, pairing, revision, main |
 
-Proved of each entry:
-- Its statement keeps each negative, and the first word of each condition and exception, from the
-  demands that lead into the lists above it, and from their closing words up to any new demand. That
-  it keeps the rest of those words, and their order and punctuation, are only tested.
-- If any other condition or exception above it is left out, the entry is flagged.
-- It's read from its own item and all that's found to govern that item, and from nothing else.
-- Each condition or exception that its statement has to keep is on a `Condition` or `Exception` line,
-  as its first word decides. A condition inside an exception isn't listed again. Where each one ends
-  is only tested.
-- A sentence that's added to it, such as "This does not apply on Sundays", is in its statement, and
-  on a `Condition` or `Exception` line if it's one of those.
-
-Proved of an entry's kind, which goes by its main obligation word and not by any second one:
-- A listed ban is a prohibition, unless a negative is put inside it.
-- A demand is never a duty if "not" or "never" comes straight after that word, or its subject begins
-  with a negative. It's then a permission only if it has words such as "be required", "be liable" or
-  "have to".
-- Two negatives that are found make a prohibition.
-
-Finding the subject, finding negatives in other places, and telling "shall not be liable" from "must
-not be liable" are only tested. So is that a duty or a permission isn't taken for a prohibition.
-
-Proved of definitions, named items and "save":
-- Only an obligation word makes a demand, and never one between paired quotation marks.
-- Nor does one in the rest of a sentence after `"Works" means`, or in a line that's found to be in a
-  list of definitions. The proof leaves out a definition that has a bracket before it, or a semicolon
-  before any list of its own. Those, and other ways of defining a term, are only tested.
-- A sentence such as "Items (a) and (b) are not required" is added to all the clauses that it's found
-  to name and no others, or else to none. If a number fits several clauses, they may get it as a
-  flag. Reading the names and looking them up are only tested.
-- Outside a definition, a name such as "item (b)" or "clause 3.1(b)" is passed over, unless its
-  sentence was added in that way or it's among a demand's own words. A list's closing words aren't a
-  demand's own. Other names, such as "item (ii)", and an exception that names an item in the middle
-  of a demand, are only tested.
-- In a sentence that ends like "shall save on fuel.", "save" is the verb. Straight before a
-  condition that begins with two plain words, as in "save during frost dig", a "save" that was
-  taken for an exception stays one. Its other uses are only tested.
-
-Proved of `--previous`, between reading the rows and writing them or applying `--only`:
-- Today's rows come first and in order, and their first ten cells are left alone.
-- No response is lost or repeated. Each is there as many times as it was, as a Response or an
-  Earlier response, except that an Earlier response may go from a row that has a Response.
-- A Response in one of today's rows was the Response of an earlier row with the same Kind, Statement
-  and "May also apply" words, and both or neither have "May be an alternative". A row that's paired
-  with such a row keeps its Response. Picking those flags out of Check, and ignoring leading
-  apostrophes and line endings when cells are compared, are only tested.
-- A row that's read as a note or is marked `withdrawn` never pairs, and a passed-over row pairs only
-  with another. That no row is paired twice is checked on every call.
-
-Which rows pair, the Change column, the Earlier clause and statement, the added columns, and reading
-and writing the CSV are only tested. So is that a change to a demand shows in its row. If it doesn't,
-the old Response stays.
-
-Proved of `--only`:
-- An entry is selected if its Who has a chosen party or is unclear, or it's flagged "Holds another
-  demand", and otherwise it isn't. But the party or that flag can be missed, so **it isn't proved
-  that every demand on you is shown.** Looking a name up in the parties list is only tested.
-- The text has each selected entry in the same words as without the option, Id and all, and all
-  that's passed over. That it has no other entry, its counts, and the CSV and JSON are only tested.
-- With `--previous`, leaving rows out loses no response, drops no row that has anything in a column
-  of your own, and changes no row. A row with a selected entry's Id stays. That each row has its
-  entry's Id and its own columns' cells, and that the other parties' rows do go, are only tested.
-
-The tests are examples, models of three-level lists, lists with subheadings and lists of definitions
-in several layouts, every combination of some bans, releases, exceptions, headers and layouts, lists
-compared with and without subheadings, jumbled text, and a tender of 2,000 pages. Tenders are also
-compared with other labels, with and without an abbreviation's full stop or a placeholder, and with
-a second lead-in on its own line. The CSV's flags are compared with the text's, for every kind.
-Pairing is compared with a slow model, and generated tenders are taken through several revisions,
-with responses and sorting in between. Each format with `--only` is compared with the same one
-without it, on generated checklists.
+A module's tests are beside it, and share the helpers in fixtures.tests. The tests in main.tests and
+src/command/ run the whole command, and the scripts in test/ run the built program.
