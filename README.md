@@ -1,11 +1,13 @@
 # obligations
 
 This command is for a firm that has to answer every demand in a tender. It turns the tender into a
-checklist of duties, prohibitions and permissions. Each entry is a statement that stands alone,
-because it carries down who must act, and the negatives, conditions and exceptions of the lists above
-it. It cites its clause, and quotes the words that it was made from by line and column.
+checklist of duties, prohibitions and permissions. Each entry is meant to stand alone, so it carries
+down who must act, and the negatives, conditions and exceptions of the lists above it. It cites its
+clause, and quotes the words that it was made from by line and column.
 
-It reads English by rules of thumb, so the checklist helps a reader and doesn't replace one.
+It reads English by rules of thumb, so the checklist helps a reader and doesn't replace one. **It
+can list a ban as a duty, lose an exception, or hide a duty of yours with `--only`,** so read
+[Where it can mislead you](#where-it-can-mislead-you) before you rely on it.
 
 ## Running it
 Run these commands from the top of the project. The program takes a tender, a list of parties and a
@@ -64,16 +66,17 @@ be written.
 The proofs hold for every tender and every pair of lists, whenever the program finishes. But they
 start from how it has read the English, and **that reading is only tested.** It has these steps:
 - The program splits the text into words, pairs quotation marks, and gives each word its role, such
-  as obligation word, negative or condition.
+  as obligation word, negative or condition. "May" that's taken for the month is no obligation word,
+  and the "not" of "not later than" is no negative.
 - It finds the lists, with their labels, placeholders and lead-ins, and where each sentence and each
   demand ends. It takes a clause's opening words down to its subclauses.
-- It finds subheadings and page headers, the items under them and the flags that they raise.
+- It finds subheadings and page headers, the items under them and the flags that they raise. A
+  subheading is meant to leave an item's entries the same.
 - It decides who must act.
 - It decides when to flag "Holds another demand", "May be an alternative", "List without bullets" or
   an exception in a list's last item.
 
-A slip in any of them can lose a demand or change its meaning, with no flag. [Where it can mislead
-you](#where-it-can-mislead-you) gives the worst that are known.
+A slip in any of them can lose a demand or change its meaning, with no flag.
 
 These things are proved of the whole checklist, before `--only` leaves anything out:
 - Each obligation word that's recognized is quoted in an entry or under `PASSED OVER`. So is at
@@ -95,9 +98,9 @@ These things are proved of each entry:
   it keeps the rest of those words, and their order and punctuation, are only tested.
 - If any other condition or exception above it is left out, the entry is flagged.
 - It's read from its own item and all that's found to govern that item, and from nothing else.
-- Each condition or exception that its statement has to keep is on a `Condition` or `Exception` line,
-  as its first word decides. A condition inside an exception isn't listed again. Where each one ends
-  is only tested.
+- Each condition or exception that its statement has to keep is on a `Condition` or `Exception`
+  line, as its first word decides. A condition inside an exception isn't listed again. Where each
+  one ends is only tested.
 - A sentence that's added to it, such as "This does not apply on Sundays", is in its statement, and
   on a `Condition` or `Exception` line if it's one of those.
 
@@ -114,11 +117,11 @@ not be liable" are only tested. So is that a duty or a permission isn't taken fo
 These things are proved of definitions, named items and "save":
 - Only an obligation word makes a demand, and never one between paired quotation marks.
 - Nor does one in the rest of a sentence after `"Works" means`, or in a line that's found to be in a
-  list of definitions. The proof leaves out a definition that has a bracket before it, or a semicolon
-  before any list of its own. Those, and other ways of defining a term, are only tested.
-- A sentence such as "Items (a) and (b) are not required" is added to all the clauses that it's found
-  to name and no others, or else to none. If a number fits several clauses, they may get it as a
-  flag. Reading the names and looking them up are only tested.
+  list of definitions. The proof leaves out a definition that has a bracket before it, or a
+  semicolon before any list of its own. Those, and other ways of defining a term, are only tested.
+- A sentence such as "Items (a) and (b) are not required" is added to all the clauses that it's
+  found to name and no others, or else to none. If a number fits several clauses, they may get it as
+  a flag. Reading the names and looking them up are only tested.
 - Outside a definition, a name such as "item (b)" or "clause 3.1(b)" is passed over, unless its
   sentence was added in that way or it's among a demand's own words. A list's closing words aren't a
   demand's own. Other names, such as "item (ii)", and an exception that names an item in the middle
@@ -140,8 +143,8 @@ These things are proved of `--previous`, between reading the rows and writing th
   with another. That no row is paired twice is checked on every call.
 
 Which rows pair, the Change column, the Earlier clause and statement, the added columns, and reading
-and writing the CSV are only tested. So is that a change to a demand shows in its row. If it doesn't,
-the old Response stays.
+and writing the CSV are only tested. So is that a change to a demand shows in its row. If it
+doesn't, the old Response stays.
 
 These things are proved of `--only`:
 - An entry is selected if its Who has a chosen party or is unclear, or it's flagged "Holds another
@@ -164,27 +167,91 @@ without it, on generated checklists. `stet prove` checks the proofs, and `stet t
 the tests.
 
 ## Where it can mislead you
-A demand that has no listed word, such as "Provide a crane", isn't found, and tables aren't
-understood.
+These are the worst of the known limits, and the later sections give the rest beside their rules.
+Unless a line says otherwise, nothing is flagged or passed over.
+
+**A ban can be listed as a duty.**
+- Under "shall:", "(b) bury it" is a duty after "(a) neither burn waste; nor".
+- So is a ban after a short label, as in `**Waste:** not burn`, "Waste - not burn" and "Waste. Not
+  burn". A plain "Waste: not burn" is read rightly.
+- Under "shall do the following:", "(b) not use the crane" is a duty. So is any demand whose
+  negative comes after another verb, as in "shall take care not to …" and "shall ensure that staff
+  do not …", and so is "shall avoid …". The statement does have those words.
+
+**`--only` can hide a duty of yours,** because the entry's Who leaves you out.
+- The entry names only the other party in "The Employer & the Contractor shall", "The Employer, and
+  the Contractor, shall", "The Engineer, jointly with the Contractor, shall" and "The Project
+  Manager of the Contractor shall".
+- It does so too if a condition comes inside the subject, as in "The Contractor and, where
+  applicable, its Subcontractors shall" and "The Contractor, after consulting the Engineer, the
+  Employer and the Subcontractor, shall".
+- Your duty stays inside the other party's entry in "…, which shall be made good by the Contractor",
+  "…, as shall the Contractor" and "The Employer shall provide water, and the Contractor
+  electricity".
+- A passive duty can go to the wrong party, as [Passives](#passives) explains.
+
+**A wrapped line can change a demand,** if the next line begins like a marker or a block quote.
+- "The Tenderer shall sign Annex" above "A. The Employer may keep it" makes one entry, which is the
+  Employer's.
+- "Shall comply with Specification" above "7.3 Earthworks, except in the yard" loses that line, and
+  7.3 is taken for a clause.
+- A line that begins ">= 20 m/s", "> DN300" or "- 5 °C" loses its first sign.
+
+**An exception or a condition below a list can be lost.**
+- That happens to a paragraph in brackets, such as "(Unless the Engineer agrees.)", and to "Note:
+  except in an emergency." or a Markdown footnote.
+- It also happens to the sentences "Neither applies in an emergency." and "In each case, only if the
+  Engineer agrees."
+
+**A slip in the list of words silently loses demands.** Only commas divide the words, and a comment
+needs a line of its own. So `duty: shall; must` and `duty: "shall", "must"` find nothing, and
+`duty: shall, must # the usual ones` finds no "must". The command still exits with 0.
+
+**A demand or an item can be missed.**
+- A demand with no listed word isn't found, so "Provide a crane" and "The following are not
+  permitted:" give nothing. Tables aren't understood.
+- "MAY" after a number is taken for the month, as in "TENDERERS FOR LOT 2 MAY VISIT".
+- Unmarked paragraphs below "shall provide the following." are lost. After a colon the entry is
+  flagged "List without bullets", but it has only their first sentence. Markdown's `**1.**` and
+  `1\.` aren't markers, so their items go the same way.
+
+**A demand can be given the wrong words or the wrong clause.**
+- Two demands that share a verb leave the first with none. "The Contractor shall, and the Employer
+  may, insure the works" gives the duty "The Contractor shall."
+- If lines have no full stop, and begin "Contractor shall" with no "The", a last phrase such as "and
+  at night" passes to the next line's demand. Thousands of such lines are very slow to read.
+- A demand can get an exception that isn't its own. "Clause 4.2 of the Highways Code does not apply"
+  is added to this tender's 4.2. "These must not apply paint in rain" is added to the sentence
+  before it, and makes no prohibition.
+- Text below a line such as "Appendix B" or "Article 5 - Waste" is cited by the numbered clause
+  above that line.
 
 ## Input
 - **The tender** is English plain text or Markdown in UTF-8, or `-` for standard input. Clauses may
   be numbered like `4.2`, and items marked `(a)`, `i.`, `1)`, `.1` or by bullets, to any depth.
 - **The parties** are one to a line, with any other names after a colon: `Tenderer: Bidder`.
 - **The words** are in lines such as `duty: shall, must`, `prohibition: is prohibited from` and
-  `permission: may`. Negatives are seen without being listed. `condition:` and `exception:` lines
-  add to the built-in words, such as "if" and "unless".
+  `permission: may`. `condition:` and `exception:` lines add to the built-in words, such as "if" and
+  "unless".
 
-In both lists, case doesn't matter and `#` begins a comment line.
+In both lists, case doesn't matter, and a line that begins with `#` is a comment. A word that's
+listed with two meanings is refused.
+
+A negative inside or after a listed phrase is seen without being listed. These are the limits:
+- A negative just before the phrase is missed, so list "is permitted to" and not "permitted to".
+  Otherwise "is not permitted to dig" is a permission, and with `duty: have to`, "does not have to
+  dig" is a duty. They're only flagged "Unclear subject".
+- Don't list `prohibition: shall not`, since a release such as "shall not be required to paint" is
+  then a prohibition.
 
 ## Only the demands that fall on you
-`--only NAME` chooses a party by any of its names in the parties list, in any case. A name that isn't
-listed is refused.
+`--only NAME` chooses a party by any of its names in the parties list, in any case. A name that
+isn't listed is refused.
 
 In every format, an entry is left out if its Who names only other parties, unless it's flagged
 "Holds another demand". Entries with an unclear subject stay, and so does all that's passed over.
 Entries keep their Ids, so there may be gaps. The text's headings and last line count what's shown,
-as in "2 entries, 0 to check, 1 left out."
+as in "11 entries, 2 to check, 3 left out."
 
 **Only Who and that flag decide.** So "The Contractor shall ensure that: (a) the Subcontractor shall
 wear boots" needs the Subcontractor to be chosen too. And "The Employer may charge the Contractor
@@ -195,8 +262,8 @@ for delay" is left out unless the Employer is chosen.
 
 You may sort the rows, reorder the columns and add your own, whose cells follow their row. A row
 with no Source is a note, and is kept at the end. Don't edit Change or the first ten columns, which
-are compared and then written afresh. The file is refused if it isn't CSV in UTF-8, or lacks or repeats
-one of the eleven columns.
+are compared and then written afresh. The file is refused if it isn't CSV in UTF-8, or lacks or
+repeats one of the eleven columns.
 
 | Change | means | Response | Earlier clause, statement and response |
 |-|-|-|-|
@@ -221,14 +288,16 @@ left out, so they aren't marked `withdrawn`.
 
 Only what's in a row is compared, so these are the limits:
 - **A change to a definition, or to a clause that's only referred to, doesn't mark the demands that
-  rely on it.** Nor does a change to what a pronoun stands for.
+  rely on it.** Nor does a change to a table's figures, or to what a pronoun stands for.
 - Other words count only if they reach the Statement or a "May also apply" flag. A separate sentence
-  such as "All of this is due within 7 days" doesn't, and nor does whatever the next section says is
-  missed with no flag. "(b) fill, within 7 days" marks (b) alone.
-- A list's "or" that becomes "and", or the reverse, is seen by the flag "May be an alternative",
-  which only a duty has. So it marks no item under "shall not" or "may", nor one that's still flagged
-  for the "or" of another list above or below.
+  such as "All of this is due within 7 days" doesn't, and nor do any words that this page says are
+  lost or missed. "(b) fill, within 7 days" marks (b) alone.
+- A list's "or" that becomes "and", or the reverse, is seen only by the flag "May be an
+  alternative", which only a duty has. So it marks no item under "shall not" or "may", nor one
+  that's still flagged for the "or" of another list above or below.
 - A new title, such as "Day work" for "Night work", is only `moved`, so read those rows' headings.
+  If two sections have the same demand, and the second takes the first's number, it can get the
+  first's response that way.
 - A passed-over row quotes part of one line. A change beyond that isn't seen, and wrapping or
   renumbering the line can make the row `withdrawn` and `new`.
 - A demand that's both reworded and renumbered is `withdrawn` and `new`, or else is paired with
@@ -243,15 +312,19 @@ An entry is flagged where the program is unsure of it.
 | May also apply | a condition, an exception or a subheading from nearby might govern this one too |
 | Double negative | two negatives meet, as in "shall not: (a) never …" |
 | Holds another demand | the statement has a second obligation word, or a ban such as "and not" |
-| May be an alternative | a duty's list is joined by "or" |
+| May be an alternative | the items of a duty's list end with "or" |
 | List without bullets | the lines after a colon have no markers |
 
-`PASSED OVER`, at the end, lists each obligation word that's in no entry, with the reason. It also
-lists sentences such as "It does not apply to Lot 2", where it's unclear which demand they limit,
-each exception that names an item but couldn't be added to just that item, and items that a
-page's header has cut off from the demand above them. An item of a demand's list is listed there
-too if it's only "not used" or "deleted", in any case, with or without square brackets. Other
-placeholders, such as "reserved", are taken for demands.
+"Which shall" and "that shall" count as a second obligation word only if they're negative, or differ
+in kind from the first. A choice isn't seen in "; or,", "; or alternatively" or "(b) or a hoist".
+Nor is it between whole demands with no lead-in, as in "shall give a bond or shall give a deposit".
+
+`PASSED OVER`, at the end, lists each obligation word that's recognized but is in no entry, with the
+reason. It also lists sentences such as "It does not apply to Lot 2", where it's unclear which
+demand they limit, each exception that names an item but couldn't be added to just that item, and
+items that a page's header has cut off from the demand above them. An item of a demand's list is
+listed there too if it's only "not used" or "deleted", in any case, with or without square brackets.
+Other placeholders, such as "reserved", are taken for demands.
 
 A `Condition` or `Exception` line can stop short at a comma, as "unless the Employer" does in "shall
 dig, unless the Employer, acting reasonably, objects". The statement has all of it.
@@ -262,7 +335,8 @@ dig, unless the Employer, acting reasonably, objects". The statement has all of 
 In "(a) sweep; and (b) post a guard, except on Saturdays, Sundays and bank holidays", the exception
 stays with (b), and (a) is flagged "May also apply". The flag quotes it to the end of the sentence,
 whatever commas or obligation words follow, and reaches outer lists too. The same goes for a
-condition that's after a comma or a semicolon, or that begins a line.
+condition that's after a comma or a semicolon, or that begins a line. But an exception governs every
+item if it comes after a semicolon or "in each case", or is set out below the list.
 
 Such words are the item's alone, with no flag, in two cases:
 - They begin the item, or come before their demand's verb: "unless told otherwise, post a guard", or
@@ -283,7 +357,8 @@ These are the limits:
 - The last item isn't searched if closing words or another list follow it. A line with no indent,
   after a comma, is read as closing words. The limit above it is then still flagged, unless the line
   begins with a preposition, a condition, an exception or an obligation word, or goes on to another
-  demand. So **check a last item that's wrapped at a comma.**
+  demand. So **check a last item that's wrapped at a comma.** If it's wrapped after "except on
+  Saturdays,", every item's statement ends with "Sundays and bank holidays".
 - Without a dictionary, the verb is taken to be the first word that could be one, outside any
   subheading. So "is responsible for: (b) guards, if asked, at the gate" raises no flag. Nor does
   "(b) on Sundays, except in June, July and August" under a subheading that's the verb. "Carry out,
@@ -353,7 +428,8 @@ the header are flagged with the closing words below the list.
 - The entry doesn't get the lead-in's negative or its party. Nor does an exception at the end of the
   last item reach back past the header.
 - Between labels that go on, as (a) and (b) do, nothing is cut off, and the header's words are added
-  to the item above.
+  to the item above. So with `--previous`, a new page number in that header makes the item
+  `changed`.
 
 ### A clause's opening words
 Above subclauses, a clause's opening words that end in a colon or a comma are in each statement if
@@ -380,7 +456,9 @@ a digit, as in "Drg. 101", "Dwg. A-7" and "est. £40".
   plain ("2 or 3 cranes shall …") is passed over.
 
 ### Passives
-A passive sentence's party is the one after "by", or else the one whose duty leads into its list.
+A passive sentence's party is the one after "by", or else the one whose duty leads into its list. So
+under "The Employer shall provide the following:", "This must be fenced at the Contractor's cost" is
+the Employer's.
 - If "for", "to" or "of" and further words come between the verb and "by", it's read as if it had no
   "by", unless those words are just a party's name. So "submitted for approval by the Engineer" is
   unclear, and so is "removed to a tip by the Contractor". "Paid for by" and "sent to the Engineer
@@ -392,13 +470,14 @@ A passive sentence's party is the one after "by", or else the one whose duty lea
   subject that isn't just listed parties, such as "It" or "The Contractor and its staff".
 
 ### Bans and releases
-A negative before the verb makes a prohibition, unless it's part of a condition or a description
-("in areas not fenced"). So do "shall carry out no …", "shall be forbidden" and phrases such as "on
-no occasion".
+A negative before the verb makes a prohibition, unless it's found to be part of a condition or a
+description ("in areas not fenced"). So do "shall carry out no …", "shall be forbidden" and phrases
+such as "on no occasion".
 
-A release is a permission: "is not required to", "shall not be liable", "shall not have to", "shall
-be under no obligation", "shall not be under any liability" or "is not prohibited from". But "must
-not be liable", "must be under no obligation" and "may not be responsible for" are bans.
+A release is a permission: "is not required to", "shall not be liable", "shall not have to", "need
+not", "shall be under no obligation", "shall not be under any liability" or "is not prohibited
+from". But "must not be liable", "must be under no obligation" and "may not be responsible for" are
+bans.
 
 A phrase such as "in no event", "at no time" or "not in any circumstances" gives the kind that a
 plain "not" would, with or without commas. So "shall in no way be responsible" is a permission, and
@@ -406,8 +485,10 @@ plain "not" would, with or without commas. So "shall in no way be responsible" i
 dig".
 
 These are the limits:
-- "Shall take care not to …", "shall ensure that staff do not …" and "shall avoid …" are duties with
-  no flag. So is any demand whose negative comes after another verb, though its statement has it.
+- A duty is taken for a prohibition in "shall erect No Parking signs", "shall, at intervals not
+  exceeding 7 days, inspect" and "shall, not more frequently than monthly, submit". So is the
+  permission "may, but shall not be obliged to, accept", which is only flagged "Holds another
+  demand".
 - Without a dictionary, only a comma shows where some phrases end. So "shall whether or not it rains
   use no breaker" and "shall at night be under no obligation" are duties. "If he raises no objection
   work may start" and "shall not at night be liable" are prohibitions.
@@ -450,14 +531,19 @@ during frost" shows a condition.
   during term time".
 - A later item under "shall:" with no "and" or "or" before it could be either. It's an exception if
   it has a condition, a day, a season, an emergency or a consent, or begins "save as" or "save for".
-- After a noun or a comma, as in "ensure that staff save on fuel", the verb is taken for an exception.
+- After a noun or a comma, as in "ensure that staff save on fuel", the verb is taken for an
+  exception.
 
 ### Definitions
-An obligation word makes no entry between quotation marks, or in a sentence such as `"Works" means …`.
-Under a title or a lead-in that has the word "definition" or "meaning", or their plurals, an item or
-a line that begins with a quoted term is a definition too, with no need for a verb.
-- It runs to the end of its item or line, with any wrapped lines. But a party's own demand after a
-  full stop or a semicolon ("The Contractor shall …") is kept.
+An obligation word makes no entry between quotation marks, or in a sentence such as
+`"Works" means …`. Under a title or a lead-in that has the word "definition" or "meaning", or their
+plurals, an item or a line that begins with a quoted term is a definition too, with no need for a
+verb.
+- A definition with a verb ends with its sentence, so a second one such as "It includes anything
+  that the Contractor shall hand over" makes a duty. A demand that looks like a definition, as
+  `The "Plan" shall include a risk assessment` does, is only passed over.
+- One with no verb runs to the end of its item or line, with any wrapped lines. But a party's own
+  demand after a full stop or a semicolon ("The Contractor shall …") is kept.
 - A term that's followed straight away by an obligation word (`"Secrets" shall not …`) is a demand's
   subject. Any other line there that begins with a quoted term is taken for a definition, even
   `"No smoking" signs shall …`.
@@ -471,10 +557,10 @@ four over a whole tender, so it's the place to start.
 | Stage | Its main modules |
 |-|-|
 | 1. The text is split into words, and each gets a role. | tokens, vocabulary, words, cues |
-| 2. The rules for a label or a sentence are given, for later stages to use. | markers, riders, sentences, leads, reading, demands, subjects, scope, force, actors, wording |
+| 2. The rules for a label or a sentence are given, for later stages to use. | markers, riders, sentences, leads, parts, reading, demands, subjects, scope |
 | 3. The layout becomes a tree of clauses. | blocks, outline, lead_ins, inline_lists, saving, glossary, definitions |
 | 4. The clauses become a tree of parts, which says what governs what. | endings, listed_items, structure, tender |
-| 5. Each path through that tree becomes entries. | entries, omissions, checklist, selection |
+| 5. Each path through that tree becomes entries. | force, actors, wording, entries, omissions, checklist, selection |
 | 6. The checklist is written, or compared with an earlier one. | columns, report, sheet, pairing, revision, main |
 
 A module's tests are beside it, and share the helpers in fixtures.tests. The tests in main.tests and
